@@ -1,0 +1,92 @@
+// Searches through text a block at a time, with vector instructions. A token is a run of bytes that
+// aren't white space, and a blank is any white space but a line break.
+//
+// These are all `inline`, so call them from a `simd fn` to get the widest vectors.
+import masks
+
+const block_size = 32
+
+pub inline fn is_space(byte: u8) -> Bool { (byte == ' ') | (byte -% '\t' <= '\r' - '\t') }
+
+pub inline fn is_blank(byte: u8) -> Bool { is_space(byte) & (byte != '\n') }
+
+inline fn lower(byte: u8) -> u8 {
+  if byte -% 'A' < 26 { byte | 0x20 } else { byte }
+}
+
+// Returns the first position in `from..to` that `is_wanted` accepts, or `to` if there's none.
+inline fn find_first(from: Size, to: Size, is_wanted: fn(Int) -> Bool) -> Size {
+  require from <= to
+
+  var at = from
+  while at + block_size <= to {
+    found = masks.bitmask_x32(lane => is_wanted(at + lane))
+    if found != 0 { return at + found.trailing_zeros() }
+    at += block_size
+  }
+
+  while at < to and not is_wanted(at) { at += 1 }
+  at
+}
+
+// Returns how many bytes the two texts share at their start.
+pub inline fn shared_prefix(left: [u8], right: [u8]) -> Size {
+  find_first(0, min(left.size, right.size), at => left[at] != right[at])
+}
+
+// Like `shared_prefix`, but an ASCII letter is the same in either case.
+pub inline fn shared_prefix_any_case(left: [u8], right: [u8]) -> Size {
+  find_first(0, min(left.size, right.size), at => lower(left[at]) != lower(right[at]))
+}
+
+// Returns the end of the token at `from`, which is `from` itself if there's no token there.
+pub inline fn token_end(text: [u8], from: Size) -> Size {
+  require from <= text.size
+
+  find_first(from, text.size, at => is_space(text[at]))
+}
+
+// Returns the end of the blanks at `from`.
+pub inline fn blanks_end(text: [u8], from: Size) -> Size {
+  require from <= text.size
+
+  find_first(from, text.size, at => not is_blank(text[at]))
+}
+
+// Returns the end of the white space at `from`, which may take in several lines.
+pub inline fn space_end(text: [u8], from: Size) -> Size {
+  require from <= text.size
+
+  find_first(from, text.size, at => not is_space(text[at]))
+}
+
+// Returns the start of the run of bytes that ends at `end` and that `is_in_run` accepts.
+inline fn run_start(text: [u8], end: Size, is_in_run: fn(u8) -> Bool) -> Size {
+  require end <= text.size
+
+  var at = end
+  while at >= block_size {
+    others = masks.bitmask_x32(lane => not is_in_run(text[at - block_size + lane]))
+    if others != 0 { return at - others.leading_zeros() }
+    at -= block_size
+  }
+
+  while at > 0 and is_in_run(text[at - 1]) { at -= 1 }
+  at
+}
+
+// Returns the start of the token, or the part of one, that ends at `end`.
+pub inline fn token_start(text: [u8], end: Size) -> Size {
+  require end <= text.size
+
+  run_start(text, end, byte => not is_space(byte))
+}
+
+// Returns the start of the blanks that end at `end`.
+pub inline fn blanks_start(text: [u8], end: Size) -> Size {
+  require end <= text.size
+
+  run_start(text, end, byte => is_blank(byte))
+}
+
+pub simd fn count_line_breaks(text: [u8]) -> Size { text.count(byte => byte == '\n') }
