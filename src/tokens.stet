@@ -1,0 +1,16 @@
+// Decides whether a student's token may stand for the expected one.
+import unicode
+import ./policy { Policy }
+
+// Only the ASCII letters of a token that isn't UTF-8 have another case.
+pub fn equal_in_any_case(left: [u8], right: [u8]) -> Bool {
+  if left.equals_no_case_ascii(right) { return true }
+  if left.is_ascii() and right.is_ascii() { return false }
+  left_text = left.utf8() else return false
+  right_text = right.utf8() else return false
+  unicode.equals_no_case(left_text, right_text)
+}
+
+pub fn matches(expected: [u8], found: [u8], policy: Policy) -> Bool {
+  expected == found or (policy.ignores_case and equal_in_any_case(expected, found))
+}
