@@ -1,0 +1,74 @@
+// The plain token-by-token comparison that every verdict has to match. It's slow and obvious, and
+// calls none of the grader's code.
+import unicode
+import ./policy { Policy }
+
+// `gaps` has the white space before each token, and then what's left after the last one.
+pub data Line { number: Int, tokens: List<Text>, gaps: List<Text> }
+
+fn split_line(number: Int, text: Str) -> Line {
+  var line = Line { number, tokens: [], gaps: [""] }, is_in_token = false
+  for char in text.chars {
+    if Int(char) is 9..=13 | 32 {
+      line.gaps[line.gaps.size - 1].push_char(char)
+      is_in_token = false
+    } else {
+      if not is_in_token {
+        line.tokens.push("")
+        line.gaps.push("")
+      }
+
+      line.tokens[line.tokens.size - 1].push_char(char)
+      is_in_token = true
+    }
+  }
+
+  line
+}
+
+// Each line keeps its line break. What follows the last line break is a line too, even if empty.
+fn split_lines(text: Str, policy: Policy) -> List<Line> {
+  parts = text.split('\n').list()
+  lines = List.filled_by(parts.size, index => {
+    split_line(
+      index + 1,
+      if index + 1 < parts.size { "{parts[index]}\n" } else { "{parts[index]}" },
+    )
+  })
+
+  lines.filter(line => not (policy.ignores_spacing and line.tokens.is_empty()))
+}
+
+pub fn token_matches(expected: Str, found: Str, policy: Policy) -> Bool {
+  if expected == found { return true }
+  policy.ignores_case and unicode.fold_simple(expected) == unicode.fold_simple(found)
+}
+
+// Returns the number of the first token that's wrong, missing, extra or badly spaced.
+fn first_bad_token(expected: Line, found: Line, policy: Policy) -> Int? {
+  for index, gap in expected.gaps {
+    if not policy.ignores_spacing and gap != found.gaps[index] { return index + 1 }
+    match (expected.tokens.get(index), found.tokens.get(index)) {
+      (none, none) => {}
+      (some(wanted), some(token)) if token_matches(wanted, token, policy) => {}
+      else => return index + 1
+    }
+  }
+
+  none
+}
+
+pub type Verdict = passes | wrong_at(line: Int, token: Int) | goes_on
+
+pub fn in_order(expected: Str, output: Str, policy: Policy) -> Verdict {
+  expected_lines = split_lines(expected, policy)
+  output_lines = split_lines(output, policy)
+  for index, line in expected_lines {
+    found = output_lines.get(index) else return :wrong_at(line.number, 1)
+    is_past_tokens = line.tokens.is_empty() and index + 1 == expected_lines.size
+    if is_past_tokens and not found.tokens.is_empty() { return :goes_on }
+    if first_bad_token(line, found, policy) is some(token) { return :wrong_at(line.number, token) }
+  }
+
+  if output_lines.size > expected_lines.size { :goes_on } else { :passes }
+}

@@ -1,0 +1,39 @@
+// Generates an answer and an output that are alike enough to pass under some policies.
+
+pub table Piece | usual: Str                            | variant: Str {
+  space         | " "                                   | "\t "
+  line_break    | "\n"                                  | "\r\n"
+  blank_line    | "\n\n"                                | "\n"
+  last_break    | "\n"                                  | ""
+  letter        | "a"                                   | "A"
+  accent        | "é "                                  | "É "
+  kelvin        | "k\n"                                 | "\u{212a}\n"
+  long_word     | "abcdefghijklmnopqrstuvwxyzabcdefghi" | "abcdefghijklmnopqrstuvwxyzabcdefghI"
+  long_gap      | "                                   " | "                                  "
+}
+
+pub type Edit = keep(Piece) | keep_two(Piece, Piece) | vary(Piece) | vary_back(Piece)
+pub type Slip = drop(Piece) | add(Piece)
+pub data Sample { start: List<Edit>, slip: Slip?, rest: List<Edit> }
+
+fn Edit.texts(self) -> (Text, Text) {
+  match self {
+    :keep(piece) => (piece.usual, piece.usual)
+    :keep_two(first, second) => (first.usual + second.variant, first.usual + second.variant)
+    :vary(piece) => (piece.usual, piece.variant)
+    :vary_back(piece) => (piece.variant, piece.usual)
+  }
+}
+
+// Returns the answer and the output.
+pub fn Sample.texts(self) -> (Text, Text) {
+  var parts = @start.map(change => change.texts())
+  match @slip {
+    some(:drop(piece)) => parts.push((piece.usual, ""))
+    some(:add(piece)) => parts.push(("", piece.usual))
+    none => {}
+  }
+
+  parts.append(@rest.map(change => change.texts()))
+  (parts.map(part => part.0).join(""), parts.map(part => part.1).join(""))
+}
