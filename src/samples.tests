@@ -37,3 +37,15 @@ pub fn Sample.texts(self) -> (Text, Text) {
   parts.append(@rest.map(change => change.texts()))
   (parts.map(part => part.0).join(""), parts.map(part => part.1).join(""))
 }
+
+// Returns every text of up to `size` of the given parts.
+pub fn all_texts(parts: [Str], size: Int) -> List<Text> {
+  var texts: List<Text> = [""]
+  if size > 0 {
+    for rest in all_texts(parts, size - 1) {
+      for part in parts { texts.push(part + rest) }
+    }
+  }
+
+  texts
+}

@@ -1,0 +1,110 @@
+import ./model
+import ./samples { Sample }
+
+const strict = Policy {}
+const any_spacing = Policy { ignores_spacing: true }
+
+type PieceSize = Int where 1 <= it <= 1000
+
+fn grade(expected: [u8], output: [u8], policy: Policy, piece_size: PieceSize = 1000) -> Mistake? {
+  var at = 0
+  first_mistake(expected, policy, (edit pending) => {
+    piece = output[at..].first_items(piece_size)
+    pending.extend(piece)
+    at += piece.size
+    not piece.is_empty()
+  })
+}
+
+fn passes(expected: [u8], output: [u8], policy: Policy) -> Bool {
+  grade(expected, output, policy) is none
+}
+
+fn hint(expected: Str, output: Str, policy: Policy = strict) -> Text {
+  grade(expected, output, policy)?.message() else "pass"
+}
+
+fn verdict(expected: Str, output: Str, policy: Policy, piece_size: PieceSize) -> model.Verdict {
+  match grade(expected, output, policy, piece_size)?.place {
+    none => :passes
+    some(:token(line, token)) => :wrong_at(line, token)
+    some(:past_end) => :goes_on
+  }
+}
+
+test "a hint says what was expected and what was found" {
+  expect hint("a\nb c\n", "a\nb d\n") == `line 2, token 2: expected "c", but found "d"`
+  expect hint("a b\n", "a\n") == `line 1, token 2: expected "b", but the line ends`
+  expect hint("a\nb\n", "a\n") == `line 2, token 1: expected "b", but the output ends`
+  expect hint("a\n", "a b\n") == `line 1, token 2: expected the line to end, but found "b"`
+  expect hint("a\n", "a\nb c\n")
+    == `after the last line: expected the output to end, but found "b c"`
+  expect hint("Yes", "YES")
+    == `line 1, token 1: expected "Yes", but found "YES" (letter case matters)`
+}
+
+test "a hint spells out wrong spacing" {
+  (output, message) = each(
+    ("a  b\n", `token 2: expected 1 space, but found 2 spaces`),
+    ("\ta b\n", `token 1: expected no space, but found "\t"`),
+    ("a b\r\n", `token 3: expected "\n", but found "\r\n"`),
+    ("a b", `token 3: expected "\n", but found the end of the output`),
+  )
+
+  expect hint("a b\n", output) == "line 1, {message} (spacing matters)"
+}
+
+test "a hint passes over excused differences, and gives the student's own line" {
+  expect hint("a b\nc\n", "a   b\n\n\nd\n", any_spacing)
+    == `line 2, token 1: expected "c", but found "d" [output line 4]`
+}
+
+test "a hint shows the part of a long token that's wrong" {
+  shown = "x".repeat(20)
+  expect hint("x".repeat(500) + "a", "x".repeat(500) + "b")
+    == "line 1, token 1: expected ...\"{shown}a\", but found ...\"{shown}b\""
+}
+
+test "an endless output is only read as far as its first mistake" {
+  mistake = first_mistake("y\ny\n", strict, (edit pending) => {
+    pending.extend("y\n")
+    true
+  })
+
+  expect mistake?.place == :past_end
+}
+
+test "an exact match always passes" (bytes: List<u8>, policy: Policy, piece_size: PieceSize) {
+  expect grade(bytes, bytes, policy, piece_size) is none
+}
+
+test "only an exact match passes a strict policy" (sample: Sample) {
+  (expected, output) = sample.texts()
+  expect passes(expected, output, strict) == (expected == output)
+}
+
+test "the first mistake is where the plain comparison finds it" (
+  sample: Sample,
+  policy: Policy,
+  piece_size: PieceSize,
+) {
+  (expected, output) = sample.texts()
+  expect verdict(expected, output, policy, piece_size) == model.in_order(expected, output, policy)
+}
+
+test "every pair of short texts is graded as the plain comparison grades it" {
+  policy = each(strict, any_spacing)
+  texts = samples.all_texts(["a", " ", "\n"], 3)
+  for expected in texts {
+    for output in texts {
+      plain = model.in_order(expected, output, policy)
+      expect verdict(expected, output, policy, 1) == plain
+      expect verdict(expected, output, policy, 1000) == plain
+    }
+  }
+}
+
+test "a hint doesn't depend on how the output arrives" (sample: Sample, policy: Policy) {
+  (expected, output) = sample.texts()
+  expect grade(expected, output, policy, 1) == grade(expected, output, policy)
+}

@@ -1,0 +1,106 @@
+// Turns a mismatch into a place in the answer and a hint for the student.
+import ./in_order { Mismatch }
+import ./policy { Policy }
+import ./quoting { quote }
+import ./scanning
+import ./tokens
+
+// A place in the expected answer, which is the same for every student who goes wrong there, however
+// their own output is laid out. Lines and tokens are numbered from 1.
+pub type Place = token(line: Int, token: Int) | past_end
+
+pub fn Place.label(self) -> Text {
+  match self {
+    :token(line, token) => "line {line}, token {token}"
+    :past_end => "after the last line"
+  }
+}
+
+pub data Mistake { place: Place, hint: Text }
+
+pub fn Mistake.message(self) -> Text { "{@place.label()}: {@hint}" }
+
+fn line_number(text: [u8], at: Size) -> Int { scanning.count_line_breaks(text[..at]) + 1 }
+
+fn token_number(text: [u8], at: Size) -> Int {
+  line_start = if text[..at].find_last('\n') is some(line_break) { line_break + 1 } else { 0 }
+  var number = 1, end: Size = line_start
+  while scanning.blanks_end(text, end) < at {
+    end = scanning.token_end(text, scanning.blanks_end(text, end))
+    number += 1
+  }
+
+  number
+}
+
+fn first_token(text: [u8]) -> [u8] {
+  start = scanning.blanks_end(text, 0)
+  text[start..scanning.token_end(text, start)]
+}
+
+fn first_line(text: [u8]) -> [u8] { text[..text.find_or_end('\n')] }
+
+// Describes the white space at the start of `text`, as far as the end of its line.
+fn describe_gap(text: [u8]) -> Text {
+  end = scanning.blanks_end(text, 0)
+  if text.is_empty() {
+    "the end of the output"
+  } else if text.get(end) == '\n' {
+    quote(text[..end + 1])
+  } else if end == 0 {
+    "no space"
+  } else if text[..end].all(byte => byte == ' ') {
+    end.with_noun("space", "spaces")
+  } else {
+    quote(text[..end])
+  }
+}
+
+// Says what's wrong with a token that's nearly right.
+fn diagnose(expected: [u8], found: [u8]) -> Str? {
+  if tokens.equal_in_any_case(expected, found) { "letter case matters" } else { none }
+}
+
+fn wrong_token_hint(expected: [u8], found: [u8], policy: Policy) -> Text {
+  focus = if policy.ignores_case {
+    scanning.shared_prefix_any_case(expected, found)
+  } else {
+    scanning.shared_prefix(expected, found)
+  }
+
+  hint = "expected {quote(expected, focus)}, but found {quote(found, focus)}"
+  if diagnose(expected, found) is some(diagnosis) { "{hint} ({diagnosis})" } else { hint }
+}
+
+// `output` may be a later part of the whole output, which follows `earlier_lines` lines.
+pub fn explain(
+  mismatch: Mismatch,
+  expected: [u8],
+  output: [u8],
+  earlier_lines: Int,
+  policy: Policy,
+) -> Mistake {
+  wanted = expected[mismatch.expected_at..]
+  found = output[mismatch.output_at..]
+  hint = match mismatch.kind {
+    :wrong_token => wrong_token_hint(first_token(wanted), first_token(found), policy)
+    :missing_token => "expected {quote(first_token(wanted))}, but the line ends"
+    :ended_early => "expected {quote(first_token(wanted))}, but the output ends"
+    :extra_token => "expected the line to end, but found {quote(first_token(found))}"
+    :extra_line => "expected the output to end, but found {quote(first_line(found))}"
+    :spacing => "expected {describe_gap(wanted)}, but found {describe_gap(found)} (spacing matters)"
+  }
+
+  line = line_number(expected, mismatch.expected_at)
+  output_line = earlier_lines + line_number(output, mismatch.output_at)
+  place: Place = if mismatch.kind == :extra_line {
+    :past_end
+  } else {
+    :token(line, token_number(expected, mismatch.expected_at))
+  }
+
+  Mistake {
+    place,
+    hint: if output_line == line { hint } else { "{hint} [output line {output_line}]" },
+  }
+}
