@@ -1,5 +1,6 @@
 // The plain token-by-token comparison that every verdict has to match. It's slow and obvious, and
 // calls none of the grader's code.
+import big { Integer }
 import unicode
 import ./policy { Policy }
 
@@ -37,6 +38,38 @@ fn split_lines(text: Str, policy: Policy) -> List<Line> {
   })
 
   lines.filter(line => not (policy.ignores_spacing and line.tokens.is_empty()))
+}
+
+// Numbers are counted in units of 10^-places, which is fine enough for every sample.
+const places = 80
+
+fn power_of_ten(power: Int) -> Integer { Integer.from_int(10).pow(power) }
+
+fn is_whole(token: Str) -> Bool {
+  digits = token.strip_prefix("-") else token.strip_prefix("+") else token
+  not digits.is_empty() and digits.bytes.all(byte => byte.is_digit())
+}
+
+pub fn value_of(token: Str) -> Integer? {
+  lowered = token.lower_ascii()
+  (mantissa, exponent) = lowered.cut('e')
+  (whole, after_point) = mantissa.cut('.')
+  fraction = after_point else ""
+  digits = whole + fraction
+  if not fraction.bytes.all(byte => byte.is_digit()) { return none }
+  if not (is_whole(digits) and is_whole(exponent else "0")) { return none }
+  scale = power_of_ten(places - fraction.size + try (exponent else "0").to_int())
+  (try Integer.parse_decimal(digits.trim_prefix("+"))).mul(scale)
+}
+
+pub fn is_close(expected: Str, found: Str, absolute: Str, relative: Str) -> Bool {
+  wanted = value_of(expected) else return false
+  error = (value_of(found) else return false).sub(wanted).abs()
+  if is_whole(expected) { return error.is_zero() }
+  absolute_limit = value_of(absolute) else panic("a limit is a number")
+  relative_limit = value_of(relative) else panic("a limit is a number")
+  error.compare(absolute_limit) <= 0
+    or error.mul(power_of_ten(places)).compare(relative_limit.mul(wanted.abs())) <= 0
 }
 
 pub fn token_matches(expected: Str, found: Str, policy: Policy) -> Bool {

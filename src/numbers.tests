@@ -1,0 +1,100 @@
+import ./model
+import ./samples
+
+fn number(text: Str) -> Number { Number.parse(text) else panic("not a number") }
+
+fn limit(text: Str) -> ShortDecimal { parse_limit(text) else panic("not a limit") }
+
+fn is_close(expected: Str, found: Str, absolute: Str = "0", relative: Str = "0") -> Bool {
+  tolerance = Tolerance { absolute: limit(absolute), relative: limit(relative) }
+  tolerance.allows(number(expected), number(found))
+}
+
+test "the same tokens are numbers as in the plain comparison" {
+  for text in samples.all_texts(["1", ".", "e", "-", "+"], 4)
+      + ["nan", "inf", "0x1", "1_0", "1,5"] {
+    expect (Number.parse(text) is none) == (model.value_of(text) is none)
+  }
+}
+
+test "a number has the same value however it's written" {
+  expect is_close("7", each("+7", "007", "7.", "7.000000000000000000000000", ".7E1", "700e-02"))
+  expect is_close("0", each("-0", "0.0", "-0e99"))
+}
+
+test "an error that's exactly at the limit is allowed, and no more" {
+  expect is_close("0.3", each("0.2", "0.4"), absolute: "0.1")
+  expect not is_close("0.3", "0.4000000000000000000000000001", absolute: "0.1")
+  expect not is_close("0.3", "0.19999999999999999", absolute: "0.1")
+}
+
+test "a relative error is a fraction of the expected number" {
+  expect is_close("-200.0", each("-198", "-202"), relative: "0.01")
+  expect not is_close("-198.0", "-200", relative: "0.01")
+  expect not is_close("0.0", "1e-300", relative: "5")
+}
+
+test "whole numbers are exact at any length, whatever the tolerance" {
+  digits = "9".repeat(each(0, 15, 17, 18, 19, 40, 400))
+  expect is_close("{digits}1", "0{digits}1.0")
+  expect not is_close("{digits}1", each("{digits}2", "{digits}1.001", "-{digits}1"), "1e9", "9")
+}
+
+test "huge exponents are compared exactly" {
+  expect is_close("1e999999999999999999", "1.1e999999999999999999", relative: "0.1")
+  expect not is_close("1.0", "1e999999999999999999", "1", "1")
+  expect is_close("1.0", "1e-999999999999999999", absolute: "1")
+  expect not is_close("1.0", "-1e-999999999999999999", absolute: "1")
+  expect Number.parse(each("1e1000000000000000000", "1e-9223372036854775808")) is none
+}
+
+// Runs of zeros and nines make carries, ties, and numbers either side of `head_digits` digits.
+table Digits | text: Str {
+  zero       | "0"
+  one        | "1"
+  two        | "2"
+  nine       | "9"
+  zeros      | "0000000000000000"
+  nines      | "9999999999999999"
+}
+
+table Exponent | text: Str {
+  absent       | ""
+  up           | "e1"
+  down         | "E-1"
+  large        | "e+18"
+  small        | "e-19"
+}
+
+table Limit | text: Str {
+  zero      | "0"
+  one       | "1"
+  tenth     | "0.1"
+  tiny      | "1e-17"
+  longest   | "0.999999999999999999"
+  huge      | "2e40"
+}
+
+data Written { is_negative: Bool, whole: Digits, fraction: (Digits, Digits)?, exponent: Exponent }
+
+fn Written.token(self) -> Text {
+  fraction = if @fraction is some((first, second)) { ".{first.text}{second.text}" } else { "" }
+  "{if @is_negative { "-" } else { "" }}{@whole.text}{fraction}{@exponent.text}"
+}
+
+test "closeness is what big integers say" (
+  left: Written,
+  right: Written,
+  absolute: Limit,
+  relative: Limit,
+) {
+  expected = left.token()
+  for other in [
+    right,
+    Written { ..left, fraction: right.fraction },
+    Written { ..left, whole: right.whole },
+  ] {
+    expect is_close(expected, other.token(), absolute.text, relative.text)
+      == model.is_close(expected, other.token(), absolute.text, relative.text)
+  }
+}
