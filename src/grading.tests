@@ -1,5 +1,5 @@
-import ./model
-import ./samples { Sample }
+import ./model { Rules }
+import ./samples { Piece, Sample, policy_of }
 
 const strict = Policy {}
 const any_spacing = Policy { ignores_spacing: true }
@@ -74,8 +74,19 @@ test "an endless output is only read as far as its first mistake" {
   expect mistake?.place == :past_end
 }
 
-test "an exact match always passes" (bytes: List<u8>, policy: Policy, piece_size: PieceSize) {
-  expect grade(bytes, bytes, policy, piece_size) is none
+test "a hint says what's wrong with a number" {
+  (expected, output, policy, diagnosis) = each(
+    ("0.5", "0.50", "", "right value, wrong format"),
+    ("0.5", "0.7", "absolute error 0.1", "not close enough"),
+    ("5", "5.01", "absolute error 0.1", "whole numbers have to be exact"),
+  )
+
+  expect hint(expected, output, Policy.parse(policy))
+    == "line 1, token 1: expected \"{expected}\", but found \"{output}\" ({diagnosis})"
+}
+
+test "an exact match always passes" (bytes: List<u8>, rules: Rules, piece_size: PieceSize) {
+  expect grade(bytes, bytes, policy_of(rules), piece_size) is none
 }
 
 test "only an exact match passes a strict policy" (sample: Sample) {
@@ -83,28 +94,54 @@ test "only an exact match passes a strict policy" (sample: Sample) {
   expect passes(expected, output, strict) == (expected == output)
 }
 
+test "loosening a policy never turns a pass into a failure" (
+  sample: Sample,
+  rules: Rules,
+  more: Rules,
+) {
+  (expected, output) = sample.texts()
+  if passes(expected, output, policy_of(rules)) {
+    expect passes(expected, output, policy_of(samples.loosened(rules, more)))
+  }
+}
+
+test "a missing or extra token always fails" (
+  before: List<Piece>,
+  after: List<Piece>,
+  rules: Rules,
+) {
+  start = before.map(piece => piece.usual).join("")
+  end = after.map(piece => piece.usual).join("")
+  for token in [" a ", " 0.0 ", "\n 1.0\n"] {
+    expect not passes("{start} {end}", "{start}{token}{end}", policy_of(rules))
+    expect not passes("{start}{token}{end}", "{start} {end}", policy_of(rules))
+  }
+}
+
 test "the first mistake is where the plain comparison finds it" (
   sample: Sample,
-  policy: Policy,
+  rules: Rules,
   piece_size: PieceSize,
 ) {
   (expected, output) = sample.texts()
-  expect verdict(expected, output, policy, piece_size) == model.in_order(expected, output, policy)
+  expect verdict(expected, output, policy_of(rules), piece_size)
+    == model.in_order(expected, output, rules)
 }
 
 test "every pair of short texts is graded as the plain comparison grades it" {
-  policy = each(strict, any_spacing)
+  rules = Rules { ignores_spacing: each(false, true), ignores_case: false, errors: none }
+  policy = policy_of(rules)
   texts = samples.all_texts(["a", " ", "\n"], 3)
   for expected in texts {
     for output in texts {
-      plain = model.in_order(expected, output, policy)
+      plain = model.in_order(expected, output, rules)
       expect verdict(expected, output, policy, 1) == plain
       expect verdict(expected, output, policy, 1000) == plain
     }
   }
 }
 
-test "a hint doesn't depend on how the output arrives" (sample: Sample, policy: Policy) {
+test "a hint doesn't depend on how the output arrives" (sample: Sample, rules: Rules) {
   (expected, output) = sample.texts()
-  expect grade(expected, output, policy, 1) == grade(expected, output, policy)
+  expect grade(expected, output, policy_of(rules), 1) == grade(expected, output, policy_of(rules))
 }

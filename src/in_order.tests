@@ -1,4 +1,4 @@
-import ./model
+import ./model { Rules }
 import ./samples { Sample }
 
 const any_spacing = Policy { ignores_spacing: true }
@@ -28,8 +28,8 @@ test "ignoring spacing doesn't let tokens join, split or leave their lines" {
   expect kind_of("a\nb\n", "a b\n", any_spacing) == :extra_token
 }
 
-test "verdicts match the plain comparison" (sample: Sample, policy: Policy) {
+test "verdicts match the plain comparison" (sample: Sample, rules: Rules) {
   (expected, output) = sample.texts()
-  expect (kind_of(expected, output, policy) is none)
-    == (model.in_order(expected, output, policy) == :passes)
+  expect (kind_of(expected, output, samples.policy_of(rules)) is none)
+    == (model.in_order(expected, output, rules) == :passes)
 }

@@ -1,5 +1,6 @@
 // Turns a mismatch into a place in the answer and a hint for the student.
 import ./in_order { Mismatch }
+import ./numbers { Number }
 import ./policy { Policy }
 import ./quoting { quote }
 import ./scanning
@@ -57,8 +58,12 @@ fn describe_gap(text: [u8]) -> Text {
 }
 
 // Says what's wrong with a token that's nearly right.
-fn diagnose(expected: [u8], found: [u8]) -> Str? {
-  if tokens.equal_in_any_case(expected, found) { "letter case matters" } else { none }
+fn diagnose(expected: [u8], found: [u8], policy: Policy) -> Str? {
+  if tokens.equal_in_any_case(expected, found) { return "letter case matters" }
+  expected_number = try Number.parse(expected)
+  if expected_number.equals(try Number.parse(found)) { return "right value, wrong format" }
+  if policy.tolerance is none { return none }
+  if expected_number.is_whole { "whole numbers have to be exact" } else { "not close enough" }
 }
 
 fn wrong_token_hint(expected: [u8], found: [u8], policy: Policy) -> Text {
@@ -69,7 +74,7 @@ fn wrong_token_hint(expected: [u8], found: [u8], policy: Policy) -> Text {
   }
 
   hint = "expected {quote(expected, focus)}, but found {quote(found, focus)}"
-  if diagnose(expected, found) is some(diagnosis) { "{hint} ({diagnosis})" } else { hint }
+  if diagnose(expected, found, policy) is some(diagnosis) { "{hint} ({diagnosis})" } else { hint }
 }
 
 // `output` may be a later part of the whole output, which follows `earlier_lines` lines.

@@ -2,7 +2,15 @@
 // calls none of the grader's code.
 import big { Integer }
 import unicode
-import ./policy { Policy }
+
+// A policy. `errors` has the absolute and the relative error, as the teacher wrote them.
+pub data Rules { ignores_spacing: Bool, ignores_case: Bool, errors: (ErrorSize, ErrorSize)? }
+
+pub table ErrorSize | text: Str {
+  zero              | "0"
+  tenth             | "0.1"
+  huge              | "2"
+}
 
 // `gaps` has the white space before each token, and then what's left after the last one.
 pub data Line { number: Int, tokens: List<Text>, gaps: List<Text> }
@@ -28,7 +36,7 @@ fn split_line(number: Int, text: Str) -> Line {
 }
 
 // Each line keeps its line break. What follows the last line break is a line too, even if empty.
-fn split_lines(text: Str, policy: Policy) -> List<Line> {
+fn split_lines(text: Str, rules: Rules) -> List<Line> {
   parts = text.split('\n').list()
   lines = List.filled_by(parts.size, index => {
     split_line(
@@ -37,7 +45,7 @@ fn split_lines(text: Str, policy: Policy) -> List<Line> {
     )
   })
 
-  lines.filter(line => not (policy.ignores_spacing and line.tokens.is_empty()))
+  lines.filter(line => not (rules.ignores_spacing and line.tokens.is_empty()))
 }
 
 // Numbers are counted in units of 10^-places, which is fine enough for every sample.
@@ -72,18 +80,22 @@ pub fn is_close(expected: Str, found: Str, absolute: Str, relative: Str) -> Bool
     or error.mul(power_of_ten(places)).compare(relative_limit.mul(wanted.abs())) <= 0
 }
 
-pub fn token_matches(expected: Str, found: Str, policy: Policy) -> Bool {
+pub fn token_matches(expected: Str, found: Str, rules: Rules) -> Bool {
   if expected == found { return true }
-  policy.ignores_case and unicode.fold_simple(expected) == unicode.fold_simple(found)
+  if rules.errors is some((absolute, relative)) {
+    if is_close(expected, found, absolute.text, relative.text) { return true }
+  }
+
+  rules.ignores_case and unicode.fold_simple(expected) == unicode.fold_simple(found)
 }
 
 // Returns the number of the first token that's wrong, missing, extra or badly spaced.
-fn first_bad_token(expected: Line, found: Line, policy: Policy) -> Int? {
+fn first_bad_token(expected: Line, found: Line, rules: Rules) -> Int? {
   for index, gap in expected.gaps {
-    if not policy.ignores_spacing and gap != found.gaps[index] { return index + 1 }
+    if not rules.ignores_spacing and gap != found.gaps[index] { return index + 1 }
     match (expected.tokens.get(index), found.tokens.get(index)) {
       (none, none) => {}
-      (some(wanted), some(token)) if token_matches(wanted, token, policy) => {}
+      (some(wanted), some(token)) if token_matches(wanted, token, rules) => {}
       else => return index + 1
     }
   }
@@ -93,14 +105,14 @@ fn first_bad_token(expected: Line, found: Line, policy: Policy) -> Int? {
 
 pub type Verdict = passes | wrong_at(line: Int, token: Int) | goes_on
 
-pub fn in_order(expected: Str, output: Str, policy: Policy) -> Verdict {
-  expected_lines = split_lines(expected, policy)
-  output_lines = split_lines(output, policy)
+pub fn in_order(expected: Str, output: Str, rules: Rules) -> Verdict {
+  expected_lines = split_lines(expected, rules)
+  output_lines = split_lines(output, rules)
   for index, line in expected_lines {
     found = output_lines.get(index) else return :wrong_at(line.number, 1)
     is_past_tokens = line.tokens.is_empty() and index + 1 == expected_lines.size
     if is_past_tokens and not found.tokens.is_empty() { return :goes_on }
-    if first_bad_token(line, found, policy) is some(token) { return :wrong_at(line.number, token) }
+    if first_bad_token(line, found, rules) is some(token) { return :wrong_at(line.number, token) }
   }
 
   if output_lines.size > expected_lines.size { :goes_on } else { :passes }

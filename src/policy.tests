@@ -13,3 +13,19 @@ test "a misspelled rule is refused, with its line" {
     problem: :unknown_rule,
   }
 }
+
+test "a policy may give both kinds of error" {
+  tolerance = Policy.parse("absolute error 0.5\nrelative error 1e-6").tolerance
+  expect tolerance?.absolute == numbers.parse_limit(".50")
+  expect tolerance?.relative == numbers.parse_limit("0.000001")
+}
+
+test "an error that's invalid or given twice is refused" {
+  expect Policy.parse(
+    "absolute error {each("-1", "1%", "nan", "0.1234567890123456789")}"
+  ) fails InvalidPolicy { line_number: 1, problem: :invalid_limit }
+  expect Policy.parse("absolute error 1\nabsolute error 0.1") fails InvalidPolicy {
+    line_number: 2,
+    problem: :repeated_rule,
+  }
+}

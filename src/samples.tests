@@ -1,4 +1,33 @@
 // Generates an answer and an output that are alike enough to pass under some policies.
+import ./model { ErrorSize, Rules }
+import ./policy { Policy }
+
+pub fn policy_of(rules: Rules) -> Policy {
+  var text = ""
+  if rules.ignores_spacing { text += "ignore spacing\n" }
+  if rules.ignores_case { text += "ignore case\n" }
+  if rules.errors is some((absolute, relative)) {
+    text += "absolute error {absolute.text}\nrelative error {relative.text}\n"
+  }
+
+  Policy.parse(text)
+}
+
+fn larger(left: ErrorSize, right: ErrorSize) -> ErrorSize {
+  if Int(left) > Int(right) { left } else { right }
+}
+
+// Returns rules that allow all that either of these does.
+pub fn loosened(left: Rules, right: Rules) -> Rules {
+  Rules {
+    ignores_spacing: left.ignores_spacing or right.ignores_spacing,
+    ignores_case: left.ignores_case or right.ignores_case,
+    errors: match (left.errors, right.errors) {
+      (some(first), some(second)) => (larger(first.0, second.0), larger(first.1, second.1))
+      else => left.errors else right.errors
+    },
+  }
+}
 
 pub table Piece | usual: Str                            | variant: Str {
   space         | " "                                   | "\t "
@@ -8,6 +37,11 @@ pub table Piece | usual: Str                            | variant: Str {
   letter        | "a"                                   | "A"
   accent        | "é "                                  | "É "
   kelvin        | "k\n"                                 | "\u{212a}\n"
+  low           | " 1.0\n"                              | " 1.1\n"
+  high          | " 1.1\n"                              | " 12E-1\n"
+  whole         | " 1\n"                                | " 01.0\n"
+  negative      | " -5.0 "                              | " -5.5 "
+  long_whole    | " 100000000000000000001 "             | " 100000000000000000002 "
   long_word     | "abcdefghijklmnopqrstuvwxyzabcdefghi" | "abcdefghijklmnopqrstuvwxyzabcdefghI"
   long_gap      | "                                   " | "                                  "
 }

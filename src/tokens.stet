@@ -1,5 +1,6 @@
 // Decides whether a student's token may stand for the expected one.
 import unicode
+import ./numbers { Number, Tolerance }
 import ./policy { Policy }
 
 // Only the ASCII letters of a token that isn't UTF-8 have another case.
@@ -11,6 +12,14 @@ pub fn equal_in_any_case(left: [u8], right: [u8]) -> Bool {
   unicode.equals_no_case(left_text, right_text)
 }
 
+fn is_close(expected: [u8], found: [u8], tolerance: Tolerance) -> Bool {
+  expected_number = Number.parse(expected) else return false
+  found_number = Number.parse(found) else return false
+  tolerance.allows(expected_number, found_number)
+}
+
 pub fn matches(expected: [u8], found: [u8], policy: Policy) -> Bool {
-  expected == found or (policy.ignores_case and equal_in_any_case(expected, found))
+  expected == found
+    or (policy.tolerance is some(tolerance) and is_close(expected, found, tolerance))
+    or (policy.ignores_case and equal_in_any_case(expected, found))
 }

@@ -16,3 +16,16 @@ test "bytes that aren't UTF-8 have to be the same" {
   expect matches(['a', 0xe9], ['A', 0xe9], any_case)
   expect not matches(['a', 0xe9], ['a', 0xc9], any_case)
 }
+
+test "numbers are compared by value only if the policy allows an error" {
+  (expected, found) = each(("0.5", "0.50"), ("7", "007"), ("7.0", "7"))
+  expect not matches(expected, found, any_case)
+  expect matches(expected, found, Policy.parse("absolute error 0"))
+}
+
+test "a tolerance doesn't apply to whole numbers or to words" {
+  policy = Policy.parse("absolute error 5")
+  (expected, found) = each(("7", "8"), ("x=7.0", "x=8.0"), ("7.0", "nan"), ("7.0", "7.0,"))
+  expect matches("7.0", "8", policy)
+  expect not matches(expected, found, policy)
+}
