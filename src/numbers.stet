@@ -149,11 +149,16 @@ pub fn parse_limit(text: [u8]) -> ShortDecimal? {
   if limit.has_tail or limit.head.significand < 0 { none } else { limit.head }
 }
 
+fn is_within(expected: LongDecimal, take found: LongDecimal, limit: LongDecimal) -> Bool {
+  var terms = [found, expected.negated(), limit.with_sign(-1)]
+  if sign_of_sum(terms) > 0 { return false }
+  terms[2].sign = 1
+  sign_of_sum(terms) >= 0
+}
+
 fn Tolerance.allows_long(self, expected: LongDecimal, found: LongDecimal) -> Bool {
-  [@absolute.long(), @relative.long().times(expected)].any(limit => {
-    sign_of_sum([found, expected.negated(), limit.with_sign(-1)]) <= 0
-      and sign_of_sum([found, expected.negated(), limit.with_sign(1)]) >= 0
-  })
+  is_within(expected, found, @absolute.long())
+    or is_within(expected, found, @relative.long().times(expected))
 }
 
 pub fn Tolerance.allows(self, expected: Number, found: Number) -> Bool {
