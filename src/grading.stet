@@ -1,15 +1,13 @@
 // Grades one output as it's read.
+import ./any_order
 import ./in_order { Mismatch }
 import ./mistakes { Mistake }
 import ./policy { Policy }
 import ./scanning
 
-// Returns none if the output passes. `read_more` adds the next piece of the output to a list, or
-// returns false at its end.
-//
 // This compares a batch of whole lines at a time, so the output stays in the processor's cache, and
 // whatever follows a mistake is never read.
-pub fn first_mistake<E>(
+fn first_mistake_in_order<E>(
   expected: [u8],
   policy: Policy,
   read_more: fn(edit List<u8>) -> Bool fails E,
@@ -41,4 +39,18 @@ pub fn first_mistake<E>(
     earlier_lines += scanning.count_line_breaks(batch)
     pending.remove_range(0, batch_size)
   }
+}
+
+// Returns none if the output passes. `read_more` adds the next piece of the output to a list, or
+// returns false at its end.
+pub fn first_mistake<E>(
+  expected: [u8],
+  policy: Policy,
+  read_more: fn(edit List<u8>) -> Bool fails E,
+) -> Mistake? {
+  if not policy.ignores_line_order { return first_mistake_in_order(expected, policy, read_more) }
+  var output = List<u8>()
+  while read_more(edit output) {}
+  difference = try any_order.first_difference(expected, output, policy)
+  mistakes.explain_any_order(difference, expected, output)
 }

@@ -29,6 +29,7 @@ fn verdict(expected: Str, output: Str, policy: Policy, piece_size: PieceSize) ->
     none => :passes
     some(:token(line, token)) => :wrong_at(line, token)
     some(:past_end) => :goes_on
+    some(:line(_)) => panic("a whole line is only named if line order is ignored")
   }
 }
 
@@ -83,6 +84,17 @@ test "a hint says what's wrong with a number" {
 
   expect hint(expected, output, Policy.parse(policy))
     == "line 1, token 1: expected \"{expected}\", but found \"{output}\" ({diagnosis})"
+}
+
+test "a hint names the lines that have no partner, if their order is ignored" {
+  (output, message) = each(
+    ("b\n", `line 1: "a" is missing`),
+    ("c\na\n", `line 2: "b" is missing, and "c" is left over [output line 1]`),
+    ("b\nc\na\n", `after the last line: "c" is left over [output line 2]`),
+    ("b\na", `after the last line: expected a line break (spacing matters)`),
+  )
+
+  expect hint("a\nb\n", output, Policy { ignores_line_order: true }) == message
 }
 
 test "an exact match always passes" (bytes: List<u8>, rules: Rules, piece_size: PieceSize) {

@@ -1,4 +1,5 @@
 // Turns a mismatch into a place in the answer and a hint for the student.
+import ./any_order { Difference }
 import ./in_order { Mismatch }
 import ./numbers { Number }
 import ./policy { Policy }
@@ -8,11 +9,12 @@ import ./tokens
 
 // A place in the expected answer, which is the same for every student who goes wrong there, however
 // their own output is laid out. Lines and tokens are numbered from 1.
-pub type Place = token(line: Int, token: Int) | past_end
+pub type Place = token(line: Int, token: Int) | line(Int) | past_end
 
 pub fn Place.label(self) -> Text {
   match self {
     :token(line, token) => "line {line}, token {token}"
+    :line(line) => "line {line}"
     :past_end => "after the last line"
   }
 }
@@ -24,8 +26,7 @@ pub fn Mistake.message(self) -> Text { "{@place.label()}: {@hint}" }
 fn line_number(text: [u8], at: Size) -> Int { scanning.count_line_breaks(text[..at]) + 1 }
 
 fn token_number(text: [u8], at: Size) -> Int {
-  line_start = if text[..at].find_last('\n') is some(line_break) { line_break + 1 } else { 0 }
-  var number = 1, end: Size = line_start
+  var number = 1, end = scanning.line_start(text, at)
   while scanning.blanks_end(text, end) < at {
     end = scanning.token_end(text, scanning.blanks_end(text, end))
     number += 1
@@ -107,5 +108,30 @@ pub fn explain(
   Mistake {
     place,
     hint: if output_line == line { hint } else { "{hint} [output line {output_line}]" },
+  }
+}
+
+fn numbered_line(text: [u8], number: Int) -> [u8] {
+  text.split('\n').get(number - 1) else panic("a difference names a line that's in the text")
+}
+
+pub fn explain_any_order(difference: Difference, expected: [u8], output: [u8]) -> Mistake {
+  hint = match difference {
+    :missing_line(missing, none) => "{quote(numbered_line(expected, missing))} is missing"
+    :missing_line(missing, some(extra)) => {
+      wanted = numbered_line(expected, missing)
+      found = numbered_line(output, extra)
+      focus = scanning.shared_prefix(wanted, found)
+      "{quote(wanted, focus)} is missing, and {quote(found, focus)} is left over"
+        + " [output line {extra}]"
+    }
+    :extra_line(extra) => "{quote(numbered_line(output, extra))} is left over [output line {extra}]"
+    :last_line_break if expected.ends_with("\n") => "expected a line break (spacing matters)"
+    :last_line_break => "expected no line break (spacing matters)"
+  }
+
+  Mistake {
+    place: if difference is :missing_line(line, _) { :line(line) } else { :past_end },
+    hint,
   }
 }

@@ -117,3 +117,45 @@ pub fn in_order(expected: Str, output: Str, rules: Rules) -> Verdict {
 
   if output_lines.size > expected_lines.size { :goes_on } else { :passes }
 }
+
+// Here a line doesn't keep its line break, since any of them may come last.
+fn movable_lines(text: Str, rules: Rules) -> List<Line> {
+  if text.is_empty() { return [] }
+  lines = text.trim_suffix("\n").split('\n').map(line => split_line(0, line))
+  lines.filter(line => not (rules.ignores_spacing and line.tokens.is_empty()))
+}
+
+// Gives an expected line one of the lines that fit it, and moves others aside if it has to.
+fn assign(line: Int, fits: [List<Bool>], edit owners: [Int?], edit tried: Set<Int>) -> Bool {
+  for candidate, is_fit in fits[line] {
+    if not (is_fit and tried.add(candidate)) { continue }
+    if owners[candidate] is some(owner) and not assign(owner, fits, edit owners, edit tried) {
+      continue
+    }
+
+    owners[candidate] = line
+    return true
+  }
+
+  false
+}
+
+pub fn passes_in_any_order(expected: Str, output: Str, rules: Rules) -> Bool {
+  if not rules.ignores_spacing and expected.ends_with("\n") != output.ends_with("\n") {
+    return false
+  }
+
+  expected_lines = movable_lines(expected, rules)
+  output_lines = movable_lines(output, rules)
+  if expected_lines.size != output_lines.size { return false }
+  fits = expected_lines.map(
+    line => output_lines.map(found => first_bad_token(line, found, rules) is none)
+  )
+  var owners: List<Int?> = List.filled(fits.size, none)
+  for line in 0..fits.size {
+    var tried = Set<Int>()
+    if not assign(line, fits, edit owners, edit tried) { return false }
+  }
+
+  true
+}

@@ -5,11 +5,12 @@ import ./numbers { Tolerance }
 pub data Policy {
   ignores_spacing: Bool = false,
   ignores_case: Bool = false,
+  ignores_line_order: Bool = false,
   tolerance: Tolerance? = none,
 }
 
 pub table Problem | message: Str {
-  unknown_rule    | "expected 'ignore spacing', 'ignore case', 'absolute error N' or 'relative error N'"
+  unknown_rule    | "expected 'ignore spacing', 'ignore case', 'ignore line order', 'absolute error N' or 'relative error N'"
   invalid_limit   | "an error has to be a number from 0 up, with at most 18 significant digits"
   repeated_rule   | "this rule was given on an earlier line"
 }
@@ -20,6 +21,7 @@ fn Policy.add_rule(edit self, words: [Str]) {
   match words {
     ["ignore", "spacing"] => @ignores_spacing = true
     ["ignore", "case"] => @ignores_case = true
+    ["ignore", "line", "order"] => @ignores_line_order = true
     ["absolute" | "relative", "error", size] => {
       limit = numbers.parse_limit(size) else fail Problem.invalid_limit
       var tolerance = @tolerance else Tolerance {}

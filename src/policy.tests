@@ -4,6 +4,7 @@ test "an empty policy excuses nothing" {
 
 test "each rule excuses one thing" {
   expect Policy.parse("ignore spacing") == Policy { ignores_spacing: true }
+  expect Policy.parse("ignore line order") == Policy { ignores_line_order: true }
   expect Policy.parse("  ignore\tcase  # YES or yes\r\n") == Policy { ignores_case: true }
 }
 

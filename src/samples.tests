@@ -1,4 +1,5 @@
 // Generates an answer and an output that are alike enough to pass under some policies.
+import random
 import ./model { ErrorSize, Rules }
 import ./policy { Policy }
 
@@ -82,4 +83,11 @@ pub fn all_texts(parts: [Str], size: Int) -> List<Text> {
   }
 
   texts
+}
+
+// Shuffles the lines. A text that ends with a line break still does.
+pub fn shuffled(text: Str, seed: u8) -> Text {
+  var lines = text.trim_suffix("\n").split('\n').list(), rng = random.new(seed)
+  rng.shuffle(edit lines)
+  lines.join("\n") + if text.ends_with("\n") { "\n" } else { "" }
 }

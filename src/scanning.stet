@@ -89,4 +89,11 @@ pub inline fn blanks_start(text: [u8], end: Size) -> Size {
   run_start(text, end, byte => is_blank(byte))
 }
 
+// Returns the start of the line, or the part of one, that ends at `end`.
+pub inline fn line_start(text: [u8], end: Size) -> Size {
+  require end <= text.size
+
+  run_start(text, end, byte => byte != '\n')
+}
+
 pub simd fn count_line_breaks(text: [u8]) -> Size { text.count(byte => byte == '\n') }

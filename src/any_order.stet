@@ -1,0 +1,53 @@
+// Compares an output with the expected answer when its lines may come in any order.
+import ./in_order
+import ./lines { Line }
+import ./matching { Matching }
+import ./policy { Policy }
+import ./scanning
+
+// `missing` is the number of the first expected line that's left without a partner, and `extra` is
+// that of the first such line of the output.
+pub type Difference =
+  | missing_line(missing: Int, extra: Int?)
+  | extra_line(extra: Int)
+  | last_line_break
+
+// Pairs each line of the output with the earliest unpaired copy of it in the answer.
+fn pair_equal_lines(expected: [Line], output: [Line]) -> Matching {
+  var first_copy = Map<[u8], Size?>(), next_copy: List<Size?> = List.filled(expected.size, none)
+  for index, line in reverse expected {
+    next_copy[index] = replace(edit first_copy.get_or_insert(line.text, none), index)
+  }
+
+  var pairs = Matching(expected.size, output.size)
+  for index, line in output {
+    edit unpaired = first_copy.get(line.text) else continue
+    partner = unpaired else continue
+    pairs.pair(partner, index)
+    unpaired = next_copy[partner]
+  }
+
+  pairs
+}
+
+fn unpaired_lines(expected: [u8], output: [u8], earlier_lines: Int, policy: Policy) -> Difference? {
+  expected_text = lines.normalized(expected, policy)
+  output_text = lines.normalized(output, policy)
+  expected_lines = lines.split(expected_text, earlier_lines, not policy.ignores_spacing)
+  output_lines = lines.split(output_text, earlier_lines, not policy.ignores_spacing)
+  pairs = pair_equal_lines(expected_lines, output_lines)
+  extra = pairs.first_extra().map(index => output_lines[index].number)
+  match pairs.first_missing() {
+    some(index) => :missing_line(expected_lines[index].number, extra)
+    none => :extra_line(try extra)
+  }
+}
+
+pub fn first_difference(expected: [u8], output: [u8], policy: Policy) -> Difference? {
+  if in_order.first_mismatch(expected, output, policy) is none { return none }
+  shared = scanning.line_start(expected, scanning.shared_prefix(expected, output))
+  shared_lines = scanning.count_line_breaks(expected[..shared])
+  difference = unpaired_lines(expected[shared..], output[shared..], shared_lines, policy)
+  if difference is not none or policy.ignores_spacing { return difference }
+  if expected.ends_with("\n") == output.ends_with("\n") { none } else { :last_line_break }
+}
