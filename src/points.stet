@@ -1,0 +1,107 @@
+// Finds a point inside a box, in any number of dimensions, without trying every point.
+import sorted
+
+const leaf_size = 8
+
+// The coordinates `low..high` along one axis. A box has a Span for each axis.
+pub data Span { low: Size, high: Size }
+
+// Some points and boxes, each known by its index. The lists have `axes` items for each of them.
+pub data Space { axes: Size, coordinates: List<Size>, spans: List<Span> } where axes > 0
+
+pub fn Space.point(self, index: Size) -> [Size] { @coordinates[index * @axes..][..@axes] }
+
+pub fn Space.box(self, index: Size) -> [Span] { @spans[index * @axes..][..@axes] }
+
+inline fn is_inside(point: [Size], box: [Span]) -> Bool {
+  for axis, span in box {
+    if not (span.low <= point[axis] < span.high) { return false }
+  }
+
+  true
+}
+
+inline fn overlap(left: [Span], right: [Span]) -> Bool {
+  for axis, span in left {
+    if max(span.low, right[axis].low) >= min(span.high, right[axis].high) { return false }
+  }
+
+  true
+}
+
+// Adds up how wide the boxes are along each axis.
+pub fn Space.box_widths(self) -> List<Int> {
+  var widths = List.filled(@axes, 0)
+  for at, span in @spans { widths[at % @axes] += span.high - span.low }
+  widths
+}
+
+// The points `members[start..start + remaining]` are what's left of a leaf. A branch's first child
+// is the next node.
+data Node { start: Size, remaining: Size, second_child: Size? }
+
+// A k-d tree, from which each point can be taken once. `bounds` has a box around each node's
+// points.
+pub type PointSet { members: List<Size>, nodes: List<Node>, bounds: List<Span> }
+
+// `box_widths` is what the Space's method returns.
+pub fn PointSet.new(space: Space, box_widths: [Int], take members: List<Size>) -> PointSet {
+  var set = PointSet { members, nodes: [], bounds: [] }
+  if not set.members.is_empty() { set.add_node(space, box_widths, 0, set.members.size) }
+  set
+}
+
+fn PointSet.add_node(edit self, space: Space, box_widths: [Int], start: Size, end: Size) {
+  node = @nodes.size
+  @nodes.push(Node { start, remaining: end - start, second_child: none })
+  for at in space.point(@members[start]) { @bounds.push(Span { low: at, high: at + 1 }) }
+  edit bounds = @bounds[node * space.axes..]
+  for member in @members[start..end] {
+    for axis, at in space.point(member) {
+      bounds[axis] = Span { low: min(bounds[axis].low, at), high: max(bounds[axis].high, at + 1) }
+    }
+  }
+
+  if end - start <= leaf_size { return }
+  axis = axis_to_split(bounds, box_widths)
+  half = (end - start) / 2
+  sorted.select_nth(
+    edit @members[start..end],
+    half,
+    (a, b) => space.point(a)[axis] < space.point(b)[axis],
+  )
+  @add_node(space, box_widths, start, start + half)
+  @nodes[node].second_child = @nodes.size
+  @add_node(space, box_widths, start + half, end)
+}
+
+// Chooses the axis along which the fewest boxes are likely to cross a split.
+fn axis_to_split(bounds: [Span], box_widths: [Int]) -> Size {
+  var best: Size = 0, best_spread = 0.0
+  for axis, span in bounds {
+    spread = F64(span.high - span.low - 1) / F64(box_widths[axis] + 1)
+    if spread > best_spread { (best, best_spread) = (axis, spread) }
+  }
+
+  best
+}
+
+// Removes a point that's inside the box, and returns it. With one axis, it's from the lowest leaf.
+pub fn PointSet.take_inside(edit self, space: Space, box: Size) -> Size? {
+  if @nodes.is_empty() { none } else { @take_below(0, space, space.box(box)) }
+}
+
+fn PointSet.take_below(edit self, node: Size, space: Space, box: [Span]) -> Size? {
+  Node { start, remaining, second_child } = @nodes[node]
+  if remaining == 0 or not overlap(box, @bounds[node * space.axes..]) { return none }
+  point = if second_child is some(second) {
+    try (@take_below(node + 1, space, box) else @take_below(second, space, box))
+  } else {
+    edit leaf = @members[start..start + remaining]
+    leaf.swap(try leaf.find_where(member => is_inside(space.point(member), box)), remaining - 1)
+    leaf[remaining - 1]
+  }
+
+  @nodes[node].remaining -= 1
+  point
+}
