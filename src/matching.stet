@@ -1,4 +1,5 @@
 // Pairs expected lines with lines of the output, each at most once. A line is known by its index.
+import ./points { PointSet, Space }
 
 pub type Matching { pub readonly output_for: List<Size?>, pub readonly expected_for: List<Size?> }
 
@@ -18,3 +19,78 @@ pub fn Matching.pair(edit self, expected: Size, output: Size) {
 pub fn Matching.first_missing(self) -> Int? { @output_for.find_where(partner => partner is none) }
 
 pub fn Matching.first_extra(self) -> Int? { @expected_for.find_where(partner => partner is none) }
+
+fn unpaired(partners: [Size?]) -> List<Size> {
+  var indexes = List<Size>()
+  for index, partner in partners {
+    if partner is none { indexes.push(index) }
+  }
+
+  indexes
+}
+
+// Pairs as many lines as possible. In `space`, each expected line is a box, and may be paired with
+// any line of the output whose point is inside it. A line that has a partner always keeps one.
+//
+// Taking the first line that fits isn't enough, since it may be the only fit for a later line. So
+// this goes on to move lines aside, by Hopcroft and Karp's algorithm.
+pub fn Matching.maximize(edit self, space: Space) {
+  widths = space.box_widths()
+  @pair_greedily(space, widths)
+  while @first_missing() is not none and @first_extra() is not none {
+    missing = unpaired(@output_for)
+    layers = @reachable_layers(space, widths, missing)
+    if not layers.any(layer => layer.any(output => @expected_for[output] is none)) { return }
+    var untried = layers.map(layer => PointSet(space, widths, layer))
+    for expected in missing { @augment(space, edit untried, expected) }
+  }
+}
+
+// The boxes that end first choose first, and take low points, which seldom spoils a later choice.
+fn Matching.pair_greedily(edit self, space: Space, widths: [Int]) {
+  var free = PointSet(space, widths, unpaired(@expected_for)), missing = unpaired(@output_for)
+  missing.sort_by_int(expected => space.box(expected)[0].high)
+  for expected in missing {
+    if free.take_inside(space, expected) is some(output) { @pair(expected, output) }
+  }
+}
+
+// The first layer has the output lines that fit a missing line. Each later one has those that fit
+// the partners of the layer before, and that weren't reached sooner.
+fn Matching.reachable_layers(
+  self,
+  space: Space,
+  widths: [Int],
+  missing: [Size],
+) -> List<List<Size>> {
+  var unreached = PointSet(space, widths, List.filled_by(@expected_for.size, output => output))
+  var layers = List<List<Size>>(), seekers = copy missing
+  while not seekers.is_empty() {
+    var layer = List<Size>()
+    for expected in seekers {
+      while unreached.take_inside(space, expected) is some(output) { layer.push(output) }
+    }
+
+    seekers = layer.filter_map(output => @expected_for[output])
+    layers.push(layer)
+  }
+
+  layers
+}
+
+// Looks for a chain through the layers in which `missing` takes another line's partner, that line
+// takes a third's, and so on until one takes a free line. If there is one, this makes those moves.
+fn Matching.augment(edit self, space: Space, edit untried: [PointSet], missing: Size) {
+  var moves = List<(Size, Size)>(), seeker = missing
+  loop {
+    if moves.size < untried.size
+        and untried[moves.size].take_inside(space, seeker) is some(output) {
+      moves.push((seeker, output))
+      seeker = @expected_for[output] else break
+    } else {
+      seeker = (moves.pop() else return).0
+    }
+  }
+
+  for (expected, output) in moves { @pair(expected, output) }
+}
