@@ -1,4 +1,5 @@
 // Compares an output with the expected answer when its lines may come in any order.
+import ./close_lines
 import ./in_order
 import ./lines { Line }
 import ./matching { Matching }
@@ -35,7 +36,11 @@ fn unpaired_lines(expected: [u8], output: [u8], earlier_lines: Int, policy: Poli
   output_text = lines.normalized(output, policy)
   expected_lines = lines.split(expected_text, earlier_lines, not policy.ignores_spacing)
   output_lines = lines.split(output_text, earlier_lines, not policy.ignores_spacing)
-  pairs = pair_equal_lines(expected_lines, output_lines)
+  var pairs = pair_equal_lines(expected_lines, output_lines)
+  if policy.tolerance is some(tolerance) {
+    close_lines.pair(expected_lines, output_lines, tolerance, edit pairs)
+  }
+
   extra = pairs.first_extra().map(index => output_lines[index].number)
   match pairs.first_missing() {
     some(index) => :missing_line(expected_lines[index].number, extra)
@@ -45,7 +50,11 @@ fn unpaired_lines(expected: [u8], output: [u8], earlier_lines: Int, policy: Poli
 
 pub fn first_difference(expected: [u8], output: [u8], policy: Policy) -> Difference? {
   if in_order.first_mismatch(expected, output, policy) is none { return none }
-  shared = scanning.line_start(expected, scanning.shared_prefix(expected, output))
+
+  // The lines that both begin with can be left out, unless there's a tolerance. Then a line may
+  // have to give up its exact copy to another that has no other fit.
+  prefix = if policy.tolerance is none { scanning.shared_prefix(expected, output) } else { 0 }
+  shared = scanning.line_start(expected, prefix)
   shared_lines = scanning.count_line_breaks(expected[..shared])
   difference = unpaired_lines(expected[shared..], output[shared..], shared_lines, policy)
   if difference is not none or policy.ignores_spacing { return difference }

@@ -2,6 +2,7 @@ import ./model { Rules }
 import ./samples { Sample, policy_of }
 
 const strict = Policy {}
+const within_a_tenth = Policy.parse("absolute error 0.1")
 
 test "lines may come in any order, but each as often as in the answer" {
   expect first_difference("a\nb\na\n", "b\na\na\n", strict) is none
@@ -27,13 +28,43 @@ test "a token that isn't UTF-8 doesn't change how the others are folded" {
   expect first_difference(expected, output, Policy { ignores_case: true }) is none
 }
 
-test "verdicts match the plain comparison" (
-  sample: Sample,
-  ignores_spacing: Bool,
-  ignores_case: Bool,
+test "a line gives up its exact copy to one that has no other fit" {
+  expect first_difference("1.1\n1.0\n", "1.1\n1.2\n", within_a_tenth) is none
+  expect first_difference("1.1\n1.0\n", "1.1\n1.3\n", within_a_tenth) == :missing_line(2, 2)
+}
+
+test "a line that the student printed exactly isn't called missing" {
+  expect first_difference("1.0\n1.1\n1.2\n", "1.2\n9\n1.1\n", within_a_tenth) == :missing_line(1, 2)
+}
+
+test "moved lines keep their labels and their whole numbers" {
+  expect first_difference("a 1.0\nb 2.0\n", "b 2.1\na 1\n", within_a_tenth) is none
+  expect first_difference("a 1.0\nb 2.0\n", "b 1.0\na 2.0\n", within_a_tenth) == :missing_line(1, 1)
+  expect first_difference("1\n2.0\n", "2.05\n1.05\n", within_a_tenth) == :missing_line(1, 2)
+}
+
+type Tenths = Int where -3 <= it <= 3
+type Drift = Int where -1 <= it <= 1
+
+test "crowded rows of numbers are paired as the plain comparison pairs them" (
+  rows: List<(Tenths, Tenths, Drift, Drift)>,
+  stray: (Tenths, Tenths),
+  relative: model.ErrorSize,
   seed: u8,
 ) {
-  rules = Rules { ignores_spacing, ignores_case, errors: none }
+  var expected = "0.0 0.0\n", ordered = "{stray.0}e-1 {stray.1}e-1\n"
+  for (x, y, x_drift, y_drift) in rows.first_items(12) {
+    expected += "{x}e-1 {y}e-1\n"
+    ordered += "{x + x_drift}e-1 {y + y_drift}e-1\n"
+  }
+
+  output = samples.shuffled(ordered, seed)
+  rules = Rules { ignores_spacing: false, ignores_case: false, errors: (:tenth, relative) }
+  expect (first_difference(expected, output, policy_of(rules)) is none)
+    == model.passes_in_any_order(expected, output, rules)
+}
+
+test "verdicts match the plain comparison" (sample: Sample, rules: Rules, seed: u8) {
   (expected, ordered) = sample.texts()
   output = samples.shuffled(ordered, seed)
   expect (first_difference(expected, output, policy_of(rules)) is none)

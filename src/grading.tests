@@ -97,8 +97,13 @@ test "a hint names the lines that have no partner, if their order is ignored" {
   expect hint("a\nb\n", output, Policy { ignores_line_order: true }) == message
 }
 
+// Returns the policy as it is, and with line order ignored as well.
+fn both_orders(rules: Rules) -> [Policy; 2] {
+  [policy_of(rules), Policy { ..policy_of(rules), ignores_line_order: true }]
+}
+
 test "an exact match always passes" (bytes: List<u8>, rules: Rules, piece_size: PieceSize) {
-  expect grade(bytes, bytes, policy_of(rules), piece_size) is none
+  for policy in both_orders(rules) { expect grade(bytes, bytes, policy, piece_size) is none }
 }
 
 test "only an exact match passes a strict policy" (sample: Sample) {
@@ -110,10 +115,16 @@ test "loosening a policy never turns a pass into a failure" (
   sample: Sample,
   rules: Rules,
   more: Rules,
+  seed: u8,
 ) {
-  (expected, output) = sample.texts()
-  if passes(expected, output, policy_of(rules)) {
-    expect passes(expected, output, policy_of(samples.loosened(rules, more)))
+  (expected, ordered) = sample.texts()
+  loose = both_orders(samples.loosened(rules, more))
+  for output in [samples.shuffled(ordered, seed), ordered] {
+    for index, tight in both_orders(rules) {
+      if passes(expected, output, tight) {
+        expect loose[index..].all(policy => passes(expected, output, policy))
+      }
+    }
   }
 }
 
@@ -125,8 +136,10 @@ test "a missing or extra token always fails" (
   start = before.map(piece => piece.usual).join("")
   end = after.map(piece => piece.usual).join("")
   for token in [" a ", " 0.0 ", "\n 1.0\n"] {
-    expect not passes("{start} {end}", "{start}{token}{end}", policy_of(rules))
-    expect not passes("{start}{token}{end}", "{start} {end}", policy_of(rules))
+    for policy in both_orders(rules) {
+      expect not passes("{start} {end}", "{start}{token}{end}", policy)
+      expect not passes("{start}{token}{end}", "{start} {end}", policy)
+    }
   }
 }
 

@@ -96,10 +96,22 @@ fn Number.long(self) -> LongDecimal {
   long_decimal(@head, digits[digits.skip(0, "0")..])
 }
 
-pub fn Number.equals(self, other: Number) -> Bool {
-  if @head != other.head or @has_tail != other.has_tail { return false }
-  not @has_tail or sign_of_sum([@long(), other.long().negated()]) == 0
+// Returns -1, 0 or 1, as this number is less than, equal to or greater than the other.
+pub inline fn Number.compare(self, other: Number) -> Int {
+  (a, b) = (@head, other.head)
+  if a.exponent != b.exponent and a.significand.sign() == b.significand.sign() {
+    return (a.exponent - b.exponent).sign() * a.significand.sign()
+  }
+
+  if a.significand != b.significand { return (a.significand - b.significand).sign() }
+  if @has_tail or other.has_tail { @compare_long(other) } else { 0 }
 }
+
+fn Number.compare_long(self, other: Number) -> Int {
+  sign_of_sum([@long(), other.long().negated()])
+}
+
+pub fn Number.equals(self, other: Number) -> Bool { @compare(other) == 0 }
 
 // The value size * 10^exponent, where 0 <= size < 10^wide_digits.
 data Amount { size: i128, exponent: Int }

@@ -98,3 +98,11 @@ test "closeness is what big integers say" (
       == model.is_close(expected, other.token(), absolute.text, relative.text)
   }
 }
+
+test "numbers are ordered as big integers are" (left: Written, right: Written) {
+  for other in [right, Written { ..left, fraction: right.fraction }] {
+    left_value = model.value_of(left.token()) else panic("not a number")
+    other_value = model.value_of(other.token()) else panic("not a number")
+    expect number(left.token()).compare(number(other.token())) == left_value.compare(other_value)
+  }
+}
