@@ -20,3 +20,23 @@ fn read_policy(answers: Path, name: Str) -> Policy {
 pub fn load(answers: Path, name: Str) -> Exercise {
   Exercise { name, answer: io.read("{answers}/{name}.out"), policy: read_policy(answers, name) }
 }
+
+// Returns the exercises' names. It checks every policy too, so that a bad one stops the run before
+// any grading, and one with a misspelled name can't leave its exercise stricter than was meant.
+pub fn list_names(answers: Path) -> List<Text> {
+  files = io.list_names(answers).filter(file => not file.starts_with("."))
+  names: List<Text> = files.filter_map(file => file.strip_suffix(".out"))
+  if names.is_empty() {
+    fail SetupError { message: "the folder of answers has no .out files" }
+  }
+
+  for name in files.filter_map(file => file.strip_suffix(".policy")) {
+    if not names.has(name) {
+      fail SetupError { message: "{name}.policy has no {name}.out" }
+    }
+
+    _ = read_policy(answers, name)
+  }
+
+  names
+}

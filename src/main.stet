@@ -1,11 +1,15 @@
 import cli
 import io
 import system
+import ./classroom
 import ./exercises { SetupError }
 import ./grading
+import ./report
 
 // Compares students' output with the expected answers, excusing only what each policy allows.
 type Command =
+  // grade every student on every exercise
+  | class(answers: cli.File, students: cli.File)
   // grade one file, or standard input
   | check(answers: cli.File, exercise: Text, output: cli.File?)
 
@@ -15,6 +19,23 @@ table Outcome | exit_code: u8 {
   passed      | 0
   failed      | 1
   trouble     | 2
+}
+
+fn grade_class(answers: Path, class_folder: Path) -> Outcome {
+  names = exercises.list_names(answers)
+  class = io.Folder.open_to_read(class_folder)
+  students = classroom.list_students(class)
+  var passes = Map<Text, Int>()
+  for name in names {
+    grades = classroom.grade_all(class, students, exercises.load(answers, name))
+    io.write_stdout(report.exercise_section(name, grades))
+    for grade in grades {
+      passes.get_or_insert(grade.student, 0) += Int(grade.verdict is :passed)
+    }
+  }
+
+  io.write_stdout(report.totals_section(passes, names.size))
+  if passes.all((_, count) => count == names.size) { :passed } else { :failed }
 }
 
 fn check_output(answers: Path, name: Str, output: Path?) -> Outcome {
@@ -34,6 +55,7 @@ fn check_output(answers: Path, name: Str, output: Path?) -> Outcome {
 
 fn run(command: Command) -> Outcome {
   match command {
+    :class(answers, students) => grade_class(answers.path(), students.path())
     :check(answers, name, output) => check_output(answers.path(), name, output?.path())
   }
 }

@@ -40,3 +40,54 @@ test "check gives no verdict without its files, or with a bad policy" with scena
     expect refused.stderr.starts_with("grader: squares.policy, line 1: expected 'ignore spacing'")
   })
 }
+
+test "class gives each student a verdict, and groups the failures" with scenarios {
+  with_answers(() => {
+    write_file("class/ann/greeting.out", "hello,  world")
+    write_file("class/ann/squares.out", "1 1\n2 4\n3 9\n")
+    expect run_command("class answers class").exit_code == 0
+
+    write_file("class/bob/squares.out", "1 1\n2 4\n3 6\n")
+    write_file("class/cy/greeting.out", "Hello, world\nBye\n")
+    write_file("class/cy/squares.out", "1 1\n2 4\n3 8\n")
+    write_file("class/roster.txt", "")
+    write_file("class/.git/config", "")
+    stdout = """
+      greeting: 1 of 3 passed
+        ann  pass
+        bob  MISSING
+        cy   FAIL     after the last line: expected the output to end, but found "Bye"
+
+        First went wrong
+          after the last line  1 student  cy
+
+      squares: 1 of 3 passed
+        ann  pass
+        bob  FAIL  line 3, token 2: expected "9", but found "6"
+        cy   FAIL  line 3, token 2: expected "9", but found "8"
+
+        First went wrong
+          line 3, token 2  2 students  bob, cy
+
+      Exercises passed
+        ann  2 of 2
+        bob  0 of 2
+        cy   0 of 2
+
+      """
+    expect run_command("class answers class") == CommandResult { exit_code: 1, stdout }
+  })
+}
+
+test "class grades nobody if it's set up wrongly" with scenarios {
+  with_answers(() => {
+    write_file("class/ann/greeting.out", "")
+    expect run_command("class class answers") == trouble("the folder of answers has no .out files")
+    expect run_command("class answers answers") == trouble("answers has no students' folders")
+    write_file("answers/squares.policy", "ignore case\nignore case")
+    expect run_command("class answers class")
+      == trouble("squares.policy, line 2: this rule was given on an earlier line")
+    write_file("answers/square.policy", "ignore case")
+    expect run_command("class answers class") == trouble("square.policy has no square.out")
+  })
+}

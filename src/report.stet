@@ -1,0 +1,69 @@
+// Lays out the class's results for the teacher.
+import printf
+import unicode
+import ./mistakes { Mistake, Place }
+
+pub type Verdict = passed | failed(Mistake) | missing | ungraded(reason: Text)
+
+pub data Grade { student: Text, verdict: Verdict }
+
+fn Grade.row(self) -> List<Text> {
+  match @verdict {
+    :passed => [@student, "pass"]
+    :failed(mistake) => [@student, "FAIL", mistake.message()]
+    :missing => [@student, "MISSING"]
+    :ungraded(reason) => [@student, "UNGRADED", reason]
+  }
+}
+
+// Returns the students who failed, by where they first went wrong.
+fn group_by_place(grades: [Grade]) -> Map<Place, List<Text>> {
+  var groups = Map<Place, List<Text>>()
+  for grade in grades {
+    if grade.verdict is :failed(mistake) {
+      groups.get_or_insert(mistake.place, []).push(grade.student)
+    }
+  }
+
+  groups
+}
+
+table position(place: Place) -> (Int, Int) {
+  :token(line, token) => (line, token)
+  :line(line)         => (line, 0)
+  :past_end           => (Int.max_value(), 0)
+}
+
+// The largest group comes first.
+fn group_rows(grades: [Grade]) -> List<List<Text>> {
+  var groups = group_by_place(grades).entry_list()
+  groups.sort_by(group => (-group.value.size, position(group.key)))
+  groups.map(group => [
+    group.key.label(),
+    group.value.size.with_noun("student", "students"),
+    group.value.join(", "),
+  ])
+}
+
+// This also replaces any control characters in the cells.
+fn indented_table(indent: Str, rows: [List<Text>]) -> Text {
+  unicode.format_table(rows, []).lines().map(line => "{indent}{line}\n").join("")
+}
+
+pub fn exercise_section(name: Str, grades: [Grade]) -> Text {
+  passes = grades.count(grade => grade.verdict is :passed)
+  var section = "{printf.replace_control_chars(name)}: {passes} of {grades.size} passed\n"
+  section += indented_table("  ", grades.map(grade => grade.row()))
+  groups = group_rows(grades)
+  if not groups.is_empty() {
+    section += "\n  First went wrong\n" + indented_table("    ", groups)
+  }
+
+  section + "\n"
+}
+
+// `passes` says how many exercises each student passed.
+pub fn totals_section(passes: Map<Text, Int>, exercise_count: Int) -> Text {
+  "Exercises passed\n"
+    + indented_table("  ", passes.map((student, count) => [student, "{count} of {exercise_count}"]))
+}
