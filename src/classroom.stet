@@ -1,6 +1,8 @@
 // Reads the class's folder, in which STUDENT/NAME.out is a student's output for the exercise NAME.
 import cores
+import file_details
 import io
+import tasks
 import ./exercises { Exercise, SetupError }
 import ./grading
 import ./report { Grade, Verdict }
@@ -18,6 +20,9 @@ pub fn list_students(class: io.Folder) -> List<Text> {
 
 fn grade_output(class: io.Folder, student: Str, exercise: Exercise) -> Verdict {
   file = class.open("{student}/{exercise.name}.out")
+
+  // The folder follows no symbolic link, but a hard one could lead to the answer itself.
+  if file_details.metadata_of(file).links > 1 { return :ungraded("it's a hard link") }
   var at = 0
   mistake = grading.first_mistake(exercise.answer, exercise.policy, (edit pending) => {
     old_size = pending.size
@@ -29,12 +34,30 @@ fn grade_output(class: io.Folder, student: Str, exercise: Exercise) -> Verdict {
   if mistake is some(first) { :failed(first) } else { :passed }
 }
 
-fn verdict_for(class: io.Folder, student: Str, exercise: Exercise) -> Verdict {
-  grade_output(class, student, exercise) catch error {
-    if error.reason is :missing { :missing } else { :ungraded(error.unquoted()) }
+// An output may be far larger than the machine's memory, and that mustn't stop the others' grading.
+fn verdict_for(class: io.Folder, student: Str, exercise: Exercise, memory: Size) -> Verdict {
+  tasks.isolated(
+    limits: tasks.Limits { memory },
+    () => grade_output(class, student, exercise),
+  ) catch failure {
+    match failure {
+      io.Error(error) if error.reason is :missing => :missing
+      io.Error(error) => :ungraded(error.unquoted())
+      tasks.StopReport(stop) if stop.reason is :memory =>
+        :ungraded("it needs more than --memory-mb allows")
+      tasks.StopReport(stop) => :ungraded("the grader failed: {stop}")
+    }
   }
 }
 
-pub fn grade_all(class: io.Folder, students: [Text], exercise: Exercise) -> List<Grade> {
-  cores.map(students, student => Grade { student, verdict: verdict_for(class, student, exercise) })
+// `memory` is how many bytes the grading of each output may use.
+pub fn grade_all(
+  class: io.Folder,
+  students: [Text],
+  exercise: Exercise,
+  memory: Size,
+) -> List<Grade> {
+  cores.map(students, student => {
+    Grade { student, verdict: verdict_for(class, student, exercise, memory) }
+  })
 }

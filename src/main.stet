@@ -9,11 +9,18 @@ import ./report
 // Compares students' output with the expected answers, excusing only what each policy allows.
 type Command =
   // grade every student on every exercise
-  | class(answers: cli.File, students: cli.File)
+  | class(answers: cli.File, students: cli.File, ClassOptions)
   // grade one file, or standard input
   | check(answers: cli.File, exercise: Text, output: cli.File?)
 
+data ClassOptions {
+  memory_mb: Megabytes = 2048,  // the most memory to use on one output
+}
+
+type Megabytes = Int where 1 <= it <= 1 << 28
+
 Command is cli.Cli
+ClassOptions is cli.Cli
 
 table Outcome | exit_code: u8 {
   passed      | 0
@@ -21,13 +28,14 @@ table Outcome | exit_code: u8 {
   trouble     | 2
 }
 
-fn grade_class(answers: Path, class_folder: Path) -> Outcome {
+fn grade_class(answers: Path, class_folder: Path, options: ClassOptions) -> Outcome {
   names = exercises.list_names(answers)
   class = io.Folder.open_to_read(class_folder)
   students = classroom.list_students(class)
   var passes = Map<Text, Int>()
   for name in names {
-    grades = classroom.grade_all(class, students, exercises.load(answers, name))
+    exercise = exercises.load(answers, name)
+    grades = classroom.grade_all(class, students, exercise, options.memory_mb << 20)
     io.write_stdout(report.exercise_section(name, grades))
     for grade in grades {
       passes.get_or_insert(grade.student, 0) += Int(grade.verdict is :passed)
@@ -55,7 +63,7 @@ fn check_output(answers: Path, name: Str, output: Path?) -> Outcome {
 
 fn run(command: Command) -> Outcome {
   match command {
-    :class(answers, students) => grade_class(answers.path(), students.path())
+    :class(answers, students, options) => grade_class(answers.path(), students.path(), options)
     :check(answers, name, output) => check_output(answers.path(), name, output?.path())
   }
 }
