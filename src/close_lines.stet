@@ -133,20 +133,11 @@ fn Group.space(self, expected: [Line], output: [Line], tolerance: Tolerance) -> 
   space
 }
 
-// Returns the group's share of `pairs`, in which each line is known by its row in the group.
-fn Group.own_pairs(self, pairs: Matching) -> Matching {
-  var own = Matching(@expected.size, @output.size)
-  for row, index in @expected {
-    partner = pairs.output_for[index] else continue
-    own.pair(row, @output.partition_point(other => other < partner))
-  }
-
-  own
-}
-
-// Adds to `pairs` until it has as many as the tolerance allows.
+// Adds to `pairs` until it has as many as the tolerance allows. The lines that it has paired
+// already stay paired, so a hint never blames a line that the student printed exactly.
 pub fn pair(expected: [Line], output: [Line], tolerance: Tolerance, edit pairs: Matching) {
   if pairs.first_missing() is none or pairs.first_extra() is none { return }
+  var close = Matching(expected.size, output.size)
   for _, group in group_by_shape(expected, output) {
     if group.expected.all(index => pairs.output_for[index] is not none) { continue }
     if group.output.all(index => pairs.expected_for[index] is not none) { continue }
@@ -155,14 +146,15 @@ pub fn pair(expected: [Line], output: [Line], tolerance: Tolerance, edit pairs: 
     if group.expected is [wanted] and group.output is [found] {
       mismatch =
         in_order.first_mismatch(expected[wanted].text, output[found].text, Policy { tolerance })
-      if mismatch is none { pairs.pair(wanted, found) }
+      if mismatch is none { close.pair(wanted, found) }
       continue
     }
 
-    var own = group.own_pairs(pairs)
-    own.maximize(group.space(expected, output, tolerance))
+    own = matching.largest_matching(group.space(expected, output, tolerance))
     for row, partner in own.output_for {
-      if partner is some(other) { pairs.pair(group.expected[row], group.output[other]) }
+      if partner is some(other) { close.pair(group.expected[row], group.output[other]) }
     }
   }
+
+  pairs.extend_by(close)
 }

@@ -29,24 +29,46 @@ fn unpaired(partners: [Size?]) -> List<Size> {
   indexes
 }
 
-// Pairs as many lines as possible. In `space`, each expected line is a box, and may be paired with
-// any line of the output whose point is inside it. A line that has a partner always keeps one.
-//
-// Taking the first line that fits isn't enough, since it may be the only fit for a later line. So
-// this goes on to move lines aside, by Hopcroft and Karp's algorithm.
-pub fn Matching.maximize(edit self, space: Space) {
-  widths = space.box_widths()
-  @pair_greedily(space, widths)
-  while @first_missing() is not none and @first_extra() is not none {
-    missing = unpaired(@output_for)
-    layers = @reachable_layers(space, widths, missing)
-    if not layers.any(layer => layer.any(output => @expected_for[output] is none)) { return }
-    var untried = layers.map(layer => PointSet(space, widths, layer))
-    for expected in missing { @augment(space, edit untried, expected) }
+// Grows this matching wherever `other` shows how to. A line that has a partner always keeps one.
+pub fn Matching.extend_by(edit self, other: Matching) {
+  var moves = List<(Size, Size)>()
+  for missing in unpaired(@output_for) {
+    var seeker: Size? = missing
+    while seeker is some(expected) and other.output_for[expected] is some(output) {
+      moves.push((expected, output))
+      seeker = @expected_for[output]
+    }
+
+    if seeker is none {
+      for (expected, output) in moves { @pair(expected, output) }
+    }
+
+    moves.clear()
   }
 }
 
-// The boxes that end first choose first, and take low points, which seldom spoils a later choice.
+// Pairs as many lines as possible. In `space`, each expected line is a box, and may be paired with
+// any line of the output whose point is inside it.
+//
+// Taking the first line that fits isn't enough, since it may be the only fit for a later line. So
+// this goes on to move lines aside, by Hopcroft and Karp's algorithm. Each round of that is costly,
+// which makes a good start worth having.
+pub fn largest_matching(space: Space) -> Matching {
+  widths = space.box_widths()
+  var pairs = Matching(space.spans.size / space.axes, space.coordinates.size / space.axes)
+  pairs.pair_greedily(space, widths)
+  while pairs.first_missing() is not none and pairs.first_extra() is not none {
+    missing = unpaired(pairs.output_for)
+    layers = pairs.reachable_layers(space, widths, missing)
+    if not layers.any(layer => layer.any(output => pairs.expected_for[output] is none)) { break }
+    var untried = layers.map(layer => PointSet(space, widths, layer))
+    for expected in missing { pairs.augment(space, edit untried, expected) }
+  }
+
+  pairs
+}
+
+// The boxes that end first choose first, and take low points. With one axis, nothing is better.
 fn Matching.pair_greedily(edit self, space: Space, widths: [Int]) {
   var free = PointSet(space, widths, unpaired(@expected_for)), missing = unpaired(@output_for)
   missing.sort_by_int(expected => space.box(expected)[0].high)

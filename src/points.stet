@@ -62,7 +62,11 @@ fn PointSet.add_node(edit self, space: Space, box_widths: [Int], start: Size, en
     }
   }
 
-  if end - start <= leaf_size { return }
+  if end - start <= leaf_size {
+    @members[start..end].sort_by(member => space.point(member)[0])
+    return
+  }
+
   axis = axis_to_split(bounds, box_widths)
   half = (end - start) / 2
   sorted.select_nth(
@@ -86,7 +90,7 @@ fn axis_to_split(bounds: [Span], box_widths: [Int]) -> Size {
   best
 }
 
-// Removes a point that's inside the box, and returns it. With one axis, it's from the lowest leaf.
+// Removes a point that's inside the box, and returns it. With one axis, it's the lowest one.
 pub fn PointSet.take_inside(edit self, space: Space, box: Size) -> Size? {
   if @nodes.is_empty() { none } else { @take_below(0, space, space.box(box)) }
 }
@@ -98,7 +102,8 @@ fn PointSet.take_below(edit self, node: Size, space: Space, box: [Span]) -> Size
     try (@take_below(node + 1, space, box) else @take_below(second, space, box))
   } else {
     edit leaf = @members[start..start + remaining]
-    leaf.swap(try leaf.find_where(member => is_inside(space.point(member), box)), remaining - 1)
+    found = try leaf.find_where(member => is_inside(space.point(member), box))
+    for at in found + 1..remaining { leaf.swap(at - 1, at) }
     leaf[remaining - 1]
   }
 
