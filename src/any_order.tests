@@ -43,6 +43,14 @@ test "moved lines keep their labels and their whole numbers" {
   expect first_difference("1\n2.0\n", "2.05\n1.05\n", within_a_tenth) == :missing_line(1, 2)
 }
 
+test "moved whole numbers are told apart by their last digit, however long they are" {
+  start = each("", "-") + "7".repeat(each(16, 30, 1500))
+  expected = "{start}2\n{start}3\n{start}1\n"
+  expect first_difference(expected, "{start}3.\n{start}1.\n{start}2.\n", within_a_tenth) is none
+  expect first_difference(expected, "{start}4.\n{start}1.\n{start}2.\n", within_a_tenth)
+    == :missing_line(2, 1)
+}
+
 type Tenths = Int where -3 <= it <= 3
 type Drift = Int where -1 <= it <= 1
 

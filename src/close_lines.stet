@@ -55,6 +55,8 @@ fn next_column(all_lines: [Line], members: [Size], edit cursors: [Size]) -> List
     cells.push(Cell { number: next_number(all_lines[member].text, edit cursors[row]), row })
   }
 
+  // A radix sort does nearly all of the work.
+  cells.sort_by_int(cell => cell.number.rough_order())
   cells.sort_with((a, b) => a.number.compare(b.number) < 0)
   cells
 }

@@ -113,6 +113,14 @@ fn Number.compare_long(self, other: Number) -> Int {
 
 pub fn Number.equals(self, other: Number) -> Bool { @compare(other) == 0 }
 
+// Returns a sort key that agrees with `compare`, except that it ties numbers that are very close,
+// or whose exponents are extreme.
+pub fn Number.rough_order(self) -> Int {
+  scale = @head.exponent.clamp(-1000, 1000)
+  leading_bits = if scale == @head.exponent { @head.significand.abs() >> 10 } else { 0 }
+  @head.significand.sign() * (((scale + 1001) << 50) + leading_bits)
+}
+
 // The value size * 10^exponent, where 0 <= size < 10^wide_digits.
 data Amount { size: i128, exponent: Int }
 

@@ -6,6 +6,10 @@ const leaf_size = 8
 // The coordinates `low..high` along one axis. A box has a Span for each axis.
 pub data Span { low: Size, high: Size }
 
+fn Span.joined(self, other: Span) -> Span {
+  Span { low: min(@low, other.low), high: max(@high, other.high) }
+}
+
 // Some points and boxes, each known by its index. The lists have `axes` items for each of them.
 pub data Space { axes: Size, coordinates: List<Size>, spans: List<Span> } where axes > 0
 
@@ -54,20 +58,15 @@ pub fn PointSet.new(space: Space, box_widths: [Int], take members: List<Size>) -
 fn PointSet.add_node(edit self, space: Space, box_widths: [Int], start: Size, end: Size) {
   node = @nodes.size
   @nodes.push(Node { start, remaining: end - start, second_child: none })
-  for at in space.point(@members[start]) { @bounds.push(Span { low: at, high: at + 1 }) }
-  edit bounds = @bounds[node * space.axes..]
-  for member in @members[start..end] {
-    for axis, at in space.point(member) {
-      bounds[axis] = Span { low: min(bounds[axis].low, at), high: max(bounds[axis].high, at + 1) }
-    }
-  }
-
   if end - start <= leaf_size {
     @members[start..end].sort_by(member => space.point(member)[0])
+    add_bounds(edit @bounds, space, @members[start..end], step: 1)
     return
   }
 
-  axis = axis_to_split(bounds, box_widths)
+  // A sample is enough to choose an axis by. The children then supply the true bounds.
+  add_bounds(edit @bounds, space, @members[start..end], step: (end - start) / leaf_size)
+  axis = axis_to_split(@bounds[node * space.axes..], box_widths)
   half = (end - start) / 2
   sorted.select_nth(
     edit @members[start..end],
@@ -75,8 +74,25 @@ fn PointSet.add_node(edit self, space: Space, box_widths: [Int], start: Size, en
     (a, b) => space.point(a)[axis] < space.point(b)[axis],
   )
   @add_node(space, box_widths, start, start + half)
-  @nodes[node].second_child = @nodes.size
+  second_child = @nodes.size
+  @nodes[node].second_child = second_child
   @add_node(space, box_widths, start + half, end)
+  for offset in 0..space.axes {
+    first = @bounds[(node + 1) * space.axes + offset]
+    second = @bounds[second_child * space.axes + offset]
+    @bounds[node * space.axes + offset] = first.joined(second)
+  }
+}
+
+// Appends a box around every `step`th of the points.
+fn add_bounds(edit bounds: List<Span>, space: Space, points: [Size], step: Size) {
+  for at in space.point(points[0]) { bounds.push(Span { low: at, high: at + 1 }) }
+  edit box = bounds[bounds.size - space.axes..]
+  for index in step..points.size by step {
+    for axis, at in space.point(points[index]) {
+      box[axis] = box[axis].joined(Span { low: at, high: at + 1 })
+    }
+  }
 }
 
 // Chooses the axis along which the fewest boxes are likely to cross a split.
