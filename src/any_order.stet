@@ -49,6 +49,12 @@ fn unpaired_lines(expected: [u8], output: [u8], earlier_lines: Int, policy: Poli
 }
 
 pub fn first_difference(expected: [u8], output: [u8], policy: Policy) -> Difference? {
+  // An exact match passes under every policy.
+  claim if expected == output { result is none }
+
+  // Ignoring line order never turns a pass into a failure.
+  claim if in_order.first_mismatch(expected, output, policy) is none { result is none }
+
   if in_order.first_mismatch(expected, output, policy) is none { return none }
 
   // The lines that both begin with can be left out, unless there's a tolerance. Then a line may

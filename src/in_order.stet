@@ -30,14 +30,22 @@ inline fn is_in_token(text: [u8], at: Size) -> Bool {
 inline fn is_line_start(text: [u8], at: Size) -> Bool { at == 0 or text[at - 1] == '\n' }
 
 // Returns how far both texts can be skipped: to the end of the last whole token or line break in
-// the prefix that they share.
-inline fn skippable_size(expected: [u8], output: [u8], ignores_case: Bool) -> Size {
+// the prefix that they share. Returns none if that prefix is all there is.
+inline fn skippable_size(expected: [u8], output: [u8], ignores_case: Bool) -> Size? {
+  claim if expected == output { result is none }
+  claim if result is none and not ignores_case { expected == output }
+  claim if result is some(skipped) {
+    skipped <= min(expected.size, output.size)
+      and (ignores_case or expected[..skipped] == output[..skipped])
+  }
+
   var size = if ignores_case {
     scanning.shared_prefix_any_case(expected, output)
   } else {
     scanning.shared_prefix(expected, output)
   }
 
+  if size == expected.size and size == output.size { return none }
   if is_in_token(expected, size) or is_in_token(output, size) {
     size = scanning.token_start(expected, size)
   }
@@ -47,11 +55,23 @@ inline fn skippable_size(expected: [u8], output: [u8], ignores_case: Bool) -> Si
 
 // Returns the first difference that the policy doesn't excuse.
 pub simd fn first_mismatch(expected: [u8], output: [u8], policy: Policy) -> Mismatch? {
+  // An exact match passes under every policy.
+  claim if expected == output { result is none }
+
+  // Nothing else passes unless the teacher has allowed something.
+  claim if policy == Policy {} and result is none { expected == output }
+
   var expected_at: Size = 0, output_at: Size = 0
   loop {
-    skipped = skippable_size(expected[expected_at..], output[output_at..], policy.ignores_case)
+    invariant if expected == output { expected_at == 0 and output_at == 0 }
+    invariant if policy == Policy {} {
+      expected_at == output_at and expected[..expected_at] == output[..output_at]
+    }
+
+    skipped = try skippable_size(expected[expected_at..], output[output_at..], policy.ignores_case)
     expected_at += skipped
     output_at += skipped
+    prove if policy == Policy {} { expected[..expected_at] == output[..output_at] }
 
     // These only disagree once a text has ended without a line break.
     starts_line = is_line_start(expected, expected_at) or is_line_start(output, output_at)
@@ -87,6 +107,9 @@ pub simd fn first_mismatch(expected: [u8], output: [u8], policy: Policy) -> Mism
     }
 
     if fault is some(kind) { return Mismatch { kind, expected_at, output_at } }
+    prove if policy == Policy {} { wanted == found and expected_start == output_start }
+    prove if policy == Policy {} { expected[..expected_start] == output[..output_start] }
+    prove if policy == Policy {} { expected[..expected_end] == output[..output_end] }
     expected_at = expected_end + Int(wanted == :line_break)
     output_at = output_end + Int(found == :line_break)
   }

@@ -31,17 +31,27 @@ inline fn find_first(from: Size, to: Size, is_wanted: fn(Int) -> Bool) -> Size {
 
 // Returns how many bytes the two texts share at their start.
 pub inline fn shared_prefix(left: [u8], right: [u8]) -> Size {
+  claim result <= min(left.size, right.size)
+  claim every at in 0..result { left[at] == right[at] }
+  claim result == min(left.size, right.size) or left[result] != right[result]
+
   find_first(0, min(left.size, right.size), at => left[at] != right[at])
 }
 
 // Like `shared_prefix`, but an ASCII letter is the same in either case.
 pub inline fn shared_prefix_any_case(left: [u8], right: [u8]) -> Size {
+  claim result <= min(left.size, right.size)
+  claim result == min(left.size, right.size) or left[result] != right[result]
+
   find_first(0, min(left.size, right.size), at => lower(left[at]) != lower(right[at]))
 }
 
 // Returns the end of the token at `from`, which is `from` itself if there's no token there.
 pub inline fn token_end(text: [u8], from: Size) -> Size {
   require from <= text.size
+
+  claim from <= result <= text.size
+  claim if from < text.size and is_space(text[from]) { result == from }
 
   find_first(from, text.size, at => is_space(text[at]))
 }

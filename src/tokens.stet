@@ -19,6 +19,8 @@ fn is_close(expected: [u8], found: [u8], tolerance: Tolerance) -> Bool {
 }
 
 pub fn matches(expected: [u8], found: [u8], policy: Policy) -> Bool {
+  claim if policy == Policy {} { result == (expected == found) }
+
   expected == found
     or (policy.tolerance is some(tolerance) and is_close(expected, found, tolerance))
     or (policy.ignores_case and equal_in_any_case(expected, found))
