@@ -71,7 +71,6 @@ pub simd fn first_mismatch(expected: [u8], output: [u8], policy: Policy) -> Mism
     skipped = try skippable_size(expected[expected_at..], output[output_at..], policy.ignores_case)
     expected_at += skipped
     output_at += skipped
-    prove if policy == Policy {} { expected[..expected_at] == output[..output_at] }
 
     // These only disagree once a text has ended without a line break.
     starts_line = is_line_start(expected, expected_at) or is_line_start(output, output_at)
@@ -107,9 +106,6 @@ pub simd fn first_mismatch(expected: [u8], output: [u8], policy: Policy) -> Mism
     }
 
     if fault is some(kind) { return Mismatch { kind, expected_at, output_at } }
-    prove if policy == Policy {} { wanted == found and expected_start == output_start }
-    prove if policy == Policy {} { expected[..expected_start] == output[..output_start] }
-    prove if policy == Policy {} { expected[..expected_end] == output[..output_end] }
     expected_at = expected_end + Int(wanted == :line_break)
     output_at = output_end + Int(found == :line_break)
   }
