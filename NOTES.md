@@ -8,6 +8,10 @@ SPEC.md is a brief, so these were decided here. The owner may want another answe
 - **Is `7.0` or `007` right where `7` is expected?** Only if the policy allows some numeric error.
   Numbers are then compared by value, and an expected whole number allows an error of zero.
 - **Is the number in `x=1.5,` a number?** No. Only white space separates tokens, so that's a word.
+- **May an output be too large to grade?** In a class, yes, or one student's file could use up the
+  memory and stop the run. It's then `UNGRADED` and not failed, even if it would have passed, and
+  `--memory-mb` raises the limit. This takes a huge line, or a huge output whose line order is ignored.
+- **May students see the hints?** They quote the answer, so the report is for the teacher to pass on.
 
 ## Rules that must always hold
 1. A student whose output is exactly the expected answer passes.
@@ -19,3 +23,19 @@ SPEC.md is a brief, so these were decided here. The owner may want another answe
    together only if they first went wrong at the same place.
 7. Nothing that a student leaves in their folder changes another's verdict, gets a file outside the
    folder graded, or sends control codes to the teacher's terminal.
+
+## Other rules
+- A number looks like `7`, `-0.25`, `.5`, `3.` or `+1.5E-9`. `nan`, `inf`, `0x1f` and anything with an
+  exponent of over 18 digits are words.
+- An allowed error has at most 18 significant digits, and a policy can't give a rule twice.
+- Case is folded a letter at a time, so `ß` doesn't match `SS`. In a token that isn't UTF-8, only
+  ASCII letters have another case.
+- When line order is ignored, as many lines as possible are paired, and the hint names the first
+  that's left on each side. A line that the student printed exactly, and often enough, is never
+  named. If several close lines compete for one partner, any of them may be.
+- When line order is ignored but spacing isn't, the output ends with a line break just if the answer does.
+- A hint shows about 40 bytes of a long token or line, around the first difference.
+- The largest group is listed first. Missing and ungraded outputs are in no group.
+- Names that start with a dot are skipped, and so are plain files beside the students' folders.
+- A bad policy, or one with no answer, stops `class` before it grades anyone.
+- An output with a second hard link is ungraded, since it could be a link to the answer.

@@ -51,6 +51,11 @@ test "moved whole numbers are told apart by their last digit, however long they 
     == :missing_line(2, 1)
 }
 
+test "of many copies of a close line, the second is the first extra one" {
+  expect first_difference("1.0\n", "1.05\n1.05\n2.05\n" + "1.05\n".repeat(6), within_a_tenth)
+    == :extra_line(2)
+}
+
 type Tenths = Int where -3 <= it <= 3
 type Drift = Int where -1 <= it <= 1
 
@@ -77,4 +82,33 @@ test "verdicts match the plain comparison" (sample: Sample, rules: Rules, seed: 
   output = samples.shuffled(ordered, seed)
   expect (first_difference(expected, output, policy_of(rules)) is none)
     == model.passes_in_any_order(expected, output, rules)
+}
+
+type Value = Int where 1 <= it <= 3
+
+// Returns the number of the first line that `others` has too few copies of.
+fn first_surplus(values: [Value], others: [Value]) -> Int? {
+  for index, value in values {
+    if values[..index + 1].count(v => v == value) > others.count(v => v == value) {
+      return index + 1
+    }
+  }
+
+  none
+}
+
+test "the lines that are named are the first to run out of partners" (
+  wanted: List<Value>,
+  found: List<Value>,
+) {
+  difference: Difference? = match (first_surplus(wanted, found), first_surplus(found, wanted)) {
+    (some(missing), extra) => :missing_line(missing, extra)
+    (none, some(extra)) => :extra_line(extra)
+    (none, none) => none
+  }
+
+  expected = wanted.map(value => "{value}.0\n").join("")
+  exact = found.map(value => "{value}.0\n").join("")
+  expect first_difference(expected, exact, strict) == difference
+  expect first_difference(expected, exact.replace(".0", ".05"), within_a_tenth) == difference
 }

@@ -59,7 +59,7 @@ fn PointSet.add_node(edit self, space: Space, box_widths: [Int], start: Size, en
   node = @nodes.size
   @nodes.push(Node { start, remaining: end - start, second_child: none })
   if end - start <= leaf_size {
-    @members[start..end].sort_by(member => space.point(member)[0])
+    @members[start..end].sort_by(member => (space.point(member)[0], member))
     add_bounds(edit @bounds, space, @members[start..end], step: 1)
     return
   }
@@ -71,7 +71,7 @@ fn PointSet.add_node(edit self, space: Space, box_widths: [Int], start: Size, en
   sorted.select_nth(
     edit @members[start..end],
     half,
-    (a, b) => space.point(a)[axis] < space.point(b)[axis],
+    (a, b) => (space.point(a)[axis], a) < (space.point(b)[axis], b),
   )
   @add_node(space, box_widths, start, start + half)
   second_child = @nodes.size
@@ -107,6 +107,7 @@ fn axis_to_split(bounds: [Span], box_widths: [Int]) -> Size {
 }
 
 // Removes a point that's inside the box, and returns it. With one axis, it's the lowest one.
+// Equal points are taken in order, so that a hint blames the later copy of a repeated line.
 pub fn PointSet.take_inside(edit self, space: Space, box: Size) -> Size? {
   if @nodes.is_empty() { none } else { @take_below(0, space, space.box(box)) }
 }
