@@ -23,14 +23,11 @@ fn grade_output(class: io.Folder, student: Str, exercise: Exercise) -> Verdict {
 
   // The folder follows no symbolic link, but a hard one could lead to the answer itself.
   if file_details.metadata_of(file).links > 1 { return :ungraded("it's a hard link") }
-  var at = 0
-  mistake = grading.first_mistake(exercise.answer, exercise.policy, (edit pending) => {
-    old_size = pending.size
-    has_more = file.read_more(at, edit pending)
-    at += pending.size - old_size
-    has_more
-  })
-
+  mistake = grading.first_mistake(
+    exercise.answer,
+    exercise.policy,
+    (at, edit into) => file.read_at(at, edit into),
+  )
   if mistake is some(first) { :failed(first) } else { :passed }
 }
 

@@ -1,56 +1,83 @@
 // Grades one output as it's read.
 import ./any_order
+import ./batches { Batches }
 import ./in_order { Mismatch }
 import ./mistakes { Mistake }
 import ./policy { Policy }
 import ./scanning
 
-// This compares a batch of whole lines at a time, so the output stays in the processor's cache, and
-// whatever follows a mistake is never read.
+// Whatever follows a mistake is never read.
 fn first_mistake_in_order<E>(
   expected: [u8],
   policy: Policy,
-  read_more: fn(edit List<u8>) -> Bool fails E,
+  read_at: fn(Size, edit [u8]) -> Size fails E,
 ) -> Mistake? {
-  var pending = List<u8>(), matched: Size = 0, earlier_lines = 0
+  var output = Batches()
+  shared = skip_shared(expected, edit output, read_at)
+  var matched = shared, later_lines = 0
   loop {
-    old_size = pending.size
-    has_more = read_more(edit pending)
-    var batch_size = pending.size
-    if has_more {
-      last_break = pending[old_size..].find_last('\n') else continue
-      batch_size = old_size + last_break + 1
-    }
-
-    batch = pending[..batch_size]
+    batch = output.current()
     if in_order.first_mismatch(expected[matched..], batch, policy) is some(mismatch) {
       matched += mismatch.expected_at
 
       // It's no mistake for a batch to run out, if there's another to come.
-      if not (has_more and mismatch.output_at == batch.size) {
+      if output.is_last or mismatch.output_at < batch.size {
         in_answer = Mismatch { ..mismatch, expected_at: matched }
+        earlier_lines = scanning.count_line_breaks(expected[..shared]) + later_lines
         return mistakes.explain(in_answer, expected, batch, earlier_lines, policy)
       }
     } else {
-      if not has_more { return none }
+      if output.is_last { return none }
       matched = expected.size
     }
 
-    earlier_lines += scanning.count_line_breaks(batch)
-    pending.remove_range(0, batch_size)
+    later_lines += scanning.count_line_breaks(batch)
+    output.advance(read_at)
   }
 }
 
-// Returns none if the output passes. `read_more` adds the next piece of the output to a list, or
-// returns false at its end.
+// Reads as far as the first batch that isn't exactly as expected, or else the last one. Returns how
+// many bytes came before it.
+fn skip_shared<E>(
+  expected: [u8],
+  edit output: Batches,
+  read_at: fn(Size, edit [u8]) -> Size fails E,
+) -> Size {
+  var shared: Size = 0
+  loop {
+    output.advance(read_at)
+    if output.is_last or not expected[shared..].starts_with(output.current()) { return shared }
+    shared += output.current().size
+  }
+}
+
+fn first_mistake_in_any_order<E>(
+  expected: [u8],
+  policy: Policy,
+  read_at: fn(Size, edit [u8]) -> Size fails E,
+) -> Mistake? {
+  if is_exact(expected, read_at) { return none }
+  output = batches.read_all(read_at)
+  difference = try any_order.first_difference(expected, output, policy)
+  mistakes.explain_any_order(difference, expected, output)
+}
+
+fn is_exact<E>(expected: [u8], read_at: fn(Size, edit [u8]) -> Size fails E) -> Bool {
+  var output = Batches()
+  shared = skip_shared(expected, edit output, read_at)
+  output.is_last and expected[shared..] == output.current()
+}
+
+// Returns none if the output passes. `read_at` is as for `Batches.advance`, except that it's asked
+// for the same bytes again if the policy ignores line order.
 pub fn first_mistake<E>(
   expected: [u8],
   policy: Policy,
-  read_more: fn(edit List<u8>) -> Bool fails E,
+  read_at: fn(Size, edit [u8]) -> Size fails E,
 ) -> Mistake? {
-  if not policy.ignores_line_order { return first_mistake_in_order(expected, policy, read_more) }
-  var output = List<u8>()
-  while read_more(edit output) {}
-  difference = try any_order.first_difference(expected, output, policy)
-  mistakes.explain_any_order(difference, expected, output)
+  if policy.ignores_line_order {
+    first_mistake_in_any_order(expected, policy, read_at)
+  } else {
+    first_mistake_in_order(expected, policy, read_at)
+  }
 }

@@ -7,12 +7,8 @@ const any_spacing = Policy { ignores_spacing: true }
 type PieceSize = Int where 1 <= it <= 1000
 
 fn grade(expected: [u8], output: [u8], policy: Policy, piece_size: PieceSize = 1000) -> Mistake? {
-  var at = 0
-  first_mistake(expected, policy, (edit pending) => {
-    piece = output[at..].first_items(piece_size)
-    pending.extend(piece)
-    at += piece.size
-    not piece.is_empty()
+  first_mistake(expected, policy, (at, edit into) => {
+    batches.read_from(output, at, edit into.first_items(piece_size))
   })
 }
 
@@ -67,11 +63,8 @@ test "a hint shows the part of a long token that's wrong" {
 }
 
 test "an endless output is only read as far as its first mistake" {
-  mistake = first_mistake("y\ny\n", strict, (edit pending) => {
-    pending.extend("y\n")
-    true
-  })
-
+  mistake =
+    first_mistake("y\ny\n", strict, (_, edit into) => batches.read_from("y\n", 0, edit into))
   expect mistake?.place == :past_end
 }
 

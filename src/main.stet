@@ -1,9 +1,11 @@
 import cli
 import io
 import system
+import ./batches
 import ./classroom
-import ./exercises { SetupError }
+import ./exercises { Exercise, SetupError }
 import ./grading
+import ./mistakes { Mistake }
 import ./report
 
 // Compares students' output with the expected answers, excusing only what each policy allows.
@@ -46,17 +48,28 @@ fn grade_class(answers: Path, class_folder: Path, options: ClassOptions) -> Outc
   if passes.all((_, count) => count == names.size) { :passed } else { :failed }
 }
 
+// The reader may be a pipe, which can only be read once.
+fn first_mistake_in_stream(exercise: Exercise, take reader: io.Reader) -> Mistake? {
+  if exercise.policy.ignores_line_order {
+    output = reader.read_all()
+    return grading.first_mistake(
+      exercise.answer,
+      exercise.policy,
+      (at, edit into) => batches.read_from(output, at, edit into),
+    )
+  }
+
+  grading.first_mistake(exercise.answer, exercise.policy, (_, edit into) => {
+    _ = reader.fill(1)
+    size = batches.read_from(reader.buffered(), 0, edit into)
+    reader.skip(size)
+    size
+  })
+}
+
 fn check_output(answers: Path, name: Str, output: Path?) -> Outcome {
   exercise = exercises.load(answers, name)
-  var reader = io.reader_or_stdin(output)
-  mistake = grading.first_mistake(exercise.answer, exercise.policy, (edit pending) => {
-    _ = reader.fill(1)
-    size = reader.buffered().size
-    pending.extend(reader.buffered())
-    reader.skip(size)
-    size > 0
-  })
-
+  mistake = first_mistake_in_stream(exercise, io.reader_or_stdin(output))
   io.write_stdout(if mistake is some(first) { "FAIL  {first.message()}\n" } else { "pass\n" })
   if mistake is none { :passed } else { :failed }
 }

@@ -1,0 +1,80 @@
+// Cuts a text into batches of whole lines, each small enough to stay in the processor's cache.
+
+pub const usual_size = 16 << 10
+
+const first_read_size = 4 << 10
+const max_read_size = 128 << 10
+const cache_line = 64
+
+// Returns the size of the whole lines that fit in `limit` bytes, or else of the first line.
+pub fn first_batch_size(text: [u8], limit: Size) -> Size? {
+  1 + try (text.first_items(limit).find_last('\n') else text.find('\n'))
+}
+
+// Reads an output through one buffer. The batch is `buffer[start..end]`, and the bytes from there
+// to `filled` come next. The last batch is what follows the last line break, and is often empty.
+pub type Batches {
+  buffer: List<u8> = [],
+  start: Size = 0,
+  end: Size = 0,
+  filled: Size = 0,
+  bytes_read: Size = 0,
+  pub readonly is_last: Bool = false,
+}
+
+pub fn Batches.new() -> Batches { Batches {} }
+
+pub fn Batches.current(self) -> [u8] { @buffer[@start..@end] }
+
+// Moves on to the next batch. `read_at` copies some of the output, from an offset, into a buffer.
+// It returns how many bytes it copied, which is 0 at the end. The offsets never skip or go back.
+pub fn Batches.advance<E>(edit self, read_at: fn(Size, edit [u8]) -> Size fails E) {
+  @start = @end
+  loop {
+    if first_batch_size(@buffer[@end..@filled], usual_size) is some(size) {
+      @end += size
+      return
+    }
+
+    @end = @filled
+    wanted = @bytes_read.clamp(first_read_size, max_read_size)
+    @make_room(wanted)
+    size = read_at(@bytes_read, edit @buffer[@filled..@filled + wanted])
+    @bytes_read += size
+    @filled += size
+    if size == 0 {
+      @is_last = true
+      return
+    }
+  }
+}
+
+// Moves an unfinished line to the front. It ends on a cache line, where a read is quickest.
+fn Batches.make_room(edit self, size: Size) {
+  kept = @filled - @start
+  end = kept.round_up(cache_line)
+  if end < @filled {
+    @buffer.copy_items(@start, end - kept, kept)
+    (@start, @end, @filled) = (end - kept, end, end)
+  }
+
+  @buffer.grow_to(@filled + size, 0)
+}
+
+// A `read_at` for an output that's in memory.
+pub fn read_from(text: [u8], at: Size, edit into: [u8]) -> Size {
+  piece = text[at..].first_items(into.size)
+  into[..piece.size].copy_from(piece)
+  piece.size
+}
+
+pub fn read_all<E>(read_at: fn(Size, edit [u8]) -> Size fails E) -> List<u8> {
+  var text = List<u8>()
+  loop {
+    at = text.size
+    text.grow_by(at.clamp(first_read_size, max_read_size), 0)
+    size = read_at(at, edit text[at..])
+    text.truncate(at + size)
+    if size == 0 { return text }
+  }
+}
