@@ -2,6 +2,7 @@
 
 pub const usual_size = 16 << 10
 
+pub const max_outlined_size = 2 * usual_size
 const first_read_size = 4 << 10
 const max_read_size = 128 << 10
 const cache_line = 64

@@ -23,11 +23,7 @@ fn grade_output(class: io.Folder, student: Str, exercise: Exercise) -> Verdict {
 
   // The folder follows no symbolic link, but a hard one could lead to the answer itself.
   if file_details.metadata_of(file).links > 1 { return :ungraded("it's a hard link") }
-  mistake = grading.first_mistake(
-    exercise.answer,
-    exercise.policy,
-    (at, edit into) => file.read_at(at, edit into),
-  )
+  mistake = grading.first_mistake(exercise.answer, (at, edit into) => file.read_at(at, edit into))
   if mistake is some(first) { :failed(first) } else { :passed }
 }
 

@@ -1,5 +1,7 @@
 // Grades one output as it's read.
+import ./answers { Answer }
 import ./any_order
+import ./outlines { Outliner }
 import ./batches { Batches }
 import ./in_order { Mismatch }
 import ./mistakes { Mistake }
@@ -8,15 +10,21 @@ import ./scanning
 
 // Whatever follows a mistake is never read.
 fn first_mistake_in_order<E>(
-  expected: [u8],
-  policy: Policy,
+  answer: Answer,
   read_at: fn(Size, edit [u8]) -> Size fails E,
 ) -> Mistake? {
-  var output = Batches()
+  (expected, policy) = (answer.text[..], answer.policy)
+  var output = Batches(), outliner = Outliner(policy)
   shared = skip_shared(expected, edit output, read_at)
-  var matched = shared, later_lines = 0
+  var matched = shared, later_lines = 0, inexact_batches = 0
   loop {
     batch = output.current()
+    inexact_batches = if scanning.starts_with(expected[matched..], batch) {
+      0
+    } else {
+      inexact_batches + 1
+    }
+
     if in_order.first_mismatch(expected[matched..], batch, policy) is some(mismatch) {
       matched += mismatch.expected_at
 
@@ -33,6 +41,21 @@ fn first_mistake_in_order<E>(
 
     later_lines += scanning.count_line_breaks(batch)
     output.advance(read_at)
+
+    // Outlines only pay where differences are common. While they fail, they're tried less and less.
+    is_worth_outlining = inexact_batches > 1 and inexact_batches.is_power_of_two()
+    if answer.shortcut is some(:sequence(sequence)) and is_worth_outlining {
+      var position = sequence.position_of(expected, matched, edit outliner)
+      while not output.is_last and output.current().size <= batches.max_outlined_size {
+        outliner.read(output.current())
+        position = sequence.skip(position, outliner) else break
+        later_lines += outliner.line_breaks
+        inexact_batches = 1
+        output.advance(read_at)
+      }
+
+      matched = max(matched, sequence.offset_of(expected, position, policy))
+    }
   }
 }
 
@@ -46,7 +69,10 @@ fn skip_shared<E>(
   var shared: Size = 0
   loop {
     output.advance(read_at)
-    if output.is_last or not expected[shared..].starts_with(output.current()) { return shared }
+    if output.is_last or not scanning.starts_with(expected[shared..], output.current()) {
+      return shared
+    }
+
     shared += output.current().size
   }
 }
@@ -70,14 +96,10 @@ fn is_exact<E>(expected: [u8], read_at: fn(Size, edit [u8]) -> Size fails E) -> 
 
 // Returns none if the output passes. `read_at` is as for `Batches.advance`, except that it's asked
 // for the same bytes again if the policy ignores line order.
-pub fn first_mistake<E>(
-  expected: [u8],
-  policy: Policy,
-  read_at: fn(Size, edit [u8]) -> Size fails E,
-) -> Mistake? {
-  if policy.ignores_line_order {
-    first_mistake_in_any_order(expected, policy, read_at)
+pub fn first_mistake<E>(answer: Answer, read_at: fn(Size, edit [u8]) -> Size fails E) -> Mistake? {
+  if answer.policy.ignores_line_order {
+    first_mistake_in_any_order(answer.text, answer.policy, read_at)
   } else {
-    first_mistake_in_order(expected, policy, read_at)
+    first_mistake_in_order(answer, read_at)
   }
 }

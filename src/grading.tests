@@ -1,5 +1,6 @@
 import ./model { Rules }
 import ./samples { Piece, Sample, policy_of }
+import ./tables
 
 const strict = Policy {}
 const any_spacing = Policy { ignores_spacing: true }
@@ -7,7 +8,7 @@ const any_spacing = Policy { ignores_spacing: true }
 type PieceSize = Int where 1 <= it <= 1000
 
 fn grade(expected: [u8], output: [u8], policy: Policy, piece_size: PieceSize = 1000) -> Mistake? {
-  first_mistake(expected, policy, (at, edit into) => {
+  first_mistake(Answer(expected, policy, piece_size), (at, edit into) => {
     batches.read_from(output, at, edit into.first_items(piece_size))
   })
 }
@@ -63,8 +64,10 @@ test "a hint shows the part of a long token that's wrong" {
 }
 
 test "an endless output is only read as far as its first mistake" {
-  mistake =
-    first_mistake("y\ny\n", strict, (_, edit into) => batches.read_from("y\n", 0, edit into))
+  mistake = first_mistake(
+    Answer(copy "y\ny\n".bytes, strict),
+    (_, edit into) => batches.read_from("y\n", 0, edit into),
+  )
   expect mistake?.place == :past_end
 }
 
@@ -162,4 +165,40 @@ test "every pair of short texts is graded as the plain comparison grades it" {
 test "a hint doesn't depend on how the output arrives" (sample: Sample, rules: Rules) {
   (expected, output) = sample.texts()
   expect grade(expected, output, policy_of(rules), 1) == grade(expected, output, policy_of(rules))
+}
+
+// Grades the whole output at once, with no shortcut.
+fn plain_mistake(expected: [u8], output: [u8], policy: Policy) -> Mistake? {
+  if policy.ignores_line_order {
+    difference = try any_order.first_difference(expected, output, policy)
+    return mistakes.explain_any_order(difference, expected, output)
+  }
+
+  mistakes.explain(
+    try in_order.first_mismatch(expected, output, policy),
+    expected,
+    output,
+    0,
+    policy,
+  )
+}
+
+test "shortcuts change no verdict or hint on a table" (seed: u32, piece_size: PieceSize) {
+  for round in 0..10 {
+    tables.Table { answer, output, policy } = tables.any_table(10 * Int(seed) + round)
+    expect grade(answer, output, policy, piece_size) == plain_mistake(answer, output, policy)
+  }
+}
+
+test "shortcuts change no verdict or hint on a ragged text" (
+  sample: Sample,
+  rules: Rules,
+  piece_size: PieceSize,
+  seed: u8,
+) {
+  (expected, ordered) = sample.texts()
+  for policy in both_orders(rules) {
+    output = if policy.ignores_line_order { samples.shuffled(ordered, seed) } else { ordered }
+    expect grade(expected, output, policy, piece_size) == plain_mistake(expected, output, policy)
+  }
 }

@@ -50,16 +50,15 @@ fn grade_class(answers: Path, class_folder: Path, options: ClassOptions) -> Outc
 
 // The reader may be a pipe, which can only be read once.
 fn first_mistake_in_stream(exercise: Exercise, take reader: io.Reader) -> Mistake? {
-  if exercise.policy.ignores_line_order {
+  if exercise.answer.policy.ignores_line_order {
     output = reader.read_all()
     return grading.first_mistake(
       exercise.answer,
-      exercise.policy,
       (at, edit into) => batches.read_from(output, at, edit into),
     )
   }
 
-  grading.first_mistake(exercise.answer, exercise.policy, (_, edit into) => {
+  grading.first_mistake(exercise.answer, (_, edit into) => {
     _ = reader.fill(1)
     size = batches.read_from(reader.buffered(), 0, edit into)
     reader.skip(size)

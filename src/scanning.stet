@@ -3,6 +3,7 @@
 //
 // These are all `inline`, so call them from a `simd fn` to get the widest vectors.
 import masks
+import cpu/simd512
 
 const block_size = 32
 
@@ -107,3 +108,12 @@ pub inline fn line_start(text: [u8], end: Size) -> Size {
 }
 
 pub simd fn count_line_breaks(text: [u8]) -> Size { text.count(byte => byte == '\n') }
+
+// This is quicker than the prelude's on a long prefix that's likely to be there.
+pub simd fn starts_with(text: [u8], prefix: [u8]) -> Bool {
+  simd512.enable()
+  if prefix.size > text.size { return false }
+  var differences: u8 = 0
+  for at, byte in prefix { differences |= byte ^ text[at] }
+  differences == 0
+}

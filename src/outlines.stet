@@ -1,0 +1,167 @@
+// Reduces a batch of lines to an outline, which leaves out the spacing and ASCII case that a policy
+// ignores. Each line of an outline ends with a line break.
+//
+// The text is handled in blocks of 64 bytes, with a bit of a mask for each byte. Each stage is a
+// loop of its own, so that those which only combine masks can do eight blocks at once.
+import masks
+import cpu/filters
+import cpu/simd512
+import ./policy { Policy }
+import ./scanning
+
+const block_size = 64
+
+// Holds the latest outline. The rest is scratch space, which is kept from batch to batch. In `text`
+// and the masks, the batch has at least a block of line breaks on either side.
+pub type Outliner {
+  policy: Policy,
+  bytes: List<u8> = [],
+  size: Size = 0,
+  pub readonly line_breaks: Size = 0,  // in the batch, and not in its outline
+  text: List<u8> = [],
+  spaces: List<u64> = [],
+  breaks: List<u64> = [],
+  reached: List<u64> = [],
+  kept: List<u64> = [],
+}
+
+pub fn Outliner.new(policy: Policy) -> Outliner { Outliner { policy } }
+
+pub fn Outliner.outline(self) -> [u8] { @bytes[..@size] }
+
+pub fn Outliner.read(edit self, batch: [u8]) {
+  blocks = batch.size / block_size + 3
+  @make_room(blocks)
+  classify(batch, @policy, edit @text, edit @spaces[..blocks], edit @breaks[..blocks])
+  padding = (blocks - 2) * block_size - batch.size
+  @line_breaks = count_bits(@breaks[1..blocks - 1]) - padding
+  if @policy.ignores_spacing {
+    keep_separators(
+      @spaces[..blocks],
+      @breaks[..blocks],
+      edit @reached[..blocks],
+      edit @kept[..blocks],
+    )
+  } else {
+    lacks_break = not (batch.is_empty() or batch.ends_with("\n"))
+    @kept[..blocks].fill(all_bits)
+    @kept[blocks - 2] = all_bits >> (padding - 1) >> Int(not lacks_break)
+  }
+
+  @size = pack(@text[block_size..], @kept[1..blocks - 1], edit @bytes)
+}
+
+fn Outliner.make_room(edit self, blocks: Size) {
+  if blocks <= @kept.size { return }
+  @bytes.grow_to(blocks * block_size, 0)
+  @text.grow_to(blocks * block_size, 0)
+  @spaces.grow_to(blocks, 0)
+  @breaks.grow_to(blocks, 0)
+  @reached.grow_to(blocks, 0)
+  @kept.grow_to(blocks, 0)
+}
+
+const all_bits = u64.max_value()
+
+// Copies the batch to `text`, with a space for any blank and in lower case, as the policy allows.
+simd fn classify(
+  batch: [u8],
+  policy: Policy,
+  edit text: [u8],
+  edit spaces: [u64],
+  edit breaks: [u64],
+) {
+  require breaks.size == spaces.size,
+    spaces.size == batch.size / block_size + 3,
+    text.size >= spaces.size * block_size
+
+  simd512.enable()
+  whole = batch.size / block_size
+  var ending = [u8('\n'); 2 * block_size]
+  ending[..batch.size % block_size].copy_from(batch[whole * block_size..])
+  letters: u8 = if policy.ignores_case { 26 } else { 0 }
+  blanks: u8 = if policy.ignores_spacing { 5 } else { 0 }
+  for index in 0..whole {
+    (spaces[index + 1], breaks[index + 1]) = classify_block(
+      batch,
+      index * block_size,
+      letters,
+      blanks,
+      edit text,
+      (index + 1) * block_size,
+    )
+  }
+
+  for (index, from) in [(0, block_size), (whole + 1, 0), (whole + 2, block_size)] {
+    (spaces[index], breaks[index]) =
+      classify_block(ending, from, letters, blanks, edit text, index * block_size)
+  }
+}
+
+inline fn classify_block(
+  source: [u8],
+  from: Size,
+  letters: u8,
+  blanks: u8,
+  edit text: [u8],
+  to: Size,
+) -> (u64, u64) {
+  require from + block_size <= source.size, to + block_size <= text.size
+
+  var block = [u8(0); block_size]
+  for lane in 0..block_size { block[lane] = source[from + lane] }
+  for lane in 0..block_size {
+    byte = block[lane]
+    lowered = if byte -% 'A' < letters { byte | 0x20 } else { byte }
+    text[to + lane] = if (byte -% '\t' < blanks) & (byte != '\n') { ' ' } else { lowered }
+  }
+
+  (
+    masks.bitmask_x64(lane => scanning.is_space(block[lane])),
+    masks.bitmask_x64(lane => block[lane] == '\n'),
+  )
+}
+
+simd fn count_bits(bits: [u64]) -> Size {
+  simd512.enable()
+  bits.sum(mask => mask.count_ones())
+}
+
+// Sets the bits from each seed to the end of the run of bits that it's in.
+inline fn spread(seeds: u64, runs: u64) -> u64 { (((runs +% seeds) ^ runs) | seeds) & runs }
+
+// Keeps the tokens, and one byte of each run of white space: its first line break, or else its end.
+simd fn keep_separators(spaces: [u64], breaks: [u64], edit reached: [u64], edit kept: [u64]) {
+  require breaks.size == spaces.size, reached.size == spaces.size, kept.size == spaces.size
+
+  simd512.enable()
+  for index in 0..spaces.size { reached[index] = spread(breaks[index], spaces[index]) >> 63 }
+  if spaces[1..spaces.size - 2].any(mask => mask == all_bits) {
+    for index in 1..spaces.size {
+      if spaces[index] == all_bits { reached[index] |= reached[index - 1] }
+    }
+  }
+
+  for index in 1..spaces.size - 1 {
+    space = spaces[index]
+    after_break = spread(breaks[index] | (reached[index - 1] & space), space)
+    first_breaks = breaks[index] & ~((after_break <<% 1) | reached[index - 1])
+    before_space = (space >> 1) | (spaces[index + 1] <<% 63)
+    kept[index] = ~space | first_breaks | ~(before_space | after_break)
+  }
+}
+
+// Copies the bytes whose bits are set, and returns how many there are.
+simd fn pack(text: [u8], kept: [u64], edit packed: [u8]) -> Size {
+  require text.size >= kept.size * block_size
+
+  simd512.enable()
+  var size = 0
+  for index, mask in kept {
+    var block = [u8(0); block_size]
+    for lane in 0..block_size { block[lane] = text[index * block_size + lane] }
+    size = filters.append_selected_u8(block, mask, edit packed, size)
+  }
+
+  size
+}

@@ -1,0 +1,56 @@
+// An answer's outline, which lets a batch of an output be accepted without a look at its tokens.
+// It never rejects one: a batch that it can't vouch for is left to `in_order`.
+import ./batches
+import ./outlines { Outliner }
+import ./policy { Policy }
+import ./scanning
+
+// The start of a line in the outline.
+pub data Position { outline_at: Size }
+
+// Where one of the answer's batches starts, in its text and in its outline.
+data Mark { text_at: Size, position: Position }
+
+// The last mark is at the end of the answer's whole lines, which are all that's outlined.
+pub type Sequence { outline: List<u8>, marks: List<Mark> }
+
+pub fn Sequence.new(answer: [u8], policy: Policy, batch_size: Size) -> Sequence {
+  var sequence = Sequence { outline: [], marks: [] }, outliner = Outliner(policy), text_at: Size = 0
+  sequence.outline.reserve_exact(answer.size)
+  loop {
+    sequence.marks.push(Mark { text_at, position: Position { outline_at: sequence.outline.size } })
+    size = batches.first_batch_size(answer[text_at..], batch_size) else return sequence
+    outliner.read(answer[text_at..text_at + size])
+    sequence.outline.extend(outliner.outline())
+    text_at += size
+  }
+}
+
+// Returns the position after the outliner's batch, if that surely matches the lines at `start`.
+pub fn Sequence.skip(self, start: Position, batch: Outliner) -> Position? {
+  if not scanning.starts_with(@outline[start.outline_at..], batch.outline()) { return none }
+  Position { outline_at: start.outline_at + batch.outline().size }
+}
+
+// Only white space that the policy ignores may come between the start of a line and `text_at`.
+pub fn Sequence.position_of(
+  self,
+  answer: [u8],
+  text_at: Size,
+  edit outliner: Outliner,
+) -> Position {
+  mark = @marks[@marks.partition_point(mark => mark.text_at <= text_at) - 1]
+  outliner.read(answer[mark.text_at..scanning.line_start(answer, text_at)])
+  Position { outline_at: mark.position.outline_at + outliner.outline().size }
+}
+
+pub fn Sequence.offset_of(self, answer: [u8], position: Position, policy: Policy) -> Size {
+  mark = @marks[@marks.partition_point(mark => mark.position.outline_at <= position.outline_at) - 1]
+  var at = mark.text_at
+  for _ in 0..scanning.count_line_breaks(@outline[mark.position.outline_at..position.outline_at]) {
+    if policy.ignores_spacing { at = scanning.space_end(answer, at) }
+    at += answer[at..].find_or_end('\n') + 1
+  }
+
+  at
+}
