@@ -1,5 +1,7 @@
 // An expected answer, with whatever can be worked out once for the whole class.
 import ./batches
+import ./estimates { Margins }
+import ./numbers { Tolerance }
 import ./policy { Policy }
 import ./sequence { Sequence }
 
@@ -17,11 +19,15 @@ pub fn Answer.new(
   policy: Policy,
   batch_size: Size = batches.usual_size,
 ) -> Answer {
-  shortcut: Shortcut? = if policy.ignores_spacing and not policy.ignores_line_order {
-    :sequence(Sequence(text, policy, batch_size))
-  } else {
-    none
-  }
-
+  shortcut = shortcut_for(text, policy, batch_size)
   Answer { text, policy, shortcut }
+}
+
+fn shortcut_for(text: [u8], policy: Policy, batch_size: Size) -> Shortcut? {
+  margins = try Margins.of(policy.tolerance else Tolerance {})
+  if policy.ignores_line_order { return none }
+
+  // The plain comparison already races through differences in case.
+  if not policy.ignores_spacing and policy.tolerance is none { return none }
+  :sequence(Sequence(text, policy, margins, batch_size))
 }

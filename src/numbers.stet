@@ -79,6 +79,18 @@ pub fn Number.parse(text: [u8]) -> Number? {
   Number { text, head, has_tail, is_whole: point is none and not has_exponent }
 }
 
+const float_powers: List<F64> = List.filled_by(401, index => {
+  "1e{index - 200}".to_float() else panic("a power of ten is a number")
+})
+
+// Is off by a few parts in 10^16, but gives 0 below 1e-182 and may give an infinity above 1e200.
+pub fn ShortDecimal.estimate(self) -> F64 {
+  if @exponent < -200 { return 0.0 }
+  F64(@significand) * (float_powers.get(@exponent + 200) else F64.infinity())
+}
+
+pub fn Number.estimate(self) -> F64 { @head.estimate() }
+
 // `digits` are a number's significant digits as text, and `head` is its head.
 fn long_decimal(head: ShortDecimal, digits: [u8]) -> LongDecimal {
   LongDecimal {

@@ -1,35 +1,56 @@
 // An answer's outline, which lets a batch of an output be accepted without a look at its tokens.
 // It never rejects one: a batch that it can't vouch for is left to `in_order`.
 import ./batches
+import ./estimates { Margins }
 import ./outlines { Outliner }
 import ./policy { Policy }
 import ./scanning
 
 // The start of a line in the outline.
-pub data Position { outline_at: Size }
+pub data Position { outline_at: Size, value_at: Size }
+
+fn Position.after(self, batch: Outliner) -> Position {
+  Position {
+    outline_at: @outline_at + batch.outline().size,
+    value_at: @value_at + batch.estimates().size,
+  }
+}
 
 // Where one of the answer's batches starts, in its text and in its outline.
 data Mark { text_at: Size, position: Position }
 
 // The last mark is at the end of the answer's whole lines, which are all that's outlined.
-pub type Sequence { outline: List<u8>, marks: List<Mark> }
+pub type Sequence {
+  margins: Margins,
+  outline: List<u8> = [],
+  values: List<F64> = [],
+  marks: List<Mark> = [],
+}
 
-pub fn Sequence.new(answer: [u8], policy: Policy, batch_size: Size) -> Sequence {
-  var sequence = Sequence { outline: [], marks: [] }, outliner = Outliner(policy), text_at: Size = 0
+pub fn Sequence.new(answer: [u8], policy: Policy, margins: Margins, batch_size: Size) -> Sequence {
+  var sequence = Sequence { margins }, outliner = Outliner(policy)
+  var mark = Mark { text_at: 0, position: Position { outline_at: 0, value_at: 0 } }
   sequence.outline.reserve_exact(answer.size)
   loop {
-    sequence.marks.push(Mark { text_at, position: Position { outline_at: sequence.outline.size } })
-    size = batches.first_batch_size(answer[text_at..], batch_size) else return sequence
-    outliner.read(answer[text_at..text_at + size])
+    sequence.marks.push(mark)
+    size = batches.first_batch_size(answer[mark.text_at..], batch_size) else return sequence
+    outliner.read(answer[mark.text_at..][..size])
     sequence.outline.extend(outliner.outline())
-    text_at += size
+    sequence.values.extend(outliner.estimates())
+    mark = Mark { text_at: mark.text_at + size, position: mark.position.after(outliner) }
   }
 }
 
 // Returns the position after the outliner's batch, if that surely matches the lines at `start`.
 pub fn Sequence.skip(self, start: Position, batch: Outliner) -> Position? {
-  if not scanning.starts_with(@outline[start.outline_at..], batch.outline()) { return none }
-  Position { outline_at: start.outline_at + batch.outline().size }
+  end = start.after(batch)
+  is_match = scanning.starts_with(@outline[start.outline_at..], batch.outline())
+    and estimates.surely_allow_all(
+      @margins,
+      @values[start.value_at..end.value_at],
+      batch.estimates(),
+    )
+  if is_match { end } else { none }
 }
 
 // Only white space that the policy ignores may come between the start of a line and `text_at`.
@@ -41,7 +62,7 @@ pub fn Sequence.position_of(
 ) -> Position {
   mark = @marks[@marks.partition_point(mark => mark.text_at <= text_at) - 1]
   outliner.read(answer[mark.text_at..scanning.line_start(answer, text_at)])
-  Position { outline_at: mark.position.outline_at + outliner.outline().size }
+  mark.position.after(outliner)
 }
 
 pub fn Sequence.offset_of(self, answer: [u8], position: Position, policy: Policy) -> Size {

@@ -1,10 +1,13 @@
+import ./numbers { Tolerance }
+
 test "ordinary differences are accepted without the plain comparison" {
-  policy = Policy { ignores_spacing: true, ignores_case: true }
-  answer = "a 1\n\nb 2\nc 3\nd 4"
-  sequence = Sequence(answer, policy, each(1, 100))
+  policy = Policy.parse("ignore spacing\nignore case\nabsolute error 1e-6")
+  margins = Margins.of(policy.tolerance else Tolerance {}) else panic("the error is small")
+  answer = "a 1\n\nb 2.5\nc -3.0\nd 4"
+  sequence = Sequence(answer, policy, margins, each(1, 100))
   var outliner = Outliner(policy)
   start = sequence.position_of(answer, 5, edit outliner)
-  outliner.read(" B\t2\r\n\nC  3 \n")
+  outliner.read(" B\t2.5000009\r\n\nC  -2.9999999999999996 \n")
   end = sequence.skip(start, outliner) else panic("the lines match")
   expect answer[sequence.offset_of(answer, end, policy)..] == "d 4"
   expect sequence.skip(end, outliner) is none

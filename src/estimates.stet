@@ -1,0 +1,176 @@
+// Reads decimals as floats, eight at a time. An estimate settles a comparison only where its error
+// can't matter, and the rest are left to the exact arithmetic in `numbers`.
+//
+// An estimate is off by at most 2e-15 * (1 + its size). It's NaN just if the token isn't a number,
+// and it's infinite only for a number above 1e200.
+import cpu/filters
+import cpu/simd512
+import ./numbers { Number, Tolerance }
+import ./scanning
+
+// This covers the errors in two estimates, in a limit, and in the arithmetic on them.
+const slack = 5e-14
+
+// A larger relative error would magnify an estimate's by more than the slack.
+const max_relative = 4.0
+pub const max_size = 1e100
+
+pub type Margins { pub readonly absolute: F64, pub readonly relative: F64 }
+
+// Returns none if the tolerance is too large for estimates.
+pub fn Margins.of(tolerance: Tolerance) -> Margins? {
+  (absolute, relative) = (tolerance.absolute.estimate(), tolerance.relative.estimate())
+  if absolute <= max_size and relative <= max_relative {
+    Margins { absolute, relative }
+  } else {
+    none
+  }
+}
+
+inline fn Margins.limit(self, size: F64) -> F64 {
+  if @relative * size > @absolute { @relative * size } else { @absolute }
+}
+
+pub inline fn Margins.surely_allow(self, expected: F64, found: F64) -> Bool {
+  size = expected.abs()
+  (expected - found).abs() <= @limit(size) * (1.0 - slack) - slack * (size + 1.0)
+}
+
+pub simd fn surely_allow_all(margins: Margins, expected: [F64], found: [F64]) -> Bool {
+  require expected.size == found.size
+
+  simd512.enable()
+  var doubts: u64 = 0
+  for at, value in found {
+    doubts |= if margins.surely_allow(expected[at], value) { 0 } else { 1 }
+  }
+
+  doubts == 0
+}
+
+pub fn estimate(token: [u8]) -> F64 { Number.parse(token)?.estimate() else F64.nan() }
+
+const offsets: [u8; 64] = list_offsets()
+
+fn list_offsets() -> [u8; 64] {
+  var row = [u8(0); 64]
+  for lane in 0..64 { row[lane] = u8(lane) }
+  row
+}
+
+// Writes the position of each set bit, and returns how many there are. It needs room for 64 more.
+pub simd fn list_bits(bits: [u64], edit positions: [u32]) -> Size {
+  require bits.size < 1 << 26
+
+  simd512.enable()
+  var count: Size = 0, row = [u8(0); 64]
+  for index, mask in bits {
+    found = filters.append_selected_u8(offsets, mask, edit row, 0)
+    edit room = positions[count..count + 64]
+    for lane in 0..8 { room[lane] = u32(64 * index) | row[lane] }
+    if found > 8 {
+      for lane in 0..64 { room[lane] = u32(64 * index) | row[lane] }
+    }
+
+    count += found
+  }
+
+  count
+}
+
+// How many tokens are read at a time. A list of points or values needs this much spare room.
+pub const group_size = 32
+
+// Estimates the tokens around the first `count` points. `text` has a block of white space at each
+// end.
+pub simd fn estimate_all(text: [u8], count: Size, edit points: [u32], edit values: [F64]) {
+  simd512.enable()
+  if count == 0 { return }
+  points[count..count + group_size].fill(points[count - 1])
+  var windows = [u64(0); 4 * 256]
+  for start in 0..count by 256 {
+    size = min(count - start, 256).round_up(group_size)
+    for first in 0..size by 8 {
+      group = points[start + first..][..8]
+      edit copies = windows[4 * first..][..32]
+      for lane in 0..8 {
+        window = text[Int(group[lane]) - 8..Int(group[lane]) + 24]
+        for word in 0..4 { copies[4 * lane + word] = window.load_le64(8 * word) }
+      }
+    }
+
+    if read_windows(windows[..4 * size], edit values[start..start + size]) { continue }
+    for index in start..min(start + size, count) {
+      if values[index] != unusual { continue }
+      point = Int(points[index])
+      values[index] =
+        estimate(text[scanning.token_start(text, point)..scanning.token_end(text, point)])
+    }
+  }
+}
+
+// Returns false if any token is unusual.
+simd fn read_windows(windows: [u64], edit values: [F64]) -> Bool {
+  require windows.size == 4 * values.size
+
+  simd512.enable()
+  var any_unusual: u64 = 0
+  for index in 0..values.size {
+    at = 4 * index
+    value = read_window(windows[at], windows[at + 1], windows[at + 2], windows[at + 3])
+    values[index] = value
+    any_unusual |= if value == unusual { 1 } else { 0 }
+  }
+
+  any_unusual == 0
+}
+
+// A usual token has a minus or no sign, up to seven bytes before its point, and 1 to 22 digits
+// after it. So none has this value, which stands for any other token.
+const unusual = 1e9
+
+const ones: u64 = 0x0101_0101_0101_0101
+const zeros = ones * '0'
+
+// Takes eight bytes, xored with '0'. Returns a mask of those that come before the first non-digit.
+inline fn leading_digits(word: u64) -> u64 {
+  others = (((word +% ones * 0x76) | word) & (ones * 0x80)) >> 7
+  (others -% 1) & ~others
+}
+
+// The first of the eight digits is in the lowest byte. `wide` only sets a bit that's masked off,
+// but it has the compiler use one 64-bit multiplication in place of five other instructions.
+inline fn digits_value(word: u64) -> F64 {
+  wide = u64(1) << 63
+  pairs = ((word *% (wide | (10 << 8) | 1)) >> 8) & 0x007f_007f_007f_007f
+  fours = ((pairs *% (wide | (100 << 16) | 1)) >> 16) & 0x0000_7fff_0000_7fff
+  F64(Int((fours *% ((10_000 << 32) | 1)) >> 32))
+}
+
+// Returns the bytes that follow the digits, lowest first.
+inline fn after(word: u64, digits: u64) -> u64 { word >> (digits.count_ones() & 63) }
+
+// The result is odd if the lowest byte is white space.
+inline fn space_bit(word: u64) -> u64 { u64(0x1_0000_3e00) >> Int(min(word & 0xff, 63)) }
+
+// Reads the token in 32 bytes, of which the ninth is its first point.
+inline fn read_window(first: u64, second: u64, third: u64, fourth: u64) -> F64 {
+  backward = first.swap_bytes()
+  whole_digits = leading_digits(backward ^ zeros)
+  before = after(backward, whole_digits)
+  is_negative = before & 0xff == '-'
+
+  high = second ^ (zeros ^ '0' ^ '.')  // The point counts as a 0.
+  high_digits = leading_digits(high)
+  has_low = high_digits == u64.max_value()
+  low_digits = if has_low { leading_digits(third ^ zeros) } else { 0 }
+  last = if low_digits == u64.max_value() { fourth } else if has_low { third } else { high ^ zeros }
+
+  size = digits_value((first ^ zeros) & whole_digits.swap_bytes())
+    + (digits_value(high & high_digits) * 1e-7 + digits_value((third ^ zeros) & low_digits) * 1e-15)
+  usual_bit = space_bit(if is_negative { before >> 8 } else { before })
+    & space_bit(after(last, leading_digits(last ^ zeros)))
+    & (high_digits >> 8)
+  signed = if is_negative { -size } else { size }
+  if usual_bit & 1 == 0 { unusual } else { signed }
+}

@@ -1,0 +1,65 @@
+import ./samples
+
+fn read_in_text(token: Str) -> F64 {
+  padding = " ".repeat(64)
+  var points = List.filled(1 + group_size, u32(64 + token.find_or_end('.')))
+  var values = List.filled(1 + group_size, 0.0)
+  estimate_all("{padding}{token} 77{padding}", 1, edit points, edit values)
+  values[0]
+}
+
+fn check_estimate(token: Str) {
+  value = read_in_text(token)
+  expect value.is_nan() == (Number.parse(token) is none)
+  if token.to_float() is some(nearest) {
+    expect (value - nearest).abs() <= 2e-15 * (1.0 + nearest.abs())
+  }
+}
+
+test "every short token with a point is estimated, or is no number" {
+  for token in samples.all_texts(["9", ".", "-", "+", "e", ":", "/", "é"], 4) {
+    if token.has('.') { check_estimate(token) }
+  }
+}
+
+test "a number is estimated at any length, and a stray byte anywhere makes it a word" {
+  digits = each("9".repeat(30), "123456789012345678901234567890")
+  (start, end) = each(
+    ("", ""),
+    ("-", ""),
+    ("x", ""),
+    ("1-", ""),
+    ("", "x"),
+    ("-", "e-7"),
+    ("", "E+12"),
+    ("", "e+1x"),
+  )
+  for whole in 0..12 {
+    for places in 0..30 {
+      check_estimate("{start}{digits[..whole]}.{digits[..places]}{end}")
+    }
+  }
+}
+
+test "an estimate never allows an error that's just over the limit" (
+  units: i32,
+  exponent: u8,
+  is_relative: Bool,
+) {
+  // The found number is larger by 1, or by a thousandth, and then by a hair.
+  size = Int(units).abs() * 1000
+  scale = "e{Int(exponent % 40) - 25}"
+  limit = numbers.parse_limit(if is_relative { "1e-3" } else { "1{scale}" }) else panic("a limit")
+  margins = Margins.of(
+    if is_relative { Tolerance { relative: limit } } else { Tolerance { absolute: limit } }
+  ) else panic("the limit is small")
+  found = "{size + if is_relative { size / 1000 } else { 1 }}.00000000000000000001{scale}"
+  expect not margins.surely_allow(read_in_text("{size}.0{scale}"), read_in_text(found))
+}
+
+test "set bits are listed in order" (bits: List<u64>) {
+  var positions = List.filled(64 * bits.size + 64, u32(0))
+  count = list_bits(bits, edit positions)
+  all = List.filled_by(64 * bits.size, at => u32(at))
+  expect positions[..count] == all.filter(at => (bits[at / 64] >> Int(at % 64)) & 1 == 1)[..]
+}
