@@ -1,12 +1,13 @@
 // An expected answer, with whatever can be worked out once for the whole class.
 import ./batches
 import ./estimates { Margins }
+import ./line_index { LineIndex }
 import ./numbers { Tolerance }
 import ./policy { Policy }
 import ./sequence { Sequence }
 
 // A shortcut makes grading faster, and never changes a verdict or a hint.
-pub type Shortcut = sequence(Sequence)
+pub type Shortcut = sequence(Sequence) | index(LineIndex)
 
 pub type Answer {
   pub readonly text: List<u8>,
@@ -25,7 +26,8 @@ pub fn Answer.new(
 
 fn shortcut_for(text: [u8], policy: Policy, batch_size: Size) -> Shortcut? {
   margins = try Margins.of(policy.tolerance else Tolerance {})
-  if policy.ignores_line_order { return none }
+  if policy.ignores_line_order and policy.tolerance is not none { return none }
+  if policy.ignores_line_order { return :index(try LineIndex.of(text, policy, batch_size)) }
 
   // The plain comparison already races through differences in case.
   if not policy.ignores_spacing and policy.tolerance is none { return none }

@@ -3,7 +3,6 @@
 //
 // An estimate is off by at most 2e-15 * (1 + its size). It's NaN just if the token isn't a number,
 // and it's infinite only for a number above 1e200.
-import cpu/filters
 import cpu/simd512
 import ./numbers { Number, Tolerance }
 import ./scanning
@@ -49,34 +48,6 @@ pub simd fn surely_allow_all(margins: Margins, expected: [F64], found: [F64]) ->
 }
 
 pub fn estimate(token: [u8]) -> F64 { Number.parse(token)?.estimate() else F64.nan() }
-
-const offsets: [u8; 64] = list_offsets()
-
-fn list_offsets() -> [u8; 64] {
-  var row = [u8(0); 64]
-  for lane in 0..64 { row[lane] = u8(lane) }
-  row
-}
-
-// Writes the position of each set bit, and returns how many there are. It needs room for 64 more.
-pub simd fn list_bits(bits: [u64], edit positions: [u32]) -> Size {
-  require bits.size < 1 << 26
-
-  simd512.enable()
-  var count: Size = 0, row = [u8(0); 64]
-  for index, mask in bits {
-    found = filters.append_selected_u8(offsets, mask, edit row, 0)
-    edit room = positions[count..count + 64]
-    for lane in 0..8 { room[lane] = u32(64 * index) | row[lane] }
-    if found > 8 {
-      for lane in 0..64 { room[lane] = u32(64 * index) | row[lane] }
-    }
-
-    count += found
-  }
-
-  count
-}
 
 // How many tokens are read at a time. A list of points or values needs this much spare room.
 pub const group_size = 32

@@ -56,10 +56,3 @@ test "an estimate never allows an error that's just over the limit" (
   found = "{size + if is_relative { size / 1000 } else { 1 }}.00000000000000000001{scale}"
   expect not margins.surely_allow(read_in_text("{size}.0{scale}"), read_in_text(found))
 }
-
-test "set bits are listed in order" (bits: List<u64>) {
-  var positions = List.filled(64 * bits.size + 64, u32(0))
-  count = list_bits(bits, edit positions)
-  all = List.filled_by(64 * bits.size, at => u32(at))
-  expect positions[..count] == all.filter(at => (bits[at / 64] >> Int(at % 64)) & 1 == 1)[..]
-}

@@ -6,7 +6,9 @@ import ./batches { Batches }
 import ./in_order { Mismatch }
 import ./mistakes { Mistake }
 import ./policy { Policy }
+import ./line_index { LineIndex }
 import ./scanning
+import ./tallies { Tally }
 
 // Whatever follows a mistake is never read.
 fn first_mistake_in_order<E>(
@@ -78,14 +80,45 @@ fn skip_shared<E>(
 }
 
 fn first_mistake_in_any_order<E>(
-  expected: [u8],
-  policy: Policy,
+  answer: Answer,
   read_at: fn(Size, edit [u8]) -> Size fails E,
 ) -> Mistake? {
+  (expected, policy) = (answer.text[..], answer.policy)
   if is_exact(expected, read_at) { return none }
+  if answer.shortcut is some(:index(index))
+      and look_up_lines(answer, index, read_at) is :graded(mistake) {
+    return mistake
+  }
+
   output = batches.read_all(read_at)
   difference = try any_order.first_difference(expected, output, policy)
   mistakes.explain_any_order(difference, expected, output)
+}
+
+type Attempt = graded(Mistake?) | gave_up
+
+fn look_up_lines<E>(
+  answer: Answer,
+  index: LineIndex,
+  read_at: fn(Size, edit [u8]) -> Size fails E,
+) -> Attempt {
+  var output = Batches(), tally = Tally(index, answer.policy), ends_with_break = false
+  while not output.is_last {
+    output.advance(read_at)
+    batch = output.current()
+    if batch.is_empty() { break }
+    if batch.size > batches.max_outlined_size { return :gave_up }
+    tally.add(index, batch)
+    ends_with_break = not output.is_last
+  }
+
+  ends_well = answer.policy.ignores_spacing or ends_with_break == answer.text.ends_with("\n")
+  :graded(match (tally.first_missing(index, answer.text), tally.first_extra) {
+    (some(missing), extra) => mistakes.explain_missing_line(missing, extra)
+    (none, some(extra)) => mistakes.explain_extra_line(extra)
+    (none, none) if ends_well => none
+    (none, none) => mistakes.explain_last_line_break(answer.text)
+  })
 }
 
 fn is_exact<E>(expected: [u8], read_at: fn(Size, edit [u8]) -> Size fails E) -> Bool {
@@ -98,7 +131,7 @@ fn is_exact<E>(expected: [u8], read_at: fn(Size, edit [u8]) -> Size fails E) -> 
 // for the same bytes again if the policy ignores line order.
 pub fn first_mistake<E>(answer: Answer, read_at: fn(Size, edit [u8]) -> Size fails E) -> Mistake? {
   if answer.policy.ignores_line_order {
-    first_mistake_in_any_order(answer.text, answer.policy, read_at)
+    first_mistake_in_any_order(answer, read_at)
   } else {
     first_mistake_in_order(answer, read_at)
   }

@@ -202,3 +202,27 @@ test "shortcuts change no verdict or hint on a ragged text" (
     expect grade(expected, output, policy, piece_size) == plain_mistake(expected, output, policy)
   }
 }
+
+fn look_up(expected: Str, output: Str, policy: Policy) -> Attempt {
+  answer = Answer(expected.bytes, policy)
+  some(:index(index)) = answer.shortcut else return :gave_up
+  look_up_lines(answer, index, (at, edit into) => batches.read_from(output, at, edit into))
+}
+
+// There are enough lines here to fill some buckets, and to take several batches.
+test "the index grades thousands of shuffled lines by itself" {
+  policy = Policy { ignores_spacing: true, ignores_line_order: true }
+  expected = List.filled_by(5000, row => "row {row % 4900}\n").join("")
+  (part, by) = each(("", ""), ("row 7\n", ""), ("row 700\n", "row 7\n"), ("row 700\n", "row\n"))
+  changed = if part.is_empty() { expected } else { expected.replace(part, by) }
+  output = samples.shuffled(changed, 1).replace("\n", " \n\n")
+  expect look_up(expected, output, policy) == :graded(plain_mistake(expected, output, policy))
+}
+
+test "a line that's too long to outline is still graded" {
+  long = "x ".repeat(batches.max_outlined_size)
+  policy = Policy { ignores_spacing: true, ignores_line_order: each(false, true) }
+  expected = each("a\nb\nc\n{long}\n", "a\nb\nc\n")
+  output = each("a \nb \nc \n{long}", "c\n{long}\nb\na\n")
+  expect grade(expected, output, policy) == plain_mistake(expected, output, policy)
+}

@@ -27,7 +27,7 @@ fn squeeze_blanks(edit text: List<u8>) {
 }
 
 // Two tokens fold to the same bytes just if `tokens.equal_in_any_case` accepts them.
-simd fn fold_case(text: [u8]) -> List<u8> {
+pub simd fn fold_case(text: [u8]) -> List<u8> {
   if text.is_ascii() { return text.lower_ascii() }
   var folded = List<u8>(), at: Size = 0
   while at < text.size {
@@ -62,4 +62,15 @@ pub fn split(text: [u8], earlier_lines: Int, keeps_blank_lines: Bool) -> List<Li
   }
 
   lines
+}
+
+// A copy of a line, for a hint.
+pub data NumberedLine { text: List<u8>, number: Int }
+
+pub fn line_at(text: [u8], start: Size) -> [u8] { text[start..].cut('\n').0 }
+
+// `text` follows `earlier_lines` lines.
+pub fn NumberedLine.at(text: [u8], start: Size, earlier_lines: Int) -> NumberedLine {
+  number = earlier_lines + scanning.count_line_breaks(text[..start]) + 1
+  NumberedLine { text: line_at(text, start), number }
 }

@@ -1,6 +1,7 @@
 // Turns a mismatch into a place in the answer and a hint for the student.
 import ./any_order { Difference }
 import ./in_order { Mismatch }
+import ./lines { NumberedLine }
 import ./numbers { Number }
 import ./policy { Policy }
 import ./quoting { quote }
@@ -111,27 +112,38 @@ pub fn explain(
   }
 }
 
-fn numbered_line(text: [u8], number: Int) -> [u8] {
-  text.split('\n').get(number - 1) else panic("a difference names a line that's in the text")
+fn numbered_line(text: [u8], number: Int) -> NumberedLine {
+  line = text.split('\n').get(number - 1) else panic("a difference names a line that's in the text")
+  NumberedLine { text: line, number }
+}
+
+pub fn explain_missing_line(missing: NumberedLine, extra: NumberedLine?) -> Mistake {
+  place: Place = :line(missing.number)
+  found = extra else return Mistake { place, hint: "{quote(missing.text)} is missing" }
+  focus = scanning.shared_prefix(missing.text, found.text)
+  Mistake { place, hint: "{quote(missing.text, focus)} is missing, and {left_over(found, focus)}" }
+}
+
+pub fn explain_extra_line(extra: NumberedLine) -> Mistake {
+  Mistake { place: :past_end, hint: left_over(extra, 0) }
+}
+
+fn left_over(extra: NumberedLine, focus: Size) -> Text {
+  "{quote(extra.text, focus)} is left over [output line {extra.number}]"
+}
+
+pub fn explain_last_line_break(expected: [u8]) -> Mistake {
+  wanted = if expected.ends_with("\n") { "a" } else { "no" }
+  Mistake { place: :past_end, hint: "expected {wanted} line break (spacing matters)" }
 }
 
 pub fn explain_any_order(difference: Difference, expected: [u8], output: [u8]) -> Mistake {
-  hint = match difference {
-    :missing_line(missing, none) => "{quote(numbered_line(expected, missing))} is missing"
-    :missing_line(missing, some(extra)) => {
-      wanted = numbered_line(expected, missing)
-      found = numbered_line(output, extra)
-      focus = scanning.shared_prefix(wanted, found)
-      "{quote(wanted, focus)} is missing, and {quote(found, focus)} is left over"
-        + " [output line {extra}]"
-    }
-    :extra_line(extra) => "{quote(numbered_line(output, extra))} is left over [output line {extra}]"
-    :last_line_break if expected.ends_with("\n") => "expected a line break (spacing matters)"
-    :last_line_break => "expected no line break (spacing matters)"
-  }
-
-  Mistake {
-    place: if difference is :missing_line(line, _) { :line(line) } else { :past_end },
-    hint,
+  match difference {
+    :missing_line(missing, extra) => explain_missing_line(
+      numbered_line(expected, missing),
+      extra.map(number => numbered_line(output, number)),
+    )
+    :extra_line(extra) => explain_extra_line(numbered_line(output, extra))
+    :last_line_break => explain_last_line_break(expected)
   }
 }

@@ -12,7 +12,7 @@ import ./estimates
 import ./policy { Policy }
 import ./scanning
 
-const block_size = 64
+pub const block_size = 64
 
 // Holds the latest outline. The rest is scratch space, which is kept from batch to batch. In `text`
 // and the masks, the batch has at least a block of line breaks on either side.
@@ -36,6 +36,9 @@ pub type Outliner {
 pub fn Outliner.new(policy: Policy) -> Outliner { Outliner { policy } }
 
 pub fn Outliner.outline(self) -> [u8] { @bytes[..@size] }
+
+// The outline, and then at least a block of anything.
+pub fn Outliner.padded_outline(self) -> [u8] { @bytes }
 
 pub fn Outliner.estimates(self) -> [F64] { @values[..@value_count] }
 
@@ -76,7 +79,7 @@ pub fn Outliner.read(edit self, batch: [u8]) {
     @value_count = count_bits(@points[..blocks])
     @positions.grow_to(@value_count + block_size, 0)
     @values.grow_to(@value_count + estimates.group_size, 0.0)
-    _ = estimates.list_bits(@points[..blocks], edit @positions)
+    list_points(@points[..blocks], edit @positions)
     estimates.estimate_all(@text, @value_count, edit @positions, edit @values)
   }
 
@@ -234,6 +237,14 @@ simd fn keep_only_points(
     to_point = spread_back(points[index] | ((reached_back[index + 1] <<% 63) & tokens), tokens)
     points[index] &= ~((from_point <<% 1) | reached[index - 1])
     kept[index] &= ~(from_point | to_point) | points[index]
+  }
+}
+
+simd fn list_points(points: [u64], edit positions: [u32]) {
+  simd512.enable()
+  var count: Size = 0
+  for block, mask in points {
+    count += scanning.list_bits(mask, block, edit positions[count..count + block_size])
   }
 }
 

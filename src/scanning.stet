@@ -3,6 +3,7 @@
 //
 // These are all `inline`, so call them from a `simd fn` to get the widest vectors.
 import masks
+import cpu/filters
 import cpu/simd512
 
 const block_size = 32
@@ -116,4 +117,41 @@ pub simd fn starts_with(text: [u8], prefix: [u8]) -> Bool {
   var differences: u8 = 0
   for at, byte in prefix { differences |= byte ^ text[at] }
   differences == 0
+}
+
+// Whether two texts have the same first `size` bytes. Each needs a spare block after them, unless
+// they differ sooner.
+pub inline fn share_padded_prefix(left: [u8], right: [u8], size: Int) -> Bool {
+  var at: Size = 0
+  loop {
+    (first, second) = (left[at..at + 64], right[at..at + 64])
+    same = masks.bitmask_x64(lane => first[lane] != second[lane]).trailing_zeros()
+    if at + same >= size { return true }
+    if same < 64 { return false }
+    at += 64
+  }
+}
+
+const lane_numbers: [u8; 64] = list_lane_numbers()
+
+fn list_lane_numbers() -> [u8; 64] {
+  var row = [u8(0); 64]
+  for lane in 0..64 { row[lane] = u8(lane) }
+  row
+}
+
+// Takes the mask for one of a text's blocks of 64 bytes. Writes the position in the text of each
+// bit that's set, and returns how many there are. It may overwrite the rest of `positions`.
+pub inline fn list_bits(mask: u64, block: Size, edit positions: [u32]) -> Size {
+  require positions.size == 64
+
+  var lanes = [u8(0); 64]
+  start = u32(64 * block)
+  count = filters.append_selected_u8(lane_numbers, mask, edit lanes, 0)
+  for at in 0..8 { positions[at] = start | lanes[at] }
+  if count > 8 {
+    for at in 0..64 { positions[at] = start | lanes[at] }
+  }
+
+  count
 }

@@ -39,3 +39,10 @@ test "tokens and blanks of any length are found from both ends" {
     expect count_line_breaks("a\n".repeat(size)) == size
   }
 }
+
+test "set bits are listed in order" (mask: u64, block: u8) {
+  var positions = [u32(0); 64]
+  count = list_bits(mask, block, edit positions)
+  all = List.filled_by(64, lane => u32(64 * Int(block) + lane))
+  expect positions[..count] == all.filter(at => (mask >> Int(at % 64)) & 1 == 1)[..]
+}

@@ -1,0 +1,173 @@
+// A hash table of an answer's lines. A line is known by its index among those that are outlined.
+//
+// Each distinct line has a record, which is its index and then its outline, so that one trip to
+// memory is enough to check a match. A record is known by its offset, in units of eight bytes.
+//
+// A slot holds a record's offset in its low bits and a tag from its hash in the rest, or 0 if it's
+// free.
+import masks
+import cpu/simd512
+import ./batches
+import ./keyed_lines { KeyedLines }
+import ./outlines { block_size }
+import ./policy { Policy }
+import ./scanning
+
+const bucket_size = 16
+const lines_per_bucket = 7
+const unit = 8
+const header_size = 4
+
+// Beyond this, offsets would crowd the tags out of the slots.
+const max_answer_size = 1 << 28
+
+pub type LineIndex {
+  table: Table,
+  slots: List<u32>,
+  records: List<u8> = [],  // with a spare block at the end
+  records_size: Size = 0,
+  pub readonly starts: List<u32> = [],                // where each line starts in the answer
+  pub readonly copies: Map<Size, List<u32>> = Map(),  // the later copies of each repeated line
+}
+
+// `offset_limit` is a power of two.
+data Table { buckets: u32, offset_limit: u32 }
+
+inline fn Table.first_slot(self, hash: u64) -> Size {
+  Int(((hash >> 32) * @buckets) >> 32) * bucket_size
+}
+
+// This is never 0, which a free slot would match.
+inline fn Table.tag(self, hash: u64) -> u32 {
+  max(u32.wrap(hash), @offset_limit) & (0 -% @offset_limit)
+}
+
+inline fn Table.tagged_slots(self, bucket: [u32], tag: u32) -> u16 {
+  require bucket.size == bucket_size
+
+  masks.bitmask_x16(lane => bucket[lane] -% tag < @offset_limit)
+}
+
+// Returns none if the answer doesn't suit an index.
+pub fn LineIndex.of(answer: [u8], policy: Policy, batch_size: Size) -> LineIndex? {
+  if answer.size > max_answer_size { return none }
+  max_lines = scanning.count_line_breaks(answer) + 1
+  max_bytes = answer.size + (header_size + unit) * max_lines
+  table = Table {
+    buckets: u32(max_lines / lines_per_bucket + 1),
+    offset_limit: u32(1) << u64(max_bytes / unit).bit_width(),
+  }
+
+  var index = LineIndex { table, slots: List.filled(bucket_size * Int(table.buckets), 0) }
+  index.records.reserve_exact(max_bytes + block_size)
+  index.starts.reserve_exact(max_lines)
+
+  var keyed = KeyedLines(policy), at: Size = 0
+  while at < answer.size {
+    batch =
+      answer[at..].first_items(batches.first_batch_size(answer[at..], batch_size) else answer.size)
+    if batch.size > batches.max_outlined_size { return none }
+    keyed.read(batch)
+    index.add_lines(keyed)
+    for start in keyed.text_starts(batch) { index.starts.push(u32(at + start)) }
+    at += batch.size
+  }
+
+  index
+}
+
+simd fn LineIndex.add_lines(edit self, keyed: KeyedLines) {
+  simd512.enable()
+  for hash in keyed.hashes[..keyed.count] { @slots.prefetch(@table.first_slot(hash)) }
+  @records.grow_to(
+    @records_size
+      + keyed.outliner.outline().size
+      + (header_size + unit - 1) * keyed.count
+      + block_size,
+    0,
+  )
+  for line, hash in keyed.hashes[..keyed.count] {
+    number = u32(@starts.size + line)
+    var original: Size? = none
+    free_slot = @probe(hash, record => {
+      if @has_outline(record, keyed, line) { original = @line_of(record) }
+    })
+
+    if original is some(first) {
+      @copies.get_or_insert(first, []).push(number)
+      continue
+    }
+
+    @slots[free_slot] = @table.tag(hash) + u32(@records_size / unit)
+    outline = keyed.outline(line)
+    edit record = @records[@records_size..]
+    record.store_le32(0, number)
+    record[header_size..header_size + outline.size].copy_from(outline)
+    @records_size += (header_size + outline.size).round_up(unit)
+  }
+}
+
+// Visits each record that may have this hash, and returns the free slot that follows them.
+pub inline fn LineIndex.probe(self, hash: u64, visit: fn(Size)) -> Size {
+  var first = @table.first_slot(hash)
+  tag = @table.tag(hash)
+  loop {
+    bucket = @slots[first..first + bucket_size]
+    var tagged = u64(@table.tagged_slots(bucket, tag))
+    while tagged != 0 {
+      visit(bucket[masks.first_set_bit(tagged)] - tag)
+      tagged = masks.clear_first_set_bit(tagged)
+    }
+
+    free = masks.bitmask_x16(lane => bucket[lane] == 0)
+    if free != 0 { return first + free.trailing_zeros() }
+    first = (first + bucket_size) % @slots.size
+  }
+}
+
+pub inline fn LineIndex.line_of(self, record: Size) -> Size { @records.load_le32(unit * record) }
+
+// An outline ends at its only line break, so one can't be the start of another.
+pub inline fn LineIndex.has_outline(self, record: Size, keyed: KeyedLines, line: Size) -> Bool {
+  @records[unit * record + header_size..].starts_with(keyed.outline(line))
+}
+
+// These stand for a line's partner where `find_partners` doesn't find one.
+pub const absent = u32.max_value()
+pub const undecided = absent - 1
+
+// Finds the first line of the answer that matches each of the batch's, wherever that's quick. Each
+// loop fetches what the next one needs, so that many trips to memory overlap.
+pub simd fn LineIndex.find_partners(self, keyed: KeyedLines, edit partners: [u32]) {
+  simd512.enable()
+  (table, slots, records) = (@table, @slots[..], @records[..])
+  hashes = keyed.hashes[..partners.size]
+  for hash in hashes { slots.prefetch(table.first_slot(hash)) }
+  for line, hash in hashes {
+    bucket = slots[table.first_slot(hash)..][..bucket_size]
+    tag = table.tag(hash)
+    tagged = table.tagged_slots(bucket, tag)
+    if tagged.count_ones() > 1 or bucket[bucket_size - 1] != 0 {
+      partners[line] = undecided
+    } else if tagged == 0 {
+      partners[line] = absent
+    } else {
+      record = bucket[tagged.trailing_zeros()] - tag
+      records.prefetch(unit * Int(record))
+      records.prefetch(unit * Int(record) + block_size - 1)
+      partners[line] = record
+    }
+  }
+
+  (outline, starts) = (keyed.outliner.padded_outline(), keyed.starts[..partners.size + 1])
+  for line, edit partner in partners {
+    if partner >= undecided { continue }
+    record = records[unit * Int(partner)..]
+    (start, size) = (Int(starts[line]), Int(starts[line + 1]) - starts[line])
+    partner = if scanning.share_padded_prefix(record[header_size..], outline[start..], size) {
+      record.load_le32(0)
+    } else {
+      undecided
+    }
+  }
+}
