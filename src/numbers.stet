@@ -91,6 +91,13 @@ pub fn ShortDecimal.estimate(self) -> F64 {
 
 pub fn Number.estimate(self) -> F64 { @head.estimate() }
 
+// Returns none unless the value is whole, and has at most `head_digits` digits.
+pub fn Number.to_int(self) -> Int? {
+  if @has_tail or not (-head_digits < @head.exponent <= 0) { return none }
+  scale = Int(powers_of_ten[-@head.exponent])
+  if @head.significand % scale == 0 { @head.significand / scale } else { none }
+}
+
 // `digits` are a number's significant digits as text, and `head` is its head.
 fn long_decimal(head: ShortDecimal, digits: [u8]) -> LongDecimal {
   LongDecimal {

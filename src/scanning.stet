@@ -58,6 +58,12 @@ pub inline fn token_end(text: [u8], from: Size) -> Size {
   find_first(from, text.size, at => is_space(text[at]))
 }
 
+pub inline fn digits_end(text: [u8], from: Size) -> Size {
+  require from <= text.size
+
+  find_first(from, text.size, at => text[at] -% '0' > 9)
+}
+
 // Returns the end of the blanks at `from`.
 pub inline fn blanks_end(text: [u8], from: Size) -> Size {
   require from <= text.size

@@ -1,0 +1,111 @@
+// Under a tolerance, `7` may stand for `7.0` or for `007`, so lines can match though their outlines
+// differ. This respells a line as the answer would, so that only one outline has to be looked up.
+import ./numbers { Number }
+import ./scanning
+
+// These masks have a bit for each token of a line, with the last token's lowest.
+// - `pattern` starts with a 1, and then says which tokens have a point or start as a number does.
+//   Lines that match have the same pattern.
+// - `is_plain` is false if a number has no point and yet isn't a plain integer, such as 1e3 or 007.
+data Layout { pattern: u64 = 1, points: u64 = 0, is_plain: Bool = true }
+
+inline fn is_plain_integer(token: [u8]) -> Bool {
+  digits = token.strip_prefix("-") else token
+  token == "0" or (digits.first() is some('1'..='9') and digits.all(byte => byte.is_digit()))
+}
+
+// Reads the first line of an outline. Returns none if it has too many tokens for the masks.
+inline fn Layout.of(outline: [u8]) -> Layout? {
+  var layout = Layout {}, at: Size = 0
+  loop {
+    first = outline[at]
+    if first == '\n' { return layout }
+    if scanning.is_space(first) {
+      at += 1
+      continue
+    }
+
+    if layout.pattern >> 63 != 0 { return none }
+    is_numeric = first is '0'..='9' | '+' | '-' | '.'
+    layout.pattern = (layout.pattern << 1) | u64(is_numeric)
+    layout.points = (layout.points << 1) | u64(first == '.')
+    start = at
+    at = if first == '.' {
+      at + 1
+    } else if first is '1'..='9' {
+      scanning.digits_end(outline, at)
+    } else {
+      at
+    }
+
+    if scanning.is_space(outline[at]) { continue }
+    at = scanning.token_end(outline, at)
+    token = outline[start..at]
+    if is_numeric and not is_plain_integer(token) and Number.parse(token) is not none {
+      layout.is_plain = false
+    }
+  }
+}
+
+// Where an answer's lines of each pattern have their points.
+pub type Layouts { points_by_pattern: Map<u64, u64> = Map(), latest: Layout? = none }
+
+pub fn Layouts.new() -> Layouts { Layouts {} }
+
+// Adds the first line of an outline. Returns false if the answer has no one way to spell it.
+pub simd fn Layouts.add(edit self, outline: [u8]) -> Bool {
+  layout = Layout.of(outline) else return false
+  if @latest == layout { return true }
+  @latest = layout
+  layout.is_plain
+    and @points_by_pattern.get_or_insert(layout.pattern, layout.points) == layout.points
+}
+
+// Returns where the first line of an outline should have its points, if it has to be respelled.
+pub simd fn Layouts.points_to_respell(self, outline: [u8]) -> u64? {
+  layout = try Layout.of(outline)
+  if @latest == layout { return none }
+  points = try @points_by_pattern.get(layout.pattern)
+  if layout.is_plain and layout.points == points { none } else { points }
+}
+
+// Gives a point to each number that should have one, and writes the others as plain integers if
+// they're whole. No value changes. Returns none if one of those is too large to rewrite.
+pub fn respell(line: [u8], points: u64) -> List<u8>? {
+  var respelled = List<u8>(), at: Size = 0
+  respelled.reserve(2 * line.size)
+  for bit in reverse 0..count_tokens(line) {
+    start = scanning.blanks_end(line, at)
+    respelled.extend(line[at..start])
+    at = scanning.token_end(line, start)
+    token = line[start..at]
+    needs_point = (points >> bit) & 1 == 1
+    if (if needs_point { token.has('.') } else { is_plain_integer(token) }) {
+      respelled.extend(token)
+      continue
+    }
+
+    match Number.parse(token) {
+      some(_) if needs_point => {
+        end = token.find_where(byte => byte is 'e' | 'E') else token.size
+        respelled.extend(concat([token[..end], ".", token[end..]]))
+      }
+      some(number) if number.to_int() is some(value) => respelled.extend_number(value, 10)
+      some(number) if number.estimate().abs() > 1e17 => return none
+      else => respelled.extend(token)
+    }
+  }
+
+  respelled.extend(line[at..])
+  respelled
+}
+
+fn count_tokens(line: [u8]) -> Size {
+  var count: Size = 0, at = scanning.blanks_end(line, 0)
+  while at < line.size {
+    at = scanning.blanks_end(line, scanning.token_end(line, at))
+    count += 1
+  }
+
+  count
+}
