@@ -26,8 +26,9 @@ pub fn Answer.new(
 
 fn shortcut_for(text: [u8], policy: Policy, batch_size: Size) -> Shortcut? {
   margins = try Margins.of(policy.tolerance else Tolerance {})
-  if policy.ignores_line_order and policy.tolerance is not none { return none }
-  if policy.ignores_line_order { return :index(try LineIndex.of(text, policy, batch_size)) }
+  if policy.ignores_line_order {
+    return :index(try LineIndex.of(text, policy, margins, batch_size))
+  }
 
   // The plain comparison already races through differences in case.
   if not policy.ignores_spacing and policy.tolerance is none { return none }

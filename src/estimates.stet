@@ -3,6 +3,7 @@
 //
 // An estimate is off by at most 2e-15 * (1 + its size). It's NaN just if the token isn't a number,
 // and it's infinite only for a number above 1e200.
+import masks
 import cpu/simd512
 import ./numbers { Number, Tolerance }
 import ./scanning
@@ -14,7 +15,7 @@ const slack = 5e-14
 const max_relative = 4.0
 pub const max_size = 1e100
 
-pub type Margins { pub readonly absolute: F64, pub readonly relative: F64 }
+pub type Margins { absolute: F64, relative: F64 }
 
 // Returns none if the tolerance is too large for estimates.
 pub fn Margins.of(tolerance: Tolerance) -> Margins? {
@@ -35,6 +36,12 @@ pub inline fn Margins.surely_allow(self, expected: F64, found: F64) -> Bool {
   (expected - found).abs() <= @limit(size) * (1.0 - slack) - slack * (size + 1.0)
 }
 
+// No allowed number has an estimate that's further than this from the expected one's.
+pub inline fn Margins.reach(self, expected: F64) -> F64 {
+  size = expected.abs()
+  @limit(size) * (1.0 + slack) + slack * (size + 1.0)
+}
+
 pub simd fn surely_allow_all(margins: Margins, expected: [F64], found: [F64]) -> Bool {
   require expected.size == found.size
 
@@ -46,6 +53,19 @@ pub simd fn surely_allow_all(margins: Margins, expected: [F64], found: [F64]) ->
 
   doubts == 0
 }
+
+// Divides sizes into cells that are far wider than the reach of the numbers in them, so that close
+// numbers nearly always share a cell. NaN has a cell too.
+pub type Grid { offset: F64, shift: masks.Lane64 }
+
+pub fn Grid.new(margins: Margins) -> Grid {
+  // A reach is at most `relative * (size + offset)`, and a cell is at least 64 times that.
+  relative = margins.relative + 1e-9
+  shift = 59 + (relative.log2().ceil().to_int(-30, 3) else panic("margins are small"))
+  Grid { offset: (margins.absolute + slack) / relative, shift: if shift > 52 { 63 } else { shift } }
+}
+
+pub inline fn Grid.cell(self, size: F64) -> u64 { (size + @offset).bits() >> @shift }
 
 pub fn estimate(token: [u8]) -> F64 { Number.parse(token)?.estimate() else F64.nan() }
 

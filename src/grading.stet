@@ -102,13 +102,13 @@ fn look_up_lines<E>(
   index: LineIndex,
   read_at: fn(Size, edit [u8]) -> Size fails E,
 ) -> Attempt {
-  var output = Batches(), tally = Tally(index, answer.policy), ends_with_break = false
+  var output = Batches(), tally = Tally(index), ends_with_break = false
   while not output.is_last {
     output.advance(read_at)
     batch = output.current()
     if batch.is_empty() { break }
     if batch.size > batches.max_outlined_size { return :gave_up }
-    tally.add(index, batch)
+    tally.add(index, answer.text, batch) catch _ { return :gave_up }
     ends_with_break = not output.is_last
   }
 

@@ -110,3 +110,7 @@ pub simd fn first_mismatch(expected: [u8], output: [u8], policy: Policy) -> Mism
     output_at = output_end + Int(found == :line_break)
   }
 }
+
+pub fn matches(expected: [u8], output: [u8], policy: Policy) -> Bool {
+  first_mismatch(expected, output, policy) is none
+}

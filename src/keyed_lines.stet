@@ -1,22 +1,30 @@
 // Splits a batch's outline into lines, and hashes each so that it can be looked up in the answer.
+//
+// Lines may differ only in their decimals. So a hash also covers the grid's cell for the line's
+// weight, which is the size of its first estimate plus that of its last.
 import masks
 import cpu/simd512
+import ./estimates { Grid, Margins }
 import ./lines
 import ./outlines { Outliner, block_size }
 import ./policy { Policy }
 import ./scanning
 
 // Holds the latest batch. `starts` has where each line starts in the outline, and then its end.
+// `value_starts` is the same for the estimates.
 pub type KeyedLines {
   policy: Policy,
+  margins: Margins,
+  grid: Grid,
   pub readonly outliner: Outliner,
   pub readonly count: Size = 0,
   pub readonly starts: List<u32> = [],
+  pub readonly value_starts: List<u32> = [],
   pub readonly hashes: List<u64> = [],
 }
 
-pub fn KeyedLines.new(policy: Policy) -> KeyedLines {
-  KeyedLines { policy, outliner: Outliner(policy) }
+pub fn KeyedLines.new(policy: Policy, margins: Margins) -> KeyedLines {
+  KeyedLines { policy, margins, grid: Grid(margins), outliner: Outliner(policy) }
 }
 
 pub fn KeyedLines.read(edit self, batch: [u8]) {
@@ -28,11 +36,41 @@ pub fn KeyedLines.read(edit self, batch: [u8]) {
 
   @count = list_starts(@outliner.outline(), @outliner.line_breaks + 1, edit @starts)
   @hashes.grow_to(@count, 0)
+  @value_starts.grow_to(@count + 1, 0)
   hash_lines(@outliner.padded_outline(), @starts[..@count + 1], edit @hashes[..@count])
+  if @policy.tolerance is none { return }
+  count_points(@outliner.padded_outline(), @starts[..@count + 1], edit @value_starts[..@count + 1])
+  hash_cells(@grid, @outliner.estimates(), @value_starts[..@count + 1], edit @hashes[..@count])
 }
 
-pub inline fn KeyedLines.outline(self, line: Size) -> [u8] {
-  @outliner.padded_outline()[@starts[line]..@starts[line + 1]]
+pub inline fn KeyedLines.values(self, line: Size) -> [F64] {
+  @outliner.estimates()[@value_starts[line]..@value_starts[line + 1]]
+}
+
+inline fn weight(values: [F64]) -> F64 { values[0].abs() + values[values.size - 1].abs() }
+
+// For a line of the answer, returns the one other hash that a matching line may have, if there is
+// one.
+pub inline fn KeyedLines.other_hash(self, line: Size) -> u64? {
+  values = @values(line)
+  reach = @margins.reach(try values.first()) + @margins.reach(try values.last())
+  size = weight(values)
+  cell = @grid.cell(size)
+  if @grid.cell(size + reach) != cell { return @hashes[line] +% golden }
+  if @grid.cell(if size < reach { 0.0 } else { size - reach }) != cell {
+    @hashes[line] -% golden
+  } else {
+    none
+  }
+}
+
+// The line's outline, and then at least a block of anything.
+pub inline fn KeyedLines.padded_outline(self, line: Size) -> [u8] {
+  @outliner.padded_outline()[@starts[line]..]
+}
+
+pub inline fn KeyedLines.outline_size(self, line: Size) -> Size {
+  @starts[line + 1] - @starts[line]
 }
 
 // Returns where each line starts in the batch that was read.
@@ -76,10 +114,9 @@ const hash_keys: [u64; 8] = [
   0xf8e5_c0cc_cee6_79cb, 0xa172_ffcc_fdd0_5a82, 0x8e24_c3f7_f446_08b8, 0xcc26_ba81_e690_35e0,
 ]
 
-pub inline fn mix(hash: u64) -> u64 {
-  odd: u64 = 0x9e37_79b9_7f4a_7c15
-  (hash *% odd) ^ hash.mul_high(odd)
-}
+const golden: u64 = 0x9e37_79b9_7f4a_7c15
+
+inline fn mix(hash: u64) -> u64 { (hash *% golden) ^ hash.mul_high(golden) }
 
 inline fn hash_block(block: [u8], size: Size) -> u64 {
   require block.size == block_size, size <= block_size
@@ -110,5 +147,39 @@ simd fn hash_lines(outline: [u8], starts: [u32], edit hashes: [u64]) {
     }
 
     hashes[line] = mix(hash ^ hash_block(outline[at..at + block_size], end - at))
+  }
+}
+
+// Writes how many points come before each of the starts.
+simd fn count_points(outline: [u8], starts: [u32], edit counts: [u32]) {
+  require counts.size == starts.size
+
+  simd512.enable()
+  var count = 0
+  for line in 1..starts.size {
+    var at = Int(starts[line - 1])
+    loop {
+      block = outline[at..at + block_size]
+      points = masks.bitmask_x64(lane => block[lane] == '.')
+      at += block_size
+      if at >= starts[line] {
+        count += (points <<% (at - starts[line])).count_ones()
+        break
+      }
+
+      count += points.count_ones()
+    }
+
+    counts[line] = u32(count)
+  }
+}
+
+simd fn hash_cells(grid: Grid, values: [F64], starts: [u32], edit hashes: [u64]) {
+  require starts.size == hashes.size + 1
+
+  for line, edit hash in hashes {
+    if starts[line] < starts[line + 1] {
+      hash = hash +% grid.cell(weight(values[starts[line]..starts[line + 1]])) *% golden
+    }
   }
 }

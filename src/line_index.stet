@@ -1,13 +1,18 @@
 // A hash table of an answer's lines. A line is known by its index among those that are outlined.
 //
-// Each distinct line has a record, which is its index and then its outline, so that one trip to
-// memory is enough to check a match. A record is known by its offset, in units of eight bytes.
+// Each distinct line has a record, which is its index, its outline and its estimates, so that one
+// trip to memory is enough to check a match. A record is known by its offset, in units of eight
+// bytes.
 //
 // A slot holds a record's offset in its low bits and a tag from its hash in the rest, or 0 if it's
 // free.
 import masks
 import cpu/simd512
 import ./batches
+import ./estimates { Margins }
+import ./in_order
+import ./layouts { Layouts }
+import ./lines
 import ./keyed_lines { KeyedLines }
 import ./outlines { block_size }
 import ./policy { Policy }
@@ -21,7 +26,13 @@ const header_size = 4
 // Beyond this, offsets would crowd the tags out of the slots.
 const max_answer_size = 1 << 28
 
+// If more lines than this share a hash, they're too alike for an index to be quick.
+const max_crowd = 32
+
 pub type LineIndex {
+  pub readonly policy: Policy,
+  pub readonly margins: Margins,
+  pub readonly layouts: Layouts = Layouts(),
   table: Table,
   slots: List<u32>,
   records: List<u8> = [],  // with a spare block at the end
@@ -49,62 +60,117 @@ inline fn Table.tagged_slots(self, bucket: [u32], tag: u32) -> u16 {
 }
 
 // Returns none if the answer doesn't suit an index.
-pub fn LineIndex.of(answer: [u8], policy: Policy, batch_size: Size) -> LineIndex? {
+pub fn LineIndex.of(
+  answer: [u8],
+  policy: Policy,
+  margins: Margins,
+  batch_size: Size,
+) -> LineIndex? {
   if answer.size > max_answer_size { return none }
   max_lines = scanning.count_line_breaks(answer) + 1
-  max_bytes = answer.size + (header_size + unit) * max_lines
+  max_values = if policy.tolerance is none { 0 } else { scanning.count_points(answer) }
+
+  // Folding a letter's case can make it half as long again.
+  max_outline_size = if policy.ignores_case { answer.size * 3 / 2 } else { answer.size }
+  max_bytes = max_outline_size + 8 * max_values + (header_size + unit) * max_lines
   table = Table {
     buckets: u32(max_lines / lines_per_bucket + 1),
     offset_limit: u32(1) << u64(max_bytes / unit).bit_width(),
   }
 
-  var index = LineIndex { table, slots: List.filled(bucket_size * Int(table.buckets), 0) }
+  var index = LineIndex {
+    policy,
+    margins,
+    table,
+    slots: List.filled(bucket_size * Int(table.buckets), 0),
+  }
+
   index.records.reserve_exact(max_bytes + block_size)
   index.starts.reserve_exact(max_lines)
 
-  var keyed = KeyedLines(policy), at: Size = 0
+  var keyed = KeyedLines(policy, margins), at: Size = 0
   while at < answer.size {
     batch =
       answer[at..].first_items(batches.first_batch_size(answer[at..], batch_size) else answer.size)
     if batch.size > batches.max_outlined_size { return none }
     keyed.read(batch)
-    index.add_lines(keyed)
     for start in keyed.text_starts(batch) { index.starts.push(u32(at + start)) }
+    if not index.add_lines(answer, keyed) { return none }
     at += batch.size
   }
 
   index
 }
 
-simd fn LineIndex.add_lines(edit self, keyed: KeyedLines) {
+// Returns false if the lines don't suit an index.
+simd fn LineIndex.add_lines(edit self, answer: [u8], keyed: KeyedLines) -> Bool {
   simd512.enable()
+  if keyed.outliner.estimates().any(value => value.abs() > estimates.max_size) { return false }
   for hash in keyed.hashes[..keyed.count] { @slots.prefetch(@table.first_slot(hash)) }
+  contents = keyed.outliner.outline().size + 8 * keyed.outliner.estimates().size
   @records.grow_to(
-    @records_size
-      + keyed.outliner.outline().size
-      + (header_size + unit - 1) * keyed.count
-      + block_size,
+    @records_size + contents + (header_size + unit - 1) * keyed.count + block_size,
     0,
   )
   for line, hash in keyed.hashes[..keyed.count] {
-    number = u32(@starts.size + line)
-    var original: Size? = none
+    if @policy.tolerance is not none and not @layouts.add(keyed.padded_outline(line)) {
+      return false
+    }
+
+    number = @starts.size - keyed.count + line
+    var original: Size? = none, crowd = 0
     free_slot = @probe(hash, record => {
-      if @has_outline(record, keyed, line) { original = @line_of(record) }
+      crowd += 1
+      if @has_outline(record, keyed, line) and @are_copies(answer, @line_of(record), number) {
+        original = @line_of(record)
+      }
     })
 
+    if crowd > max_crowd { return false }
     if original is some(first) {
-      @copies.get_or_insert(first, []).push(number)
+      @copies.get_or_insert(first, []).push(u32(number))
       continue
     }
 
-    @slots[free_slot] = @table.tag(hash) + u32(@records_size / unit)
-    outline = keyed.outline(line)
-    edit record = @records[@records_size..]
-    record.store_le32(0, number)
-    record[header_size..header_size + outline.size].copy_from(outline)
-    @records_size += (header_size + outline.size).round_up(unit)
+    record = @add_record(number, keyed, line)
+    @slots[free_slot] = @table.tag(hash) | record
+    if keyed.other_hash(line) is some(other) {
+      @slots[@probe(other, _ => {})] = @table.tag(other) | record
+    }
   }
+
+  true
+}
+
+inline fn LineIndex.add_record(edit self, number: Size, keyed: KeyedLines, line: Size) -> u32 {
+  (start, size) = (@records_size, keyed.outline_size(line))
+  outline = keyed.padded_outline(line)
+  edit record = @records[start..]
+  record.store_le32(0, u32(number))
+  for at in 0..size by block_size {
+    record[header_size + at..][..block_size].copy_from(outline[at..at + block_size])
+  }
+
+  values = keyed.values(line)
+  for column, value in values {
+    record.store_le64(header_size + size + 8 * column, value.bits())
+  }
+
+  @records_size += (header_size + size + 8 * values.size).round_up(unit)
+  u32(start / unit)
+}
+
+pub fn LineIndex.text_of(self, answer: [u8], line: Size) -> [u8] {
+  lines.line_at(answer, @starts[line])
+}
+
+// Whether two lines that have the same outline have the same digits too.
+fn LineIndex.are_copies(self, answer: [u8], first: Size, second: Size) -> Bool {
+  @policy.tolerance is none
+    or in_order.matches(@text_of(answer, first), @text_of(answer, second), Policy {
+      ..@policy,
+      tolerance: none,
+    })
 }
 
 // Visits each record that may have this hash, and returns the free slot that follows them.
@@ -128,8 +194,27 @@ pub inline fn LineIndex.probe(self, hash: u64, visit: fn(Size)) -> Size {
 pub inline fn LineIndex.line_of(self, record: Size) -> Size { @records.load_le32(unit * record) }
 
 // An outline ends at its only line break, so one can't be the start of another.
-pub inline fn LineIndex.has_outline(self, record: Size, keyed: KeyedLines, line: Size) -> Bool {
-  @records[unit * record + header_size..].starts_with(keyed.outline(line))
+inline fn LineIndex.has_outline(self, record: Size, keyed: KeyedLines, line: Size) -> Bool {
+  scanning.share_padded_prefix(
+    @records[unit * record + header_size..],
+    keyed.padded_outline(line),
+    keyed.outline_size(line),
+  )
+}
+
+pub type Fit = sure | doubtful | impossible
+
+pub inline fn LineIndex.fit(self, record: Size, keyed: KeyedLines, line: Size) -> Fit {
+  if not @has_outline(record, keyed, line) { return :impossible }
+  wanted = @records[unit * record + header_size + keyed.outline_size(line)..]
+  var fit: Fit = :sure
+  for column, found in keyed.values(line) {
+    expected = F64.from_bits(wanted.load_le64(8 * column))
+    if (expected - found).abs() > @margins.reach(expected) { return :impossible }
+    if not @margins.surely_allow(expected, found) { fit = :doubtful }
+  }
+
+  fit
 }
 
 // These stand for a line's partner where `find_partners` doesn't find one.
@@ -160,14 +245,22 @@ pub simd fn LineIndex.find_partners(self, keyed: KeyedLines, edit partners: [u32
   }
 
   (outline, starts) = (keyed.outliner.padded_outline(), keyed.starts[..partners.size + 1])
+  (margins, values, value_starts) =
+    (@margins, keyed.outliner.estimates(), keyed.value_starts[..partners.size + 1])
   for line, edit partner in partners {
     if partner >= undecided { continue }
     record = records[unit * Int(partner)..]
     (start, size) = (Int(starts[line]), Int(starts[line + 1]) - starts[line])
-    partner = if scanning.share_padded_prefix(record[header_size..], outline[start..], size) {
-      record.load_le32(0)
-    } else {
-      undecided
+    var is_sure = scanning.share_padded_prefix(record[header_size..], outline[start..], size)
+    if is_sure and not values.is_empty() {
+      for column, found in values[value_starts[line]..value_starts[line + 1]] {
+        is_sure &= margins.surely_allow(
+          F64.from_bits(record.load_le64(header_size + size + 8 * column)),
+          found,
+        )
+      }
     }
+
+    partner = if is_sure { record.load_le32(0) } else { undecided }
   }
 }

@@ -116,6 +116,8 @@ pub inline fn line_start(text: [u8], end: Size) -> Size {
 
 pub simd fn count_line_breaks(text: [u8]) -> Size { text.count(byte => byte == '\n') }
 
+pub simd fn count_points(text: [u8]) -> Size { text.count(byte => byte == '.') }
+
 // This is quicker than the prelude's on a long prefix that's likely to be there.
 pub simd fn starts_with(text: [u8], prefix: [u8]) -> Bool {
   simd512.enable()

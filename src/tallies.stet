@@ -1,39 +1,60 @@
 // Ticks off an output's lines against the answer's index as they're read, and keeps none of them.
+import ./in_order
 import ./keyed_lines { KeyedLines }
+import ./layouts
 import ./line_index { LineIndex, absent, undecided }
-import ./policy { Policy }
 import ./lines { NumberedLine }
 
 pub type Tally {
   keyed: KeyedLines,
+  respelled: KeyedLines,
   partners: List<u32> = [],
+  text_starts: List<u32> = [],       // where the batch's lines start, once one has been needed
   paired: List<u64>,                 // a bit for each line of the answer
   repeats: Map<Size, Size> = Map(),  // how many of a line's later copies are paired
   earlier_lines: Int = 0,
   pub readonly first_extra: NumberedLine? = none,
 }
 
-pub fn Tally.new(index: LineIndex, policy: Policy) -> Tally {
-  Tally { keyed: KeyedLines(policy), paired: List.filled(index.starts.size / 64 + 1, 0) }
+// The output needs the plain comparison, most likely since one of its lines could have two
+// partners.
+pub data GaveUp {}
+
+pub fn Tally.new(index: LineIndex) -> Tally {
+  Tally {
+    keyed: KeyedLines(index.policy, index.margins),
+    respelled: KeyedLines(index.policy, index.margins),
+    paired: List.filled(index.starts.size / 64 + 1, 0),
+  }
 }
 
-pub fn Tally.add(edit self, index: LineIndex, batch: [u8]) {
+pub fn Tally.add(edit self, index: LineIndex, answer: [u8], batch: [u8]) {
   @keyed.read(batch)
+  @text_starts.clear()
   @partners.grow_to(@keyed.count, 0)
   index.find_partners(@keyed, edit @partners[..@keyed.count])
   var line: Size = 0
   loop {
     line += pair_while_free(@partners[line..@keyed.count], edit @paired)
     if line == @keyed.count { break }
-    is_paired = @partner_of(index, line) is some(partner) and @pair(index, partner)
-    if not is_paired and @first_extra is none {
-      @first_extra = NumberedLine.at(batch, @keyed.text_starts(batch)[line], @earlier_lines)
+    partner = @partner_of(index, answer, batch, line)
+    if not (partner is some(first_copy) and @pair(index, first_copy)) {
+      if partner is not none and index.policy.tolerance is not none { fail GaveUp {} }
+      if @first_extra is none {
+        @first_extra =
+          NumberedLine.at(batch, text_start(@keyed, batch, line, edit @text_starts), @earlier_lines)
+      }
     }
 
     line += 1
   }
 
   @earlier_lines += @keyed.outliner.line_breaks
+}
+
+fn text_start(keyed: KeyedLines, batch: [u8], line: Size, edit known_starts: List<u32>) -> Size {
+  if known_starts.is_empty() { known_starts = keyed.text_starts(batch) }
+  known_starts[line]
 }
 
 // Returns false if the bit was set already.
@@ -52,14 +73,51 @@ fn pair_while_free(partners: [u32], edit paired: [u64]) -> Size {
   partners.size
 }
 
-simd fn Tally.partner_of(self, index: LineIndex, line: Size) -> Size? {
+// Returns the first copy of the answer's line that this one matches.
+fn Tally.partner_of(edit self, index: LineIndex, answer: [u8], batch: [u8], line: Size) -> Size? {
+  if @partners[line] < undecided { return Int(@partners[line]) }
+  if index.policy.tolerance is not none
+      and index.layouts.points_to_respell(@keyed.padded_outline(line)) is some(points) {
+    text = lines.line_at(batch, text_start(@keyed, batch, line, edit @text_starts))
+    @respelled.read(layouts.respell(text, points) else fail GaveUp {})
+    return search(
+      index,
+      @respelled,
+      0,
+      candidate => in_order.matches(index.text_of(answer, candidate), text, index.policy),
+    )
+  }
+
   if @partners[line] == absent { return none }
-  if @partners[line] != undecided { return Int(@partners[line]) }
-  var partner: Size? = none
-  _ = index.probe(@keyed.hashes[line], record => {
-    if index.has_outline(record, @keyed, line) { partner = index.line_of(record) }
+  search(index, @keyed, line, candidate => {
+    text = lines.line_at(batch, text_start(@keyed, batch, line, edit @text_starts))
+    in_order.matches(index.text_of(answer, candidate), text, index.policy)
+  })
+}
+
+// `matches_exactly` is asked about a line of the answer where the estimates leave a doubt.
+simd fn search(
+  index: LineIndex,
+  keyed: KeyedLines,
+  line: Size,
+  matches_exactly: fn(Size) -> Bool,
+) -> Size? {
+  var partner: Size? = none, has_two = false
+  _ = index.probe(keyed.hashes[line], record => {
+    candidate = index.line_of(record)
+    is_match = match index.fit(record, keyed, line) {
+      :sure => true
+      :doubtful => matches_exactly(candidate)
+      :impossible => false
+    }
+
+    if is_match {
+      has_two |= partner is some(other) and other != candidate
+      partner = candidate
+    }
   })
 
+  if has_two { fail GaveUp {} }
   partner
 }
 
