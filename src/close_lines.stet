@@ -13,7 +13,7 @@ import ./policy { Policy }
 import ./scanning
 
 // Writes the line with a 0 in place of each number, and returns how many numbers it has.
-fn write_shape(line: [u8], edit shape: List<u8>) -> Size {
+pub fn write_shape(line: [u8], edit shape: List<u8>) -> Size {
   var at: Size = 0, columns: Size = 0
   shape.clear()
   while at < line.size {

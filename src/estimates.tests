@@ -56,3 +56,12 @@ test "an estimate never allows an error that's just over the limit" (
   found = "{size + if is_relative { size / 1000 } else { 1 }}.00000000000000000001{scale}"
   expect not margins.surely_allow(read_in_text("{size}.0{scale}"), read_in_text(found))
 }
+
+test "close numbers are in the same cell or the next" (units: u32, exponent: u8) {
+  limit = numbers.parse_limit(each("0", "1e-12", "1e-6", "0.007", "3")) else panic("a limit")
+  margins = Margins.of(each(Tolerance { absolute: limit }, Tolerance { relative: limit }))
+    else panic("it's small")
+  size = estimate("{units}e{Int(exponent % 40) - 25}")
+  (grid, reach) = (Grid(margins), 2.0 * margins.reach(size))
+  expect grid.cell(size + reach) - grid.cell(max(size - reach, 0.0)) <= 1
+}

@@ -8,7 +8,7 @@ import ./mistakes { Mistake }
 import ./policy { Policy }
 import ./line_index { LineIndex }
 import ./scanning
-import ./tallies { Tally }
+import ./tallies { GaveUp, Tally }
 
 // Whatever follows a mistake is never read.
 fn first_mistake_in_order<E>(
@@ -85,9 +85,8 @@ fn first_mistake_in_any_order<E>(
 ) -> Mistake? {
   (expected, policy) = (answer.text[..], answer.policy)
   if is_exact(expected, read_at) { return none }
-  if answer.shortcut is some(:index(index))
-      and look_up_lines(answer, index, read_at) is :graded(mistake) {
-    return mistake
+  if answer.shortcut is some(:index(index)) {
+    { return look_up_lines(answer, index, read_at) } catch GaveUp(_) {}
   }
 
   output = batches.read_all(read_at)
@@ -95,30 +94,31 @@ fn first_mistake_in_any_order<E>(
   mistakes.explain_any_order(difference, expected, output)
 }
 
-type Attempt = graded(Mistake?) | gave_up
-
 fn look_up_lines<E>(
   answer: Answer,
   index: LineIndex,
   read_at: fn(Size, edit [u8]) -> Size fails E,
-) -> Attempt {
+) -> Mistake? {
   var output = Batches(), tally = Tally(index), ends_with_break = false
   while not output.is_last {
     output.advance(read_at)
     batch = output.current()
     if batch.is_empty() { break }
-    if batch.size > batches.max_outlined_size { return :gave_up }
-    tally.add(index, answer.text, batch) catch _ { return :gave_up }
+    if batch.size > batches.max_outlined_size { fail GaveUp {} }
+    tally.add(index, answer.text, batch)
     ends_with_break = not output.is_last
   }
 
   ends_well = answer.policy.ignores_spacing or ends_with_break == answer.text.ends_with("\n")
-  :graded(match (tally.first_missing(index, answer.text), tally.first_extra) {
+  match (
+    tally.first_missing(index, answer.text),
+    tally.first_left_over(index, answer.text, read_at),
+  ) {
     (some(missing), extra) => mistakes.explain_missing_line(missing, extra)
     (none, some(extra)) => mistakes.explain_extra_line(extra)
     (none, none) if ends_well => none
     (none, none) => mistakes.explain_last_line_break(answer.text)
-  })
+  }
 }
 
 fn is_exact<E>(expected: [u8], read_at: fn(Size, edit [u8]) -> Size fails E) -> Bool {

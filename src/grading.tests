@@ -203,9 +203,9 @@ test "shortcuts change no verdict or hint on a ragged text" (
   }
 }
 
-fn look_up(expected: Str, output: Str, policy: Policy) -> Attempt {
+fn look_up(expected: Str, output: Str, policy: Policy) -> Mistake? {
   answer = Answer(expected.bytes, policy)
-  some(:index(index)) = answer.shortcut else return :gave_up
+  some(:index(index)) = answer.shortcut else fail GaveUp {}
   look_up_lines(answer, index, (at, edit into) => batches.read_from(output, at, edit into))
 }
 
@@ -216,7 +216,21 @@ test "the index grades thousands of shuffled lines by itself" {
   (part, by) = each(("", ""), ("row 7\n", ""), ("row 700\n", "row 7\n"), ("row 700\n", "row\n"))
   changed = if part.is_empty() { expected } else { expected.replace(part, by) }
   output = samples.shuffled(changed, 1).replace("\n", " \n\n")
-  expect look_up(expected, output, policy) == :graded(plain_mistake(expected, output, policy))
+  expect look_up(expected, output, policy) == plain_mistake(expected, output, policy)
+}
+
+test "the index allows errors by itself, and blames the same rival as the plain comparison" (
+  seed: u8,
+  victim: u8,
+) {
+  policy = Policy.parse("ignore line order\n" + each("absolute error 1e-3", "relative error 1e-5"))
+  rows = List.filled_by(256, row => "w{row % 2} {row % 3} {100 + row}.{row * 37 % 90 + 10}")
+  expected = rows.join("\n") + "\n"
+  close = rows.join("09\n") + "\n"
+  for extra in ["", "{rows[victim]}\n", "{rows[victim]}09\n", "{rows[victim]}02\n", "w0 1 2.5\n"] {
+    output = samples.shuffled(close + extra, seed)
+    expect look_up(expected, output, policy) == plain_mistake(expected, output, policy)
+  }
 }
 
 test "a line that's too long to outline is still graded" {

@@ -4,6 +4,10 @@ import ./keyed_lines { KeyedLines }
 import ./layouts
 import ./line_index { LineIndex, absent, undecided }
 import ./lines { NumberedLine }
+import ./rivals
+
+// Each contested line costs another pass over the output.
+const max_contested = 8
 
 pub type Tally {
   keyed: KeyedLines,
@@ -13,7 +17,8 @@ pub type Tally {
   paired: List<u64>,                 // a bit for each line of the answer
   repeats: Map<Size, Size> = Map(),  // how many of a line's later copies are paired
   earlier_lines: Int = 0,
-  pub readonly first_extra: NumberedLine? = none,
+  first_extra: NumberedLine? = none,
+  contested: List<Size> = [],  // lines of the answer that too many lines were close to
 }
 
 // The output needs the plain comparison, most likely since one of its lines could have two
@@ -37,13 +42,20 @@ pub fn Tally.add(edit self, index: LineIndex, answer: [u8], batch: [u8]) {
   loop {
     line += pair_while_free(@partners[line..@keyed.count], edit @paired)
     if line == @keyed.count { break }
-    partner = @partner_of(index, answer, batch, line)
-    if not (partner is some(first_copy) and @pair(index, first_copy)) {
-      if partner is not none and index.policy.tolerance is not none { fail GaveUp {} }
-      if @first_extra is none {
-        @first_extra =
-          NumberedLine.at(batch, text_start(@keyed, batch, line, edit @text_starts), @earlier_lines)
+    is_extra = match @partner_of(index, answer, batch, line) {
+      none => true
+      some(first_copy) if @pair(index, first_copy) => false
+      some(_) if index.policy.tolerance is none => true
+      some(first_copy) => {
+        @contested.push_unique(first_copy)
+        if @contested.size > max_contested { fail GaveUp {} }
+        false
       }
+    }
+
+    if is_extra and @first_extra is none {
+      start = text_start(@keyed, batch, line, edit @text_starts)
+      @first_extra = NumberedLine.at(batch, start, @earlier_lines)
     }
 
     line += 1
@@ -135,4 +147,26 @@ pub fn Tally.first_missing(self, index: LineIndex, answer: [u8]) -> NumberedLine
   word = try @paired.find_where(bits => bits != u64.max_value())
   start = try index.starts.get(64 * word + (~@paired[word]).trailing_zeros())
   NumberedLine.at(answer, start, 0)
+}
+
+// `read_at` reads the output again.
+pub fn Tally.first_left_over<E>(
+  self,
+  index: LineIndex,
+  answer: [u8],
+  read_at: fn(Size, edit [u8]) -> Size fails E,
+) -> NumberedLine? {
+  var first = copy @first_extra
+  for line in @contested {
+    copies = 1 + (index.copies.get(line)?.size else 0)
+    rival =
+      rivals.first_left_over(answer, index.policy, index.text_of(answer, line), copies, read_at)
+
+    // There's always one, unless the file has changed since it was tallied.
+    extra = rival else fail GaveUp {}
+    if first is some(earlier) and earlier.number < extra.number { continue }
+    first = extra
+  }
+
+  first
 }
