@@ -8,7 +8,7 @@ import ./grading
 import ./report { Grade, Verdict }
 
 // A link counts as a student, so that the teacher is told that it wasn't followed.
-pub fn list_students(class: io.Folder) -> List<Text> {
+fn list_students(class: io.Folder) -> List<Text> {
   students = class.list()
     .filter(entry => entry.stat.kind is :folder | :link and not entry.name.starts_with("."))
   if students.is_empty() {
@@ -43,14 +43,65 @@ fn verdict_for(class: io.Folder, student: Str, exercise: Exercise, memory: Size)
   }
 }
 
-// `memory` is how many bytes the grading of each output may use.
+// Below this many bytes in the answer, a look at each output's size costs more than it saves.
+const min_size_to_sort = 1 << 20
+
+// An exercise, and the students' indexes in the order in which to grade them.
+data Round { exercise: Exercise, order: List<Size> }
+
+// The largest outputs go first, so that the cores finish at about the same time.
+fn prepare(answers: Path, name: Str, class: io.Folder, students: [Text]) -> Round {
+  var round = Round {
+    exercise: exercises.load(answers, name),
+    order: List.filled_by(students.size, index => index),
+  }
+
+  if round.exercise.answer.text.size >= min_size_to_sort {
+    // Any trouble with an output is reported when it's graded.
+    sizes =
+      students.map(student => (class.stat("{student}/{name}.out") catch _ { none })?.size else 0)
+    round.order.sort_by(index => -sizes[index])
+  }
+
+  round
+}
+
+type Job = prepare(name: Text) | grade(student: Size)
+type Done = prepared(Round?) | graded(student: Size, Verdict)
+
+// Passes each exercise's grades to `report`, in order. `memory` is how many bytes the grading of
+// each output may use.
+//
+// One core prepares the next exercise while the others start on this one. If that fails, it's tried
+// again in its own turn, so that the earlier exercises are reported first.
 pub fn grade_all(
+  answers: Path,
+  names: [Text],
   class: io.Folder,
-  students: [Text],
-  exercise: Exercise,
   memory: Size,
-) -> List<Grade> {
-  cores.map(students, student => {
-    Grade { student, verdict: verdict_for(class, student, exercise, memory) }
-  })
+  report: fn(Str, [Grade]) fails io.Error,
+) {
+  students = list_students(class)
+  var next: Round? = none
+  for number, name in names {
+    round = next.take() else prepare(answers, name, class, students)
+    var jobs = round.order.map(index => Job.grade(index))
+    if names.get(number + 1) is some(later) { jobs.insert(0, :prepare(later)) }
+    results = cores.map(jobs, job => match job {
+      :prepare(later) =>
+        Done.prepared(some(prepare(answers, later, class, students)) catch _ { none })
+      :grade(index) =>
+        Done.graded(index, verdict_for(class, students[index], round.exercise, memory))
+    })
+
+    var grades = students.map(student => Grade { student, verdict: :missing })
+    for done in take results {
+      match take done {
+        :prepared(later) => next = later
+        :graded(index, verdict) => grades[index].verdict = verdict
+      }
+    }
+
+    report(name, grades)
+  }
 }

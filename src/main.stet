@@ -33,16 +33,13 @@ table Outcome | exit_code: u8 {
 fn grade_class(answers: Path, class_folder: Path, options: ClassOptions) -> Outcome {
   names = exercises.list_names(answers)
   class = io.Folder.open_to_read(class_folder)
-  students = classroom.list_students(class)
   var passes = Map<Text, Int>()
-  for name in names {
-    exercise = exercises.load(answers, name)
-    grades = classroom.grade_all(class, students, exercise, options.memory_mb << 20)
+  classroom.grade_all(answers, names, class, options.memory_mb << 20, (name, grades) => {
     io.write_stdout(report.exercise_section(name, grades))
     for grade in grades {
       passes.get_or_insert(grade.student, 0) += Int(grade.verdict is :passed)
     }
-  }
+  })
 
   io.write_stdout(report.totals_section(passes, names.size))
   if passes.all((_, count) => count == names.size) { :passed } else { :failed }

@@ -91,3 +91,14 @@ test "class grades nobody if it's set up wrongly" with scenarios {
     expect run_command("class answers class") == trouble("square.policy has no square.out")
   })
 }
+
+test "the exercises before an unreadable answer are still reported" with scenarios {
+  with_answers(() => {
+    write_file("class/ann/greeting.out", "hello, world")
+    write_file("answers/maze.out/file", "")
+    expect run_command("class answers class") == CommandResult {
+      ..trouble("answers/maze.out: it's a folder"),
+      stdout: "greeting: 1 of 1 passed\n  ann  pass\n\n",
+    }
+  })
+}
