@@ -3,6 +3,7 @@
 // Lines may differ only in their decimals. So a hash also covers the grid's cell for the line's
 // weight, which is the size of its first estimate plus that of its last.
 import masks
+import cpu/filters
 import cpu/simd512
 import ./estimates { Grid, Margins }
 import ./lines
@@ -16,6 +17,7 @@ pub type KeyedLines {
   policy: Policy,
   margins: Margins,
   grid: Grid,
+  marks: List<u8> = [],  // just the points and line breaks of the outline
   pub readonly outliner: Outliner,
   pub readonly count: Size = 0,
   pub readonly starts: List<u32> = [],
@@ -39,7 +41,13 @@ pub fn KeyedLines.read(edit self, batch: [u8]) {
   @value_starts.grow_to(@count + 1, 0)
   hash_lines(@outliner.padded_outline(), @starts[..@count + 1], edit @hashes[..@count])
   if @policy.tolerance is none { return }
-  count_points(@outliner.padded_outline(), @starts[..@count + 1], edit @value_starts[..@count + 1])
+  @marks.grow_to(@count + @outliner.estimates().size + 2 * block_size, 0)
+  keep_marks(
+    @outliner.padded_outline()[..@outliner.outline().size.round_up(block_size)],
+    edit @marks,
+  )
+  _ = list_starts(@marks[..@count + @outliner.estimates().size], @count, edit @value_starts)
+  for line, edit start in @value_starts[..@count + 1] { start -= u32(line) }
   hash_cells(@grid, @outliner.estimates(), @value_starts[..@count + 1], edit @hashes[..@count])
 }
 
@@ -150,27 +158,14 @@ simd fn hash_lines(outline: [u8], starts: [u32], edit hashes: [u64]) {
   }
 }
 
-// Writes how many points come before each of the starts.
-simd fn count_points(outline: [u8], starts: [u32], edit counts: [u32]) {
-  require counts.size == starts.size
-
+simd fn keep_marks(blocks: [u8], edit marks: [u8]) {
   simd512.enable()
-  var count = 0
-  for line in 1..starts.size {
-    var at = Int(starts[line - 1])
-    loop {
-      block = outline[at..at + block_size]
-      points = masks.bitmask_x64(lane => block[lane] == '.')
-      at += block_size
-      if at >= starts[line] {
-        count += (points <<% (at - starts[line])).count_ones()
-        break
-      }
-
-      count += points.count_ones()
-    }
-
-    counts[line] = u32(count)
+  var size = 0
+  for index in 0..blocks.size / block_size {
+    var block = [u8(0); block_size]
+    for lane in 0..block_size { block[lane] = blocks[index * block_size + lane] }
+    kept = masks.bitmask_x64(lane => (block[lane] == '.') | (block[lane] == '\n'))
+    size = filters.append_selected_u8(block, kept, edit marks, size)
   }
 }
 

@@ -6,7 +6,11 @@
 //
 // A slot holds a record's offset in its low bits and a tag from its hash in the rest, or 0 if it's
 // free.
+import hint
 import masks
+
+part line_lookup
+
 import cpu/simd512
 import ./batches
 import ./estimates { Margins }
@@ -29,12 +33,14 @@ const max_answer_size = 1 << 28
 // If more lines than this share a hash, they're too alike for an index to be quick.
 const max_crowd = 32
 
+type Bucket = [u32; bucket_size]
+
 pub type LineIndex {
   pub readonly policy: Policy,
   pub readonly margins: Margins,
   pub readonly layouts: Layouts = Layouts(),
   table: Table,
-  slots: List<u32>,
+  buckets: List<Bucket>,
   records: List<u8> = [],  // with a spare block at the end
   records_size: Size = 0,
   pub readonly starts: List<u32> = [],                // where each line starts in the answer
@@ -44,18 +50,14 @@ pub type LineIndex {
 // `offset_limit` is a power of two.
 data Table { buckets: u32, offset_limit: u32 }
 
-inline fn Table.first_slot(self, hash: u64) -> Size {
-  Int(((hash >> 32) * @buckets) >> 32) * bucket_size
-}
+inline fn Table.bucket(self, hash: u64) -> u32 { u32(((hash >> 32) * @buckets) >> 32) }
 
 // This is never 0, which a free slot would match.
 inline fn Table.tag(self, hash: u64) -> u32 {
   max(u32.wrap(hash), @offset_limit) & (0 -% @offset_limit)
 }
 
-inline fn Table.tagged_slots(self, bucket: [u32], tag: u32) -> u16 {
-  require bucket.size == bucket_size
-
+inline fn Table.tagged_slots(self, bucket: Bucket, tag: u32) -> u16 {
   masks.bitmask_x16(lane => bucket[lane] -% tag < @offset_limit)
 }
 
@@ -82,7 +84,7 @@ pub fn LineIndex.of(
     policy,
     margins,
     table,
-    slots: List.filled(bucket_size * Int(table.buckets), 0),
+    buckets: List.filled(table.buckets, [0; bucket_size]),
   }
 
   index.records.reserve_exact(max_bytes + block_size)
@@ -106,7 +108,7 @@ pub fn LineIndex.of(
 simd fn LineIndex.add_lines(edit self, answer: [u8], keyed: KeyedLines) -> Bool {
   simd512.enable()
   if keyed.outliner.estimates().any(value => value.abs() > estimates.max_size) { return false }
-  for hash in keyed.hashes[..keyed.count] { @slots.prefetch(@table.first_slot(hash)) }
+  for hash in keyed.hashes[..keyed.count] { @buckets.prefetch(@table.bucket(hash)) }
   contents = keyed.outliner.outline().size + 8 * keyed.outliner.estimates().size
   @records.grow_to(
     @records_size + contents + (header_size + unit - 1) * keyed.count + block_size,
@@ -119,7 +121,7 @@ simd fn LineIndex.add_lines(edit self, answer: [u8], keyed: KeyedLines) -> Bool 
 
     number = @starts.size - keyed.count + line
     var original: Size? = none, crowd = 0
-    free_slot = @probe(hash, record => {
+    (bucket, slot) = @probe(hash, record => {
       crowd += 1
       if @has_outline(record, keyed, line) and @are_copies(answer, @line_of(record), number) {
         original = @line_of(record)
@@ -133,9 +135,10 @@ simd fn LineIndex.add_lines(edit self, answer: [u8], keyed: KeyedLines) -> Bool 
     }
 
     record = @add_record(number, keyed, line)
-    @slots[free_slot] = @table.tag(hash) | record
+    @buckets[bucket][slot] = @table.tag(hash) | record
     if keyed.other_hash(line) is some(other) {
-      @slots[@probe(other, _ => {})] = @table.tag(other) | record
+      (other_bucket, other_slot) = @probe(other, _ => {})
+      @buckets[other_bucket][other_slot] = @table.tag(other) | record
     }
   }
 
@@ -173,12 +176,13 @@ fn LineIndex.are_copies(self, answer: [u8], first: Size, second: Size) -> Bool {
     })
 }
 
-// Visits each record that may have this hash, and returns the free slot that follows them.
-pub inline fn LineIndex.probe(self, hash: u64, visit: fn(Size)) -> Size {
-  var first = @table.first_slot(hash)
+// Visits each record that may have this hash, and returns the bucket and slot that are free after
+// them.
+pub inline fn LineIndex.probe(self, hash: u64, visit: fn(Size)) -> (Size, Size) {
+  var at: Size = @table.bucket(hash)
   tag = @table.tag(hash)
   loop {
-    bucket = @slots[first..first + bucket_size]
+    bucket = @buckets[at]
     var tagged = u64(@table.tagged_slots(bucket, tag))
     while tagged != 0 {
       visit(bucket[masks.first_set_bit(tagged)] - tag)
@@ -186,8 +190,8 @@ pub inline fn LineIndex.probe(self, hash: u64, visit: fn(Size)) -> Size {
     }
 
     free = masks.bitmask_x16(lane => bucket[lane] == 0)
-    if free != 0 { return first + free.trailing_zeros() }
-    first = (first + bucket_size) % @slots.size
+    if free != 0 { return (at, free.trailing_zeros()) }
+    at = (at + 1) % @buckets.size
   }
 }
 
@@ -215,52 +219,4 @@ pub inline fn LineIndex.fit(self, record: Size, keyed: KeyedLines, line: Size) -
   }
 
   fit
-}
-
-// These stand for a line's partner where `find_partners` doesn't find one.
-pub const absent = u32.max_value()
-pub const undecided = absent - 1
-
-// Finds the first line of the answer that matches each of the batch's, wherever that's quick. Each
-// loop fetches what the next one needs, so that many trips to memory overlap.
-pub simd fn LineIndex.find_partners(self, keyed: KeyedLines, edit partners: [u32]) {
-  simd512.enable()
-  (table, slots, records) = (@table, @slots[..], @records[..])
-  hashes = keyed.hashes[..partners.size]
-  for hash in hashes { slots.prefetch(table.first_slot(hash)) }
-  for line, hash in hashes {
-    bucket = slots[table.first_slot(hash)..][..bucket_size]
-    tag = table.tag(hash)
-    tagged = table.tagged_slots(bucket, tag)
-    if tagged.count_ones() > 1 or bucket[bucket_size - 1] != 0 {
-      partners[line] = undecided
-    } else if tagged == 0 {
-      partners[line] = absent
-    } else {
-      record = bucket[tagged.trailing_zeros()] - tag
-      records.prefetch(unit * Int(record))
-      records.prefetch(unit * Int(record) + block_size - 1)
-      partners[line] = record
-    }
-  }
-
-  (outline, starts) = (keyed.outliner.padded_outline(), keyed.starts[..partners.size + 1])
-  (margins, values, value_starts) =
-    (@margins, keyed.outliner.estimates(), keyed.value_starts[..partners.size + 1])
-  for line, edit partner in partners {
-    if partner >= undecided { continue }
-    record = records[unit * Int(partner)..]
-    (start, size) = (Int(starts[line]), Int(starts[line + 1]) - starts[line])
-    var is_sure = scanning.share_padded_prefix(record[header_size..], outline[start..], size)
-    if is_sure and not values.is_empty() {
-      for column, found in values[value_starts[line]..value_starts[line + 1]] {
-        is_sure &= margins.surely_allow(
-          F64.from_bits(record.load_le64(header_size + size + 8 * column)),
-          found,
-        )
-      }
-    }
-
-    partner = if is_sure { record.load_le32(0) } else { undecided }
-  }
 }

@@ -1,8 +1,9 @@
 // Ticks off an output's lines against the answer's index as they're read, and keeps none of them.
+import hint
 import ./in_order
 import ./keyed_lines { KeyedLines }
 import ./layouts
-import ./line_index { LineIndex, absent, undecided }
+import ./line_index { LineIndex, Lookup, absent, undecided }
 import ./lines { NumberedLine }
 import ./rivals
 
@@ -12,7 +13,7 @@ const max_contested = 8
 pub type Tally {
   keyed: KeyedLines,
   respelled: KeyedLines,
-  partners: List<u32> = [],
+  lookup: Lookup = Lookup(),
   text_starts: List<u32> = [],       // where the batch's lines start, once one has been needed
   paired: List<u64>,                 // a bit for each line of the answer
   repeats: Map<Size, Size> = Map(),  // how many of a line's later copies are paired
@@ -36,11 +37,10 @@ pub fn Tally.new(index: LineIndex) -> Tally {
 pub fn Tally.add(edit self, index: LineIndex, answer: [u8], batch: [u8]) {
   @keyed.read(batch)
   @text_starts.clear()
-  @partners.grow_to(@keyed.count, 0)
-  index.find_partners(@keyed, edit @partners[..@keyed.count])
+  @lookup.find_partners(index, @keyed)
   var line: Size = 0
   loop {
-    line += pair_while_free(@partners[line..@keyed.count], edit @paired)
+    line += pair_while_free(@lookup.partners[line..@keyed.count], edit @paired)
     if line == @keyed.count { break }
     is_extra = match @partner_of(index, answer, batch, line) {
       none => true
@@ -77,7 +77,8 @@ inline fn set_bit(edit bits: [u64], at: Size) -> Bool {
 }
 
 // Returns how many lines come before the first whose partner is unknown or taken.
-fn pair_while_free(partners: [u32], edit paired: [u64]) -> Size {
+simd fn pair_while_free(partners: [u32], edit paired: [u64]) -> Size {
+  hint.no_inline()
   for line, partner in partners {
     if partner >= undecided or not set_bit(edit paired, partner) { return line }
   }
@@ -87,7 +88,7 @@ fn pair_while_free(partners: [u32], edit paired: [u64]) -> Size {
 
 // Returns the first copy of the answer's line that this one matches.
 fn Tally.partner_of(edit self, index: LineIndex, answer: [u8], batch: [u8], line: Size) -> Size? {
-  if @partners[line] < undecided { return Int(@partners[line]) }
+  if @lookup.partners[line] < undecided { return Int(@lookup.partners[line]) }
   if index.policy.tolerance is not none
       and index.layouts.points_to_respell(@keyed.padded_outline(line)) is some(points) {
     text = lines.line_at(batch, text_start(@keyed, batch, line, edit @text_starts))
@@ -100,7 +101,7 @@ fn Tally.partner_of(edit self, index: LineIndex, answer: [u8], batch: [u8], line
     )
   }
 
-  if @partners[line] == absent { return none }
+  if @lookup.partners[line] == absent { return none }
   search(index, @keyed, line, candidate => {
     text = lines.line_at(batch, text_start(@keyed, batch, line, edit @text_starts))
     in_order.matches(index.text_of(answer, candidate), text, index.policy)
