@@ -1,6 +1,7 @@
 // An expected answer, with whatever can be worked out once for the whole class.
 import ./batches
 import ./estimates { Margins }
+import ./line_counts { LineCounts }
 import ./line_index { LineIndex }
 import ./numbers { Tolerance }
 import ./policy { Policy }
@@ -13,6 +14,7 @@ pub type Answer {
   pub readonly text: List<u8>,
   pub readonly policy: Policy,
   pub readonly shortcut: Shortcut?,
+  line_counts: LineCounts,
 }
 
 pub fn Answer.new(
@@ -21,8 +23,11 @@ pub fn Answer.new(
   batch_size: Size = batches.usual_size,
 ) -> Answer {
   shortcut = shortcut_for(text, policy, batch_size)
-  Answer { text, policy, shortcut }
+  line_counts = LineCounts(text, batch_size)
+  Answer { text, policy, shortcut, line_counts }
 }
+
+pub fn Answer.line_number(self, at: Size) -> Int { @line_counts.breaks_before(@text, at) + 1 }
 
 fn shortcut_for(text: [u8], policy: Policy, batch_size: Size) -> Shortcut? {
   margins = try Margins.of(policy.tolerance else Tolerance {})
@@ -32,5 +37,5 @@ fn shortcut_for(text: [u8], policy: Policy, batch_size: Size) -> Shortcut? {
 
   // The plain comparison already races through differences in case.
   if not policy.ignores_spacing and policy.tolerance is none { return none }
-  :sequence(Sequence(text, policy, margins, batch_size))
+  :sequence(try Sequence.of(text, policy, margins, batch_size))
 }

@@ -4,6 +4,7 @@ import ./any_order
 import ./outlines { Outliner }
 import ./batches { Batches }
 import ./in_order { Mismatch }
+import ./lines { NumberedLine }
 import ./mistakes { Mistake }
 import ./policy { Policy }
 import ./line_index { LineIndex }
@@ -33,8 +34,10 @@ fn first_mistake_in_order<E>(
       // It's no mistake for a batch to run out, if there's another to come.
       if output.is_last or mismatch.output_at < batch.size {
         in_answer = Mismatch { ..mismatch, expected_at: matched }
-        earlier_lines = scanning.count_line_breaks(expected[..shared]) + later_lines
-        return mistakes.explain(in_answer, expected, batch, earlier_lines, policy)
+        later_lines += scanning.count_line_breaks(batch[..mismatch.output_at])
+        (line, output_line) =
+          (answer.line_number(matched), answer.line_number(shared) + later_lines)
+        return mistakes.explain(in_answer, expected, batch, line, output_line, policy)
       }
     } else {
       if output.is_last { return none }
@@ -110,10 +113,11 @@ fn look_up_lines<E>(
   }
 
   ends_well = answer.policy.ignores_spacing or ends_with_break == answer.text.ends_with("\n")
-  match (
-    tally.first_missing(index, answer.text),
-    tally.first_left_over(index, answer.text, read_at),
-  ) {
+  first_missing = tally.first_missing(index).map(start => {
+    NumberedLine { text: lines.line_at(answer.text, start), number: answer.line_number(start) }
+  })
+
+  match (first_missing, tally.first_left_over(index, answer.text, read_at)) {
     (some(missing), extra) => mistakes.explain_missing_line(missing, extra)
     (none, some(extra)) => mistakes.explain_extra_line(extra)
     (none, none) if ends_well => none

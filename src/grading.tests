@@ -174,13 +174,10 @@ fn plain_mistake(expected: [u8], output: [u8], policy: Policy) -> Mistake? {
     return mistakes.explain_any_order(difference, expected, output)
   }
 
-  mistakes.explain(
-    try in_order.first_mismatch(expected, output, policy),
-    expected,
-    output,
-    0,
-    policy,
-  )
+  mismatch = try in_order.first_mismatch(expected, output, policy)
+  line = expected[..mismatch.expected_at].split('\n').count()
+  output_line = output[..mismatch.output_at].split('\n').count()
+  mistakes.explain(mismatch, expected, output, line, output_line, policy)
 }
 
 test "shortcuts change no verdict or hint on a table" (seed: u32, piece_size: PieceSize) {

@@ -68,9 +68,3 @@ pub fn split(text: [u8], earlier_lines: Int, keeps_blank_lines: Bool) -> List<Li
 pub data NumberedLine { text: List<u8>, number: Int }
 
 pub fn line_at(text: [u8], start: Size) -> [u8] { text[start..].cut('\n').0 }
-
-// `text` follows `earlier_lines` lines.
-pub fn NumberedLine.at(text: [u8], start: Size, earlier_lines: Int) -> NumberedLine {
-  number = earlier_lines + scanning.count_line_breaks(text[..start]) + 1
-  NumberedLine { text: line_at(text, start), number }
-}

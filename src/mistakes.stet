@@ -24,8 +24,6 @@ pub data Mistake { place: Place, hint: Text }
 
 pub fn Mistake.message(self) -> Text { "{@place.label()}: {@hint}" }
 
-fn line_number(text: [u8], at: Size) -> Int { scanning.count_line_breaks(text[..at]) + 1 }
-
 fn token_number(text: [u8], at: Size) -> Int {
   var number = 1, end = scanning.line_start(text, at)
   while scanning.blanks_end(text, end) < at {
@@ -79,12 +77,13 @@ fn wrong_token_hint(expected: [u8], found: [u8], policy: Policy) -> Text {
   if diagnose(expected, found, policy) is some(diagnosis) { "{hint} ({diagnosis})" } else { hint }
 }
 
-// `output` may be a later part of the whole output, which follows `earlier_lines` lines.
+// `output` may be just a batch. `line` and `output_line` are the numbers of the mismatch's lines.
 pub fn explain(
   mismatch: Mismatch,
   expected: [u8],
   output: [u8],
-  earlier_lines: Int,
+  line: Int,
+  output_line: Int,
   policy: Policy,
 ) -> Mistake {
   wanted = expected[mismatch.expected_at..]
@@ -98,8 +97,6 @@ pub fn explain(
     :spacing => "expected {describe_gap(wanted)}, but found {describe_gap(found)} (spacing matters)"
   }
 
-  line = line_number(expected, mismatch.expected_at)
-  output_line = earlier_lines + line_number(output, mismatch.output_at)
   place: Place = if mismatch.kind == :extra_line {
     :past_end
   } else {

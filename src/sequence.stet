@@ -27,13 +27,16 @@ pub type Sequence {
   marks: List<Mark> = [],
 }
 
-pub fn Sequence.new(answer: [u8], policy: Policy, margins: Margins, batch_size: Size) -> Sequence {
+// Returns none if a line is too long to outline.
+pub fn Sequence.of(answer: [u8], policy: Policy, margins: Margins, batch_size: Size) -> Sequence? {
   var sequence = Sequence { margins }, outliner = Outliner(policy)
   var mark = Mark { text_at: 0, position: Position { outline_at: 0, value_at: 0 } }
   sequence.outline.reserve_exact(answer.size)
+  if policy.tolerance is not none { sequence.values.reserve_exact(scanning.count_points(answer)) }
   loop {
     sequence.marks.push(mark)
     size = batches.first_batch_size(answer[mark.text_at..], batch_size) else return sequence
+    if size > batches.max_outlined_size { return none }
     outliner.read(answer[mark.text_at..][..size])
     sequence.outline.extend(outliner.outline())
     sequence.values.extend(outliner.estimates())

@@ -6,6 +6,7 @@ import ./layouts
 import ./line_index { LineIndex, Lookup, absent, undecided }
 import ./lines { NumberedLine }
 import ./rivals
+import ./scanning
 
 // Each contested line costs another pass over the output.
 const max_contested = 8
@@ -55,7 +56,8 @@ pub fn Tally.add(edit self, index: LineIndex, answer: [u8], batch: [u8]) {
 
     if is_extra and @first_extra is none {
       start = text_start(@keyed, batch, line, edit @text_starts)
-      @first_extra = NumberedLine.at(batch, start, @earlier_lines)
+      number = @earlier_lines + scanning.count_line_breaks(batch[..start]) + 1
+      @first_extra = NumberedLine { text: lines.line_at(batch, start), number }
     }
 
     line += 1
@@ -144,10 +146,10 @@ fn Tally.pair(edit self, index: LineIndex, first_copy: Size) -> Bool {
   set_bit(edit @paired, next_copy)
 }
 
-pub fn Tally.first_missing(self, index: LineIndex, answer: [u8]) -> NumberedLine? {
+// Returns where the answer's first unpaired line starts.
+pub fn Tally.first_missing(self, index: LineIndex) -> Size? {
   word = try @paired.find_where(bits => bits != u64.max_value())
-  start = try index.starts.get(64 * word + (~@paired[word]).trailing_zeros())
-  NumberedLine.at(answer, start, 0)
+  Int(try index.starts.get(64 * word + (~@paired[word]).trailing_zeros()))
 }
 
 // `read_at` reads the output again.

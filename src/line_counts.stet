@@ -1,0 +1,26 @@
+// Finds the number of a line in a long text without counting from its start.
+import ./scanning
+
+// `before[n]` is how many line breaks the first `n * stride` bytes have.
+pub type LineCounts { stride: Size, before: List<Size> } where stride > 0
+
+pub fn LineCounts.new(text: [u8], stride: Size) -> LineCounts {
+  var before: List<Size> = [0]
+  for index in 0..text.size / stride {
+    before.push(before[index] + scanning.count_line_breaks(text.chunk(index, stride)))
+  }
+
+  LineCounts { stride, before }
+}
+
+pub fn LineCounts.breaks_before(self, text: [u8], at: Size) -> Size {
+  @before[at / @stride] + scanning.count_line_breaks(text[at.round_down(@stride)..at])
+}
+
+test "every offset gets the plain count" (is_break: List<Bool>) {
+  text = is_break.map(is_set => if is_set { u8('\n') } else { 'a' })
+  counts = LineCounts(text, each(1, 3, 100))
+  for at in 0..=text.size {
+    expect counts.breaks_before(text, at) == is_break[..at].count(is_set => is_set)
+  }
+}
