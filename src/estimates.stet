@@ -138,8 +138,11 @@ inline fn digits_value(word: u64) -> F64 {
   F64(Int((fours *% ((10_000 << 32) | 1)) >> 32))
 }
 
-// Returns the bytes that follow the digits, lowest first.
-inline fn after(word: u64, digits: u64) -> u64 { word >> (digits.count_ones() & 63) }
+// Returns the bytes that follow the digits, lowest first. It multiplies to count their bits, since
+// AVX2 has no `count_ones`.
+inline fn after(word: u64, digits: u64) -> u64 {
+  word >> Int((((digits & (ones * 8)) *% ones) >> 56) & 63)
+}
 
 // The result is odd if the lowest byte is white space.
 inline fn space_bit(word: u64) -> u64 { u64(0x1_0000_3e00) >> Int(min(word & 0xff, 63)) }

@@ -2,6 +2,7 @@
 //
 // Lines may differ only in their decimals. So a hash also covers the grid's cell for the line's
 // weight, which is the size of its first estimate plus that of its last.
+import hint
 import masks
 import cpu/filters
 import cpu/simd512
@@ -124,7 +125,10 @@ const hash_keys: [u64; 8] = [
 
 const golden: u64 = 0x9e37_79b9_7f4a_7c15
 
-inline fn mix(hash: u64) -> u64 { (hash *% golden) ^ hash.mul_high(golden) }
+inline fn mix(hash: u64) -> u64 {
+  product = (hash ^ (hash >> 32)) *% golden
+  product ^ (product >> 16)
+}
 
 inline fn hash_block(block: [u8], size: Size) -> u64 {
   require block.size == block_size, size <= block_size
@@ -147,15 +151,23 @@ simd fn hash_lines(outline: [u8], starts: [u32], edit hashes: [u64]) {
 
   simd512.enable()
   for line in 0..hashes.size {
-    var at = Int(starts[line]), hash: u64 = 0
-    end = Int(starts[line + 1])
-    while end - at > block_size {
-      hash = mix(hash ^ hash_block(outline[at..at + block_size], block_size))
-      at += block_size
-    }
+    start = Int(starts[line])
+    size = starts[line + 1] - start
+    if 0 <= size <= block_size {
+      hashes[line] = hash_block(outline[start..start + block_size], size)
+    } else {
+      hint.cold_path()
+      var hash: u64 = 0
+      for done in 0..size by block_size {
+        hash = mix(hash)
+          ^ hash_block(outline[start + done..][..block_size], min(size - done, block_size))
+      }
 
-    hashes[line] = mix(hash ^ hash_block(outline[at..at + block_size], end - at))
+      hashes[line] = hash
+    }
   }
+
+  for edit hash in hashes { hash = mix(hash) }
 }
 
 simd fn keep_marks(blocks: [u8], edit marks: [u8]) {

@@ -2,6 +2,7 @@
 // aren't white space, and a blank is any white space but a line break.
 //
 // These are all `inline`, so call them from a `simd fn` to get the widest vectors.
+import hint
 import masks
 import cpu/filters
 import cpu/simd512
@@ -158,6 +159,7 @@ pub inline fn list_bits(mask: u64, block: Size, edit positions: [u32]) -> Size {
   count = filters.append_selected_u8(lane_numbers, mask, edit lanes, 0)
   for at in 0..8 { positions[at] = start | lanes[at] }
   if count > 8 {
+    hint.cold_path()
     for at in 0..64 { positions[at] = start | lanes[at] }
   }
 
