@@ -3,7 +3,8 @@ import cores
 import file_details
 import io
 import tasks
-import ./exercises { Exercise, SetupError }
+import ./answers { Answer }
+import ./exercises { SetupError }
 import ./grading
 import ./report { Grade, Verdict }
 
@@ -18,20 +19,20 @@ fn list_students(class: io.Folder) -> List<Text> {
   students.map(entry => entry.name)
 }
 
-fn grade_output(class: io.Folder, student: Str, exercise: Exercise) -> Verdict {
-  file = class.open("{student}/{exercise.name}.out")
+fn grade_output(class: io.Folder, student: Str, round: Round) -> Verdict {
+  file = class.open("{student}/{round.name}.out")
 
   // The folder follows no symbolic link, but a hard one could lead to the answer itself.
   if file_details.metadata_of(file).links > 1 { return :ungraded("it's a hard link") }
-  mistake = grading.first_mistake(exercise.answer, (at, edit into) => file.read_at(at, edit into))
+  mistake = grading.first_mistake(round.answer, (at, edit into) => file.read_at(at, edit into))
   if mistake is some(first) { :failed(first) } else { :passed }
 }
 
 // An output may be far larger than the machine's memory, and that mustn't stop the others' grading.
-fn verdict_for(class: io.Folder, student: Str, exercise: Exercise, memory: Size) -> Verdict {
+fn verdict_for(class: io.Folder, student: Str, round: Round, memory: Size) -> Verdict {
   tasks.isolated(
     limits: tasks.Limits { memory },
-    () => grade_output(class, student, exercise),
+    () => grade_output(class, student, round),
   ) catch failure {
     match failure {
       io.Error(error) if error.reason is :missing => :missing
@@ -47,16 +48,18 @@ fn verdict_for(class: io.Folder, student: Str, exercise: Exercise, memory: Size)
 const min_size_to_sort = 1 << 20
 
 // An exercise, and the students' indexes in the order in which to grade them.
-data Round { exercise: Exercise, order: List<Size> }
+data Round { name: Text, answer: Answer, order: List<Size> }
 
 // The largest outputs go first, so that the cores finish at about the same time.
 fn prepare(answers: Path, name: Str, class: io.Folder, students: [Text]) -> Round {
+  exercise = exercises.load(answers, name)
   var round = Round {
-    exercise: exercises.load(answers, name),
+    name,
+    answer: Answer(take exercise.answer, exercise.policy),
     order: List.filled_by(students.size, index => index),
   }
 
-  if round.exercise.answer.text.size >= min_size_to_sort {
+  if round.answer.text.size >= min_size_to_sort {
     // Any trouble with an output is reported when it's graded.
     sizes =
       students.map(student => (class.stat("{student}/{name}.out") catch _ { none })?.size else 0)
@@ -90,8 +93,7 @@ pub fn grade_all(
     results = cores.map(jobs, job => match job {
       :prepare(later) =>
         Done.prepared(some(prepare(answers, later, class, students)) catch _ { none })
-      :grade(index) =>
-        Done.graded(index, verdict_for(class, students[index], round.exercise, memory))
+      :grade(index) => Done.graded(index, verdict_for(class, students[index], round, memory))
     })
 
     var grades = students.map(student => Grade { student, verdict: :missing })

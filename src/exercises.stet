@@ -1,10 +1,9 @@
 // Reads the teacher's folder of answers. The exercise NAME has its expected answer in NAME.out, and
 // may have a policy in NAME.policy.
 import io
-import ./answers { Answer }
 import ./policy { Policy }
 
-pub data Exercise { name: Text, answer: Answer }
+pub data Exercise { answer: List<u8>, policy: Policy }
 
 // Something that the teacher has to mend before anyone can be graded.
 pub data SetupError { message: Text }
@@ -19,7 +18,7 @@ fn read_policy(answers: Path, name: Str) -> Policy {
 }
 
 pub fn load(answers: Path, name: Str) -> Exercise {
-  Exercise { name, answer: Answer(io.read("{answers}/{name}.out"), read_policy(answers, name)) }
+  Exercise { answer: io.read("{answers}/{name}.out"), policy: read_policy(answers, name) }
 }
 
 // Returns the exercises' names. It checks every policy too, so that a bad one stops the run before

@@ -1,6 +1,7 @@
 import cli
 import io
 import system
+import ./answers { Answer }
 import ./batches
 import ./classroom
 import ./exercises { Exercise, SetupError }
@@ -46,16 +47,18 @@ fn grade_class(answers: Path, class_folder: Path, options: ClassOptions) -> Outc
 }
 
 // The reader may be a pipe, which can only be read once.
-fn first_mistake_in_stream(exercise: Exercise, take reader: io.Reader) -> Mistake? {
-  if exercise.answer.policy.ignores_line_order {
+fn first_mistake_in_stream(take exercise: Exercise, take reader: io.Reader) -> Mistake? {
+  if exercise.policy.ignores_line_order {
     output = reader.read_all()
+    if output == exercise.answer { return none }  // This saves indexing the answer.
+    answer = Answer(take exercise.answer, exercise.policy)
     return grading.first_mistake(
-      exercise.answer,
+      answer,
       (at, edit into) => batches.read_from(output, at, edit into),
     )
   }
 
-  grading.first_mistake(exercise.answer, (_, edit into) => {
+  grading.first_mistake(Answer(take exercise.answer, exercise.policy), (_, edit into) => {
     _ = reader.fill(1)
     size = batches.read_from(reader.buffered(), 0, edit into)
     reader.skip(size)

@@ -45,6 +45,18 @@ sed '810000s/ 900.*//' answers/roots.out > class/dee/roots.out
 grep -qx 'roots: 2 of 4 passed' report
 grep -qx '    line 810000, token 3  2 students  cy, dee' report
 
+# Shuffled outputs are streamed too. With two exercises, one is prepared while the other is graded.
+printf '%b' "$loose$any_order" > answers/shuffled.policy
+cp answers/roots.out answers/shuffled.out
+cp answers/roots.out class/ann/shuffled.out
+mv sloppy_shuffled class/bob/shuffled.out
+mv wrong_reversed class/cy/shuffled.out
+sed '/^root 810000 /d' shuffled > class/dee/shuffled.out
+"$PROGRAM" class answers class --memory-mb 4 > report || [ $? = 1 ]
+grep -qx 'roots: 2 of 4 passed' report
+grep -qx 'shuffled: 2 of 4 passed' report
+grep -qx '    line 810000  2 students  cy, dee' report
+
 # Here each line is close enough to thousands of others.
 sed 's/.* //' answers/roots.out > crowded
 mv crowded answers/roots.out
