@@ -4,7 +4,6 @@
 // An estimate is off by at most 2e-15 * (1 + its size). It's NaN just if the token isn't a number,
 // and it's infinite only for a number above 1e200.
 import masks
-import cpu/simd512
 import ./numbers { Number, Tolerance }
 import ./scanning
 
@@ -45,7 +44,6 @@ pub inline fn Margins.reach(self, expected: F64) -> F64 {
 pub simd fn surely_allow_all(margins: Margins, expected: [F64], found: [F64]) -> Bool {
   require expected.size == found.size
 
-  simd512.enable()
   var doubts: u64 = 0
   for at, value in found {
     doubts |= if margins.surely_allow(expected[at], value) { 0 } else { 1 }
@@ -75,7 +73,6 @@ pub const group_size = 32
 // Estimates the tokens around the first `count` points. `text` has a block of white space at each
 // end.
 pub simd fn estimate_all(text: [u8], count: Size, edit points: [u32], edit values: [F64]) {
-  simd512.enable()
   if count == 0 { return }
   points[count..count + group_size].fill(points[count - 1])
   var windows = [u64(0); 4 * 256]
@@ -102,18 +99,23 @@ pub simd fn estimate_all(text: [u8], count: Size, edit points: [u32], edit value
 
 // Returns false if any token is unusual.
 simd fn read_windows(windows: [u64], edit values: [F64]) -> Bool {
-  require windows.size == 4 * values.size
+  require windows.size == 4 * values.size, values.size % 8 == 0
 
-  simd512.enable()
-  var any_unusual: u64 = 0
-  for index in 0..values.size {
-    at = 4 * index
-    value = read_window(windows[at], windows[at + 1], windows[at + 2], windows[at + 3])
-    values[index] = value
-    any_unusual |= if value == unusual { 1 } else { 0 }
+  var largest = [0.0; 8]
+  for group in 0..values.size / 8 {
+    var row = [0.0; 8]
+    for lane in 0..8 {
+      at = 4 * (8 * group + lane)
+      row[lane] = read_window(windows[at], windows[at + 1], windows[at + 2], windows[at + 3])
+    }
+
+    for lane in 0..8 { values[8 * group + lane] = row[lane] }
+    for lane in 0..8 {
+      largest[lane] = if row[lane] > largest[lane] { row[lane] } else { largest[lane] }
+    }
   }
 
-  any_unusual == 0
+  not largest.has(unusual)
 }
 
 // A usual token has a minus or no sign, up to seven bytes before its point, and 1 to 22 digits

@@ -2,10 +2,7 @@
 //
 // Lines may differ only in their decimals. So a hash also covers the grid's cell for the line's
 // weight, which is the size of its first estimate plus that of its last.
-import hint
 import masks
-import cpu/filters
-import cpu/simd512
 import ./estimates { Grid, Margins }
 import ./lines
 import ./outlines { Outliner, block_size }
@@ -18,7 +15,6 @@ pub type KeyedLines {
   policy: Policy,
   margins: Margins,
   grid: Grid,
-  marks: List<u8> = [],  // just the points and line breaks of the outline
   pub readonly outliner: Outliner,
   pub readonly count: Size = 0,
   pub readonly starts: List<u32> = [],
@@ -40,15 +36,14 @@ pub fn KeyedLines.read(edit self, batch: [u8]) {
   @count = list_starts(@outliner.outline(), @outliner.line_breaks + 1, edit @starts)
   @hashes.grow_to(@count, 0)
   @value_starts.grow_to(@count + 1, 0)
-  hash_lines(@outliner.padded_outline(), @starts[..@count + 1], edit @hashes[..@count])
-  if @policy.tolerance is none { return }
-  @marks.grow_to(@count + @outliner.estimates().size + 2 * block_size, 0)
-  keep_marks(
-    @outliner.padded_outline()[..@outliner.outline().size.round_up(block_size)],
-    edit @marks,
+  hash_lines(
+    @policy.tolerance is not none,
+    @outliner.padded_outline(),
+    @starts[..@count + 1],
+    edit @hashes[..@count],
+    edit @value_starts[1..@count + 1],
   )
-  _ = list_starts(@marks[..@count + @outliner.estimates().size], @count, edit @value_starts)
-  for line, edit start in @value_starts[..@count + 1] { start -= u32(line) }
+  if @policy.tolerance is none { return }
   hash_cells(@grid, @outliner.estimates(), @value_starts[..@count + 1], edit @hashes[..@count])
 }
 
@@ -96,7 +91,6 @@ pub fn KeyedLines.text_starts(self, batch: [u8]) -> List<u32> {
 
 // Writes 0, and then the position after each line break. Returns how many breaks there are.
 simd fn list_starts(text: [u8], max_breaks: Size, edit starts: List<u32>) -> Size {
-  simd512.enable()
   starts.grow_to(1 + max_breaks + block_size, 0)
   edit ends = starts[1..]
   var count: Size = 0
@@ -146,39 +140,43 @@ inline fn hash_block(block: [u8], size: Size) -> u64 {
   hash
 }
 
-simd fn hash_lines(outline: [u8], starts: [u32], edit hashes: [u64]) {
-  require starts.size == hashes.size + 1
+inline fn count_points(block: [u8], size: Size) -> Size {
+  require block.size == block_size, 0 < size <= block_size
 
-  simd512.enable()
+  (masks.bitmask_x64(lane => block[lane] == '.') <<% (block_size - size)).count_ones()
+}
+
+// Also writes how many estimates there are up to the end of each line.
+simd fn hash_lines(
+  has_values: Bool,
+  outline: [u8],
+  starts: [u32],
+  edit hashes: [u64],
+  edit value_ends: [u32],
+) {
+  require starts.size == hashes.size + 1, value_ends.size == hashes.size
+
+  var points: u32 = 0
   for line in 0..hashes.size {
     start = Int(starts[line])
     size = starts[line + 1] - start
-    if 0 <= size <= block_size {
-      hashes[line] = hash_block(outline[start..start + block_size], size)
+    var hash: u64 = 0
+    if 0 < size <= block_size {
+      block = outline[start..start + block_size]
+      hash = hash_block(block, size)
+      if has_values { points += u32(count_points(block, size)) }
     } else {
-      hint.cold_path()
-      var hash: u64 = 0
       for done in 0..size by block_size {
-        hash = mix(hash)
-          ^ hash_block(outline[start + done..][..block_size], min(size - done, block_size))
+        (block, used) = (outline[start + done..][..block_size], min(size - done, block_size))
+        hash = mix(hash) ^ hash_block(block, used)
+        if has_values { points += u32(count_points(block, used)) }
       }
-
-      hashes[line] = hash
     }
+
+    (hashes[line], value_ends[line]) = (hash, points)
   }
 
   for edit hash in hashes { hash = mix(hash) }
-}
-
-simd fn keep_marks(blocks: [u8], edit marks: [u8]) {
-  simd512.enable()
-  var size = 0
-  for index in 0..blocks.size / block_size {
-    var block = [u8(0); block_size]
-    for lane in 0..block_size { block[lane] = blocks[index * block_size + lane] }
-    kept = masks.bitmask_x64(lane => (block[lane] == '.') | (block[lane] == '\n'))
-    size = filters.append_selected_u8(block, kept, edit marks, size)
-  }
 }
 
 simd fn hash_cells(grid: Grid, values: [F64], starts: [u32], edit hashes: [u64]) {

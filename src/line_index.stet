@@ -6,12 +6,10 @@
 //
 // A slot holds a record's offset in its low bits and a tag from its hash in the rest, or 0 if it's
 // free.
-import hint
 import masks
 
 part line_lookup
 
-import cpu/simd512
 import ./batches
 import ./estimates { Margins }
 import ./in_order
@@ -106,7 +104,6 @@ pub fn LineIndex.of(
 
 // Returns false if the lines don't suit an index.
 simd fn LineIndex.add_lines(edit self, answer: [u8], keyed: KeyedLines) -> Bool {
-  simd512.enable()
   if keyed.outliner.estimates().any(value => value.abs() > estimates.max_size) { return false }
   for hash in keyed.hashes[..keyed.count] { @buckets.prefetch(@table.bucket(hash)) }
   contents = keyed.outliner.outline().size + 8 * keyed.outliner.estimates().size

@@ -18,7 +18,6 @@ pub fn Lookup.new() -> Lookup { Lookup {} }
 // works on three groups of lines at once, each at a different stage, and each stage prefetches what
 // the next one needs.
 pub simd fn Lookup.find_partners(edit self, index: LineIndex, keyed: KeyedLines) {
-  simd512.enable()
   (count, table, values) = (keyed.count, index.table, keyed.outliner.estimates())
   @partners.grow_to(count, 0)
   @buckets.grow_to(count, 0)
@@ -72,8 +71,6 @@ inline fn group(start: Int, count: Size) -> (Size, Size) {
 }
 
 simd fn check_without_values(records: [u8], outline: [u8], starts: [u32], edit found: [u32]) {
-  hint.no_inline()
-  simd512.enable()
   check_outlines(records, outline, starts, edit found, (_, _) => {})
 }
 
@@ -87,8 +84,6 @@ simd fn check_with_values(
 ) {
   require value_starts.size == found.size + 1
 
-  hint.no_inline()
-  simd512.enable()
   check_outlines(records, outline, starts, edit found, (line, from) => {
     copy_values(records, from, edit values, value_starts[line], value_starts[line + 1])
   })
@@ -98,13 +93,10 @@ simd fn check_with_values(
 simd fn find_records(table: Table, all: [Bucket], records: [u8], buckets: [u32], edit tags: [u32]) {
   require buckets.size == tags.size
 
-  hint.no_inline()
-  simd512.enable()
   for line, edit tag in tags {
     bucket = all[buckets[line]]
     tagged = table.tagged_slots(bucket, tag)
     if tagged.count_ones() != 1 or bucket[bucket_size - 1] != 0 {
-      hint.cold_path()
       tag = if tagged == 0 and bucket[bucket_size - 1] == 0 { absent } else { undecided }
       continue
     }
@@ -121,7 +113,6 @@ const value_lanes = 4
 inline fn copy_values(records: [u8], from: Size, edit values: [F64], start: Size, end: Size) {
   copy_lanes(records, from, edit values, start)
   if end - start <= value_lanes { return }
-  hint.cold_path()
   for done in value_lanes..end - start by value_lanes {
     copy_lanes(records, from + 8 * done, edit values, start + done)
   }
@@ -152,7 +143,6 @@ inline fn check_outlines(
       (records[from..from + header_size + block_size], outline[start..start + block_size])
     if masks.bitmask_x64(lane => wanted[header_size + lane] != block[lane]).trailing_zeros()
         < size {
-      hint.cold_path()
       if not scanning.share_padded_prefix(records[from + header_size..], outline[start..], size) {
         record = undecided
         continue

@@ -4,11 +4,10 @@
 // apart.
 //
 // The text is handled in blocks of 64 bytes, with a bit of a mask for each byte. Each stage is a
-// loop of its own, so that those which only combine masks can do eight blocks at once.
+// loop of its own, so that those which only combine masks can do several blocks at once.
 import masks
-import cpu/filters
-import cpu/simd512
 import ./estimates
+import ./packing
 import ./policy { Policy }
 import ./scanning
 
@@ -83,7 +82,7 @@ pub fn Outliner.read(edit self, batch: [u8]) {
     estimates.estimate_all(@text, @value_count, edit @positions, edit @values)
   }
 
-  @size = pack(@text[block_size..], @kept[1..blocks - 1], edit @bytes)
+  @size = packing.pack(@text[block_size..], @kept[1..blocks - 1], edit @bytes)
 }
 
 fn Outliner.make_room(edit self, blocks: Size) {
@@ -114,7 +113,6 @@ simd fn classify(
     spaces.size == batch.size / block_size + 3,
     text.size >= spaces.size * block_size
 
-  simd512.enable()
   whole = batch.size / block_size
   var ending = [u8('\n'); 2 * block_size]
   ending[..batch.size % block_size].copy_from(batch[whole * block_size..])
@@ -162,10 +160,7 @@ inline fn classify_block(
   )
 }
 
-simd fn count_bits(bits: [u64]) -> Size {
-  simd512.enable()
-  bits.sum(mask => mask.count_ones())
-}
+simd fn count_bits(bits: [u64]) -> Size { bits.sum(mask => mask.count_ones()) }
 
 // Sets the bits from each seed to the end of the run of bits that it's in.
 inline fn spread(seeds: u64, runs: u64) -> u64 { (((runs +% seeds) ^ runs) | seeds) & runs }
@@ -174,7 +169,6 @@ inline fn spread(seeds: u64, runs: u64) -> u64 { (((runs +% seeds) ^ runs) | see
 simd fn keep_separators(spaces: [u64], breaks: [u64], edit reached: [u64], edit kept: [u64]) {
   require breaks.size == spaces.size, reached.size == spaces.size, kept.size == spaces.size
 
-  simd512.enable()
   for index in 0..spaces.size { reached[index] = spread(breaks[index], spaces[index]) >> 63 }
   if spaces[1..spaces.size - 2].any(mask => mask == all_bits) {
     for index in 1..spaces.size {
@@ -215,7 +209,6 @@ simd fn keep_only_points(
     reached_back.size == spaces.size,
     kept.size == spaces.size
 
-  simd512.enable()
   for index, space in spaces {
     reached[index] = spread(points[index], ~space) >> 63
     reached_back[index] = u64(points[index] & (space -% 1) & ~space != 0)
@@ -241,24 +234,8 @@ simd fn keep_only_points(
 }
 
 simd fn list_points(points: [u64], edit positions: [u32]) {
-  simd512.enable()
   var count: Size = 0
   for block, mask in points {
     count += scanning.list_bits(mask, block, edit positions[count..count + block_size])
   }
-}
-
-// Copies the bytes whose bits are set, and returns how many there are.
-simd fn pack(text: [u8], kept: [u64], edit packed: [u8]) -> Size {
-  require text.size >= kept.size * block_size
-
-  simd512.enable()
-  var size = 0
-  for index, mask in kept {
-    var block = [u8(0); block_size]
-    for lane in 0..block_size { block[lane] = text[index * block_size + lane] }
-    size = filters.append_selected_u8(block, mask, edit packed, size)
-  }
-
-  size
 }

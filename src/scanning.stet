@@ -2,10 +2,7 @@
 // aren't white space, and a blank is any white space but a line break.
 //
 // These are all `inline`, so call them from a `simd fn` to get the widest vectors.
-import hint
 import masks
-import cpu/filters
-import cpu/simd512
 
 const block_size = 32
 
@@ -121,7 +118,6 @@ pub simd fn count_points(text: [u8]) -> Size { text.count(byte => byte == '.') }
 
 // This is quicker than the prelude's on a long prefix that's likely to be there.
 pub simd fn starts_with(text: [u8], prefix: [u8]) -> Bool {
-  simd512.enable()
   if prefix.size > text.size { return false }
   var differences: u8 = 0
   for at, byte in prefix { differences |= byte ^ text[at] }
@@ -141,27 +137,25 @@ pub inline fn share_padded_prefix(left: [u8], right: [u8], size: Int) -> Bool {
   }
 }
 
-const lane_numbers: [u8; 64] = list_lane_numbers()
-
-fn list_lane_numbers() -> [u8; 64] {
-  var row = [u8(0); 64]
-  for lane in 0..64 { row[lane] = u8(lane) }
-  row
-}
-
 // Takes the mask for one of a text's blocks of 64 bytes. Writes the position in the text of each
 // bit that's set, and returns how many there are. It may overwrite the rest of `positions`.
 pub inline fn list_bits(mask: u64, block: Size, edit positions: [u32]) -> Size {
   require positions.size == 64
 
-  var lanes = [u8(0); 64]
+  // The first four are written whether they're there or not, since a branch would be mispredicted.
   start = u32(64 * block)
-  count = filters.append_selected_u8(lane_numbers, mask, edit lanes, 0)
-  for at in 0..8 { positions[at] = start | lanes[at] }
-  if count > 8 {
-    hint.cold_path()
-    for at in 0..64 { positions[at] = start | lanes[at] }
+  var rest = mask
+  for at in 0..4 {
+    positions[at] = start | u32(masks.first_set_bit(rest))
+    rest = masks.clear_first_set_bit(rest)
   }
 
-  count
+  var at = 4
+  while rest != 0 {
+    positions[at] = start | u32(masks.first_set_bit(rest))
+    rest = masks.clear_first_set_bit(rest)
+    at += 1
+  }
+
+  mask.count_ones()
 }

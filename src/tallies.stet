@@ -1,5 +1,4 @@
 // Ticks off an output's lines against the answer's index as they're read, and keeps none of them.
-import hint
 import ./in_order
 import ./keyed_lines { KeyedLines }
 import ./layouts
@@ -80,7 +79,6 @@ inline fn set_bit(edit bits: [u64], at: Size) -> Bool {
 
 // Returns how many lines come before the first whose partner is unknown or taken.
 simd fn pair_while_free(partners: [u32], edit paired: [u64]) -> Size {
-  hint.no_inline()
   for line, partner in partners {
     if partner >= undecided or not set_bit(edit paired, partner) { return line }
   }
