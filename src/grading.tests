@@ -237,3 +237,27 @@ test "a line that's too long to outline is still graded" {
   output = each("a \nb \nc \n{long}", "c\n{long}\nb\na\n")
   expect grade(expected, output, policy) == plain_mistake(expected, output, policy)
 }
+
+// Some of these lines straddle two cells of the grid, and those that are alike overflow a bucket.
+test "the index finds lines whose errors are nearly at the limit" {
+  policy = Policy.parse("ignore line order\nabsolute error 0.01")
+  (alike, ending) = (each(1, 30), each("4901", "5099"))
+  expected = List.filled_by(600, row => "g{row / alike} {row / alike}.50 {row}.50 -3.50\n").join("")
+  output = samples.shuffled(expected.replace(".50", ".{ending}"), 1)
+  expect look_up(expected, output, policy) is none
+}
+
+test "what the index can't decide is left to the plain comparison" {
+  policy = Policy.parse("ignore line order\nabsolute error 0.1")
+  crowded = List.filled_by(40, row => "1.0 {row}.0 1.0\n").join("")
+  sparse = List.filled_by(20, row => "{row}.0\n").join("")
+  (expected, output) = each(
+    (crowded, samples.shuffled(crowded, 1)),
+    (sparse, sparse + sparse),
+    ("1.0\n1.1\n", "1.05\n1.2\n"),
+    ("1.0e300\na\n", "a\n10.0e299\n"),
+  )
+
+  expect look_up(expected, output, policy) fails GaveUp {}
+  expect grade(expected, output, policy) == plain_mistake(expected, output, policy)
+}

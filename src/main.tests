@@ -29,6 +29,16 @@ test "check grades a file or standard input by the exercise's policy" with scena
   })
 }
 
+test "check reads standard input only once, even if line order is ignored" with scenarios {
+  with_answers(() => {
+    write_file("answers/squares.policy", "ignore line order")
+    for input in ["1 1\n2 4\n3 9\n", "3 9\n1 1\n2 4\n"] {
+      expect run_command("check answers squares", input: input)
+        == CommandResult { stdout: "pass\n" }
+    }
+  })
+}
+
 test "check gives no verdict without its files, or with a bad policy" with scenarios {
   with_answers(() => {
     expect run_command("check answers cubes")
