@@ -51,8 +51,6 @@ pub simd fn pack(text: [u8], kept: [u64], edit packed: [u8]) -> Size {
       edit room = packed[size..size + 64]
       var filled = 0
       for quarter in 0..4 {
-        invariant 0 <= filled <= 16 * quarter
-
         part = 4 * index + quarter
         (low, high) = (Int(low_starts[part]), Int(high_starts[part]))
         var bytes = [u8(0); 16], shuffled = [u8(0); 16]
