@@ -241,8 +241,9 @@ test "a line that's too long to outline is still graded" {
 // Some of these lines straddle two cells of the grid, and those that are alike overflow a bucket.
 test "the index finds lines whose errors are nearly at the limit" {
   policy = Policy.parse("ignore line order\nabsolute error 0.01")
-  (alike, ending) = (each(1, 30), each("4901", "5099"))
-  expected = List.filled_by(600, row => "g{row / alike} {row / alike}.50 {row}.50 -3.50\n").join("")
+  (alike, last, ending) = (each(1, 30), each("-3.50", "-3.495"), each("4901", "5099"))
+  expected =
+    List.filled_by(600, row => "g{row / alike} {row / alike}.50 {row}.50 {last}\n").join("")
   output = samples.shuffled(expected.replace(".50", ".{ending}"), 1)
   expect look_up(expected, output, policy) is none
 }
