@@ -10,7 +10,8 @@ SPEC.md is a brief, so these were decided here. The owner may want another answe
 - **Is the number in `x=1.5,` a number?** No. Only white space separates tokens, so that's a word.
 - **May an output be too large to grade?** In a class, yes, or one student's file could use up the
   memory and stop the run. It's then `UNGRADED` and not failed, even if it would have passed, and
-  `--memory-mb` raises the limit. This takes a huge line, or a huge output whose line order is ignored.
+  `--memory-mb` raises the limit. This takes a huge line, or a huge output whose line order is ignored
+  and that needs the full comparison (README.md, Speed).
 - **May students see the hints?** They quote the answer, so the report is for the teacher to pass on.
 
 ## Rules that must always hold

@@ -58,27 +58,41 @@ Numbers are compared as exact decimals, so 0.4 is within 0.1 of 0.3. A number th
 with no point or exponent is whole, and allows no error. Write `7.0` there if 7.0001 should pass.
 
 ## Speed
-On one core, an output of a million lines (30 MB, three numbers a line) takes about this long:
+Four cores grade 30 students on 25 exercises in 0.5 seconds and 55 MB, or 0.7 seconds without
+AVX-512. That's 6.4 GB of cached files. Each answer has 200,000 lines of a word and three numbers. A
+third of the outputs are exact, a third differ on every line as the policy allows, and a third also
+go wrong.
 
-| The output | Seconds |
+| Five exercises that | Seconds |
 |-|-|
-| is exact, or differs in case | 0.02 |
-| differs in spacing or digits on every line | 0.15, or 1 with over 18 digits a number |
-| is shuffled | 0.4 |
-| is shuffled, and has numeric errors | 1.6 |
+| have no policy | 0.03 |
+| ignore spacing and case | 0.06 |
+| ignore spacing, and allow an error | 0.11 |
+| ignore spacing and line order | 0.14 |
+| ignore spacing and line order, and allow an error | 0.22 |
 
-Four cores grade 30 students on 24 exercises (3.6 GB, in order, cached) in 2.3 seconds. Outputs are
-streamed, unless line order is ignored: the shuffled ones above take 250 to 450 MB. Shuffled lines
-are slowest when each has several numbers and is close enough to hundreds of others, where a million
-took 15 seconds.
+Each answer is outlined or indexed once, and the outputs are streamed past it. Two answers are held at
+a time, which takes up to about seven times the size of one, or more if lines are very short. For a
+single output in order, as in `check`, outlining may cost more than it saves.
+
+Whatever those shortcuts can't decide goes to the full comparison, which can be 40 times slower. If
+line order is ignored, that holds the whole output, at 250 to 450 MB for a million lines. It's used for:
+- lines of more than 16 to 32 KB
+- a shuffled line that's close enough to two different lines of the answer. The worst case tried had
+  several numbers a line and hundreds of fits for each, and a million lines took 15 seconds.
+- shuffled lines with an allowed error, if the output has spare copies of over eight lines, or the
+  answer writes `007` or `1e-7`, or has both `7` and `7.5` in a column
+- an answer of over 256 MB whose line order is ignored
 
 ## What's proved
-These are proved of the comparison of two texts in memory, whenever it returns:
+These are proved of the full comparison of two texts in memory, whenever it returns:
 - An exact match passes under every policy.
 - Nothing else passes under an empty policy.
 - An output that passes in order also passes when line order is ignored.
 
-The rest is only tested, including reading files and policies, and feeding the comparison in pieces:
+The rest is only tested. That includes the shortcuts, which decide most lines without the full
+comparison, and also reading files and policies, and feeding the comparison in pieces:
+- Generated tests check that the shortcuts give the full comparison's verdicts and hints.
 - Generated tests compare verdicts, and the places of mistakes, with a plain token-by-token
   comparison (src/model.tests). They also check that loosening a policy in any way keeps a pass, and
   that a missing or extra token fails.
