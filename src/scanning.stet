@@ -6,11 +6,21 @@ import masks
 
 const block_size = 32
 
-pub inline fn is_space(byte: u8) -> Bool { (byte == ' ') | (byte -% '\t' <= '\r' - '\t') }
+pub inline fn is_space(byte: u8) -> Bool {
+  claim result == (byte is ' ' | '\t'..='\r')
 
-pub inline fn is_blank(byte: u8) -> Bool { is_space(byte) & (byte != '\n') }
+  (byte == ' ') | (byte -% '\t' <= '\r' - '\t')
+}
+
+pub inline fn is_blank(byte: u8) -> Bool {
+  claim result == (byte is ' ' | '\t' | 0x0b | 0x0c | '\r')
+
+  is_space(byte) & (byte != '\n')
+}
 
 inline fn lower(byte: u8) -> u8 {
+  claim result == byte.lower_ascii()
+
   if byte -% 'A' < 26 { byte | 0x20 } else { byte }
 }
 
@@ -41,7 +51,9 @@ pub inline fn shared_prefix(left: [u8], right: [u8]) -> Size {
 // Like `shared_prefix`, but an ASCII letter is the same in either case.
 pub inline fn shared_prefix_any_case(left: [u8], right: [u8]) -> Size {
   claim result <= min(left.size, right.size)
-  claim result == min(left.size, right.size) or left[result] != right[result]
+  claim every at in 0..result { left[at].lower_ascii() == right[at].lower_ascii() }
+  claim result == min(left.size, right.size)
+    or left[result].lower_ascii() != right[result].lower_ascii()
 
   find_first(0, min(left.size, right.size), at => lower(left[at]) != lower(right[at]))
 }
@@ -51,13 +63,18 @@ pub inline fn token_end(text: [u8], from: Size) -> Size {
   require from <= text.size
 
   claim from <= result <= text.size
-  claim if from < text.size and is_space(text[from]) { result == from }
+  claim every at in from..result { not is_space(text[at]) }
+  claim result == text.size or is_space(text[result])
 
   find_first(from, text.size, at => is_space(text[at]))
 }
 
 pub inline fn digits_end(text: [u8], from: Size) -> Size {
   require from <= text.size
+
+  claim from <= result <= text.size
+  claim every at in from..result { text[at].is_digit() }
+  claim result == text.size or not text[result].is_digit()
 
   find_first(from, text.size, at => text[at] -% '0' > 9)
 }
@@ -66,12 +83,20 @@ pub inline fn digits_end(text: [u8], from: Size) -> Size {
 pub inline fn blanks_end(text: [u8], from: Size) -> Size {
   require from <= text.size
 
+  claim from <= result <= text.size
+  claim every at in from..result { is_blank(text[at]) }
+  claim result == text.size or not is_blank(text[result])
+
   find_first(from, text.size, at => not is_blank(text[at]))
 }
 
 // Returns the end of the white space at `from`, which may take in several lines.
 pub inline fn space_end(text: [u8], from: Size) -> Size {
   require from <= text.size
+
+  claim from <= result <= text.size
+  claim every at in from..result { is_space(text[at]) }
+  claim result == text.size or not is_space(text[result])
 
   find_first(from, text.size, at => not is_space(text[at]))
 }
@@ -95,6 +120,10 @@ inline fn run_start(text: [u8], end: Size, is_in_run: fn(u8) -> Bool) -> Size {
 pub inline fn token_start(text: [u8], end: Size) -> Size {
   require end <= text.size
 
+  claim result <= end
+  claim every at in result..end { not is_space(text[at]) }
+  claim result == 0 or is_space(text[result - 1])
+
   run_start(text, end, byte => not is_space(byte))
 }
 
@@ -102,12 +131,20 @@ pub inline fn token_start(text: [u8], end: Size) -> Size {
 pub inline fn blanks_start(text: [u8], end: Size) -> Size {
   require end <= text.size
 
+  claim result <= end
+  claim every at in result..end { is_blank(text[at]) }
+  claim result == 0 or not is_blank(text[result - 1])
+
   run_start(text, end, byte => is_blank(byte))
 }
 
 // Returns the start of the line, or the part of one, that ends at `end`.
 pub inline fn line_start(text: [u8], end: Size) -> Size {
   require end <= text.size
+
+  claim result <= end
+  claim every at in result..end { text[at] != '\n' }
+  claim result == 0 or text[result - 1] == '\n'
 
   run_start(text, end, byte => byte != '\n')
 }
@@ -118,6 +155,8 @@ pub simd fn count_points(text: [u8]) -> Size { text.count(byte => byte == '.') }
 
 // This is quicker than the prelude's on a long prefix that's likely to be there.
 pub simd fn starts_with(text: [u8], prefix: [u8]) -> Bool {
+  claim result == prefix.is_prefix_of(text)
+
   if prefix.size > text.size { return false }
   var differences: u8 = 0
   for at, byte in prefix { differences |= byte ^ text[at] }
@@ -127,10 +166,16 @@ pub simd fn starts_with(text: [u8], prefix: [u8]) -> Bool {
 // Whether two texts have the same first `size` bytes. Each needs a spare block after them, unless
 // they differ sooner.
 pub inline fn share_padded_prefix(left: [u8], right: [u8], size: Int) -> Bool {
+  claim if 0 <= size <= min(left.size, right.size) { result == (left[..size] == right[..size]) }
+  claim if result { size <= min(left.size, right.size) }
+
   var at: Size = 0
   loop {
+    invariant at <= min(left.size, right.size) and every i in 0..at { left[i] == right[i] }
+
     (first, second) = (left[at..at + 64], right[at..at + 64])
     same = masks.bitmask_x64(lane => first[lane] != second[lane]).trailing_zeros()
+    prove every i in at..at + same { first[i - at] == second[i - at] and left[i] == right[i] }
     if at + same >= size { return true }
     if same < 64 { return false }
     at += 64
