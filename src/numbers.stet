@@ -1,8 +1,12 @@
 // Reads numbers, and compares them exactly. No float is involved, so an error that's just at the
 // limit is always allowed. Short numbers use machine integers, and the rest use long decimals.
 import ./long_decimals { LongDecimal, sign_of_sum }
+import ./plain_numbers { digits_in, scale, ten_to }
+
+part proofs/numbers
 
 const head_digits = 18
+const smallest_head = 100_000_000_000_000_000
 const max_exponent = 999_999_999_999_999_999
 const wide_digits = 37  // This many always fit in an i128.
 const powers_of_ten: List<i128> = list_powers_of_ten()
@@ -15,6 +19,11 @@ fn list_powers_of_ten() -> List<i128> {
 
 // The value significand * 10^exponent. The significand is 0, or has exactly `head_digits` digits.
 pub type ShortDecimal { significand: Int = 0, exponent: Int = 0 }
+  claim (@significand == 0 and @exponent == 0)
+    or smallest_head <= @significand.abs() < 10 * smallest_head
+  claim @exponent.abs() <= 2 * max_exponent
+
+pub spec fn ShortDecimal.value(self) -> Int { @significand * scale(@exponent) }
 
 pub type Number {
   text: [u8],
@@ -22,9 +31,19 @@ pub type Number {
   has_tail: Bool,               // whether any digit after those isn't 0
   pub readonly is_whole: Bool,  // whether it's written with no point and no exponent
 }
+  claim plain_numbers.is_number(@text) and @is_whole == plain_numbers.is_whole(@text)
+  claim is_head(@head.significand, @head.exponent, @has_tail, plain_numbers.value_of(@text))
+  claim @head.significand == 0
+    or @head.exponent + head_digits
+      == plain_numbers.last_power(@text)
+        + significant_size(digits_in(plain_numbers.mantissa(@text)))
+
+pub spec fn Number.value(self) -> Int { plain_numbers.value_of(@text) }
 
 // Returns 1 or -1, and what follows the sign.
 inline fn cut_sign(text: [u8]) -> (Int, [u8]) {
+  claim result.0 == plain_numbers.sign_of(text) and result.1 == plain_numbers.unsigned(text)
+
   match text.first() {
     some('-') => (-1, text[1..])
     some('+') => (1, text[1..])
@@ -34,18 +53,43 @@ inline fn cut_sign(text: [u8]) -> (Int, [u8]) {
 
 // Reads what follows a number's digits, such as "e-7".
 fn parse_exponent(text: [u8]) -> Int? {
+  claim (result is not none)
+    == (text.first() is some('e' | 'E')
+      and plain_numbers.is_whole(text[1..])
+      and plain_numbers.whole_value(text[1..]).abs() <= max_exponent)
+  claim if result is some(exponent) {
+    text.size > 0 and exponent == plain_numbers.whole_value(text[1..])
+  }
+
   if text.first() is not some('e' | 'E') { return none }
   (sign, digits) = cut_sign(text[1..])
   size = try digits.parse_digits(10)
   if size <= max_exponent { sign * Int(size) } else { none }
 }
 
-// Reads a token such as 7, -0.25, .5, 3. or +1.5E-9.
-pub fn Number.parse(text: [u8]) -> Number? {
-  (sign, unsigned) = cut_sign(text)
+// The first `size` bytes of a text, which are digits and at most one point. `significand` has the
+// first `head_digits` of the significant digits.
+data Mantissa { significand: Int, significant_digits: Int, has_tail: Bool, point: Int?, size: Int }
+
+inline fn read_mantissa(unsigned: [u8]) -> Mantissa {
+  claim 0 <= result.size <= unsigned.size and has_point_at(unsigned[..result.size], result.point)
+  claim unsigned.get(result.size) is not some('0'..='9')
+  claim unsigned.get(result.size) != '.' or result.point is not none
+  claim is_summary(
+    result.significand,
+    result.significant_digits,
+    result.has_tail,
+    digits_in(unsigned[..result.size]),
+  )
+
   var significand = 0, significant_digits = 0, has_tail = false, point: Int? = none, size = 0
-  for byte in unsigned {
+  for _at, byte in unsigned {
+    invariant size == _at and has_point_at(unsigned[.._at], point)
+    invariant is_summary(significand, significant_digits, has_tail, digits_in(unsigned[.._at]))
+
+    prove digits_in(unsigned[.._at + 1]) == digits_in(unsigned[.._at]) + digits_in([byte])
     if byte.is_digit() {
+      proof adds_digit(significand, significant_digits, has_tail, digits_in(unsigned[.._at]), byte)
       if significant_digits < head_digits {
         significand = significand * 10 + Int(byte - '0')
       } else if byte != '0' {
@@ -62,10 +106,26 @@ pub fn Number.parse(text: [u8]) -> Number? {
     size += 1
   }
 
+  Mantissa { significand, significant_digits, has_tail, point, size }
+}
+
+// Reads a token such as 7, -0.25, .5, 3. or +1.5E-9.
+pub fn Number.parse(text: [u8]) -> Number? {
+  claim (result is not none) == plain_numbers.is_number(text)
+  claim if result is some(number) {
+    number.value() == plain_numbers.value_of(text)
+      and number.is_whole == plain_numbers.is_whole(text)
+  }
+
+  (sign, unsigned) = cut_sign(text)
+  Mantissa { significand, significant_digits, has_tail, point, size } = read_mantissa(unsigned)
+  proof mantissa_ends(text, size, point)
   if size == Int(point is not none) { return none }
   has_exponent = size < unsigned.size
   written_exponent = if has_exponent { try parse_exponent(unsigned[size..]) } else { 0 }
   decimal_places = if point is some(at) { size - at - 1 } else { 0 }
+  proof summary_gives_head(text, significand, significant_digits, has_tail)
+  proof lists_power(max(head_digits - significant_digits, 0))
   head = if significand == 0 {
     ShortDecimal {}
   } else {
@@ -100,23 +160,45 @@ pub fn Number.to_int(self) -> Int? {
 
 // `digits` are a number's significant digits as text, and `head` is its head.
 fn long_decimal(head: ShortDecimal, digits: [u8]) -> LongDecimal {
+  proved require every digit in digits { digit.is_digit() }
+  claim result.is_valid() and result.sign == head.significand.sign()
+  claim result.top_power() == head.exponent + head_digits
+  claim result.magnitude()
+    == value_of_digits(digits, 10) * scale(head.exponent + head_digits - digits.size)
+
+  reversed = digits.reversed().map(digit => digit - '0')
+  proof reverses_digits(digits, reversed, 0)
   LongDecimal {
     sign: head.significand.sign(),
-    digits: digits.reversed().map(digit => digit - '0'),
+    digits: reversed,
     exponent: head.exponent + head_digits - digits.size,
   }
 }
 
-fn ShortDecimal.long(self) -> LongDecimal { long_decimal(self, "{@significand.abs()}") }
+fn ShortDecimal.long(self) -> LongDecimal {
+  claim is_long(result, @value())
+
+  proof prints_head(@significand.abs())
+  long_decimal(self, "{@significand.abs()}")
+}
 
 fn Number.long(self) -> LongDecimal {
+  claim is_long(result, @value())
+
   end = @text.find_where(byte => byte is 'e' | 'E') else @text.size
   digits = @text[..end].filter(byte => byte.is_digit())
+  proof sign_is_no_digit(@text, end)
+  proof drops_zeros(digits)
+  proof unfold plain_numbers.value_of(@text)
   long_decimal(@head, digits[digits.skip(0, "0")..])
 }
 
 // Returns -1, 0 or 1, as this number is less than, equal to or greater than the other.
 pub inline fn Number.compare(self, other: Number) -> Int {
+  claim result == (@value() - other.value()).sign()
+
+  proof heads_give_order(self, other)
+  proof heads_give_order(other, self)
   (a, b) = (@head, other.head)
   if a.exponent != b.exponent and a.significand.sign() == b.significand.sign() {
     return (a.exponent - b.exponent).sign() * a.significand.sign()
@@ -127,10 +209,16 @@ pub inline fn Number.compare(self, other: Number) -> Int {
 }
 
 fn Number.compare_long(self, other: Number) -> Int {
+  claim result == (@value() - other.value()).sign()
+
   sign_of_sum([@long(), other.long().negated()])
 }
 
-pub fn Number.equals(self, other: Number) -> Bool { @compare(other) == 0 }
+pub fn Number.equals(self, other: Number) -> Bool {
+  claim result == (@value() == other.value())
+
+  @compare(other) == 0
+}
 
 // Returns a sort key that agrees with `compare`, except that it ties numbers that are very close,
 // or whose exponents are extreme.
@@ -143,14 +231,39 @@ pub fn Number.rough_order(self) -> Int {
 // The value size * 10^exponent, where 0 <= size < 10^wide_digits.
 data Amount { size: i128, exponent: Int }
 
+spec fn Amount.is_valid(self) -> Bool { 0 <= @size < ten_to(wide_digits) }
+
+spec fn Amount.value(self) -> Int { @size * scale(@exponent) }
+
 // Returns size * 10^shift, or none if that's more than any Amount's size.
 inline fn shifted(size: i128, shift: Int) -> i128? {
+  proved require size >= 0 and shift >= 0
+  claim if result is some(product) {
+    product == size * ten_to(shift)
+  } else {
+    size * ten_to(shift) >= ten_to(wide_digits)
+  }
+
+  proof {
+    if shift > wide_digits {
+      power_of_sum(10, wide_digits, shift - wide_digits)
+    } else {
+      lists_power(shift)
+      lists_power(wide_digits - shift)
+      power_of_sum(10, wide_digits - shift, shift)
+    }
+  }
+
   if size == 0 { return 0 }
   if shift > wide_digits or size >= powers_of_ten[wide_digits - shift] { return none }
   size * powers_of_ten[shift]
 }
 
 inline fn Amount.is_at_most(self, limit: Amount) -> Bool {
+  proved require @is_valid() and limit.is_valid()
+  claim result == (@value() <= limit.value())
+
+  proof plain_numbers.scale_up(min(@exponent, limit.exponent), max(@exponent, limit.exponent))
   if @exponent >= limit.exponent {
     (shifted(@size, @exponent - limit.exponent) else return false) <= limit.size
   } else {
@@ -160,6 +273,13 @@ inline fn Amount.is_at_most(self, limit: Amount) -> Bool {
 
 // Returns none if the numbers are too long, or too unlike in size, for machine integers.
 inline fn short_distance(left: Number, right: Number) -> Amount? {
+  claim if result is some(distance) {
+    not left.has_tail
+      and distance.is_valid()
+      and distance.value() == (left.value() - right.value()).abs()
+  }
+
+  proof lists_power(wide_digits)
   if left.has_tail or right.has_tail { return none }
   (a, b) = (left.head, right.head)
   if a.significand == 0 {
@@ -172,23 +292,31 @@ inline fn short_distance(left: Number, right: Number) -> Amount? {
 
   (high, low) = if a.exponent > b.exponent { (a, b) } else { (b, a) }
   if high.exponent - low.exponent > head_digits { return none }
+  proof lists_power(high.exponent - low.exponent)
+  proof plain_numbers.scale_up(low.exponent, high.exponent)
   aligned = high.significand * powers_of_ten[high.exponent - low.exponent]
   Amount { size: (aligned - low.significand).abs(), exponent: low.exponent }
 }
 
+pub type Limit = ShortDecimal where it.significand >= 0
+
 // How far a number may be from the expected one. It has to be within either limit.
-pub data Tolerance {
-  absolute: ShortDecimal = ShortDecimal {},
-  relative: ShortDecimal = ShortDecimal {},
-}
+pub data Tolerance { absolute: Limit = ShortDecimal {}, relative: Limit = ShortDecimal {} }
 
 // Reads one of a Tolerance's limits.
-pub fn parse_limit(text: [u8]) -> ShortDecimal? {
+pub fn parse_limit(text: [u8]) -> Limit? {
+  claim if result is some(parsed) {
+    plain_numbers.is_number(text) and parsed.value() == plain_numbers.value_of(text)
+  }
+
   limit = try Number.parse(text)
   if limit.has_tail or limit.head.significand < 0 { none } else { limit.head }
 }
 
 fn is_within(expected: LongDecimal, take found: LongDecimal, limit: LongDecimal) -> Bool {
+  proved require can_add(expected) and can_add(found) and can_add(limit)
+  claim result == ((found.value() - expected.value()).abs() <= limit.magnitude())
+
   var terms = [found, expected.negated(), limit.with_sign(-1)]
   if sign_of_sum(terms) > 0 { return false }
   terms[2].sign = 1
@@ -196,13 +324,31 @@ fn is_within(expected: LongDecimal, take found: LongDecimal, limit: LongDecimal)
 }
 
 fn Tolerance.allows_long(self, expected: LongDecimal, found: LongDecimal) -> Bool {
+  proved require is_long(expected, expected.value()) and is_long(found, found.value())
+  claim result == plain_numbers.is_within(
+    expected.value(),
+    found.value(),
+    @absolute.value(),
+    @relative.value(),
+  )
+
   is_within(expected, found, @absolute.long())
     or is_within(expected, found, @relative.long().times(expected))
 }
 
 pub fn Tolerance.allows(self, expected: Number, found: Number) -> Bool {
+  claim result
+    == if expected.is_whole {
+      expected.value() == found.value()
+    } else {
+      plain_numbers.is_within(expected.value(), found.value(), @absolute.value(), @relative.value())
+    }
+
   if expected.is_whole { return expected.equals(found) }
   error = short_distance(expected, found) else return @allows_long(expected.long(), found.long())
+  proof lists_power(wide_digits)
+  prove expected.value() == expected.head.value()
+  proof multiplies_heads(@relative, expected.head, error.value())
   error.is_at_most(Amount { size: @absolute.significand, exponent: @absolute.exponent })
     or error.is_at_most(Amount {
       size: i128(@relative.significand) * expected.head.significand.abs(),

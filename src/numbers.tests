@@ -66,13 +66,13 @@ table Exponent | text: Str {
   small        | "e-19"
 }
 
-table Limit | text: Str {
-  zero      | "0"
-  one       | "1"
-  tenth     | "0.1"
-  tiny      | "1e-17"
-  longest   | "0.999999999999999999"
-  huge      | "2e40"
+table LimitText | text: Str {
+  zero          | "0"
+  one           | "1"
+  tenth         | "0.1"
+  tiny          | "1e-17"
+  longest       | "0.999999999999999999"
+  huge          | "2e40"
 }
 
 data Written { is_negative: Bool, whole: Digits, fraction: (Digits, Digits)?, exponent: Exponent }
@@ -85,8 +85,8 @@ fn Written.token(self) -> Text {
 test "closeness is what big integers say" (
   left: Written,
   right: Written,
-  absolute: Limit,
-  relative: Limit,
+  absolute: LimitText,
+  relative: LimitText,
 ) {
   expected = left.token()
   for other in [

@@ -1,0 +1,200 @@
+part of numbers
+
+proof fn lists_power(power: Int) {
+  require 0 <= power <= wide_digits
+  claim powers_of_ten[power] == ten_to(power)
+
+  if power > 0 { lists_power(power - 1) }
+  prove power == 0 or powers_of_ten[power] == 10 * powers_of_ten[power - 1] by { cases power }
+}
+
+spec fn has_point_at(text: [u8], point: Int?) -> Bool {
+  (every at, byte in text {
+    if point == at { byte == '.' } else { byte.is_digit() }
+  })
+    and (point is none or 0 <= (point else 0) < text.size)
+    and digits_in(text).size == text.size - Int(point is not none)
+}
+
+// How many digits there are from the first that isn't 0.
+spec fn significant_size(digits: [u8]) -> Int {
+  claim 0 <= result <= digits.size
+
+  if value_of_digits(digits, 10) == 0 { 0 } else { significant_size(digits[..digits.size - 1]) + 1 }
+}
+
+// Whether these are the digits' first significant ones, how many are significant, and whether any
+// of the rest isn't 0.
+spec fn is_summary(significand: Int, count: Int, has_tail: Bool, digits: [u8]) -> Bool {
+  kept = min(count, head_digits)
+  tail = value_of_digits(digits, 10) - significand * ten_to(count - kept)
+  count == significant_size(digits)
+    and (if count == 0 { significand == 0 } else { ten_to(kept - 1) <= significand < ten_to(kept) })
+    and 0 <= tail < ten_to(count - kept)
+    and has_tail == (tail > 0)
+}
+
+proof fn adds_digit(significand: Int, count: Int, has_tail: Bool, digits: [u8], digit: u8) {
+  longer = if count < head_digits { significand * 10 + Int(digit) - '0' } else { significand }
+
+  require is_summary(significand, count, has_tail, digits), digit.is_digit()
+
+  claim is_summary(
+    longer,
+    count + Int(longer != 0),
+    has_tail or (count >= head_digits and digit != '0'),
+    digits + [digit],
+  )
+
+  prove (digits + [digit])[..digits.size] == digits
+  prove value_of_digits(digits + [digit], 10) == value_of_digits(digits, 10) * 10 + Int(digit) - '0'
+  prove significant_size(digits + [digit]) == count + Int(longer != 0)
+  cases count < head_digits
+}
+
+proof fn mantissa_ends(token: [u8], size: Int, point: Int?) {
+  unsigned = plain_numbers.unsigned(token)
+
+  require 0 <= size <= unsigned.size and has_point_at(unsigned[..size], point)
+  require unsigned.get(size) is not some('0'..='9'), unsigned.get(size) != '.' or point is not none
+
+  claim unsigned[..size].find('.') == point
+  claim if unsigned.get(size) is none | some('e' | 'E') {
+    plain_numbers.mantissa(token) == unsigned[..size]
+      and plain_numbers.suffix(token) == unsigned[size..]
+  } else {
+    not plain_numbers.is_mantissa(plain_numbers.mantissa(token))
+  }
+
+  claim plain_numbers.is_mantissa(unsigned[..size]) == (size != Int(point is not none))
+  claim plain_numbers.is_whole(token) == (0 < size and size == unsigned.size and point is none)
+}
+
+// Whether `value` is significand * 10^exponent, once any tail is cut off.
+spec fn is_head(significand: Int, exponent: Int, has_tail: Bool, value: Int) -> Bool {
+  tail = value.abs() - significand.abs() * scale(exponent)
+  value.sign() == significand.sign() and 0 <= tail < scale(exponent) and has_tail == (tail > 0)
+}
+
+proof fn summary_gives_head(token: [u8], significand: Int, count: Int, has_tail: Bool) {
+  digits = digits_in(plain_numbers.mantissa(token))
+  last = plain_numbers.last_power(token)
+  padded = significand * ten_to(max(head_digits - count, 0))
+  exponent = if significand == 0 { 0 } else { last + count - head_digits }
+
+  require is_summary(significand, count, has_tail, digits), last >= -2 * max_exponent
+
+  claim significand == 0 or smallest_head <= padded < 10 * smallest_head
+  claim is_head(
+    plain_numbers.sign_of(token) * padded,
+    exponent,
+    has_tail,
+    plain_numbers.value_of(token),
+  )
+
+  unfold plain_numbers.value_of(token)
+  if significand == 0 { return }
+  lists_power(head_digits - 1)
+  lists_power(head_digits)
+  size = value_of_digits(digits, 10) * scale(last)
+  if count < head_digits {
+    power_of_sum(10, count - 1, head_digits - count)
+    power_of_sum(10, count, head_digits - count)
+    plain_numbers.scale_up(exponent, last)
+    prove size == padded * scale(exponent) and not has_tail
+  } else {
+    plain_numbers.scale_up(last, exponent)
+    tail = value_of_digits(digits, 10) - significand * ten_to(count - head_digits)
+    prove size - padded * scale(exponent) == tail * scale(last)
+    prove 0 <= tail * scale(last) < scale(exponent)
+  }
+
+  prove is_head(padded, exponent, has_tail, size)
+  cases token.first() == '-'
+}
+
+spec fn can_add(term: LongDecimal) -> Bool {
+  term.is_valid() and term.top_power() <= Int.max_value()
+}
+
+// Whether `long` has this value, and is small enough to multiply by another such.
+spec fn is_long(long: LongDecimal, value: Int) -> Bool {
+  long.is_valid()
+    and long.top_power() <= 3 * max_exponent
+    and long.value() == value
+    and long.magnitude() == value.abs()
+}
+
+proof fn reverses_digits(digits: [u8], reversed: [u8], place: Int) {
+  require reversed.size == digits.size, 0 <= place <= digits.size
+  require every at, digit in reversed { digit <= 9 and digits[digits.size - 1 - at] == digit + '0' }
+  decreases digits.size - place
+  claim long_decimals.digits_from(reversed, place)
+    == value_of_digits(digits[..digits.size - place], 10)
+
+  if place < digits.size { reverses_digits(digits, reversed, place + 1) }
+}
+
+proof fn prints_head(size: Int) {
+  require size == 0 or smallest_head <= size < 10 * smallest_head
+  claim value_of_digits(decimal(size), 10) == size
+    and every digit in decimal(size) { digit.is_digit() }
+  claim size == 0 or decimal(size).size == head_digits
+
+  decimal_back(size)
+  number_reads_back(size, 0)
+}
+
+proof fn sign_is_no_digit(token: [u8], end: Int) {
+  require end == (token.find_where(byte => byte is 'e' | 'E') else token.size)
+  claim digits_in(token[..end]) == digits_in(plain_numbers.mantissa(token))
+
+  start = token.size - plain_numbers.unsigned(token).size
+  prove end == start + plain_numbers.mantissa(token).size
+  prove token[..end] == token[..start] + plain_numbers.mantissa(token)
+}
+
+proof fn drops_zeros(digits: [u8]) {
+  zeros = digits.skip(0, ascii_set("0"))
+
+  require every digit in digits { digit.is_digit() }
+
+  claim value_of_digits(digits[zeros..], 10) == value_of_digits(digits, 10)
+  claim significant_size(digits) == digits.size - zeros
+
+  drops_first_zeros(digits, zeros, digits.size)
+}
+
+proof fn drops_first_zeros(digits: [u8], zeros: Int, end: Int) {
+  require 0 <= zeros <= digits.size, 0 <= end <= digits.size, digits.get(zeros) != '0'
+  require every at, digit in digits { digit.is_digit() and (at >= zeros or digit == '0') }
+  claim value_of_digits(digits[min(zeros, end)..end], 10) == value_of_digits(digits[..end], 10)
+  claim (value_of_digits(digits[..end], 10) == 0) == (end <= zeros)
+  claim significant_size(digits[..end]) == max(end - zeros, 0)
+
+  if end > 0 { drops_first_zeros(digits, zeros, end - 1) }
+}
+
+proof fn heads_give_order(small: Number, large: Number) {
+  (a, b) = (small.head, large.head)
+  claim if a.exponent < b.exponent and b.significand != 0 {
+    small.value().abs() < large.value().abs()
+  }
+
+  claim if a.exponent == b.exponent and a.significand.abs() < b.significand.abs() {
+    small.value().abs() < large.value().abs()
+  }
+
+  if a.exponent < b.exponent {
+    plain_numbers.scale_up(a.exponent, b.exponent)
+    prove scale(b.exponent) >= 10 * scale(a.exponent)
+  }
+}
+
+proof fn multiplies_heads(limit: Limit, head: ShortDecimal, error: Int) {
+  product = limit.significand * head.significand.abs() * scale(limit.exponent + head.exponent)
+  claim (error <= product) == (error * scale(0) <= limit.value() * head.value().abs())
+
+  plain_numbers.scales_multiply(limit.exponent, head.exponent)
+  prove product * scale(0) == limit.value() * head.value().abs()
+}
