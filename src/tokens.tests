@@ -12,6 +12,19 @@ test "ignoring case excuses no other change" {
   expect not matches(expected, found, any_case)
 }
 
+// The shortcuts fold whole lines before they look for tokens and numbers, and so rely on this.
+test "folding case never makes or changes a digit, a sign or white space" {
+  for code in 0..0x11_0000 {
+    char = Char.of(u32(code)) else continue
+    folded = unicode.fold_char(char)
+    if code < 128 {
+      expect folded == char.lower_ascii()
+    } else {
+      expect Int(folded) >= 128 or folded is 'k' | 's'
+    }
+  }
+}
+
 test "bytes that aren't UTF-8 have to be the same" {
   expect matches(['a', 0xe9], ['A', 0xe9], any_case)
   expect not matches(['a', 0xe9], ['a', 0xc9], any_case)
