@@ -1,8 +1,12 @@
 // Compares an output with the expected answer from start to end. It races through the bytes that
 // they share, and only looks at tokens where they diverge.
+import ./plain { all_match, blanks_size, is_first_mistake, split, step_size, token_size }
 import ./policy { Policy }
+import ./proofs/splitting { is_cut }
 import ./scanning
 import ./tokens
+
+part proofs/in_order
 
 pub type Kind =
   | wrong_token
@@ -33,10 +37,10 @@ inline fn is_line_start(text: [u8], at: Size) -> Bool { at == 0 or text[at - 1] 
 // the prefix that they share. Returns none if that prefix is all there is.
 inline fn skippable_size(expected: [u8], output: [u8], ignores_case: Bool) -> Size? {
   claim if expected == output { result is none }
-  claim if result is none and not ignores_case { expected == output }
   claim if result is some(skipped) {
-    skipped <= min(expected.size, output.size)
-      and (ignores_case or expected[..skipped] == output[..skipped])
+    is_skippable(expected, output, skipped, ignores_case)
+  } else {
+    are_copies(expected, output, ignores_case)
   }
 
   var size = if ignores_case {
@@ -61,6 +65,21 @@ pub simd fn first_mismatch(expected: [u8], output: [u8], policy: Policy) -> Mism
   // Nothing else passes unless the teacher has allowed something.
   claim if policy == Policy {} and result is none { expected == output }
 
+  // The verdict is the plain comparison's, and a mismatch is at the first mistake.
+  claim (result is none) == plain.passes(expected, output, policy)
+  claim if result is some(first) {
+    is_first_mistake(expected, output, first.expected_at, first.output_at, policy)
+  }
+
+  // Further lines can only put an output right if it has run out, and then they start afresh.
+  claim if result is some(first) and plain.is_line_start(output, output.size) {
+    if first.output_at < output.size {
+      not plain.starts_well(expected, output, policy)
+    } else {
+      splitting.is_between_lines(expected, first.expected_at, policy)
+    }
+  }
+
   var expected_at: Size = 0, output_at: Size = 0
   loop {
     invariant if expected == output { expected_at == 0 and output_at == 0 }
@@ -68,17 +87,26 @@ pub simd fn first_mismatch(expected: [u8], output: [u8], policy: Policy) -> Mism
       expected_at == output_at and expected[..expected_at] == output[..output_at]
     }
 
+    invariant is_at_rest(expected, output, expected_at, output_at, policy)
+
+    proof ends_with_copies(expected, output, expected_at, output_at, policy)
     skipped = try skippable_size(expected[expected_at..], output[output_at..], policy.ignores_case)
+    proof skips_copies(expected, output, expected_at, output_at, skipped, policy)
     expected_at += skipped
     output_at += skipped
 
     // These only disagree once a text has ended without a line break.
     starts_line = is_line_start(expected, expected_at) or is_line_start(output, output_at)
     if starts_line and policy.ignores_spacing {
+      spec (expected_from, output_from) = (expected_at, output_at)
       expected_at = scanning.space_end(expected, expected_at)
       output_at = scanning.space_end(output, output_at)
+      proof skips_blank_lines(
+        expected, output, expected_from, output_from, expected_at, output_at, policy,
+      )
     }
 
+    prove is_ready(expected, output, expected_at, output_at, policy)
     expected_start = scanning.blanks_end(expected, expected_at)
     output_start = scanning.blanks_end(output, output_at)
     expected_end = scanning.token_end(expected, expected_start)
@@ -88,6 +116,17 @@ pub simd fn first_mismatch(expected: [u8], output: [u8], policy: Policy) -> Mism
     is_spaced_well = policy.ignores_spacing
       or (wanted == found
         and expected[expected_at..expected_start] == output[output_at..output_start])
+
+    proof {
+      finds_step(expected, expected_at, expected_start, expected_end)
+      finds_step(output, output_at, output_start, output_end)
+      if steps_match(expected[expected_at..], output[output_at..], policy) {
+        takes_step(expected, output, expected_at, output_at, policy)
+      } else {
+        stops_at_step(expected, output, expected_at, output_at, policy)
+        runs_out(expected, output, expected_at, output_at, policy)
+      }
+    }
 
     fault: Kind? = match (wanted, found) {
       (:token, :line_break) => :missing_token
@@ -105,6 +144,7 @@ pub simd fn first_mismatch(expected: [u8], output: [u8], policy: Policy) -> Mism
       else => none
     }
 
+    prove (fault is none) == steps_match(expected[expected_at..], output[output_at..], policy)
     if fault is some(kind) { return Mismatch { kind, expected_at, output_at } }
     expected_at = expected_end + Int(wanted == :line_break)
     output_at = output_end + Int(found == :line_break)

@@ -37,3 +37,103 @@ pub spec fn token_matches(expected: [u8], found: [u8], policy: Policy) -> Bool {
     or (policy.tolerance is some(tolerance) and is_close(expected, found, tolerance))
     or (policy.ignores_case and equal_in_any_case(expected, found))
 }
+
+pub spec fn is_space(byte: u8) -> Bool { byte is ' ' | '\t'..='\r' }
+
+pub spec fn is_blank(byte: u8) -> Bool { is_space(byte) and byte != '\n' }
+
+// The size of the token that the text starts with, or 0 if it starts with none.
+pub spec fn token_size(text: [u8]) -> Int {
+  claim 0 <= result <= text.size
+  claim every at in 0..result { not is_space(text[at]) }
+  claim result == text.size or is_space(text[result])
+
+  if text.size == 0 or is_space(text[0]) { 0 } else { 1 + token_size(text[1..]) }
+}
+
+pub spec type Piece = token(List<u8>) | space(u8)
+
+// Splits a text into its tokens and the white space that matters. If spacing is ignored, that's a
+// separator after each token: a line break if the token ends its line, and otherwise a space.
+// `is_owed` says that the last token hasn't had its separator yet.
+pub spec fn split(text: [u8], ignores_spacing: Bool, is_owed: Bool) -> [Piece] {
+  decreases text.size
+
+  if text.size == 0 { return spaces('\n', is_owed) }
+  if text[0] == '\n' {
+    return spaces('\n', is_owed or not ignores_spacing) + split(text[1..], ignores_spacing, false)
+  }
+
+  if is_blank(text[0]) {
+    return spaces(text[0], not ignores_spacing) + split(text[1..], ignores_spacing, is_owed)
+  }
+
+  size = token_size(text)
+  spaces(' ', is_owed)
+    + [Piece.token(text[..size])]
+    + split(text[size..], ignores_spacing, ignores_spacing)
+}
+
+pub spec fn spaces(byte: u8, matters: Bool) -> [Piece] {
+  if matters { [Piece.space(byte)] } else { [] }
+}
+
+pub spec fn pieces(text: [u8], policy: Policy) -> [Piece] {
+  split(text, policy.ignores_spacing, false)
+}
+
+pub spec fn piece_matches(expected: Piece, found: Piece, policy: Policy) -> Bool {
+  match (expected, found) {
+    (:token(wanted), :token(token)) => token_matches(wanted, token, policy)
+    else => expected == found
+  }
+}
+
+pub spec fn all_match(expected: [Piece], found: [Piece], policy: Policy) -> Bool {
+  expected.size == found.size
+    and every at in 0..expected.size { piece_matches(expected[at], found[at], policy) }
+}
+
+// The verdict when the lines have to be in order.
+pub spec fn passes(expected: [u8], output: [u8], policy: Policy) -> Bool {
+  all_match(pieces(expected, policy), pieces(output, policy), policy)
+}
+
+// Whether the output is right as far as it goes.
+pub spec fn starts_well(expected: [u8], output: [u8], policy: Policy) -> Bool {
+  (wanted, found) = (pieces(expected, policy), pieces(output, policy))
+  found.size <= wanted.size and all_match(wanted[..found.size], found, policy)
+}
+
+pub spec fn is_line_start(text: [u8], at: Int) -> Bool { at == 0 or text.get(at - 1) == '\n' }
+
+pub spec fn blanks_size(text: [u8]) -> Int {
+  claim 0 <= result <= text.size
+  claim every at in 0..result { is_blank(text[at]) }
+  claim result == text.size or not is_blank(text[result])
+
+  if text.size > 0 and is_blank(text[0]) { 1 + blanks_size(text[1..]) } else { 0 }
+}
+
+// A step takes any blanks, and then a token or a line break if there is one.
+pub spec fn step_size(text: [u8]) -> Int {
+  claim blanks_size(text) <= result <= text.size
+
+  start = blanks_size(text)
+  min(start + max(token_size(text[start..]), 1), text.size)
+}
+
+// Whether the texts pass as far as these offsets, and not one step further.
+pub spec fn is_first_mistake(
+  expected: [u8],
+  output: [u8],
+  expected_at: Int,
+  output_at: Int,
+  policy: Policy,
+) -> Bool {
+  if not (0 <= expected_at <= expected.size and 0 <= output_at <= output.size) { return false }
+  expected_end = expected_at + step_size(expected[expected_at..])
+  output_end = output_at + step_size(output[output_at..])
+  passes(expected[..expected_at], output[..output_at], policy)
+    and not passes(expected[..expected_end], output[..output_end], policy)
+}
