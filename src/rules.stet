@@ -2,6 +2,7 @@
 import ./plain
 import ./plain_numbers { is_number, is_whole, value_of, whole_value }
 import ./policy { Policy }
+import ./proofs/splitting
 
 part proofs/rules
 
@@ -36,4 +37,49 @@ pub proof fn whole_numbers_are_exact(expected: [u8], found: [u8], policy: Policy
   whole_is_a_number(expected)
   if is_whole(found) { whole_is_a_number(found) }
   if plain.equal_in_any_case(expected, found) { digits_have_one_case(expected, found) }
+}
+
+// An exact match always passes.
+pub proof fn exact_match_passes(text: [u8], policy: Policy) {
+  claim plain.passes(text, text, policy)
+}
+
+// Ignoring spacing or case, or allowing a larger error, never turns a pass into a failure.
+pub proof fn loosening_keeps_a_pass(expected: [u8], output: [u8], tight: Policy, loose: Policy) {
+  require is_looser(loose, tight), plain.passes(expected, output, tight)
+  claim plain.passes(expected, output, loose)
+
+  if loose.ignores_spacing and not tight.ignores_spacing {
+    drops_spacing(expected, output, tight, false)
+  }
+
+  (wanted, found) = (plain.pieces(expected, loose), plain.pieces(output, loose))
+  prove plain.all_match(wanted, found, tight)
+  prove every at in 0..wanted.size { plain.piece_matches(wanted[at], found[at], loose) } by {
+    if wanted[at] is :token(left) and found[at] is :token(right) {
+      loosening_keeps_a_token(left, right, tight, loose)
+    }
+  }
+}
+
+pub spec fn tokens(text: [u8]) -> [List<u8>] {
+  decreases text.size
+
+  if text.size == 0 { return [] }
+  size = plain.token_size(text)
+  if size == 0 { tokens(text[1..]) } else { [text[..size]] + tokens(text[size..]) }
+}
+
+// A missing or extra token always fails, and so does one that doesn't match its counterpart.
+pub proof fn every_token_counts(expected: [u8], output: [u8], policy: Policy) {
+  (wanted, found) = (tokens(expected), tokens(output))
+
+  require plain.passes(expected, output, policy)
+
+  claim wanted.size == found.size
+    and every at in 0..wanted.size { plain.token_matches(wanted[at], found[at], policy) }
+
+  keeps_tokens(expected, policy.ignores_spacing, false)
+  keeps_tokens(output, policy.ignores_spacing, false)
+  pairs_tokens(plain.pieces(expected, policy), plain.pieces(output, policy), policy)
 }

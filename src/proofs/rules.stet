@@ -15,3 +15,71 @@ proof fn digits_have_one_case(whole: [u8], other: [u8]) {
 
   prove every byte in whole { byte <= '9' }
 }
+
+proof fn drops_spacing(expected: [u8], output: [u8], policy: Policy, is_owed: Bool) {
+  (wanted, found) = (plain.split(expected, false, false), plain.split(output, false, false))
+
+  require plain.all_match(wanted, found, policy)
+  decreases expected.size
+
+  claim plain.all_match(
+    plain.split(expected, true, is_owed),
+    plain.split(output, true, is_owed),
+    policy,
+  )
+
+  if expected.size == 0 or output.size == 0 { return }
+  (left, right) =
+    (expected[max(plain.token_size(expected), 1)..], output[max(plain.token_size(output), 1)..])
+  prove plain.piece_matches(wanted[0], found[0], policy)
+  prove wanted == wanted[..1] + plain.split(left, false, false)
+    and found == found[..1] + plain.split(right, false, false)
+  splitting.joins_matches(
+    wanted[..1],
+    plain.split(left, false, false),
+    found[..1],
+    plain.split(right, false, false),
+    policy,
+  )
+  drops_spacing(
+    left,
+    right,
+    policy,
+    if plain.is_blank(expected[0]) { is_owed } else { expected[0] != '\n' },
+  )
+  cases expected[0] == '\n', plain.is_space(expected[0])
+}
+
+spec fn tokens_among(pieces: [plain.Piece]) -> [List<u8>] {
+  if pieces.size == 0 { return [] }
+  if pieces[0] is :token(token) {
+    [token] + tokens_among(pieces[1..])
+  } else {
+    tokens_among(pieces[1..])
+  }
+}
+
+proof fn keeps_tokens(text: [u8], is_loose: Bool, is_owed: Bool) {
+  decreases text.size
+  claim tokens_among(plain.split(text, is_loose, is_owed)) == tokens(text)
+
+  if text.size == 0 { return }
+  rest = text[max(plain.token_size(text), 1)..]
+  keeps_tokens(rest, is_loose, false)
+  keeps_tokens(rest, is_loose, true)
+  unfold tokens_among(plain.split(text, is_loose, is_owed)) 2
+  cases text[0] == '\n', plain.is_space(text[0]), is_owed
+}
+
+proof fn pairs_tokens(expected: [plain.Piece], output: [plain.Piece], policy: Policy) {
+  (wanted, found) = (tokens_among(expected), tokens_among(output))
+
+  require plain.all_match(expected, output, policy)
+
+  claim wanted.size == found.size
+    and every at in 0..wanted.size { plain.token_matches(wanted[at], found[at], policy) }
+
+  if expected.size == 0 { return }
+  prove plain.piece_matches(expected[0], output[0], policy)
+  pairs_tokens(expected[1..], output[1..], policy)
+}
