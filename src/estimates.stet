@@ -5,7 +5,12 @@
 // and it's infinite only for a number above 1e200.
 import masks
 import ./numbers { Number, Tolerance }
+import ./plain
+import ./plain_numbers { scale }
+import ./rounding { Zoom, estimates_token, is_estimate, is_estimate_at, is_near_parts, limb, units }
 import ./scanning
+
+part proofs/estimates
 
 // This covers the errors in two estimates, in a limit, and in the arithmetic on them.
 const slack = 5e-14
@@ -14,13 +19,22 @@ const slack = 5e-14
 const max_relative = 4.0
 pub const max_size = 1e100
 
-pub type Margins { absolute: F64, relative: F64 }
+// Estimates are only proved up to about this size, so above it they never allow a number.
+const max_sure_size = 1e50
+
+pub type Margins { absolute: F64, relative: F64, pub readonly tolerance: ProofOnly<Tolerance> }
+  claim 0.0 <= @absolute <= max_sure_size and is_estimate(@absolute, @tolerance.absolute.value())
+  claim 0.0 <= @relative <= max_relative and is_estimate(@relative, @tolerance.relative.value())
 
 // Returns none if the tolerance is too large for estimates.
 pub fn Margins.of(tolerance: Tolerance) -> Margins? {
+  claim if result is some(margins) { margins.tolerance == tolerance }
+
+  proof numbers.limit_has_estimate(tolerance.absolute)
+  proof numbers.limit_has_estimate(tolerance.relative)
   (absolute, relative) = (tolerance.absolute.estimate(), tolerance.relative.estimate())
-  if absolute <= max_size and relative <= max_relative {
-    Margins { absolute, relative }
+  if absolute <= max_sure_size and relative <= max_relative {
+    Margins { absolute, relative, tolerance: proof_only(tolerance) }
   } else {
     none
   }
@@ -32,7 +46,26 @@ inline fn Margins.limit(self, size: F64) -> F64 {
 
 pub inline fn Margins.surely_allow(self, expected: F64, found: F64) -> Bool {
   size = expected.abs()
-  (expected - found).abs() <= @limit(size) * (1.0 - slack) - slack * (size + 1.0)
+  ((expected - found).abs() <= @limit(size) * (1.0 - slack) - slack * (size + 1.0))
+    & (size <= max_sure_size)
+}
+
+// Estimates never allow a number that exact arithmetic wouldn't.
+pub proof fn sure_is_right(margins: Margins, expected: F64, found: F64, wanted: [u8], token: [u8]) {
+  require estimates_token(expected, wanted), estimates_token(found, token), wanted.has('.')
+  require margins.surely_allow(expected, found)
+  claim plain.is_close(wanted, token, margins.tolerance)
+
+  unfold estimates_token(expected, wanted)
+  unfold estimates_token(found, token)
+  prove not expected.is_nan() and not found.is_nan()
+  sure_means_within(
+    margins,
+    expected,
+    found,
+    plain_numbers.value_of(wanted),
+    plain_numbers.value_of(token),
+  )
 }
 
 // No allowed number has an estimate that's further than this from the expected one's.
@@ -44,8 +77,12 @@ pub inline fn Margins.reach(self, expected: F64) -> F64 {
 pub simd fn surely_allow_all(margins: Margins, expected: [F64], found: [F64]) -> Bool {
   require expected.size == found.size
 
+  claim result == every at, value in found { margins.surely_allow(expected[at], value) }
+
   var doubts: u64 = 0
   for at, value in found {
+    invariant (doubts == 0) == every i in 0..at { margins.surely_allow(expected[i], found[i]) }
+
     doubts |= if margins.surely_allow(expected[at], value) { 0 } else { 1 }
   }
 
@@ -65,7 +102,11 @@ pub fn Grid.new(margins: Margins) -> Grid {
 
 pub inline fn Grid.cell(self, size: F64) -> u64 { (size + @offset).bits() >> @shift }
 
-pub fn estimate(token: [u8]) -> F64 { Number.parse(token)?.estimate() else F64.nan() }
+pub fn estimate(token: [u8]) -> F64 {
+  claim estimates_token(result, token)
+
+  Number.parse(token)?.estimate() else F64.nan()
+}
 
 // How many tokens are read at a time. A list of points or values needs this much spare room.
 pub const group_size = 32

@@ -2,6 +2,7 @@
 // limit is always allowed. Short numbers use machine integers, and the rest use long decimals.
 import ./long_decimals { LongDecimal, sign_of_sum }
 import ./plain_numbers { digits_in, scale, ten_to }
+import ./rounding { Zoom, is_near_parts, limb }
 
 part proofs/numbers
 
@@ -149,7 +150,20 @@ pub fn ShortDecimal.estimate(self) -> F64 {
   F64(@significand) * (float_powers.get(@exponent + 200) else F64.infinity())
 }
 
-pub fn Number.estimate(self) -> F64 { @head.estimate() }
+pub fn Number.estimate(self) -> F64 {
+  claim rounding.is_estimate(result, @value())
+
+  proof head_gives_estimate(@head, @has_tail, @value())
+  @head.estimate()
+}
+
+pub proof fn limit_has_estimate(size: Limit) {
+  claim size.value() >= 0
+    and size.estimate() >= 0.0
+    and rounding.is_estimate(size.estimate(), size.value())
+
+  head_gives_estimate(size, false, size.value())
+}
 
 // Returns none unless the value is whole, and has at most `head_digits` digits.
 pub fn Number.to_int(self) -> Int? {

@@ -198,3 +198,140 @@ proof fn multiplies_heads(limit: Limit, head: ShortDecimal, error: Int) {
   plain_numbers.scales_multiply(limit.exponent, head.exponent)
   prove product * scale(0) == limit.value() * head.value().abs()
 }
+
+proof fn head_gives_estimate(head: ShortDecimal, has_tail: Bool, value: Int) {
+  require is_head(head.significand, head.exponent, has_tail, value)
+  claim rounding.is_estimate(head.estimate(), value)
+
+  prove every zoom: Zoom { rounding.is_estimate_at(head.estimate(), value, zoom) } by {
+    head_is_near(head, has_tail, value, zoom)
+  }
+
+  estimate_is_product(head)
+}
+
+proof fn estimate_is_product(head: ShortDecimal) {
+  claim identical(
+    head.estimate(),
+    if head.exponent < -200 { 0.0 } else { F64(head.significand) * float_power(head.exponent) },
+  )
+  claim if head.significand < 0 { head.estimate() <= 0.0 } else { head.estimate() >= 0.0 }
+
+  powers_are_positive(head.exponent)
+  if head.significand < 0 { prove F64(head.significand) <= -1.0 }
+  if head.significand > 0 { prove F64(head.significand) >= 1.0 }
+}
+
+spec fn float_power(exponent: Int) -> F64 {
+  if exponent > 200 {
+    F64.infinity()
+  } else if exponent < -200 {
+    0.0
+  } else {
+    float_powers[exponent + 200]
+  }
+}
+
+spec fn zoomed(significand: Int, exponent: Int, zoom: Zoom) -> F64 {
+  (F64(significand) * float_power(exponent)).abs() * zoom.factor
+}
+
+proof fn powers_are_positive(exponent: Int) {
+  claim float_power(exponent) >= 0.0
+
+  if -200 <= exponent <= 200 { cases exponent }
+}
+
+proof fn head_is_near(head: ShortDecimal, has_tail: Bool, value: Int, zoom: Zoom) {
+  (significand, exponent) = (head.significand, head.exponent)
+  (size, shift) = (significand.abs(), exponent - zoom.power + 18)
+  count = rounding.units(value, zoom)
+
+  require is_head(significand, exponent, has_tail, value)
+
+  claim rounding.is_estimate_at(head.estimate(), value, zoom)
+
+  estimate_is_product(head)
+  if size == 0 {
+    prove count == 0
+    cases zoom
+  } else if shift > 18 {
+    huge_estimate(significand, exponent, zoom)
+  } else if shift >= 0 {
+    plain_numbers.scale_up(zoom.power - 18, exponent)
+    prove size * ten_to(shift) <= count < (size + 1) * ten_to(shift)
+    prove ten_to(shift) <= limb by { cases shift }
+    prove count < limb * limb
+    if significand > 0 {
+      positive_estimate(significand, shift, count / limb, count % limb, zoom)
+    }
+
+    if significand < 0 {
+      negative_estimate(significand, shift, count / limb, count % limb, zoom)
+    }
+  } else {
+    plain_numbers.scale_up(exponent, zoom.power - 18)
+    prove count * ten_to(-shift) <= size < (count + 1) * ten_to(-shift)
+    if shift >= -18 {
+      small_estimate(significand, -shift, count, zoom)
+    } else {
+      power_of_sum(10, 18, -shift - 18)
+      lists_power(18)
+      prove count == 0
+      tiny_estimate(significand, exponent, zoom)
+    }
+  }
+}
+
+proof fn huge_estimate(significand: Int, exponent: Int, zoom: Zoom) {
+  require smallest_head <= significand.abs() < 10 * smallest_head, exponent > zoom.power
+  claim zoomed(significand, exponent, zoom) > 9e17
+
+  prove float_power(exponent) >= float_power(zoom.power + 1) by {
+    if exponent <= 200 { cases exponent }
+  }
+
+  if significand > 0 { prove F64(significand) >= 9.9e16 } else { prove F64(significand) <= -9.9e16 }
+  cases zoom
+}
+
+proof fn positive_estimate(size: Int, shift: Int, whole: Int, fraction: Int, zoom: Zoom) {
+  require 0 <= shift <= 18, smallest_head <= size < limb, 0 <= whole < limb, 0 <= fraction < limb
+  require size * ten_to(shift) <= whole * limb + fraction < (size + 1) * ten_to(shift)
+  claim is_near_parts(zoomed(size, zoom.power - 18 + shift, zoom), whole, fraction)
+
+  cases zoom, shift
+}
+
+proof fn negative_estimate(significand: Int, shift: Int, whole: Int, fraction: Int, zoom: Zoom) {
+  size = -significand
+
+  require 0 <= shift <= 18, smallest_head <= size < limb, 0 <= whole < limb, 0 <= fraction < limb
+  require size * ten_to(shift) <= whole * limb + fraction < (size + 1) * ten_to(shift)
+
+  claim is_near_parts(zoomed(significand, zoom.power - 18 + shift, zoom), whole, fraction)
+
+  cases zoom, shift
+}
+
+proof fn small_estimate(significand: Int, shift: Int, count: Int, zoom: Zoom) {
+  size = significand.abs()
+
+  require 0 < shift <= 18, size < 10 * smallest_head, 0 <= count <= size
+  require count * ten_to(shift) <= size < (count + 1) * ten_to(shift)
+
+  claim is_near_parts(zoomed(significand, zoom.power - 18 - shift, zoom), 0, count)
+
+  cases zoom, shift
+}
+
+proof fn tiny_estimate(significand: Int, exponent: Int, zoom: Zoom) {
+  require significand.abs() < 10 * smallest_head, exponent < zoom.power - 36
+  claim is_near_parts(zoomed(significand, exponent, zoom), 0, 0)
+
+  prove 0.0 <= float_power(exponent) <= float_power(zoom.power - 36) by {
+    if exponent >= -200 { cases exponent }
+  }
+
+  cases zoom
+}
