@@ -3,6 +3,7 @@
 //
 // These are all `inline`, so call them from a `simd fn` to get the widest vectors.
 import masks
+import ./proofs/bit_lists { lanes }
 
 const block_size = 32
 
@@ -186,21 +187,46 @@ pub inline fn share_padded_prefix(left: [u8], right: [u8], size: Int) -> Bool {
 // bit that's set, and returns how many there are. It may overwrite the rest of `positions`.
 pub inline fn list_bits(mask: u64, block: Size, edit positions: [u32]) -> Size {
   require positions.size == 64
+  claim result == lanes(mask, 64 * block, 64).size
+  claim every index, at in lanes(mask, 64 * block, 64) { positions[index] == at }
 
   // The first four are written whether they're there or not, since a branch would be mispredicted.
   start = u32(64 * block)
+  spec all = lanes(mask, 64 * block, 64)
   var rest = mask
   for at in 0..4 {
+    invariant lanes(rest, start, 64) == all[min(at, all.size)..]
+    invariant every index in 0..min(at, all.size) { positions[index] == all[index] }
+
+    proof bit_lists.takes_first(
+      rest,
+      masks.first_set_bit(rest),
+      masks.clear_first_set_bit(rest),
+      start,
+      64,
+    )
     positions[at] = start | u32(masks.first_set_bit(rest))
     rest = masks.clear_first_set_bit(rest)
   }
 
   var at = 4
   while rest != 0 {
+    invariant lanes(rest, start, 64) == all[min(at, all.size)..]
+    invariant every index in 0..min(at, all.size) { positions[index] == all[index] }
+
+    proof bit_lists.takes_first(
+      rest,
+      masks.first_set_bit(rest),
+      masks.clear_first_set_bit(rest),
+      start,
+      64,
+    )
     positions[at] = start | u32(masks.first_set_bit(rest))
     rest = masks.clear_first_set_bit(rest)
     at += 1
   }
 
+  proof bit_lists.takes_first(0, 64, 0, start, 64)
+  proof bit_lists.counts_ones(mask)
   mask.count_ones()
 }
