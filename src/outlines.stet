@@ -9,7 +9,7 @@ import masks
 import ./estimates
 import ./packing
 import ./plain { Piece }
-import ./plain_outlines { ended, is_decimal, outline_of }
+import ./plain_outlines { are_estimates, decimals_of, ended, is_decimal, outline_of }
 import ./policy { Policy }
 import ./proofs/bit_lists { is_set, set_bits }
 import ./scanning
@@ -36,7 +36,8 @@ pub type Outliner {
   reached: List<u64> = [],
   kept: List<u64> = [],
 }
-  claim @size <= @bytes.size
+  claim @size <= @bytes.size and @value_count <= @values.size
+  claim @policy.tolerance is not none or @value_count == 0
 
 pub fn Outliner.new(policy: Policy) -> Outliner { Outliner { policy } }
 
@@ -50,6 +51,7 @@ pub fn Outliner.estimates(self) -> [F64] { @values[..@value_count] }
 pub fn Outliner.read(edit self, batch: [u8]) {
   claim @policy == old @policy and @line_breaks == batch.count(byte => byte == '\n')
   claim @outline() == outline_of(plain.pieces(ended(batch), @policy), @policy)
+  claim are_estimates(@estimates(), decimals_of(plain.pieces(ended(batch), @policy), @policy))
 
   blocks = batch.size / block_size + 3
   @make_room(blocks)
@@ -95,6 +97,7 @@ pub fn Outliner.read(edit self, batch: [u8]) {
     @positions.grow_to(@value_count + block_size, 0)
     @values.grow_to(@value_count + estimates.group_size, 0.0)
     list_points(@points[..blocks], edit @positions)
+    proof lists_decimals(@points[..blocks], @text, batch, @policy)
     estimates.estimate_all(@text, @value_count, edit @positions, edit @values)
   }
 
@@ -396,8 +399,19 @@ simd fn keep_only_points(
 }
 
 simd fn list_points(points: [u64], edit positions: [u32]) {
+  claim every index, at in set_bits(points, 64 * points.size) {
+    index < positions.size and positions[index] == at
+  }
+
   var count: Size = 0
   for block, mask in points {
+    spec listed = set_bits(points, 64 * block)
+
+    invariant count == listed.size
+      and count <= positions.size
+      and every index, at in listed { positions[index] == at }
+
+    proof bit_lists.adds_block(points, block)
     count += scanning.list_bits(mask, block, edit positions[count..count + block_size])
   }
 }

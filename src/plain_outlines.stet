@@ -1,6 +1,7 @@
 // Says what the outline of some pieces is. Only claims use this, so it's never run.
 import ./plain { Piece }
 import ./policy { Policy }
+import ./rounding { estimates_token }
 
 pub spec fn lowered(token: [u8], policy: Policy) -> [u8] {
   if policy.ignores_case { token.map(byte => byte.lower_ascii()) } else { token }
@@ -24,6 +25,23 @@ pub spec fn outline_of(pieces: [Piece], policy: Policy) -> [u8] {
   } else {
     piece_outline(pieces[0], policy) + outline_of(pieces[1..], policy)
   }
+}
+
+pub spec fn decimals_of(pieces: [Piece], policy: Policy) -> [List<u8>] {
+  claim policy.tolerance is not none or result.size == 0
+
+  if pieces.size == 0 { return [] }
+  later = decimals_of(pieces[1..], policy)
+  if pieces[0] is :token(token) and is_decimal(token, policy) {
+    [lowered(token, policy)] + later
+  } else {
+    later
+  }
+}
+
+pub spec fn are_estimates(values: [F64], decimals: [List<u8>]) -> Bool {
+  values.size == decimals.size
+    and every at, value in values { estimates_token(value, decimals[at]) }
 }
 
 // The text with a line break at the end of its last line.

@@ -213,3 +213,88 @@ proof fn packs_outline(kept: [u64], copied: [u8], batch: [u8], policy: Policy) {
   packs_kept(inner, padded(batch), 64 * inner.size, end_of(batch), policy)
   keeps_batch(batch, policy)
 }
+
+// The tokens of `copied` whose first points come before `to`.
+spec fn decimals_before(text: [u8], copied: [u8], to: Int) -> [List<u8>] {
+  if to <= 0 { return [] }
+  decimals_before(text, copied, to - 1)
+    + if means(:first_point, text, to - 1) { [estimates.token_at(copied, to - 1)] } else { [] }
+}
+
+proof fn lists_token(text: [u8], copied: [u8], from: Int, to: Int, at: Int, policy: Policy) {
+  require is_token(text, from, to), from <= at <= to, is_tidy_copy(copied, text, policy)
+  claim decimals_before(text, copied, at)
+    == decimals_before(text, copied, from)
+      + if is_after_point(text, at - 1) {
+        [plain_outlines.lowered(text[from..to], policy)]
+      } else {
+        []
+      }
+
+  if at == from { return }
+  lists_token(text, copied, from, to, at - 1, policy)
+  estimates.finds_token(copied, from, at - 1, to)
+  prove copied[from..to] == plain_outlines.lowered(text[from..to], policy)
+}
+
+proof fn lists_rest(text: [u8], copied: [u8], at: Int, end: Int, policy: Policy, owes: Bool) {
+  rest = plain.split(text[at..end], policy.ignores_spacing, owes)
+
+  require 64 <= at <= end <= text.size,
+    text[end - 1] == '\n',
+    is_gap(text, at - 1) or is_gap(text, at)
+  require is_tidy_copy(copied, text, policy), policy.tolerance is not none
+  decreases end - at
+
+  claim decimals_before(text, copied, end)
+    == decimals_before(text, copied, at) + decimals_of(rest, policy)
+
+  unfold decimals_of(rest, policy) 2
+  if at == end { return }
+  size = max(plain.token_size(text[at..end]), 1)
+  prove text[at..end][size..] == text[at + size..end]
+  if is_in_token(text, at) {
+    finds_token(text, at, end)
+    lists_token(text, copied, at, at + size, at + size, policy)
+    sees_points(text, at, at + size, at + size)
+  }
+
+  lists_rest(text, copied, at + size, end, policy, false)
+  lists_rest(text, copied, at + size, end, policy, true)
+  cases is_in_token(text, at), text[at] == '\n', policy.ignores_spacing, owes
+}
+
+proof fn lists_points(points: [u64], text: [u8], copied: [u8], to: Int) {
+  decimals = decimals_before(text, copied, to)
+
+  require every at in 0..to { is_set(points, at) == means(:first_point, text, at) }
+
+  claim decimals.size == set_bits(points, to).size and every index, at in set_bits(points, to) {
+    decimals[index] == estimates.token_at(copied, at)
+  }
+
+  if to > 0 { lists_points(points, text, copied, to - 1) }
+}
+
+proof fn lists_decimals(points: [u64], copied: [u8], batch: [u8], policy: Policy) {
+  (text, end) = (padded(batch), end_of(batch))
+  decimals = decimals_of(plain.pieces(ended(batch), policy), policy)
+
+  require are_masks(points, :first_point, text),
+    is_tidy_copy(copied, text, policy),
+    policy.tolerance is not none
+
+  claim decimals.size == set_bits(points, 64 * points.size).size
+    and every index, at in set_bits(points, 64 * points.size) {
+      copied.get(at) == '.' and decimals[index] == estimates.token_at(copied, at)
+    }
+
+  reads_masks(points, :first_point, text)
+  lists_points(points, text, copied, text.size)
+  prove text[64..end] == ended(batch)
+  lists_rest(text, copied, 64, end, policy, false)
+  prove every at in 0..65 { decimals_before(text, copied, at).size == 0 }
+  prove every at in end..text.size + 1 {
+    decimals_before(text, copied, at) == decimals_before(text, copied, end)
+  }
+}
