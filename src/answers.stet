@@ -16,12 +16,22 @@ pub type Answer {
   pub readonly shortcut: Shortcut?,
   line_counts: LineCounts,
 }
+  claim is_shortcut_for(@shortcut, @text, @policy)
+
+spec fn is_shortcut_for(shortcut: Shortcut?, text: [u8], policy: Policy) -> Bool {
+  match shortcut {
+    some(:sequence(sequence)) => sequence.answer == text and sequence.policy == policy
+    else => true
+  }
+}
 
 pub fn Answer.new(
   take text: List<u8>,
   policy: Policy,
   batch_size: Size = batches.usual_size,
 ) -> Answer {
+  claim result.text == text and result.policy == policy
+
   shortcut = shortcut_for(text, policy, batch_size)
   line_counts = LineCounts(text, batch_size)
   Answer { text, policy, shortcut, line_counts }
@@ -30,6 +40,8 @@ pub fn Answer.new(
 pub fn Answer.line_number(self, at: Size) -> Int { @line_counts.breaks_before(@text, at) + 1 }
 
 fn shortcut_for(text: [u8], policy: Policy, batch_size: Size) -> Shortcut? {
+  claim is_shortcut_for(result, text, policy)
+
   margins = try Margins.of(policy.tolerance else Tolerance {})
   if policy.ignores_line_order {
     return :index(try LineIndex.of(text, policy, margins, batch_size))

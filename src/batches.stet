@@ -21,6 +21,36 @@ pub type Batches {
   filled: Size = 0,
   bytes_read: Size = 0,
   pub readonly is_last: Bool = false,
+  pub readonly earlier: ProofOnly<List<u8>> = proof_only([]),  // the batches before this one
+}
+
+// Every read goes through here, so that a claim can name the reads.
+inline fn read_piece<E>(
+  at: Size,
+  edit into: [u8],
+  read_at: fn(Size, edit [u8]) -> Size fails E,
+) -> Size {
+  size = read_at(at, edit into)
+  if size > into.size { panic("a read can't copy more than the buffer holds") }
+  size
+}
+
+// Whether every read so far has given part of this text, and has only given nothing at its end.
+pub spec fn reads_gave(text: [u8]) -> Bool {
+  every read_piece(at, into) returned size {
+    size <= into.size and appears_at(text, into[..size], at) and (size > 0 or at == text.size)
+  }
+}
+
+pub spec fn Batches.is_valid(self) -> Bool {
+  @start <= @end <= @filled <= @buffer.size and @bytes_read == @earlier.size + @filled - @start
+}
+
+// Whether all that has been read is the start of this text, and the whole of it by the last batch.
+pub spec fn Batches.is_reading(self, text: [u8]) -> Bool {
+  @is_valid()
+    and (@earlier + @buffer[@start..@filled]).is_prefix_of(text)
+    and (not @is_last or (@end == @filled and @bytes_read == text.size))
 }
 
 pub fn Batches.new() -> Batches { Batches {} }
@@ -30,8 +60,21 @@ pub fn Batches.current(self) -> [u8] { @buffer[@start..@end] }
 // Moves on to the next batch. `read_at` copies some of the output, from an offset, into a buffer.
 // It returns how many bytes it copied, which is 0 at the end. The offsets never skip or go back.
 pub fn Batches.advance<E>(edit self, read_at: fn(Size, edit [u8]) -> Size fails E) {
+  proved require @is_valid() and not @is_last
+  claim if succeeds { @is_valid() and @earlier == old @earlier + old @current() }
+  claim if succeeds and not @is_last { @current().last() == '\n' }
+  claim every text: List<u8> {
+    if succeeds and (old self).is_reading(text) and reads_gave(text) { @is_reading(text) }
+  }
+
+  @earlier = proof_only(@earlier + @current())
   @start = @end
   loop {
+    invariant @is_valid() and not @is_last and @earlier == old @earlier + old @current()
+    invariant every text: List<u8> {
+      if (old self).is_reading(text) and reads_gave(text) { @is_reading(text) }
+    }
+
     if first_batch_size(@buffer[@end..@filled], usual_size) is some(size) {
       @end += size
       return
@@ -40,7 +83,7 @@ pub fn Batches.advance<E>(edit self, read_at: fn(Size, edit [u8]) -> Size fails 
     @end = @filled
     wanted = @bytes_read.clamp(first_read_size, max_read_size)
     @make_room(wanted)
-    size = read_at(@bytes_read, edit @buffer[@filled..@filled + wanted])
+    size = read_piece(@bytes_read, edit @buffer[@filled..@filled + wanted], read_at)
     @bytes_read += size
     @filled += size
     if size == 0 {
@@ -52,6 +95,9 @@ pub fn Batches.advance<E>(edit self, read_at: fn(Size, edit [u8]) -> Size fails 
 
 // Moves an unfinished line to the front. It ends on a cache line, where a read is quickest.
 fn Batches.make_room(edit self, size: Size) {
+  proved require @is_valid() and @end == @filled
+  claim @is_valid() and @end == @filled and @current() == old @current()
+
   kept = @filled - @start
   end = kept.round_up(cache_line)
   if end < @filled {
@@ -74,7 +120,7 @@ pub fn read_all<E>(read_at: fn(Size, edit [u8]) -> Size fails E) -> List<u8> {
   loop {
     at = text.size
     text.grow_by(at.clamp(first_read_size, max_read_size), 0)
-    size = read_at(at, edit text[at..])
+    size = read_piece(at, edit text[at..], read_at)
     text.truncate(at + size)
     if size == 0 { return text }
   }

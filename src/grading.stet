@@ -2,26 +2,51 @@
 import ./answers { Answer }
 import ./any_order
 import ./outlines { Outliner }
-import ./batches { Batches }
+import ./batches { Batches, reads_gave }
 import ./in_order { Mismatch }
 import ./lines { NumberedLine }
 import ./mistakes { Mistake }
+import ./plain
 import ./policy { Policy }
+import ./proofs/splitting
 import ./line_index { LineIndex }
 import ./scanning
+import ./sequence as sequences
 import ./tallies { GaveUp, Tally }
+
+part proofs/grading
 
 // Whatever follows a mistake is never read.
 fn first_mistake_in_order<E>(
   answer: Answer,
   read_at: fn(Size, edit [u8]) -> Size fails E,
 ) -> Mistake? {
+  claim every text: List<u8> {
+    if succeeds and reads_gave(text) {
+      (result is none) == plain.passes(answer.text, text, answer.policy)
+    }
+  }
+
   (expected, policy) = (answer.text[..], answer.policy)
   var output = Batches(), outliner = Outliner(policy)
   shared = skip_shared(expected, edit output, read_at)
   var matched = shared, later_lines = 0, inexact_batches = 0
   loop {
+    invariant is_at_batch(output)
+      and outliner.policy == policy
+      and has_matched(expected, matched, output.earlier, policy)
+    invariant every text: List<u8> {
+      if reads_gave(text) { output.is_reading(text) }
+    }
+
     batch = output.current()
+    prove every text: List<u8> {
+      if output.is_reading(text) { batch_decides(expected, matched, output, text, policy) }
+    } by {
+      takes_batch(expected, matched, output, text, policy)
+    }
+
+    spec batch_start = matched
     inexact_batches = if scanning.starts_with(expected[matched..], batch) {
       0
     } else {
@@ -44,22 +69,32 @@ fn first_mistake_in_order<E>(
       matched = expected.size
     }
 
+    proof extends_match(expected, batch_start, matched, output.earlier, batch, policy)
     later_lines += scanning.count_line_breaks(batch)
     output.advance(read_at)
 
     // Outlines only pay where differences are common. While they fail, they're tried less and less.
     is_worth_outlining = inexact_batches > 1 and inexact_batches.is_power_of_two()
     if answer.shortcut is some(:sequence(sequence)) and is_worth_outlining {
-      var position = sequence.position_of(expected, matched, edit outliner)
+      var position = sequence.position_of(expected, matched, edit outliner, output.earlier)
       while not output.is_last and output.current().size <= batches.max_outlined_size {
+        invariant is_at_batch(output) and outliner.policy == policy
+        invariant sequence.is_after(position, output.earlier)
+          and sequence.has_moved_on(matched, output.earlier)
+        invariant every text: List<u8> {
+          if reads_gave(text) { output.is_reading(text) }
+        }
+
         outliner.read(output.current())
-        position = sequence.skip(position, outliner) else break
+        position = sequence.skip(position, outliner, output.earlier) else break
         later_lines += outliner.line_breaks
         inexact_batches = 1
         output.advance(read_at)
       }
 
-      matched = max(matched, sequence.offset_of(expected, position, policy))
+      offset = sequence.offset_of(expected, position, policy, output.earlier)
+      proof sequences.resumes(sequence, position, output.earlier, matched, offset)
+      matched = max(matched, offset)
     }
   }
 }
@@ -71,8 +106,30 @@ fn skip_shared<E>(
   edit output: Batches,
   read_at: fn(Size, edit [u8]) -> Size fails E,
 ) -> Size {
+  proved require output.is_valid()
+    and not output.is_last
+    and output.earlier + output.current() == []
+  claim if succeeds {
+    is_at_batch(output) and result <= expected.size and output.earlier == expected[..result]
+  }
+
+  claim if succeeds and not output.is_last {
+    not (output.earlier + output.current()).is_prefix_of(expected)
+  }
+
+  claim every text: List<u8> {
+    if succeeds and (old output).is_reading(text) and reads_gave(text) { output.is_reading(text) }
+  }
+
   var shared: Size = 0
   loop {
+    invariant output.is_valid() and not output.is_last and shared <= expected.size
+    invariant output.earlier + output.current() == expected[..shared]
+      and plain.is_line_start(expected, shared)
+    invariant every text: List<u8> {
+      if (old output).is_reading(text) and reads_gave(text) { output.is_reading(text) }
+    }
+
     output.advance(read_at)
     if output.is_last or not scanning.starts_with(expected[shared..], output.current()) {
       return shared
@@ -86,6 +143,8 @@ fn first_mistake_in_any_order<E>(
   answer: Answer,
   read_at: fn(Size, edit [u8]) -> Size fails E,
 ) -> Mistake? {
+  claim if succeeds and reads_gave(answer.text) { result is none }
+
   (expected, policy) = (answer.text[..], answer.policy)
   if is_exact(expected, read_at) { return none }
   if answer.shortcut is some(:index(index)) {
@@ -126,6 +185,10 @@ fn look_up_lines<E>(
 }
 
 fn is_exact<E>(expected: [u8], read_at: fn(Size, edit [u8]) -> Size fails E) -> Bool {
+  claim every text: List<u8> {
+    if succeeds and reads_gave(text) { result == (text == expected) }
+  }
+
   var output = Batches()
   shared = skip_shared(expected, edit output, read_at)
   output.is_last and expected[shared..] == output.current()
@@ -134,6 +197,16 @@ fn is_exact<E>(expected: [u8], read_at: fn(Size, edit [u8]) -> Size fails E) -> 
 // Returns none if the output passes. `read_at` is as for `Batches.advance`, except that it's asked
 // for the same bytes again if the policy ignores line order.
 pub fn first_mistake<E>(answer: Answer, read_at: fn(Size, edit [u8]) -> Size fails E) -> Mistake? {
+  // An exact match passes under every policy.
+  claim if succeeds and reads_gave(answer.text) { result is none }
+
+  // If line order matters, the verdict is the plain comparison's, whichever shortcuts were taken.
+  claim every text: List<u8> {
+    if succeeds and reads_gave(text) and not answer.policy.ignores_line_order {
+      (result is none) == plain.passes(answer.text, text, answer.policy)
+    }
+  }
+
   if answer.policy.ignores_line_order {
     first_mistake_in_any_order(answer, read_at)
   } else {

@@ -35,9 +35,16 @@ pub type Outliner {
   breaks: List<u64> = [],
   reached: List<u64> = [],
   kept: List<u64> = [],
+  pub readonly source: ProofOnly<List<u8>> = proof_only([]),  // the latest batch
 }
   claim @size <= @bytes.size and @value_count <= @values.size
   claim @policy.tolerance is not none or @value_count == 0
+  claim @line_breaks == @source.count(byte => byte == '\n')
+  claim @bytes[..@size] == outline_of(plain.pieces(ended(@source), @policy), @policy)
+  claim are_estimates(
+    @values[..@value_count],
+    decimals_of(plain.pieces(ended(@source), @policy), @policy),
+  )
 
 pub fn Outliner.new(policy: Policy) -> Outliner { Outliner { policy } }
 
@@ -49,9 +56,7 @@ pub fn Outliner.padded_outline(self) -> [u8] { @bytes }
 pub fn Outliner.estimates(self) -> [F64] { @values[..@value_count] }
 
 pub fn Outliner.read(edit self, batch: [u8]) {
-  claim @policy == old @policy and @line_breaks == batch.count(byte => byte == '\n')
-  claim @outline() == outline_of(plain.pieces(ended(batch), @policy), @policy)
-  claim are_estimates(@estimates(), decimals_of(plain.pieces(ended(batch), @policy), @policy))
+  claim @policy == old @policy and @source == batch
 
   blocks = batch.size / block_size + 3
   @make_room(blocks)
@@ -103,6 +108,7 @@ pub fn Outliner.read(edit self, batch: [u8]) {
 
   proof packs_outline(@kept[..blocks], @text, batch, @policy)
   @size = packing.pack(@text[block_size..], @kept[1..blocks - 1], edit @bytes)
+  @source = proof_only(batch)
 }
 
 fn Outliner.make_room(edit self, blocks: Size) {

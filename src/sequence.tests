@@ -6,9 +6,10 @@ test "ordinary differences are accepted without the plain comparison" {
   answer = "a 1\n\nb 2.5\nc -3.0\nd 4"
   sequence = Sequence.of(answer, policy, margins, each(1, 100)) else panic("the lines are short")
   var outliner = Outliner(policy)
-  start = sequence.position_of(answer, 5, edit outliner)
+  start = sequence.position_of(answer, 5, edit outliner, proof_only(answer.bytes[..5]))
   outliner.read(" B\t2.5000009\r\n\nC  -2.9999999999999996 \n")
-  end = sequence.skip(start, outliner) else panic("the lines match")
-  expect answer[sequence.offset_of(answer, end, policy)..] == "d 4"
-  expect sequence.skip(end, outliner) is none
+  end = sequence.skip(start, outliner, proof_only(answer.bytes[..5])) else panic("the lines match")
+  earlier: ProofOnly<List<u8>> = proof_only(answer.bytes[..5] + outliner.source)
+  expect answer[sequence.offset_of(answer, end, policy, earlier)..] == "d 4"
+  expect sequence.skip(end, outliner, earlier) is none
 }

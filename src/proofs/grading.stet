@@ -1,0 +1,78 @@
+part of grading
+
+spec fn is_at_batch(output: Batches) -> Bool {
+  output.is_valid()
+    and plain.is_line_start(output.earlier, output.earlier.size)
+    and (output.is_last or output.current().last() == '\n')
+}
+
+// Whether an output's `earlier` lines match the answer as far as `matched`.
+spec fn has_matched(expected: [u8], matched: Int, earlier: [u8], policy: Policy) -> Bool {
+  splitting.is_between_lines(expected, matched, policy)
+    and plain.passes(expected[..matched], earlier, policy)
+}
+
+// Whether the last batch decides the verdict, and an earlier one can at least fail it.
+spec fn batch_decides(
+  expected: [u8],
+  matched: Int,
+  output: Batches,
+  text: [u8],
+  policy: Policy,
+) -> Bool {
+  require 0 <= matched <= expected.size, output.is_valid()
+
+  if output.is_last {
+    plain.passes(expected, text, policy)
+      == plain.passes(expected[matched..], output.current(), policy)
+  } else {
+    not plain.passes(expected, text, policy)
+      or plain.starts_well(expected[matched..], output.current(), policy)
+  }
+}
+
+proof fn drops_match(expected: [u8], matched: Int, earlier: [u8], rest: [u8], policy: Policy) {
+  require has_matched(expected, matched, earlier, policy),
+    plain.is_line_start(earlier, earlier.size)
+  claim plain.passes(expected, earlier + rest, policy)
+    == plain.passes(expected[matched..], rest, policy)
+
+  splitting.cuts_lines(expected, matched, policy)
+  splitting.cuts_lines(earlier + rest, earlier.size, policy)
+  splitting.joins_matches(
+    plain.pieces(expected[..matched], policy),
+    plain.pieces(expected[matched..], policy),
+    plain.pieces(earlier, policy),
+    plain.pieces(rest, policy),
+    policy,
+  )
+}
+
+proof fn takes_batch(expected: [u8], matched: Int, output: Batches, text: [u8], policy: Policy) {
+  require is_at_batch(output),
+    output.is_reading(text),
+    has_matched(expected, matched, output.earlier, policy)
+  claim batch_decides(expected, matched, output, text, policy)
+
+  rest = text[output.earlier.size..]
+  prove text == output.earlier + rest and rest[..output.current().size] == output.current()
+  drops_match(expected, matched, output.earlier, rest, policy)
+  splitting.cuts_lines(rest, output.current().size, policy)
+}
+
+proof fn extends_match(
+  expected: [u8],
+  from: Int,
+  to: Int,
+  earlier: [u8],
+  batch: [u8],
+  policy: Policy,
+) {
+  require has_matched(expected, from, earlier, policy), plain.is_line_start(earlier, earlier.size)
+  require has_matched(expected[from..], to - from, batch, policy)
+  claim has_matched(expected, to, earlier + batch, policy)
+
+  splitting.owes_alike(expected, expected[..to], from, true, false)
+  splitting.owes_later(expected, from, to, true, false)
+  drops_match(expected[..to], from, earlier, batch, policy)
+}

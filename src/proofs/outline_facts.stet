@@ -1,0 +1,225 @@
+// Why pieces that have the same outline, and close estimates, match.
+import ../estimates { Margins }
+import ../plain { Piece, all_match, is_line_start, is_space, pieces, split, token_size }
+import ../plain_numbers { is_number, is_whole, mantissa, suffix, unsigned, value_of }
+import ../plain_outlines {
+  are_estimates, decimals_of, is_decimal, lowered, outline_of, piece_outline,
+}
+import ../policy { Policy }
+import ../rounding
+import ./splitting
+
+pub spec fn is_proper(piece: Piece) -> Bool {
+  match piece {
+    :token(token) => token.size > 0 and every byte in token { not is_space(byte) }
+    :space(byte) => is_space(byte)
+  }
+}
+
+// Whether the pieces could come from whole lines of text.
+pub spec fn are_lines(all: [Piece]) -> Bool {
+  (all.size == 0 or all[all.size - 1] == :space('\n')) and every at, piece in all {
+    is_proper(piece) and (piece is :space(_) or all.get(at + 1) is some(:space(_)))
+  }
+}
+
+pub proof fn splits_lines(text: [u8], is_loose: Bool, is_owed: Bool) {
+  all = split(text, is_loose, is_owed)
+
+  require is_line_start(text, text.size)
+  decreases text.size
+
+  claim are_lines(all)
+  claim if is_owed or (not is_loose and text.size > 0 and is_space(text[0])) {
+    all.get(0) is some(:space(_))
+  }
+
+  if text.size == 0 { return }
+  rest = text[max(token_size(text), 1)..]
+  splits_lines(
+    rest,
+    is_loose,
+    if plain.is_blank(text[0]) { is_owed } else { is_loose and text[0] != '\n' },
+  )
+  cases text[0] == '\n', is_space(text[0]), is_loose, is_owed
+}
+
+pub proof fn joins(first: [Piece], second: [Piece], policy: Policy) {
+  claim outline_of(first + second, policy) == outline_of(first, policy) + outline_of(second, policy)
+  claim decimals_of(first + second, policy)
+    == decimals_of(first, policy) + decimals_of(second, policy)
+
+  if first.size == 0 { return }
+  joins(first[1..], second, policy)
+  prove (first + second)[1..] == first[1..] + second
+}
+
+pub spec fn suits(margins: Margins, policy: Policy) -> Bool {
+  policy.tolerance is none or policy.tolerance == margins.tolerance
+}
+
+pub spec fn are_sure(margins: Margins, expected: [F64], found: [F64]) -> Bool {
+  found.size <= expected.size
+    and every at, value in found { margins.surely_allow(expected[at], value) }
+}
+
+proof fn case_keeps_value(token: [u8], lower: [u8]) {
+  require lower.size == token.size,
+    every at, byte in token { lower[at] == byte.lower_ascii() },
+    is_number(lower)
+  claim is_number(token) and value_of(token) == value_of(lower)
+
+  unfold value_of(token)
+  unfold value_of(lower)
+  prove unsigned(lower).size == unsigned(token).size
+    and every at, byte in unsigned(token) { unsigned(lower)[at] == byte.lower_ascii() }
+  prove mantissa(lower).size == mantissa(token).size
+  prove mantissa(lower) == mantissa(token)
+  prove if suffix(lower).size > 0 { suffix(lower)[1..] == suffix(token)[1..] } by {
+    prove every byte in suffix(lower)[1..] { byte <= '9' }
+  }
+}
+
+proof fn decimals_match(
+  wanted: [u8],
+  token: [u8],
+  expected: F64,
+  found: F64,
+  margins: Margins,
+  policy: Policy,
+) {
+  require is_decimal(wanted, policy), suits(margins, policy), margins.surely_allow(expected, found)
+  require rounding.estimates_token(expected, lowered(wanted, policy)),
+    rounding.estimates_token(found, lowered(token, policy))
+  claim plain.token_matches(wanted, token, policy)
+
+  unfold plain.token_matches(wanted, token, policy)
+  if wanted.find('.') is some(at) {
+    prove lowered(wanted, policy)[at] == '.' and not is_whole(wanted)
+  }
+
+  estimates.sure_is_right(margins, expected, found, lowered(wanted, policy), lowered(token, policy))
+  if policy.ignores_case {
+    case_keeps_value(wanted, lowered(wanted, policy))
+    case_keeps_value(token, lowered(token, policy))
+  }
+}
+
+// An outline can only be read in one way.
+proof fn reads_first(all: [Piece], policy: Policy) {
+  (outline, first) = (outline_of(all, policy), piece_outline(all[0], policy))
+
+  require are_lines(all), all.size > 0
+
+  claim first.size > 0 and first.is_prefix_of(outline) and are_lines(all[1..])
+  claim if all[0] is :token(_) {
+    token_size(outline) == first.size and first.size < outline.size
+  } else {
+    token_size(outline) == 0
+  }
+
+  unfold outline_of(all, policy) 2
+  prove if all[0] is :token(_) {
+    every byte in first { not is_space(byte) }
+  }
+}
+
+proof fn firsts_match(expected: [Piece], found: [Piece], policy: Policy) {
+  require are_lines(expected), are_lines(found), found.size > 0
+  require outline_of(found, policy).is_prefix_of(outline_of(expected, policy))
+  claim expected.size > 0
+    and piece_outline(expected[0], policy) == piece_outline(found[0], policy)
+    and (expected[0] is :token(_)) == (found[0] is :token(_))
+
+  reads_first(found, policy)
+  reads_first(expected, policy)
+  prove token_size(outline_of(expected, policy)) == token_size(outline_of(found, policy))
+}
+
+proof fn tokens_are_alike(wanted: [u8], token: [u8], policy: Policy) {
+  require piece_outline(:token(wanted), policy) == piece_outline(:token(token), policy)
+  claim is_decimal(wanted, policy) == is_decimal(token, policy)
+  claim is_decimal(wanted, policy) or plain.token_matches(wanted, token, policy)
+}
+
+// If one outline starts with another, and their estimates are surely close, the pieces match.
+pub proof fn outlines_match(
+  expected: [Piece],
+  found: [Piece],
+  wanted: [F64],
+  values: [F64],
+  margins: Margins,
+  policy: Policy,
+) {
+  require are_lines(expected),
+    are_lines(found),
+    suits(margins, policy),
+    are_sure(margins, wanted, values)
+  require outline_of(found, policy).is_prefix_of(outline_of(expected, policy))
+  require are_estimates(wanted, decimals_of(expected, policy)),
+    are_estimates(values, decimals_of(found, policy))
+  decreases found.size
+  claim found.size <= expected.size
+    and all_match(expected[..found.size], found, policy)
+    and outline_of(expected[..found.size], policy) == outline_of(found, policy)
+    and decimals_of(expected[..found.size], policy).size == values.size
+
+  if found.size == 0 { return }
+  firsts_match(expected, found, policy)
+  reads_first(expected, policy)
+  reads_first(found, policy)
+  used = Int(found[0] is :token(first) and is_decimal(first, policy))
+  if expected[0] is :token(left) and found[0] is :token(right) {
+    tokens_are_alike(left, right, policy)
+    if used == 1 {
+      decimals_match(left, right, wanted[0], values[0], margins, policy)
+    }
+  }
+
+  prove plain.piece_matches(expected[0], found[0], policy)
+  outlines_match(expected[1..], found[1..], wanted[used..], values[used..], margins, policy)
+  prove expected[..found.size][1..] == expected[1..][..found.size - 1]
+}
+
+// A line's outline has just one line break, at its end. It's empty if the line is ignored.
+pub proof fn outlines_line(line: [u8], policy: Policy, is_owed: Bool) {
+  all = split(line, policy.ignores_spacing, is_owed)
+  outline = outline_of(all, policy)
+
+  require line.size > 0, every at, byte in line { (byte == '\n') == (at == line.size - 1) }
+  decreases line.size
+
+  claim every at, byte in outline { (byte == '\n') == (at == outline.size - 1) }
+  claim (outline.size == 0)
+    == (policy.ignores_spacing and not is_owed and every byte in line { is_space(byte) })
+
+  unfold outline_of(all, policy) 2
+  if line.size == 1 { return }
+  size = max(token_size(line), 1)
+  outlines_line(
+    line[size..],
+    policy,
+    if is_space(line[0]) { is_owed } else { policy.ignores_spacing },
+  )
+  prove if not is_space(line[0]) {
+    every byte in piece_outline(:token(line[..size]), policy) { byte != '\n' }
+  }
+
+  cases is_space(line[0]), policy.ignores_spacing, is_owed
+}
+
+// The pieces before one place between lines start those before a later one.
+pub proof fn grows(text: [u8], from: Int, to: Int, policy: Policy) {
+  (earlier, between, all) =
+    (pieces(text[..from], policy), pieces(text[from..to], policy), pieces(text[..to], policy))
+
+  require from <= to <= text.size, splitting.is_between_lines(text, from, policy)
+
+  claim all == earlier + between
+  claim outline_of(all, policy) == outline_of(earlier, policy) + outline_of(between, policy)
+  claim decimals_of(all, policy) == decimals_of(earlier, policy) + decimals_of(between, policy)
+
+  splitting.owes_alike(text, text[..to], from, true, false)
+  splitting.cuts_lines(text[..to], from, policy)
+  joins(earlier, between, policy)
+}
