@@ -1,9 +1,12 @@
 // Compares an output with the expected answer when its lines may come in any order.
+import ./checklists
 import ./close_lines
 import ./in_order
 import ./lines { Line }
 import ./matching { Matching }
+import ./plain { can_pair, lines_of }
 import ./policy { Policy }
+import ./proofs/line_facts
 import ./scanning
 
 // `missing` is the number of the first expected line that's left without a partner, and `extra` is
@@ -31,7 +34,35 @@ fn pair_equal_lines(expected: [Line], output: [Line]) -> Matching {
   pairs
 }
 
+// Compares each line of the output with its partner once more, as they were written. The search for
+// partners isn't proved, so this has the last word on a pass.
+fn confirms(pairs: Matching, expected: [u8], output: [u8], policy: Policy) -> Bool {
+  claim if result {
+    can_pair(lines_of(expected, policy), lines_of(output, policy), policy)
+  }
+
+  (wanted, found) = (lines.as_written(expected, policy), lines.as_written(output, policy))
+  var taken = checklists.blank(wanted.size)
+  proof line_facts.pairs_none(wanted, taken, policy)
+  for index, line in found {
+    invariant line_facts.are_paired(wanted, taken, found[..index], policy)
+
+    spec before = taken
+    partner = pairs.expected_for[index] else return false
+    if not checklists.tick(edit taken, partner) { return false }
+    if not in_order.matches(wanted[partner], line, policy) { return false }
+    proof line_facts.pairs_one(wanted, before, taken, found[..index], partner, line, policy)
+  }
+
+  proof line_facts.pairs_all(wanted, taken)
+  checklists.first_unticked(taken) >= wanted.size
+}
+
 fn unpaired_lines(expected: [u8], output: [u8], earlier_lines: Int, policy: Policy) -> Difference? {
+  claim if result is none {
+    can_pair(lines_of(expected, policy), lines_of(output, policy), policy)
+  }
+
   expected_text = lines.normalized(expected, policy)
   output_text = lines.normalized(output, policy)
   expected_lines = lines.split(expected_text, earlier_lines, not policy.ignores_spacing)
@@ -42,9 +73,11 @@ fn unpaired_lines(expected: [u8], output: [u8], earlier_lines: Int, policy: Poli
   }
 
   extra = pairs.first_extra().map(index => output_lines[index].number)
-  match pairs.first_missing() {
-    some(index) => :missing_line(expected_lines[index].number, extra)
-    none => :extra_line(try extra)
+  match (pairs.first_missing(), extra) {
+    (some(index), _) => :missing_line(expected_lines[index].number, extra)
+    (none, some(number)) => :extra_line(number)
+    (none, none) if confirms(pairs, expected, output, policy) => none
+    (none, none) => panic("lines were paired that don't match")
   }
 }
 
@@ -55,6 +88,10 @@ pub fn first_difference(expected: [u8], output: [u8], policy: Policy) -> Differe
   // Ignoring line order never turns a pass into a failure.
   claim if in_order.first_mismatch(expected, output, policy) is none { result is none }
 
+  // An output only passes if the plain comparison passes it.
+  claim if result is none { plain.passes_in_any_order(expected, output, policy) }
+
+  proof line_facts.order_can_stay(expected, output, policy)
   if in_order.first_mismatch(expected, output, policy) is none { return none }
 
   // The lines that both begin with can be left out, unless there's a tolerance. Then a line may
@@ -62,6 +99,7 @@ pub fn first_difference(expected: [u8], output: [u8], policy: Policy) -> Differe
   prefix = if policy.tolerance is none { scanning.shared_prefix(expected, output) } else { 0 }
   shared = scanning.line_start(expected, prefix)
   shared_lines = scanning.count_line_breaks(expected[..shared])
+  proof line_facts.pairs_shared(expected, output, shared, policy)
   difference = unpaired_lines(expected[shared..], output[shared..], shared_lines, policy)
   if difference is not none or policy.ignores_spacing { return difference }
   if expected.ends_with("\n") == output.ends_with("\n") { none } else { :last_line_break }

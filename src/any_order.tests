@@ -112,3 +112,12 @@ test "the lines that are named are the first to run out of partners" (
   expect first_difference(expected, exact, strict) == difference
   expect first_difference(expected, exact.replace(".0", ".05"), within_a_tenth) == difference
 }
+
+test "a pairing is only confirmed if each line has a matching partner of its own" {
+  (partners, is_right) =
+    each(([1, 0, 2], true), ([1, 2, 0], true), ([0, 1, 2], false), ([1, 0, 0], false))
+  var pairs = Matching(3, 3)
+  for line, partner in partners { pairs.pair(partner, line) }
+  expect confirms(pairs, "a\nb\na\n", "b\na\na\n", strict) == is_right
+  expect not confirms(pairs, "a\nb\na\nc\n", "b\na\na\n", strict)
+}

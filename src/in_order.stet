@@ -152,5 +152,7 @@ pub simd fn first_mismatch(expected: [u8], output: [u8], policy: Policy) -> Mism
 }
 
 pub fn matches(expected: [u8], output: [u8], policy: Policy) -> Bool {
+  claim result == plain.passes(expected, output, policy)
+
   first_mismatch(expected, output, policy) is none
 }

@@ -1,5 +1,6 @@
 // Splits a text into lines that can be compared byte for byte, apart from numeric errors.
 import unicode
+import ./plain
 import ./policy { Policy }
 import ./scanning
 
@@ -59,6 +60,24 @@ pub fn split(text: [u8], earlier_lines: Int, keeps_blank_lines: Bool) -> List<Li
   for line in (text.strip_suffix("\n") else text).split('\n') {
     number += 1
     if keeps_blank_lines or not line.is_empty() { lines.push(Line { text: line, number }) }
+  }
+
+  lines
+}
+
+// Returns the lines that count, as they were written.
+pub fn as_written(text: [u8], policy: Policy) -> List<[u8]> {
+  claim result == plain.lines_of(text, policy)
+
+  var lines = List<[u8]>(), at: Size = 0
+  lines.reserve(scanning.count_line_breaks(text) + 1)
+  while at < text.size {
+    invariant at <= text.size
+      and lines + plain.lines_of(text[at..], policy) == plain.lines_of(text, policy)
+
+    line = line_at(text, at)
+    if not policy.ignores_spacing or scanning.blanks_end(line, 0) < line.size { lines.push(line) }
+    at = min(at + line.size + 1, text.size)
   }
 
   lines

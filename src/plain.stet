@@ -137,3 +137,35 @@ pub spec fn is_first_mistake(
   passes(expected[..expected_at], output[..output_at], policy)
     and not passes(expected[..expected_end], output[..output_end], policy)
 }
+
+// The lines that count, without their line breaks.
+pub spec fn lines_of(text: [u8], policy: Policy) -> [List<u8>] {
+  decreases text.size
+
+  if text.size == 0 { return [] }
+  line = text[..text.find_or_end('\n')]
+  later = lines_of(text[min(line.size + 1, text.size)..], policy)
+  if policy.ignores_spacing and blanks_size(line) == line.size { later } else { [line] + later }
+}
+
+pub spec fn lines_pass(expected: [List<u8>], found: [List<u8>], policy: Policy) -> Bool {
+  expected.size == found.size
+    and every at in 0..found.size { passes(expected[at], found[at], policy) }
+}
+
+pub spec data Order { lines: List<List<u8>> }
+
+// Whether the expected lines can be put in an order in which each passes.
+pub spec fn can_pair(expected: [List<u8>], found: [List<u8>], policy: Policy) -> Bool {
+  opaque
+
+  any order: Order {
+    is_permutation(order.lines, expected) and lines_pass(order.lines, found, policy)
+  }
+}
+
+// The verdict when line order is ignored.
+pub spec fn passes_in_any_order(expected: [u8], output: [u8], policy: Policy) -> Bool {
+  can_pair(lines_of(expected, policy), lines_of(output, policy), policy)
+    and (policy.ignores_spacing or (expected.last() == '\n') == (output.last() == '\n'))
+}

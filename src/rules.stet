@@ -2,6 +2,7 @@
 import ./plain
 import ./plain_numbers { is_number, is_whole, value_of, whole_value }
 import ./policy { Policy }
+import ./proofs/line_facts
 import ./proofs/splitting
 
 part proofs/rules
@@ -82,4 +83,20 @@ pub proof fn every_token_counts(expected: [u8], output: [u8], policy: Policy) {
   keeps_tokens(expected, policy.ignores_spacing, false)
   keeps_tokens(output, policy.ignores_spacing, false)
   pairs_tokens(plain.pieces(expected, policy), plain.pieces(output, policy), policy)
+}
+
+// The same holds in any order: no token is missing or extra, and each expected line has a match.
+pub proof fn every_line_counts(expected: [u8], output: [u8], policy: Policy) {
+  (wanted, found) = (plain.lines_of(expected, policy), plain.lines_of(output, policy))
+
+  require plain.passes_in_any_order(expected, output, policy)
+
+  claim tokens(expected).size == tokens(output).size
+  claim every line in wanted {
+    any other in found { plain.passes(line, other, policy) }
+  }
+
+  counts_by_line(expected, policy)
+  counts_by_line(output, policy)
+  pairs_keep_tokens(wanted, found, policy)
 }

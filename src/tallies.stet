@@ -1,4 +1,5 @@
 // Ticks off an output's lines against the answer's index as they're read, and keeps none of them.
+import ./checklists
 import ./in_order
 import ./keyed_lines { KeyedLines }
 import ./layouts
@@ -30,7 +31,7 @@ pub fn Tally.new(index: LineIndex) -> Tally {
   Tally {
     keyed: KeyedLines(index.policy, index.margins),
     respelled: KeyedLines(index.policy, index.margins),
-    paired: List.filled(index.starts.size / 64 + 1, 0),
+    paired: checklists.blank(index.starts.size),
   }
 }
 
@@ -70,17 +71,10 @@ fn text_start(keyed: KeyedLines, batch: [u8], line: Size, edit known_starts: Lis
   known_starts[line]
 }
 
-// Returns false if the bit was set already.
-inline fn set_bit(edit bits: [u64], at: Size) -> Bool {
-  (word, bit) = (bits[at / 64], u64(1) << (at % 64))
-  bits[at / 64] = word | bit
-  word & bit == 0
-}
-
 // Returns how many lines come before the first whose partner is unknown or taken.
 simd fn pair_while_free(partners: [u32], edit paired: [u64]) -> Size {
   for line, partner in partners {
-    if partner >= undecided or not set_bit(edit paired, partner) { return line }
+    if partner >= undecided or not checklists.tick(edit paired, partner) { return line }
   }
 
   partners.size
@@ -136,18 +130,17 @@ simd fn search(
 
 // Takes the earliest copy of a line that's still free, or returns false if none is.
 fn Tally.pair(edit self, index: LineIndex, first_copy: Size) -> Bool {
-  if set_bit(edit @paired, first_copy) { return true }
+  if checklists.tick(edit @paired, first_copy) { return true }
   later_copies = index.copies.get(first_copy) else return false
   edit repeats = @repeats.get_or_insert(first_copy, 0)
   next_copy = later_copies.get(repeats) else return false
   repeats += 1
-  set_bit(edit @paired, next_copy)
+  checklists.tick(edit @paired, next_copy)
 }
 
 // Returns where the answer's first unpaired line starts.
 pub fn Tally.first_missing(self, index: LineIndex) -> Size? {
-  word = try @paired.find_where(bits => bits != u64.max_value())
-  Int(try index.starts.get(64 * word + (~@paired[word]).trailing_zeros()))
+  Int(try index.starts.get(checklists.first_unticked(@paired)))
 }
 
 // `read_at` reads the output again.

@@ -367,22 +367,9 @@ proof fn runs_out(expected: [u8], output: [u8], expected_at: Int, output_at: Int
   }
 
   if not policy.ignores_spacing {
-    ends_alike(expected[..expected_at])
-    ends_alike(output[..output_at])
+    splitting.ends_alike(expected[..expected_at])
+    splitting.ends_alike(output[..output_at])
   }
-}
-
-proof fn ends_alike(text: [u8]) {
-  all = split(text, false, false)
-
-  decreases text.size
-
-  claim (all.size == 0) == (text.size == 0)
-  claim if text.size > 0 {
-    (all[all.size - 1] == :space('\n')) == (text[text.size - 1] == '\n')
-  }
-
-  if text.size > 0 { ends_alike(text[max(token_size(text), 1)..]) }
 }
 
 // Says what the code's scans have found.

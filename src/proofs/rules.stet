@@ -83,3 +83,64 @@ proof fn pairs_tokens(expected: [plain.Piece], output: [plain.Piece], policy: Po
   prove plain.piece_matches(expected[0], output[0], policy)
   pairs_tokens(expected[1..], output[1..], policy)
 }
+
+spec fn token_total(lines: [List<u8>]) -> Int { lines.sum(line => tokens(line).size) }
+
+proof fn joins_tokens(text: [u8], at: Int) {
+  require splitting.is_cut(text, at)
+  decreases at
+  claim tokens(text).size == tokens(text[..at]).size + tokens(text[at..]).size
+
+  if at == 0 { return }
+  size = max(plain.token_size(text), 1)
+  prove size <= at and plain.token_size(text[..at]) == plain.token_size(text)
+  joins_tokens(text[size..], at - size)
+  prove text[..at][size..] == text[size..][..at - size] and text[size..][at - size..] == text[at..]
+}
+
+proof fn blanks_have_no_tokens(line: [u8]) {
+  claim if plain.blanks_size(line) == line.size { tokens(line).size == 0 }
+
+  if line.size > 0 { blanks_have_no_tokens(line[1..]) }
+}
+
+proof fn counts_by_line(text: [u8], policy: Policy) {
+  decreases text.size
+  claim tokens(text).size == token_total(plain.lines_of(text, policy))
+
+  if text.size == 0 { return }
+  line = line_facts.first_line(text)
+  joins_tokens(text, line.size)
+  prove tokens(text[line.size..]) == tokens(line_facts.later_lines(text))
+  blanks_have_no_tokens(line)
+  counts_by_line(line_facts.later_lines(text), policy)
+}
+
+proof fn pairs_keep_tokens(wanted: [List<u8>], found: [List<u8>], policy: Policy) {
+  is_kept = token_total(wanted) == token_total(found) and every line in wanted {
+    any other in found { plain.passes(line, other, policy) }
+  }
+
+  require plain.can_pair(wanted, found, policy)
+
+  claim is_kept
+
+  unfold plain.can_pair(wanted, found, policy)
+  prove every order: plain.Order {
+    if is_permutation(order.lines, wanted) and plain.lines_pass(order.lines, found, policy) {
+      is_kept
+    }
+  } by {
+    lines_keep_tokens(order.lines, found, policy)
+    prove every line in wanted { order.lines.has(line) }
+  }
+}
+
+proof fn lines_keep_tokens(wanted: [List<u8>], found: [List<u8>], policy: Policy) {
+  require plain.lines_pass(wanted, found, policy)
+  claim token_total(wanted) == token_total(found)
+
+  if wanted.size == 0 { return }
+  every_token_counts(wanted[0], found[0], policy)
+  lines_keep_tokens(wanted[1..], found[1..], policy)
+}

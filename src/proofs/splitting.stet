@@ -147,3 +147,16 @@ pub proof fn skips_blanks(text: [u8], size: Int, is_loose: Bool, is_owed: Bool) 
 
   if size > 0 { skips_blanks(text, size - 1, is_loose, is_owed) }
 }
+
+pub proof fn ends_alike(text: [u8]) {
+  all = split(text, false, false)
+
+  decreases text.size
+
+  claim (all.size == 0) == (text.size == 0)
+  claim if text.size > 0 {
+    (all[all.size - 1] == :space('\n')) == (text[text.size - 1] == '\n')
+  }
+
+  if text.size > 0 { ends_alike(text[max(token_size(text), 1)..]) }
+}
