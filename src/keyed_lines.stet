@@ -6,13 +6,21 @@ import masks
 import ./estimates { Grid, Margins }
 import ./lines
 import ./outlines { Outliner, block_size }
+import ./plain { lines_of }
+import ./plain_outlines { are_estimates, decimals_of, ended, outline_of }
 import ./policy { Policy }
+import ./proofs/bit_lists
+import ./proofs/line_facts
+import ./proofs/line_outlines { describes, needs_no_folding, points_in }
+import ./proofs/outline_facts
 import ./scanning
+
+part proofs/keyed_lines
 
 // Holds the latest batch. `starts` has where each line starts in the outline, and then its end.
 // `value_starts` is the same for the estimates.
 pub type KeyedLines {
-  policy: Policy,
+  pub readonly policy: Policy,
   margins: Margins,
   grid: Grid,
   pub readonly outliner: Outliner,
@@ -21,12 +29,44 @@ pub type KeyedLines {
   pub readonly value_starts: List<u32> = [],
   pub readonly hashes: List<u64> = [],
 }
+  claim @outliner.policy == @policy
+  claim @starts.first() is none | some(0) and @value_starts.first() is none | some(0)
+
+// The lines of the latest batch.
+pub spec fn KeyedLines.lines(self) -> [List<u8>] { lines_of(@outliner.source, @policy) }
+
+pub spec fn KeyedLines.has_line(self, line: Int) -> Bool {
+  0 <= line < min(@starts.size, @value_starts.size) - 1
+    and line < @lines().size
+    and @starts[line] <= @starts[line + 1] <= @outliner.padded_outline().size
+    and @value_starts[line] <= @value_starts[line + 1] <= @outliner.estimates().size
+    and describes(
+      @outliner.padded_outline()[@starts[line]..@starts[line + 1]],
+      @outliner.estimates()[@value_starts[line]..@value_starts[line + 1]],
+      @lines()[line],
+      @policy,
+    )
+}
+
+// Whether the outline and the estimates are cut just where the batch's lines are.
+pub spec fn KeyedLines.is_split(self) -> Bool {
+  @count == @lines().size and every line in 0..@count { @has_line(line) }
+}
+
+pub spec fn are_line_starts(starts: [u32], text: [u8], wanted: [List<u8>]) -> Bool {
+  starts.size == wanted.size and every line, start in starts {
+    start < text.size and line_facts.first_line(text[start..]) == wanted[line]
+  }
+}
 
 pub fn KeyedLines.new(policy: Policy, margins: Margins) -> KeyedLines {
   KeyedLines { policy, margins, grid: Grid(margins), outliner: Outliner(policy) }
 }
 
 pub fn KeyedLines.read(edit self, batch: [u8]) {
+  claim @policy == old @policy and @is_split()
+  claim if needs_no_folding(batch, @policy) { @outliner.source == batch }
+
   if @policy.ignores_case and not batch.is_ascii() {
     @outliner.read(lines.fold_case(batch))
   } else {
@@ -43,6 +83,21 @@ pub fn KeyedLines.read(edit self, batch: [u8]) {
     edit @hashes[..@count],
     edit @value_starts[1..@count + 1],
   )
+  spec whole = Batch {
+    outline: @outliner.outline(),
+    values: @outliner.estimates(),
+    starts: @starts,
+    value_starts: @value_starts,
+    count: @count,
+  }
+
+  prove every line in 0..@count {
+    @starts[line] <= @starts[line + 1] <= whole.outline.size
+      and whole.outline[@starts[line]..@starts[line + 1]]
+        == @outliner.padded_outline()[@starts[line]..@starts[line + 1]]
+  }
+
+  proof splits_batch(whole, 0, @outliner.source, @policy)
   if @policy.tolerance is none { return }
   hash_cells(@grid, @outliner.estimates(), @value_starts[..@count + 1], edit @hashes[..@count])
 }
@@ -79,32 +134,53 @@ pub inline fn KeyedLines.outline_size(self, line: Size) -> Size {
 
 // Returns where each line starts in the batch that was read.
 pub fn KeyedLines.text_starts(self, batch: [u8]) -> List<u32> {
+  claim if @is_split() and batch == @outliner.source { are_line_starts(result, batch, @lines()) }
+
   var starts = List<u32>()
   breaks = list_starts(batch, @outliner.line_breaks, edit starts)
+  proof lists_lines(starts, breaks, 0, batch, @policy)
   starts.truncate(breaks + Int(starts[breaks] < batch.size))
-  if starts.size > @count {
-    starts.retain(start => batch.get(scanning.blanks_end(batch, start)) is not none | some('\n'))
-  }
+  if starts.size > @count { starts.retain(start => has_token(batch, start)) }
 
   starts
 }
 
+inline fn has_token(text: [u8], line_start: u32) -> Bool {
+  claim result == starts_token_line(text, line_start)
+
+  text.get(scanning.blanks_end(text, line_start)) is not none | some('\n')
+}
+
 // Writes 0, and then the position after each line break. Returns how many breaks there are.
 simd fn list_starts(text: [u8], max_breaks: Size, edit starts: List<u32>) -> Size {
+  proved require starts.first() is none | some(0)
+  claim are_starts(starts, result, text)
+
   starts.grow_to(1 + max_breaks + block_size, 0)
   edit ends = starts[1..]
   var count: Size = 0
   for block in 0..text.size / block_size {
+    invariant lists_breaks(ends, count, text, 64 * block)
+
     breaks = masks.bitmask_x64(lane => text[block * block_size + lane] == '\n')
+    proof adds_breaks(text, breaks, 64 * block, 64)
     count += scanning.list_bits(breaks, block, edit ends[count..count + block_size])
   }
 
   for at in text.size.round_down(block_size)..text.size {
+    invariant lists_breaks(ends, count, text, at)
+
     ends[count] = u32(at)
     count += Int(text[at] == '\n')
   }
 
   for edit end in ends[..count] { end += 1 }
+  prove every line, at in breaks_before(text, text.size) { starts[line + 1] == at + 1 }
+  prove every line in 0..count + 1 {
+    starts[line] == start_after(breaks_before(text, text.size), line)
+  }
+
+  proof breaks_end_lines(text, text.size)
   count
 }
 
@@ -142,8 +218,12 @@ inline fn hash_block(block: [u8], size: Size) -> u64 {
 
 inline fn count_points(block: [u8], size: Size) -> Size {
   require block.size == block_size, 0 < size <= block_size
+  claim result == points_in(block[..size])
 
-  (masks.bitmask_x64(lane => block[lane] == '.') <<% (block_size - size)).count_ones()
+  points = masks.bitmask_x64(lane => block[lane] == '.')
+  proof counts_points(block, points, size)
+  proof shift_drops_bits(points, size)
+  (points <<% (block_size - size)).count_ones()
 }
 
 // Also writes how many estimates there are up to the end of each line.
@@ -155,9 +235,22 @@ simd fn hash_lines(
   edit value_ends: [u32],
 ) {
   require starts.size == hashes.size + 1, value_ends.size == hashes.size
+  claim every line, end in value_ends {
+    end
+      == (value_ends.get(line - 1) else 0)
+        + values_between(outline, starts[line], starts[line + 1], has_values)
+  }
 
   var points: u32 = 0
   for line in 0..hashes.size {
+    invariant points == (value_ends.get(line - 1) else 0)
+    invariant every done in 0..line {
+      value_ends[done]
+        == (value_ends.get(done - 1) else 0)
+          + values_between(outline, starts[done], starts[done + 1], has_values)
+    }
+
+    spec earlier = points
     start = Int(starts[line])
     size = starts[line + 1] - start
     var hash: u64 = 0
@@ -167,7 +260,11 @@ simd fn hash_lines(
       if has_values { points += u32(count_points(block, size)) }
     } else {
       for done in 0..size by block_size {
+        invariant points
+          == earlier + values_between(outline, start, start + min(done, size), has_values)
+
         (block, used) = (outline[start + done..][..block_size], min(size - done, block_size))
+        prove outline[start..start + done + used] == outline[start..start + done] + block[..used]
         hash = mix(hash) ^ hash_block(block, used)
         if has_values { points += u32(count_points(block, used)) }
       }

@@ -1,0 +1,89 @@
+// When one line's outline and estimates show that it matches another.
+import ../estimates { Margins }
+import ../plain { Piece, passes }
+import ../plain_outlines { are_estimates, decimals_of, outline_of }
+import ../policy { Policy }
+import ./line_facts { line_pieces }
+import ./outline_facts
+
+// Whether the text is compared without Unicode's tables, which proofs can't see into.
+pub spec fn needs_no_folding(text: [u8], policy: Policy) -> Bool {
+  not policy.ignores_case or every byte in text { byte < 128 }
+}
+
+pub spec fn line_outline(line: [u8], policy: Policy) -> [u8] {
+  outline_of(line_pieces(line, policy), policy)
+}
+
+pub spec fn points_in(text: [u8]) -> Int { text.count(byte => byte == '.') }
+
+pub spec fn ends_once(outline: [u8]) -> Bool {
+  outline.size > 0 and every at, byte in outline { (byte == '\n') == (at == outline.size - 1) }
+}
+
+// Whether these are the outline and the estimates of a line that counts.
+pub spec fn describes(outline: [u8], values: [F64], line: [u8], policy: Policy) -> Bool {
+  opaque
+
+  claim if result {
+    ends_once(outline)
+      and values.size == if policy.tolerance is none { 0 } else { points_in(outline) }
+  }
+
+  ends_once(outline)
+    and values.size == (if policy.tolerance is none { 0 } else { points_in(outline) })
+    and outline == line_outline(line, policy)
+    and are_estimates(values, decimals_of(line_pieces(line, policy), policy))
+}
+
+proof fn points_are_decimals(all: [Piece], policy: Policy) {
+  require policy.tolerance is not none, every piece in all { outline_facts.is_proper(piece) }
+  claim points_in(outline_of(all, policy)) == decimals_of(all, policy).size
+
+  if all.size == 0 { return }
+  points_are_decimals(all[1..], policy)
+  if not (all[0] is :token(token) and token.has('.')) {
+    prove every byte in plain_outlines.piece_outline(all[0], policy) { byte != '.' }
+  }
+}
+
+pub proof fn has_one_break(line: [u8], policy: Policy) {
+  outline = line_outline(line, policy)
+
+  require not line.has('\n'), not line_facts.is_ignored(line, policy)
+
+  claim ends_once(outline)
+  claim policy.tolerance is none
+    or points_in(outline) == decimals_of(line_pieces(line, policy), policy).size
+
+  outline_facts.outlines_line(line + ['\n'], policy, false)
+  prove not policy.ignores_spacing or not plain.is_space((line + ['\n'])[plain.blanks_size(line)])
+  outline_facts.splits_lines(line + ['\n'], policy.ignores_spacing, false)
+  if policy.tolerance is not none { points_are_decimals(line_pieces(line, policy), policy) }
+}
+
+pub proof fn lines_match(
+  outline: [u8],
+  wanted: [F64],
+  values: [F64],
+  expected: [u8],
+  found: [u8],
+  margins: Margins,
+  policy: Policy,
+) {
+  (left, right) = (line_pieces(expected, policy), line_pieces(found, policy))
+
+  require describes(outline, wanted, expected, policy), describes(outline, values, found, policy)
+  require outline_facts.suits(margins, policy), outline_facts.are_sure(margins, wanted, values)
+
+  claim passes(expected, found, policy)
+
+  unfold describes(outline, wanted, expected, policy)
+  unfold describes(outline, values, found, policy)
+  outline_facts.splits_lines(expected + ['\n'], policy.ignores_spacing, false)
+  outline_facts.splits_lines(found + ['\n'], policy.ignores_spacing, false)
+  outline_facts.outlines_match(left, right, wanted, values, margins, policy)
+  outline_facts.joins(left[..right.size], left[right.size..], policy)
+  prove left.size == right.size
+  line_facts.adds_breaks(expected, found, policy)
+}
