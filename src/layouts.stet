@@ -1,7 +1,16 @@
 // Under a tolerance, `7` may stand for `7.0` or for `007`, so lines can match though their outlines
 // differ. This respells a line as the answer would, so that only one outline has to be looked up.
-import ./numbers { Number }
+import ./numbers { Number, Tolerance }
+import ./plain { passes, pieces }
+import ./plain_numbers { is_number, value_of }
+import ./policy { Policy }
+import ./proofs/line_outlines { needs_no_folding }
+import ./proofs/outline_facts
+import ./proofs/splitting
+import ./rules
 import ./scanning
+
+part proofs/layouts
 
 // These masks have a bit for each token of a line, with the last token's lowest.
 // - `pattern` starts with a 1, and then says which tokens have a point or start as a number does.
@@ -69,35 +78,63 @@ pub simd fn Layouts.points_to_respell(self, outline: [u8]) -> u64? {
   if layout.is_plain and layout.points == points { none } else { points }
 }
 
+// This excuses nothing but how a number is written.
+pub const by_value = Policy { tolerance: Tolerance {} }
+
 // Gives a point to each number that should have one, and writes the others as plain integers if
 // they're whole. No value changes. Returns none if one of those is too large to rewrite.
 pub fn respell(line: [u8], points: u64) -> List<u8>? {
+  claim if result is some(text) {
+    passes(line, text, by_value) and (line.has('\n') or not text.has('\n'))
+  }
+
   var respelled = List<u8>(), at: Size = 0
   respelled.reserve(2 * line.size)
   for bit in reverse 0..count_tokens(line) {
+    invariant at <= line.size
+      and passes(line[..at], respelled, by_value)
+      and not respelled.has('\n')
+    invariant (at == 0 and respelled.size == 0) or plain.is_space(line.get(at) else ' ')
+
     start = scanning.blanks_end(line, at)
+    proof appends(line[..at], respelled, line[at..start], line[at..start])
     respelled.extend(line[at..start])
     at = scanning.token_end(line, start)
-    token = line[start..at]
-    needs_point = (points >> bit) & 1 == 1
-    if (if needs_point { token.has('.') } else { is_plain_integer(token) }) {
-      respelled.extend(token)
-      continue
-    }
-
-    match Number.parse(token) {
-      some(_) if needs_point => {
-        end = token.find_where(byte => byte is 'e' | 'E') else token.size
-        respelled.extend(concat([token[..end], ".", token[end..]]))
-      }
-      some(number) if number.to_int() is some(value) => respelled.extend_number(value, 10)
-      some(number) if number.estimate().abs() > 1e17 => return none
-      else => respelled.extend(token)
-    }
+    spec before = respelled
+    if not add_token(edit respelled, line[start..at], (points >> bit) & 1 == 1) { return none }
+    proof appends_token(line[..start], before, line[start..at], respelled[before.size..])
   }
 
+  proof appends(line[..at], respelled, line[at..], line[at..])
   respelled.extend(line[at..])
   respelled
+}
+
+// Returns false if the token is too large to rewrite.
+inline fn add_token(edit text: List<u8>, token: [u8], needs_point: Bool) -> Bool {
+  proved require is_token(token)
+  claim (old text).is_prefix_of(text) and (not result or is_spelling(text[old text.size..], token))
+
+  if (if needs_point { token.has('.') } else { is_plain_integer(token) }) {
+    text.extend(token)
+    return true
+  }
+
+  match Number.parse(token) {
+    some(_) if needs_point => {
+      end = token.find_where(byte => byte is 'e' | 'E') else token.size
+      proof adds_point(token, end)
+      text.extend(concat([token[..end], ".", token[end..]]))
+    }
+    some(number) if number.to_int() is some(value) => {
+      proof prints_whole(value)
+      text.extend_number(value, 10)
+    }
+    some(number) if number.estimate().abs() > 1e17 => return false
+    else => text.extend(token)
+  }
+
+  true
 }
 
 fn count_tokens(line: [u8]) -> Size {

@@ -167,9 +167,15 @@ pub proof fn limit_has_estimate(size: Limit) {
 
 // Returns none unless the value is whole, and has at most `head_digits` digits.
 pub fn Number.to_int(self) -> Int? {
+  claim if result is some(whole) {
+    whole.abs() < 10 * smallest_head and @value() == whole * scale(0)
+  }
+
   if @has_tail or not (-head_digits < @head.exponent <= 0) { return none }
-  scale = Int(powers_of_ten[-@head.exponent])
-  if @head.significand % scale == 0 { @head.significand / scale } else { none }
+  proof lists_power(-@head.exponent)
+  proof plain_numbers.scale_up(@head.exponent, 0)
+  unit = Int(powers_of_ten[-@head.exponent])
+  if @head.significand % unit == 0 { @head.significand / unit } else { none }
 }
 
 // `digits` are a number's significant digits as text, and `head` is its head.

@@ -87,3 +87,16 @@ pub proof fn lines_match(
   prove left.size == right.size
   line_facts.adds_breaks(expected, found, policy)
 }
+
+pub proof fn tokens_need_no_folding(text: [u8], policy: Policy, is_owed: Bool) {
+  require needs_no_folding(text, policy)
+  decreases text.size
+  claim every piece in plain.split(text, policy.ignores_spacing, is_owed) {
+    if piece is :token(token) { needs_no_folding(token, policy) }
+  }
+
+  if text.size == 0 { return }
+  rest = text[max(plain.token_size(text), 1)..]
+  tokens_need_no_folding(rest, policy, false)
+  tokens_need_no_folding(rest, policy, true)
+}

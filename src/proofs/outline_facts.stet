@@ -63,20 +63,24 @@ pub spec fn are_sure(margins: Margins, expected: [F64], found: [F64]) -> Bool {
     and every at, value in found { margins.surely_allow(expected[at], value) }
 }
 
-proof fn case_keeps_value(token: [u8], lower: [u8]) {
-  require lower.size == token.size,
-    every at, byte in token { lower[at] == byte.lower_ascii() },
-    is_number(lower)
-  claim is_number(token) and value_of(token) == value_of(lower)
+pub proof fn case_keeps_value(token: [u8], other: [u8]) {
+  require other.size == token.size,
+    every at, byte in token { other[at].lower_ascii() == byte.lower_ascii() },
+    is_number(other)
+  claim is_number(token)
+    and value_of(token) == value_of(other)
+    and is_whole(token) == is_whole(other)
 
   unfold value_of(token)
-  unfold value_of(lower)
-  prove unsigned(lower).size == unsigned(token).size
-    and every at, byte in unsigned(token) { unsigned(lower)[at] == byte.lower_ascii() }
-  prove mantissa(lower).size == mantissa(token).size
-  prove mantissa(lower) == mantissa(token)
-  prove if suffix(lower).size > 0 { suffix(lower)[1..] == suffix(token)[1..] } by {
-    prove every byte in suffix(lower)[1..] { byte <= '9' }
+  unfold value_of(other)
+  prove unsigned(other).size == unsigned(token).size and every at, byte in unsigned(token) {
+    unsigned(other)[at].lower_ascii() == byte.lower_ascii()
+  }
+
+  prove mantissa(other).size == mantissa(token).size
+  prove mantissa(other) == mantissa(token)
+  prove if suffix(other).size > 0 { suffix(other)[1..] == suffix(token)[1..] } by {
+    prove every byte in suffix(other)[1..] { byte <= '9' }
   }
 }
 

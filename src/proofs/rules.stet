@@ -1,6 +1,6 @@
 part of rules
 
-proof fn whole_is_a_number(token: [u8]) {
+pub proof fn whole_is_a_number(token: [u8]) {
   require is_whole(token)
   claim is_number(token) and value_of(token) == whole_value(token) * plain_numbers.scale(0)
 

@@ -1,0 +1,128 @@
+part of layouts
+
+spec fn have_one_value(left: [u8], right: [u8]) -> Bool {
+  is_number(left) and is_number(right) and value_of(left) == value_of(right)
+}
+
+spec fn is_token(text: [u8]) -> Bool {
+  every byte in text { not plain.is_space(byte) }
+}
+
+spec fn is_spelling(spelling: [u8], token: [u8]) -> Bool {
+  is_token(spelling) and (token == spelling or have_one_value(token, spelling))
+}
+
+proof fn appends(first: [u8], first_copy: [u8], second: [u8], second_copy: [u8]) {
+  require passes(first, first_copy, by_value), passes(second, second_copy, by_value)
+  require splitting.is_cut(first + second, first.size),
+    splitting.is_cut(first_copy + second_copy, first_copy.size)
+  claim passes(first + second, first_copy + second_copy, by_value)
+
+  splitting.cuts(first + second, first.size, false, false)
+  splitting.cuts(first_copy + second_copy, first_copy.size, false, false)
+  splitting.joins_matches(
+    pieces(first, by_value),
+    pieces(second, by_value),
+    pieces(first_copy, by_value),
+    pieces(second_copy, by_value),
+    by_value,
+  )
+}
+
+proof fn appends_token(text: [u8], text_copy: [u8], token: [u8], spelling: [u8]) {
+  require passes(text, text_copy, by_value), is_token(token), is_spelling(spelling, token)
+  require token.size == 0
+    or (plain.is_space(text.last() else ' ') and plain.is_space(text_copy.last() else ' '))
+  claim passes(text + token, text_copy + spelling, by_value)
+
+  unfold plain.token_matches(token, spelling, by_value)
+  prove passes(token, spelling, by_value) by {
+    prove plain.token_size(token) == token.size and plain.token_size(spelling) == spelling.size
+  }
+
+  appends(text, text_copy, token, spelling)
+}
+
+proof fn adds_point(token: [u8], end: Int) {
+  spelling = token[..end] + ['.'] + token[end..]
+
+  require is_number(token),
+    not token.has('.'),
+    end == (token.find_where(byte => byte is 'e' | 'E') else token.size)
+
+  claim have_one_value(token, spelling)
+
+  (digits, rest) = (plain_numbers.mantissa(token), plain_numbers.suffix(token))
+  unfold value_of(token)
+  unfold value_of(spelling)
+  prove digits.size > 0 and end == token.size - rest.size and not digits.has('.')
+  prove plain_numbers.unsigned(spelling) == digits + ['.'] + rest
+  prove plain_numbers.mantissa(spelling) == digits + ['.']
+    and plain_numbers.suffix(spelling) == rest
+  prove (digits + ['.']).find('.') == digits.size
+}
+
+proof fn prints_whole(number: Int) {
+  spelling = signed_decimal(number)
+
+  require Int.min_value() < number <= Int.max_value()
+
+  claim is_token(spelling)
+    and is_number(spelling)
+    and value_of(spelling) == number * plain_numbers.scale(0)
+
+  decimal_back(number.abs())
+  number_reads_back(number.abs(), 0)
+  prove plain_numbers.unsigned(spelling) == decimal(number.abs())
+  rules.whole_is_a_number(spelling)
+}
+
+// A line matches whatever its respelling does.
+pub proof fn respelling_is_safe(expected: [u8], line: [u8], respelled: [u8], policy: Policy) {
+  require policy.tolerance is not none,
+    passes(line, respelled, by_value),
+    needs_no_folding(expected, policy)
+  claim if passes(expected, respelled, policy) { passes(expected, line, policy) }
+
+  if not passes(expected, respelled, policy) { return }
+  line_outlines.tokens_need_no_folding(expected, policy, false)
+  spaced = Policy { ..by_value, ignores_spacing: policy.ignores_spacing }
+  rules.loosening_keeps_a_pass(line, respelled, by_value, spaced)
+  (wanted, found, spelled) =
+    (pieces(expected, policy), pieces(line, policy), pieces(respelled, policy))
+  prove every at in 0..wanted.size { plain.piece_matches(wanted[at], found[at], policy) } by {
+    prove plain.piece_matches(wanted[at], spelled[at], policy)
+      and plain.piece_matches(found[at], spelled[at], spaced)
+    if wanted[at] is :token(left)
+        and found[at] is :token(right)
+        and spelled[at] is :token(spelling) {
+      unfold plain.token_matches(right, spelling, spaced)
+      if right != spelling { only_value_counts(left, right, spelling, policy) }
+    }
+  }
+}
+
+proof fn only_value_counts(expected: [u8], token: [u8], spelling: [u8], policy: Policy) {
+  require policy.tolerance is not none,
+    have_one_value(token, spelling),
+    plain.token_matches(expected, spelling, policy)
+  require needs_no_folding(expected, policy)
+  claim plain.token_matches(expected, token, policy)
+
+  unfold plain.token_matches(expected, spelling, policy)
+  unfold plain.token_matches(expected, token, policy)
+  number_is_ascii(spelling)
+  if expected.equals_no_case_ascii(spelling) { outline_facts.case_keeps_value(expected, spelling) }
+}
+
+proof fn number_is_ascii(token: [u8]) {
+  require is_number(token)
+  claim every byte in token { byte < 128 }
+
+  (digits, rest) = (plain_numbers.mantissa(token), plain_numbers.suffix(token))
+  prove every byte in rest { byte < 128 } by {
+    prove rest.size == 0 or every later in rest[1..] { later < 128 }
+  }
+
+  prove token == token[..token.size - digits.size - rest.size] + digits + rest
+}
