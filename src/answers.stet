@@ -5,6 +5,7 @@ import ./line_counts { LineCounts }
 import ./line_index { LineIndex }
 import ./numbers { Tolerance }
 import ./policy { Policy }
+import ./proofs/line_outlines { needs_no_folding }
 import ./sequence { Sequence }
 
 // A shortcut makes grading faster, and never changes a verdict or a hint.
@@ -21,7 +22,9 @@ pub type Answer {
 spec fn is_shortcut_for(shortcut: Shortcut?, text: [u8], policy: Policy) -> Bool {
   match shortcut {
     some(:sequence(sequence)) => sequence.answer == text and sequence.policy == policy
-    else => true
+    some(:index(index)) =>
+      index.policy == policy and (index.is_true_of(text) or not needs_no_folding(text, policy))
+    none => true
   }
 }
 

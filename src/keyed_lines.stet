@@ -35,17 +35,28 @@ pub type KeyedLines {
 // The lines of the latest batch.
 pub spec fn KeyedLines.lines(self) -> [List<u8>] { lines_of(@outliner.source, @policy) }
 
+pub spec fn part_of<T: Exact>(all: [T], starts: [u32], line: Int) -> [T] {
+  if 0 <= line < starts.size - 1 and starts[line] <= starts[line + 1] <= all.size {
+    all[starts[line]..starts[line + 1]]
+  } else {
+    []
+  }
+}
+
+pub spec fn KeyedLines.outline_of(self, line: Int) -> [u8] {
+  part_of(@outliner.padded_outline(), @starts, line)
+}
+
+pub spec fn KeyedLines.values_of(self, line: Int) -> [F64] {
+  part_of(@outliner.estimates(), @value_starts, line)
+}
+
 pub spec fn KeyedLines.has_line(self, line: Int) -> Bool {
   0 <= line < min(@starts.size, @value_starts.size) - 1
     and line < @lines().size
     and @starts[line] <= @starts[line + 1] <= @outliner.padded_outline().size
     and @value_starts[line] <= @value_starts[line + 1] <= @outliner.estimates().size
-    and describes(
-      @outliner.padded_outline()[@starts[line]..@starts[line + 1]],
-      @outliner.estimates()[@value_starts[line]..@value_starts[line + 1]],
-      @lines()[line],
-      @policy,
-    )
+    and describes(@outline_of(line), @values_of(line), @lines()[line], @policy)
 }
 
 // Whether the outline and the estimates are cut just where the batch's lines are.

@@ -100,3 +100,9 @@ pub proof fn tokens_need_no_folding(text: [u8], policy: Policy, is_owed: Bool) {
   tokens_need_no_folding(rest, policy, false)
   tokens_need_no_folding(rest, policy, true)
 }
+
+// Whether two of the answer's lines differ only in spacing or case that the policy ignores.
+pub spec fn is_copy(wanted: [List<u8>], first: Int, second: Int, policy: Policy) -> Bool {
+  0 <= second < wanted.size
+    and line_facts.fits(wanted, first, wanted[second], Policy { ..policy, tolerance: none })
+}
