@@ -116,8 +116,16 @@ pub fn read_from(text: [u8], at: Size, edit into: [u8]) -> Size {
 }
 
 pub fn read_all<E>(read_at: fn(Size, edit [u8]) -> Size fails E) -> List<u8> {
+  claim every whole: List<u8> {
+    if succeeds and reads_gave(whole) { result == whole }
+  }
+
   var text = List<u8>()
   loop {
+    invariant every whole: List<u8> {
+      if reads_gave(whole) { text.is_prefix_of(whole) }
+    }
+
     at = text.size
     text.grow_by(at.clamp(first_read_size, max_read_size), 0)
     size = read_piece(at, edit text[at..], read_at)

@@ -8,6 +8,8 @@ import ./lines { NumberedLine }
 import ./mistakes { Mistake }
 import ./plain
 import ./policy { Policy }
+import ./proofs/line_facts
+import ./proofs/line_outlines { needs_no_folding }
 import ./proofs/splitting
 import ./line_index { LineIndex }
 import ./scanning
@@ -145,7 +147,17 @@ fn first_mistake_in_any_order<E>(
 ) -> Mistake? {
   claim if succeeds and reads_gave(answer.text) { result is none }
 
+  claim every text: List<u8> {
+    if succeeds
+        and reads_gave(text)
+        and result is none
+        and needs_no_folding(answer.text + text, answer.policy) {
+      plain.passes_in_any_order(answer.text, text, answer.policy)
+    }
+  }
+
   (expected, policy) = (answer.text[..], answer.policy)
+  proof line_facts.order_can_stay(expected, expected, policy)
   if is_exact(expected, read_at) { return none }
   if answer.shortcut is some(:index(index)) {
     { return look_up_lines(answer, index, read_at) } catch GaveUp(_) {}
@@ -161,16 +173,41 @@ fn look_up_lines<E>(
   index: LineIndex,
   read_at: fn(Size, edit [u8]) -> Size fails E,
 ) -> Mistake? {
+  proved require answer.shortcut is some(:index(own)) and identical(own, index)
+  claim every text: List<u8> {
+    if succeeds
+        and reads_gave(text)
+        and result is none
+        and needs_no_folding(answer.text + text, answer.policy) {
+      plain.passes_in_any_order(answer.text, text, answer.policy)
+    }
+  }
+
   var output = Batches(), tally = Tally(index), ends_with_break = false
   while not output.is_last {
+    invariant output.is_valid()
+      and has_tallied(tally, index, answer.text, output.earlier + output.current())
+    invariant ends_with_break == ((output.earlier + output.current()).last() == '\n')
+    invariant output.is_last or ends_with_break or (output.earlier + output.current()).size == 0
+    invariant every text: List<u8> {
+      if reads_gave(text) { output.is_reading(text) }
+    }
+
     output.advance(read_at)
     batch = output.current()
     if batch.is_empty() { break }
     if batch.size > batches.max_outlined_size { fail GaveUp {} }
-    tally.add(index, answer.text, batch)
-    ends_with_break = not output.is_last
+    tally.add(index, answer.text, batch, proof_only(plain.lines_of(output.earlier, index.policy)))
+    proof line_facts.joins_lines(output.earlier, batch, index.policy)
+    ends_with_break = batch.ends_with("\n")
   }
 
+  spec whole = output.earlier + output.current()
+  prove every text: List<u8> {
+    if reads_gave(text) { text == whole }
+  }
+
+  proof tallies.full_tally_pairs(tally, index, plain.lines_of(whole, index.policy))
   ends_well = answer.policy.ignores_spacing or ends_with_break == answer.text.ends_with("\n")
   first_missing = tally.first_missing(index).map(start => {
     NumberedLine { text: lines.line_at(answer.text, start), number: answer.line_number(start) }
@@ -204,6 +241,18 @@ pub fn first_mistake<E>(answer: Answer, read_at: fn(Size, edit [u8]) -> Size fai
   claim every text: List<u8> {
     if succeeds and reads_gave(text) and not answer.policy.ignores_line_order {
       (result is none) == plain.passes(answer.text, text, answer.policy)
+    }
+  }
+
+  // Otherwise an output only passes if the plain comparison passes it. This leaves out texts that
+  // aren't ASCII, if case is ignored too.
+  claim every text: List<u8> {
+    if succeeds
+        and reads_gave(text)
+        and answer.policy.ignores_line_order
+        and result is none
+        and needs_no_folding(answer.text + text, answer.policy) {
+      plain.passes_in_any_order(answer.text, text, answer.policy)
     }
   }
 

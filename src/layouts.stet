@@ -88,12 +88,15 @@ pub fn respell(line: [u8], points: u64) -> List<u8>? {
     passes(line, text, by_value) and (line.has('\n') or not text.has('\n'))
   }
 
+  claim if result is some(text) and is_ascii(line) { is_ascii(text) }
+
   var respelled = List<u8>(), at: Size = 0
   respelled.reserve(2 * line.size)
   for bit in reverse 0..count_tokens(line) {
     invariant at <= line.size
       and passes(line[..at], respelled, by_value)
       and not respelled.has('\n')
+    invariant if is_ascii(line) { is_ascii(respelled) }
     invariant (at == 0 and respelled.size == 0) or plain.is_space(line.get(at) else ' ')
 
     start = scanning.blanks_end(line, at)
@@ -102,6 +105,7 @@ pub fn respell(line: [u8], points: u64) -> List<u8>? {
     at = scanning.token_end(line, start)
     spec before = respelled
     if not add_token(edit respelled, line[start..at], (points >> bit) & 1 == 1) { return none }
+    proof if is_number(respelled[before.size..]) { number_is_ascii(respelled[before.size..]) }
     proof appends_token(line[..start], before, line[start..at], respelled[before.size..])
   }
 

@@ -5,8 +5,15 @@ import ./keyed_lines { KeyedLines }
 import ./layouts
 import ./line_index { LineIndex, Lookup, absent, undecided }
 import ./lines { NumberedLine }
+import ./plain { lines_of }
+import ./policy { Policy }
+import ./proofs/bit_lists
+import ./proofs/line_facts { are_paired, fits }
+import ./proofs/line_outlines { needs_no_folding }
 import ./rivals
 import ./scanning
+
+part proofs/tallies
 
 // Each contested line costs another pass over the output.
 const max_contested = 8
@@ -28,53 +35,173 @@ pub type Tally {
 pub data GaveUp {}
 
 pub fn Tally.new(index: LineIndex) -> Tally {
+  claim result.accounts_for(index, [])
+
+  paired = checklists.blank(index.starts.size)
+  proof line_facts.pairs_none(index.wanted, paired, index.policy)
   Tally {
     keyed: KeyedLines(index.policy, index.margins),
     respelled: KeyedLines(index.policy, index.margins),
-    paired: checklists.blank(index.starts.size),
+    paired,
   }
 }
 
-pub fn Tally.add(edit self, index: LineIndex, answer: [u8], batch: [u8]) {
+// Whether each of an output's lines so far has a partner of its own, or else a fault has been
+// noted.
+pub spec fn Tally.accounts_for(self, index: LineIndex, found: [List<u8>]) -> Bool {
+  @keyed.policy == index.policy
+    and @respelled.policy == index.policy
+    and (@has_fault() or are_paired(index.wanted, @paired, found, index.policy))
+}
+
+pub spec fn is_usable(index: LineIndex, answer: [u8]) -> Bool {
+  index.is_true_of(answer) and needs_no_folding(answer, index.policy)
+}
+
+// `earlier` is the lines of the batches before this one.
+pub fn Tally.add(
+  edit self,
+  index: LineIndex,
+  answer: [u8],
+  batch: [u8],
+  earlier: ProofOnly<List<List<u8>>>,
+) {
+  claim if succeeds
+      and is_usable(index, answer)
+      and needs_no_folding(batch, index.policy)
+      and (old self).accounts_for(index, earlier) {
+    @accounts_for(index, earlier + lines_of(batch, index.policy))
+  }
+
+  spec is_right = is_usable(index, answer)
+    and needs_no_folding(batch, index.policy)
+    and @accounts_for(index, earlier)
   @keyed.read(batch)
   @text_starts.clear()
   @lookup.find_partners(index, @keyed)
+  spec found = @keyed.lines()
   var line: Size = 0
   loop {
-    line += pair_while_free(@lookup.partners[line..@keyed.count], edit @paired)
+    invariant line <= found.size
+    invariant if is_right {
+      @is_ready(index, answer, batch) and @accounts_for(index, earlier + found[..line])
+    }
+
+    line += pair_while_free(
+      @lookup.partners[line..@keyed.count],
+      edit @paired,
+      proof_only(
+        Run {
+          wanted: index.wanted,
+          earlier: earlier + found[..line],
+          found: found[line..],
+          policy: index.policy,
+        }
+      ),
+    )
+    prove if is_right { @accounts_for(index, earlier + found[..line]) }
     if line == @keyed.count { break }
-    is_extra = match @partner_of(index, answer, batch, line) {
-      none => true
-      some(first_copy) if @pair(index, first_copy) => false
-      some(_) if index.policy.tolerance is none => true
-      some(first_copy) => {
-        @contested.push_unique(first_copy)
-        if @contested.size > max_contested { fail GaveUp {} }
-        false
-      }
-    }
-
-    if is_extra and @first_extra is none {
-      start = text_start(@keyed, batch, line, edit @text_starts)
-      number = @earlier_lines + scanning.count_line_breaks(batch[..start]) + 1
-      @first_extra = NumberedLine { text: lines.line_at(batch, start), number }
-    }
-
+    @add_slowly(index, answer, batch, line, proof_only(earlier + found[..line]))
     line += 1
   }
 
   @earlier_lines += @keyed.outliner.line_breaks
 }
 
+// Handles a line whose partner is unknown or taken.
+inline fn Tally.add_slowly(
+  edit self,
+  index: LineIndex,
+  answer: [u8],
+  batch: [u8],
+  line: Size,
+  earlier: ProofOnly<List<List<u8>>>,
+) {
+  claim if succeeds
+      and line < @keyed.count
+      and (old self).is_ready(index, answer, batch)
+      and (old self).accounts_for(index, earlier) {
+    @is_ready(index, answer, batch) and @accounts_for(index, earlier + [@keyed.lines()[line]])
+  }
+
+  if @partner_of(index, answer, batch, line) is some(first_copy) {
+    if @pair(index, first_copy) is some(_taken) {
+      proof if line < @keyed.count and (old self).is_ready(index, answer, batch) {
+        text = @keyed.lines()[line]
+        line_outlines.lines_need_no_folding(batch, index.policy)
+        if _taken != first_copy {
+          line_outlines.copy_fits(answer, first_copy, _taken, text, index.policy)
+        }
+
+        line_facts.pairs_one(
+          index.wanted,
+          old @paired,
+          @paired,
+          earlier,
+          _taken,
+          text,
+          index.policy,
+        )
+      }
+
+      return
+    }
+
+    if index.policy.tolerance is not none {
+      @contested.push_unique(first_copy)
+      if @contested.size > max_contested { fail GaveUp {} }
+      return
+    }
+  }
+
+  if @first_extra is not none { return }
+  start = text_start(@keyed, batch, line, edit @text_starts)
+  number = @earlier_lines + scanning.count_line_breaks(batch[..start]) + 1
+  @first_extra = NumberedLine { text: lines.line_at(batch, start), number }
+}
+
 fn text_start(keyed: KeyedLines, batch: [u8], line: Size, edit known_starts: List<u32>) -> Size {
+  claim if keyed.is_split()
+      and keyed.outliner.source == batch
+      and knows_starts(keyed, batch, old known_starts) {
+    knows_starts(keyed, batch, known_starts)
+      and line < keyed.count
+      and result < batch.size
+      and line_facts.first_line(batch[result..]) == keyed.lines()[line]
+  }
+
   if known_starts.is_empty() { known_starts = keyed.text_starts(batch) }
   known_starts[line]
 }
 
 // Returns how many lines come before the first whose partner is unknown or taken.
-simd fn pair_while_free(partners: [u32], edit paired: [u64]) -> Size {
+simd fn pair_while_free(partners: [u32], edit paired: [u64], run: ProofOnly<Run>) -> Size {
+  claim result <= partners.size
+  claim if partners.size == run.found.size
+      and are_partners(partners, run.wanted, run.found, run.policy)
+      and run.is_paired(old paired, 0) {
+    run.is_paired(paired, result)
+  }
+
+  spec is_right = partners.size == run.found.size
+    and are_partners(partners, run.wanted, run.found, run.policy)
+    and run.is_paired(paired, 0)
   for line, partner in partners {
+    invariant if is_right { run.is_paired(paired, line) }
+
+    spec before = paired
     if partner >= undecided or not checklists.tick(edit paired, partner) { return line }
+    proof if is_right {
+      line_facts.pairs_one(
+        run.wanted,
+        before,
+        paired,
+        run.earlier + run.found[..line],
+        partner,
+        run.found[line],
+        run.policy,
+      )
+    }
   }
 
   partners.size
@@ -82,39 +209,60 @@ simd fn pair_while_free(partners: [u32], edit paired: [u64]) -> Size {
 
 // Returns the first copy of the answer's line that this one matches.
 fn Tally.partner_of(edit self, index: LineIndex, answer: [u8], batch: [u8], line: Size) -> Size? {
+  claim if succeeds and line < @keyed.count and (old self).is_ready(index, answer, batch) {
+    @is_ready(index, answer, batch)
+      and if result is some(found) { index.is_partner(found, @keyed, line) }
+  }
+
   if @lookup.partners[line] < undecided { return Int(@lookup.partners[line]) }
   if index.policy.tolerance is not none
       and index.layouts.points_to_respell(@keyed.padded_outline(line)) is some(points) {
     text = lines.line_at(batch, text_start(@keyed, batch, line, edit @text_starts))
-    @respelled.read(layouts.respell(text, points) else fail GaveUp {})
-    return search(
-      index,
-      @respelled,
-      0,
-      candidate => in_order.matches(index.text_of(answer, candidate), text, index.policy),
-    )
+    spelling = layouts.respell(text, points) else fail GaveUp {}
+    @respelled.read(spelling)
+    var starts = List<u32>()
+    partner = try search(index, answer, @respelled, spelling, 0, edit starts)
+    proof if (old self).is_ready(index, answer, batch) {
+      line_facts.lines_have_no_breaks(batch, index.policy)
+      line_outlines.lines_need_no_folding(batch, index.policy)
+      prove text == @keyed.lines()[line] and needs_no_folding(spelling, index.policy)
+      respelling_fits(index, answer, partner, text, spelling)
+    }
+
+    return partner
   }
 
   if @lookup.partners[line] == absent { return none }
-  search(index, @keyed, line, candidate => {
-    text = lines.line_at(batch, text_start(@keyed, batch, line, edit @text_starts))
-    in_order.matches(index.text_of(answer, candidate), text, index.policy)
-  })
+  search(index, answer, @keyed, batch, line, edit @text_starts)
 }
 
-// `matches_exactly` is asked about a line of the answer where the estimates leave a doubt.
+// Where the estimates leave a doubt, this compares the lines themselves.
 simd fn search(
   index: LineIndex,
+  answer: [u8],
   keyed: KeyedLines,
+  batch: [u8],
   line: Size,
-  matches_exactly: fn(Size) -> Bool,
+  edit known_starts: List<u32>,
 ) -> Size? {
+  require line < keyed.count
+  spec is_right = can_search(index, answer, keyed, batch, old known_starts)
+  claim if is_right { knows_starts(keyed, batch, known_starts) }
+  claim if is_right and succeeds and result is some(found) { index.is_partner(found, keyed, line) }
+
+  spec could_search = can_search(index, answer, keyed, batch, known_starts)
   var partner: Size? = none, has_two = false
   _ = index.probe(keyed.hashes[line], record => {
+    invariant if could_search { knows_starts(keyed, batch, known_starts) }
+    invariant if could_search and partner is some(found) { index.is_partner(found, keyed, line) }
+
     candidate = index.line_of(record)
     is_match = match index.fit(record, keyed, line) {
       :sure => true
-      :doubtful => matches_exactly(candidate)
+      :doubtful => {
+        text = lines.line_at(batch, text_start(keyed, batch, line, edit known_starts))
+        in_order.matches(index.text_of(answer, candidate), text, index.policy)
+      }
       :impossible => false
     }
 
@@ -128,18 +276,27 @@ simd fn search(
   partner
 }
 
-// Takes the earliest copy of a line that's still free, or returns false if none is.
-fn Tally.pair(edit self, index: LineIndex, first_copy: Size) -> Bool {
-  if checklists.tick(edit @paired, first_copy) { return true }
-  later_copies = index.copies.get(first_copy) else return false
+// Takes the earliest copy of a line that's still free, and returns it.
+fn Tally.pair(edit self, index: LineIndex, first_copy: Size) -> Size? {
+  claim if result is some(taken) {
+    line_facts.takes_bit(old @paired, @paired, taken)
+      and (taken == first_copy
+        or (index.copies.get(first_copy) is some(later)
+          and any number in later { number == taken }))
+  }
+
+  if checklists.tick(edit @paired, first_copy) { return first_copy }
+  later_copies = try index.copies.get(first_copy)
   edit repeats = @repeats.get_or_insert(first_copy, 0)
-  next_copy = later_copies.get(repeats) else return false
+  next_copy = Int(try later_copies.get(repeats))
   repeats += 1
-  checklists.tick(edit @paired, next_copy)
+  if checklists.tick(edit @paired, next_copy) { next_copy } else { none }
 }
 
 // Returns where the answer's first unpaired line starts.
 pub fn Tally.first_missing(self, index: LineIndex) -> Size? {
+  claim if result is none { @is_full(index) }
+
   Int(try index.starts.get(checklists.first_unticked(@paired)))
 }
 
@@ -150,8 +307,12 @@ pub fn Tally.first_left_over<E>(
   answer: [u8],
   read_at: fn(Size, edit [u8]) -> Size fails E,
 ) -> NumberedLine? {
+  claim if succeeds and result is none { not @has_fault() }
+
   var first = copy @first_extra
-  for line in @contested {
+  for _done, line in @contested {
+    invariant if first is none { @first_extra is none and _done == 0 }
+
     copies = 1 + (index.copies.get(line)?.size else 0)
     rival =
       rivals.first_left_over(answer, index.policy, index.text_of(answer, line), copies, read_at)

@@ -76,3 +76,8 @@ proof fn extends_match(
   splitting.owes_later(expected, from, to, true, false)
   drops_match(expected[..to], from, earlier, batch, policy)
 }
+
+spec fn has_tallied(tally: Tally, index: LineIndex, answer: [u8], text: [u8]) -> Bool {
+  not (tallies.is_usable(index, answer) and needs_no_folding(text, index.policy))
+    or tally.accounts_for(index, plain.lines_of(text, index.policy))
+}

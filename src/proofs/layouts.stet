@@ -4,6 +4,10 @@ spec fn have_one_value(left: [u8], right: [u8]) -> Bool {
   is_number(left) and is_number(right) and value_of(left) == value_of(right)
 }
 
+spec fn is_ascii(text: [u8]) -> Bool {
+  every byte in text { byte < 128 }
+}
+
 spec fn is_token(text: [u8]) -> Bool {
   every byte in text { not plain.is_space(byte) }
 }

@@ -1,6 +1,7 @@
 // When one line's outline and estimates show that it matches another.
 import ../estimates { Margins }
 import ../plain { Piece, passes }
+import ../plain_numbers
 import ../plain_outlines { are_estimates, decimals_of, outline_of }
 import ../policy { Policy }
 import ./line_facts { line_pieces }
@@ -105,4 +106,56 @@ pub proof fn tokens_need_no_folding(text: [u8], policy: Policy, is_owed: Bool) {
 pub spec fn is_copy(wanted: [List<u8>], first: Int, second: Int, policy: Policy) -> Bool {
   0 <= second < wanted.size
     and line_facts.fits(wanted, first, wanted[second], Policy { ..policy, tolerance: none })
+}
+
+pub proof fn lines_need_no_folding(text: [u8], policy: Policy) {
+  require needs_no_folding(text, policy)
+  decreases text.size
+  claim every line in plain.lines_of(text, policy) { needs_no_folding(line, policy) }
+
+  if text.size > 0 { lines_need_no_folding(line_facts.later_lines(text), policy) }
+}
+
+pub proof fn copy_fits(answer: [u8], first: Int, second: Int, line: [u8], policy: Policy) {
+  wanted = plain.lines_of(answer, policy)
+
+  require needs_no_folding(answer, policy), needs_no_folding(line, policy)
+  require is_copy(wanted, first, second, policy), line_facts.fits(wanted, first, line, policy)
+
+  claim line_facts.fits(wanted, second, line, policy)
+
+  lines_need_no_folding(answer, policy)
+  tokens_need_no_folding(wanted[first], policy, false)
+  tokens_need_no_folding(wanted[second], policy, false)
+  tokens_need_no_folding(line, policy, false)
+  (original, twin, found) = (
+    plain.pieces(wanted[first], policy),
+    plain.pieces(wanted[second], policy),
+    plain.pieces(line, policy),
+  )
+  prove every at in 0..found.size { plain.piece_matches(twin[at], found[at], policy) } by {
+    prove plain.piece_matches(original[at], twin[at], Policy { ..policy, tolerance: none })
+    prove plain.piece_matches(original[at], found[at], policy)
+    if original[at] is :token(left) and twin[at] is :token(right) and found[at] is :token(token) {
+      twin_matches(left, right, token, policy)
+    }
+  }
+}
+
+proof fn twin_matches(original: [u8], twin: [u8], token: [u8], policy: Policy) {
+  exactly = Policy { ..policy, tolerance: none }
+
+  require needs_no_folding(original, policy),
+    needs_no_folding(twin, policy),
+    needs_no_folding(token, policy)
+  require plain.token_matches(original, twin, exactly), plain.token_matches(original, token, policy)
+
+  claim plain.token_matches(twin, token, policy)
+
+  unfold plain.token_matches(original, twin, exactly)
+  unfold plain.token_matches(original, token, policy)
+  unfold plain.token_matches(twin, token, policy)
+  if original != twin and plain_numbers.is_number(original) {
+    outline_facts.case_keeps_value(twin, original)
+  }
 }
