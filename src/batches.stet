@@ -110,6 +110,8 @@ fn Batches.make_room(edit self, size: Size) {
 
 // A `read_at` for an output that's in memory.
 pub fn read_from(text: [u8], at: Size, edit into: [u8]) -> Size {
+  claim result == min(into.size, text.size - at) and appears_at(text, into[..result], at)
+
   piece = text[at..].first_items(into.size)
   into[..piece.size].copy_from(piece)
   piece.size

@@ -20,6 +20,15 @@ fn list_students(class: io.Folder) -> List<Text> {
 }
 
 fn grade_output(class: io.Folder, student: Str, round: Round) -> Verdict {
+  // A student passes just if `first_mistake` finds none.
+  claim if succeeds { (result is :passed) == (grading.first_mistake returned none) }
+
+  // Only a file in the class's folder is graded, and never one that has a second hard link.
+  claim never uses files except [io.Folder.open, file_details.metadata_of, io.File.read_at]
+  claim before io.File.read_at(_, _, _) {
+    last file_details.metadata_of returned details and details.links <= 1
+  }
+
   file = class.open("{student}/{round.name}.out")
 
   // The folder follows no symbolic link, but a hard one could lead to the answer itself.

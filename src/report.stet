@@ -16,10 +16,22 @@ fn Grade.row(self) -> List<Text> {
   }
 }
 
+spec fn failed_at(grades: [Grade], place: Place) -> [Text] {
+  grades
+    .filter(grade => grade.verdict is :failed(mistake) and mistake.place == place)
+    .map(grade => grade.student)
+}
+
 // Returns the students who failed, by where they first went wrong.
 fn group_by_place(grades: [Grade]) -> Map<Place, List<Text>> {
+  claim every place: Place { (result.get(place) else []) == failed_at(grades, place) }
+
   var groups = Map<Place, List<Text>>()
-  for grade in grades {
+  for _done, grade in grades {
+    invariant every place: Place {
+      (groups.get(place) else []) == failed_at(grades[.._done], place)
+    }
+
     if grade.verdict is :failed(mistake) {
       groups.get_or_insert(mistake.place, []).push(grade.student)
     }
