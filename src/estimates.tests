@@ -57,6 +57,30 @@ test "an estimate never allows an error that's just over the limit" (
   expect not margins.surely_allow(read_in_text("{size}.0{scale}"), read_in_text(found))
 }
 
+// If this were false, the index would fail a right output. No proof covers that.
+test "an error that's just at the limit is within reach" (
+  units: u32,
+  exponent: u8,
+  is_relative: Bool,
+) {
+  size = Int(units) * 1000
+  power = "e{Int(exponent) - 210}"
+  limit = numbers.parse_limit(if is_relative { "1e-3" } else { "1{power}" }) else panic("a limit")
+  margins = Margins.of(
+    if is_relative { Tolerance { relative: limit } } else { Tolerance { absolute: limit } }
+  ) else panic("the limit is small")
+  expected = read_in_text("{size}.0{power}")
+  found = read_in_text("{size + each(-1, 1) * if is_relative { size / 1000 } else { 1 }}.0{power}")
+  expect (expected - found).abs() <= margins.reach(expected)
+}
+
+test "estimates allow numbers of up to 1e50, and leave larger ones to exact arithmetic" {
+  relative = numbers.parse_limit("1e-3") else panic("a limit")
+  margins = Margins.of(Tolerance { relative }) else panic("the limit is small")
+  expect margins.surely_allow(read_in_text("9.0e49"), read_in_text("9.001e49"))
+  expect not margins.surely_allow(read_in_text("2.0e50"), read_in_text("2.0e50"))
+}
+
 test "close numbers are in the same cell or the next" (units: u32, exponent: u8) {
   limit = numbers.parse_limit(each("0", "1e-12", "1e-6", "0.007", "3")) else panic("a limit")
   margins = Margins.of(each(Tolerance { absolute: limit }, Tolerance { relative: limit }))

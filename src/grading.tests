@@ -1,6 +1,7 @@
 import ./model { Rules }
 import ./samples { Piece, Sample, policy_of }
 import ./tables
+import ./untuned { plain_mistake }
 
 const strict = Policy {}
 const any_spacing = Policy { ignores_spacing: true }
@@ -167,22 +168,9 @@ test "a hint doesn't depend on how the output arrives" (sample: Sample, rules: R
   expect grade(expected, output, policy_of(rules), 1) == grade(expected, output, policy_of(rules))
 }
 
-// Grades the whole output at once, with no shortcut.
-fn plain_mistake(expected: [u8], output: [u8], policy: Policy) -> Mistake? {
-  if policy.ignores_line_order {
-    difference = try any_order.first_difference(expected, output, policy)
-    return mistakes.explain_any_order(difference, expected, output)
-  }
-
-  mismatch = try in_order.first_mismatch(expected, output, policy)
-  line = expected[..mismatch.expected_at].split('\n').count()
-  output_line = output[..mismatch.output_at].split('\n').count()
-  mistakes.explain(mismatch, expected, output, line, output_line, policy)
-}
-
 test "shortcuts change no verdict or hint on a table" (seed: u32, piece_size: PieceSize) {
   for round in 0..10 {
-    tables.Table { answer, output, policy } = tables.any_table(10 * Int(seed) + round)
+    tables.Table { answer, output, policy, .. } = tables.any_table(10 * Int(seed) + round)
     expect grade(answer, output, policy, piece_size) == plain_mistake(answer, output, policy)
   }
 }

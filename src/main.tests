@@ -1,5 +1,8 @@
 // These tests run the real main on a simulated machine.
 import server/scenarios { CommandResult, run_command, write_file }
+import ./report { Grade, Verdict }
+import ./tables
+import ./untuned
 
 fn with_answers(scene: fn()) {
   scenarios.run(
@@ -109,6 +112,49 @@ test "the exercises before an unreadable answer are still reported" with scenari
     expect run_command("class answers class") == CommandResult {
       ..trouble("answers/maze.out: it's a folder"),
       stdout: "greeting: 1 of 1 passed\n  ann  pass\n\n",
+    }
+  })
+}
+
+fn untuned_grade(student: Str, output: Str, table: tables.Table) -> Grade {
+  mistake = untuned.plain_mistake(table.answer, output, table.policy)
+  Grade { student, verdict: mistake.map(first => Verdict.failed(first)) else :passed }
+}
+
+// Repeating a table gives it several batches, and gives each of its lines rivals.
+test "whole reports are the same as with no shortcuts" (seed: u32, is_long: Bool) with scenarios {
+  scenarios.run(main, autostart: false, () => {
+    var stdout = "", passes = Map<Text, Int>()
+    for index, name in ["first", "second", "third"] {
+      short = tables.any_table(3 * Int(seed) + index)
+      copies = if is_long { min(20_000 / (short.output.size + 1), 100) } else { 0 }
+      table = tables.Table { ..short, answer: short.answer.repeat(copies + 1) }
+      write_file("answers/{name}.out", table.answer)
+      write_file("answers/{name}.policy", table.rules)
+      var grades = List<Grade>()
+      for (student, output) in [
+        ("exact", short.answer.repeat(copies + 1)),
+        ("late", short.answer.repeat(copies) + short.output),
+        ("short", short.output.repeat(copies)),
+        ("varied", short.output.repeat(copies + 1)),
+      ] {
+        write_file("class/{student}/{name}.out", output)
+        grade = untuned_grade(student, output, table)
+        passes.get_or_insert(student, 0) += Int(grade.verdict is :passed)
+        expect run_command("check answers {name}", input: output) == match grade.verdict {
+          :failed(mistake) => CommandResult { exit_code: 1, stdout: "FAIL  {mistake.message()}\n" }
+          else => CommandResult { stdout: "pass\n" }
+        }
+
+        grades.push(grade)
+      }
+
+      stdout += report.exercise_section(name, grades)
+    }
+
+    expect run_command("class answers class") == CommandResult {
+      exit_code: if passes.all((_, count) => count == 3) { 0 } else { 1 },
+      stdout: stdout + report.totals_section(passes, 3),
     }
   })
 }

@@ -49,15 +49,14 @@ const errors: List<Text> = [
 
 fn pick<T: Copy>(edit rng: Rng, choices: [T]) -> T { choices[rng.below(choices.size)] }
 
-pub data Table { answer: Text, output: Text, policy: Policy }
+pub data Table { answer: Text, output: Text, rules: Text, policy: Policy }
 
-fn any_policy(edit rng: Rng) -> Policy {
-  Policy {
-    ..Policy.parse(pick(edit rng, errors)),
-    ignores_spacing: rng.below(4) > 0,
-    ignores_case: rng.below(2) == 0,
-    ignores_line_order: rng.below(2) == 0,
-  }
+fn any_rules(edit rng: Rng) -> Text {
+  var rules = pick(edit rng, errors)
+  if rng.below(4) > 0 { rules += "\nignore spacing" }
+  if rng.below(2) == 0 { rules += "\nignore case" }
+  if rng.below(2) == 0 { rules += "\nignore line order" }
+  rules
 }
 
 // A token's spellings, and whether the policy lets a student choose among them.
@@ -87,7 +86,8 @@ fn student_line(edit rng: Rng, row: [Cell], policy: Policy) -> Text {
 
 pub fn any_table(seed: Int) -> Table {
   var rng = random.new(seed)
-  policy = any_policy(edit rng)
+  rules = any_rules(edit rng)
+  policy = Policy.parse(rules)
   layouts = pick(edit rng, ["wndd", "wndd", "d", "dw", "wd|nnd|", "wn|wd"]).split('|').list()
   var rows = List.filled_by(
     1 + rng.below(16),
@@ -119,5 +119,5 @@ pub fn any_table(seed: Int) -> Table {
     else => {}
   }
 
-  Table { answer, output, policy }
+  Table { answer, output, rules, policy }
 }

@@ -1,0 +1,17 @@
+// Grades a whole output at once, with no shortcut, as the grader did before it was tuned.
+import ./any_order
+import ./in_order
+import ./mistakes { Mistake }
+import ./policy { Policy }
+
+pub fn plain_mistake(expected: [u8], output: [u8], policy: Policy) -> Mistake? {
+  if policy.ignores_line_order {
+    difference = try any_order.first_difference(expected, output, policy)
+    return mistakes.explain_any_order(difference, expected, output)
+  }
+
+  mismatch = try in_order.first_mismatch(expected, output, policy)
+  line = expected[..mismatch.expected_at].split('\n').count()
+  output_line = output[..mismatch.output_at].split('\n').count()
+  mistakes.explain(mismatch, expected, output, line, output_line, policy)
+}
