@@ -9,6 +9,9 @@ const any_spacing = Policy { ignores_spacing: true }
 type PieceSize = Int where 1 <= it <= 1000
 
 fn grade(expected: [u8], output: [u8], policy: Policy, piece_size: PieceSize = 1000) -> Mistake? {
+  // The claims of `first_mistake` would say nothing if real reads couldn't meet their condition.
+  tested claim batches.reads_gave(output)
+
   first_mistake(Answer(expected, policy, piece_size), (at, edit into) => {
     batches.read_from(output, at, edit into.first_items(piece_size))
   })
