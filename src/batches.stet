@@ -70,11 +70,6 @@ pub fn Batches.advance<E>(edit self, read_at: fn(Size, edit [u8]) -> Size fails 
   @earlier = proof_only(@earlier + @current())
   @start = @end
   loop {
-    invariant @is_valid() and not @is_last and @earlier == old @earlier + old @current()
-    invariant every text: List<u8> {
-      if (old self).is_reading(text) and reads_gave(text) { @is_reading(text) }
-    }
-
     if first_batch_size(@buffer[@end..@filled], usual_size) is some(size) {
       @end += size
       return

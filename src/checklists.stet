@@ -24,8 +24,5 @@ pub fn first_unticked(bits: [u64]) -> Size {
   word =
     bits.find_where(mask => mask != u64.max_value()) else panic("the spare bit is never ticked")
   lane = (~bits[word]).trailing_zeros()
-  prove lane < 64
-    and not has_bit(bits[word], lane)
-    and every earlier in 0..lane { has_bit(bits[word], earlier) }
   64 * word + lane
 }

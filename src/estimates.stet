@@ -248,7 +248,7 @@ const zeros = ones * '0'
 
 // Takes eight bytes, xored with '0'. Returns a mask of those that come before the first non-digit.
 inline fn leading_digits(word: u64) -> u64 {
-  claim result == low_bytes(digit_count(word)) by { cases digit_count(word) }
+  claim result == low_bytes(digit_count(word))
 
   others = (((word +% ones * 0x76) | word) & (ones * 0x80)) >> 7
   (others -% 1) & ~others

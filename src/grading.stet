@@ -125,12 +125,11 @@ fn skip_shared<E>(
 
   var shared: Size = 0
   loop {
-    invariant output.is_valid() and not output.is_last and shared <= expected.size
-    invariant output.earlier + output.current() == expected[..shared]
+    // The batches so far are the answer's first whole lines.
+    invariant shared <= expected.size
+      and output.is_valid()
+      and output.earlier + output.current() == expected[..shared]
       and plain.is_line_start(expected, shared)
-    invariant every text: List<u8> {
-      if (old output).is_reading(text) and reads_gave(text) { output.is_reading(text) }
-    }
 
     output.advance(read_at)
     if output.is_last or not scanning.starts_with(expected[shared..], output.current()) {

@@ -82,12 +82,11 @@ pub simd fn first_mismatch(expected: [u8], output: [u8], policy: Policy) -> Mism
 
   var expected_at: Size = 0, output_at: Size = 0
   loop {
-    invariant if expected == output { expected_at == 0 and output_at == 0 }
+    // The texts pass as far as these offsets, and neither is in the middle of a token.
+    invariant is_at_rest(expected, output, expected_at, output_at, policy)
     invariant if policy == Policy {} {
       expected_at == output_at and expected[..expected_at] == output[..output_at]
     }
-
-    invariant is_at_rest(expected, output, expected_at, output_at, policy)
 
     proof ends_with_copies(expected, output, expected_at, output_at, policy)
     skipped = try skippable_size(expected[expected_at..], output[output_at..], policy.ignores_case)
@@ -106,7 +105,6 @@ pub simd fn first_mismatch(expected: [u8], output: [u8], policy: Policy) -> Mism
       )
     }
 
-    prove is_ready(expected, output, expected_at, output_at, policy)
     expected_start = scanning.blanks_end(expected, expected_at)
     output_start = scanning.blanks_end(output, output_at)
     expected_end = scanning.token_end(expected, expected_start)
@@ -144,7 +142,6 @@ pub simd fn first_mismatch(expected: [u8], output: [u8], policy: Policy) -> Mism
       else => none
     }
 
-    prove (fault is none) == steps_match(expected[expected_at..], output[output_at..], policy)
     if fault is some(kind) { return Mismatch { kind, expected_at, output_at } }
     expected_at = expected_end + Int(wanted == :line_break)
     output_at = output_end + Int(found == :line_break)

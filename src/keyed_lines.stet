@@ -102,12 +102,6 @@ pub fn KeyedLines.read(edit self, batch: [u8]) {
     count: @count,
   }
 
-  prove every line in 0..@count {
-    @starts[line] <= @starts[line + 1] <= whole.outline.size
-      and whole.outline[@starts[line]..@starts[line + 1]]
-        == @outliner.padded_outline()[@starts[line]..@starts[line + 1]]
-  }
-
   proof splits_batch(whole, 0, @outliner.source, @policy)
   if @policy.tolerance is none { return }
   hash_cells(@grid, @outliner.estimates(), @value_starts[..@count + 1], edit @hashes[..@count])
@@ -171,8 +165,6 @@ simd fn list_starts(text: [u8], max_breaks: Size, edit starts: List<u32>) -> Siz
   edit ends = starts[1..]
   var count: Size = 0
   for block in 0..text.size / block_size {
-    invariant lists_breaks(ends, count, text, 64 * block)
-
     breaks = masks.bitmask_x64(lane => text[block * block_size + lane] == '\n')
     proof adds_breaks(text, breaks, 64 * block, 64)
     count += scanning.list_bits(breaks, block, edit ends[count..count + block_size])
@@ -186,7 +178,6 @@ simd fn list_starts(text: [u8], max_breaks: Size, edit starts: List<u32>) -> Siz
   }
 
   for edit end in ends[..count] { end += 1 }
-  prove every line, at in breaks_before(text, text.size) { starts[line + 1] == at + 1 }
   prove every line in 0..count + 1 {
     starts[line] == start_after(breaks_before(text, text.size), line)
   }
@@ -255,11 +246,6 @@ simd fn hash_lines(
   var points: u32 = 0
   for line in 0..hashes.size {
     invariant points == (value_ends.get(line - 1) else 0)
-    invariant every done in 0..line {
-      value_ends[done]
-        == (value_ends.get(done - 1) else 0)
-          + values_between(outline, starts[done], starts[done + 1], has_values)
-    }
 
     spec earlier = points
     start = Int(starts[line])

@@ -96,7 +96,6 @@ pub fn respell(line: [u8], points: u64) -> List<u8>? {
     invariant at <= line.size
       and passes(line[..at], respelled, by_value)
       and not respelled.has('\n')
-    invariant if is_ascii(line) { is_ascii(respelled) }
     invariant (at == 0 and respelled.size == 0) or plain.is_space(line.get(at) else ' ')
 
     start = scanning.blanks_end(line, at)

@@ -134,7 +134,6 @@ pub fn LineIndex.of(
     spec earlier = index.starts
     for _done, start in starts {
       invariant index.starts.size == earlier.size + _done and earlier.is_prefix_of(index.starts)
-      invariant every line in 0.._done { index.starts[earlier.size + line] == at + starts[line] }
 
       index.starts.push(u32(at + start))
     }
@@ -232,7 +231,6 @@ inline fn LineIndex.fill_slot(edit self, bucket: Size, slot: Size, hash: u64, re
   }
 
   tag = @table.tag(hash)
-  proof tag_joins_record(@table, record, tag)
   @buckets[bucket][slot] = tag | record
 }
 
@@ -362,7 +360,6 @@ pub inline fn LineIndex.fit(self, record: Size, keyed: KeyedLines, line: Size) -
   spec from = unit * record + header_size + keyed.outline_size(line)
   values = keyed.values(line)
   for column, found in values {
-    invariant from + 8 * column <= @records.size
     invariant if fit is :sure {
       outline_facts.are_sure(@margins, floats_at(@records, from, column), values[..column])
     }
@@ -373,7 +370,6 @@ pub inline fn LineIndex.fit(self, record: Size, keyed: KeyedLines, line: Size) -
   }
 
   proof if fit is :sure and @has_record(record) and @can_look_up(keyed) and line < keyed.count {
-    prove keyed.has_line(line)
     record_fits(self, record, floats_at(@records, from, values.size), keyed, line)
   }
 

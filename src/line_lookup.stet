@@ -46,9 +46,6 @@ pub simd fn Lookup.find_partners(edit self, index: LineIndex, keyed: KeyedLines)
 
   (starts, value_starts) = (keyed.starts[..count + 1], keyed.value_starts[..count + 1])
   (records, outline) = (index.records[..], keyed.outliner.padded_outline())
-  prove every line in 1..count + 1 {
-    keyed.has_line(line - 1) and value_starts[line] <= values.size
-  }
 
   prove are_bounds(starts) and are_bounds(value_starts)
   for newest in 0..count + 2 * group_size by group_size {
@@ -108,7 +105,6 @@ pub simd fn Lookup.find_partners(edit self, index: LineIndex, keyed: KeyedLines)
         )
       }
     } by {
-      prove keyed.has_line(line) and partners[line] == partners[start..end][line - start]
       checked_fits(
         index,
         keyed,
@@ -134,25 +130,11 @@ pub simd fn Lookup.find_partners(edit self, index: LineIndex, keyed: KeyedLines)
       index.is_partner(partner, keyed, line)
     }
   } by {
-    prove keyed.has_line(line)
     unfold fits_if_close(index, keyed, line, partner, part_of(@wanted_values, value_starts, line))
   }
 
   if estimates.surely_allow_all(index.margins, @wanted_values[..values.size], values) { return }
   for line in 0..count {
-    invariant every done, partner in partners {
-      partner >= undecided
-        or (partner == checked[done]
-          and (done >= line
-            or are_close(
-              index.margins,
-              @wanted_values,
-              values,
-              value_starts[done],
-              value_starts[done + 1],
-            )))
-    }
-
     if partners[line] == absent { continue }
     for at in Int(value_starts[line])..Int(value_starts[line + 1]) {
       invariant are_close(index.margins, @wanted_values, values, value_starts[line], at)
@@ -180,14 +162,6 @@ simd fn check_without_values(records: [u8], outline: [u8], starts: [u32], edit f
   }
 
   for line in 0..found.size {
-    invariant every at, partner in found {
-      if at < line {
-        is_checked(records, (old found)[at], partner, part_of(outline, starts, at), [])
-      } else {
-        partner == (old found)[at]
-      }
-    }
-
     if found[line] >= undecided { continue }
     found[line] = line_with_outline(records, found[line], outline, starts[line], starts[line + 1])
       else undecided
@@ -219,22 +193,7 @@ simd fn check_with_values(
 
   claim every at, value in values { at >= value_starts[0] or identical(value, (old values)[at]) }
 
-  proof bounds_rise(value_starts, found.size)
   for line in 0..found.size {
-    invariant every at, partner in found {
-      if at < line {
-        is_checked(
-          records,
-          (old found)[at],
-          partner,
-          part_of(outline, starts, at),
-          part_of(values, value_starts, at),
-        )
-      } else {
-        partner == (old found)[at]
-      }
-    }
-
     invariant every at, value in values {
       at >= value_starts[0] or identical(value, (old values)[at])
     }
@@ -247,7 +206,6 @@ simd fn check_with_values(
     }
 
     found[line] = partner
-    spec before = values
     copy_values(
       records,
       unit * Int(record) + header_size + end - start,
@@ -256,9 +214,6 @@ simd fn check_with_values(
       value_starts[line + 1],
     )
     proof bounds_rise(value_starts, line)
-    prove every at in 0..line {
-      identical(part_of(values, value_starts, at), part_of(before, value_starts, at))
-    }
   }
 }
 
@@ -270,14 +225,6 @@ simd fn find_records(table: Table, all: [Bucket], records: [u8], buckets: [u32],
   }
 
   for line in 0..tags.size {
-    invariant every at, item in tags {
-      if at < line {
-        is_found(table, all, buckets[at], (old tags)[at], item)
-      } else {
-        item == (old tags)[at]
-      }
-    }
-
     edit tag = tags[line]
     bucket = all[buckets[line]]
     tagged = table.tagged_slots(bucket, tag)
@@ -307,7 +254,6 @@ inline fn copy_values(records: [u8], from: Size, edit values: [F64], start: Size
   if end - start <= value_lanes { return }
   for done in value_lanes..end - start by value_lanes {
     invariant start + done <= values.size and has_floats(records, from, values[start..start + done])
-    invariant every at, value in values { at >= start or identical(value, (old values)[at]) }
 
     copy_lanes(records, from + 8 * done, edit values, start + done)
   }
@@ -340,7 +286,6 @@ inline fn line_with_outline(
   (wanted, block) =
     (records[from..from + header_size + block_size], outline[start..start + block_size])
   same = masks.bitmask_x64(lane => wanted[header_size + lane] != block[lane]).trailing_zeros()
-  prove every lane in 0..same { wanted[header_size + lane] == block[lane] }
   if same < size
       and not scanning.share_padded_prefix(records[from + header_size..], outline[start..], size) {
     return none

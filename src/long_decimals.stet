@@ -47,8 +47,6 @@ pub fn LongDecimal.times(self, other: LongDecimal) -> LongDecimal {
     spec earlier_rows = digits_below(digits, digits.size)
     var carry = 0
     for other_place, other_digit in other.digits {
-      invariant 0 <= carry <= 9 and every sum in digits { sum <= 9 }
-      invariant every at in place + other.digits.size..digits.size { digits[at] == 0 }
       invariant digits_below(digits, digits.size) + carry * ten_to(place + other_place)
         == earlier_rows + digit * ten_to(place) * digits_below(other.digits, other_place)
 

@@ -85,10 +85,6 @@ inline fn read_mantissa(unsigned: [u8]) -> Mantissa {
 
   var significand = 0, significant_digits = 0, has_tail = false, point: Int? = none, size = 0
   for _at, byte in unsigned {
-    invariant size == _at and has_point_at(unsigned[.._at], point)
-    invariant is_summary(significand, significant_digits, has_tail, digits_in(unsigned[.._at]))
-
-    prove digits_in(unsigned[.._at + 1]) == digits_in(unsigned[.._at]) + digits_in([byte])
     if byte.is_digit() {
       proof adds_digit(significand, significant_digits, has_tail, digits_in(unsigned[.._at]), byte)
       if significant_digits < head_digits {
@@ -268,7 +264,6 @@ inline fn shifted(size: i128, shift: Int) -> i128? {
     if shift > wide_digits {
       power_of_sum(10, wide_digits, shift - wide_digits)
     } else {
-      lists_power(shift)
       lists_power(wide_digits - shift)
       power_of_sum(10, wide_digits - shift, shift)
     }
@@ -366,8 +361,6 @@ pub fn Tolerance.allows(self, expected: Number, found: Number) -> Bool {
 
   if expected.is_whole { return expected.equals(found) }
   error = short_distance(expected, found) else return @allows_long(expected.long(), found.long())
-  proof lists_power(wide_digits)
-  prove expected.value() == expected.head.value()
   proof multiplies_heads(@relative, expected.head, error.value())
   error.is_at_most(Amount { size: @absolute.significand, exponent: @absolute.exponent })
     or error.is_at_most(Amount {

@@ -150,10 +150,6 @@ simd fn classify(
   letters: u8 = if policy.ignores_case { 26 } else { 0 }
   blanks: u8 = if policy.ignores_spacing { 5 } else { 0 }
   for index in 0..whole {
-    invariant every done in 1..index + 1 {
-      is_classified(text, spaces[done], breaks[done], points[done], padded(batch), done, policy)
-    }
-
     (spaces[index + 1], breaks[index + 1], points[index + 1]) = classify_block(
       batch,
       index * block_size,
@@ -286,8 +282,6 @@ simd fn keep_separators(
   }
 
   for index in 1..spaces.size - 1 {
-    invariant every done in 1..index { is_mask(kept[done], :token_or_separator, text, done) }
-
     proof separates_block(text, index, spaces[index], breaks[index], spaces[index + 1])
     space = spaces[index]
     after_break = spread(breaks[index] | (reached[index - 1] & space), space)
@@ -383,18 +377,7 @@ simd fn keep_only_points(
     reached_back[block] == flag(is_before_point(text, 64 * block))
   }
 
-  proof padding_has_no_points(text, 0, points[0])
-  proof padding_has_no_points(text, points.size - 1, points[points.size - 1])
   for index in 1..spaces.size - 1 {
-    invariant every block, mask in points {
-      if 1 <= block < index {
-        is_mask(mask, :first_point, text, block)
-          and is_cut_mask(kept[block], (old kept)[block], text, block)
-      } else {
-        mask == (old points)[block] and kept[block] == (old kept)[block]
-      }
-    }
-
     proof cuts_block(text, index, spaces[index], points[index], kept[index])
     tokens = ~spaces[index]
     from_point = spread(points[index] | (reached[index - 1] & tokens), tokens)

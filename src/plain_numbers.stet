@@ -16,8 +16,6 @@ pub proof fn scale_up(low: Int, high: Int) {
   require -(1 << 63) <= low <= high
   claim scale(high) == scale(low) * ten_to(high - low)
 
-  unfold scale(low)
-  unfold scale(high)
   power_of_sum(10, low + (1 << 63), high - low)
 }
 

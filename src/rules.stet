@@ -23,9 +23,6 @@ pub spec fn is_looser(loose: Policy, tight: Policy) -> Bool {
 pub proof fn loosening_keeps_a_token(expected: [u8], found: [u8], tight: Policy, loose: Policy) {
   require is_looser(loose, tight), plain.token_matches(expected, found, tight)
   claim plain.token_matches(expected, found, loose)
-
-  unfold plain.token_matches(expected, found, tight)
-  unfold plain.token_matches(expected, found, loose)
 }
 
 // Under any policy, a whole number is only matched by a number of exactly its value.
@@ -34,10 +31,7 @@ pub proof fn whole_numbers_are_exact(expected: [u8], found: [u8], policy: Policy
   claim is_number(found) and value_of(found) == value_of(expected)
   claim if is_whole(found) { whole_value(found) == whole_value(expected) }
 
-  unfold plain.token_matches(expected, found, policy)
   whole_is_a_number(expected)
-  if is_whole(found) { whole_is_a_number(found) }
-  if plain.equal_in_any_case(expected, found) { digits_have_one_case(expected, found) }
 }
 
 // An exact match always passes.
@@ -55,7 +49,6 @@ pub proof fn loosening_keeps_a_pass(expected: [u8], output: [u8], tight: Policy,
   }
 
   (wanted, found) = (plain.pieces(expected, loose), plain.pieces(output, loose))
-  prove plain.all_match(wanted, found, tight)
   prove every at in 0..wanted.size { plain.piece_matches(wanted[at], found[at], loose) } by {
     if wanted[at] is :token(left) and found[at] is :token(right) {
       loosening_keeps_a_token(left, right, tight, loose)

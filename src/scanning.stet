@@ -176,7 +176,6 @@ pub inline fn share_padded_prefix(left: [u8], right: [u8], size: Int) -> Bool {
 
     (first, second) = (left[at..at + 64], right[at..at + 64])
     same = masks.bitmask_x64(lane => first[lane] != second[lane]).trailing_zeros()
-    prove every i in at..at + same { first[i - at] == second[i - at] and left[i] == right[i] }
     if at + same >= size { return true }
     if same < 64 { return false }
     at += 64
@@ -226,7 +225,5 @@ pub inline fn list_bits(mask: u64, block: Size, edit positions: [u32]) -> Size {
     at += 1
   }
 
-  proof bit_lists.takes_first(0, 64, 0, start, 64)
-  proof bit_lists.counts_ones(mask)
   mask.count_ones()
 }

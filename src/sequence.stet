@@ -73,7 +73,6 @@ pub fn Sequence.of(answer: [u8], policy: Policy, margins: Margins, batch_size: S
   if policy.tolerance is not none { values.reserve_exact(scanning.count_points(answer)) }
   loop {
     invariant outliner.policy == policy and mark.is_right(answer, policy)
-    invariant every earlier in marks { earlier.is_right(answer, policy) }
     invariant outline == outline_before(answer, mark.text_at, policy)
     invariant are_estimates(values, decimals_of(pieces(answer[..mark.text_at], policy), policy))
 
@@ -87,7 +86,6 @@ pub fn Sequence.of(answer: [u8], policy: Policy, margins: Margins, batch_size: S
     mark = Mark { text_at: mark.text_at + size, position: mark.position.after(outliner) }
   }
 
-  prove mark.text_at == lines_end(answer)
   Sequence {
     margins,
     outline,

@@ -82,7 +82,6 @@ pub fn Tally.add(
   spec found = @keyed.lines()
   var line: Size = 0
   loop {
-    invariant line <= found.size
     invariant if is_right {
       @is_ready(index, answer, batch) and @accounts_for(index, earlier + found[..line])
     }
@@ -99,7 +98,6 @@ pub fn Tally.add(
         }
       ),
     )
-    prove if is_right { @accounts_for(index, earlier + found[..line]) }
     if line == @keyed.count { break }
     @add_slowly(index, answer, batch, line, proof_only(earlier + found[..line]))
     line += 1
@@ -187,8 +185,6 @@ simd fn pair_while_free(partners: [u32], edit paired: [u64], run: ProofOnly<Run>
     and are_partners(partners, run.wanted, run.found, run.policy)
     and run.is_paired(paired, 0)
   for line, partner in partners {
-    invariant if is_right { run.is_paired(paired, line) }
-
     spec before = paired
     if partner >= undecided or not checklists.tick(edit paired, partner) { return line }
     proof if is_right {
@@ -223,8 +219,6 @@ fn Tally.partner_of(edit self, index: LineIndex, answer: [u8], batch: [u8], line
     var starts = List<u32>()
     partner = try search(index, answer, @respelled, spelling, 0, edit starts)
     proof if (old self).is_ready(index, answer, batch) {
-      line_facts.lines_have_no_breaks(batch, index.policy)
-      line_outlines.lines_need_no_folding(batch, index.policy)
       prove text == @keyed.lines()[line] and needs_no_folding(spelling, index.policy)
       respelling_fits(index, answer, partner, text, spelling)
     }

@@ -29,23 +29,7 @@ pub proof fn ranks_add(mask: u64, low: u64, high: u64, size: Int, count: Int) {
   if count > 0 { ranks_add(mask, low, high, size, count - 1) }
 }
 
-pub proof fn counts_ones(mask: u64) {
-  claim mask.count_ones() == rank(mask, 64)
-
-  counts_low_ones(mask, 64)
-}
-
-proof fn counts_low_ones(mask: u64, count: Int) {
-  require 0 <= count <= 64
-  claim (mask & u64((1 << count) - 1)).count_ones() == rank(mask, count)
-
-  if count == 0 { return }
-  counts_low_ones(mask, count - 1)
-  prove (mask & u64((1 << count) - 1)).count_ones()
-      == (mask & u64((1 << (count - 1)) - 1)).count_ones() + Int(has_bit(mask, count - 1)) by {
-    cases count
-  }
-}
+pub proof fn counts_ones(mask: u64) { claim mask.count_ones() == rank(mask, 64) }
 
 pub proof fn takes_first(mask: u64, first: Int, rest: u64, base: Int, count: Int) {
   require first >= 0, count <= 64, first >= 64 or has_bit(mask, first)

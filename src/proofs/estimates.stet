@@ -35,10 +35,7 @@ proof fn slack_leaves_room(expected: F64, found: F64, is_opposite: Bool, limit: 
   require (expected - found).abs() <= limit * (1.0 - slack) - slack * (expected.abs() + 1.0)
   claim found.abs() <= 1e51 and has_room(expected.abs(), found.abs(), is_opposite, limit, 4.5e-14)
 
-  prove (expected - found).abs() <= 6e50
   prove found.abs() <= 1e51
-
-  cases is_opposite, expected >= 0.0, found >= 0.0, expected - found >= 0.0
 }
 
 proof fn zoom_keeps_room(expected: F64, found: F64, is_opposite: Bool, limit: F64, factor: F64) {
@@ -49,8 +46,6 @@ proof fn zoom_keeps_room(expected: F64, found: F64, is_opposite: Bool, limit: F6
   require has_room(expected, found, is_opposite, limit, 4.5e-14)
   require factor == 1.0 or expected * factor >= 3.9 or limit * factor >= 3.9
   claim has_room(expected * factor, found * factor, is_opposite, limit * factor, 3e-14)
-
-  cases is_opposite, expected * factor >= 3.9, limit * factor >= 3.9
 }
 
 proof fn gap_within_absolute(
@@ -112,8 +107,6 @@ proof fn fits_zoom(expected: F64, found: F64, is_opposite: Bool, limit: F64) {
   require has_room(expected, found, is_opposite, limit, 4.5e-14)
 
   claim expected * factor <= 9e17 and found * factor <= 9e17 and limit * factor <= 9e17
-
-  cases is_opposite, expected < limit
 }
 
 proof fn bounds_relative(relative: F64, exact: Parts, size: F64, factor: F64) {
@@ -141,11 +134,8 @@ proof fn units_are_within(wanted: Int, got: Int, absolute: Int, relative: Int, z
 
   unit = scale(zoom.power - 18)
   prove (got - wanted).abs() <= error * unit
-  if error <= units(absolute, zoom) {
-    prove error * unit <= units(absolute, zoom) * unit
-  } else {
+  if error <= units(absolute, zoom) {} else {
     plain_numbers.scale_up(-18, 0)
-    prove scale(0) == scale(-18) * limb
     prove units(relative, :usual) * scale(-18) * (units(wanted, zoom) * unit)
       <= relative * wanted.abs()
     prove error * limb * (scale(-18) * unit)

@@ -37,15 +37,7 @@ proof fn drops_match(expected: [u8], matched: Int, earlier: [u8], rest: [u8], po
   claim plain.passes(expected, earlier + rest, policy)
     == plain.passes(expected[matched..], rest, policy)
 
-  splitting.cuts_lines(expected, matched, policy)
   splitting.cuts_lines(earlier + rest, earlier.size, policy)
-  splitting.joins_matches(
-    plain.pieces(expected[..matched], policy),
-    plain.pieces(expected[matched..], policy),
-    plain.pieces(earlier, policy),
-    plain.pieces(rest, policy),
-    policy,
-  )
 }
 
 proof fn takes_batch(expected: [u8], matched: Int, output: Batches, text: [u8], policy: Policy) {
@@ -55,7 +47,6 @@ proof fn takes_batch(expected: [u8], matched: Int, output: Batches, text: [u8], 
   claim batch_decides(expected, matched, output, text, policy)
 
   rest = text[output.earlier.size..]
-  prove text == output.earlier + rest and rest[..output.current().size] == output.current()
   drops_match(expected, matched, output.earlier, rest, policy)
   splitting.cuts_lines(rest, output.current().size, policy)
 }
@@ -72,7 +63,6 @@ proof fn extends_match(
   require has_matched(expected[from..], to - from, batch, policy)
   claim has_matched(expected, to, earlier + batch, policy)
 
-  splitting.owes_alike(expected, expected[..to], from, true, false)
   splitting.owes_later(expected, from, to, true, false)
   drops_match(expected[..to], from, earlier, batch, policy)
 }

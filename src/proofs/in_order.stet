@@ -45,8 +45,6 @@ proof fn splits_step(text: [u8], is_loose: Bool, is_owed: Bool) {
   start = blanks_size(text)
   splitting.skips_blanks(text, start, is_loose, is_owed)
   splitting.skips_blanks(text[..size], start, is_loose, is_owed)
-  prove token_size(text[..size][start..]) == token_size(text[start..])
-  cases start == text.size, has_token(text)
 }
 
 spec fn clash(expected: [plain.Piece], found: [plain.Piece], policy: Policy) -> Bool {
@@ -68,16 +66,8 @@ proof fn bad_step(expected: [u8], output: [u8], policy: Policy, is_owed: Bool) {
     or (blanks_size(output) == output.size and found.size < wanted.size)
 
   if clash(wanted, found, policy) { return }
-  if is_loose {
-    prove if is_owed { plain.piece_matches(wanted[0], found[0], policy) }
-    prove if has_token(expected) and has_token(output) {
-      plain.piece_matches(wanted[Int(is_owed)], found[Int(is_owed)], policy)
-    }
-  } else {
+  if is_loose {} else {
     shared = min(blanks_size(expected), blanks_size(output))
-    prove every at in 0..shared {
-      plain.piece_matches(wanted[at], found[at], policy) and expected[at] == output[at]
-    }
 
     prove if shared < min(wanted.size, found.size) {
       plain.piece_matches(wanted[shared], found[shared], policy)
@@ -132,13 +122,6 @@ proof fn rest_decides(
 
   splitting.cuts(expected, expected_at, is_loose, false)
   splitting.cuts(output, output_at, is_loose, false)
-  prove wanted
-    == plain.pieces(expected[..expected_at], policy)[..done]
-      + split(expected[expected_at..], is_loose, is_owed)
-  prove found
-    == plain.pieces(output[..output_at], policy)[..done]
-      + split(output[output_at..], is_loose, is_owed)
-  splitting.joins_matches(wanted[..done], wanted[done..], found[..done], found[done..], policy)
 }
 
 proof fn parts_decide(
@@ -162,10 +145,6 @@ proof fn parts_decide(
     policy,
   )
 
-  splitting.owes_alike(expected, expected[..expected_end], expected_at, is_loose, false)
-  splitting.owes_alike(output, output[..output_end], output_at, is_loose, false)
-  prove expected[..expected_end][..expected_at] == expected[..expected_at]
-  prove output[..output_end][..output_at] == output[..output_at]
   rest_decides(expected[..expected_end], output[..output_end], expected_at, output_at, policy)
 }
 
@@ -228,7 +207,6 @@ proof fn skips_copies(
   if size == 0 { return }
   is_owed = owes_at(expected, expected_at, policy) and owes_at(output, output_at, policy)
   (left, right) = (expected[expected_at..expected_at + size], output[output_at..output_at + size])
-  prove left[size - 1].lower_ascii() == right[size - 1].lower_ascii()
   splitting.copies_match(left, right, policy, is_owed)
   parts_decide(
     expected,
@@ -265,10 +243,6 @@ proof fn skips_gap(text: [u8], from: Int, to: Int) {
   require is_gap(text, from, to)
   claim split(text[from..to], true, false) == []
   claim splitting.owes(text, from, true, false) or not splitting.owes(text, to, true, false)
-
-  splitting.skips_space(text[from..to], to - from)
-  splitting.skips_space(text[from..], to - from)
-  splitting.owes_later(text, from, to, true, false)
 }
 
 proof fn skips_blank_lines(
@@ -316,7 +290,6 @@ proof fn takes_step(
     owes_at(expected, expected_at, policy) and owes_at(output, output_at, policy),
   )
   parts_decide(expected, output, expected_at, output_at, expected_end, output_end, policy)
-  prove plain.passes(expected[..expected_end], output[..output_end], policy)
 }
 
 proof fn stops_at_step(
@@ -352,10 +325,6 @@ proof fn stops_at_step(
     )
   }
 
-  (wanted, found) = (split(left, is_loose, is_owed), split(right, is_loose, is_owed))
-  prove clash(wanted, found, policy)
-    or wanted.size < found.size
-    or (blanks_size(right) == right.size and found.size < wanted.size)
   rest_decides(expected, output, expected_at, output_at, policy)
 }
 

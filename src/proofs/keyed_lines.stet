@@ -69,9 +69,6 @@ proof fn shift_drops_bits(mask: u64, size: Int) {
   claim shifted.count_ones() == bit_lists.rank(mask, size)
 
   bit_lists.counts_ones(shifted)
-  prove every at in 0..64 { has_bit(shifted, at) == has_bit(mask, at - (64 - size)) } by {
-    cases size
-  }
 
   bit_lists.ranks_add(shifted, 0, mask, 64 - size, 64)
   bit_lists.takes_first(0, 64, 0, 0, 64 - size)
@@ -151,14 +148,6 @@ proof fn splits_batch(batch: Batch, line: Int, text: [u8], policy: Policy) {
     own = line_outlines.line_outline(first, policy)
     line_outlines.has_one_break(first, policy)
     finds_line(batch, line, own)
-    prove batch.has_line(line, first, policy) by {
-      unfold describes(
-        own,
-        batch.values[batch.value_starts[line]..batch.value_starts[line + 1]],
-        first,
-        policy,
-      )
-    }
 
     splits_batch(batch, line + 1, later, policy)
   }
@@ -175,9 +164,6 @@ proof fn finds_line(batch: Batch, line: Int, own: [u8]) {
   claim line < batch.count
     and batch.starts[line + 1] == start + own.size
     and batch.outline[start..start + own.size] == own
-
-  prove every at in start..start + own.size { batch.outline[at] == own[at - start] }
-  prove batch.outline[start + own.size - 1] == '\n'
 }
 
 spec fn starts_token_line(text: [u8], start: Int) -> Bool {
@@ -200,10 +186,4 @@ proof fn lists_lines(starts: [u32], breaks: Int, line: Int, text: [u8], policy: 
 
   if line == end { return }
   lists_lines(starts, breaks, line + 1, text, policy)
-  rest = text[starts[line]..]
-  prove line_facts.first_line(rest).size
-    == if line < breaks { Int(starts[line + 1]) - starts[line] - 1 } else { rest.size }
-  prove line_facts.later_lines(rest) == if line + 1 < end { text[starts[line + 1]..] } else { [] }
-  prove plain.blanks_size(line_facts.first_line(rest)) == plain.blanks_size(rest)
-  prove starts[line..end] == [starts[line]] + starts[line + 1..end]
 }

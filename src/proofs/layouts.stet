@@ -24,13 +24,6 @@ proof fn appends(first: [u8], first_copy: [u8], second: [u8], second_copy: [u8])
 
   splitting.cuts(first + second, first.size, false, false)
   splitting.cuts(first_copy + second_copy, first_copy.size, false, false)
-  splitting.joins_matches(
-    pieces(first, by_value),
-    pieces(second, by_value),
-    pieces(first_copy, by_value),
-    pieces(second_copy, by_value),
-    by_value,
-  )
 }
 
 proof fn appends_token(text: [u8], text_copy: [u8], token: [u8], spelling: [u8]) {
@@ -38,11 +31,6 @@ proof fn appends_token(text: [u8], text_copy: [u8], token: [u8], spelling: [u8])
   require token.size == 0
     or (plain.is_space(text.last() else ' ') and plain.is_space(text_copy.last() else ' '))
   claim passes(text + token, text_copy + spelling, by_value)
-
-  unfold plain.token_matches(token, spelling, by_value)
-  prove passes(token, spelling, by_value) by {
-    prove plain.token_size(token) == token.size and plain.token_size(spelling) == spelling.size
-  }
 
   appends(text, text_copy, token, spelling)
 }
@@ -57,13 +45,10 @@ proof fn adds_point(token: [u8], end: Int) {
   claim have_one_value(token, spelling)
 
   (digits, rest) = (plain_numbers.mantissa(token), plain_numbers.suffix(token))
-  unfold value_of(token)
-  unfold value_of(spelling)
   prove digits.size > 0 and end == token.size - rest.size and not digits.has('.')
   prove plain_numbers.unsigned(spelling) == digits + ['.'] + rest
   prove plain_numbers.mantissa(spelling) == digits + ['.']
     and plain_numbers.suffix(spelling) == rest
-  prove (digits + ['.']).find('.') == digits.size
 }
 
 proof fn prints_whole(number: Int) {
@@ -76,8 +61,6 @@ proof fn prints_whole(number: Int) {
     and value_of(spelling) == number * plain_numbers.scale(0)
 
   decimal_back(number.abs())
-  number_reads_back(number.abs(), 0)
-  prove plain_numbers.unsigned(spelling) == decimal(number.abs())
   rules.whole_is_a_number(spelling)
 }
 
@@ -95,8 +78,6 @@ pub proof fn respelling_is_safe(expected: [u8], line: [u8], respelled: [u8], pol
   (wanted, found, spelled) =
     (pieces(expected, policy), pieces(line, policy), pieces(respelled, policy))
   prove every at in 0..wanted.size { plain.piece_matches(wanted[at], found[at], policy) } by {
-    prove plain.piece_matches(wanted[at], spelled[at], policy)
-      and plain.piece_matches(found[at], spelled[at], spaced)
     if wanted[at] is :token(left)
         and found[at] is :token(right)
         and spelled[at] is :token(spelling) {
@@ -113,20 +94,10 @@ proof fn only_value_counts(expected: [u8], token: [u8], spelling: [u8], policy: 
   require needs_no_folding(expected, policy)
   claim plain.token_matches(expected, token, policy)
 
-  unfold plain.token_matches(expected, spelling, policy)
-  unfold plain.token_matches(expected, token, policy)
-  number_is_ascii(spelling)
   if expected.equals_no_case_ascii(spelling) { outline_facts.case_keeps_value(expected, spelling) }
 }
 
 proof fn number_is_ascii(token: [u8]) {
   require is_number(token)
   claim every byte in token { byte < 128 }
-
-  (digits, rest) = (plain_numbers.mantissa(token), plain_numbers.suffix(token))
-  prove every byte in rest { byte < 128 } by {
-    prove rest.size == 0 or every later in rest[1..] { later < 128 }
-  }
-
-  prove token == token[..token.size - digits.size - rest.size] + digits + rest
 }

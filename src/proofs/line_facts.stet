@@ -28,7 +28,6 @@ pub proof fn adds_breaks(expected: [u8], found: [u8], policy: Policy) {
   prove line_pieces(expected, policy) == pieces(expected, policy) + ending
   prove line_pieces(found, policy) == pieces(found, policy) + ending
   if pieces(expected, policy).size != pieces(found, policy).size { return }
-  splitting.joins_matches(pieces(expected, policy), ending, pieces(found, policy), ending, policy)
 }
 
 pub proof fn takes_line(text: [u8], policy: Policy) {
@@ -41,11 +40,8 @@ pub proof fn takes_line(text: [u8], policy: Policy) {
   claim (line_pieces(line, policy).size == 0) == is_ignored(line, policy)
     and is_one_line(line_pieces(line, policy))
 
-  prove ended(text)[..line.size + 1] == line + ['\n']
-    and ended(text)[line.size + 1..] == ended(later_lines(text))
   splitting.cuts_lines(ended(text), line.size + 1, policy)
   splits_line(line + ['\n'], policy.ignores_spacing, false)
-  prove blanks_size(line + ['\n']) == blanks_size(line)
 }
 
 pub spec fn is_one_line(all: [Piece]) -> Bool {
@@ -67,7 +63,6 @@ proof fn splits_line(line: [u8], is_loose: Bool, is_owed: Bool) {
     is_loose,
     if plain.is_space(line[0]) { is_owed } else { is_loose },
   )
-  cases plain.is_space(line[0]), is_loose, is_owed
 }
 
 pub proof fn joins_lines(first: [u8], second: [u8], policy: Policy) {
@@ -76,9 +71,6 @@ pub proof fn joins_lines(first: [u8], second: [u8], policy: Policy) {
   claim lines_of(first + second, policy) == lines_of(first, policy) + lines_of(second, policy)
 
   if first.size == 0 or second.size == 0 { return }
-  prove (first + second).find_or_end('\n') == first.find_or_end('\n')
-  prove first_line(first + second) == first_line(first)
-    and later_lines(first + second) == later_lines(first) + second
   joins_lines(later_lines(first), second, policy)
 }
 
@@ -108,13 +100,6 @@ proof fn matches_by_line(expected: [u8], output: [u8], policy: Policy) {
       (line_pieces(first_line(expected), policy), line_pieces(first_line(output), policy))
     last = min(left.size, right.size) - 1
     prove plain.piece_matches(wanted[last], found[last], policy) and left.size == right.size
-    splitting.joins_matches(
-      left,
-      pieces(ended(later_lines(expected)), policy),
-      right,
-      pieces(ended(later_lines(output)), policy),
-      policy,
-    )
     adds_breaks(first_line(expected), first_line(output), policy)
     matches_by_line(later_lines(expected), later_lines(output), policy)
   }
@@ -123,8 +108,6 @@ proof fn matches_by_line(expected: [u8], output: [u8], policy: Policy) {
 proof fn has_order(order: Order, expected: [List<u8>], found: [List<u8>], policy: Policy) {
   require is_permutation(order.lines, expected), lines_pass(order.lines, found, policy)
   claim can_pair(expected, found, policy)
-
-  unfold can_pair(expected, found, policy)
 }
 
 pub proof fn order_can_stay(expected: [u8], output: [u8], policy: Policy) {
@@ -165,7 +148,6 @@ proof fn adds_pairs(
     is_permutation(expected + more, all)
   claim can_pair(all, found + more_found, policy) and can_pair(all, more_found + found, policy)
 
-  unfold can_pair(expected, found, policy)
   prove every order: Order {
     if is_permutation(order.lines, expected) and lines_pass(order.lines, found, policy) {
       can_pair(all, found + more_found, policy) and can_pair(all, more_found + found, policy)
@@ -239,8 +221,6 @@ pub proof fn pairs_none(expected: [List<u8>], taken: [u64], policy: Policy) {
   claim are_paired(expected, taken, [], policy)
 
   prove every count in 0..expected.size + 1 { chosen(expected, taken, count).size == 0 }
-
-  has_order(Order { lines: [] }, [], [], policy)
 }
 
 pub proof fn pairs_one(

@@ -63,10 +63,6 @@ proof fn writes_record(
   require from + outline.size + 8 * values.size <= end
 
   claim is_record(records, end, record, wanted, policy)
-
-  unfold is_record(records, end, record, wanted, policy)
-  unfold describes(outline, values, wanted[number], policy)
-  prove identical(floats_at(records, from + outline.size, values.size), values)
 }
 
 proof fn keeps_record(
@@ -82,15 +78,10 @@ proof fn keeps_record(
   require is_record(before, end, record, wanted, policy)
   claim is_record(after, new_end, record, wanted, policy)
 
-  unfold is_record(before, end, record, wanted, policy)
   outline = line_outlines.line_outline(wanted[number_at(before, record)], policy)
   from = unit * record + header_size + outline.size
   values = floats_at(before, from, value_count(outline, policy))
-  prove every at in 0..values.size {
-    after.load_le64(from + 8 * at) == before.load_le64(from + 8 * at)
-  }
 
-  prove number_at(after, record) == number_at(before, record)
   writes_record(after, new_end, record, outline, values, wanted, policy)
 }
 
@@ -114,12 +105,9 @@ proof fn reads_record(
 
   claim 0 <= number < wanted.size and describes(outline, values, wanted[number], policy)
 
-  unfold is_record(records, end, record, wanted, policy)
   own = line_outlines.line_outline(wanted[number], policy)
   last = min(own.size, outline.size) - 1
   prove own[last] == records[from + last] and outline[last] == records[from + last]
-  prove own == outline
-  prove identical(floats_at(records, from + outline.size, values.size), values)
 }
 
 spec fn Table.is_valid(self) -> Bool {
@@ -133,12 +121,6 @@ spec fn Table.is_tag(self, tag: u32) -> Bool { tag != 0 and @record_in(tag) == 0
 proof fn tag_leaves_record(table: Table, slot: u32, tag: u32) {
   claim if table.is_valid() and table.is_tag(tag) and slot -% tag < table.offset_limit {
     slot != 0 and slot -% tag == table.record_in(slot) and tag ^ slot == table.record_in(slot)
-  } by bits
-}
-
-proof fn tag_joins_record(table: Table, record: u32, tag: u32) {
-  claim if table.is_valid() and table.is_tag(tag) and record < table.offset_limit {
-    table.record_in(tag | record) == record
   } by bits
 }
 
@@ -195,8 +177,6 @@ proof fn record_fits(index: LineIndex, record: Int, values: [F64], keyed: KeyedL
     is_like(index.records, record, keyed.outline_of(line), values)
   require outline_facts.are_sure(index.margins, values, keyed.values_of(line))
   claim fits(index.wanted, number_at(index.records, record), keyed.lines()[line], index.policy)
-
-  prove keyed.has_line(line)
 
   reads_record(
     index.records,
@@ -264,13 +244,6 @@ proof fn adds_starts(
 
   line_facts.joins_lines(answer[..at], batch, policy)
   line_facts.joins_lines(answer[..end], answer[end..], policy)
-  prove every line in before.size..after.size {
-    after[line] < answer.size and line_facts.first_line(answer[after[line]..]) == wanted[line]
-  } by {
-    start = Int(added[line - before.size])
-    prove start < batch.size and after[line] == at + start
-    prove answer[at + start..].find_or_end('\n') == batch[start..].find_or_end('\n')
-  }
 }
 
 // The rest is about `find_partners`. Here `starts` and `value_starts` are those of a group of
@@ -334,7 +307,6 @@ proof fn checked_fits(
     is_checked(index.records, record, partner, keyed.outline_of(line), values)
   claim fits_if_close(index, keyed, line, partner, values)
 
-  unfold fits_if_close(index, keyed, line, partner, values)
   if partner < undecided and outline_facts.are_sure(index.margins, values, keyed.values_of(line)) {
     record_fits(index, record, values, keyed, line)
   }

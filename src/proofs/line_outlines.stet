@@ -43,9 +43,6 @@ proof fn points_are_decimals(all: [Piece], policy: Policy) {
 
   if all.size == 0 { return }
   points_are_decimals(all[1..], policy)
-  if not (all[0] is :token(token) and token.has('.')) {
-    prove every byte in plain_outlines.piece_outline(all[0], policy) { byte != '.' }
-  }
 }
 
 pub proof fn has_one_break(line: [u8], policy: Policy) {
@@ -58,7 +55,6 @@ pub proof fn has_one_break(line: [u8], policy: Policy) {
     or points_in(outline) == decimals_of(line_pieces(line, policy), policy).size
 
   outline_facts.outlines_line(line + ['\n'], policy, false)
-  prove not policy.ignores_spacing or not plain.is_space((line + ['\n'])[plain.blanks_size(line)])
   outline_facts.splits_lines(line + ['\n'], policy.ignores_spacing, false)
   if policy.tolerance is not none { points_are_decimals(line_pieces(line, policy), policy) }
 }
@@ -79,8 +75,6 @@ pub proof fn lines_match(
 
   claim passes(expected, found, policy)
 
-  unfold describes(outline, wanted, expected, policy)
-  unfold describes(outline, values, found, policy)
   outline_facts.splits_lines(expected + ['\n'], policy.ignores_spacing, false)
   outline_facts.splits_lines(found + ['\n'], policy.ignores_spacing, false)
   outline_facts.outlines_match(left, right, wanted, values, margins, policy)
@@ -126,16 +120,12 @@ pub proof fn copy_fits(answer: [u8], first: Int, second: Int, line: [u8], policy
 
   lines_need_no_folding(answer, policy)
   tokens_need_no_folding(wanted[first], policy, false)
-  tokens_need_no_folding(wanted[second], policy, false)
-  tokens_need_no_folding(line, policy, false)
   (original, twin, found) = (
     plain.pieces(wanted[first], policy),
     plain.pieces(wanted[second], policy),
     plain.pieces(line, policy),
   )
   prove every at in 0..found.size { plain.piece_matches(twin[at], found[at], policy) } by {
-    prove plain.piece_matches(original[at], twin[at], Policy { ..policy, tolerance: none })
-    prove plain.piece_matches(original[at], found[at], policy)
     if original[at] is :token(left) and twin[at] is :token(right) and found[at] is :token(token) {
       twin_matches(left, right, token, policy)
     }
@@ -152,9 +142,6 @@ proof fn twin_matches(original: [u8], twin: [u8], token: [u8], policy: Policy) {
 
   claim plain.token_matches(twin, token, policy)
 
-  unfold plain.token_matches(original, twin, exactly)
-  unfold plain.token_matches(original, token, policy)
-  unfold plain.token_matches(twin, token, policy)
   if original != twin and plain_numbers.is_number(original) {
     outline_facts.case_keeps_value(twin, original)
   }

@@ -48,7 +48,6 @@ proof fn adds_product(
   replaces_digit(digits, at, u8(sum % 10), digits.size)
   power_of_sum(10, place, other_place)
   prove ten_to(at + 1) == 10 * ten_to(at)
-  prove sum % 10 * ten_to(at) + sum / 10 * ten_to(at + 1) == sum * ten_to(at)
 }
 
 // How many times 10^power goes into the number, rounded toward 0.
@@ -73,16 +72,13 @@ proof fn digits_are_near(digits: [u8], exponent: Int, power: Int) {
   if power < exponent {
     digits_are_near(digits, exponent, power + 1)
     plain_numbers.scale_up(power, power + 1)
-    prove scale(power + 1) == 10 * scale(power)
   }
 
   if power > exponent {
     digits_are_near(digits, exponent, power - 1)
     plain_numbers.scale_up(power - 1, power)
-    prove scale(power) == 10 * scale(power - 1)
     digit = digits_from(digits, power - 1 - exponent) - 10 * digits_from(digits, power - exponent)
     prove 0 <= digit <= 9
-    prove 0 <= digit * scale(power - 1) <= 9 * scale(power - 1)
   }
 }
 
@@ -100,11 +96,6 @@ proof fn sum_is_near(terms: [LongDecimal], power: Int) {
     sum_is_near(earlier, power)
     digits_are_near(last.digits, last.exponent, power)
     prove sum_from(terms, power) == sum_from(earlier, power) + last.count_of(power)
-    prove (last.value() - last.count_of(power) * scale(power)).abs() < scale(power) by {
-      cases last.sign
-    }
-
-    prove if power <= last.exponent { last.value() == last.count_of(power) * scale(power) }
   }
 }
 
@@ -135,8 +126,5 @@ proof fn steps_down(terms: [LongDecimal], from: Int, to: Int) {
   claim sum_from(terms, to) == 10 * sum_from(terms, from) + terms.sum(term => term.exact_digit(to))
 
   adds_column(terms, from - 1)
-  if to + 1 < from {
-    prove every term in terms { term.exact_digit(from - 1) == 0 }
-    steps_down(terms, from - 1, to)
-  }
+  if to + 1 < from { steps_down(terms, from - 1, to) }
 }

@@ -5,7 +5,6 @@ proof fn lists_power(power: Int) {
   claim powers_of_ten[power] == ten_to(power)
 
   if power > 0 { lists_power(power - 1) }
-  prove power == 0 or powers_of_ten[power] == 10 * powers_of_ten[power - 1] by { cases power }
 }
 
 spec fn has_point_at(text: [u8], point: Int?) -> Bool {
@@ -45,11 +44,6 @@ proof fn adds_digit(significand: Int, count: Int, has_tail: Bool, digits: [u8], 
     has_tail or (count >= head_digits and digit != '0'),
     digits + [digit],
   )
-
-  prove (digits + [digit])[..digits.size] == digits
-  prove value_of_digits(digits + [digit], 10) == value_of_digits(digits, 10) * 10 + Int(digit) - '0'
-  prove significant_size(digits + [digit]) == count + Int(longer != 0)
-  cases count < head_digits
 }
 
 proof fn mantissa_ends(token: [u8], size: Int, point: Int?) {
@@ -92,25 +86,15 @@ proof fn summary_gives_head(token: [u8], significand: Int, count: Int, has_tail:
     plain_numbers.value_of(token),
   )
 
-  unfold plain_numbers.value_of(token)
   if significand == 0 { return }
   lists_power(head_digits - 1)
-  lists_power(head_digits)
-  size = value_of_digits(digits, 10) * scale(last)
   if count < head_digits {
-    power_of_sum(10, count - 1, head_digits - count)
-    power_of_sum(10, count, head_digits - count)
     plain_numbers.scale_up(exponent, last)
-    prove size == padded * scale(exponent) and not has_tail
   } else {
     plain_numbers.scale_up(last, exponent)
     tail = value_of_digits(digits, 10) - significand * ten_to(count - head_digits)
-    prove size - padded * scale(exponent) == tail * scale(last)
     prove 0 <= tail * scale(last) < scale(exponent)
   }
-
-  prove is_head(padded, exponent, has_tail, size)
-  cases token.first() == '-'
 }
 
 spec fn can_add(term: LongDecimal) -> Bool {
@@ -150,7 +134,6 @@ proof fn sign_is_no_digit(token: [u8], end: Int) {
   claim digits_in(token[..end]) == digits_in(plain_numbers.mantissa(token))
 
   start = token.size - plain_numbers.unsigned(token).size
-  prove end == start + plain_numbers.mantissa(token).size
   prove token[..end] == token[..start] + plain_numbers.mantissa(token)
 }
 
@@ -161,18 +144,6 @@ proof fn drops_zeros(digits: [u8]) {
 
   claim value_of_digits(digits[zeros..], 10) == value_of_digits(digits, 10)
   claim significant_size(digits) == digits.size - zeros
-
-  drops_first_zeros(digits, zeros, digits.size)
-}
-
-proof fn drops_first_zeros(digits: [u8], zeros: Int, end: Int) {
-  require 0 <= zeros <= digits.size, 0 <= end <= digits.size, digits.get(zeros) != '0'
-  require every at, digit in digits { digit.is_digit() and (at >= zeros or digit == '0') }
-  claim value_of_digits(digits[min(zeros, end)..end], 10) == value_of_digits(digits[..end], 10)
-  claim (value_of_digits(digits[..end], 10) == 0) == (end <= zeros)
-  claim significant_size(digits[..end]) == max(end - zeros, 0)
-
-  if end > 0 { drops_first_zeros(digits, zeros, end - 1) }
 }
 
 proof fn heads_give_order(small: Number, large: Number) {
@@ -196,7 +167,6 @@ proof fn multiplies_heads(limit: Limit, head: ShortDecimal, error: Int) {
   claim (error <= product) == (error * scale(0) <= limit.value() * head.value().abs())
 
   plain_numbers.scales_multiply(limit.exponent, head.exponent)
-  prove product * scale(0) == limit.value() * head.value().abs()
 }
 
 proof fn head_gives_estimate(head: ShortDecimal, has_tail: Bool, value: Int) {
@@ -236,11 +206,7 @@ spec fn zoomed(significand: Int, exponent: Int, zoom: Zoom) -> F64 {
   (F64(significand) * float_power(exponent)).abs() * zoom.factor
 }
 
-proof fn powers_are_positive(exponent: Int) {
-  claim float_power(exponent) >= 0.0
-
-  if -200 <= exponent <= 200 { cases exponent }
-}
+proof fn powers_are_positive(exponent: Int) { claim float_power(exponent) >= 0.0 }
 
 proof fn head_is_near(head: ShortDecimal, has_tail: Bool, value: Int, zoom: Zoom) {
   (significand, exponent) = (head.significand, head.exponent)
@@ -252,16 +218,11 @@ proof fn head_is_near(head: ShortDecimal, has_tail: Bool, value: Int, zoom: Zoom
   claim rounding.is_estimate_at(head.estimate(), value, zoom)
 
   estimate_is_product(head)
-  if size == 0 {
-    prove count == 0
-    cases zoom
-  } else if shift > 18 {
+  if size == 0 {} else if shift > 18 {
     huge_estimate(significand, exponent, zoom)
   } else if shift >= 0 {
     plain_numbers.scale_up(zoom.power - 18, exponent)
     prove size * ten_to(shift) <= count < (size + 1) * ten_to(shift)
-    prove ten_to(shift) <= limb by { cases shift }
-    prove count < limb * limb
     if significand > 0 {
       positive_estimate(significand, shift, count / limb, count % limb, zoom)
     }
@@ -276,8 +237,6 @@ proof fn head_is_near(head: ShortDecimal, has_tail: Bool, value: Int, zoom: Zoom
       small_estimate(significand, -shift, count, zoom)
     } else {
       power_of_sum(10, 18, -shift - 18)
-      lists_power(18)
-      prove count == 0
       tiny_estimate(significand, exponent, zoom)
     }
   }

@@ -68,9 +68,6 @@ proof fn keeps_token(text: [u8], from: Int, to: Int, at: Int, end: Int, policy: 
   keeps_token(text, from, to, at - 1, end, policy)
   sees_points(text, from, to, at)
   sees_later_points(text, from, to, at)
-  prove text[from..to] == text[from..at] + text[at..to]
-  prove text[from..to].has('.') == (is_after_point(text, at - 1) or is_before_point(text, at - 1))
-  cases is_decimal(text[from..to], policy)
 }
 
 // Whether the separator after the last token is still to be kept, when spacing is ignored.
@@ -119,10 +116,6 @@ proof fn finds_token(text: [u8], at: Int, end: Int) {
   claim at + size < end
     and is_token(text, at, at + size)
     and text[at..end][..size] == text[at..at + size]
-
-  prove every i in at..at + size {
-    text[i] == text[at..end][i - at] and not plain.is_space(text[i])
-  }
 }
 
 spec fn end_of(batch: [u8]) -> Int { 64 + ended(batch).size }
@@ -159,12 +152,6 @@ proof fn separators_are_spaced(kept: [u64], batch: [u8], policy: Policy) {
   }
 
   claim are_spaced(kept, batch, policy)
-
-  prove every at in 64..64 * kept.size - 64 {
-    is_set(kept, at) == means(:token_or_separator, padded(batch), at)
-  } by {
-    unfold is_mask(kept[at / 64], :token_or_separator, padded(batch), at / 64)
-  }
 }
 
 proof fn all_is_spaced(kept: [u64], batch: [u8], policy: Policy) {
@@ -180,8 +167,6 @@ proof fn all_is_spaced(kept: [u64], batch: [u8], policy: Policy) {
   prove every lane in 0..64 {
     has_bit(all_bits, lane)
       and has_bit(last, lane) == (lane < batch.size % 64 + ended(batch).size - batch.size)
-  } by {
-    cases batch.size % 64, plain.is_line_start(batch, batch.size)
   }
 }
 
@@ -192,12 +177,6 @@ proof fn cut_is_kept(whole: [u64], kept: [u64], batch: [u8], policy: Policy) {
   }
 
   claim are_kept(kept, batch, policy)
-
-  prove every at in 64..64 * kept.size - 64 {
-    is_set(kept, at) == (is_set(whole, at) and not is_cut_out(padded(batch), at))
-  } by {
-    unfold is_cut_mask(kept[at / 64], whole[at / 64], padded(batch), at / 64)
-  }
 }
 
 proof fn packs_outline(kept: [u64], copied: [u8], batch: [u8], policy: Policy) {
@@ -209,7 +188,6 @@ proof fn packs_outline(kept: [u64], copied: [u8], batch: [u8], policy: Policy) {
   claim outline.size == set_bits(inner, 64 * inner.size).size
     and every index, at in set_bits(inner, 64 * inner.size) { outline[index] == copied[64 + at] }
 
-  prove every at in 0..64 * inner.size { is_set(inner, at) == is_set(kept, 64 + at) }
   packs_kept(inner, padded(batch), 64 * inner.size, end_of(batch), policy)
   keeps_batch(batch, policy)
 }
@@ -233,8 +211,6 @@ proof fn lists_token(text: [u8], copied: [u8], from: Int, to: Int, at: Int, poli
 
   if at == from { return }
   lists_token(text, copied, from, to, at - 1, policy)
-  estimates.finds_token(copied, from, at - 1, to)
-  prove copied[from..to] == plain_outlines.lowered(text[from..to], policy)
 }
 
 proof fn lists_rest(text: [u8], copied: [u8], at: Int, end: Int, policy: Policy, owes: Bool) {
@@ -289,9 +265,7 @@ proof fn lists_decimals(points: [u64], copied: [u8], batch: [u8], policy: Policy
       copied.get(at) == '.' and decimals[index] == estimates.token_at(copied, at)
     }
 
-  reads_masks(points, :first_point, text)
   lists_points(points, text, copied, text.size)
-  prove text[64..end] == ended(batch)
   lists_rest(text, copied, 64, end, policy, false)
   prove every at in 0..65 { decimals_before(text, copied, at).size == 0 }
   prove every at in end..text.size + 1 {

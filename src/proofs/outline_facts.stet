@@ -41,7 +41,6 @@ pub proof fn splits_lines(text: [u8], is_loose: Bool, is_owed: Bool) {
     is_loose,
     if plain.is_blank(text[0]) { is_owed } else { is_loose and text[0] != '\n' },
   )
-  cases text[0] == '\n', is_space(text[0]), is_loose, is_owed
 }
 
 pub proof fn joins(first: [Piece], second: [Piece], policy: Policy) {
@@ -51,7 +50,6 @@ pub proof fn joins(first: [Piece], second: [Piece], policy: Policy) {
 
   if first.size == 0 { return }
   joins(first[1..], second, policy)
-  prove (first + second)[1..] == first[1..] + second
 }
 
 pub spec fn suits(margins: Margins, policy: Policy) -> Bool {
@@ -71,17 +69,11 @@ pub proof fn case_keeps_value(token: [u8], other: [u8]) {
     and value_of(token) == value_of(other)
     and is_whole(token) == is_whole(other)
 
-  unfold value_of(token)
-  unfold value_of(other)
   prove unsigned(other).size == unsigned(token).size and every at, byte in unsigned(token) {
     unsigned(other)[at].lower_ascii() == byte.lower_ascii()
   }
 
-  prove mantissa(other).size == mantissa(token).size
-  prove mantissa(other) == mantissa(token)
-  prove if suffix(other).size > 0 { suffix(other)[1..] == suffix(token)[1..] } by {
-    prove every byte in suffix(other)[1..] { byte <= '9' }
-  }
+  prove if suffix(other).size > 0 { suffix(other)[1..] == suffix(token)[1..] }
 }
 
 proof fn decimals_match(
@@ -96,11 +88,6 @@ proof fn decimals_match(
   require rounding.estimates_token(expected, lowered(wanted, policy)),
     rounding.estimates_token(found, lowered(token, policy))
   claim plain.token_matches(wanted, token, policy)
-
-  unfold plain.token_matches(wanted, token, policy)
-  if wanted.find('.') is some(at) {
-    prove lowered(wanted, policy)[at] == '.' and not is_whole(wanted)
-  }
 
   estimates.sure_is_right(margins, expected, found, lowered(wanted, policy), lowered(token, policy))
   if policy.ignores_case {
@@ -121,11 +108,6 @@ proof fn reads_first(all: [Piece], policy: Policy) {
   } else {
     token_size(outline) == 0
   }
-
-  unfold outline_of(all, policy) 2
-  prove if all[0] is :token(_) {
-    every byte in first { not is_space(byte) }
-  }
 }
 
 proof fn firsts_match(expected: [Piece], found: [Piece], policy: Policy) {
@@ -135,9 +117,7 @@ proof fn firsts_match(expected: [Piece], found: [Piece], policy: Policy) {
     and piece_outline(expected[0], policy) == piece_outline(found[0], policy)
     and (expected[0] is :token(_)) == (found[0] is :token(_))
 
-  reads_first(found, policy)
   reads_first(expected, policy)
-  prove token_size(outline_of(expected, policy)) == token_size(outline_of(found, policy))
 }
 
 proof fn tokens_are_alike(wanted: [u8], token: [u8], policy: Policy) {
@@ -170,8 +150,6 @@ pub proof fn outlines_match(
 
   if found.size == 0 { return }
   firsts_match(expected, found, policy)
-  reads_first(expected, policy)
-  reads_first(found, policy)
   used = Int(found[0] is :token(first) and is_decimal(first, policy))
   if expected[0] is :token(left) and found[0] is :token(right) {
     tokens_are_alike(left, right, policy)
@@ -197,7 +175,6 @@ pub proof fn outlines_line(line: [u8], policy: Policy, is_owed: Bool) {
   claim (outline.size == 0)
     == (policy.ignores_spacing and not is_owed and every byte in line { is_space(byte) })
 
-  unfold outline_of(all, policy) 2
   if line.size == 1 { return }
   size = max(token_size(line), 1)
   outlines_line(
@@ -208,8 +185,6 @@ pub proof fn outlines_line(line: [u8], policy: Policy, is_owed: Bool) {
   prove if not is_space(line[0]) {
     every byte in piece_outline(:token(line[..size]), policy) { byte != '\n' }
   }
-
-  cases is_space(line[0]), policy.ignores_spacing, is_owed
 }
 
 // The pieces before one place between lines start those before a later one.
@@ -223,7 +198,6 @@ pub proof fn grows(text: [u8], from: Int, to: Int, policy: Policy) {
   claim outline_of(all, policy) == outline_of(earlier, policy) + outline_of(between, policy)
   claim decimals_of(all, policy) == decimals_of(earlier, policy) + decimals_of(between, policy)
 
-  splitting.owes_alike(text, text[..to], from, true, false)
   splitting.cuts_lines(text[..to], from, policy)
   joins(earlier, between, policy)
 }

@@ -147,10 +147,6 @@ proof fn separates_block(text: [u8], block: Int, space: u64, breaks: u64, next_s
     is_mask(kept, :token_or_separator, text, block)
   }
 
-  unfold is_mask(space, :space, text, block)
-  unfold is_mask(breaks, :line_break, text, block)
-  unfold is_mask(next_space, :space, text, block + 1)
-  unfold is_mask(kept, :token_or_separator, text, block)
   spreads(breaks, space, carry)
   prove every lane in 0..64 {
     has_bit(all, lane) == is_after_break(text, 64 * block + lane)
@@ -191,9 +187,6 @@ proof fn cuts_block(text: [u8], block: Int, space: u64, points: u64, kept: u64) 
   claim is_mask(firsts, :first_point, text, block) and is_cut_mask(left, kept, text, block)
 
   unfold is_mask(space, :space, text, block)
-  unfold is_mask(points, :point, text, block)
-  unfold is_mask(firsts, :first_point, text, block)
-  unfold is_cut_mask(left, kept, text, block)
   prove every lane in 0..64 { has_bit(~space, lane) != has_bit(space, lane) } by bits
   spreads(points, ~space, carry)
   spreads_back(points, space, carry_back)
@@ -240,16 +233,6 @@ proof fn reaches_back(text: [u8], block: Int, mask: u64, from: Int) {
   if from < 64 { reaches_back(text, block, mask, from + 1) }
 }
 
-proof fn padding_has_no_points(text: [u8], block: Int, points: u64) {
-  require is_padded(text),
-    block == 0 or 64 * block + 64 == text.size,
-    is_mask(points, :point, text, block)
-  claim is_mask(points, :first_point, text, block)
-
-  unfold is_mask(points, :point, text, block)
-  unfold is_mask(points, :first_point, text, block)
-}
-
 spec fn is_classified(
   copied: [u8],
   space: u64,
@@ -271,15 +254,6 @@ spec fn is_tidy_copy(copied: [u8], text: [u8], policy: Policy) -> Bool {
   copied.size >= text.size and every at, byte in text { copied[at] == tidied(byte, policy) }
 }
 
-proof fn reads_masks(all: [u64], meaning: Meaning, text: [u8]) {
-  require are_masks(all, meaning, text)
-  claim every at in 0..text.size { is_set(all, at) == means(meaning, text, at) }
-
-  prove every at in 0..text.size { is_set(all, at) == means(meaning, text, at) } by {
-    unfold is_mask(all[at / 64], meaning, text, at / 64)
-  }
-}
-
 proof fn counts_breaks(breaks: [u64], batch: [u8]) {
   inner = breaks[1..breaks.size - 1]
 
@@ -287,12 +261,6 @@ proof fn counts_breaks(breaks: [u64], batch: [u8]) {
 
   claim set_bits(inner, 64 * inner.size).size
     == batch.count(byte => byte == '\n') + 64 * inner.size - batch.size
-
-  reads_masks(breaks, :line_break, padded(batch))
-  prove every at in 0..64 * inner.size {
-    is_set(inner, at) == is_set(breaks, at + 64)
-      and is_set(inner, at) == (at >= batch.size or batch[at] == '\n')
-  }
 
   counts_first_breaks(inner, batch, 64 * inner.size)
 }

@@ -20,7 +20,6 @@ proof fn ranks_byte(mask: u8, count: Int) {
   claim rank(mask, count) + Int(has_bit(mask, count)) <= mask.count_ones()
 
   unfold rank(mask, count) 9
-  cases count
 }
 
 spec fn low_start(mask: u16) -> Int { 16 * Int(mask & 0xff) }
@@ -75,14 +74,8 @@ proof fn shuffles(kept: [u64], part: Int) {
       after[before.size + lane] == 16 * part + source_of(mask, lane)
     }
 
-  prove every at in 0..16 {
-    has_bit(mask, at) == has_bit(kept[part / 4], 16 * (part % 4) + at)
-  } by {
-    cases part % 4
-  }
-
   bit_lists.adds_lanes(kept, mask, 16 * part, 16)
-  prove mask.count_ones() == rank(mask, 16) by { unfold rank(mask, 16) 17 }
+  prove mask.count_ones() == rank(mask, 16)
   prove every lane, at in bit_lists.lanes(mask, 16 * part, 16) {
     at == 16 * part + source_of(mask, lane)
   } by {

@@ -53,7 +53,6 @@ proof fn skips_batch(
   all = outlined(answer, policy)
   done = min(pieces(earlier, policy).size, all.size)
   splitting.cuts_lines(earlier + batch, earlier.size, policy)
-  prove pieces(earlier + batch, policy) == pieces(earlier, policy) + found
   if found.size == 0 { return }
   outline_facts.splits_lines(answer[..lines_end(answer)], policy.ignores_spacing, false)
   outline_facts.splits_lines(batch, policy.ignores_spacing, false)
@@ -66,11 +65,8 @@ proof fn skips_batch(
     sequence.margins,
     policy,
   )
-  prove all[..done + found.size] == all[..done] + all[done..][..found.size]
   outline_facts.joins(all[..done], all[done..][..found.size], policy)
   splitting.cuts_lines(answer, lines_end(answer), policy)
-  prove pieces(answer, policy)[..done] == all[..done]
-    and pieces(answer, policy)[..done + found.size] == all[..done + found.size]
   splitting.joins_matches(
     all[..done],
     all[done..][..found.size],
@@ -135,7 +131,6 @@ proof fn is_at_line(sequence: Sequence, position: Position, earlier: [u8]) {
   outline_facts.splits_lines(earlier, policy.ignores_spacing, false)
   splitting.cuts_lines(answer, lines_end(answer), policy)
   prove plain.piece_matches(all[done - 1], pieces(earlier, policy)[done - 1], policy)
-  prove all[..done] == all[..done - 1] + [Piece.space('\n')]
   outline_facts.joins(all[..done - 1], [Piece.space('\n')], policy)
   outline_facts.joins(all[..done], all[done..], policy)
 }
@@ -154,7 +149,6 @@ proof fn outline_gives_count(sequence: Sequence, position: Position, earlier: [u
   outline_facts.splits_lines(answer[..lines_end(answer)], policy.ignores_spacing, false)
   count = pieces(answer[..at], policy).size
   (low, high) = (min(count, done), max(count, done))
-  prove all[..count] == pieces(answer[..at], policy) and all[..high] == all[..low] + all[low..high]
   outline_facts.joins(all[..low], all[low..high], policy)
   outline_is_longer(all[low..high], policy)
 }
@@ -187,14 +181,11 @@ proof fn passes_line(sequence: Sequence, at: Int, start: Int, end: Int, goal: In
     splitting.skips_space(answer[at..last], min(start, last) - at)
   }
 
-  prove start < last and end <= last
   outline_facts.grows(answer, at, end, policy)
   outline_facts.grows(answer, end, last, policy)
   if policy.ignores_spacing { splitting.skips_space(answer[at..end], start - at) }
-  prove pieces(answer[at..end], policy) == pieces(answer[start..end], policy)
   outline_facts.outlines_line(answer[start..end], policy, false)
   to = outline_before(answer, end, policy).size
-  prove sequence.outline[from..to] == outline_of(pieces(answer[start..end], policy), policy)
   counts_line(sequence.outline, from, to, goal)
 }
 
@@ -206,8 +197,6 @@ proof fn counts_line(text: [u8], from: Int, to: Int, goal: Int) {
   claim to <= goal and breaks_in(text[from..goal]) == 1 + breaks_in(text[to..goal])
 
   prove if goal < to { text[from..to][goal - 1 - from] == '\n' }
-  prove text[from..goal] == text[from..to - 1] + ['\n'] + text[to..goal]
-  prove breaks_in(text[from..to - 1]) == 0
 }
 
 // After a run of skips, the answer is taken up at the later of two places: where the run began, and
@@ -229,6 +218,4 @@ pub proof fn resumes(
 
   outline_facts.grows(answer, min(matched, offset), max(matched, offset), policy)
   splitting.cuts_lines(answer, max(matched, offset), policy)
-  prove pieces(answer[..max(matched, offset)], policy)
-    == pieces(answer, policy)[..pieces(earlier, policy).size]
 }

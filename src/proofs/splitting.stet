@@ -59,11 +59,9 @@ pub proof fn cuts(text: [u8], at: Int, is_loose: Bool, is_owed: Bool) {
 
   if at == 0 { return }
   size = max(token_size(text), 1)
-  prove size <= at and token_size(text[..at]) == token_size(text)
   next_owed = owes(text, size, is_loose, is_owed)
   cuts(text[size..], at - size, is_loose, next_owed)
   owes_later(text, size, at, is_loose, is_owed)
-  prove text[..at][size..] == text[size..][..at - size] and text[size..][at - size..] == text[at..]
   first = if text[0] == '\n' {
     spaces('\n', is_owed or not is_loose)
   } else if is_blank(text[0]) {
@@ -75,7 +73,6 @@ pub proof fn cuts(text: [u8], at: Int, is_loose: Bool, is_owed: Bool) {
   prove split(text, is_loose, is_owed) == first + split(text[size..], is_loose, next_owed)
   prove split(text[..at], is_loose, is_owed)
     == first + split(text[..at][size..], is_loose, next_owed)
-  prove before == first + pieces_before(text[size..], at - size, is_loose, next_owed)
 }
 
 // Whether the pieces of the two parts add up to the text's.
@@ -96,11 +93,6 @@ pub proof fn cuts_lines(text: [u8], at: Int, policy: Policy) {
 pub proof fn joins_matches(a: [Piece], b: [Piece], c: [Piece], d: [Piece], policy: Policy) {
   require a.size == c.size
   claim all_match(a + b, c + d, policy) == (all_match(a, c, policy) and all_match(b, d, policy))
-
-  prove every at in 0..a.size { (a + b)[at] == a[at] and (c + d)[at] == c[at] }
-  prove every at in 0..min(b.size, d.size) {
-    (a + b)[a.size + at] == b[at] and (c + d)[a.size + at] == d[at]
-  }
 }
 
 // Texts that differ at most in a case that's ignored have matching pieces.
@@ -121,7 +113,6 @@ pub proof fn copies_match(left: [u8], right: [u8], policy: Policy, is_owed: Bool
   size = max(token_size(left), 1)
   copies_match(left[size..], right[size..], policy, owes(left, size, is_loose, is_owed))
   prove left[..size].equals_no_case_ascii(right[..size])
-  cases left[0] == '\n', is_space(left[0])
 }
 
 // White space has no pieces, if spacing is ignored and no separator is owed.

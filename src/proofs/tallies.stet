@@ -68,8 +68,6 @@ proof fn respelling_fits(
 
   claim fits(index.wanted, partner, line, policy)
 
-  line_outlines.lines_need_no_folding(answer, policy)
-  prove lines_of(respelled, policy)[0] == respelled
   layouts.respelling_is_safe(index.wanted[partner], line, respelled, policy)
 }
 

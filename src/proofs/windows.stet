@@ -48,7 +48,6 @@ proof fn joins_digits(high: [u8], low: [u8]) {
 
   if low.size == 0 { return }
   joins_digits(high, low[..low.size - 1])
-  prove (high + low)[..high.size + low.size - 1] == high + low[..low.size - 1]
 }
 
 proof fn word_has_digits(word: u64, digits: [u8]) {
@@ -66,11 +65,6 @@ spec fn holds_bytes(word: u64, text: [u8], from: Int) -> Bool {
   0 <= from <= text.size - 8 and every at in 0..8 { byte_of(word, at) == text[from + at] }
 }
 
-proof fn loads_bytes(text: [u8], from: Int) {
-  require 0 <= from <= text.size - 8
-  claim holds_bytes(text.load_le64(from), text, from)
-}
-
 proof fn subtracts_zeros(word: u64) {
   claim every at in 0..8 {
     (byte_of(word ^ zeros, at) <= 9) == ('0' <= byte_of(word, at) <= '9')
@@ -86,8 +80,6 @@ proof fn masks_bytes(word: u64, count: Int) {
 
   claim (low_bytes(count) == u64.max_value()) == (count == 8)
   claim ((low_bytes(count) >> 8) & 1 == 1) == (count > 1)
-
-  cases count
 }
 
 proof fn skips_bytes(word: u64, count: Int) {
@@ -97,8 +89,6 @@ proof fn skips_bytes(word: u64, count: Int) {
 
   claim rest & 0xff == byte_of(word, count % 8)
   claim (rest >> 8) & 0xff == if count == 7 { 0 } else { byte_of(word, count % 8 + 1) }
-
-  cases count
 }
 
 proof fn joins_pairs(pairs: u64) {
@@ -160,15 +150,12 @@ proof fn fills_digits(window: [u8], start: Int, end: Int) {
   claim number_in(filled[16..24]) < 100_000_000 and number_in(filled[24..]) < 100_000_000
 
   digits = window[start..8] + window[9..end]
-  prove filled[..start] + digits + filled[end..]
-    == filled[..8] + filled[9..16] + filled[16..24] + filled[24..]
   joins_digits([], filled[..start])
   joins_digits(filled[..start], digits)
   joins_digits(filled[..start] + digits, filled[end..])
   prove number_in(filled[..start] + digits + filled[end..]) == number_in(digits) * ten_to(32 - end)
   joins_digits([], filled[..8])
   joins_digits(['0'], filled[9..16])
-  prove filled[8..16] == ['0'] + filled[9..16]
   joins_digits(filled[..8], filled[9..16])
   joins_digits(filled[..8] + filled[9..16], filled[16..24])
   joins_digits(filled[..8] + filled[9..16] + filled[16..24], filled[24..])
@@ -184,11 +171,9 @@ proof fn is_plain_decimal(token: [u8], is_negative: Bool, whole: [u8], fraction:
   claim plain_numbers.value_of(token)
     == (if is_negative { -1 } else { 1 }) * number_in(whole + fraction) * scale(-fraction.size)
 
-  unfold plain_numbers.value_of(token)
   prove plain_numbers.unsigned(token) == mantissa
   prove plain_numbers.mantissa(token) == mantissa
   prove plain_numbers.digits_in(mantissa) == whole + fraction
-  prove mantissa.find('.') == whole.size
 }
 
 proof fn usual_is_near(whole: u32, high: u32, low: u32, rest: u32, zoom: Zoom) {
@@ -269,7 +254,6 @@ proof fn digits_give_estimate(
   )
 
   token = window[start - Int(is_negative)..end]
-  unfold estimates_token(if is_negative { -size } else { size }, token)
   fills_digits(window, start, end)
   is_plain_decimal(token, is_negative, window[start..8], window[9..end])
   plain_numbers.scale_up(-23, 9 - end)
@@ -338,9 +322,6 @@ proof fn reads_fraction(window: [u8], from: Int, word: u64) {
 
   subtracts_zeros(word)
   masks_bytes(word ^ zeros, end - from)
-  prove every at in from..end {
-    byte_of(word ^ zeros, at - from) <= 9 and (at == 8 or window[at].is_digit())
-  }
 
   skips_bytes(word, end - from)
 }
@@ -350,12 +331,6 @@ proof fn point_is_zero(window: [u8], second: u64) {
   claim every at in 0..8 {
     byte_of(second ^ (zeros ^ '0' ^ '.') ^ zeros, at) == if at == 0 { '0' } else { window[8 + at] }
   }
-
-  prove byte_of(second, 0) == '.'
-  prove every at in 0..8 {
-    byte_of(second ^ (zeros ^ '0' ^ '.') ^ zeros, at)
-      == if at == 0 { '0' } else { byte_of(second, at) }
-  } by bits
 }
 
 // Where the digits after the point end, given the words that follow it.
@@ -411,19 +386,6 @@ proof fn loads_window(text: [u8], point: Int) {
     window.load_le64(16),
     window.load_le64(24),
   )
-
-  unfold is_window(
-    text,
-    point,
-    window.load_le64(0),
-    window.load_le64(8),
-    window.load_le64(16),
-    window.load_le64(24),
-  )
-  loads_bytes(window, 0)
-  loads_bytes(window, 8)
-  loads_bytes(window, 16)
-  loads_bytes(window, 24)
 }
 
 pub proof fn finds_token(text: [u8], start: Int, point: Int, end: Int) {
@@ -432,8 +394,6 @@ pub proof fn finds_token(text: [u8], start: Int, point: Int, end: Int) {
     plain.is_space(text[end])
   require every at in start..end { not plain.is_space(text[at]) }
   claim token_at(text, point) == text[start..end]
-
-  prove token_start(text, point) == start and start + plain.token_size(text[start..]) == end
 }
 
 spec fn is_read(value: F64, text: [u8], point: Int) -> Bool {
@@ -502,7 +462,6 @@ proof fn reads_fractions(window: [u8], start: Int, second: u64, third: u64, four
   reads_fraction(window, 8, high ^ zeros)
   reads_fraction(window, 16, third)
   reads_fraction(window, 24, fourth)
-  prove every at in 9..end { window[at].is_digit() }
   word_has_digits(high & leading_digits(high), zero_filled(window, start, end)[8..16])
   word_has_digits(low_word, zero_filled(window, start, end)[16..24])
 }
