@@ -38,7 +38,11 @@ inline fn read_piece<E>(
 // Whether every read so far has given part of this text, and has only given nothing at its end.
 pub spec fn reads_gave(text: [u8]) -> Bool {
   every read_piece(at, into) returned size {
-    size <= into.size and appears_at(text, into[..size], at) and (size > 0 or at == text.size)
+    if size == 0 {
+      into.size == 0 or at >= text.size
+    } else {
+      size <= into.size and appears_at(text, into[..size], at)
+    }
   }
 }
 
