@@ -83,18 +83,49 @@ line order is ignored, that holds the whole output, at 250 to 450 MB for a milli
 - shuffled lines with an allowed error, if the output has spare copies of over eight lines, or the
   answer writes `007` or `1e-7`, or has both `7` and `7.5` in a column
 - an answer of over 256 MB whose line order is ignored
+- a line or a batch that has a decimal above 1e50, if an error is allowed
 
 ## What's proved
-These are proved of the full comparison of two texts in memory, whenever it returns:
+The plain token-by-token comparison is src/plain.stet, with exact numbers from
+src/plain_numbers.stet. These are proved of `grading.first_mistake`, which gives the verdicts, through
+all of its shortcuts: batches, outlines, vector code, float estimates, the index and its tallies.
 - An exact match passes under every policy.
-- Nothing else passes under an empty policy.
-- An output that passes in order also passes when line order is ignored.
+- **If line order matters,** the verdict is the plain comparison's. So by src/rules.stet:
+  - A missing or extra token fails.
+  - A whole number is only matched by a number of exactly its value, at any length.
+  - Ignoring case or spacing, or allowing an error or a larger one, keeps a pass.
+- **If line order is ignored,** an output only passes if each of the answer's lines has a matching
+  line of its own, with none left over. So a missing or extra token fails there too, and whole numbers
+  are exact. This leaves out texts that aren't all ASCII, if case is ignored as well.
 
-The rest is only tested. That includes the shortcuts, which decide most lines without the full
-comparison, and also reading files and policies, and feeding the comparison in pieces:
-- Generated tests check that the shortcuts give the full comparison's verdicts and hints.
-- Generated tests compare verdicts, and the places of mistakes, with a plain token-by-token
-  comparison (src/model.tests). They also check that loosening a policy in any way keeps a pass, and
-  that a missing or extra token fails.
-- Examples check whole numbers of up to 1,500 digits, the hints and the groups.
-- Scripts run the built program on million-line outputs, and on links, pipes and a huge file.
+These are proved of parts of the program:
+- In the full comparison of two texts in memory, only an exact match passes an empty policy, and a
+  pass in order is still one when line order is ignored. In order, it stops at the first mistake.
+- A group has just the students whose hints name its place.
+- `class` opens an output only through the class's folder, and never reads one that it finds to have a
+  second hard link.
+
+The proofs are about calls that return, so they don't rule out a panic or a hang. They assume that each
+read gives the next bytes of an output that isn't changing, and they trust Unicode's case tables.
+
+**Checked on every call:** where the index gives up, the full comparison's search for partners isn't
+proved. Before an output passes, a proved check compares each pair again. If that ever failed, `class`
+would call the output `UNGRADED`, and `check` would panic.
+
+**Only tested:**
+- If line order is ignored, that a right but inexact output passes, and so that loosening keeps a
+  pass there. So is the case that's left out above.
+- The words and places in hints, and the layout of the report.
+- Reading files and policies, and giving each student's verdict to the report.
+- That links, pipes, huge files and control codes do no harm (test/hostile.sh).
+
+Generated tests compare verdicts and places with a second plain comparison (src/model.tests), and
+hints and whole reports with a grader that takes no shortcuts (src/untuned.tests). test/large.sh runs
+the built program on million-line outputs. test/fuzz.py checks its reports against a grader in Python,
+and can compare two builds byte for byte. Use that after any tuning:
+
+```sh
+PROGRAM=tmp/grader REFERENCE=tmp/old-grader test/fuzz.py 0 300
+```
+
+The lemmas are in src/proofs/. `stet doc FILE --code` prints a file without its proofs.

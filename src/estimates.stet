@@ -2,7 +2,7 @@
 // can't matter, and the rest are left to the exact arithmetic in `numbers`.
 //
 // An estimate is off by at most 2e-15 * (1 + its size). It's NaN just if the token isn't a number,
-// and it's infinite only for a number above 1e200.
+// and it's infinite only for a number above 1e200. `rounding` says how much of that is proved.
 import masks
 import ./numbers { Number, Tolerance }
 import ./plain

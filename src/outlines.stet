@@ -5,6 +5,7 @@
 //
 // The text is handled in blocks of 64 bytes, with a bit of a mask for each byte. Each stage is a
 // loop of its own, so that those which only combine masks can do several blocks at once.
+// Their ProofOnly parameters are the padded batch, before any case or blank was changed.
 import masks
 import ./estimates
 import ./packing

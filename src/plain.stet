@@ -1,5 +1,5 @@
 // The plain token-by-token comparison, against which verdicts are proved. Only claims use this, so
-// it's never run. It calls none of the grader's code.
+// it's never run. It shares only a policy's data with the grader.
 import unicode
 import ./numbers { Tolerance }
 import ./plain_numbers { is_number, is_whole, is_within, value_of }

@@ -1,5 +1,7 @@
 // An answer's outline, which lets a batch of an output be accepted without a look at its tokens.
 // It never rejects one: a batch that it can't vouch for is left to `in_order`.
+//
+// A parameter named `earlier` is the output that has been accepted so far. Only proofs read it.
 import ./batches
 import ./estimates { Margins }
 import ./outlines { Outliner }

@@ -111,7 +111,7 @@ def place_pattern(answer, output, policy):
 
 # The generator. Its texts are strings, in which a surrogate stands for a byte that isn't UTF-8.
 
-WORDS = ["ann", "Yes", "k", "école", "end.", "1.2.x", "2nd", "-", ".", "x=1.5,", "é\udcffa", "w" * 70]
+WORDS = ["ann", "Yes", "k", "école", "end.", "1.2.x", "2nd", "-", ".", "1.5,", "é\udcffa", "w" * 70]
 STRAYS = ["oops", "8", "7.5", ".", "-.", "1.0x", "1.5e300", "nan", "\0", "\x1b[2J"]
 ERRORS = [None, None, ("0", "0"), ("1e-4", "0"), ("0", "1e-6"), ("0.5", "1e-9"), ("0", "3")]
 

@@ -43,7 +43,7 @@ spec fn is_before_point(text: [u8], at: Int) -> Bool {
   is_in_token(text, at) and (text[at] == '.' or is_before_point(text, at + 1))
 }
 
-type Meaning =
+spec type Meaning =
   | space
   | line_break
   | point
