@@ -16,6 +16,21 @@ POLICY = "ignore line order\nabsolute error 0.001\n"
 def long_numbers():
     yield "one long number", [f"{row}.5" for row in range(LINES)], ["1." + "3" * LINES], "FAIL"
 
+    # Each part of a number can be long. It may be compared with the answer's or the output's others.
+    zeros = "0" * LINES
+    for part, number, is_close in [
+        ("whole part", f"1{zeros}1", False),
+        ("leading zeros", f"{zeros}1.0000000000000000000001", True),
+        ("fraction", f"1.{zeros}1", True),
+        ("fraction just within the limit", "1.000" + "9" * LINES, True),
+        ("fraction just over the limit", f"1.001{zeros}1", False),
+        ("trailing zeros", f"1.0000000000000000000001{zeros}", True),
+        ("exponent", f"1e-{zeros}30", False),
+    ]:
+        yield f"long {part}, alone", ["1.0"] * LINES, [number], "FAIL"
+        output = [number] + ["1.00"] * (LINES - 1)
+        yield f"long {part}, among others", ["1.0"] * LINES, output, "pass" if is_close else "FAIL"
+
 
 def verdict(answer, output):
     with tempfile.TemporaryDirectory() as folder:
