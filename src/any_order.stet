@@ -3,6 +3,7 @@ import ./checklists
 import ./close_lines
 import ./in_order
 import ./lines { Line }
+import ./long_numbers
 import ./matching { Matching }
 import ./plain { can_pair, lines_of }
 import ./policy { Policy }
@@ -64,7 +65,11 @@ fn unpaired_lines(expected: [u8], output: [u8], earlier_lines: Int, policy: Poli
   }
 
   expected_text = lines.normalized(expected, policy)
-  output_text = lines.normalized(output, policy)
+  var output_text = lines.normalized(output, policy)
+  if policy.tolerance is some(tolerance) {
+    long_numbers.shorten(edit output_text, expected_text, tolerance)
+  }
+
   expected_lines = lines.split(expected_text, earlier_lines, not policy.ignores_spacing)
   output_lines = lines.split(output_text, earlier_lines, not policy.ignores_spacing)
   var pairs = pair_equal_lines(expected_lines, output_lines)

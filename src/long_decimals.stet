@@ -77,6 +77,18 @@ fn LongDecimal.digit_at(self, power: Int) -> Int {
   @sign * Int(@digits.get(power - @exponent) else 0)
 }
 
+// Writes a number that compares as this one does with any that fits in `places` digits on each side
+// of the point. A single 0 or 1 at each end stands for all the digits beyond those.
+pub fn LongDecimal.abridged(self, places: Int) -> Text {
+  below = @digits[..(-places - @exponent).clamp(0, @digits.size)]
+  above = @digits[(places - @exponent).clamp(0, @digits.size)..]
+  var text = if @sign < 0 { "-" } else { "" }
+  text.add_int(Int(above.any(digit => digit != 0)))
+  for power in reverse -places..places { text.add_int(@digit_at(power).abs()) }
+  text.add_int(Int(below.any(digit => digit != 0)))
+  "{text}e-{places + 1}"
+}
+
 // Returns the highest power below `power` that has a written digit.
 fn LongDecimal.next_power(self, power: Int) -> Int? {
   if power > @exponent { min(power, @exponent + @digits.size) - 1 } else { none }

@@ -198,7 +198,7 @@ fn ShortDecimal.long(self) -> LongDecimal {
   long_decimal(self, "{@significand.abs()}")
 }
 
-fn Number.long(self) -> LongDecimal {
+pub fn Number.long(self) -> LongDecimal {
   claim is_long(result, @value())
 
   end = @text.find_where(byte => byte is 'e' | 'E') else @text.size
@@ -326,6 +326,13 @@ pub fn parse_limit(text: [u8]) -> Limit? {
 
   limit = try Number.parse(text)
   if limit.has_tail or limit.head.significand < 0 { none } else { limit.head }
+}
+
+// Returns a count of places, on each side of the point, that's enough to write the least and the
+// greatest value that's allowed.
+pub fn Tolerance.places_for(self, expected: Number) -> Int {
+  expected.text.size
+    + [expected.head, @absolute, @relative].sum(part => part.exponent.abs() + head_digits)
 }
 
 fn is_within(expected: LongDecimal, take found: LongDecimal, limit: LongDecimal) -> Bool {

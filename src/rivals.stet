@@ -18,7 +18,8 @@ fn write_shape(line: [u8], policy: Policy, edit shape: List<u8>) {
 
 fn Selection.add(edit self, batch: [u8], shape: [u8], policy: Policy) {
   // A search for the shape's longest word passes over most other lines.
-  words = shape.split_in(white_space).filter(word => word != "0" and not policy.ignores_case)
+  words =
+    shape.split_in(scanning.white_space).filter(word => word != "0" and not policy.ignores_case)
   word = words.max_by(word => word.size) else ""
   var at: Size = 0, counted: Size = 0, other_shape = List<u8>()
   while at < batch.size and batch[at..].find_bytes(word) is some(offset) {
@@ -36,8 +37,6 @@ fn Selection.add(edit self, batch: [u8], shape: [u8], policy: Policy) {
 
   @lines_seen += scanning.count_line_breaks(batch[counted..])
 }
-
-const white_space = ascii_set_where(byte => scanning.is_space(byte))
 
 // The answer has `copies` of the line `contested`, and more of the output's lines than that match
 // it and nothing else. Returns the first of those that's left over, or an earlier line that is.

@@ -13,6 +13,8 @@ pub inline fn is_space(byte: u8) -> Bool {
   (byte == ' ') | (byte -% '\t' <= '\r' - '\t')
 }
 
+pub const white_space = ascii_set_where(byte => is_space(byte))
+
 pub inline fn is_blank(byte: u8) -> Bool {
   claim result == (byte is ' ' | '\t' | 0x0b | 0x0c | '\r')
 
