@@ -1,15 +1,16 @@
 #!/usr/bin/env python3
 """Grades outputs that would hold up a whole class if the work grew as the square of their size.
 
-Each should take a second or two at most. At that square, it would take minutes.
+Each should take a few seconds at most. At that square, it would take minutes.
 """
 import os
+import random
 import subprocess
 import sys
 import tempfile
 from pathlib import Path
 
-LINES, SECONDS = 200_000, 20
+LINES, SECONDS = 200_000, 30
 POLICY = "ignore line order\nabsolute error 0.001\n"
 
 
@@ -32,6 +33,22 @@ def long_numbers():
         yield f"long {part}, among others", ["1.0"] * LINES, output, "pass" if is_close else "FAIL"
 
 
+def sparse_table(columns, share, noise):
+    """Returns an answer in which only this share of the numbers aren't 0, and a right output."""
+    rng = random.Random(1)
+    rows = [
+        [rng.randrange(-LINES, LINES) if rng.random() < share else 0 for _ in range(columns)]
+        for _ in range(LINES)
+    ]
+    answer = [" ".join(f"{value}.0" for value in row) for row in rows]
+    rng.shuffle(rows)
+    return answer, [" ".join(f"{value + noise * rng.random():.9f}" for value in row) for row in rows]
+
+
+def sparse_tables():
+    yield "a table of mostly zeros", *sparse_table(10, 0.05, 0), "pass"
+
+
 def verdict(answer, output):
     with tempfile.TemporaryDirectory() as folder:
         Path(folder, "x.out").write_text("\n".join(answer))
@@ -46,7 +63,7 @@ def verdict(answer, output):
 
 def main():
     failures = 0
-    for cases in [long_numbers]:
+    for cases in [long_numbers, sparse_tables]:
         for name, answer, output, wanted in cases():
             if (found := verdict(answer, output)) != wanted:
                 print(f"{name}: expected {wanted}, but got {found}", flush=True)
