@@ -46,7 +46,10 @@ def sparse_table(columns, share, noise):
 
 
 def sparse_tables():
-    yield "a table of mostly zeros", *sparse_table(10, 0.05, 0), "pass"
+    for columns, share in [(10, 0.05), (8, 0.03)]:
+        for noise in [0, 0.0005]:
+            name = f"{columns} columns of mostly zeros, with errors of up to {noise}"
+            yield name, *sparse_table(columns, share, noise), "pass"
 
 
 def verdict(answer, output):
