@@ -95,6 +95,8 @@ fn rank_column(
       count_allowed(values.size - rank, step => tolerance.allows(cell.number, values[rank + step]))
     space.spans[cell.row * space.axes + axis] = Span { low: rank - below, high: rank + above }
   }
+
+  space.coarsen(axis, values.size)
 }
 
 // The indexes of the lines that have one shape.

@@ -33,6 +33,23 @@ inline fn overlap(left: [Span], right: [Span]) -> Bool {
   true
 }
 
+// Merges the coordinates in `0..limit` that no box tells apart along this axis, such as those of
+// many zeros that each have a tiny error. Every box keeps the same points.
+pub fn Space.coarsen(edit self, axis: Size, limit: Size) {
+  var edges: List<Size> = List.filled(limit + 1, 0)
+  for at in axis..@spans.size by @axes {
+    edges[@spans[at].low] = 1
+    edges[@spans[at].high] = 1
+  }
+
+  // A coordinate becomes the number of edges that are at or below it.
+  for at in 1..edges.size { edges[at] += edges[at - 1] }
+  for at in axis..@coordinates.size by @axes { @coordinates[at] = edges[@coordinates[at]] }
+  for at in axis..@spans.size by @axes {
+    @spans[at] = Span { low: edges[@spans[at].low], high: edges[@spans[at].high] }
+  }
+}
+
 // Adds up how wide the boxes are along each axis.
 pub fn Space.box_widths(self) -> List<Int> {
   var widths = List.filled(@axes, 0)
@@ -68,11 +85,7 @@ fn PointSet.add_node(edit self, space: Space, box_widths: [Int], start: Size, en
   add_bounds(edit @bounds, space, @members[start..end], step: (end - start) / leaf_size)
   axis = axis_to_split(@bounds[node * space.axes..], box_widths)
   half = (end - start) / 2
-  sorted.select_nth(
-    edit @members[start..end],
-    half,
-    (a, b) => (space.point(a)[axis], a) < (space.point(b)[axis], b),
-  )
+  sorted.select_nth(edit @members[start..end], half, (a, b) => space.is_before(a, b, axis))
   @add_node(space, box_widths, start, start + half)
   second_child = @nodes.size
   @nodes[node].second_child = second_child
@@ -82,6 +95,13 @@ fn PointSet.add_node(edit self, space: Space, box_widths: [Int], start: Size, en
     second = @bounds[second_child * space.axes + offset]
     @bounds[node * space.axes + offset] = first.joined(second)
   }
+}
+
+// Ties go by the other axes. Otherwise, where most points share a value, the rest would be
+// scattered all over the tree, and no search could skip any of it.
+inline fn Space.is_before(self, first: Size, second: Size, axis: Size) -> Bool {
+  (left, right) = (@point(first), @point(second))
+  if left[axis] != right[axis] { left[axis] < right[axis] } else { (left, first) < (right, second) }
 }
 
 // Appends a box around every `step`th of the points.
