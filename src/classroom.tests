@@ -30,3 +30,37 @@ test "a student can't spoil a classmate's pass by linking to their output" {
   file_details.make_hard_link("class/ann/sum.out", "class/bob/mischief")
   expect verdicts() == [:passed, :passed, :passed]
 }
+
+test "a hard link only costs a verdict to a student who hands in someone else's file" {
+  make_class()
+  for name in ["private", "draft"] { io.save("./{name}", "42\n") }
+  file_details.chown("draft", 1001, none)
+  (source, is_bobs) = each(
+    ("answers/sum.out", false),
+    ("private", false),
+    ("class/ann/sum.out", false),
+    ("class/bob/sum.out", true),
+    ("draft", true),
+  )
+
+  name = each("class/bob/sum.out", "class/bob/other", "backup")
+  here = io.Folder.open_to_edit(".")
+  file_details.make_hard_link_in(here, source, "link")
+  here.rename("link", name)
+  is_borrowed = name == "class/bob/sum.out" and not is_bobs
+  bob: Verdict = if is_borrowed { :ungraded("it's a hard link") } else { :passed }
+  expect verdicts() == [:passed, bob, :passed]
+}
+
+test "where one account owns every file, only a link to the answer is refused" {
+  make_class()
+  for student in accounts {
+    file_details.chown("class/{student}", 0, none)
+    io.remove("class/{student}/sum.out")
+  }
+
+  io.save("class/ann/sum.out", "42\n")
+  file_details.make_hard_link("class/ann/sum.out", "class/bob/sum.out")
+  file_details.make_hard_link("answers/sum.out", "class/cy/sum.out")
+  expect verdicts() == [:passed, :passed, :ungraded("it's a hard link")]
+}
