@@ -12,6 +12,10 @@ SPEC.md is a brief, so these were decided here. The owner may want another answe
   memory and stop the run. It's then `UNGRADED` and not failed, even if it would have passed, and
   `--memory-mb` raises the limit. This takes a huge line, or a huge output whose line order is ignored
   and that needs the full comparison (README.md, Speed).
+- **Is an output with a second hard link graded?** Yes, unless it's the answer itself, or its owner
+  isn't the owner of the student's folder. So rule 7 needs students to own their folders and outputs.
+  If they write into the teacher's folders, a classmate's link can still leave them `UNGRADED`. If one
+  account owns everything, a link to a classmate's output is graded as a copy of it would be.
 - **May students see the hints?** They quote the answer, so the report is for the teacher to pass on.
 
 ## Rules that must always hold
@@ -22,8 +26,8 @@ SPEC.md is a brief, so these were decided here. The owner may want another answe
 5. Every verdict is the one that a plain token-by-token comparison gives.
 6. A hint points at the first mistake that the policy doesn't excuse, and students are grouped
    together only if they first went wrong at the same place.
-7. Nothing that a student leaves in their folder changes another's verdict, gets a file outside the
-   folder graded, or sends control codes to the teacher's terminal.
+7. Nothing that a student leaves in their folder changes another's verdict, gets someone else's file
+   graded, or sends control codes to the teacher's terminal.
 
 ## Other rules
 - A number looks like `7`, `-0.25`, `.5`, `3.` or `+1.5E-9`. `nan`, `inf`, `0x1f` and anything with an
@@ -39,4 +43,3 @@ SPEC.md is a brief, so these were decided here. The owner may want another answe
 - The largest group is listed first. Missing and ungraded outputs are in no group.
 - Names that start with a dot are skipped, and so are plain files beside the students' folders.
 - A bad policy, or one with no answer, stops `class` before it grades anyone.
-- An output with a second hard link is ungraded, since it could be a link to the answer.

@@ -37,7 +37,8 @@ Exercises passed
 ```
 
 Places are counted in the answer. An output is `UNGRADED`, with the reason, if it can't be read, is
-a link or a pipe, or needs more memory than `--memory-mb` allows (2048 by default, for each core).
+a pipe, a symbolic link or a hard link to someone else's file, or needs more memory than `--memory-mb`
+allows (2048 by default, for each core).
 
 `grader check answers mean class/bob/mean.out` grades one file, or standard input if none is named.
 Both commands exit with 0 if everything passed, 1 if something didn't, and 2 if they couldn't run.
@@ -102,8 +103,9 @@ These are proved of parts of the program:
 - In the full comparison of two texts in memory, only an exact match passes an empty policy, and a
   pass in order is still one when line order is ignored. In order, it stops at the first mistake.
 - A group has just the students whose hints name its place.
-- `class` opens an output only through the class's folder, and never reads one that it finds to have a
-  second hard link.
+- `class` opens an output only through the class's folder. If it finds a second hard link, it reads
+  the file only if that isn't the answer, and belongs to the student's account. Looking up that account
+  and the answer's identity is only tested.
 
 The proofs are about calls that return, so they don't rule out a panic or a hang. They assume that each
 read gives the next bytes of an output that isn't changing, and they trust Unicode's case tables.

@@ -4,7 +4,7 @@ import file_details
 import io
 import tasks
 import ./answers { Answer }
-import ./exercises { SetupError }
+import ./exercises { FileId, SetupError }
 import ./grading
 import ./report { Grade, Verdict }
 
@@ -19,20 +19,41 @@ fn list_students(class: io.Folder) -> List<Text> {
   students.map(entry => entry.name)
 }
 
+// A student's account is the one that owns their folder.
+fn account_of(class: io.Folder, student: Str) -> Int? {
+  file_details.metadata_in(class, student)?.user
+}
+
 fn grade_output(class: io.Folder, student: Str, round: Round) -> Verdict {
   // A student passes just if `first_mistake` finds none.
   claim if succeeds { (result is :passed) == (grading.first_mistake returned none) }
 
-  // Only a file in the class's folder is graded, and never one that has a second hard link.
-  claim never uses files except [io.Folder.open, file_details.metadata_of, io.File.read_at]
+  // Only a file in the class's folder is graded. If it has a second hard link, it has to be the
+  // student's own, and not the answer.
+  claim never uses files except [
+    io.Folder.open,
+    file_details.metadata_of,
+    account_of,
+    io.File.read_at,
+  ]
   claim before io.File.read_at(_, _, _) {
-    last file_details.metadata_of returned details and details.links <= 1
+    last file_details.metadata_of returned details
+      and (details.links <= 1
+        or ((details.device, details.inode) != round.answer_id
+          and last account_of(_, student) returned account
+          and account == details.user))
   }
 
   file = class.open("{student}/{round.name}.out")
 
-  // The folder follows no symbolic link, but a hard one could lead to the answer itself.
-  if file_details.metadata_of(file).links > 1 { return :ungraded("it's a hard link") }
+  // The folder follows no symbolic link, but a hard one could lead to someone else's file. The
+  // count alone can't tell, since it also goes up when someone else links to this student's.
+  details = file_details.metadata_of(file)
+  is_answer = (details.device, details.inode) == round.answer_id
+  if details.links > 1 and (is_answer or account_of(class, student) != details.user) {
+    return :ungraded("it's a hard link")
+  }
+
   mistake = grading.first_mistake(round.answer, (at, edit into) => file.read_at(at, edit into))
   if mistake is some(first) { :failed(first) } else { :passed }
 }
@@ -57,7 +78,7 @@ fn verdict_for(class: io.Folder, student: Str, round: Round, memory: Size) -> Ve
 const min_size_to_sort = 1 << 20
 
 // An exercise, and the students' indexes in the order in which to grade them.
-data Round { name: Text, answer: Answer, order: List<Size> }
+data Round { name: Text, answer: Answer, answer_id: FileId, order: List<Size> }
 
 // The largest outputs go first, so that the cores finish at about the same time.
 fn prepare(answers: Path, name: Str, class: io.Folder, students: [Text]) -> Round {
@@ -65,6 +86,7 @@ fn prepare(answers: Path, name: Str, class: io.Folder, students: [Text]) -> Roun
   var round = Round {
     name,
     answer: Answer(take exercise.answer, exercise.policy),
+    answer_id: exercise.answer_id,
     order: List.filled_by(students.size, index => index),
   }
 

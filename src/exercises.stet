@@ -3,7 +3,10 @@
 import io
 import ./policy { Policy }
 
-pub data Exercise { answer: List<u8>, policy: Policy }
+// A device and an inode, which are the same for each of a file's names.
+pub type FileId = (Int, Int)
+
+pub data Exercise { answer: List<u8>, answer_id: FileId, policy: Policy }
 
 // Something that the teacher has to mend before anyone can be graded.
 pub data SetupError { message: Text }
@@ -18,7 +21,13 @@ fn read_policy(answers: Path, name: Str) -> Policy {
 }
 
 pub fn load(answers: Path, name: Str) -> Exercise {
-  Exercise { answer: io.read("{answers}/{name}.out"), policy: read_policy(answers, name) }
+  file = io.open("{answers}/{name}.out")
+  stat = file.stat()
+  Exercise {
+    answer: file.read_all(),
+    answer_id: (stat.device, stat.inode),
+    policy: read_policy(answers, name),
+  }
 }
 
 // Returns the exercises' names. It checks every policy too, so that a bad one stops the run before
