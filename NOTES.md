@@ -42,4 +42,5 @@ SPEC.md is a brief, so these were decided here. The owner may want another answe
 - A hint shows about 40 bytes of a long token or line, around the first difference.
 - The largest group is listed first. Missing and ungraded outputs are in no group.
 - Names that start with a dot are skipped, and so are plain files beside the students' folders.
-- A bad policy, or one with no answer, stops `class` before it grades anyone.
+- A bad policy, or one with no answer, stops `class` before it grades anyone. So does a policy that's a
+  broken link, or a link out of the folders on the command line.

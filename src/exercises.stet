@@ -1,5 +1,6 @@
 // Reads the teacher's folder of answers. The exercise NAME has its expected answer in NAME.out, and
 // may have a policy in NAME.policy.
+import file_details
 import io
 import ./policy { Policy }
 
@@ -12,7 +13,11 @@ pub data Exercise { answer: List<u8>, answer_id: FileId, policy: Policy }
 pub data SetupError { message: Text }
 
 fn read_policy(answers: Path, name: Str) -> Policy {
-  text = io.read_text("{answers}/{name}.policy") catch io.Error { reason: :missing, .. } { "" }
+  path: Path = "{answers}/{name}.policy"
+
+  // A read would call a broken link missing too, but that doesn't mean that there's no policy.
+  if file_details.metadata(path, follow: false) is none { return Policy {} }
+  text = io.read_text(path)
   Policy.parse(text) catch invalid {
     fail SetupError {
       message: "{name}.policy, line {invalid.line_number}: {invalid.problem.message}",
