@@ -45,6 +45,10 @@ test "a hint says what was expected and what was found" {
     == `line 1, token 1: expected "Yes", but found "YES" (letter case matters)`
 }
 
+test "an extra blank line is at the same place as any other extra line" {
+  expect grade("a\n", "a\n" + each("b\n", "\n", "\nb\n", " "), strict)?.place == :past_end
+}
+
 test "a hint spells out wrong spacing" {
   (output, message) = each(
     ("a  b\n", `token 2: expected 1 space, but found 2 spaces`),
