@@ -170,6 +170,18 @@ test "every pair of short texts is graded as the plain comparison grades it" {
   }
 }
 
+test "a place is never a line that the answer doesn't have" (sample: Sample, rules: Rules) {
+  (expected, varied) = sample.texts()
+  last_line = expected.lines().size
+  for policy in both_orders(rules) {
+    for output in [varied, expected + varied] {
+      if grade(expected, output, policy)?.place is some(:token(line, _) | :line(line)) {
+        expect 1 <= line <= last_line
+      }
+    }
+  }
+}
+
 test "a hint doesn't depend on how the output arrives" (sample: Sample, rules: Rules) {
   (expected, output) = sample.texts()
   expect grade(expected, output, policy_of(rules), 1) == grade(expected, output, policy_of(rules))
