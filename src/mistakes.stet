@@ -97,7 +97,8 @@ pub fn explain(
     :spacing => "expected {describe_gap(wanted)}, but found {describe_gap(found)} (spacing matters)"
   }
 
-  place: Place = if mismatch.kind == :extra_line {
+  is_past_end = wanted.is_empty() and expected.last() is none | some('\n')
+  place: Place = if mismatch.kind == :extra_line or is_past_end {
     :past_end
   } else {
     :token(line, token_number(expected, mismatch.expected_at))

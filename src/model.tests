@@ -112,7 +112,8 @@ pub fn in_order(expected: Str, output: Str, rules: Rules) -> Verdict {
     found = output_lines.get(index) else return :wrong_at(line.number, 1)
     is_past_tokens = line.tokens.is_empty() and index + 1 == expected_lines.size
     if is_past_tokens and not found.tokens.is_empty() { return :goes_on }
-    if first_bad_token(line, found, rules) is some(token) { return :wrong_at(line.number, token) }
+    token = first_bad_token(line, found, rules) else continue
+    return if line.gaps == [""] { :goes_on } else { :wrong_at(line.number, token) }
   }
 
   if output_lines.size > expected_lines.size { :goes_on } else { :passes }

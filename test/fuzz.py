@@ -72,10 +72,7 @@ def place_in_order(answer, output, policy):
     for (number, line), (_, other) in zip(wanted, found + [(0, b"")]):
         if token := first_bad_token(line, other, policy):
             return f"line {number}, token {token}"
-    if len(found) == len(wanted):
-        return None
-    is_blank = not found[len(wanted)][1].strip()
-    return f"line {len(wanted) + 1}, token 1" if is_blank else "after the last line"
+    return None if len(found) == len(wanted) else "after the last line"
 
 
 def passes_in_any_order(answer, output, policy):
