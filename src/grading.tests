@@ -71,6 +71,14 @@ test "a hint shows the part of a long token that's wrong" {
     == "line 1, token 1: expected ...\"{shown}a\", but found ...\"{shown}b\""
 }
 
+test "a hint shows the wrong part of a long line, and not an excused one" {
+  policy = Policy { ignores_case: true, ignores_line_order: true }
+  start = "the average score of the student alice this year is"
+  expect hint("{start} 2.5\n", "{start.upper_ascii()} 9.9\n", policy)
+    == `line 1: ..." alice this year is 2.5" is missing, and ..." ALICE THIS YEAR IS 9.9" is left over`
+      + " [output line 1]"
+}
+
 test "an endless output is only read as far as its first mistake" {
   mistake = first_mistake(
     Answer(copy "y\ny\n".bytes, strict),
