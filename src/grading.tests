@@ -79,6 +79,29 @@ test "a hint shows the wrong part of a long line, and not an excused one" {
       + " [output line 1]"
 }
 
+table Excused     | written: Str | printed: Str {
+  nothing         | "same"       | "same"
+  case            | "yes"        | "YES"
+  accents         | "élève"      | "ÉLÈVE"
+  wider_letter    | "k"          | "\u{212a}"
+  narrower_letter | "\u{212a}"   | "k"
+  spacing         | " "          | " \t                                           "
+  error           | " 1.5 "      | " 1.50000001 "
+}
+
+test "a hint shows the mistake, whatever is excused around it" (
+  before: List<Excused>,
+  after: List<Excused>,
+) {
+  policy = Policy.parse(
+    "ignore case\nignore spacing\nabsolute error 0.1\n" + each("", "ignore line order")
+  )
+  expected = [before, after].map(parts => parts.map(part => part.written).join("")).join("right")
+  output = [before, after].map(parts => parts.map(part => part.printed).join("")).join("wrong")
+  message = hint(expected, output, policy)
+  expect message.contains("right") and message.contains("wrong")
+}
+
 test "an endless output is only read as far as its first mistake" {
   mistake = first_mistake(
     Answer(copy "y\ny\n".bytes, strict),
