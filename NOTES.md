@@ -39,7 +39,8 @@ SPEC.md is a brief, so these were decided here. The owner may want another answe
   that's left on each side. A line that the student printed exactly, and often enough, is never
   named. If several close lines compete for one partner, any of them may be.
 - When line order is ignored but spacing isn't, the output ends with a line break just if the answer does.
-- A hint shows about 40 bytes of a long token or line, around the first difference.
+- A hint shows about 40 bytes of a long token or line, around the first difference that isn't excused.
+  Within a wrong number, that's the first character that differs, however the two are written.
 - The largest group is listed first. Missing and ungraded outputs are in no group.
 - Names that start with a dot are skipped, and so are plain files beside the students' folders.
 - A bad policy, or one with no answer, stops `class` before it grades anyone. So does a policy that's a

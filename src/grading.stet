@@ -164,7 +164,7 @@ fn first_mistake_in_any_order<E>(
 
   output = batches.read_all(read_at)
   difference = try any_order.first_difference(expected, output, policy)
-  mistakes.explain_any_order(difference, expected, output)
+  mistakes.explain_any_order(difference, expected, output, policy)
 }
 
 fn look_up_lines<E>(
@@ -213,7 +213,7 @@ fn look_up_lines<E>(
   })
 
   match (first_missing, tally.first_left_over(index, answer.text, read_at)) {
-    (some(missing), extra) => mistakes.explain_missing_line(missing, extra)
+    (some(missing), extra) => mistakes.explain_missing_line(missing, extra, answer.policy)
     (none, some(extra)) => mistakes.explain_extra_line(extra)
     (none, none) if ends_well => none
     (none, none) => mistakes.explain_last_line_break(answer.text)

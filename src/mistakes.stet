@@ -1,4 +1,5 @@
 // Turns a mismatch into a place in the answer and a hint for the student.
+import unicode
 import ./any_order { Difference }
 import ./in_order { Mismatch }
 import ./lines { NumberedLine }
@@ -66,14 +67,48 @@ fn diagnose(expected: [u8], found: [u8], policy: Policy) -> Str? {
   if expected_number.is_whole { "whole numbers have to be exact" } else { "not close enough" }
 }
 
-fn wrong_token_hint(expected: [u8], found: [u8], policy: Policy) -> Text {
-  focus = if policy.ignores_case {
+// Returns the offset in each token of the first difference, other than one of case that's ignored.
+fn token_focus(expected: [u8], found: [u8], policy: Policy) -> (Size, Size) {
+  if policy.ignores_case and expected.utf8() is some(left) and found.utf8() is some(right) {
+    // A letter's two cases may have different sizes.
+    var left_at: Size = 0, right_at: Size = 0
+    for letter in left.chars {
+      (other, size) = right.decode_char(right_at) else break
+      if unicode.fold_char(letter) != unicode.fold_char(other) { break }
+      left_at += letter.utf8_size()
+      right_at += size
+    }
+
+    return (left_at, right_at)
+  }
+
+  shared = if policy.ignores_case {
     scanning.shared_prefix_any_case(expected, found)
   } else {
     scanning.shared_prefix(expected, found)
   }
 
-  hint = "expected {quote(expected, focus)}, but found {quote(found, focus)}"
+  (shared, shared)
+}
+
+// Returns the offset in each line of the first difference that the policy doesn't excuse.
+fn line_focus(expected: [u8], found: [u8], policy: Policy) -> (Size, Size) {
+  Mismatch { kind, expected_at, output_at } = in_order.first_mismatch(expected, found, policy)
+    else panic("two lines that match aren't both left without a partner")
+  if kind == :spacing {
+    shared = scanning.shared_prefix(expected[expected_at..], found[output_at..])
+    return (expected_at + shared, output_at + shared)
+  }
+
+  (left, right) =
+    (scanning.blanks_end(expected, expected_at), scanning.blanks_end(found, output_at))
+  focus = token_focus(first_token(expected[left..]), first_token(found[right..]), policy)
+  (left + focus.0, right + focus.1)
+}
+
+fn wrong_token_hint(expected: [u8], found: [u8], policy: Policy) -> Text {
+  (expected_at, found_at) = token_focus(expected, found, policy)
+  hint = "expected {quote(expected, expected_at)}, but found {quote(found, found_at)}"
   if diagnose(expected, found, policy) is some(diagnosis) { "{hint} ({diagnosis})" } else { hint }
 }
 
@@ -115,11 +150,16 @@ fn numbered_line(text: [u8], number: Int) -> NumberedLine {
   NumberedLine { text: line, number }
 }
 
-pub fn explain_missing_line(missing: NumberedLine, extra: NumberedLine?) -> Mistake {
+pub fn explain_missing_line(
+  missing: NumberedLine,
+  extra: NumberedLine?,
+  policy: Policy,
+) -> Mistake {
   place: Place = :line(missing.number)
   found = extra else return Mistake { place, hint: "{quote(missing.text)} is missing" }
-  focus = scanning.shared_prefix(missing.text, found.text)
-  Mistake { place, hint: "{quote(missing.text, focus)} is missing, and {left_over(found, focus)}" }
+  (missing_at, found_at) = line_focus(missing.text, found.text, policy)
+  hint = "{quote(missing.text, missing_at)} is missing, and {left_over(found, found_at)}"
+  Mistake { place, hint }
 }
 
 pub fn explain_extra_line(extra: NumberedLine) -> Mistake {
@@ -135,11 +175,17 @@ pub fn explain_last_line_break(expected: [u8]) -> Mistake {
   Mistake { place: :past_end, hint: "expected {wanted} line break (spacing matters)" }
 }
 
-pub fn explain_any_order(difference: Difference, expected: [u8], output: [u8]) -> Mistake {
+pub fn explain_any_order(
+  difference: Difference,
+  expected: [u8],
+  output: [u8],
+  policy: Policy,
+) -> Mistake {
   match difference {
     :missing_line(missing, extra) => explain_missing_line(
       numbered_line(expected, missing),
       extra.map(number => numbered_line(output, number)),
+      policy,
     )
     :extra_line(extra) => explain_extra_line(numbered_line(output, extra))
     :last_line_break => explain_last_line_break(expected)

@@ -7,7 +7,7 @@ import ./policy { Policy }
 pub fn plain_mistake(expected: [u8], output: [u8], policy: Policy) -> Mistake? {
   if policy.ignores_line_order {
     difference = try any_order.first_difference(expected, output, policy)
-    return mistakes.explain_any_order(difference, expected, output)
+    return mistakes.explain_any_order(difference, expected, output, policy)
   }
 
   mismatch = try in_order.first_mismatch(expected, output, policy)
