@@ -6,6 +6,12 @@ test "white space, control codes and invisible characters are spelled out" {
   expect quote([0x1b, 0xff]) == `"\x1b\xff"`
 }
 
+test "a character that draws nothing, or only a gap, is spelled out" {
+  code = each(0x34f, 0x1680, 0x180e, 0x2062, 0x3164, 0xfe0f, 0xe0041)
+  char = Char.of(u32(code)) else panic("these are all characters")
+  expect quote("✔{char}") == "\"✔\\u{code.hex(4)}\""
+}
+
 test "a long text is cut around the focus, between characters" {
   expect quote("x".repeat(41)) == "\"{"x".repeat(40)}\"..."
   expect quote("x".repeat(99) + "y", 99) == "...\"{"x".repeat(20)}y\""
