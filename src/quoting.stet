@@ -1,12 +1,13 @@
 // Shows a student's bytes in a hint: briefly, visibly, and safely for a terminal.
 import codec
+import unicode
 
 const max_quoted_bytes = 40
 const context_bytes = 20
 
 // These would make two different tokens look the same.
 fn is_invisible(char: Char) -> Bool {
-  Int(char) is 0xa0 | 0xad | 0x2000..=0x200f | 0x202f | 0x205f | 0x2060 | 0x3000 | 0xfeff
+  unicode.is_default_ignorable(char) or not unicode.is_printable(char)
 }
 
 fn escaped(bytes: [u8]) -> Text {
