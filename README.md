@@ -38,7 +38,7 @@ Exercises passed
 
 Places are counted in the answer. An output is `UNGRADED`, with the reason, if it can't be read, is
 a pipe, a symbolic link or a hard link to someone else's file, or needs more memory than `--memory-mb`
-allows (2048 by default, for each core).
+allows (2048 by default, for each core, plus three times the answer's longest line).
 
 `grader check answers mean class/bob/mean.out` grades one file, or standard input if none is named.
 Both commands exit with 0 if everything passed, 1 if something didn't, and 2 if they couldn't run.

@@ -42,6 +42,9 @@ pub fn Answer.new(
 
 pub fn Answer.line_number(self, at: Size) -> Int { @line_counts.breaks_before(@text, at) + 1 }
 
+// This may be too small by up to two batches.
+pub fn Answer.longest_line(self) -> Size { @line_counts.longest_line() }
+
 fn shortcut_for(text: [u8], policy: Policy, batch_size: Size) -> Shortcut? {
   claim is_shortcut_for(result, text, policy)
 

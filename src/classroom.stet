@@ -60,8 +60,10 @@ fn grade_output(class: io.Folder, student: Str, round: Round) -> Verdict {
 
 // An output may be far larger than the machine's memory, and that mustn't stop the others' grading.
 fn verdict_for(class: io.Folder, student: Str, round: Round, memory: Size) -> Verdict {
+  // Even an exact match is read a whole line at a time, into a buffer that's copied as it doubles.
+  line_buffer = 3 * round.answer.longest_line()
   tasks.isolated(
-    limits: tasks.Limits { memory },
+    limits: tasks.Limits { memory: memory + line_buffer },
     () => grade_output(class, student, round),
   ) catch failure {
     match failure {
@@ -104,7 +106,7 @@ type Job = prepare(name: Text) | grade(student: Size)
 type Done = prepared(Round?) | graded(student: Size, Verdict)
 
 // Passes each exercise's grades to `report`, in order. `memory` is how many bytes the grading of
-// each output may use.
+// each output may use, besides room to read the answer's longest line.
 //
 // One core prepares the next exercise while the others start on this one. If that fails, it's tried
 // again in its own turn, so that the earlier exercises are reported first.
