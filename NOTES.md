@@ -11,7 +11,14 @@ SPEC.md is a brief, so these were decided here. The owner may want another answe
 - **May an output be too large to grade?** In a class, yes, or one student's file could use up the
   memory and stop the run. It's then `UNGRADED` and not failed, even if it would have passed, and
   `--memory-mb` raises the limit. This takes a huge line, or a huge output whose line order is ignored
-  and that needs the full comparison (README.md, Speed).
+  and that has to be held (README.md, Speed). So a runaway program that plainly has extra tokens may be
+  `UNGRADED`, where SPEC.md says that it fails. It could be failed instead, but with no place or hint.
+  `check` has no limit, and holds its whole input if line order is ignored.
+- **May an output take too long to grade?** No, since its verdict would then depend on the machine. So
+  one slow output delays the report. Pairing crowded numbers in any order can take minutes, and so can
+  a student's long numbers if the answer has one of many thousands of digits, or such an exponent.
+- **Is `é` the same as `e` with a combining accent?** No, though they look the same in a hint. A policy
+  could have a rule to excuse that.
 - **Is an output with a second hard link graded?** Yes, unless it's the answer itself, or its owner
   isn't the owner of the student's folder. So rule 7 needs students to own their folders and outputs.
   If they write into the teacher's folders, a classmate's link can still leave them `UNGRADED`. If one

@@ -79,12 +79,18 @@ single output in order, as in `check`, outlining may cost more than it saves.
 Whatever those shortcuts can't decide goes to the full comparison, which can be 40 times slower. If
 line order is ignored, that holds the whole output, at 250 to 450 MB for a million lines. It's used for:
 - lines of more than 16 to 32 KB
-- a shuffled line that's close enough to two different lines of the answer. The worst case tried had
-  several numbers a line and hundreds of fits for each, and a million lines took 15 seconds.
+- a shuffled line that's close enough to two different lines of the answer. With several numbers a
+  line and hundreds of fits for each, a million lines took 15 seconds. It's far worse if there are
+  many columns that each span only a few times the allowed error: with eight, 100,000 lines take 30.
 - shuffled lines with an allowed error, if the output has spare copies of over eight lines, or the
-  answer writes `007` or `1e-7`, or has both `7` and `7.5` in a column
+  answer writes `007` or `1e-7`, or has both `7` and `7.5` in a column. So too if it has a line of
+  over 63 tokens, or over 32 lines that differ only in their middle decimals or in words with a point.
 - an answer of over 256 MB whose line order is ignored
 - a line or a batch that has a decimal above 1e50, if an error is allowed
+- a relative error above 4
+
+With line order ignored and an error allowed, even one spare copy of a line means holding all of the
+output's lines that have the same words.
 
 ## What's proved
 The plain token-by-token comparison is src/plain.stet, with exact numbers from
@@ -107,8 +113,9 @@ These are proved of parts of the program:
   the file only if that isn't the answer, and belongs to the student's account. Looking up that account
   and the answer's identity is only tested.
 
-The proofs are about calls that return, so they don't rule out a panic or a hang. They assume that each
-read gives the next bytes of an output that isn't changing, and they trust Unicode's case tables.
+The proofs are about calls that return, so they don't rule out a panic, a hang or a stop at the memory
+limit. They assume that each read gives the next bytes of an output that isn't changing, and they trust
+Unicode's case tables.
 
 **Checked on every call:** where the index gives up, the full comparison's search for partners isn't
 proved. Before an output passes, a proved check compares each pair again. If that ever failed, `class`
@@ -120,6 +127,8 @@ would call the output `UNGRADED`, and `check` would panic.
 - The words and places in hints, and the layout of the report.
 - Reading files and policies, and giving each student's verdict to the report.
 - That links, pipes, huge files and control codes do no harm (test/hostile.sh).
+- That an exact match fits in the memory limit (test/long_lines.sh).
+- That overlong numbers and tables of mostly zeros are graded in good time (test/costly.py).
 
 Generated tests compare verdicts and places with a second plain comparison (src/model.tests), and
 hints and whole reports with a grader that takes no shortcuts (src/untuned.tests). test/large.sh runs
