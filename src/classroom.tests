@@ -1,4 +1,8 @@
+import sim
 import system { FakeDisk }
+import ./report
+import ./tables
+import ./untuned
 
 with Fs, Disk, FileInfo, FileControl = FakeDisk.new()
 
@@ -16,9 +20,9 @@ fn make_class() {
   }
 }
 
-fn verdicts() -> List<Verdict> {
+fn verdicts(memory: Size = 1 << 24) -> List<Verdict> {
   var found = List<Verdict>()
-  grade_all("answers", ["sum"], io.Folder.open_to_read("class"), 1 << 24, (_, grades) => {
+  grade_all("answers", ["sum"], io.Folder.open_to_read("class"), memory, (_, grades) => {
     found = grades.map(grade => grade.verdict)
   })
 
@@ -63,4 +67,31 @@ test "where one account owns every file, only a link to the answer is refused" {
   file_details.make_hard_link("class/ann/sum.out", "class/bob/sum.out")
   file_details.make_hard_link("answers/sum.out", "class/cy/sum.out")
   expect verdicts() == [:passed, :passed, :ungraded("it's a hard link")]
+}
+
+// The limits go down to nothing, so that the comparison is stopped at every stage.
+test "under any memory limit, a verdict is the usual one or is settled by the number of tokens" (
+  seed: u32,
+  memory: u16,
+) {
+  sim.allow_panics(3)
+  table = tables.any_table(Int(seed))
+  outputs = [table.output, table.output.repeat(2), table.output.first_bytes(table.output.size / 2)]
+  make_class()
+  io.save("answers/sum.out", table.answer)
+  io.save("answers/sum.policy", table.rules)
+  for index, student in accounts { io.save("class/{student}/sum.out", outputs[index]) }
+
+  for index, verdict in verdicts(memory) {
+    mistake = untuned.plain_mistake(table.answer, outputs[index], table.policy)
+    if verdict == (mistake.map(first => Verdict.failed(first)) else :passed) { continue }
+    row = match (outputs[index].words().count() - table.answer.words().count()).sign() {
+      1 => "FAIL  too large to compare, and has extra tokens"
+      -1 => "FAIL  too large to compare, and has tokens missing"
+      else => "UNGRADED  it needs more than --memory-mb allows"
+    }
+
+    expect report.exercise_section("sum", [Grade { student: "ann", verdict }])
+      == "sum: 0 of 1 passed\n  ann  {row}\n\n"
+  }
 }
