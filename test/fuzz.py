@@ -199,6 +199,13 @@ def policy_text(policy):
 
 # The comparison
 
+# A development build prints this, with its callers, if the machine is busy. Other builds don't.
+SLOW_TASK_NOTE = re.compile(
+    r"A task has held its core .*\n(  .*\n|in a task whose parent is at\n)*"
+    r"|It kept that core for \d+ ms in all\.\n"
+)
+
+
 def write(path, contents):
     path.parent.mkdir(parents=True, exist_ok=True)
     path.write_bytes(contents)
@@ -207,7 +214,7 @@ def write(path, contents):
 def run(program, folder):
     command = [os.path.abspath(program), "class", "answers", "class"]
     done = subprocess.run(command, cwd=folder, capture_output=True, timeout=60)
-    return done.returncode, done.stdout.decode(), done.stderr.decode()
+    return done.returncode, done.stdout.decode(), SLOW_TASK_NOTE.sub("", done.stderr.decode())
 
 
 def check_section(lines, exercise, patterns):
