@@ -8,12 +8,6 @@ SPEC.md is a brief, so these were decided here. The owner may want another answe
 - **Is `7.0` or `007` right where `7` is expected?** Only if the policy allows some numeric error.
   Numbers are then compared by value, and an expected whole number allows an error of zero.
 - **Is the number in `x=1.5,` a number?** No. Only white space separates tokens, so that's a word.
-- **May an output be too large to grade?** In a class, yes, or one student's file could use up the
-  memory and stop the run. It's then `UNGRADED` and not failed, even if it would have passed, and
-  `--memory-mb` raises the limit. This takes a huge line, or a huge output whose line order is ignored
-  and that has to be held (README.md, Speed). So a runaway program that plainly has extra tokens may be
-  `UNGRADED`, where SPEC.md says that it fails. It could be failed instead, but with no place or hint.
-  `check` has no limit, and holds its whole input if line order is ignored.
 - **May an output take too long to grade?** No, since its verdict would then depend on the machine. So
   one slow output delays the report. Pairing crowded numbers in any order can take minutes, and so can
   a student's long numbers if the answer has one of many thousands of digits, or such an exponent.
@@ -29,8 +23,10 @@ SPEC.md is a brief, so these were decided here. The owner may want another answe
 1. A student whose output is exactly the expected answer passes.
 2. Loosening a policy never turns a pass into a failure.
 3. A whole number in the answer has to be matched exactly, however long it is.
-4. A missing or extra token always fails.
-5. Every verdict is the one that a plain token-by-token comparison gives.
+4. An output with more or fewer tokens than the answer fails, whatever its size, the policy and the
+   memory limit.
+5. Every pass or FAIL is the one that a plain token-by-token comparison gives. The memory limit never
+   turns one into the other.
 6. A hint points at the first mistake that the policy doesn't excuse, and students are grouped
    together only if they first went wrong at the same place.
 7. Nothing that a student leaves in their folder changes another's verdict, gets someone else's file
@@ -48,7 +44,7 @@ SPEC.md is a brief, so these were decided here. The owner may want another answe
 - When line order is ignored but spacing isn't, the output ends with a line break just if the answer does.
 - A hint shows about 40 bytes of a long token or line, around the first difference that isn't excused.
   Within a wrong number, that's the first character that differs, however the two are written.
-- The largest group is listed first. Missing and ungraded outputs are in no group.
+- The largest group is listed first. Outputs that are missing, ungraded or too large are in no group.
 - Names that start with a dot are skipped, and so are plain files beside the students' folders.
 - A bad policy, or one with no answer, stops `class` before it grades anyone. So does a policy that's a
   broken link, or a link out of the folders on the command line.

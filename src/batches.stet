@@ -4,7 +4,7 @@ pub const usual_size = 16 << 10
 
 pub const max_outlined_size = 2 * usual_size
 const first_read_size = 4 << 10
-const max_read_size = 128 << 10
+pub const max_read_size = 128 << 10
 const cache_line = 64
 
 // Returns the size of the whole lines that fit in `limit` bytes, or else of the first line.
@@ -25,7 +25,7 @@ pub type Batches {
 }
 
 // Every read goes through here, so that a claim can name the reads.
-inline fn read_piece<E>(
+pub inline fn read_piece<E>(
   at: Size,
   edit into: [u8],
   read_at: fn(Size, edit [u8]) -> Size fails E,

@@ -6,7 +6,8 @@ import tasks
 import ./answers { Answer }
 import ./exercises { FileId, SetupError }
 import ./grading
-import ./report { Grade, Verdict }
+import ./report { Grade }
+import ./verdicts { Verdict }
 
 // A link counts as a student, so that the teacher is told that it wasn't followed.
 fn list_students(class: io.Folder) -> List<Text> {
@@ -24,9 +25,11 @@ fn account_of(class: io.Folder, student: Str) -> Int? {
   file_details.metadata_in(class, student)?.user
 }
 
-fn grade_output(class: io.Folder, student: Str, round: Round) -> Verdict {
-  // A student passes just if `first_mistake` finds none.
-  claim if succeeds { (result is :passed) == (grading.first_mistake returned none) }
+fn grade_output(class: io.Folder, student: Str, round: Round, memory: Size) -> Verdict {
+  // Unless the limit stops the comparison, a student passes just if `first_mistake` finds none.
+  claim if succeeds and result is not :too_large(_) {
+    (result is :passed) == (grading.first_mistake returned none)
+  }
 
   // Only a file in the class's folder is graded. If it has a second hard link, it has to be the
   // student's own, and not the answer.
@@ -54,23 +57,15 @@ fn grade_output(class: io.Folder, student: Str, round: Round) -> Verdict {
     return :ungraded("it's a hard link")
   }
 
-  mistake = grading.first_mistake(round.answer, (at, edit into) => file.read_at(at, edit into))
-  if mistake is some(first) { :failed(first) } else { :passed }
+  verdicts.of_output(round.answer, memory, (at, edit into) => file.read_at(at, edit into))
 }
 
-// An output may be far larger than the machine's memory, and that mustn't stop the others' grading.
+// No trouble with one output may stop the others' grading.
 fn verdict_for(class: io.Folder, student: Str, round: Round, memory: Size) -> Verdict {
-  // Even an exact match is read a whole line at a time, into a buffer that's copied as it doubles.
-  line_buffer = 3 * round.answer.longest_line()
-  tasks.isolated(
-    limits: tasks.Limits { memory: memory + line_buffer },
-    () => grade_output(class, student, round),
-  ) catch failure {
+  grade_output(class, student, round, memory) catch failure {
     match failure {
       io.Error(error) if error.reason is :missing => :missing
       io.Error(error) => :ungraded(error.unquoted())
-      tasks.StopReport(stop) if stop.reason is :memory =>
-        :ungraded("it needs more than --memory-mb allows")
       tasks.StopReport(stop) => :ungraded("the grader failed: {stop}")
     }
   }

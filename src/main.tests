@@ -1,8 +1,9 @@
 // These tests run the real main on a simulated machine.
 import server/scenarios { CommandResult, run_command, write_file }
-import ./report { Grade, Verdict }
+import ./report { Grade }
 import ./tables
 import ./untuned
+import ./verdicts { Verdict }
 
 fn with_answers(scene: fn()) {
   scenarios.run(

@@ -1,9 +1,8 @@
 // Lays out the class's results for the teacher.
 import printf
 import unicode
-import ./mistakes { Mistake, Place }
-
-pub type Verdict = passed | failed(Mistake) | missing | ungraded(reason: Text)
+import ./mistakes { Place }
+import ./verdicts { Verdict }
 
 pub data Grade { student: Text, verdict: Verdict }
 
@@ -11,6 +10,9 @@ fn Grade.row(self) -> List<Text> {
   match @verdict {
     :passed => [@student, "pass"]
     :failed(mistake) => [@student, "FAIL", mistake.message()]
+    :too_large(:more) => [@student, "FAIL", "too large to compare, and has extra tokens"]
+    :too_large(:fewer) => [@student, "FAIL", "too large to compare, and has tokens missing"]
+    :too_large(:as_many) => [@student, "UNGRADED", "it needs more than --memory-mb allows"]
     :missing => [@student, "MISSING"]
     :ungraded(reason) => [@student, "UNGRADED", reason]
   }

@@ -1,3 +1,5 @@
+import ./mistakes { Mistake }
+
 fn failure(student: Str, place: Place) -> Grade {
   Grade { student, verdict: :failed(Mistake { place, hint: "a hint for {student}" }) }
 }

@@ -31,12 +31,12 @@ def grade(answer, policy, output, megabytes, verdict):
     ANSWER.write_bytes(answer)
     POLICY.write_text(policy)
     OUTPUT.write_bytes(output)
-    options = ["--memory-mb", str(megabytes)] if megabytes else []
+    options = ["--memory-mb", str(megabytes)]
     expect((policy, output[:40]), by_class(options), verdict)
 
 
 def runaway_outputs():
-    grade(FRUIT, ANY_ORDER + ERROR, b"apple 1.5\n" * 40_000_000, None, EXTRA)
+    grade(FRUIT, ANY_ORDER + ERROR, b"apple 1.5\n" * 40_000_000, 64, EXTRA)
     grade(FRUIT, "", b"Enter a number: " * 1_250_000, 8, EXTRA)
     grade(FRUIT, "", b"*" * 20_000_000, 8, MISSING)
     grade(FRUIT, "", FRUIT.replace(b" ", b" " * 20_000_000, 1), 8, UNGRADED)

@@ -1,0 +1,39 @@
+// Gives an output its verdict, within a limit on memory.
+import tasks
+import ./answers { Answer }
+import ./grading
+import ./mistakes { Mistake }
+import ./token_counts { Balance }
+
+pub type Verdict = passed | failed(Mistake) | too_large(Balance) | missing | ungraded(reason: Text)
+
+// The comparison needs more memory than it's allowed.
+pub data TooLarge {}
+
+pub fn compare<E>(answer: Answer, read_at: fn(Size, edit [u8]) -> Size fails E) -> Verdict {
+  if grading.first_mistake(answer, read_at) is some(first) { :failed(first) } else { :passed }
+}
+
+// The comparison may use `memory` bytes, besides room to read the answer's longest line.
+pub fn within_limit<E: Copy>(
+  answer: Answer,
+  memory: Size,
+  comparison: concurrent fn() -> Verdict fails E,
+) -> Verdict {
+  // Even an exact match is read a whole line at a time, into a buffer that's copied as it doubles.
+  limits = tasks.Limits { memory: memory + 3 * answer.longest_line() }
+  tasks.isolated(limits, comparison) catch tasks.StopReport { reason: :memory, .. } {
+    fail TooLarge {}
+  }
+}
+
+// Grades an output that `read_at` can read more than once.
+pub fn of_output<E: Copy>(
+  answer: Answer,
+  memory: Size,
+  read_at: concurrent fn(Size, edit [u8]) -> Size fails E,
+) -> Verdict {
+  within_limit(answer, memory, () => compare(answer, read_at)) catch TooLarge(_) {
+    :too_large(token_counts.balance(answer.text, read_at))
+  }
+}
