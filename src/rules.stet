@@ -93,3 +93,16 @@ pub proof fn every_line_counts(expected: [u8], output: [u8], policy: Policy) {
   counts_by_line(output, policy)
   pairs_keep_tokens(wanted, found, policy)
 }
+
+// So the number of tokens is enough to fail an output, under any policy.
+pub proof fn miscount_fails(expected: [u8], output: [u8], policy: Policy) {
+  claim if tokens(expected).size != tokens(output).size {
+    not plain.passes(expected, output, policy)
+      and not plain.passes_in_any_order(expected, output, policy)
+  }
+
+  if plain.passes(expected, output, policy) { every_token_counts(expected, output, policy) }
+  if plain.passes_in_any_order(expected, output, policy) {
+    every_line_counts(expected, output, policy)
+  }
+}

@@ -1,15 +1,37 @@
 // Counts the tokens of a text that comes in pieces, and keeps none of it.
-import ./batches
+import ./batches { reads_gave }
+import ./plain
+import ./policy { Policy }
+import ./rules
 import ./scanning
+
+part proofs/token_counts
 
 pub data TokenCount { tokens: Size = 0, ends_in_token: Bool = false }
 
-pub fn TokenCount.new(text: [u8]) -> TokenCount { TokenCount {}.followed_by(text) }
+pub spec fn TokenCount.is_of(self, text: [u8]) -> Bool {
+  @tokens == rules.tokens(text).size and @ends_in_token == has_open_token(text)
+}
+
+pub fn TokenCount.new(text: [u8]) -> TokenCount {
+  claim result.is_of(text)
+
+  prove TokenCount {}.is_of([])
+  TokenCount {}.followed_by(text)
+}
 
 pub simd fn TokenCount.followed_by(self, piece: [u8]) -> TokenCount {
+  claim every text: List<u8> {
+    if @is_of(text) { result.is_of(text + piece) }
+  } by {
+    adds_piece(text, piece)
+  }
+
   last = piece.last() else return self
   var starts = Int(not @ends_in_token and not scanning.is_space(piece[0]))
   for at in 1..piece.size {
+    invariant starts == token_starts(@ends_in_token, piece[..at])
+
     starts += Int(scanning.is_space(piece[at - 1]) & (not scanning.is_space(piece[at])))
   }
 
@@ -19,11 +41,37 @@ pub simd fn TokenCount.followed_by(self, piece: [u8]) -> TokenCount {
 // How many tokens an output has, compared with the answer.
 pub type Balance = more | fewer | as_many
 
+pub spec fn balance_of(answer: [u8], output: [u8]) -> Balance {
+  (wanted, found) = (rules.tokens(answer).size, rules.tokens(output).size)
+  if found > wanted { :more } else if found < wanted { :fewer } else { :as_many }
+}
+
 // This stops at the first extra token, since the output may never end.
 pub fn balance<E>(answer: [u8], read_at: fn(Size, edit [u8]) -> Size fails E) -> Balance {
+  claim every text: List<u8> {
+    if succeeds and reads_gave(text) { result == balance_of(answer, text) }
+  }
+
+  // So an output that any policy would pass is never failed by its count.
+  claim every text: List<u8> {
+    every policy: Policy {
+      if succeeds and reads_gave(text) and result != :as_many {
+        not plain.passes(answer, text, policy)
+          and not plain.passes_in_any_order(answer, text, policy)
+      }
+    }
+  } by {
+    rules.miscount_fails(answer, text, policy)
+  }
+
   wanted = TokenCount(answer).tokens
   var count = TokenCount {}, at: Size = 0, piece = List.filled(batches.max_read_size, u8(0))
   while count.tokens <= wanted {
+    invariant piece.size > 0
+    invariant every text: List<u8> {
+      if reads_gave(text) { at <= text.size and count.is_of(text[..at]) }
+    }
+
     size = batches.read_piece(at, edit piece, read_at)
     if size == 0 {
       return if count.tokens < wanted { :fewer } else { :as_many }
@@ -31,6 +79,12 @@ pub fn balance<E>(answer: [u8], read_at: fn(Size, edit [u8]) -> Size fails E) ->
 
     count = count.followed_by(piece[..size])
     at += size
+  }
+
+  prove every text: List<u8> {
+    if reads_gave(text) { rules.tokens(text).size >= count.tokens }
+  } by {
+    adds_piece(text[..at], text[at..])
   }
 
   :more

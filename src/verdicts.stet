@@ -33,6 +33,16 @@ pub fn of_output<E: Copy>(
   memory: Size,
   read_at: concurrent fn(Size, edit [u8]) -> Size fails E,
 ) -> Verdict {
+  // A verdict comes from the comparison, or else from the count.
+  claim if succeeds {
+    match result {
+      :passed => grading.first_mistake returned none
+      :failed(_) => grading.first_mistake returned some(_)
+      :too_large(balance) => token_counts.balance returned balance
+      :missing | :ungraded(_) => false
+    }
+  }
+
   within_limit(answer, memory, () => compare(answer, read_at)) catch TooLarge(_) {
     :too_large(token_counts.balance(answer.text, read_at))
   }
