@@ -43,6 +43,29 @@ test "check reads standard input only once, even if line order is ignored" with 
   })
 }
 
+test "check grades as usual within its memory limit" with scenarios {
+  with_answers(() => {
+    check = "check --memory-mb 8 answers fruit"
+    for name in ["answers/fruit.out", "mine"] { write_file(name, "apple 1.5\npear 2.5\n") }
+    expect run_command(check, input: "Enter a number: ".repeat(50)) == CommandResult {
+      exit_code: 1,
+      stdout: "FAIL  line 1, token 1: expected \"apple\", but found \"Enter\"\n",
+    }
+
+    write_file("answers/fruit.policy", "ignore line order\nabsolute error 0.01\n")
+    expect run_command(check, input: "pear 2.51\napple 1.49\n")
+      == CommandResult { stdout: "pass\n" }
+    expect run_command("check --memory-mb 1 answers fruit mine")
+      == CommandResult { stdout: "pass\n" }
+    hint = `line 2: "pear 2.5" is missing, and "apple 1.5" is left over [output line 2]`
+    expect run_command(check, input: "apple 1.5\n".repeat(50))
+      == CommandResult { exit_code: 1, stdout: "FAIL  {hint}\n" }
+
+    refused = run_command("check --memory-mb 0 answers fruit mine")
+    expect refused.exit_code == 2 and refused.stdout == "" and refused.stderr.contains("memory-mb")
+  })
+}
+
 test "check gives no verdict without its files, or with a bad policy" with scenarios {
   with_answers(() => {
     expect run_command("check answers cubes")

@@ -22,17 +22,27 @@ def by_class(options):
     return done.returncode, verdict
 
 
+def by_check(line, options):
+    """Runs a shell's line, in which "$@" is the command, without its output's name."""
+    command = ["sh", "-c", line, "sh", "timeout", "120", PROGRAM, "check", *options, "answers", "x"]
+    done = subprocess.run(command, capture_output=True)
+    return done.returncode, done.stdout.decode().removesuffix("\n")
+
+
 def expect(name, found, verdict):
     if found != (int(verdict != "pass"), verdict):
         sys.exit(f"{name}: expected {verdict!r}, but got {found}")
 
 
-def grade(answer, policy, output, megabytes, verdict):
+def grade(answer, policy, output, megabytes, verdict, if_piped=None):
     ANSWER.write_bytes(answer)
     POLICY.write_text(policy)
     OUTPUT.write_bytes(output)
     options = ["--memory-mb", str(megabytes)]
     expect((policy, output[:40]), by_class(options), verdict)
+    for line in [f'"$@" {OUTPUT}', f'"$@" < {OUTPUT}', f'cat {OUTPUT} | "$@"']:
+        wanted = (if_piped or verdict) if "|" in line else verdict
+        expect((line, policy, output[:40]), by_check(line, options), wanted)
 
 
 def runaway_outputs():
@@ -41,11 +51,18 @@ def runaway_outputs():
     grade(FRUIT, "", b"*" * 20_000_000, 8, MISSING)
     grade(FRUIT, "", FRUIT.replace(b" ", b" " * 20_000_000, 1), 8, UNGRADED)
 
-    # This one is larger than the limit, but is never held, so it gets a real hint.
+    # This one is larger than the limit, but a file needn't be held. A pipe might never end.
     hint = 'FAIL  line 2: "pear 2.5" is missing, and "apple 1.5" is left over [output line 2]'
-    grade(FRUIT, ANY_ORDER, b"apple 1.5\n" * 2_000_000, 8, hint)
+    grade(FRUIT, ANY_ORDER, b"apple 1.5\n" * 2_000_000, 8, hint, if_piped=EXTRA)
+
+
+def endless_outputs():
+    ANSWER.write_bytes(FRUIT)
+    POLICY.write_text(ANY_ORDER)
+    expect("yes", by_check("""yes 'apple 1.5' | "$@" """, ["--memory-mb", "8"]), EXTRA)
 
 
 ANSWER.parent.mkdir()
 OUTPUT.parent.mkdir(parents=True)
 runaway_outputs()
+endless_outputs()
