@@ -15,3 +15,8 @@ done
 
 cp answers/*.out class/ann
 "$PROGRAM" class answers class --memory-mb 1
+for output in class/ann/*.out; do
+  name=$(basename "$output" .out)
+  "$PROGRAM" check --memory-mb 1 answers "$name" "$output"
+  cat "$output" | "$PROGRAM" check --memory-mb 1 answers "$name"
+done

@@ -1,14 +1,18 @@
 #!/usr/bin/env python3
 """Grades the outputs of programs that are stuck in a loop, which reach the memory limit."""
 import os
+import random
 import subprocess
 import sys
+from itertools import product
 from pathlib import Path
 
 PROGRAM = os.environ["PROGRAM"]
 ANSWER, POLICY, OUTPUT = Path("answers/x.out"), Path("answers/x.policy"), Path("class/ann/x.out")
 FRUIT = b"apple 1.5\npear 2.5\n"
 ANY_ORDER, ERROR = "ignore line order\n", "absolute error 0.01\n"
+RULES = [ANY_ORDER, ERROR, "ignore case\n", "ignore spacing\n"]
+POLICIES = ["".join(rules) for rules in product(*[["", rule] for rule in RULES])]
 EXTRA = "FAIL  too large to compare, and has extra tokens"
 MISSING = "FAIL  too large to compare, and has tokens missing"
 UNGRADED = "UNGRADED  it needs more than --memory-mb allows"
@@ -40,7 +44,8 @@ def grade(answer, policy, output, megabytes, verdict, if_piped=None):
     OUTPUT.write_bytes(output)
     options = ["--memory-mb", str(megabytes)]
     expect((policy, output[:40]), by_class(options), verdict)
-    for line in [f'"$@" {OUTPUT}', f'"$@" < {OUTPUT}', f'cat {OUTPUT} | "$@"']:
+    pipe = f'cat {OUTPUT} | "$@"'
+    for line in [f'"$@" {OUTPUT}', f'"$@" < {OUTPUT}', pipe, f"{pipe} /dev/fd/3 3<&0 < /dev/null"]:
         wanted = (if_piped or verdict) if "|" in line else verdict
         expect((line, policy, output[:40]), by_check(line, options), wanted)
 
@@ -58,11 +63,43 @@ def runaway_outputs():
 
 def endless_outputs():
     ANSWER.write_bytes(FRUIT)
-    POLICY.write_text(ANY_ORDER)
-    expect("yes", by_check("""yes 'apple 1.5' | "$@" """, ["--memory-mb", "8"]), EXTRA)
+    for policy, source in product(POLICIES, [
+        "yes 'apple 1.5'",
+        "yes 'Enter a number: ' | tr -d '\\n'",
+        "seq inf",
+        f"(cat {ANSWER}; yes)",
+        "(yes '' | head -c 3000000; yes)",
+    ]):
+        POLICY.write_text(policy)
+        code, verdict = by_check(f'{source} | "$@"', ["--memory-mb", "1"])
+        expect((policy, source), (code, verdict[:4]), "FAIL")
+
+
+def outputs_near_the_count():
+    """No token may be lost or counted twice, wherever the limit stops the comparison."""
+    rng = random.Random(1)
+    for policy, (surplus, verdict) in product(POLICIES, [(-1, MISSING), (0, UNGRADED), (1, EXTRA)]):
+        lines = [b"%d\n" % number for number in range(rng.choice([2, 50_000]))]
+        at, words = rng.randrange(len(lines)), rng.choice([3, 2_000])
+        start, end = b"".join(lines[:at]), b"\n" + b"".join(lines[at:])
+        size = 4_000_000 // words
+        word = rng.choice([b"w" * size + b" ", b"w" + b" " * size])
+        grade(start + b"w " * words + end, policy, start + word * (words + surplus) + end, 1, verdict)
+
+
+def right_outputs():
+    """These are larger than the limit, but needn't be held, even if they come through a pipe."""
+    lines = [b"row %d %d.5\n" % (row, row) for row in range(150_000)]
+    answer = b"".join(lines)
+    for policy in POLICIES:
+        grade(answer, policy, answer, 1, "pass")
+    for policy, in_place in product([ANY_ORDER, ANY_ORDER + ERROR], [0, 100_000]):
+        grade(answer, policy, b"".join(lines[:in_place] + lines[in_place:][::-1]), 1, "pass")
 
 
 ANSWER.parent.mkdir()
 OUTPUT.parent.mkdir(parents=True)
 runaway_outputs()
 endless_outputs()
+outputs_near_the_count()
+right_outputs()
