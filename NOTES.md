@@ -20,7 +20,8 @@ SPEC.md is a brief, so these were decided here. The owner may want another answe
 - **May students see the hints?** They quote the answer, so the report is for the teacher to pass on.
 
 ## Rules that must always hold
-1. A student whose output is exactly the expected answer passes.
+1. A student whose output is exactly the expected answer passes, in both commands and under any
+   memory limit.
 2. Loosening a policy never turns a pass into a failure.
 3. A whole number in the answer has to be matched exactly, however long it is.
 4. An output with more or fewer tokens than the answer fails, whatever its size, the policy and the

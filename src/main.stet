@@ -1,29 +1,32 @@
 import cli
 import io
 import system
+import tasks
 import ./answers { Answer }
 import ./batches
 import ./classroom
 import ./exercises { Exercise, SetupError }
-import ./grading
-import ./mistakes { Mistake }
+import ./pipes
 import ./report
+import ./verdicts { Verdict }
 
 // Compares students' output with the expected answers, excusing only what each policy allows.
 type Command =
   // grade every student on every exercise
-  | class(answers: cli.File, students: cli.File, ClassOptions)
+  | class(answers: cli.File, students: cli.File, Options)
   // grade one file, or standard input
-  | check(answers: cli.File, exercise: Text, output: cli.File?)
+  | check(answers: cli.File, exercise: Text, output: cli.File?, Options)
 
-data ClassOptions {
+data Options {
   memory_mb: Megabytes = 2048,  // the most memory to use on one output
 }
 
 type Megabytes = Int where 1 <= it <= 1 << 28
 
 Command is cli.Cli
-ClassOptions is cli.Cli
+Options is cli.Cli
+
+fn Options.memory(self) -> Size { @memory_mb << 20 }
 
 table Outcome | exit_code: u8 {
   passed      | 0
@@ -31,11 +34,11 @@ table Outcome | exit_code: u8 {
   trouble     | 2
 }
 
-fn grade_class(answers: Path, class_folder: Path, options: ClassOptions) -> Outcome {
+fn grade_class(answers: Path, class_folder: Path, options: Options) -> Outcome {
   names = exercises.list_names(answers)
   class = io.Folder.open_to_read(class_folder)
   var passes = Map<Text, Int>()
-  classroom.grade_all(answers, names, class, options.memory_mb << 20, (name, grades) => {
+  classroom.grade_all(answers, names, class, options.memory(), (name, grades) => {
     io.write_stdout(report.exercise_section(name, grades))
     for grade in grades {
       passes.get_or_insert(grade.student, 0) += Int(grade.verdict is :passed)
@@ -46,37 +49,47 @@ fn grade_class(answers: Path, class_folder: Path, options: ClassOptions) -> Outc
   if passes.all((_, count) => count == names.size) { :passed } else { :failed }
 }
 
-// The reader may be a pipe, which can only be read once.
-fn first_mistake_in_stream(take exercise: Exercise, take reader: io.Reader) -> Mistake? {
-  if exercise.policy.ignores_line_order {
-    output = reader.read_all()
-    if output == exercise.answer { return none }  // This saves indexing the answer.
-    answer = Answer(take exercise.answer, exercise.policy)
-    return grading.first_mistake(
-      answer,
-      (at, edit into) => batches.read_from(output, at, edit into),
-    )
-  }
-
-  grading.first_mistake(Answer(take exercise.answer, exercise.policy), (_, edit into) => {
-    _ = reader.fill(1)
-    size = batches.read_from(reader.buffered(), 0, edit into)
-    reader.skip(size)
-    size
-  })
+// Returns none for a pipe or a terminal, which can only be read once.
+fn open_plain_file(output: Path?) -> io.File? {
+  path = output else return io.open_stdin()
+  if io.stat(path)?.kind == :file { io.open(path) } else { none }
 }
 
-fn check_output(answers: Path, name: Str, output: Path?) -> Outcome {
+fn has_just(file: io.File, text: [u8]) -> Bool {
+  if file.size() != text.size { return false }
+  for at in 0..text.size by batches.max_read_size {
+    piece = text[at..].first_items(batches.max_read_size)
+    if file.read_exact(at, piece.size) != piece { return false }
+  }
+
+  true
+}
+
+fn grade_one(take exercise: Exercise, output: Path?, memory: Size) -> Verdict {
+  file =
+    open_plain_file(output) else return pipes.grade(exercise, memory, io.reader_or_stdin(output))
+
+  // This saves indexing the answer.
+  if exercise.policy.ignores_line_order and has_just(file, exercise.answer) { return :passed }
+  answer = Answer(take exercise.answer, exercise.policy)
+  verdicts.of_output(answer, memory, (at, edit into) => file.read_at(at, edit into))
+}
+
+fn check_output(answers: Path, name: Str, output: Path?, options: Options) -> Outcome {
   exercise = exercises.load(answers, name)
-  mistake = first_mistake_in_stream(exercise, io.reader_or_stdin(output))
-  io.write_stdout(if mistake is some(first) { "FAIL  {first.message()}\n" } else { "pass\n" })
-  if mistake is none { :passed } else { :failed }
+  verdict = grade_one(exercise, output, options.memory()) catch tasks.StopReport(_) {
+    panic("the grader failed")
+  }
+
+  io.write_stdout(report.cells(verdict).join("  ") + "\n")
+  if verdict is :passed { :passed } else { :failed }
 }
 
 fn run(command: Command) -> Outcome {
   match command {
     :class(answers, students, options) => grade_class(answers.path(), students.path(), options)
-    :check(answers, name, output) => check_output(answers.path(), name, output?.path())
+    :check(answers, name, output, options) =>
+      check_output(answers.path(), name, output?.path(), options)
   }
 }
 

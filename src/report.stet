@@ -6,17 +6,19 @@ import ./verdicts { Verdict }
 
 pub data Grade { student: Text, verdict: Verdict }
 
-fn Grade.row(self) -> List<Text> {
-  match @verdict {
-    :passed => [@student, "pass"]
-    :failed(mistake) => [@student, "FAIL", mistake.message()]
-    :too_large(:more) => [@student, "FAIL", "too large to compare, and has extra tokens"]
-    :too_large(:fewer) => [@student, "FAIL", "too large to compare, and has tokens missing"]
-    :too_large(:as_many) => [@student, "UNGRADED", "it needs more than --memory-mb allows"]
-    :missing => [@student, "MISSING"]
-    :ungraded(reason) => [@student, "UNGRADED", reason]
+pub fn cells(verdict: Verdict) -> List<Text> {
+  match verdict {
+    :passed => ["pass"]
+    :failed(mistake) => ["FAIL", mistake.message()]
+    :too_large(:more) => ["FAIL", "too large to compare, and has extra tokens"]
+    :too_large(:fewer) => ["FAIL", "too large to compare, and has tokens missing"]
+    :too_large(:as_many) => ["UNGRADED", "it needs more than --memory-mb allows"]
+    :missing => ["MISSING"]
+    :ungraded(reason) => ["UNGRADED", reason]
   }
 }
+
+fn Grade.row(self) -> List<Text> { [@student] + cells(@verdict) }
 
 spec fn failed_at(grades: [Grade], place: Place) -> [Text] {
   grades

@@ -7,26 +7,23 @@ import ./scanning
 
 part proofs/token_counts
 
-pub data TokenCount { tokens: Size = 0, ends_in_token: Bool = false }
-
-pub spec fn TokenCount.is_of(self, text: [u8]) -> Bool {
-  @tokens == rules.tokens(text).size and @ends_in_token == has_open_token(text)
+pub type TokenCount {
+  pub readonly tokens: Size = 0,
+  ends_in_token: Bool = false,
+  pub readonly text: ProofOnly<List<u8>> = proof_only([]),
 }
+  claim @tokens == rules.tokens(@text).size and @ends_in_token == has_open_token(@text)
 
 pub fn TokenCount.new(text: [u8]) -> TokenCount {
-  claim result.is_of(text)
+  claim result.text == text
 
-  prove TokenCount {}.is_of([])
   TokenCount {}.followed_by(text)
 }
 
 pub simd fn TokenCount.followed_by(self, piece: [u8]) -> TokenCount {
-  claim every text: List<u8> {
-    if @is_of(text) { result.is_of(text + piece) }
-  } by {
-    adds_piece(text, piece)
-  }
+  claim result.text == @text + piece
 
+  proof adds_piece(@text, piece)
   last = piece.last() else return self
   var starts = Int(not @ends_in_token and not scanning.is_space(piece[0]))
   for at in 1..piece.size {
@@ -35,7 +32,11 @@ pub simd fn TokenCount.followed_by(self, piece: [u8]) -> TokenCount {
     starts += Int(scanning.is_space(piece[at - 1]) & (not scanning.is_space(piece[at])))
   }
 
-  TokenCount { tokens: @tokens + starts, ends_in_token: not scanning.is_space(last) }
+  TokenCount {
+    tokens: @tokens + starts,
+    ends_in_token: not scanning.is_space(last),
+    text: proof_only(@text + piece),
+  }
 }
 
 // How many tokens an output has, compared with the answer.
@@ -46,30 +47,33 @@ pub spec fn balance_of(answer: [u8], output: [u8]) -> Balance {
   if found > wanted { :more } else if found < wanted { :fewer } else { :as_many }
 }
 
-// This stops at the first extra token, since the output may never end.
-pub fn balance<E>(answer: [u8], read_at: fn(Size, edit [u8]) -> Size fails E) -> Balance {
-  claim every text: List<u8> {
-    if succeeds and reads_gave(text) { result == balance_of(answer, text) }
+// `earlier` counts the output's start, and `read_at` reads the rest. This stops at the first extra
+// token, since the output may never end.
+pub fn balance<E>(
+  answer: [u8],
+  earlier: TokenCount,
+  read_at: fn(Size, edit [u8]) -> Size fails E,
+) -> Balance {
+  claim every rest: List<u8> {
+    if succeeds and reads_gave(rest) { result == balance_of(answer, earlier.text + rest) }
   }
 
   // So an output that any policy would pass is never failed by its count.
-  claim every text: List<u8> {
-    every policy: Policy {
-      if succeeds and reads_gave(text) and result != :as_many {
-        not plain.passes(answer, text, policy)
-          and not plain.passes_in_any_order(answer, text, policy)
-      }
+  claim every rest: List<u8>, policy: Policy {
+    if succeeds and reads_gave(rest) and result != :as_many {
+      not plain.passes(answer, earlier.text + rest, policy)
+        and not plain.passes_in_any_order(answer, earlier.text + rest, policy)
     }
   } by {
-    rules.miscount_fails(answer, text, policy)
+    rules.miscount_fails(answer, earlier.text + rest, policy)
   }
 
   wanted = TokenCount(answer).tokens
-  var count = TokenCount {}, at: Size = 0, piece = List.filled(batches.max_read_size, u8(0))
+  var count = earlier, at: Size = 0, piece = List.filled(batches.max_read_size, u8(0))
   while count.tokens <= wanted {
     invariant piece.size > 0
-    invariant every text: List<u8> {
-      if reads_gave(text) { at <= text.size and count.is_of(text[..at]) }
+    invariant every rest: List<u8> {
+      if reads_gave(rest) { at <= rest.size and count.text == earlier.text + rest[..at] }
     }
 
     size = batches.read_piece(at, edit piece, read_at)
@@ -81,10 +85,10 @@ pub fn balance<E>(answer: [u8], read_at: fn(Size, edit [u8]) -> Size fails E) ->
     at += size
   }
 
-  prove every text: List<u8> {
-    if reads_gave(text) { rules.tokens(text).size >= count.tokens }
+  prove every rest: List<u8> {
+    if reads_gave(rest) { rules.tokens(earlier.text + rest).size >= count.tokens }
   } by {
-    adds_piece(text[..at], text[at..])
+    adds_piece(count.text, rest[at..])
   }
 
   :more

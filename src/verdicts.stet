@@ -3,7 +3,7 @@ import tasks
 import ./answers { Answer }
 import ./grading
 import ./mistakes { Mistake }
-import ./token_counts { Balance }
+import ./token_counts { Balance, TokenCount }
 
 pub type Verdict = passed | failed(Mistake) | too_large(Balance) | missing | ungraded(reason: Text)
 
@@ -44,6 +44,6 @@ pub fn of_output<E: Copy>(
   }
 
   within_limit(answer, memory, () => compare(answer, read_at)) catch TooLarge(_) {
-    :too_large(token_counts.balance(answer.text, read_at))
+    :too_large(token_counts.balance(answer.text, TokenCount(""), read_at))
   }
 }

@@ -51,7 +51,7 @@ def grade(answer, policy, output, megabytes, verdict, if_piped=None):
 
 
 def runaway_outputs():
-    grade(FRUIT, ANY_ORDER + ERROR, b"apple 1.5\n" * 40_000_000, 64, EXTRA)
+    grade(FRUIT, ANY_ORDER + ERROR, b"apple 1.5\n" * 2_000_000, 8, EXTRA)
     grade(FRUIT, "", b"Enter a number: " * 1_250_000, 8, EXTRA)
     grade(FRUIT, "", b"*" * 20_000_000, 8, MISSING)
     grade(FRUIT, "", FRUIT.replace(b" ", b" " * 20_000_000, 1), 8, UNGRADED)
@@ -73,6 +73,15 @@ def endless_outputs():
         POLICY.write_text(policy)
         code, verdict = by_check(f'{source} | "$@"', ["--memory-mb", "1"])
         expect((policy, source), (code, verdict[:4]), "FAIL")
+
+
+def output_that_hangs():
+    ANSWER.write_bytes(FRUIT)
+    POLICY.write_text("")
+    command = [PROGRAM, "check", "answers", "x"]
+    with subprocess.Popen(command, stdin=subprocess.PIPE, stdout=subprocess.PIPE) as check:
+        os.write(check.stdin.fileno(), b"plum 1.5\n")
+        assert check.wait(120) == 1
 
 
 def outputs_near_the_count():
@@ -101,5 +110,6 @@ ANSWER.parent.mkdir()
 OUTPUT.parent.mkdir(parents=True)
 runaway_outputs()
 endless_outputs()
+output_that_hangs()
 outputs_near_the_count()
 right_outputs()
