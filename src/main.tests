@@ -78,6 +78,17 @@ test "check gives no verdict without its files, or with a bad policy" with scena
   })
 }
 
+test "check stops at a misnamed policy, unless the exercise has its own" with scenarios {
+  with_answers(() => {
+    write_file("answers/mean.out", "Yes\n")
+    write_file("answers/maen.policy", "ignore case\n")
+    expect run_command("check answers mean", input: "yes\n")
+      == trouble("maen.policy has no maen.out")
+    write_file("answers/mean.policy", "ignore case\n")
+    expect run_command("check answers mean", input: "yes\n") == CommandResult { stdout: "pass\n" }
+  })
+}
+
 test "class gives each student a verdict, and groups the failures" with scenarios {
   with_answers(() => {
     write_file("class/ann/greeting.out", "hello,  world")
