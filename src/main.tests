@@ -89,6 +89,33 @@ test "check stops at a misnamed policy, unless the exercise has its own" with sc
   })
 }
 
+test "an exercise with no policy is checked just if class would grade it" with scenarios {
+  with_answers(() => {
+    write_file("class/ann/squares.out", "1 1\n2 4\n3 9\n")
+    write_file(
+      "answers/{each("a", "Squares", "squares.out", "squares ", ".squares", "")}.policy",
+      "",
+    )
+    write_file("answers/{each("a.out", "a.out.bak", "z.policy", "notes")}", "")
+    class = run_command("class answers class")
+    expect run_command("check answers squares class/ann/squares.out")
+      == if class.exit_code == 2 { class } else { CommandResult { stdout: "pass\n" } }
+  })
+}
+
+test "other policies don't stop check if they have answers, or it has even an empty one"
+    with scenarios {
+  with_answers(() => {
+    write_file("answers/greeting.policy", "ignore everything")
+    if each(false, true) {
+      for name in ["squares", "old"] { write_file("answers/{name}.policy", "") }
+    }
+
+    expect run_command("check answers squares answers/squares.out")
+      == CommandResult { stdout: "pass\n" }
+  })
+}
+
 test "class gives each student a verdict, and groups the failures" with scenarios {
   with_answers(() => {
     write_file("class/ann/greeting.out", "hello,  world")
