@@ -49,3 +49,5 @@ SPEC.md is a brief, so these were decided here. The owner may want another answe
 - Names that start with a dot are skipped, and so are plain files beside the students' folders.
 - A bad policy, or one with no answer, stops `class` before it grades anyone. So does a policy that's a
   broken link, or a link out of the folders on the command line.
+- A policy with no answer stops `check` too, unless the exercise has a policy of its own. So does a
+  folder of answers that can't be listed.

@@ -12,12 +12,14 @@ pub data Exercise { answer: List<u8>, answer_id: FileId, policy: Policy }
 // Something that the teacher has to mend before anyone can be graded.
 pub data SetupError { message: Text }
 
-fn read_policy(answers: Path, name: Str) -> Policy {
-  path: Path = "{answers}/{name}.policy"
+// A read would call a broken link missing too, but that doesn't mean that there's no policy.
+fn has_policy(answers: Path, name: Str) -> Bool {
+  file_details.metadata("{answers}/{name}.policy", follow: false) is not none
+}
 
-  // A read would call a broken link missing too, but that doesn't mean that there's no policy.
-  if file_details.metadata(path, follow: false) is none { return Policy {} }
-  text = io.read_text(path)
+fn read_policy(answers: Path, name: Str) -> Policy {
+  if not has_policy(answers, name) { return Policy {} }
+  text = io.read_text("{answers}/{name}.policy")
   Policy.parse(text) catch invalid {
     fail SetupError {
       message: "{name}.policy, line {invalid.line_number}: {invalid.problem.message}",
@@ -35,20 +37,41 @@ pub fn load(answers: Path, name: Str) -> Exercise {
   }
 }
 
+fn list_files(answers: Path) -> List<Text> {
+  io.list_names(answers).filter(file => not file.starts_with("."))
+}
+
+// A policy with a misspelled name would leave its exercise stricter than was meant.
+fn require_answer(files: [Text], name: Str) {
+  if not files.has("{name}.out") {
+    fail SetupError { message: "{name}.policy has no {name}.out" }
+  }
+}
+
+// Loads an exercise from a folder that `list_names` hasn't checked.
+pub fn load_alone(answers: Path, name: Str) -> Exercise {
+  exercise = load(answers, name)
+  if not has_policy(answers, name) {
+    files = list_files(answers)
+    for other in files.filter_map(file => file.strip_suffix(".policy")) {
+      require_answer(files, other)
+    }
+  }
+
+  exercise
+}
+
 // Returns the exercises' names. It checks every policy too, so that a bad one stops the run before
-// any grading, and one with a misspelled name can't leave its exercise stricter than was meant.
+// any grading.
 pub fn list_names(answers: Path) -> List<Text> {
-  files = io.list_names(answers).filter(file => not file.starts_with("."))
+  files = list_files(answers)
   names: List<Text> = files.filter_map(file => file.strip_suffix(".out"))
   if names.is_empty() {
     fail SetupError { message: "the folder of answers has no .out files" }
   }
 
   for name in files.filter_map(file => file.strip_suffix(".policy")) {
-    if not names.has(name) {
-      fail SetupError { message: "{name}.policy has no {name}.out" }
-    }
-
+    require_answer(files, name)
     _ = read_policy(answers, name)
   }
 

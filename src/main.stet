@@ -76,7 +76,7 @@ fn grade_one(take exercise: Exercise, output: Path?, memory: Size) -> Verdict {
 }
 
 fn check_output(answers: Path, name: Str, output: Path?, options: Options) -> Outcome {
-  exercise = exercises.load(answers, name)
+  exercise = exercises.load_alone(answers, name)
   verdict = grade_one(exercise, output, options.memory()) catch tasks.StopReport(_) {
     panic("the grader failed")
   }
