@@ -1,23 +1,7 @@
 # Notes
 
 ## Open questions
-SPEC.md is a brief, so these were decided here. The owner may want another answer.
-
-- **Does ignoring spacing also ignore line breaks?** No: tokens have to stay on their lines. If they
-  could move, an output could pass in order and then fail once line order was ignored too.
-- **Is `7.0` or `007` right where `7` is expected?** Only if the policy allows some numeric error.
-  Numbers are then compared by value, and an expected whole number allows an error of zero.
-- **Is the number in `x=1.5,` a number?** No. Only white space separates tokens, so that's a word.
-- **May an output take too long to grade?** No, since its verdict would then depend on the machine. So
-  one slow output delays the report. Pairing crowded numbers in any order can take minutes, and so can
-  a student's long numbers if the answer has one of many thousands of digits, or such an exponent.
-- **Is `é` the same as `e` with a combining accent?** No, though they look the same in a hint. A policy
-  could have a rule to excuse that.
-- **Is an output with a second hard link graded?** Yes, unless it's the answer itself, or its owner
-  isn't the owner of the student's folder. So rule 7 needs students to own their folders and outputs.
-  If they write into the teacher's folders, a classmate's link can still leave them `UNGRADED`. If one
-  account owns everything, a link to a classmate's output is graded as a copy of it would be.
-- **May students see the hints?** They quote the answer, so the report is for the teacher to pass on.
+None.
 
 ## Rules that must always hold
 1. A student whose output is exactly the expected answer passes, in both commands and under any
@@ -31,9 +15,20 @@ SPEC.md is a brief, so these were decided here. The owner may want another answe
 6. A hint points at the first mistake that the policy doesn't excuse, and students are grouped
    together only if they first went wrong at the same place.
 7. Nothing that a student leaves in their folder changes another's verdict, gets someone else's file
-   graded, or sends control codes to the teacher's terminal.
+   graded, or sends control codes to the teacher's terminal. This needs students to own their folders
+   and outputs.
 
 ## Other rules
+- `7.0` or `007` matches an expected `7` only if the policy allows some error.
+- Only white space separates tokens, so `x=1.5,` is a word.
+- `é` and `e` with a combining accent are different tokens, though they look the same in a hint.
+- There's no time limit, since a verdict would then depend on the machine. So one slow output delays
+  the report. Pairing crowded numbers in any order can take minutes, and so can a student's long numbers
+  if the answer has one of many thousands of digits, or such an exponent. So can counting the tokens of
+  an enormous file that has no extra one, even a sparse file.
+- An output with a second hard link is graded, unless it's the answer itself, or its owner isn't the
+  owner of the student's folder. If one account owns everything, a link to a classmate's output is
+  graded as a copy of it would be.
 - A number looks like `7`, `-0.25`, `.5`, `3.` or `+1.5E-9`. `nan`, `inf`, `0x1f` and anything with an
   exponent of over 18 digits are words.
 - An allowed error has at most 18 significant digits, and a policy can't give a rule twice.

@@ -36,12 +36,36 @@ Exercises passed
   dee  0 of 1
 ```
 
-Places are counted in the answer. An output is `UNGRADED`, with the reason, if it can't be read, is
-a pipe, a symbolic link or a hard link to someone else's file, or needs more memory than `--memory-mb`
-allows (2048 by default, for each core, plus three times the answer's longest line).
+Places are counted in the answer. Hints quote it, so the report is for the teacher to pass on. An
+output is `UNGRADED`, with the reason, if it can't be read, or is a pipe, a symbolic link or a hard link
+to someone else's file.
+
+**Students need to own their folders** and outputs. If they write into folders that the teacher owns, a
+classmate's hard link can leave them `UNGRADED`.
 
 `grader check answers mean class/bob/mean.out` grades one file, or standard input if none is named.
 Both commands exit with 0 if everything passed, 1 if something didn't, and 2 if they couldn't run.
+
+## Runaway programs
+In both commands, `--memory-mb` limits the memory for comparing one output. It's 2048 by default, plus
+three times the answer's longest line, and `class` compares an output on each core. Where the limit
+stops the comparison, the number of tokens in the whole output settles it:
+
+| Tokens | Verdict |
+|-|-|
+| More than the answer has | `FAIL  too large to compare, and has extra tokens` |
+| Fewer | `FAIL  too large to compare, and has tokens missing` |
+| Just as many | `UNGRADED  it needs more than --memory-mb allows` |
+
+Reaching the limit may print `task stopped: Memory` and a stack trace on standard error. **That's
+harmless.** It comes from Stet's runtime, and can't be turned off.
+
+A looping program can be piped into `check`, and fails if it keeps printing tokens. If it prints only
+white space, or one endless token, it may be read forever, within the limit.
+
+A pipe can't be read twice, so if line order is ignored, `check` keeps a copy of it, which counts
+toward the limit. Once that no longer fits, the output is too large if it has extra tokens or needs a
+second reading, as for the full comparison below. The same output in a file may still be compared.
 
 ## Policies
 A policy has a rule on each line, and `#` starts a comment. Without one, only an exact match passes.
@@ -108,6 +132,8 @@ all of its shortcuts: batches, outlines, vector code, float estimates, the index
 These are proved of parts of the program:
 - In the full comparison of two texts in memory, only an exact match passes an empty policy, and a
   pass in order is still one when line order is ignored. In order, it stops at the first mistake.
+- The count that settles a too-large output rightly finds more tokens than the answer has, fewer or
+  just as many. So it never fails an output that the plain comparison passes, under any policy.
 - A group has just the students whose hints name its place.
 - `class` opens an output only through the class's folder. If it finds a second hard link, it reads
   the file only if that isn't the answer, and belongs to the student's account. Looking up that account
@@ -128,6 +154,8 @@ would call the output `UNGRADED`, and `check` would panic.
 - Reading files and policies, and giving each student's verdict to the report.
 - That links, pipes, huge files and control codes do no harm (test/hostile.sh).
 - That an exact match fits in the memory limit (test/long_lines.sh).
+- That reaching the limit leads to the count, that a pipe loses no byte on the way, and that endless
+  tokens end in FAIL (test/runaway.py, and slow/default_limit.sh, which is run by hand).
 - That overlong numbers and tables of mostly zeros are graded in good time (test/costly.py).
 
 Generated tests compare verdicts and places with a second plain comparison (src/model.tests), and
