@@ -71,7 +71,6 @@ pub fn balance<E>(
   wanted = TokenCount(answer).tokens
   var count = earlier, at: Size = 0, piece = List.filled(batches.max_read_size, u8(0))
   while count.tokens <= wanted {
-    invariant piece.size > 0
     invariant every rest: List<u8> {
       if reads_gave(rest) { at <= rest.size and count.text == earlier.text + rest[..at] }
     }

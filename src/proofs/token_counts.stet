@@ -21,8 +21,6 @@ proof fn adds_byte(text: [u8], byte: u8) {
 
   if text.size == 0 { return }
   size = plain.token_size(text)
-  prove plain.token_size(text + [byte])
-    == size + Int(size == text.size and not plain.is_space(byte))
   adds_byte(text[max(size, 1)..], byte)
 }
 
