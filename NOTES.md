@@ -1,12 +1,14 @@
 # Notes
 
 ## Open questions
-None.
+- With `split punctuation`, should endless `.` piped into `check` fail, as endless `*` does? Full stops
+  only become tokens once their piece ends, since `...x` is one token. So today it's read forever, within
+  the memory limit, like any endless token. In a file, or once the pipe ends, they're counted.
 
 ## Rules that must always hold
 1. A student whose output is exactly the expected answer passes, in both commands and under any
    memory limit.
-2. Loosening a policy never turns a pass into a failure.
+2. Loosening a policy never turns a pass into a failure, and nor does adding `split punctuation`.
 3. A whole number in the answer has to be matched exactly, however long it is.
 4. An output with more or fewer tokens than the answer fails, whatever its size, the policy and the
    memory limit.
@@ -17,10 +19,16 @@ None.
 7. Nothing that a student leaves in their folder changes another's verdict, gets someone else's file
    graded, or sends control codes to the teacher's terminal. This needs students to own their folders
    and outputs.
+8. With `split punctuation`, all of these rules are about its finer tokens. So a wrong whole number, or
+   a missing or extra mark, always fails.
+9. With `split punctuation` and `ignore spacing`, spaces around a mark other than `+` or `-` never
+   decide between pass and FAIL.
 
 ## Other rules
 - `7.0` or `007` matches an expected `7` only if the policy allows some error.
-- Only white space separates tokens, so `x=1.5,` is a word.
+- Without `split punctuation`, only white space separates tokens, so `x=1.5,` is a word.
+- With it, `€` and `£` are marks wherever their UTF-8 bytes appear. Any other byte outside ASCII is a
+  letter, even a Latin-1 `£`.
 - `é` and `e` with a combining accent are different tokens, though they look the same in a hint.
 - There's no time limit, since a verdict would then depend on the machine. So one slow output delays
   the report. Pairing crowded numbers in any order can take minutes, and so can a student's long numbers
