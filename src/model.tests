@@ -12,6 +12,61 @@ pub table ErrorSize | text: Str {
   huge              | "2"
 }
 
+fn is_number(token: Str) -> Bool {
+  lowered = token.lower_ascii()
+  (mantissa, written) = lowered.cut('e')
+  exponent = written else "0"
+  value_of(mantissa) is not none
+    and is_whole(exponent)
+    and exponent.size - exponent.bytes.skip(0, ascii_set("+-0")) <= 18
+}
+
+fn is_digit_or_point(char: Char?) -> Bool { char is some('0'..='9' | '.') }
+
+fn is_mark(run: [Char], at: Int) -> Bool {
+  is_sign = run[at] is '+' | '-'
+    and is_digit_or_point(run.get(at + 1))
+    and (at == 0
+      or is_mark(run, at - 1)
+      or (run[at - 1] is 'e' | 'E' and is_digit_or_point(run.get(at - 2))))
+  marks.char_list().has(run[at]) and not is_sign
+}
+
+pub const marks = "€£!\"#$%&'()*+,-/:;<=>?@[\\]^_`\{|}~"
+
+fn cut_piece(piece: Str) -> List<Text> {
+  if piece.is_empty() { return [] }
+  if piece.strip_suffix(".") is some(rest) and not is_number(piece) {
+    return cut_piece(rest) + ["."]
+  }
+
+  for size in 1..piece.size {
+    number = piece.first_bytes(size)
+    unit = piece.trim_prefix(number)
+    if is_number(number) and unit.bytes.all(byte => byte.is_letter() or byte >= 128) {
+      return [number, unit]
+    }
+  }
+
+  [piece]
+}
+
+// Cuts a run that has no white space, as `split punctuation` does.
+pub fn cut_run(run: Str) -> List<Text> {
+  chars = run.char_list()
+  var tokens = List<Text>(), piece = ""
+  for at, char in chars {
+    if is_mark(chars, at) {
+      tokens += cut_piece(piece) + ["{char}"]
+      piece.clear()
+    } else {
+      piece.push_char(char)
+    }
+  }
+
+  tokens + cut_piece(piece)
+}
+
 // `gaps` has the white space before each token, and then what's left after the last one.
 pub data Line { number: Int, tokens: List<Text>, gaps: List<Text> }
 

@@ -85,6 +85,27 @@ pub fn all_texts(parts: [Str], size: Int) -> List<Text> {
   texts
 }
 
+// Each of these can change how its neighbors are cut, if punctuation is split.
+pub table Scrap | text: Str {
+  zero          | "0"
+  digit         | "7"
+  point         | "."
+  plus          | "+"
+  minus         | "-"
+  exponent      | "e"
+  capital       | "E"
+  letter        | "k"
+  degree        | "°"
+  euro          | "€"
+  pound         | "£"
+  comma         | ","
+  space         | " "
+  tab           | "\t"
+  line_break    | "\n"
+}
+
+pub fn joined(scraps: [Scrap]) -> Text { scraps.map(scrap => scrap.text).join("") }
+
 // Shuffles the lines. A text that ends with a line break still does.
 pub fn shuffled(text: Str, seed: u8) -> Text {
   var lines = text.trim_suffix("\n").split('\n').list(), rng = random.new(seed)

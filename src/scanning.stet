@@ -105,7 +105,7 @@ pub inline fn space_end(text: [u8], from: Size) -> Size {
 }
 
 // Returns the start of the run of bytes that ends at `end` and that `is_in_run` accepts.
-inline fn run_start(text: [u8], end: Size, is_in_run: fn(u8) -> Bool) -> Size {
+pub inline fn run_start(text: [u8], end: Size, is_in_run: fn(u8) -> Bool) -> Size {
   require end <= text.size
 
   var at = end
