@@ -8,7 +8,7 @@ part proofs/numbers
 
 const head_digits = 18
 const smallest_head = 100_000_000_000_000_000
-const max_exponent = 999_999_999_999_999_999
+pub const max_exponent = 999_999_999_999_999_999
 const wide_digits = 37  // This many always fit in an i128.
 const powers_of_ten: List<i128> = list_powers_of_ten()
 
