@@ -6,6 +6,7 @@ import ./line_index { LineIndex }
 import ./numbers { Tolerance }
 import ./policy { Policy }
 import ./proofs/line_outlines { needs_no_folding }
+import ./punctuation
 import ./sequence { Sequence }
 
 // A shortcut makes grading faster, and never changes a verdict or a hint.
@@ -15,6 +16,7 @@ pub type Answer {
   pub readonly text: List<u8>,
   pub readonly policy: Policy,
   pub readonly shortcut: Shortcut?,
+  spaced: List<u8>?,  // the text, if punctuation is split
   line_counts: LineCounts,
 }
   claim is_shortcut_for(@shortcut, @text, @policy)
@@ -35,12 +37,20 @@ pub fn Answer.new(
 ) -> Answer {
   claim result.text == text and result.policy == policy
 
-  shortcut = shortcut_for(text, policy, batch_size)
-  line_counts = LineCounts(text, batch_size)
-  Answer { text, policy, shortcut, line_counts }
+  spaced = if policy.splits_punctuation { some(punctuation.spaced(text)) } else { none }
+  shortcut = shortcut_for(spaced else text, policy, batch_size)
+  line_counts = LineCounts(spaced else text, batch_size)
+  Answer { text, policy, shortcut, spaced, line_counts }
 }
 
-pub fn Answer.line_number(self, at: Size) -> Int { @line_counts.breaks_before(@text, at) + 1 }
+// The shortcut's offsets are in this text, and so are those of the methods below.
+pub fn Answer.as_compared(self) -> [u8] {
+  if @spaced is some(spaced) { spaced[..] } else { @text[..] }
+}
+
+pub fn Answer.line_number(self, at: Size) -> Int {
+  @line_counts.breaks_before(@as_compared(), at) + 1
+}
 
 // This may be too small by up to two batches.
 pub fn Answer.longest_line(self) -> Size { @line_counts.longest_line() }

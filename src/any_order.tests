@@ -1,4 +1,5 @@
 import ./model { Rules }
+import ./punctuation { as_compared }
 import ./samples { Sample, policy_of }
 
 const strict = Policy {}
@@ -80,7 +81,9 @@ test "crowded rows of numbers are paired as the plain comparison pairs them" (
 test "verdicts match the plain comparison" (sample: Sample, rules: Rules, seed: u8) {
   (expected, ordered) = sample.texts()
   output = samples.shuffled(ordered, seed)
-  expect (first_difference(expected, output, policy_of(rules)) is none)
+  policy = policy_of(rules)
+  (wanted, found) = (as_compared(expected.bytes, policy), as_compared(output.bytes, policy))
+  expect (first_difference(wanted, found, policy) is none)
     == model.passes_in_any_order(expected, output, rules)
 }
 

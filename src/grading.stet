@@ -2,16 +2,18 @@
 import ./answers { Answer }
 import ./any_order
 import ./outlines { Outliner }
-import ./batches { Batches, reads_gave }
+import ./batches { reads_gave }
 import ./in_order { Mismatch }
 import ./lines { NumberedLine }
 import ./mistakes { Mistake }
+import ./outputs { Output }
 import ./plain
 import ./policy { Policy }
 import ./proofs/line_facts
 import ./proofs/line_outlines { needs_no_folding }
 import ./proofs/splitting
 import ./line_index { LineIndex }
+import ./punctuation
 import ./scanning
 import ./sequence as sequences
 import ./tallies { GaveUp, Tally }
@@ -29,8 +31,8 @@ fn first_mistake_in_order<E>(
     }
   }
 
-  (expected, policy) = (answer.text[..], answer.policy)
-  var output = Batches(), outliner = Outliner(policy)
+  (expected, policy) = (answer.as_compared(), answer.policy)
+  var output = Output(policy), outliner = Outliner(policy)
   shared = skip_shared(expected, edit output, read_at)
   var matched = shared, later_lines = 0, inexact_batches = 0
   loop {
@@ -59,7 +61,7 @@ fn first_mistake_in_order<E>(
       matched += mismatch.expected_at
 
       // It's no mistake for a batch to run out, if there's another to come.
-      if output.is_last or mismatch.output_at < batch.size {
+      if output.is_last() or mismatch.output_at < batch.size {
         in_answer = Mismatch { ..mismatch, expected_at: matched }
         later_lines += scanning.count_line_breaks(batch[..mismatch.output_at])
         (line, output_line) =
@@ -67,7 +69,7 @@ fn first_mistake_in_order<E>(
         return mistakes.explain(in_answer, expected, batch, line, output_line, policy)
       }
     } else {
-      if output.is_last { return none }
+      if output.is_last() { return none }
       matched = expected.size
     }
 
@@ -79,7 +81,7 @@ fn first_mistake_in_order<E>(
     is_worth_outlining = inexact_batches > 1 and inexact_batches.is_power_of_two()
     if answer.shortcut is some(:sequence(sequence)) and is_worth_outlining {
       var position = sequence.position_of(expected, matched, edit outliner, output.earlier)
-      while not output.is_last and output.current().size <= batches.max_outlined_size {
+      while not output.is_last() and output.current().size <= batches.max_outlined_size {
         invariant is_at_batch(output) and outliner.policy == policy
         invariant sequence.is_after(position, output.earlier)
           and sequence.has_moved_on(matched, output.earlier)
@@ -105,17 +107,17 @@ fn first_mistake_in_order<E>(
 // many bytes came before it.
 fn skip_shared<E>(
   expected: [u8],
-  edit output: Batches,
+  edit output: Output,
   read_at: fn(Size, edit [u8]) -> Size fails E,
 ) -> Size {
   proved require output.is_valid()
-    and not output.is_last
+    and not output.is_last()
     and output.earlier + output.current() == []
   claim if succeeds {
     is_at_batch(output) and result <= expected.size and output.earlier == expected[..result]
   }
 
-  claim if succeeds and not output.is_last {
+  claim if succeeds and not output.is_last() {
     not (output.earlier + output.current()).is_prefix_of(expected)
   }
 
@@ -132,7 +134,7 @@ fn skip_shared<E>(
       and plain.is_line_start(expected, shared)
 
     output.advance(read_at)
-    if output.is_last or not scanning.starts_with(expected[shared..], output.current()) {
+    if output.is_last() or not scanning.starts_with(expected[shared..], output.current()) {
       return shared
     }
 
@@ -155,14 +157,14 @@ fn first_mistake_in_any_order<E>(
     }
   }
 
-  (expected, policy) = (answer.text[..], answer.policy)
+  (expected, policy) = (answer.as_compared(), answer.policy)
   proof line_facts.order_can_stay(expected, expected, policy)
-  if is_exact(expected, read_at) { return none }
+  if is_exact(answer.text, read_at) { return none }
   if answer.shortcut is some(:index(index)) {
     { return look_up_lines(answer, index, read_at) } catch GaveUp(_) {}
   }
 
-  output = batches.read_all(read_at)
+  output = punctuation.as_compared(batches.read_all(read_at), policy)
   difference = try any_order.first_difference(expected, output, policy)
   mistakes.explain_any_order(difference, expected, output, policy)
 }
@@ -182,12 +184,13 @@ fn look_up_lines<E>(
     }
   }
 
-  var output = Batches(), tally = Tally(index), ends_with_break = false
-  while not output.is_last {
+  expected = answer.as_compared()
+  var output = Output(answer.policy), tally = Tally(index), ends_with_break = false
+  while not output.is_last() {
     invariant output.is_valid()
-      and has_tallied(tally, index, answer.text, output.earlier + output.current())
+      and has_tallied(tally, index, expected, output.earlier + output.current())
     invariant ends_with_break == ((output.earlier + output.current()).last() == '\n')
-    invariant output.is_last or ends_with_break or (output.earlier + output.current()).size == 0
+    invariant output.is_last() or ends_with_break or (output.earlier + output.current()).size == 0
     invariant every text: List<u8> {
       if reads_gave(text) { output.is_reading(text) }
     }
@@ -196,7 +199,7 @@ fn look_up_lines<E>(
     batch = output.current()
     if batch.is_empty() { break }
     if batch.size > batches.max_outlined_size { fail GaveUp {} }
-    tally.add(index, answer.text, batch, proof_only(plain.lines_of(output.earlier, index.policy)))
+    tally.add(index, expected, batch, proof_only(plain.lines_of(output.earlier, index.policy)))
     proof line_facts.joins_lines(output.earlier, batch, index.policy)
     ends_with_break = batch.ends_with("\n")
   }
@@ -207,16 +210,16 @@ fn look_up_lines<E>(
   }
 
   proof tallies.full_tally_pairs(tally, index, plain.lines_of(whole, index.policy))
-  ends_well = answer.policy.ignores_spacing or ends_with_break == answer.text.ends_with("\n")
+  ends_well = answer.policy.ignores_spacing or ends_with_break == expected.ends_with("\n")
   first_missing = tally.first_missing(index).map(start => {
-    NumberedLine { text: lines.line_at(answer.text, start), number: answer.line_number(start) }
+    NumberedLine { text: lines.line_at(expected, start), number: answer.line_number(start) }
   })
 
-  match (first_missing, tally.first_left_over(index, answer.text, read_at)) {
+  match (first_missing, tally.first_left_over(index, expected, read_at)) {
     (some(missing), extra) => mistakes.explain_missing_line(missing, extra, answer.policy)
-    (none, some(extra)) => mistakes.explain_extra_line(extra)
+    (none, some(extra)) => mistakes.explain_extra_line(extra, answer.policy)
     (none, none) if ends_well => none
-    (none, none) => mistakes.explain_last_line_break(answer.text)
+    (none, none) => mistakes.explain_last_line_break(expected)
   }
 }
 
@@ -225,9 +228,9 @@ fn is_exact<E>(expected: [u8], read_at: fn(Size, edit [u8]) -> Size fails E) -> 
     if succeeds and reads_gave(text) { result == (text == expected) }
   }
 
-  var output = Batches()
+  var output = Output(Policy {})
   shared = skip_shared(expected, edit output, read_at)
-  output.is_last and expected[shared..] == output.current()
+  output.is_last() and expected[shared..] == output.current()
 }
 
 // Returns none if the output passes. `read_at` is as for `Batches.advance`, except that it's asked

@@ -1,5 +1,5 @@
 import ./model { Rules }
-import ./samples { Piece, Sample, policy_of }
+import ./samples { Piece, Sample, Scrap, policy_of }
 import ./tables
 import ./untuned { plain_mistake }
 
@@ -299,4 +299,97 @@ test "what the index can't decide is left to the plain comparison" {
 
   expect look_up(expected, output, policy) fails GaveUp {}
   expect grade(expected, output, policy) == plain_mistake(expected, output, policy)
+}
+
+const split = Policy { splits_punctuation: true }
+
+fn with_split(rules: Rules) -> Rules { Rules { ..rules, splits_punctuation: true } }
+
+test "split tokens are numbered, and the gaps between them are described as written" {
+  (output, message) = each(
+    ("a =1, 2m\n", `token 2: expected no space, but found 1 space`),
+    ("a=1,2m\n", `token 5: expected 1 space, but found no space`),
+    ("a=1, 2\tm\n", `token 6: expected no space, but found "\t"`),
+    ("  a=1, 2m\n", `token 1: expected no space, but found 2 spaces`),
+    ("a=1, 2m \n", `token 7: expected "\n", but found " \n"`),
+    ("a=1, 2m", `token 7: expected "\n", but found the end of the output`),
+  )
+
+  expect hint("a=1, 2m\n", output, split) == "line 1, {message} (spacing matters)"
+}
+
+test "split lines are quoted as written" {
+  any_order = Policy { ..split, ignores_line_order: true }
+  expect hint("a\n", "a\n f(x), 2m.\n", split)
+    == `after the last line: expected the output to end, but found " f(x), 2m."`
+  expect hint("a=1\n", "", any_order) == `line 1: "a=1" is missing`
+  expect hint("a=1\n", "a=1\nb= 2\n", any_order)
+    == `after the last line: "b= 2" is left over [output line 2]`
+  long = "1,".repeat(30)
+  for output in ["{long}3,{long}", "{long} 2,{long}", "{long}2"] {
+    expect hint("{long}2,{long}", output, any_order)
+      == hint("{long}2,{long}", output, Policy { ignores_line_order: true })
+  }
+}
+
+test "splitting changes no hint where there's nothing to cut" (sample: Sample, rules: Rules) {
+  (answer, printed) = sample.texts()
+  (expected, output) = (punctuation.spaced(answer), punctuation.spaced(printed))
+  for policy in both_orders(with_split(rules)) {
+    expect grade(expected, output, policy)
+      == grade(expected, output, Policy { ..policy, splits_punctuation: false })
+  }
+}
+
+test "the first mistake among split tokens is where the plain comparison finds it" (
+  before: List<Scrap>,
+  after: List<Scrap>,
+  rules: Rules,
+  piece_size: PieceSize,
+) {
+  // Scraps can make exponents that are too large for the model's arithmetic.
+  exact = Rules { ..with_split(rules), errors: none }
+  (policy, expected) = (policy_of(exact), samples.joined(before + after))
+  for slip in Scrap.all {
+    output = samples.joined(before + [slip] + after)
+    expect verdict(expected, output, policy, piece_size) == model.in_order(expected, output, exact)
+    expect verdict(output, expected, policy, piece_size) == model.in_order(output, expected, exact)
+  }
+}
+
+test "spaces around a mark other than a sign never decide a verdict" (
+  before: List<Scrap>,
+  after: List<Scrap>,
+  slip: Scrap?,
+  rules: Rules,
+  choice: u8,
+) {
+  marks = model.marks.char_list().filter(mark => mark is not '+' | '-')
+  (start, mark, end) =
+    (samples.joined(before), marks[Int(choice) % marks.size], samples.joined(after))
+  texts = ["{mark}", " {mark}", "{mark}\t", "  {mark} "].map(middle => start + middle + end)
+  stray = slip?.text else ""
+  for policy in both_orders(Rules { ..with_split(rules), ignores_spacing: true }) {
+    is_right = slip is none or passes(texts[0], texts[0] + stray, policy)
+    for expected in texts {
+      expect texts.all(output => passes(expected, output + stray, policy) == is_right)
+    }
+  }
+}
+
+test "splitting keeps the pass of a text in another case" (scraps: List<Scrap>, rules: Rules) {
+  expected = samples.joined(scraps)
+  for policy in both_orders(Rules { ..with_split(rules), ignores_case: true }) {
+    expect passes(expected, expected.replace("k", "\u{212a}").upper_ascii(), policy)
+  }
+}
+
+test "a missing or extra mark, or a wrong whole number beside one, always fails" (rules: Rules) {
+  for policy in both_orders(with_split(rules)) {
+    for mark in model.marks.chars {
+      (bare, marked) = ("1.5 x", "1.5{mark} x")
+      expect not passes(bare, marked, policy) and not passes(marked, bare, policy)
+      expect not passes("n{mark}100000000000000000001m", "n{mark}100000000000000000002m", policy)
+    }
+  }
 }

@@ -1,4 +1,5 @@
 import ./model { Rules }
+import ./punctuation { as_compared }
 import ./samples { Sample }
 
 const any_spacing = Policy { ignores_spacing: true }
@@ -30,6 +31,8 @@ test "ignoring spacing doesn't let tokens join, split or leave their lines" {
 
 test "verdicts match the plain comparison" (sample: Sample, rules: Rules) {
   (expected, output) = sample.texts()
-  expect (kind_of(expected, output, samples.policy_of(rules)) is none)
+  policy = samples.policy_of(rules)
+  (wanted, found) = (as_compared(expected.bytes, policy), as_compared(output.bytes, policy))
+  expect (first_mismatch(wanted, found, policy) is none)
     == (model.in_order(expected, output, rules) == :passes)
 }

@@ -1,10 +1,12 @@
-// Turns a mismatch into a place in the answer and a hint for the student.
+// Turns a mismatch into a place in the answer and a hint for the student. It takes the texts as
+// they were compared, and quotes them as they were written.
 import unicode
 import ./any_order { Difference }
 import ./in_order { Mismatch }
 import ./lines { NumberedLine }
 import ./numbers { Number }
 import ./policy { Policy }
+import ./punctuation
 import ./quoting { quote }
 import ./scanning
 import ./tokens
@@ -42,9 +44,20 @@ fn first_token(text: [u8]) -> [u8] {
 
 fn first_line(text: [u8]) -> [u8] { text[..text.find_or_end('\n')] }
 
-// Describes the white space at the start of `text`, as far as the end of its line.
-fn describe_gap(text: [u8]) -> Text {
+fn quote_line(line: [u8], policy: Policy, focus: Size = 0) -> Text {
+  if not policy.splits_punctuation { return quote(line, focus) }
+  quote(punctuation.unspaced(line), punctuation.unspaced_offset(line, focus))
+}
+
+// The blanks that were written at the start of `text`.
+fn first_gap(text: [u8], policy: Policy) -> [u8] {
   end = scanning.blanks_end(text, 0)
+  text[..end - Int(policy.splits_punctuation and end > 0 and punctuation.is_added(text, end - 1))]
+}
+
+// Describes the white space at the start of `text`, as far as the end of its line.
+fn describe_gap(text: [u8], policy: Policy) -> Text {
+  end = first_gap(text, policy).size
   if text.is_empty() {
     "the end of the output"
   } else if text.get(end) == '\n' {
@@ -96,7 +109,10 @@ fn line_focus(expected: [u8], found: [u8], policy: Policy) -> (Size, Size) {
   Mismatch { kind, expected_at, output_at } = in_order.first_mismatch(expected, found, policy)
     else panic("two lines that match aren't both left without a partner")
   if kind == :spacing {
-    shared = scanning.shared_prefix(expected[expected_at..], found[output_at..])
+    shared = scanning.shared_prefix(
+      first_gap(expected[expected_at..], policy),
+      first_gap(found[output_at..], policy),
+    )
     return (expected_at + shared, output_at + shared)
   }
 
@@ -128,8 +144,9 @@ pub fn explain(
     :missing_token => "expected {quote(first_token(wanted))}, but the line ends"
     :ended_early => "expected {quote(first_token(wanted))}, but the output ends"
     :extra_token => "expected the line to end, but found {quote(first_token(found))}"
-    :extra_line => "expected the output to end, but found {quote(first_line(found))}"
-    :spacing => "expected {describe_gap(wanted)}, but found {describe_gap(found)} (spacing matters)"
+    :extra_line => "expected the output to end, but found {quote_line(first_line(found), policy)}"
+    :spacing => "expected {describe_gap(wanted, policy)}, "
+      + "but found {describe_gap(found, policy)} (spacing matters)"
   }
 
   is_past_end = wanted.is_empty() and expected.last() is none | some('\n')
@@ -156,18 +173,18 @@ pub fn explain_missing_line(
   policy: Policy,
 ) -> Mistake {
   place: Place = :line(missing.number)
-  found = extra else return Mistake { place, hint: "{quote(missing.text)} is missing" }
+  found = extra else return Mistake { place, hint: "{quote_line(missing.text, policy)} is missing" }
   (missing_at, found_at) = line_focus(missing.text, found.text, policy)
-  hint = "{quote(missing.text, missing_at)} is missing, and {left_over(found, found_at)}"
+  hint = "{quote_line(missing.text, policy, missing_at)} is missing, and {left_over(found, policy, found_at)}"
   Mistake { place, hint }
 }
 
-pub fn explain_extra_line(extra: NumberedLine) -> Mistake {
-  Mistake { place: :past_end, hint: left_over(extra, 0) }
+pub fn explain_extra_line(extra: NumberedLine, policy: Policy) -> Mistake {
+  Mistake { place: :past_end, hint: left_over(extra, policy, 0) }
 }
 
-fn left_over(extra: NumberedLine, focus: Size) -> Text {
-  "{quote(extra.text, focus)} is left over [output line {extra.number}]"
+fn left_over(extra: NumberedLine, policy: Policy, focus: Size) -> Text {
+  "{quote_line(extra.text, policy, focus)} is left over [output line {extra.number}]"
 }
 
 pub fn explain_last_line_break(expected: [u8]) -> Mistake {
@@ -187,7 +204,7 @@ pub fn explain_any_order(
       extra.map(number => numbered_line(output, number)),
       policy,
     )
-    :extra_line(extra) => explain_extra_line(numbered_line(output, extra))
+    :extra_line(extra) => explain_extra_line(numbered_line(output, extra), policy)
     :last_line_break => explain_last_line_break(expected)
   }
 }

@@ -4,7 +4,12 @@ import big { Integer }
 import unicode
 
 // A policy. `errors` has the absolute and the relative error, as the teacher wrote them.
-pub data Rules { ignores_spacing: Bool, ignores_case: Bool, errors: (ErrorSize, ErrorSize)? }
+pub data Rules {
+  ignores_spacing: Bool,
+  ignores_case: Bool,
+  splits_punctuation: Bool = false,
+  errors: (ErrorSize, ErrorSize)?,
+}
 
 pub table ErrorSize | text: Str {
   zero              | "0"
@@ -70,7 +75,21 @@ pub fn cut_run(run: Str) -> List<Text> {
 // `gaps` has the white space before each token, and then what's left after the last one.
 pub data Line { number: Int, tokens: List<Text>, gaps: List<Text> }
 
-fn split_line(number: Int, text: Str) -> Line {
+// The tokens of one run have empty gaps between them.
+fn Line.with_runs_cut(self) -> Line {
+  var line = Line { number: @number, tokens: [], gaps: [] }
+  for index, run in @tokens {
+    for place, token in cut_run(run) {
+      line.gaps.push(if place == 0 { @gaps[index] } else { "" })
+      line.tokens.push(token)
+    }
+  }
+
+  line.gaps.push(@gaps[@tokens.size])
+  line
+}
+
+fn split_line(number: Int, text: Str, rules: Rules) -> Line {
   var line = Line { number, tokens: [], gaps: [""] }, is_in_token = false
   for char in text.chars {
     if Int(char) is 9..=13 | 32 {
@@ -87,7 +106,7 @@ fn split_line(number: Int, text: Str) -> Line {
     }
   }
 
-  line
+  if rules.splits_punctuation { line.with_runs_cut() } else { line }
 }
 
 // Each line keeps its line break. What follows the last line break is a line too, even if empty.
@@ -97,6 +116,7 @@ fn split_lines(text: Str, rules: Rules) -> List<Line> {
     split_line(
       index + 1,
       if index + 1 < parts.size { "{parts[index]}\n" } else { "{parts[index]}" },
+      rules,
     )
   })
 
@@ -177,7 +197,7 @@ pub fn in_order(expected: Str, output: Str, rules: Rules) -> Verdict {
 // Here a line doesn't keep its line break, since any of them may come last.
 fn movable_lines(text: Str, rules: Rules) -> List<Line> {
   if text.is_empty() { return [] }
-  lines = text.trim_suffix("\n").split('\n').map(line => split_line(0, line))
+  lines = text.trim_suffix("\n").split('\n').map(line => split_line(0, line, rules))
   lines.filter(line => not (rules.ignores_spacing and line.tokens.is_empty()))
 }
 

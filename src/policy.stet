@@ -6,11 +6,12 @@ pub data Policy {
   ignores_spacing: Bool = false,
   ignores_case: Bool = false,
   ignores_line_order: Bool = false,
+  splits_punctuation: Bool = false,
   tolerance: Tolerance? = none,
 }
 
 pub table Problem | message: Str {
-  unknown_rule    | "expected 'ignore spacing', 'ignore case', 'ignore line order', 'absolute error N' or 'relative error N'"
+  unknown_rule    | "expected 'ignore spacing', 'ignore case', 'ignore line order', 'split punctuation', 'absolute error N' or 'relative error N'"
   invalid_limit   | "an error has to be a number from 0 up, with at most 18 significant digits"
   repeated_rule   | "this rule was given on an earlier line"
 }
@@ -22,6 +23,7 @@ fn Policy.add_rule(edit self, words: [Str]) {
     ["ignore", "spacing"] => @ignores_spacing = true
     ["ignore", "case"] => @ignores_case = true
     ["ignore", "line", "order"] => @ignores_line_order = true
+    ["split", "punctuation"] => @splits_punctuation = true
     ["absolute" | "relative", "error", size] => {
       limit = numbers.parse_limit(size) else fail Problem.invalid_limit
       var tolerance = @tolerance else Tolerance {}

@@ -5,6 +5,7 @@ test "an empty policy excuses nothing" {
 test "each rule excuses one thing" {
   expect Policy.parse("ignore spacing") == Policy { ignores_spacing: true }
   expect Policy.parse("ignore line order") == Policy { ignores_line_order: true }
+  expect Policy.parse("split punctuation") == Policy { splits_punctuation: true }
   expect Policy.parse("  ignore\tcase  # YES or yes\r\n") == Policy { ignores_case: true }
 }
 
@@ -29,4 +30,13 @@ test "an error that's invalid or given twice is refused" {
     line_number: 2,
     problem: :repeated_rule,
   }
+}
+
+test "split punctuation can't be given twice, and is listed among the rules" {
+  expect Policy.parse("split punctuation\nsplit  punctuation") fails InvalidPolicy {
+    line_number: 2,
+    problem: :repeated_rule,
+  }
+
+  expect Problem.unknown_rule.message.contains("'split punctuation'")
 }

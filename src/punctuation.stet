@@ -3,6 +3,7 @@
 // The comparisons then need no other change. Every gap before a token grows by the same one space,
 // even an empty one, so two gaps still match just if they did as written.
 import ./numbers { Number }
+import ./policy { Policy }
 import ./scanning
 
 // White space, and the marks that are ASCII.
@@ -50,24 +51,24 @@ inline fn unit_start(word: [u8]) -> Size {
   if 0 < start < word.size and is_number(word[..start]) { start } else { word.size }
 }
 
-inline fn add_token(edit spaced: List<u8>, token: [u8]) {
+inline fn add_token(edit done: List<u8>, token: [u8]) {
   if token.is_empty() { return }
-  spaced.push(' ')
-  spaced.extend(token)
+  done.push(' ')
+  done.extend(token)
 }
 
-inline fn add_piece(edit spaced: List<u8>, piece: [u8]) {
+inline fn add_piece(edit done: List<u8>, piece: [u8]) {
   word = piece[..stops_start(piece)]
   unit = unit_start(word)
-  add_token(edit spaced, word[..unit])
-  add_token(edit spaced, word[unit..])
-  for _ in word.size..piece.size { add_token(edit spaced, ".") }
+  add_token(edit done, word[..unit])
+  add_token(edit done, word[unit..])
+  for _ in word.size..piece.size { add_token(edit done, ".") }
 }
 
-// Replaces `spaced` with a text's whole lines, with a space added before each token.
-pub fn write_spaced(text: [u8], edit spaced: List<u8>) {
-  spaced.clear()
-  var start: Size = 0, at: Size = 0
+// Takes whole lines, and adds a space before each token.
+pub fn spaced(text: [u8]) -> List<u8> {
+  var done = List<u8>(), start: Size = 0, at: Size = 0
+  done.reserve_exact(2 * text.size)
   while at < text.size {
     size = divider_size(text[start..at], text[at..])
     if size == 0 {
@@ -75,27 +76,39 @@ pub fn write_spaced(text: [u8], edit spaced: List<u8>) {
       continue
     }
 
-    add_piece(edit spaced, text[start..at])
-    if not scanning.is_space(text[at]) { spaced.push(' ') }
-    spaced.extend(text[at..at + size])
+    add_piece(edit done, text[start..at])
+    if not scanning.is_space(text[at]) { done.push(' ') }
+    done.extend(text[at..at + size])
     at += size
     start = at
   }
 
-  add_piece(edit spaced, text[start..])
+  add_piece(edit done, text[start..])
+  done
 }
 
-fn is_added(spaced: [u8], at: Size) -> Bool {
-  spaced[at] == ' ' and spaced.get(at + 1) is some(next) and not scanning.is_space(next)
+pub fn as_compared(take text: List<u8>, policy: Policy) -> List<u8> {
+  if policy.splits_punctuation { spaced(text) } else { text }
 }
 
-// Takes the added spaces out of any part of a spaced text that doesn't end with one.
-fn unspaced(spaced: [u8]) -> List<u8> {
-  var text = List<u8>()
-  text.reserve_exact(spaced.size)
-  for at, byte in spaced {
-    if not is_added(spaced, at) { text.push(byte) }
+pub fn is_added(text: [u8], at: Size) -> Bool {
+  text[at] == ' ' and text.get(at + 1) is some(next) and not scanning.is_space(next)
+}
+
+// Undoes `spaced`, for any part of a text that doesn't end just before a token.
+pub fn unspaced(text: [u8]) -> List<u8> {
+  var written = List<u8>()
+  written.reserve_exact(text.size)
+  for at, byte in text {
+    if not is_added(text, at) { written.push(byte) }
   }
 
-  text
+  written
+}
+
+// Turns an offset in `text` into one in `unspaced(text)`.
+pub fn unspaced_offset(text: [u8], offset: Size) -> Size {
+  var kept: Size = 0
+  for at in 0..offset { kept += Int(not is_added(text, at)) }
+  kept
 }

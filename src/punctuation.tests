@@ -1,12 +1,6 @@
 import ./model
 import ./samples { Scrap }
 
-fn spaced(text: [u8]) -> List<u8> {
-  var result = List<u8>()
-  write_spaced(text, edit result)
-  result
-}
-
 fn tokens(text: Str) -> List<Text> { spaced(text).words().map(word => word.utf8_lossy()) }
 
 fn model_tokens(text: Str) -> List<Text> { text.words().list().flat_map(run => model.cut_run(run)) }

@@ -2,10 +2,10 @@
 // that a hint calls left over, just as `any_order` would. That pairs each shape of line separately,
 // so only lines of the rivals' own shape have to be kept.
 import ./any_order
-import ./batches { Batches }
 import ./close_lines
 import ./in_order
 import ./lines { NumberedLine }
+import ./outputs { Output }
 import ./policy { Policy }
 import ./scanning
 
@@ -47,9 +47,9 @@ pub fn first_left_over<E>(
   copies: Size,
   read_at: fn(Size, edit [u8]) -> Size fails E,
 ) -> NumberedLine? {
-  var shape = List<u8>(), output = Batches(), found = Selection {}, wanted = Selection {}
+  var shape = List<u8>(), output = Output(policy), found = Selection {}, wanted = Selection {}
   write_shape(contested, policy, edit shape)
-  while not output.is_last {
+  while not output.is_last() {
     output.advance(read_at)
     found.add(output.current(), shape, policy)
   }

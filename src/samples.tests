@@ -7,6 +7,7 @@ pub fn policy_of(rules: Rules) -> Policy {
   var text = ""
   if rules.ignores_spacing { text += "ignore spacing\n" }
   if rules.ignores_case { text += "ignore case\n" }
+  if rules.splits_punctuation { text += "split punctuation\n" }
   if rules.errors is some((absolute, relative)) {
     text += "absolute error {absolute.text}\nrelative error {relative.text}\n"
   }
@@ -23,6 +24,7 @@ pub fn loosened(left: Rules, right: Rules) -> Rules {
   Rules {
     ignores_spacing: left.ignores_spacing or right.ignores_spacing,
     ignores_case: left.ignores_case or right.ignores_case,
+    splits_punctuation: left.splits_punctuation or right.splits_punctuation,
     errors: match (left.errors, right.errors) {
       (some(first), some(second)) => (larger(first.0, second.0), larger(first.1, second.1))
       else => left.errors else right.errors
@@ -42,6 +44,10 @@ pub table Piece | usual: Str                            | variant: Str {
   high          | " 1.1\n"                              | " 12E-1\n"
   whole         | " 1\n"                                | " 01.0\n"
   negative      | " -5.0 "                              | " -5.5 "
+  mark          | ","                                   | " , "
+  labeled       | "x=1.0;"                              | "X=1.1;"
+  list          | "[1, -2]"                             | "[1,-2.0]"
+  unit          | " 2.50°C."                            | " 2.5°c."
   long_whole    | " 100000000000000000001 "             | " 100000000000000000002 "
   long_word     | "abcdefghijklmnopqrstuvwxyzabcdefghi" | "abcdefghijklmnopqrstuvwxyzabcdefghI"
   long_gap      | "                                   " | "                                  "

@@ -1,8 +1,7 @@
 import ./samples { Scrap }
 
 fn tokens_in(text: [u8]) -> Size {
-  var spaced = List<u8>()
-  punctuation.write_spaced(text, edit spaced)
+  spaced = punctuation.spaced(text)
   spaced.split_in(scanning.white_space).list().count(token => not token.is_empty())
 }
 

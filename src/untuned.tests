@@ -3,8 +3,11 @@ import ./any_order
 import ./in_order
 import ./mistakes { Mistake }
 import ./policy { Policy }
+import ./punctuation
 
-pub fn plain_mistake(expected: [u8], output: [u8], policy: Policy) -> Mistake? {
+pub fn plain_mistake(answer: [u8], printed: [u8], policy: Policy) -> Mistake? {
+  expected = punctuation.as_compared(answer, policy)
+  output = punctuation.as_compared(printed, policy)
   if policy.ignores_line_order {
     difference = try any_order.first_difference(expected, output, policy)
     return mistakes.explain_any_order(difference, expected, output, policy)

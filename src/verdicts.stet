@@ -21,7 +21,9 @@ pub fn within_limit<E: Copy>(
   comparison: concurrent fn() -> Verdict fails E,
 ) -> Verdict {
   // Even an exact match is read a whole line at a time, into a buffer that's copied as it doubles.
-  limits = tasks.Limits { memory: memory + 3 * answer.longest_line() }
+  // Splitting its punctuation may take twice the line's size again.
+  copies = if answer.policy.splits_punctuation { 5 } else { 3 }
+  limits = tasks.Limits { memory: memory + copies * answer.longest_line() }
   tasks.isolated(limits, comparison) catch tasks.StopReport { reason: :memory, .. } {
     fail TooLarge {}
   }

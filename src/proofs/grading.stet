@@ -1,9 +1,9 @@
 part of grading
 
-spec fn is_at_batch(output: Batches) -> Bool {
+spec fn is_at_batch(output: Output) -> Bool {
   output.is_valid()
     and plain.is_line_start(output.earlier, output.earlier.size)
-    and (output.is_last or output.current().last() == '\n')
+    and (output.is_last() or output.current().last() == '\n')
 }
 
 // Whether an output's `earlier` lines match the answer as far as `matched`.
@@ -16,13 +16,13 @@ spec fn has_matched(expected: [u8], matched: Int, earlier: [u8], policy: Policy)
 spec fn batch_decides(
   expected: [u8],
   matched: Int,
-  output: Batches,
+  output: Output,
   text: [u8],
   policy: Policy,
 ) -> Bool {
   require 0 <= matched <= expected.size, output.is_valid()
 
-  if output.is_last {
+  if output.is_last() {
     plain.passes(expected, text, policy)
       == plain.passes(expected[matched..], output.current(), policy)
   } else {
@@ -40,7 +40,7 @@ proof fn drops_match(expected: [u8], matched: Int, earlier: [u8], rest: [u8], po
   splitting.cuts_lines(earlier + rest, earlier.size, policy)
 }
 
-proof fn takes_batch(expected: [u8], matched: Int, output: Batches, text: [u8], policy: Policy) {
+proof fn takes_batch(expected: [u8], matched: Int, output: Output, text: [u8], policy: Policy) {
   require is_at_batch(output),
     output.is_reading(text),
     has_matched(expected, matched, output.earlier, policy)
