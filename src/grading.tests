@@ -318,6 +318,29 @@ test "split tokens are numbered, and the gaps between them are described as writ
   expect hint("a=1, 2m\n", output, split) == "line 1, {message} (spacing matters)"
 }
 
+test "a hint adds the run that the expected token was cut from" {
+  (output, message) = each(
+    ("g(1) y\n", `token 1: expected "f" in "f(1)", but found "g"`),
+    ("f(1\n", `token 4: expected ")" in "f(1)", but the line ends`),
+    ("f(", `token 3: expected "1" in "f(1)", but the output ends`),
+    ("", `token 1: expected "f" in "f(1)", but the output ends`),
+    ("f(1) x=\n", `token 5: expected "y", but found "x"`),
+    ("f(1) y 2M", `token 7: expected "m" in "2m", but found "M" (letter case matters)`),
+    ("f(1) y 2m;a", `token 8: expected the line to end, but found ";"`),
+  )
+
+  policy = Policy { ..split, ignores_spacing: each(false, true) }
+  expect hint("f(1) y 2m", output, policy) == "line 1, {message}"
+}
+
+test "a long run is shortened around the mistake, and shown safely" {
+  (long, shown) = ("1,".repeat(100), "1,".repeat(9))
+  expect hint("{long}555,{long}", "{long}556,{long}", split)
+    == "line 1, token 201: expected \"555\" in ...\"{shown}555,{shown}\"..., but found \"556\""
+  expect hint("\u{1b}[2J", "\u{1b}[3J", split)
+    == `line 1, token 3: expected "2" in "\u001b[2J", but found "3"`
+}
+
 test "split lines are quoted as written" {
   any_order = Policy { ..split, ignores_line_order: true }
   expect hint("a\n", "a\n f(x), 2m.\n", split)

@@ -220,3 +220,103 @@ test "whole reports are the same as with no shortcuts" (seed: u32, is_long: Bool
     }
   })
 }
+
+test "class grades and groups by split tokens" with scenarios {
+  scenarios.run(main, autostart: false, () => {
+    write_file("a/stats.out", "Sorted: [1, 2, 4]\nn=3, mean=2.333, sd=1.528\nThe area is 78.54.\n")
+    write_file(
+      "a/stats.policy",
+      "split punctuation\nignore spacing\nabsolute error 0.01\nignore case\n",
+    )
+    write_file(
+      "c/ann/stats.out",
+      "sorted : [1,2,4]\n"
+        + "N = 3, mean = 2.3333333333333335, sd = 1.5275\n"
+        + "The area is 78.53981633974483.\n",
+    )
+    write_file("c/bob/stats.out", "Sorted: [1, 2, 4]\nn=3, mean=2, sd=1.528\nThe area is 78.54.\n")
+    write_file(
+      "c/cy/stats.out",
+      "Sorted:[1,2,4]\nn = 3 , mean = 3.5 , sd = 1.528\nThe area is 78.54.\n",
+    )
+    write_file("c/dee/stats.out", "Sorted: [1,2,4\nn=3, mean=2.333, sd=1.528\nThe area is 78.54.\n")
+    write_file(
+      "c/eve/stats.out",
+      "Sorted: [1, 2, 4]\nn=3, mean=2.3333, sd=1.528\nThe area is 31.42.\n",
+    )
+    stdout = """
+      stats: 1 of 5 passed
+        ann  pass
+        bob  FAIL  line 2, token 7: expected "2.333" in "mean=2.333,", but found "2" (not close enough)
+        cy   FAIL  line 2, token 7: expected "2.333" in "mean=2.333,", but found "3.5" (not close enough)
+        dee  FAIL  line 1, token 9: expected "]" in "4]", but the line ends
+        eve  FAIL  line 3, token 4: expected "78.54" in "78.54.", but found "31.42" (not close enough)
+
+        First went wrong
+          line 2, token 7  2 students  bob, cy
+          line 1, token 9  1 student   dee
+          line 3, token 4  1 student   eve
+
+      Exercises passed
+        ann  1 of 1
+        bob  0 of 1
+        cy   0 of 1
+        dee  0 of 1
+        eve  0 of 1
+
+      """
+    expect run_command("class a c") == CommandResult { exit_code: 1, stdout }
+  })
+}
+
+test "check grades by split tokens, if the policy says so" with scenarios {
+  loose = "split punctuation\nignore spacing\nabsolute error 0.01\n"
+  (policy, answer, input, verdict) = each(
+    (
+      loose,
+      "5-3=2\n1->2->3\nx=-1.50e-3, t=21.5°C, d=12.50cm.\n£3.20 (4.0%)\nDone...\n",
+      "5 - 3 = 2\n1 -> 2 -> 3\nx = -0.0015, t = 21.51 °C, d = 12.5 cm .\n£ 3.2 ( 4 % )\nDone ...\n",
+      "pass",
+    ),
+    (loose, "5 - 3 = 2\n", "5 -3=2\n", `FAIL  line 1, token 2: expected "-", but found "-3"`),
+    (
+      "split punctuation\nabsolute error 0.01\n",
+      "(1.50, 2.25) n=3\n",
+      "(1.5, 2.251) n = 3\n",
+      `FAIL  line 1, token 7: expected no space, but found 1 space (spacing matters)`,
+    ),
+    (
+      "split punctuation\nrelative error 1e-6\n",
+      "fact(25)=15511210043330985984000000;\n",
+      "fact(25)=15511210043330986055303168;\n",
+      `FAIL  line 1, token 6: expected "15511210043330985984000000" in "fact(25)=15511210043330985984000000;", but found "15511210043330986055303168" (whole numbers have to be exact)`,
+    ),
+    (
+      "split punctuation\nignore spacing\nabsolute error 0.01\nignore line order\n",
+      "(1.50, 2.25)\n(1.52, 2.25)\n(3.00, -4.00)\n",
+      "(3,-4.004)\n(1.51,2.25)\n(1.49,2.25)\n",
+      "pass",
+    ),
+    (
+      loose,
+      "version=1.20.3\n",
+      "version = 1.21.3\n",
+      `FAIL  line 1, token 3: expected "1.20.3" in "version=1.20.3", but found "1.21.3"`,
+    ),
+    (
+      "ignore spacing\nabsolute error 0.01\n",
+      "n=3, mean=2.333, sd=1.528\n",
+      "n=3, mean=2.3333, sd=1.528\n",
+      `FAIL  line 1, token 2: expected "mean=2.333,", but found "mean=2.3333,"`,
+    ),
+  )
+
+  scenarios.run(main, autostart: false, () => {
+    write_file("a/x.out", answer)
+    write_file("a/x.policy", policy)
+    write_file("mine", input)
+    wanted = CommandResult { exit_code: u8(verdict != "pass"), stdout: "{verdict}\n" }
+    expect run_command("check a x", input: input) == wanted
+    expect run_command("check a x mine") == wanted
+  })
+}

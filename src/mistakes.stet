@@ -44,7 +44,7 @@ fn first_token(text: [u8]) -> [u8] {
 
 fn first_line(text: [u8]) -> [u8] { text[..text.find_or_end('\n')] }
 
-fn quote_line(line: [u8], policy: Policy, focus: Size = 0) -> Text {
+fn quote_written(line: [u8], policy: Policy, focus: Size = 0) -> Text {
   if not policy.splits_punctuation { return quote(line, focus) }
   quote(punctuation.unspaced(line), punctuation.unspaced_offset(line, focus))
 }
@@ -122,9 +122,22 @@ fn line_focus(expected: [u8], found: [u8], policy: Policy) -> (Size, Size) {
   (left + focus.0, right + focus.1)
 }
 
-fn wrong_token_hint(expected: [u8], found: [u8], policy: Policy) -> Text {
+// Quotes the answer's next token from `at`, and any longer run that it was cut from.
+fn quote_token(answer: [u8], at: Size, policy: Policy, focus: Size = 0) -> Text {
+  token = first_token(answer[at..])
+  quoted = quote(token, focus)
+  if not policy.splits_punctuation { return quoted }
+  start = scanning.blanks_end(answer, at)
+  (from, to) = punctuation.run_around(answer, start)
+  if to - from == token.size { return quoted }
+  "{quoted} in {quote_written(answer[from..to], policy, start - from + focus)}"
+}
+
+fn wrong_token_hint(answer: [u8], at: Size, found: [u8], policy: Policy) -> Text {
+  expected = first_token(answer[at..])
   (expected_at, found_at) = token_focus(expected, found, policy)
-  hint = "expected {quote(expected, expected_at)}, but found {quote(found, found_at)}"
+  hint =
+    "expected {quote_token(answer, at, policy, expected_at)}, but found {quote(found, found_at)}"
   if diagnose(expected, found, policy) is some(diagnosis) { "{hint} ({diagnosis})" } else { hint }
 }
 
@@ -137,14 +150,16 @@ pub fn explain(
   output_line: Int,
   policy: Policy,
 ) -> Mistake {
-  wanted = expected[mismatch.expected_at..]
+  at = mismatch.expected_at
+  wanted = expected[at..]
   found = output[mismatch.output_at..]
   hint = match mismatch.kind {
-    :wrong_token => wrong_token_hint(first_token(wanted), first_token(found), policy)
-    :missing_token => "expected {quote(first_token(wanted))}, but the line ends"
-    :ended_early => "expected {quote(first_token(wanted))}, but the output ends"
+    :wrong_token => wrong_token_hint(expected, at, first_token(found), policy)
+    :missing_token => "expected {quote_token(expected, at, policy)}, but the line ends"
+    :ended_early => "expected {quote_token(expected, at, policy)}, but the output ends"
     :extra_token => "expected the line to end, but found {quote(first_token(found))}"
-    :extra_line => "expected the output to end, but found {quote_line(first_line(found), policy)}"
+    :extra_line =>
+      "expected the output to end, but found {quote_written(first_line(found), policy)}"
     :spacing => "expected {describe_gap(wanted, policy)}, "
       + "but found {describe_gap(found, policy)} (spacing matters)"
   }
@@ -153,7 +168,7 @@ pub fn explain(
   place: Place = if mismatch.kind == :extra_line or is_past_end {
     :past_end
   } else {
-    :token(line, token_number(expected, mismatch.expected_at))
+    :token(line, token_number(expected, at))
   }
 
   Mistake {
@@ -173,9 +188,10 @@ pub fn explain_missing_line(
   policy: Policy,
 ) -> Mistake {
   place: Place = :line(missing.number)
-  found = extra else return Mistake { place, hint: "{quote_line(missing.text, policy)} is missing" }
+  found = extra
+    else return Mistake { place, hint: "{quote_written(missing.text, policy)} is missing" }
   (missing_at, found_at) = line_focus(missing.text, found.text, policy)
-  hint = "{quote_line(missing.text, policy, missing_at)} is missing, and {left_over(found, policy, found_at)}"
+  hint = "{quote_written(missing.text, policy, missing_at)} is missing, and {left_over(found, policy, found_at)}"
   Mistake { place, hint }
 }
 
@@ -184,7 +200,7 @@ pub fn explain_extra_line(extra: NumberedLine, policy: Policy) -> Mistake {
 }
 
 fn left_over(extra: NumberedLine, policy: Policy, focus: Size) -> Text {
-  "{quote_line(extra.text, policy, focus)} is left over [output line {extra.number}]"
+  "{quote_written(extra.text, policy, focus)} is left over [output line {extra.number}]"
 }
 
 pub fn explain_last_line_break(expected: [u8]) -> Mistake {

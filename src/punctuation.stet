@@ -112,3 +112,15 @@ pub fn unspaced_offset(text: [u8], offset: Size) -> Size {
   for at in 0..offset { kept += Int(not is_added(text, at)) }
   kept
 }
+
+// Takes the start of a token in a spaced text. Returns the start and the end of the tokens that
+// were cut from the same run, which have only their added spaces between them.
+pub fn run_around(text: [u8], token_start: Size) -> (Size, Size) {
+  var start = token_start, end = scanning.token_end(text, token_start)
+  while start > 1 and not scanning.is_space(text[start - 2]) {
+    start = scanning.token_start(text, start - 1)
+  }
+
+  while end < text.size and is_added(text, end) { end = scanning.token_end(text, end + 1) }
+  (start, end)
+}
