@@ -13,3 +13,6 @@ verdict='FAIL  too large to compare, and has extra tokens'
 "$PROGRAM" check answers x class/ann/x.out | grep -x "$verdict"
 cat class/ann/x.out | "$PROGRAM" check answers x | grep -x "$verdict"
 yes 'apple 1.5' | "$PROGRAM" check answers x | grep -x "$verdict"
+
+echo 'split punctuation' > answers/x.policy
+yes '*' | tr -d '\n' | "$PROGRAM" check answers x | grep -x "$verdict"

@@ -85,7 +85,7 @@ test "under any memory limit, a verdict is the usual one or is settled by the nu
   for index, verdict in verdicts(memory) {
     mistake = untuned.plain_mistake(table.answer, outputs[index], table.policy)
     if verdict == (mistake.map(first => Verdict.failed(first)) else :passed) { continue }
-    row = match (outputs[index].words().count() - table.answer.words().count()).sign() {
+    row = match (table.tokens_in(outputs[index]) - table.tokens_in(table.answer)).sign() {
       1 => "FAIL  too large to compare, and has extra tokens"
       -1 => "FAIL  too large to compare, and has tokens missing"
       else => "UNGRADED  it needs more than --memory-mb allows"

@@ -133,18 +133,18 @@ pub fn grade(take exercise: Exercise, memory: Size, take reader: io.Reader) -> V
 
   // In order, the comparison itself stops at an extra token.
   max_tokens = if answer.policy.ignores_line_order {
-    some(TokenCount(answer.text).tokens)
+    some(TokenCount(answer.text, answer.policy).total())
   } else {
     none
   }
 
-  var count = TokenCount(answer.text[..shared])
+  var count = TokenCount(answer.text[..shared], answer.policy)
   compare_within_limit(answer, memory, shared, size => {
     bytes = read_some(edit reader, size)
     count = count.followed_by(bytes)
-    Piece { bytes, is_runaway: max_tokens is some(most) and count.tokens > most }
+    Piece { bytes, is_runaway: max_tokens is some(most) and count.least() > most }
   }) catch TooLarge(_) {
-    :too_large(token_counts.balance(answer.text, count, (_, edit into) => {
+    :too_large(token_counts.balance(answer.text, answer.policy, count, (_, edit into) => {
       batches.read_from(read_some(edit reader, into.size), 0, edit into)
     }))
   }

@@ -21,7 +21,7 @@ test "under any memory limit, a verdict is the usual one or is settled by the nu
   exercise = Exercise { answer: answer.bytes, answer_id: (0, 0), policy: table.policy }
   usual = untuned.plain_mistake(answer, output, table.policy).map(first => Verdict.failed(first))
     else :passed
-  settled = Verdict.too_large(match (output.words().count() - answer.words().count()).sign() {
+  settled = Verdict.too_large(match (table.tokens_in(output) - table.tokens_in(answer)).sign() {
     1 => :more
     -1 => :fewer
     else => :as_many

@@ -53,10 +53,11 @@ const reach = 2
 
 // `recent` has the end of the open piece, and then from `uncut` on, the text's last bytes.
 pub type SplitCount {
-  pub readonly settled: Size = 0,  // the tokens before the open piece, which nothing can change
+  settled: Size = 0,  // the tokens before the open piece, which nothing can change
   open: OpenPiece = OpenPiece {},
   recent: List<u8> = [],
   uncut: Size = 0,
+  pub readonly text: ProofOnly<List<u8>> = proof_only([]),
 }
 
 pub fn SplitCount.new() -> SplitCount { SplitCount {} }
@@ -79,8 +80,17 @@ pub fn SplitCount.followed_by(self, chunk: [u8]) -> SplitCount {
   }
 
   kept = max(start, at - reach)
-  SplitCount { settled, open, recent: text[kept..], uncut: at - kept }
+  SplitCount {
+    settled,
+    open,
+    recent: text[kept..],
+    uncut: at - kept,
+    text: proof_only(@text + chunk),
+  }
 }
+
+// The text has at least this many tokens, however it goes on.
+pub fn SplitCount.least(self) -> Size { @settled + min(@open.tokens, 1) }
 
 // How many tokens there are if the text ends here. White space settles them all.
 pub fn SplitCount.total(self) -> Size { @followed_by([u8(' '); reach + 1]).settled }

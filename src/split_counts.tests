@@ -10,7 +10,7 @@ fn expect_right_count(text: [u8], chunk_size: Size) {
   wanted = tokens_in(text)
   for chunk in text.chunks(chunk_size) {
     count = count.followed_by(chunk)
-    expect count.settled <= wanted and count.recent.size <= 2 * reach
+    expect count.least() <= wanted and count.recent.size <= 2 * reach
   }
 
   expect count.total() == wanted
@@ -31,6 +31,7 @@ test "only an exponent's significant digits can make it a word" {
   expect_right_count("1e{each("", "-", "+000")}{digits}{each("m", ".", "m..")}", 1)
 }
 
-test "endless marks are settled as they come" {
-  expect SplitCount().followed_by("*".repeat(1000)).settled == 1000 - reach
+test "marks are counted as they come, but full stops may yet be one token" {
+  expect SplitCount().followed_by("*".repeat(1000)).least() == 1000 - reach
+  expect SplitCount().followed_by(".".repeat(1000)).least() == 1
 }

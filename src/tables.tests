@@ -1,6 +1,7 @@
 // Generates an answer whose lines are alike, as a program's are, and a student's version of it.
 // Values come from short lists, so lines repeat and compete, and errors are often just at a limit.
 import random { Rng }
+import ./model
 import ./policy { Policy }
 
 // Each row has ways to write one token, of which the first two are the answer's.
@@ -12,6 +13,7 @@ const words: List<List<Text>> = [
   ["1.2.x", "1.2.X"],
   ["2nd", "2ND"],
   ["-", "-"],
+  ["f(x)=-1.5cm,", "F(x)=-1.5cm,", "F(X)=-1.5CM,"],
   ["a".repeat(150), "A".repeat(150)],
 ]
 
@@ -51,11 +53,18 @@ fn pick<T: Copy>(edit rng: Rng, choices: [T]) -> T { choices[rng.below(choices.s
 
 pub data Table { answer: Text, output: Text, rules: Text, policy: Policy }
 
+pub fn Table.tokens_in(self, text: Str) -> Int {
+  text.words()
+    .list()
+    .sum(run => if @policy.splits_punctuation { model.cut_run(run).size } else { 1 })
+}
+
 fn any_rules(edit rng: Rng) -> Text {
   var rules = pick(edit rng, errors)
   if rng.below(4) > 0 { rules += "\nignore spacing" }
   if rng.below(2) == 0 { rules += "\nignore case" }
   if rng.below(2) == 0 { rules += "\nignore line order" }
+  if rng.below(3) == 0 { rules += "\nsplit punctuation" }
   rules
 }
 

@@ -4,23 +4,25 @@ import ./plain
 import ./policy { Policy }
 import ./rules
 import ./scanning
+import ./split_counts { SplitCount }
 
 part proofs/token_counts
 
-pub type TokenCount {
+// Counts the tokens that only white space separates.
+pub type RunCount {
   pub readonly tokens: Size = 0,
   ends_in_token: Bool = false,
   pub readonly text: ProofOnly<List<u8>> = proof_only([]),
 }
   claim @tokens == rules.tokens(@text).size and @ends_in_token == has_open_token(@text)
 
-pub fn TokenCount.new(text: [u8]) -> TokenCount {
+pub fn RunCount.new(text: [u8]) -> RunCount {
   claim result.text == text
 
-  TokenCount {}.followed_by(text)
+  RunCount {}.followed_by(text)
 }
 
-pub simd fn TokenCount.followed_by(self, piece: [u8]) -> TokenCount {
+pub simd fn RunCount.followed_by(self, piece: [u8]) -> RunCount {
   claim result.text == @text + piece
 
   proof adds_piece(@text, piece)
@@ -32,10 +34,50 @@ pub simd fn TokenCount.followed_by(self, piece: [u8]) -> TokenCount {
     starts += Int(scanning.is_space(piece[at - 1]) & (not scanning.is_space(piece[at])))
   }
 
-  TokenCount {
+  RunCount {
     tokens: @tokens + starts,
     ends_in_token: not scanning.is_space(last),
     text: proof_only(@text + piece),
+  }
+}
+
+pub type TokenCount = runs(RunCount) | split(SplitCount)
+
+pub spec fn TokenCount.text(self) -> [u8] {
+  match self {
+    :runs(count) => count.text
+    :split(count) => count.text
+  }
+}
+
+pub fn TokenCount.new(text: [u8], policy: Policy) -> TokenCount {
+  if policy.splits_punctuation {
+    :split(SplitCount().followed_by(text))
+  } else {
+    :runs(RunCount(text))
+  }
+}
+
+pub fn TokenCount.followed_by(self, piece: [u8]) -> TokenCount {
+  match self {
+    :runs(count) => :runs(count.followed_by(piece))
+    :split(count) => :split(count.followed_by(piece))
+  }
+}
+
+// The text has at least this many tokens, however it goes on.
+pub fn TokenCount.least(self) -> Size {
+  match self {
+    :runs(count) => count.tokens
+    :split(count) => count.least()
+  }
+}
+
+// How many it has if it ends here.
+pub fn TokenCount.total(self) -> Size {
+  match self {
+    :runs(count) => count.tokens
+    :split(count) => count.total()
   }
 }
 
@@ -51,33 +93,37 @@ pub spec fn balance_of(answer: [u8], output: [u8]) -> Balance {
 // token, since the output may never end.
 pub fn balance<E>(
   answer: [u8],
+  policy: Policy,
   earlier: TokenCount,
   read_at: fn(Size, edit [u8]) -> Size fails E,
 ) -> Balance {
   claim every rest: List<u8> {
-    if succeeds and reads_gave(rest) { result == balance_of(answer, earlier.text + rest) }
+    if succeeds and reads_gave(rest) { result == balance_of(answer, earlier.text() + rest) }
   }
 
   // So an output that any policy would pass is never failed by its count.
-  claim every rest: List<u8>, policy: Policy {
+  claim every rest: List<u8> {
     if succeeds and reads_gave(rest) and result != :as_many {
-      not plain.passes(answer, earlier.text + rest, policy)
-        and not plain.passes_in_any_order(answer, earlier.text + rest, policy)
+      not plain.passes(answer, earlier.text() + rest, policy)
+        and not plain.passes_in_any_order(answer, earlier.text() + rest, policy)
     }
   } by {
-    rules.miscount_fails(answer, earlier.text + rest, policy)
+    rules.miscount_fails(answer, earlier.text() + rest, policy)
   }
 
-  wanted = TokenCount(answer).tokens
+  wanted = TokenCount(answer, policy).total()
   var count = earlier, at: Size = 0, piece = List.filled(batches.max_read_size, u8(0))
-  while count.tokens <= wanted {
+  while count.least() <= wanted {
     invariant every rest: List<u8> {
-      if reads_gave(rest) { at <= rest.size and count.text == earlier.text + rest[..at] }
+      if reads_gave(rest) {
+        at <= rest.size and count.text() == earlier.text() + rest[..at]
+      }
     }
 
     size = batches.read_piece(at, edit piece, read_at)
     if size == 0 {
-      return if count.tokens < wanted { :fewer } else { :as_many }
+      found = count.total()
+      return if found > wanted { :more } else if found < wanted { :fewer } else { :as_many }
     }
 
     count = count.followed_by(piece[..size])
@@ -85,16 +131,16 @@ pub fn balance<E>(
   }
 
   prove every rest: List<u8> {
-    if reads_gave(rest) { rules.tokens(earlier.text + rest).size >= count.tokens }
+    if reads_gave(rest) { rules.tokens(earlier.text() + rest).size >= count.least() }
   } by {
-    adds_piece(count.text, rest[at..])
+    adds_piece(count.text(), rest[at..])
   }
 
   :more
 }
 
 test "the count is the same wherever the text is cut" (pieces: List<List<u8>>) {
-  var count = TokenCount {}
+  var count = RunCount {}
   for piece in pieces { count = count.followed_by(piece) }
   words = pieces.flat_map(piece => piece).split_in(scanning.white_space).list()
   expect count.tokens == words.count(word => not word.is_empty())

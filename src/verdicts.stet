@@ -46,6 +46,8 @@ pub fn of_output<E: Copy>(
   }
 
   within_limit(answer, memory, () => compare(answer, read_at)) catch TooLarge(_) {
-    :too_large(token_counts.balance(answer.text, TokenCount(""), read_at))
+    :too_large(
+      token_counts.balance(answer.text, answer.policy, TokenCount("", answer.policy), read_at)
+    )
   }
 }

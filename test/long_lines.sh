@@ -11,6 +11,14 @@ for size in 30000 130000 270000 530000 1050000 2100000 4200000 9000000; do
     { seq 30000; cat line; echo; cat line; seq 30000; } > "answers/$size among others, $rule.out"
     for layout in alone 'among others'; do echo "$rule" > "answers/$size $layout, $rule.policy"; done
   done
+
+  for byte in 7 '*' .; do
+    for rule in 'ignore case' 'ignore line order'; do
+      name="answers/$size of $byte split, $rule"
+      tr 7 "$byte" < "answers/$size among others, $rule.out" > "$name.out"
+      printf 'split punctuation\n%s\n' "$rule" > "$name.policy"
+    done
+  done
 done
 
 cp answers/*.out class/ann

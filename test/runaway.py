@@ -11,7 +11,8 @@ PROGRAM = os.environ["PROGRAM"]
 ANSWER, POLICY, OUTPUT = Path("answers/x.out"), Path("answers/x.policy"), Path("class/ann/x.out")
 FRUIT = b"apple 1.5\npear 2.5\n"
 ANY_ORDER, ERROR = "ignore line order\n", "absolute error 0.01\n"
-RULES = [ANY_ORDER, ERROR, "ignore case\n", "ignore spacing\n"]
+SPLIT = "split punctuation\n"
+RULES = [ANY_ORDER, ERROR, SPLIT, "ignore case\n", "ignore spacing\n"]
 POLICIES = ["".join(rules) for rules in product(*[["", rule] for rule in RULES])]
 EXTRA = "FAIL  too large to compare, and has extra tokens"
 MISSING = "FAIL  too large to compare, and has tokens missing"
@@ -59,6 +60,29 @@ def runaway_outputs():
     # This one is larger than the limit, but a file needn't be held. A pipe might never end.
     hint = 'FAIL  line 2: "pear 2.5" is missing, and "apple 1.5" is left over [output line 2]'
     grade(FRUIT, ANY_ORDER, b"apple 1.5\n" * 2_000_000, 8, hint, if_piped=EXTRA)
+
+
+def split_outputs():
+    """The count is of the finer tokens, even where one piece is too long to hold."""
+    long = 10_000_000
+    for policy, (output, verdict) in product([SPLIT, SPLIT + ANY_ORDER], [
+        (b"*" * long, EXTRA),
+        (b"." * long, EXTRA),
+        (b"." * long + b"x", MISSING),
+        (b"x=" + b"7" * long + b"cm", UNGRADED),
+        (b"x=" + b"7" * long + b"cm.", EXTRA),
+        (b"x=7" + b"m" * long + b"2", MISSING),
+    ]):
+        grade(FRUIT, policy, output, 1, verdict)
+
+    for policy, mark in product([SPLIT, SPLIT + ANY_ORDER], "*-€"):
+        POLICY.write_text(policy)
+        line = f"yes -- '{mark}' | tr -d '\\n' | \"$@\""
+        expect((policy, mark), by_check(line, ["--memory-mb", "1"]), EXTRA)
+
+    # Splitting doubles this line's size, and there has to be room for that.
+    answer = b"x" + b"*" * 4_200_000 + b"\n"
+    grade(answer * 2, SPLIT + "ignore case\n", answer.upper() * 2, 1, "pass")
 
 
 def endless_outputs():
@@ -109,6 +133,7 @@ def right_outputs():
 ANSWER.parent.mkdir()
 OUTPUT.parent.mkdir(parents=True)
 runaway_outputs()
+split_outputs()
 endless_outputs()
 output_that_hangs()
 outputs_near_the_count()
