@@ -6,12 +6,15 @@ program, and uses fractions for numbers. It doesn't word hints, which src/main.t
 
     PROGRAM=tmp/grader test/fuzz.py [FIRST_SEED [CLASSES]]
 
-With REFERENCE set to another build, their reports also have to be the same, byte for byte.
+With REFERENCE set to another build, their reports also have to be the same, byte for byte. If that build
+is older than `split punctuation`, set NO_SPLIT too.
 """
 import functools
+import itertools
 import os
 import random
 import re
+import string
 import subprocess
 import sys
 import tempfile
@@ -23,10 +26,13 @@ from pathlib import Path
 getcontext().prec = 1000
 sys.setrecursionlimit(10_000)
 
-Policy = namedtuple("Policy", "spacing case order errors")
+Policy = namedtuple("Policy", "spacing case order errors split")
 NUMBER = re.compile(rb"[+-]?(\d+\.?\d*|\.\d+)([eE][+-]?\d+)?")
 WHOLE = re.compile(rb"[+-]?\d+")
-EXERCISES, STUDENTS = 8, 8
+UNIT = re.compile(rb"(%s)(?P<letters>[A-Za-z\x80-\xff]+)" % NUMBER.pattern)
+MARKS = {mark.encode() for mark in string.punctuation + "€£"} - {b"."}
+NUMERIC = {char.encode() for char in string.digits + "."}
+EXERCISES, STUDENTS = 12, 8
 
 
 # The plain grader
@@ -43,6 +49,7 @@ def folded(token, policy):
         return token.lower()
 
 
+@functools.lru_cache(maxsize=1 << 16)
 def matches(wanted, token, policy):
     if folded(wanted, policy) == folded(token, policy):
         return True
@@ -53,9 +60,39 @@ def matches(wanted, token, policy):
     return abs(value(wanted) - value(token)) <= limit
 
 
-def first_bad_token(wanted, found, policy):
+def cut_piece(piece):
+    if piece.endswith(b".") and not NUMBER.fullmatch(piece):
+        return cut_piece(piece[:-1]) + [b"."]
+    if unit := UNIT.fullmatch(piece):
+        return [unit[1], unit["letters"]]
+    return [piece] if piece else []
+
+
+@functools.lru_cache(maxsize=1 << 16)
+def cut_run(run):
+    chars = [b" ", b" "] + re.findall("€|£|.".encode(), run) + [b" "]
+    tokens, piece, follows_mark = [], b"", False
+    for second_last, last, char, following in zip(chars, chars[1:], chars[2:], chars[3:]):
+        may_sign = last == b" " or follows_mark or (last in [b"e", b"E"] and second_last in NUMERIC)
+        is_sign = char in [b"+", b"-"] and following in NUMERIC and may_sign
+        follows_mark = char in MARKS and not is_sign
+        if follows_mark:
+            tokens, piece = tokens + cut_piece(piece) + [char], b""
+        else:
+            piece += char
+    return tokens + cut_piece(piece)
+
+
+def steps_of(line, policy):
     """Each step is some white space and a token. The last one's token is empty."""
-    steps = zip(re.findall(rb"(\s*)(\S*)", wanted), re.findall(rb"(\s*)(\S*)", found))
+    for gap, run in re.findall(rb"(\s*)(\S*)", line):
+        for token in cut_run(run) if policy.split and run else [run]:
+            yield gap, token
+            gap = b""
+
+
+def first_bad_token(wanted, found, policy):
+    steps = zip(steps_of(wanted, policy), steps_of(found, policy))
     for number, ((gap, token), (found_gap, found_token)) in enumerate(steps, 1):
         if not (policy.spacing or gap == found_gap) or not matches(token, found_token, policy):
             return number
@@ -77,7 +114,8 @@ def place_in_order(answer, output, policy):
 
 def passes_in_any_order(answer, output, policy):
     def shape(line):
-        return tuple(folded(token, policy) for token in line.split() if value(token) is None)
+        tokens = [token for _, token in steps_of(line, policy) if token]
+        return tuple(folded(token, policy) for token in tokens if value(token) is None)
 
     def assign(line, tried):
         fits = [at for at in by_shape[shape(line)] if not first_bad_token(line, found[at], policy)]
@@ -110,6 +148,7 @@ def place_pattern(answer, output, policy):
 
 WORDS = ["ann", "Yes", "k", "école", "end.", "1.2.x", "2nd", "-", ".", "1.5,", "é\udcffa", "w" * 70]
 STRAYS = ["oops", "8", "7.5", ".", "-.", "1.0x", "1.5e300", "nan", "\0", "\x1b[2J"]
+FRAMES = ["%s", "%s", "x=%s,", "(%s)", "%s°C", "€%s", "[£%s]...", "5-%s", "%s.", "%s;\udca3"]
 ERRORS = [None, None, ("0", "0"), ("1e-4", "0"), ("0", "1e-6"), ("0.5", "1e-9"), ("0", "3")]
 
 
@@ -148,7 +187,11 @@ def excused(rng, token, policy, fractions):
     return token
 
 
-def any_output(rng, rows, policy):
+def framed(line, frames):
+    return [frame % token for frame, token in zip(itertools.cycle(frames), line)]
+
+
+def any_output(rng, rows, frames, policy):
     fractions = rng.choice([["0.3"], ["0.3"], ["0", "0.5", "1", "0.99999999999999999999"]])
     lines = [[excused(rng, token, policy, fractions) for token in row] for row in rows]
     at = rng.choice([rng.randrange(len(rows)), rng.randrange(len(rows)), len(rows) - 1])
@@ -172,20 +215,24 @@ def any_output(rng, rows, policy):
     gap, ending = " ", "\n"
     if policy.spacing:
         gap, ending = rng.choice([" ", "\t ", "\v", " " * 70]), rng.choice(["\n", "\r\n", " \n\n "])
-    text = "".join(gap.join(line) + ending for line in lines)
+    if policy.split and policy.spacing and rng.random() < 0.5:
+        frames = [re.sub("[=,()€£]", r" \g<0> ", frame) for frame in frames]
+    text = "".join(gap.join(framed(line, frames)) + ending for line in lines)
     return text[:-1] if slip == 10 else text
 
 
-def any_exercise(rng):
-    policy = Policy(rng.random() < 0.7, rng.random() < 0.5, rng.random() < 0.5, rng.choice(ERRORS))
+def any_exercise(rng, split):
+    policy = Policy(*(rng.random() < share for share in [0.7, 0.5, 0.5]), rng.choice(ERRORS), split)
     size = rng.choice([1, 5, 30, 1500])
     kinds = ["word", "whole", "crowded", "scientific", "decimal", "decimal"]
     columns = rng.choices(kinds, k=rng.randint(1, 6))
     if size > 30:
         columns.insert(rng.randrange(len(columns)), "label")  # This keeps the plain pairing quick.
     rows = [[any_token(rng, column, row) for column in columns] for row in range(size)]
-    answer = "\n".join(" ".join(row) for row in rows) + rng.choice(["\n", "\n", "\n", ""])
-    outputs = [answer] + [any_output(rng, rows, policy) for _ in range(STUDENTS - 1)]
+    frames = [rng.choice(FRAMES) if split else "%s" for _ in columns]
+    answer = "\n".join(" ".join(framed(row, frames)) for row in rows)
+    answer += rng.choice(["\n", "\n", "\n", ""])
+    outputs = [answer] + [any_output(rng, rows, frames, policy) for _ in range(STUDENTS - 1)]
     return policy, [text.encode(errors="surrogateescape") for text in outputs]
 
 
@@ -194,6 +241,8 @@ def policy_text(policy):
     rules = [f"ignore {name}" for name, is_ignored in zip(names, policy) if is_ignored]
     if policy.errors:
         rules += [f"absolute error {policy.errors[0]}", f"relative error {policy.errors[1]}"]
+    if policy.split:
+        rules.append("split punctuation")
     return "\n".join(rules)
 
 
@@ -219,7 +268,7 @@ def run(program, folder):
 
 def check_section(lines, exercise, patterns):
     """Takes the exercise's section from the report's lines."""
-    assert next(lines) == f"e{exercise}: {patterns.count(None)} of {STUDENTS} passed", exercise
+    assert next(lines) == f"e{exercise:02}: {patterns.count(None)} of {STUDENTS} passed", exercise
     groups = defaultdict(list)
     for student, pattern in enumerate(patterns):
         line = next(lines)
@@ -242,11 +291,11 @@ def check_class(seed, folder):
     """Returns how many outputs passed."""
     rng, verdicts = random.Random(seed), []
     for exercise in range(EXERCISES):
-        policy, outputs = any_exercise(rng)
-        write(folder / f"answers/e{exercise}.out", outputs[0])
-        write(folder / f"answers/e{exercise}.policy", policy_text(policy).encode())
+        policy, outputs = any_exercise(rng, exercise >= 8 and "NO_SPLIT" not in os.environ)
+        write(folder / f"answers/e{exercise:02}.out", outputs[0])
+        write(folder / f"answers/e{exercise:02}.policy", policy_text(policy).encode())
         for student, output in enumerate(outputs):
-            write(folder / f"class/s{student}/e{exercise}.out", output)
+            write(folder / f"class/s{student}/e{exercise:02}.out", output)
         verdicts.append([place_pattern(outputs[0], output, policy) for output in outputs])
 
     passes = [column.count(None) for column in zip(*verdicts)]

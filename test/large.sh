@@ -62,3 +62,26 @@ sed 's/.* //' answers/roots.out > crowded
 mv crowded answers/roots.out
 awk '{ printf "%.6f\n", $3 + 0.9 }' shuffled > too_high
 expect_verdict too_high "absolute error 1\n$any_order" pass
+
+# A class of 30, whose punctuation is split. No output fits in the limit, so they have to be streamed.
+nodes() {
+  awk -v format="$1" -v stride="$2" 'BEGIN {
+    for (i = 0; i < 200000; i++) {
+      row = i * stride % 200000
+      printf format, row, sqrt(row), -row / 4
+    }
+  }'
+}
+
+mkdir -p split/answers
+nodes 'Node(%d): x=%.6f, y=%.6f\n' 1 | tee split/answers/ordered.out > split/answers/shuffled.out
+printf '%b' "split punctuation\n$loose" > split/answers/ordered.policy
+printf '%b' "split punctuation\n$loose$any_order" > split/answers/shuffled.policy
+nodes 'node (%d) : x = %.9f,y = %.2f\n' 1 > split/ordered.out
+nodes 'node (%d) : x = %.9f,y = %.2f\n' 7919 > split/shuffled.out
+for student in $(seq 30); do
+  mkdir -p "split/class/$student"
+  ln split/*.out "split/class/$student"
+done
+
+timeout 60 "$PROGRAM" class split/answers split/class --memory-mb 4 > report
