@@ -4,6 +4,7 @@ import ./estimates { Margins }
 import ./line_counts { LineCounts }
 import ./line_index { LineIndex }
 import ./numbers { Tolerance }
+import ./plain_punctuation { compared }
 import ./policy { Policy }
 import ./proofs/line_outlines { needs_no_folding }
 import ./punctuation
@@ -19,7 +20,8 @@ pub type Answer {
   spaced: List<u8>?,  // the text, if punctuation is split
   line_counts: LineCounts,
 }
-  claim is_shortcut_for(@shortcut, @text, @policy)
+  claim (@spaced else @text) == compared(@text, @policy)
+  claim is_shortcut_for(@shortcut, compared(@text, @policy), @policy)
 
 spec fn is_shortcut_for(shortcut: Shortcut?, text: [u8], policy: Policy) -> Bool {
   match shortcut {
@@ -45,6 +47,8 @@ pub fn Answer.new(
 
 // The shortcut's offsets are in this text, and so are those of the methods below.
 pub fn Answer.as_compared(self) -> [u8] {
+  claim result == compared(@text, @policy)
+
   if @spaced is some(spaced) { spaced[..] } else { @text[..] }
 }
 

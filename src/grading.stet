@@ -8,6 +8,7 @@ import ./lines { NumberedLine }
 import ./mistakes { Mistake }
 import ./outputs { Output }
 import ./plain
+import ./plain_punctuation { compared }
 import ./policy { Policy }
 import ./proofs/line_facts
 import ./proofs/line_outlines { needs_no_folding }
@@ -27,7 +28,8 @@ fn first_mistake_in_order<E>(
 ) -> Mistake? {
   claim every text: List<u8> {
     if succeeds and reads_gave(text) {
-      (result is none) == plain.passes(answer.text, text, answer.policy)
+      (result is none)
+        == plain.passes(answer.as_compared(), compared(text, answer.policy), answer.policy)
     }
   }
 
@@ -37,6 +39,7 @@ fn first_mistake_in_order<E>(
   var matched = shared, later_lines = 0, inexact_batches = 0
   loop {
     invariant is_at_batch(output)
+      and output.policy == policy
       and outliner.policy == policy
       and has_matched(expected, matched, output.earlier, policy)
     invariant every text: List<u8> {
@@ -45,7 +48,9 @@ fn first_mistake_in_order<E>(
 
     batch = output.current()
     prove every text: List<u8> {
-      if output.is_reading(text) { batch_decides(expected, matched, output, text, policy) }
+      if output.is_reading(text) {
+        batch_decides(expected, matched, output, compared(text, policy), policy)
+      }
     } by {
       takes_batch(expected, matched, output, text, policy)
     }
@@ -82,7 +87,7 @@ fn first_mistake_in_order<E>(
     if answer.shortcut is some(:sequence(sequence)) and is_worth_outlining {
       var position = sequence.position_of(expected, matched, edit outliner, output.earlier)
       while not output.is_last() and output.current().size <= batches.max_outlined_size {
-        invariant is_at_batch(output) and outliner.policy == policy
+        invariant is_at_batch(output) and output.policy == policy and outliner.policy == policy
         invariant sequence.is_after(position, output.earlier)
           and sequence.has_moved_on(matched, output.earlier)
         invariant every text: List<u8> {
@@ -113,6 +118,7 @@ fn skip_shared<E>(
   proved require output.is_valid()
     and not output.is_last()
     and output.earlier + output.current() == []
+  claim output.policy == old output.policy
   claim if succeeds {
     is_at_batch(output) and result <= expected.size and output.earlier == expected[..result]
   }
@@ -130,6 +136,7 @@ fn skip_shared<E>(
     // The batches so far are the answer's first whole lines.
     invariant shared <= expected.size
       and output.is_valid()
+      and output.policy == old output.policy
       and output.earlier + output.current() == expected[..shared]
       and plain.is_line_start(expected, shared)
 
@@ -152,8 +159,8 @@ fn first_mistake_in_any_order<E>(
     if succeeds
         and reads_gave(text)
         and result is none
-        and needs_no_folding(answer.text + text, answer.policy) {
-      plain.passes_in_any_order(answer.text, text, answer.policy)
+        and needs_no_folding(answer.as_compared() + compared(text, answer.policy), answer.policy) {
+      plain.passes_in_any_order(answer.as_compared(), compared(text, answer.policy), answer.policy)
     }
   }
 
@@ -179,8 +186,8 @@ fn look_up_lines<E>(
     if succeeds
         and reads_gave(text)
         and result is none
-        and needs_no_folding(answer.text + text, answer.policy) {
-      plain.passes_in_any_order(answer.text, text, answer.policy)
+        and needs_no_folding(answer.as_compared() + compared(text, answer.policy), answer.policy) {
+      plain.passes_in_any_order(answer.as_compared(), compared(text, answer.policy), answer.policy)
     }
   }
 
@@ -188,6 +195,7 @@ fn look_up_lines<E>(
   var output = Output(answer.policy), tally = Tally(index), ends_with_break = false
   while not output.is_last() {
     invariant output.is_valid()
+      and output.policy == answer.policy
       and has_tallied(tally, index, expected, output.earlier + output.current())
     invariant ends_with_break == ((output.earlier + output.current()).last() == '\n')
     invariant output.is_last() or ends_with_break or (output.earlier + output.current()).size == 0
@@ -206,7 +214,7 @@ fn look_up_lines<E>(
 
   spec whole = output.earlier + output.current()
   prove every text: List<u8> {
-    if reads_gave(text) { text == whole }
+    if reads_gave(text) { compared(text, answer.policy) == whole }
   }
 
   proof tallies.full_tally_pairs(tally, index, plain.lines_of(whole, index.policy))
@@ -242,7 +250,8 @@ pub fn first_mistake<E>(answer: Answer, read_at: fn(Size, edit [u8]) -> Size fai
   // If line order matters, the verdict is the plain comparison's, whichever shortcuts were taken.
   claim every text: List<u8> {
     if succeeds and reads_gave(text) and not answer.policy.ignores_line_order {
-      (result is none) == plain.passes(answer.text, text, answer.policy)
+      (result is none)
+        == plain.passes(answer.as_compared(), compared(text, answer.policy), answer.policy)
     }
   }
 
@@ -253,8 +262,8 @@ pub fn first_mistake<E>(answer: Answer, read_at: fn(Size, edit [u8]) -> Size fai
         and reads_gave(text)
         and answer.policy.ignores_line_order
         and result is none
-        and needs_no_folding(answer.text + text, answer.policy) {
-      plain.passes_in_any_order(answer.text, text, answer.policy)
+        and needs_no_folding(answer.as_compared() + compared(text, answer.policy), answer.policy) {
+      plain.passes_in_any_order(answer.as_compared(), compared(text, answer.policy), answer.policy)
     }
   }
 

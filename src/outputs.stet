@@ -1,6 +1,9 @@
 // Reads an output a batch at a time, in the form in which its policy compares it.
-import ./batches { Batches }
+import ./batches { Batches, reads_gave }
+import ./plain { is_line_start }
+import ./plain_punctuation { compared }
 import ./policy { Policy }
+import ./proofs/spacing
 import ./punctuation
 
 pub type Output {
@@ -10,9 +13,20 @@ pub type Output {
   pub readonly earlier: ProofOnly<List<u8>> = proof_only([]),  // the batches before this one
 }
 
-pub spec fn Output.is_valid(self) -> Bool { @written.is_valid() }
+pub spec fn Output.is_valid(self) -> Bool {
+  @written.is_valid()
+    and is_line_start(@written.earlier, @written.earlier.size)
+    and (@is_last() or is_line_start(@written.current(), @written.current().size))
+    and @earlier == compared(@written.earlier, @policy)
+    and @current() == compared(@written.current(), @policy)
+}
 
-pub spec fn Output.is_reading(self, text: [u8]) -> Bool { @written.is_reading(text) }
+// Whether the batches so far come from the start of this text, and from all of it by the last.
+pub spec fn Output.is_reading(self, text: [u8]) -> Bool {
+  @written.is_reading(text)
+    and (@earlier + @current()).is_prefix_of(compared(text, @policy))
+    and (not @is_last() or @earlier + @current() == compared(text, @policy))
+}
 
 pub fn Output.new(policy: Policy) -> Output { Output { policy } }
 
@@ -24,8 +38,25 @@ pub fn Output.current(self) -> [u8] {
 
 // `read_at` is as for `Batches.advance`.
 pub fn Output.advance<E>(edit self, read_at: fn(Size, edit [u8]) -> Size fails E) {
+  proved require @is_valid() and not @is_last()
+  claim @policy == old @policy
+  claim if succeeds { @is_valid() and @earlier == old @earlier + old @current() }
+  claim if succeeds and not @is_last() { @current().last() == '\n' }
+  claim every text: List<u8> {
+    if succeeds and (old self).is_reading(text) and reads_gave(text) { @is_reading(text) }
+  }
+
+  proof spacing.joins_lines(@written.earlier, @written.current(), @policy)
   @earlier = proof_only(@earlier + @current())
   @spaced = []  // A long line's memory may be needed to read the next.
   @written.advance(read_at)
   if @policy.splits_punctuation { @spaced = punctuation.spaced(@written.current()) }
+  proof if not @is_last() { spacing.joins_lines(@written.current(), [], @policy) }
+  prove every text: List<u8> {
+    if @written.is_reading(text) { @is_reading(text) }
+  } by {
+    seen = @written.earlier + @written.current()
+    spacing.joins_lines(@written.earlier, @written.current(), @policy)
+    if not @is_last() { spacing.joins_lines(seen, text[seen.size..], @policy) }
+  }
 }

@@ -3,7 +3,11 @@
 // The comparisons then need no other change. Every gap before a token grows by the same one space,
 // even an empty one, so two gaps still match just if they did as written.
 import ./numbers { Number }
+import ./plain
+import ./plain_numbers
+import ./plain_punctuation { compared, cut, has_unit, letters_start, mark_size, spaced_after }
 import ./policy { Policy }
+import ./proofs/spacing
 import ./scanning
 
 // White space, and the marks that are ASCII.
@@ -26,6 +30,7 @@ inline fn can_take_sign(piece: [u8]) -> Bool {
 // goes on there.
 pub inline fn divider_size(piece: [u8], rest: [u8]) -> Size {
   require rest.size > 0
+  claim result == if plain.is_space(rest[0]) { 1 } else { mark_size(piece, rest) }
 
   first = rest[0]
   if first >= 128 {
@@ -37,16 +42,30 @@ pub inline fn divider_size(piece: [u8], rest: [u8]) -> Size {
   if is_sign { 0 } else { 1 }
 }
 
-inline fn is_number(text: [u8]) -> Bool { Number.parse(text) is not none }
+inline fn is_number(text: [u8]) -> Bool {
+  claim result == plain_numbers.is_number(text)
+
+  Number.parse(text) is not none
+}
 
 // Returns where the full stops that come off a piece start. Only the first could be a number's.
 inline fn stops_start(piece: [u8]) -> Size {
+  claim result <= piece.size
+  claim result == 0 or piece[result - 1] != '.' or plain_numbers.is_number(piece[..result])
+  claim every at in result..piece.size {
+    piece[at] == '.' and not plain_numbers.is_number(piece[..at + 1])
+  } by {
+    spacing.number_has_one_point(piece[..at + 1])
+  }
+
   start = scanning.run_start(piece, piece.size, byte => byte == '.')
   if start < piece.size and is_number(piece[..start + 1]) { start + 1 } else { start }
 }
 
 // Returns the word's size if it isn't a number with a unit.
 inline fn unit_start(word: [u8]) -> Size {
+  claim result == if has_unit(word) { letters_start(word) } else { word.size }
+
   start = scanning.run_start(word, word.size, byte => is_letter(byte))
   if 0 < start < word.size and is_number(word[..start]) { start } else { word.size }
 }
@@ -58,18 +77,29 @@ inline fn add_token(edit done: List<u8>, token: [u8]) {
 }
 
 inline fn add_piece(edit done: List<u8>, piece: [u8]) {
+  claim done == old done + cut(piece)
+
   word = piece[..stops_start(piece)]
   unit = unit_start(word)
   add_token(edit done, word[..unit])
   add_token(edit done, word[unit..])
-  for _ in word.size..piece.size { add_token(edit done, ".") }
+  for _at in word.size..piece.size {
+    invariant done == old done + cut(piece[.._at])
+
+    add_token(edit done, ".")
+  }
 }
 
 // Takes whole lines, and adds a space before each token.
 pub fn spaced(text: [u8]) -> List<u8> {
+  claim result == plain_punctuation.spaced(text)
+
   var done = List<u8>(), start: Size = 0, at: Size = 0
   done.reserve_exact(2 * text.size)
   while at < text.size {
+    invariant start <= at <= text.size
+      and done + spaced_after(text[start..at], text[at..]) == plain_punctuation.spaced(text)
+
     size = divider_size(text[start..at], text[at..])
     if size == 0 {
       at += 1
@@ -88,6 +118,8 @@ pub fn spaced(text: [u8]) -> List<u8> {
 }
 
 pub fn as_compared(take text: List<u8>, policy: Policy) -> List<u8> {
+  claim result == compared(text, policy)
+
   if policy.splits_punctuation { spaced(text) } else { text }
 }
 

@@ -50,6 +50,8 @@ pub fn first_left_over<E>(
   var shape = List<u8>(), output = Output(policy), found = Selection {}, wanted = Selection {}
   write_shape(contested, policy, edit shape)
   while not output.is_last() {
+    invariant output.is_valid()
+
     output.advance(read_at)
     found.add(output.current(), shape, policy)
   }

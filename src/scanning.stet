@@ -108,6 +108,10 @@ pub inline fn space_end(text: [u8], from: Size) -> Size {
 pub inline fn run_start(text: [u8], end: Size, is_in_run: fn(u8) -> Bool) -> Size {
   require end <= text.size
 
+  claim result <= end
+  claim every at in result..end { is_in_run(text[at]) }
+  claim result == 0 or not is_in_run(text[result - 1])
+
   var at = end
   while at >= block_size {
     others = masks.bitmask_x32(lane => not is_in_run(text[at - block_size + lane]))

@@ -42,11 +42,12 @@ proof fn drops_match(expected: [u8], matched: Int, earlier: [u8], rest: [u8], po
 
 proof fn takes_batch(expected: [u8], matched: Int, output: Output, text: [u8], policy: Policy) {
   require is_at_batch(output),
+    output.policy == policy,
     output.is_reading(text),
     has_matched(expected, matched, output.earlier, policy)
-  claim batch_decides(expected, matched, output, text, policy)
+  claim batch_decides(expected, matched, output, compared(text, policy), policy)
 
-  rest = text[output.earlier.size..]
+  rest = compared(text, policy)[output.earlier.size..]
   drops_match(expected, matched, output.earlier, rest, policy)
   splitting.cuts_lines(rest, output.current().size, policy)
 }
