@@ -46,6 +46,7 @@ pub spec fn has_unit(piece: [u8]) -> Bool {
 // A piece's tokens, each with a space before it.
 pub spec fn cut(piece: [u8]) -> [u8] {
   decreases piece.size
+  claim result.size == 0 or result[0] == ' '
 
   last = piece.last() else return []
   if last == '.' and not is_number(piece) { return cut(piece[..piece.size - 1]) + [' ', '.'] }
@@ -56,6 +57,7 @@ pub spec fn cut(piece: [u8]) -> [u8] {
 // `piece` is the part of a piece that came before `rest`.
 pub spec fn spaced_after(piece: [u8], rest: [u8]) -> [u8] {
   decreases rest.size
+  claim result.size == 0 or is_space(result[0])
 
   if rest.size == 0 { return cut(piece) }
   if is_space(rest[0]) { return cut(piece) + [rest[0]] + spaced_after([], rest[1..]) }

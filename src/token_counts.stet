@@ -1,6 +1,7 @@
 // Counts the tokens of a text that comes in pieces, and keeps none of it.
 import ./batches { reads_gave }
 import ./plain
+import ./plain_punctuation { compared }
 import ./policy { Policy }
 import ./rules
 import ./scanning
@@ -50,7 +51,13 @@ pub spec fn TokenCount.text(self) -> [u8] {
   }
 }
 
+pub spec fn TokenCount.suits(self, policy: Policy) -> Bool {
+  (self is :split(_)) == policy.splits_punctuation
+}
+
 pub fn TokenCount.new(text: [u8], policy: Policy) -> TokenCount {
+  claim result.text() == text and result.suits(policy)
+
   if policy.splits_punctuation {
     :split(SplitCount().followed_by(text))
   } else {
@@ -59,6 +66,8 @@ pub fn TokenCount.new(text: [u8], policy: Policy) -> TokenCount {
 }
 
 pub fn TokenCount.followed_by(self, piece: [u8]) -> TokenCount {
+  claim result.text() == @text() + piece and (result is :split(_)) == (self is :split(_))
+
   match self {
     :runs(count) => :runs(count.followed_by(piece))
     :split(count) => :split(count.followed_by(piece))
@@ -84,8 +93,9 @@ pub fn TokenCount.total(self) -> Size {
 // How many tokens an output has, compared with the answer.
 pub type Balance = more | fewer | as_many
 
-pub spec fn balance_of(answer: [u8], output: [u8]) -> Balance {
-  (wanted, found) = (rules.tokens(answer).size, rules.tokens(output).size)
+pub spec fn balance_of(answer: [u8], output: [u8], policy: Policy) -> Balance {
+  (wanted, found) =
+    (rules.tokens(compared(answer, policy)).size, rules.tokens(compared(output, policy)).size)
   if found > wanted { :more } else if found < wanted { :fewer } else { :as_many }
 }
 
@@ -97,23 +107,29 @@ pub fn balance<E>(
   earlier: TokenCount,
   read_at: fn(Size, edit [u8]) -> Size fails E,
 ) -> Balance {
+  proved require earlier.suits(policy)
   claim every rest: List<u8> {
-    if succeeds and reads_gave(rest) { result == balance_of(answer, earlier.text() + rest) }
+    if succeeds and reads_gave(rest) { result == balance_of(answer, earlier.text() + rest, policy) }
   }
 
   // So an output that any policy would pass is never failed by its count.
   claim every rest: List<u8> {
     if succeeds and reads_gave(rest) and result != :as_many {
-      not plain.passes(answer, earlier.text() + rest, policy)
-        and not plain.passes_in_any_order(answer, earlier.text() + rest, policy)
+      not plain.passes(compared(answer, policy), compared(earlier.text() + rest, policy), policy)
+        and not plain.passes_in_any_order(
+          compared(answer, policy),
+          compared(earlier.text() + rest, policy),
+          policy,
+        )
     }
   } by {
-    rules.miscount_fails(answer, earlier.text() + rest, policy)
+    rules.miscount_fails(compared(answer, policy), compared(earlier.text() + rest, policy), policy)
   }
 
   wanted = TokenCount(answer, policy).total()
   var count = earlier, at: Size = 0, piece = List.filled(batches.max_read_size, u8(0))
   while count.least() <= wanted {
+    invariant count.suits(policy)
     invariant every rest: List<u8> {
       if reads_gave(rest) {
         at <= rest.size and count.text() == earlier.text() + rest[..at]
@@ -131,7 +147,9 @@ pub fn balance<E>(
   }
 
   prove every rest: List<u8> {
-    if reads_gave(rest) { rules.tokens(earlier.text() + rest).size >= count.least() }
+    if reads_gave(rest) {
+      rules.tokens(compared(earlier.text() + rest, policy)).size > wanted
+    }
   } by {
     adds_piece(count.text(), rest[at..])
   }

@@ -65,7 +65,7 @@ proof fn pairs_tokens(expected: [plain.Piece], output: [plain.Piece], policy: Po
 
 spec fn token_total(lines: [List<u8>]) -> Int { lines.sum(line => tokens(line).size) }
 
-proof fn joins_tokens(text: [u8], at: Int) {
+pub proof fn joins_tokens(text: [u8], at: Int) {
   require splitting.is_cut(text, at)
   decreases at
   claim tokens(text).size == tokens(text[..at]).size + tokens(text[at..]).size
