@@ -1,11 +1,16 @@
-// The rules of SPEC.md, proved of the plain comparison.
-import ./plain
+// The rules that must always hold, proved of the plain comparison. They're about any texts, so they
+// cover those that `split punctuation` has spaced.
+import ./plain { Piece, all_match, is_blank, is_space, split }
 import ./plain_numbers { is_number, is_whole, value_of, whole_value }
+import ./plain_punctuation { compared, cut, letters_start, mark_size, spaced, spaced_after }
 import ./policy { Policy }
 import ./proofs/line_facts
+import ./proofs/line_outlines { needs_no_folding }
+import ./proofs/outline_facts
+import ./proofs/spacing
 import ./proofs/splitting
 
-part proofs/rules
+part proofs/rules, proofs/punctuation_rules
 
 // Whether `loose` excuses all that `tight` does, line order aside.
 pub spec fn is_looser(loose: Policy, tight: Policy) -> Bool {
@@ -105,4 +110,54 @@ pub proof fn miscount_fails(expected: [u8], output: [u8], policy: Policy) {
   if plain.passes_in_any_order(expected, output, policy) {
     every_line_counts(expected, output, policy)
   }
+}
+
+// If punctuation is split and spacing is ignored, blanks around a mark other than + or - change no
+// verdict, whether they're in the answer or in the output.
+pub proof fn blanks_around_a_mark_are_ignored(
+  before: [u8],
+  left: [u8],
+  mark: [u8],
+  right: [u8],
+  after: [u8],
+  other: [u8],
+  policy: Policy,
+) {
+  tight = spaced(before + mark + after)
+  loose = spaced(before + left + mark + right + after)
+
+  require policy.ignores_spacing, every byte in left + right { is_blank(byte) }
+  require mark.size > 0, mark_size([], mark) == mark.size, mark[0] is not '+' | '-'
+
+  claim plain.passes(tight, other, policy) == plain.passes(loose, other, policy)
+  claim plain.passes(other, tight, policy) == plain.passes(other, loose, policy)
+
+  cuts_at_mark([], before, mark, after)
+  cuts_at_mark([], before + left, mark, right + after)
+  keeps_blanks(before, left)
+  keeps_blanks(after, right)
+  (start, end) = (spaced(before), [' '] + mark + right + spaced(after))
+  prove loose == start + left + end
+  drops_blanks(start, left, end)
+  drops_blanks(start + [' '] + mark, right, spaced(after))
+  prove plain.pieces(tight, policy) == plain.pieces(loose, policy)
+}
+
+// Adding `split punctuation` keeps a pass, and so does loosening a policy that has it. Adding it
+// leaves out texts that aren't ASCII, if case is ignored.
+pub proof fn splitting_keeps_a_pass(expected: [u8], output: [u8], tight: Policy, loose: Policy) {
+  require loose.splits_punctuation, is_looser(loose, tight)
+  require tight.splits_punctuation or needs_no_folding(expected + output, tight)
+  require plain.passes(compared(expected, tight), compared(output, tight), tight)
+  claim plain.passes(compared(expected, loose), compared(output, loose), loose)
+
+  if not tight.splits_punctuation {
+    splits_spaced(expected, tight.ignores_spacing, false)
+    splits_spaced(output, tight.ignores_spacing, false)
+    line_outlines.tokens_need_no_folding(expected, tight, false)
+    line_outlines.tokens_need_no_folding(output, tight, false)
+    refines_match(plain.pieces(expected, tight), plain.pieces(output, tight), tight)
+  }
+
+  loosening_keeps_a_pass(spaced(expected), spaced(output), tight, loose)
 }

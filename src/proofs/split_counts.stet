@@ -61,15 +61,11 @@ proof fn exponent_grows(text: [u8], byte: u8) {
   prove if byte.is_digit() { unsigned(text + [byte]) == unsigned(text) + [byte] }
 }
 
-proof fn number_ends(piece: [u8]) {
-  claim if is_number(piece) { plain_punctuation.is_digit_or_point(piece, piece.size - 1) }
-}
-
 proof fn unit_grows(piece: [u8], byte: u8) {
   claim has_unit(piece + [byte])
     == (plain_punctuation.is_letter(byte) and (is_number(piece) or has_unit(piece)))
 
-  number_ends(piece)
+  spacing.number_ends(piece)
 }
 
 proof fn form_grows(form: Form, piece: [u8], byte: u8) {
@@ -93,7 +89,7 @@ proof fn form_tells_number(form: Form, piece: [u8]) {
   require form.describes(piece)
   claim form.is_number() == is_number(piece) and (form is :lone_e | :unit) == has_unit(piece)
 
-  number_ends(piece)
+  spacing.number_ends(piece)
   unfold form.describes(piece)
 }
 
