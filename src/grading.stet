@@ -215,6 +215,8 @@ fn look_up_lines<E>(
   spec whole = output.earlier + output.current()
   prove every text: List<u8> {
     if reads_gave(text) { compared(text, answer.policy) == whole }
+  } by {
+    outputs.batches_add_up(output, text)
   }
 
   proof tallies.full_tally_pairs(tally, index, plain.lines_of(whole, index.policy))
@@ -238,6 +240,15 @@ fn is_exact<E>(expected: [u8], read_at: fn(Size, edit [u8]) -> Size fails E) -> 
 
   var output = Output(Policy {})
   shared = skip_shared(expected, edit output, read_at)
+  prove every text: List<u8> {
+    if reads_gave(text) {
+      (output.earlier + output.current()).is_prefix_of(text)
+        and (not output.is_last() or output.earlier + output.current() == text)
+    }
+  } by {
+    outputs.batches_add_up(output, text)
+  }
+
   output.is_last() and expected[shared..] == output.current()
 }
 

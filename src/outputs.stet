@@ -21,11 +21,19 @@ pub spec fn Output.is_valid(self) -> Bool {
     and @current() == compared(@written.current(), @policy)
 }
 
-// Whether the batches so far come from the start of this text, and from all of it by the last.
-pub spec fn Output.is_reading(self, text: [u8]) -> Bool {
-  @written.is_reading(text)
-    and (@earlier + @current()).is_prefix_of(compared(text, @policy))
-    and (not @is_last() or @earlier + @current() == compared(text, @policy))
+pub spec fn Output.is_reading(self, text: [u8]) -> Bool { @written.is_reading(text) }
+
+// Spacing a text a batch at a time gives the same as spacing it whole.
+pub proof fn batches_add_up(output: Output, text: [u8]) {
+  require output.is_valid(), output.is_reading(text)
+  claim (output.earlier + output.current()).is_prefix_of(compared(text, output.policy))
+  claim if output.is_last() {
+    output.earlier + output.current() == compared(text, output.policy)
+  }
+
+  seen = output.written.earlier + output.written.current()
+  spacing.joins_lines(output.written.earlier, output.written.current(), output.policy)
+  if not output.is_last() { spacing.joins_lines(seen, text[seen.size..], output.policy) }
 }
 
 pub fn Output.new(policy: Policy) -> Output { Output { policy } }
@@ -52,11 +60,4 @@ pub fn Output.advance<E>(edit self, read_at: fn(Size, edit [u8]) -> Size fails E
   @written.advance(read_at)
   if @policy.splits_punctuation { @spaced = punctuation.spaced(@written.current()) }
   proof if not @is_last() { spacing.joins_lines(@written.current(), [], @policy) }
-  prove every text: List<u8> {
-    if @written.is_reading(text) { @is_reading(text) }
-  } by {
-    seen = @written.earlier + @written.current()
-    spacing.joins_lines(@written.earlier, @written.current(), @policy)
-    if not @is_last() { spacing.joins_lines(seen, text[seen.size..], @policy) }
-  }
 }

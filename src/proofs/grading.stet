@@ -47,6 +47,7 @@ proof fn takes_batch(expected: [u8], matched: Int, output: Output, text: [u8], p
     has_matched(expected, matched, output.earlier, policy)
   claim batch_decides(expected, matched, output, compared(text, policy), policy)
 
+  outputs.batches_add_up(output, text)
   rest = compared(text, policy)[output.earlier.size..]
   drops_match(expected, matched, output.earlier, rest, policy)
   splitting.cuts_lines(rest, output.current().size, policy)
