@@ -132,6 +132,7 @@ pub proof fn blanks_around_a_mark_are_ignored(
   claim plain.passes(tight, other, policy) == plain.passes(loose, other, policy)
   claim plain.passes(other, tight, policy) == plain.passes(other, loose, policy)
 
+  // Each side of the mark is cut as if it stood alone.
   cuts_at_mark([], before, mark, after)
   cuts_at_mark([], before + left, mark, right + after)
   keeps_blanks(before, left)
@@ -140,7 +141,6 @@ pub proof fn blanks_around_a_mark_are_ignored(
   prove loose == start + left + end
   drops_blanks(start, left, end)
   drops_blanks(start + [' '] + mark, right, spaced(after))
-  prove plain.pieces(tight, policy) == plain.pieces(loose, policy)
 }
 
 // Adding `split punctuation` keeps a pass, and so does loosening a policy that has it. Adding it

@@ -52,7 +52,6 @@ inline fn OpenPiece.followed_by(self, byte: u8, piece: ProofOnly<List<u8>>) -> O
 
   form = @form.followed_by(byte)
   proof form_grows(@form, piece, byte)
-  proof form_tells_number(form, piece + [byte])
   tokens = if byte == '.' and not form.is_number() {
     @tokens + 1
   } else {

@@ -34,7 +34,6 @@ proof fn drops_blanks(start: [u8], blanks: [u8], end: [u8]) {
 
   splitting.cuts(start + blanks + end, start.size, true, false)
   splitting.cuts(start + end, start.size, true, false)
-  splitting.owes_alike(start + blanks + end, start + end, start.size, true, false)
   splitting.skips_blanks(
     blanks + end,
     blanks.size,
@@ -124,12 +123,6 @@ proof fn splits_spaced(text: [u8], is_loose: Bool, is_owed: Bool) {
 proof fn number_has_no_mark(number: [u8], at: Int) {
   require is_number(number), 0 <= at < number.size
   claim not is_space(number[at]) and mark_size(number[..at], number[at..]) == 0
-
-  (digits, ending) = (plain_numbers.mantissa(number), plain_numbers.suffix(number))
-  end = number.size - ending.size
-  prove plain_punctuation.is_digit_or_point(digits, 0)
-    and plain_punctuation.is_digit_or_point(digits, digits.size - 1)
-  cases at < end - digits.size, at < end, at == end, at == end + 1
 }
 
 proof fn number_stays_whole(number: [u8], at: Int) {
@@ -137,9 +130,7 @@ proof fn number_stays_whole(number: [u8], at: Int) {
   decreases number.size - at
   claim spaced_after(number[..at], number[at..]) == [' '] + number
 
-  if at == number.size {
-    spacing.number_ends(number)
-  } else {
+  if at < number.size {
     number_has_no_mark(number, at)
     number_stays_whole(number, at + 1)
   }
@@ -153,8 +144,6 @@ proof fn number_pieces(number: [u8], is_loose: Bool) {
   prove every at in 0..number.size { not is_space(number[at]) } by {
     number_has_no_mark(number, at)
   }
-
-  prove plain.token_size(number) == number.size
 }
 
 proof fn case_keeps_number(left: [u8], right: [u8]) {
@@ -203,10 +192,10 @@ proof fn runs_match(left: [u8], right: [u8], policy: Policy) {
 
   if left == right { return }
   if is_number(left) and is_number(right) {
+    // Neither number is cut.
     number_pieces(left, is_loose)
     number_pieces(right, is_loose)
   } else {
-    unfold plain.token_matches(left, right, policy)
     case_keeps_spacing([], left, [], right)
     splitting.copies_match(spaced(left), spaced(right), policy, false)
   }

@@ -10,10 +10,6 @@ pub proof fn number_has_one_point(text: [u8]) {
   }
 }
 
-pub proof fn number_ends(piece: [u8]) {
-  claim if is_number(piece) { plain_punctuation.is_digit_or_point(piece, piece.size - 1) }
-}
-
 pub proof fn cuts_at_space(piece: [u8], before: [u8], space: u8, after: [u8]) {
   require is_space(space)
   decreases before.size

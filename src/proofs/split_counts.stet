@@ -33,8 +33,6 @@ proof fn parts_grow(piece: [u8], byte: u8) {
   } else {
     digits == mantissa(piece) and ending == suffix(piece) + [byte]
   }
-
-  prove piece.size == 0 or unsigned(piece + [byte]) == unsigned(piece) + [byte]
 }
 
 proof fn mantissa_grows(digits: [u8], byte: u8) {
@@ -44,10 +42,6 @@ proof fn mantissa_grows(digits: [u8], byte: u8) {
     } else {
       byte == '.' and is_mantissa(digits) and not digits.has('.')
     }
-
-  if digits.size >= 2 and is_mantissa(digits + [byte]) {
-    prove digits[0].is_digit() or digits[1].is_digit()
-  }
 }
 
 proof fn exponent_grows(text: [u8], byte: u8) {
@@ -57,15 +51,11 @@ proof fn exponent_grows(text: [u8], byte: u8) {
   claim if byte.is_digit() {
     whole_value(text + [byte]).abs() == 10 * whole_value(text).abs() + (byte - '0')
   }
-
-  prove if byte.is_digit() { unsigned(text + [byte]) == unsigned(text) + [byte] }
 }
 
 proof fn unit_grows(piece: [u8], byte: u8) {
   claim has_unit(piece + [byte])
     == (plain_punctuation.is_letter(byte) and (is_number(piece) or has_unit(piece)))
-
-  spacing.number_ends(piece)
 }
 
 proof fn form_grows(form: Form, piece: [u8], byte: u8) {
@@ -79,18 +69,6 @@ proof fn form_grows(form: Form, piece: [u8], byte: u8) {
     exponent_grows(suffix(piece)[1..], byte)
     prove suffix(piece + [byte])[1..] == suffix(piece)[1..] + [byte]
   }
-
-  unfold form.describes(piece)
-  unfold form.followed_by(byte).describes(piece + [byte])
-  cases form
-}
-
-proof fn form_tells_number(form: Form, piece: [u8]) {
-  require form.describes(piece)
-  claim form.is_number() == is_number(piece) and (form is :lone_e | :unit) == has_unit(piece)
-
-  spacing.number_ends(piece)
-  unfold form.describes(piece)
 }
 
 spec fn tokens_in(piece: [u8]) -> Int {
@@ -121,10 +99,6 @@ spec fn tokens_after(piece: [u8], rest: [u8]) -> Int {
 proof fn adds_token(text: [u8], token: [u8]) {
   require token.size > 0, every byte in token { not is_space(byte) }
   claim rules.tokens(text + [' '] + token).size == rules.tokens(text).size + 1
-
-  rules.joins_tokens(text + [' '] + token, text.size)
-  prove plain.token_size(token) == token.size
-  prove rules.tokens([' '] + token).size == 1
 }
 
 proof fn counts_piece(piece: [u8]) {
@@ -138,10 +112,7 @@ proof fn counts_piece(piece: [u8]) {
     counts_piece(piece[..piece.size - 1])
     adds_token(cut(piece[..piece.size - 1]), ['.'])
   } else if has_unit(piece) {
-    adds_token([], piece[..unit])
     adds_token([' '] + piece[..unit], piece[unit..])
-  } else {
-    adds_token([], piece)
   }
 }
 
@@ -210,21 +181,6 @@ proof fn takes_step(text: [u8], settled: Int, piece: [u8], rest: [u8]) {
     is_counted(text, settled, piece + [rest[0]], rest[1..])
   } else {
     is_counted(text, settled + tokens_in(piece) + 1, [], rest[size..])
-  }
-
-  prove every more: Sequel {
-    tokens_after([], text + more.bytes)
-      == settled
-        + if is_space(rest[0]) {
-          tokens_in(piece) + tokens_after([], rest[1..] + more.bytes)
-        } else if size == 0 {
-          tokens_after(piece + [rest[0]], rest[1..] + more.bytes)
-        } else {
-          tokens_in(piece) + 1 + tokens_after([], rest[size..] + more.bytes)
-        }
-  } by {
-    goes_on(text, settled, piece, rest, more)
-    prove mark_size(piece, rest + more.bytes) == size
   }
 }
 
