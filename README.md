@@ -48,8 +48,9 @@ Both commands exit with 0 if everything passed, 1 if something didn't, and 2 if 
 
 ## Runaway programs
 In both commands, `--memory-mb` limits the memory for comparing one output. It's 2048 by default, plus
-three times the answer's longest line, and `class` compares an output on each core. Where the limit
-stops the comparison, the number of tokens in the whole output settles it:
+three times the answer's longest line, or five to ten times with `split punctuation`, and `class`
+compares an output on each core. Where the limit stops the comparison, the number of tokens in the whole
+output settles it:
 
 | Tokens | Verdict |
 |-|-|
@@ -61,7 +62,8 @@ Reaching the limit may print `task stopped: Memory` and a stack trace on standar
 harmless.** It comes from Stet's runtime, and can't be turned off.
 
 A looping program can be piped into `check`, and fails if it keeps printing tokens. If it prints only
-white space, or one endless token, it may be read forever, within the limit.
+white space, or one endless token, it may be read forever, within the limit. With `split punctuation`,
+endless `*` fails, but endless `.` is one endless token, since full stops only come off a piece's end.
 
 A pipe can't be read twice, so if line order is ignored, `check` keeps a copy of it, which counts
 toward the limit. Once that no longer fits, the output is too large if it has extra tokens or needs a
@@ -69,18 +71,45 @@ second reading, as for the full comparison below. The same output in a file may 
 
 ## Policies
 A policy has a rule on each line, and `#` starts a comment. Without one, only an exact match passes.
-A token is a run of anything but ASCII white space.
+A token is a run of anything but ASCII white space, unless punctuation is split.
 
 | Rule | What it excuses |
 |-|-|
 | `ignore spacing` | Any spaces, tabs and carriage returns around tokens, blank lines, and the last line break. Tokens have to stay on their lines. |
 | `ignore case` | `YES` for `yes`, and `É` for `é`. |
 | `ignore line order` | Any order of lines. Each expected line still needs a line of its own. |
+| `split punctuation` | Nothing by itself. The other rules then work on finer tokens, as below. |
 | `absolute error 0.001` | A number that's up to 0.001 from the expected one. |
 | `relative error 1e-6` | A number that's off by up to a millionth of the expected one. With both errors, either is enough. |
 
 Numbers are compared as exact decimals, so 0.4 is within 0.1 of 0.3. A number that the answer writes
 with no point or exponent is whole, and allows no error. Write `7.0` there if 7.0001 should pass.
+
+## Numbers beside punctuation
+```sh
+printf 'Sorted: [1, 2, 4]\nn=3, mean=2.333, width=12.5cm\n' > answers/stats.out
+printf 'split punctuation\nignore spacing\nabsolute error 0.01\n' > answers/stats.policy
+printf 'Sorted: [1,2,4]\nn = 3, mean = 2.3333333, width = 12.50 cm\n' | grader check answers stats
+printf 'Sorted: [1,2,4]\nn=3, mean=2, width=12.5cm\n' | grader check answers stats
+```
+```text
+pass
+FAIL  line 2, token 7: expected "2.333" in "mean=2.333,", but found "2" (not close enough)
+```
+
+`split punctuation` cuts the answer and the output alike, in three steps:
+1. **Each mark is a token.** The marks are `€`, `£` and all ASCII punctuation but `.`. A `+` or `-` is
+   a sign instead if a digit or `.` comes next, and it starts a line or follows white space, a mark, or
+   an `e` or `E` after a digit or `.`. So `5-3` is `5` `-` `3`, and `5 -3` is `5` `-3`.
+2. **Full stops** come off the end of each piece that's left, while it isn't a number. So `78.54.` is
+   `78.54` `.`.
+3. **Units.** A number followed only by letters is two tokens, and anything outside ASCII is a letter.
+   So `21.5°C` is `21.5` `°C`, but `v1.5` and `1.2.3` stay whole.
+
+Hints and groups number these tokens. Without `ignore spacing`, the white space between two of them, or
+the lack of any, still has to match. The rule has two limits:
+- `1,050.25` and `12:05` are each two numbers around a mark, so `12:5` passes if an error is allowed.
+- `3.` is still a number with a point, which allows an error, even where it ends a sentence.
 
 ## Speed
 Four cores grade 30 students on 25 exercises in 0.5 seconds and 55 MB, or 0.7 seconds without
@@ -96,9 +125,13 @@ go wrong.
 | ignore spacing and line order | 0.14 |
 | ignore spacing and line order, and allow an error | 0.22 |
 
+With `split punctuation`, 30 outputs of 200,000 lines like `Node(17): x=1.500000, y=-2.250000`, which
+differ on every line, take 0.3 seconds, or 0.4 to 1.2 if shuffled. They take about 6 if they need the full
+comparison below, as when they're shuffled, the nodes' numbers repeat and the decimals are crowded.
+
 Each answer is outlined or indexed once, and the outputs are streamed past it. Two answers are held at
-a time, which takes up to about seven times the size of one, or more if lines are very short. For a
-single output in order, as in `check`, outlining may cost more than it saves.
+a time, which takes up to about seven times the size of one, or more if lines are very short or
+punctuation is split. For a single output in order, as in `check`, outlining may cost more than it saves.
 
 Whatever those shortcuts can't decide goes to the full comparison, which can be 40 times slower. If
 line order is ignored, that holds the whole output, at 250 to 450 MB for a million lines. It's used for:
@@ -118,13 +151,16 @@ output's lines that have the same words.
 
 ## What's proved
 The plain token-by-token comparison is src/plain.stet, with exact numbers from
-src/plain_numbers.stet. These are proved of `grading.first_mistake`, which gives the verdicts, through
-all of its shortcuts: batches, outlines, vector code, float estimates, the index and its tallies.
+src/plain_numbers.stet. If punctuation is split, it's given the tokens of src/plain_punctuation.stet.
+These are proved of `grading.first_mistake`, which gives the verdicts, through all of its shortcuts:
+batches, outlines, vector code, float estimates, the index and its tallies.
 - An exact match passes under every policy.
 - **If line order matters,** the verdict is the plain comparison's. So by src/rules.stet:
   - A missing or extra token fails.
   - A whole number is only matched by a number of exactly its value, at any length.
   - Ignoring case or spacing, or allowing an error or a larger one, keeps a pass.
+  - So does adding `split punctuation`. This leaves out texts that aren't all ASCII, if case is ignored.
+  - With it and `ignore spacing`, spaces around a mark other than `+` or `-` change no verdict.
 - **If line order is ignored,** an output only passes if each of the answer's lines has a matching
   line of its own, with none left over. So a missing or extra token fails there too, and whole numbers
   are exact. This leaves out texts that aren't all ASCII, if case is ignored as well.
@@ -149,7 +185,9 @@ would call the output `UNGRADED`, and `check` would panic.
 
 **Only tested:**
 - If line order is ignored, that a right but inexact output passes, and so that loosening keeps a
-  pass there. So is the case that's left out above.
+  pass there. So too that splitting keeps a pass there, and that spaces around a mark don't matter.
+- The cases that are left out above, of texts that aren't all ASCII.
+- That no other token can stand for a mark.
 - The words and places in hints, and the layout of the report.
 - Reading files and policies, and giving each student's verdict to the report.
 - That links, pipes, huge files and control codes do no harm (test/hostile.sh).
@@ -166,5 +204,7 @@ and can compare two builds byte for byte. Use that after any tuning:
 ```sh
 PROGRAM=tmp/grader REFERENCE=tmp/old-grader test/fuzz.py 0 300
 ```
+
+If the older build has no `split punctuation`, set `NO_SPLIT=1` too.
 
 The lemmas are in src/proofs/. `stet doc FILE --code` prints a file without its proofs.
