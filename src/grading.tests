@@ -416,3 +416,16 @@ test "a missing or extra mark, or a wrong whole number beside one, always fails"
     }
   }
 }
+
+test "no other token can stand for a mark" {
+  policy = Policy.parse(
+    "split punctuation\nignore spacing\nignore case\nabsolute error 2\n"
+      + each("", "ignore line order")
+  )
+  for mark in model.marks.chars {
+    for other in "{model.marks}.0aé".chars {
+      expect passes("a {mark} b", "a {other} b", policy) == (mark == other)
+      expect passes("a {other} b", "a {mark} b", policy) == (mark == other)
+    }
+  }
+}
