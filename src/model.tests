@@ -21,7 +21,10 @@ fn is_number(token: Str) -> Bool {
   lowered = token.lower_ascii()
   (mantissa, written) = lowered.cut('e')
   exponent = written else "0"
-  value_of(mantissa) is not none
+  (whole, after_point) = mantissa.cut('.')
+  fraction = after_point else ""
+  is_whole(whole + fraction)
+    and fraction.bytes.all(byte => byte.is_digit())
     and is_whole(exponent)
     and exponent.size - exponent.bytes.skip(0, ascii_set("+-0")) <= 18
 }

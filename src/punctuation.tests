@@ -50,3 +50,9 @@ test "spacing loses nothing" (scraps: List<Scrap>, bytes: List<u8>) {
   text = concat([samples.joined(scraps), bytes])
   expect unspaced(spaced(text)) == text
 }
+
+test "a number of any length can have a unit" {
+  number = "7." + "7".repeat(200)
+  expect tokens("{number}m.") == [number, "m", "."]
+  expect model_tokens("{number}m.") == [number, "m", "."]
+}
