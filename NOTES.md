@@ -1,15 +1,17 @@
 # Notes
 
 ## Open questions
-- With `split punctuation`, should endless `.` piped into `check` fail, as endless `*` does? Full stops
-  only become tokens once their piece ends, since `...x` is one token. So today it's read forever, within
-  the memory limit, like any endless token. In a file, or once the pipe ends, they're counted.
+- With `rounded answer`, should `7.4` pass for an answer of `7`? It's within half a unit of the last
+  digit, but SPEC.md and rule 3 say that whole numbers are exact. So today it fails, and an answer that
+  was rounded to a whole number has to be written `7.`.
 
 ## Rules that must always hold
 1. A student whose output is exactly the expected answer passes, in both commands and under any
    memory limit.
-2. Loosening a policy never turns a pass into a failure, and nor does adding `split punctuation`.
-3. A whole number in the answer has to be matched exactly, however long it is.
+2. Loosening a policy never turns a pass into a failure, and nor does adding `split punctuation` or
+   `rounded answer`.
+3. A whole number in the answer has to be matched exactly, however long it is, even with
+   `rounded answer`.
 4. An output with more or fewer tokens than the answer fails, whatever its size, the policy and the
    memory limit.
 5. Every pass or FAIL is the one that a plain token-by-token comparison gives. The memory limit never
@@ -23,9 +25,11 @@
    a missing or extra mark, always fails.
 9. With `split punctuation` and `ignore spacing`, spaces around a mark other than `+` or `-` never
    decide between pass and FAIL.
+10. With `rounded answer`, a number fails if it's off by more than half a unit of the last digit that the
+    answer writes, however slightly, and is outside any allowed error. Allowances are never added up.
 
 ## Other rules
-- `7.0` or `007` matches an expected `7` only if the policy allows some error.
+- `7.0` or `007` matches an expected `7` only if the policy allows some error, or has `rounded answer`.
 - Without `split punctuation`, only white space separates tokens, so `x=1.5,` is a word.
 - With it, `€` and `£` are marks wherever their UTF-8 bytes appear. Any other byte outside ASCII is a
   letter, even a Latin-1 `£`.
