@@ -64,6 +64,8 @@ fn shortcut_for(text: [u8], policy: Policy, batch_size: Size) -> Shortcut? {
 
   margins = try Margins.of(policy.tolerance else Tolerance {})
   if policy.ignores_line_order {
+    // The index doesn't know how far a rounded number reaches.
+    if policy.tolerance?.allows_rounding == true { return none }
     return :index(try LineIndex.of(text, policy, margins, batch_size))
   }
 

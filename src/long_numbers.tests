@@ -14,6 +14,9 @@ test "a shortened number is allowed just if the number was" (length: Length) {
     ("1.0e90", "relative error 1e90", "1_ 1._1e180 1.{"0".repeat(89)}1_e180"),
     ("1.0e-90", "relative error 1e-90", "1._1e-90 1.{"0".repeat(89)}1_1e-90"),
     ("0.{"3".repeat(150)}", "absolute error 0", "0.{"3".repeat(150)}_ 0.{"3".repeat(150)}_1"),
+    ("2.50", "rounded answer", "2.505_ 2.505_1 2.504~ 2.495_ 2.494~"),
+    ("0.0e-200", "rounded answer", "5._e-202 5._1e-202 4.~e-202"),
+    ("0e200", "rounded answer", "5._e199 5._1e199 4.~e199 1_"),
   )
 
   policy = Policy.parse(rule)

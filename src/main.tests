@@ -269,6 +269,18 @@ test "class grades and groups by split tokens" with scenarios {
   })
 }
 
+// Checks the output from a pipe, and from a file.
+fn expect_verdict(policy: Str, answer: Str, input: Str, verdict: Str) {
+  scenarios.run(main, autostart: false, () => {
+    write_file("a/x.out", answer)
+    write_file("a/x.policy", policy)
+    write_file("mine", input)
+    wanted = CommandResult { exit_code: u8(verdict != "pass"), stdout: "{verdict}\n" }
+    expect run_command("check a x", input: input) == wanted
+    expect run_command("check a x mine") == wanted
+  })
+}
+
 test "check grades by split tokens, if the policy says so" with scenarios {
   loose = "split punctuation\nignore spacing\nabsolute error 0.01\n"
   (policy, answer, input, verdict) = each(
@@ -311,12 +323,70 @@ test "check grades by split tokens, if the policy says so" with scenarios {
     ),
   )
 
+  expect_verdict(policy, answer, input, verdict)
+}
+
+test "class grades each number of a rounded answer by its own last digit" with scenarios {
   scenarios.run(main, autostart: false, () => {
-    write_file("a/x.out", answer)
-    write_file("a/x.policy", policy)
-    write_file("mine", input)
-    wanted = CommandResult { exit_code: u8(verdict != "pass"), stdout: "{verdict}\n" }
-    expect run_command("check a x", input: input) == wanted
-    expect run_command("check a x mine") == wanted
+    write_file("a/x.out", "Mean 2.33\nRate 0.0125\nTotal 1050.5\n")
+    write_file("a/x.policy", "rounded answer\n")
+    write_file("c/ann/x.out", "Mean 2.3333333\nRate 0.01254\nTotal 1050.46\n")
+    write_file("c/bob/x.out", "Mean 2.33\nRate 0.0150\nTotal 1050.5\n")
+    write_file("c/cal/x.out", "Mean 2.333\nRate 0.013\nTotal 1050.460\n")
+    write_file("c/dee/x.out", "Mean 2.33\nRate 0.0126\nTotal 1051.5\n")
+    stdout = """
+      x: 1 of 4 passed
+        ann  pass
+        bob  FAIL  line 2, token 2: expected "0.0125", but found "0.0150" (not close enough)
+        cal  FAIL  line 2, token 2: expected "0.0125", but found "0.013" (not close enough)
+        dee  FAIL  line 2, token 2: expected "0.0125", but found "0.0126" (not close enough)
+
+        First went wrong
+          line 2, token 2  3 students  bob, cal, dee
+
+      Exercises passed
+        ann  1 of 1
+        bob  0 of 1
+        cal  0 of 1
+        dee  0 of 1
+
+      """
+    expect run_command("class a c") == CommandResult { exit_code: 1, stdout }
+
+    write_file("a/x.policy", "rounded answer\nrounded answer\n")
+    expect run_command(each("class a c", "check a x"), input: "2.5\n")
+      == trouble("x.policy, line 2: this rule was given on an earlier line")
   })
+}
+
+fn too_far(token: Int, expected: Str, found: Str) -> Text {
+  "FAIL  line 1, token {token}: expected \"{expected}\", but found \"{found}\" (not close enough)"
+}
+
+test "check allows for a rounded answer, along with the other rules" with scenarios {
+  (rules, answer, input, verdict) = each(
+    (
+      "",
+      "2.5 2.50\n",
+      "2.54 2.50500000000000000001\n",
+      too_far(2, "2.50", "2.50500000000000000001"),
+    ),
+    ("", "2.50 2.50 -0.10 0.00 2.50\n", "2.495 2.505 -0.105 -4e-3 2.5\n", "pass"),
+    ("", "1.5e3 6.02E-5 1.5e3\n", "1549 0.000060249 1551\n", too_far(3, "1.5e3", "1551")),
+    ("absolute error 0.01\n", "1.5 0.125 1.5\n", "1.54 0.134 1.555\n", too_far(3, "1.5", "1.555")),
+    (
+      "ignore spacing\nignore line order\nsplit punctuation\n",
+      "x=1.5,\nx=1.52,\n",
+      "x = 1.521,\nx = 1.46,\n",
+      "pass",
+    ),
+    (
+      "",
+      "7 7. 7\n",
+      "7.0 7.4 7.4\n",
+      `FAIL  line 1, token 3: expected "7", but found "7.4" (whole numbers have to be exact)`,
+    ),
+  )
+
+  expect_verdict("rounded answer\n{rules}", answer, input, verdict)
 }

@@ -41,6 +41,9 @@ pub type Number {
 
 pub spec fn Number.value(self) -> Int { plain_numbers.value_of(@text) }
 
+// The value of a 1 in the place of the last digit that's written.
+pub spec fn Number.unit(self) -> Int { scale(plain_numbers.last_power(@text)) }
+
 // Returns 1 or -1, and what follows the sign.
 inline fn cut_sign(text: [u8]) -> (Int, [u8]) {
   claim result.0 == plain_numbers.sign_of(text) and result.1 == plain_numbers.unsigned(text)
@@ -112,6 +115,7 @@ pub fn Number.parse(text: [u8]) -> Number? {
   claim if result is some(number) {
     number.value() == plain_numbers.value_of(text)
       and number.is_whole == plain_numbers.is_whole(text)
+      and number.unit() == scale(plain_numbers.last_power(text))
   }
 
   (sign, unsigned) = cut_sign(text)
@@ -315,8 +319,26 @@ inline fn short_distance(left: Number, right: Number) -> Amount? {
 
 pub type Limit = ShortDecimal where it.significand >= 0
 
-// How far a number may be from the expected one. It has to be within either limit.
-pub data Tolerance { absolute: Limit = ShortDecimal {}, relative: Limit = ShortDecimal {} }
+// Half a unit of the last digit that's written. This reads the text again, so that policies that
+// never ask for it don't pay for a larger Number.
+pub fn Number.half_unit(self) -> Limit {
+  claim 2 * result.value() == @unit()
+
+  (_, unsigned) = cut_sign(@text)
+  Mantissa { point, size, .. } = read_mantissa(unsigned)
+  proof mantissa_ends(@text, size, point)
+  written_exponent = parse_exponent(unsigned[size..]) else 0
+  last_power = written_exponent - if point is some(at) { size - at - 1 } else { 0 }
+  proof plain_numbers.scale_up(last_power - head_digits, last_power)
+  ShortDecimal { significand: 5 * smallest_head, exponent: last_power - head_digits }
+}
+
+// How far a number may be from the expected one. Any one of these allowances is enough.
+pub data Tolerance {
+  absolute: Limit = ShortDecimal {},
+  relative: Limit = ShortDecimal {},
+  allows_rounding: Bool = false,  // whether it may be off by the expected number's `half_unit`
+}
 
 // Reads one of a Tolerance's limits.
 pub fn parse_limit(text: [u8]) -> Limit? {
@@ -331,8 +353,15 @@ pub fn parse_limit(text: [u8]) -> Limit? {
 // Returns a count of places, on each side of the point, that's enough to write the least and the
 // greatest value that's allowed.
 pub fn Tolerance.places_for(self, expected: Number) -> Int {
-  expected.text.size
+  places = expected.text.size
     + [expected.head, @absolute, @relative].sum(part => part.exponent.abs() + head_digits)
+
+  // The head of a zero, such as 0.0e-90, says nothing of where its last digit is.
+  if @allows_rounding {
+    max(places, expected.half_unit().exponent.abs() + head_digits)
+  } else {
+    places
+  }
 }
 
 fn is_within(expected: LongDecimal, take found: LongDecimal, limit: LongDecimal) -> Bool {
@@ -345,33 +374,33 @@ fn is_within(expected: LongDecimal, take found: LongDecimal, limit: LongDecimal)
   sign_of_sum(terms) >= 0
 }
 
-fn Tolerance.allows_long(self, expected: LongDecimal, found: LongDecimal) -> Bool {
-  proved require is_long(expected, expected.value()) and is_long(found, found.value())
-  claim result == plain_numbers.is_within(
-    expected.value(),
-    found.value(),
-    @absolute.value(),
-    @relative.value(),
-  )
-
-  is_within(expected, found, @absolute.long())
-    or is_within(expected, found, @relative.long().times(expected))
+pub spec fn Tolerance.covers(self, expected: Number, found: Number) -> Bool {
+  plain_numbers.is_within(expected.value(), found.value(), @absolute.value(), @relative.value())
+    or (@allows_rounding and 2 * (found.value() - expected.value()).abs() <= expected.unit())
 }
+
+fn Tolerance.allows_long(self, expected: Number, found: Number) -> Bool {
+  claim result == @covers(expected, found)
+
+  (wanted, got) = (expected.long(), found.long())
+  (@allows_rounding and is_within(wanted, got, expected.half_unit().long()))
+    or is_within(wanted, got, @absolute.long())
+    or is_within(wanted, got, @relative.long().times(wanted))
+}
+
+inline fn ShortDecimal.amount(self) -> Amount { Amount { size: @significand, exponent: @exponent } }
 
 pub fn Tolerance.allows(self, expected: Number, found: Number) -> Bool {
   claim result
-    == if expected.is_whole {
-      expected.value() == found.value()
-    } else {
-      plain_numbers.is_within(expected.value(), found.value(), @absolute.value(), @relative.value())
-    }
+    == if expected.is_whole { expected.value() == found.value() } else { @covers(expected, found) }
 
   if expected.is_whole { return expected.equals(found) }
-  error = short_distance(expected, found) else return @allows_long(expected.long(), found.long())
+  error = short_distance(expected, found) else return @allows_long(expected, found)
   proof multiplies_heads(@relative, expected.head, error.value())
-  error.is_at_most(Amount { size: @absolute.significand, exponent: @absolute.exponent })
+  error.is_at_most(@absolute.amount())
     or error.is_at_most(Amount {
       size: i128(@relative.significand) * expected.head.significand.abs(),
       exponent: @relative.exponent + expected.head.exponent,
     })
+    or (@allows_rounding and error.is_at_most(expected.half_unit().amount()))
 }

@@ -48,6 +48,43 @@ test "huge exponents are compared exactly" {
   expect Number.parse(each("1e1000000000000000000", "1e-9223372036854775808")) is none
 }
 
+fn rounds_to(expected: Str, found: Str) -> Bool {
+  Tolerance { allows_rounding: true }.allows(number(expected), number(found))
+}
+
+test "a rounded answer allows half a unit of its last digit, and no more" {
+  // Each row has the answer, the two ends, and the start of a number that's just below the first.
+  (expected, low, high, below) = each(
+    ("2.33", "2.325", "2.335", "2.324"),
+    ("2.50", "2.495", "2.505", "2.494"),
+    ("1.5e3", "1450", "1550.", "1449."),
+    ("15E+2", "1450", "1550.", "1449."),
+    (".10e-1", "0.0095", "0.0105", "0.0094"),
+    ("7.", "6.5", "7.5", "6.4"),
+    ("1.{"0".repeat(30)}", "0.{"9".repeat(30)}5", "1.{"0".repeat(30)}5", "0.{"9".repeat(30)}4"),
+  )
+
+  (sign, run) = (each("", "-"), each(0, 12, 13, 14, 40))
+  expect [low, high].all(found => rounds_to(sign + expected, sign + found))
+  expect not rounds_to(sign + expected, "{sign}{below}{"9".repeat(run)}")
+  expect not rounds_to(sign + expected, "{sign}{high}{"0".repeat(run)}1")
+}
+
+test "a rounded zero has a last digit too, at any exponent" {
+  (sign, power) = (each("", "-"), each("", "e90", "e999999999999999999", "e-999999999999999999"))
+  expect rounds_to("0.00{power}", "{sign}0.005{power}")
+  expect not rounds_to("0.00{power}", "{sign}0.005{"0".repeat(each(0, 30))}1{power}")
+}
+
+test "only the value of a student's number counts against a rounded answer" {
+  expect rounds_to("2.50", "2.5") and not rounds_to("2.33", "2.3")
+}
+
+test "a whole number is exact in a rounded answer too" {
+  expect rounds_to("7", each("7.0", "007"))
+  expect not rounds_to("7", each("7.4", "6.5", "7.00000000000000000001"))
+}
+
 // Runs of zeros and nines make carries, ties, and numbers either side of `head_digits` digits.
 table Digits | text: Str {
   zero       | "0"

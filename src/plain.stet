@@ -2,12 +2,13 @@
 // it's never run. It shares only a policy's data with the grader.
 import unicode
 import ./numbers { Tolerance }
-import ./plain_numbers { is_number, is_whole, is_within, value_of }
+import ./plain_numbers { is_number, is_whole, is_within, rounds_to, value_of }
 import ./policy { Policy }
 
 pub spec fn is_close(expected: [u8], found: [u8], tolerance: Tolerance) -> Bool {
   if not (is_number(expected) and is_number(found)) { return false }
   if is_whole(expected) { return value_of(expected) == value_of(found) }
+  if tolerance.allows_rounding and rounds_to(expected, value_of(found)) { return true }
   is_within(
     value_of(expected),
     value_of(found),

@@ -90,6 +90,11 @@ pub spec fn value_of(token: [u8]) -> Int {
   sign_of(token) * value_of_digits(digits_in(mantissa(token)), 10) * scale(last_power(token))
 }
 
+// Whether a value is within half a unit of the last digit that the expected token writes.
+pub spec fn rounds_to(expected: [u8], found: Int) -> Bool {
+  2 * (found - value_of(expected)).abs() <= scale(last_power(expected))
+}
+
 // All four arguments are values, so the product of two has an extra factor of `scale(0)`.
 pub spec fn is_within(expected: Int, found: Int, absolute: Int, relative: Int) -> Bool {
   error = (found - expected).abs()

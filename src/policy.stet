@@ -11,7 +11,7 @@ pub data Policy {
 }
 
 pub table Problem | message: Str {
-  unknown_rule    | "expected 'ignore spacing', 'ignore case', 'ignore line order', 'split punctuation', 'absolute error N' or 'relative error N'"
+  unknown_rule    | "expected 'ignore spacing', 'ignore case', 'ignore line order', 'split punctuation', 'rounded answer', 'absolute error N' or 'relative error N'"
   invalid_limit   | "an error has to be a number from 0 up, with at most 18 significant digits"
   repeated_rule   | "this rule was given on an earlier line"
 }
@@ -24,6 +24,10 @@ fn Policy.add_rule(edit self, words: [Str]) {
     ["ignore", "case"] => @ignores_case = true
     ["ignore", "line", "order"] => @ignores_line_order = true
     ["split", "punctuation"] => @splits_punctuation = true
+    ["rounded", "answer"] => @tolerance = Tolerance {
+      ..(@tolerance else Tolerance {}),
+      allows_rounding: true,
+    }
     ["absolute" | "relative", "error", size] => {
       limit = numbers.parse_limit(size) else fail Problem.invalid_limit
       var tolerance = @tolerance else Tolerance {}

@@ -40,3 +40,19 @@ test "split punctuation can't be given twice, and is listed among the rules" {
 
   expect Problem.unknown_rule.message.contains("'split punctuation'")
 }
+
+test "rounded answer keeps the errors that come before or after it" {
+  absolute = numbers.parse_limit("0.5") else panic("a limit")
+  expect Policy.parse(
+    each("rounded answer\nabsolute error 0.5", "absolute error 0.5\nrounded answer")
+  ) == Policy { tolerance: Tolerance { absolute, allows_rounding: true } }
+}
+
+test "rounded answer can't be given twice, and is listed among the rules" {
+  expect Policy.parse("rounded answer\nrounded  answer") fails InvalidPolicy {
+    line_number: 2,
+    problem: :repeated_rule,
+  }
+
+  expect Problem.unknown_rule.message.contains("'rounded answer'")
+}
