@@ -371,7 +371,7 @@ test "the first mistake among split tokens is where the plain comparison finds i
   piece_size: PieceSize,
 ) {
   // Scraps can make exponents that are too large for the model's arithmetic.
-  exact = Rules { ..with_split(rules), errors: none }
+  exact = Rules { ..with_split(rules), is_rounded: false, errors: none }
   (policy, expected) = (policy_of(exact), samples.joined(before + after))
   for slip in Scrap.all {
     output = samples.joined(before + [slip] + after)
@@ -428,4 +428,33 @@ test "no other token can stand for a mark" {
       expect passes("a {other} b", "a {mark} b", policy) == (mark == other)
     }
   }
+}
+
+// Each of these allows some of what another does. `ends` are the least and the most that it allows.
+table Rounded | text: Str | ends: Str {
+  whole       | "2"       | "2.0 02"
+  units       | "2."      | "1.5 2.5"
+  tenths      | "2.5"     | "2.45 2.55"
+  next_tenth  | "2.6"     | "2.55 2.65"
+  hundredths  | "2.50"    | "2.495 2.505"
+  near_end    | "2.55"    | "2.545 2.555"
+  tens        | "0.0e2"   | "-5 5"
+}
+
+test "shuffled lines of mixed precision are paired as the plain comparison pairs them" (
+  rows: List<(Rounded, Rounded, Bool, Bool)>,
+  stray: (Rounded, Rounded),
+  rules: Rules,
+  seed: u8,
+) {
+  var expected = "2.5 2.50\n", ordered = "{stray.0.text} {stray.1.text}\n"
+  for (x, y, is_x_high, is_y_high) in rows.first_items(12) {
+    expected += "{x.text} {y.text}\n"
+    ordered += "{x.ends.words().list()[Int(is_x_high)]} {y.ends.words().list()[Int(is_y_high)]}\n"
+  }
+
+  (output, rounded) = (samples.shuffled(ordered, seed), Rules { ..rules, is_rounded: true })
+  policy = both_orders(rounded)[1]
+  expect passes(expected, output, policy) == model.passes_in_any_order(expected, output, rounded)
+  expect grade(expected, output, policy) == plain_mistake(expected, output, policy)
 }

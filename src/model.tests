@@ -8,6 +8,7 @@ pub data Rules {
   ignores_spacing: Bool,
   ignores_case: Bool,
   splits_punctuation: Bool = false,
+  is_rounded: Bool = false,
   errors: (ErrorSize, ErrorSize)?,
 }
 
@@ -158,8 +159,18 @@ pub fn is_close(expected: Str, found: Str, absolute: Str, relative: Str) -> Bool
     or error.mul(power_of_ten(places)).compare(relative_limit.mul(wanted.abs())) <= 0
 }
 
+pub fn rounds_to(expected: Str, found: Str) -> Bool {
+  if not is_number(expected) { return false }
+
+  // Half a unit is written as the answer is, with a 0 for each digit and then a 5.
+  lowered = expected.lower_ascii()
+  (mantissa, exponent) = lowered.cut('e')
+  zeros = "0".repeat(mantissa.cut('.').1?.size else 0)
+  is_close(expected, found, "0.{zeros}5e{exponent else "0"}", "0")
+}
+
 pub fn token_matches(expected: Str, found: Str, rules: Rules) -> Bool {
-  if expected == found { return true }
+  if expected == found or (rules.is_rounded and rounds_to(expected, found)) { return true }
   if rules.errors is some((absolute, relative)) {
     if is_close(expected, found, absolute.text, relative.text) { return true }
   }

@@ -90,6 +90,7 @@ table Digits | text: Str {
   zero       | "0"
   one        | "1"
   two        | "2"
+  five       | "5"
   nine       | "9"
   zeros      | "0000000000000000"
   nines      | "9999999999999999"
@@ -133,6 +134,7 @@ test "closeness is what big integers say" (
   ] {
     expect is_close(expected, other.token(), absolute.text, relative.text)
       == model.is_close(expected, other.token(), absolute.text, relative.text)
+    expect rounds_to(expected, other.token()) == model.rounds_to(expected, other.token())
   }
 }
 

@@ -8,6 +8,7 @@ pub fn policy_of(rules: Rules) -> Policy {
   if rules.ignores_spacing { text += "ignore spacing\n" }
   if rules.ignores_case { text += "ignore case\n" }
   if rules.splits_punctuation { text += "split punctuation\n" }
+  if rules.is_rounded { text += "rounded answer\n" }
   if rules.errors is some((absolute, relative)) {
     text += "absolute error {absolute.text}\nrelative error {relative.text}\n"
   }
@@ -25,6 +26,7 @@ pub fn loosened(left: Rules, right: Rules) -> Rules {
     ignores_spacing: left.ignores_spacing or right.ignores_spacing,
     ignores_case: left.ignores_case or right.ignores_case,
     splits_punctuation: left.splits_punctuation or right.splits_punctuation,
+    is_rounded: left.is_rounded or right.is_rounded,
     errors: match (left.errors, right.errors) {
       (some(first), some(second)) => (larger(first.0, second.0), larger(first.1, second.1))
       else => left.errors else right.errors
@@ -42,6 +44,8 @@ pub table Piece | usual: Str                            | variant: Str {
   kelvin        | "k\n"                                 | "\u{212a}\n"
   low           | " 1.0\n"                              | " 1.1\n"
   high          | " 1.1\n"                              | " 12E-1\n"
+  rounded       | " 1.1\n"                              | " 1.05\n"
+  trailing_zero | " 1.10\n"                             | " 1.1\n"
   whole         | " 1\n"                                | " 01.0\n"
   negative      | " -5.0 "                              | " -5.5 "
   mark          | ","                                   | " , "

@@ -32,6 +32,7 @@ const decimals: List<List<Text>> = [
   ["-123.456789", "-1.23456789e2", "-123.45678900000000000000000001", "-123.456788"],
   ["98765432.500000", "98765432.5", "98765432.500001", "9.87654325E+07"],
   ["2.500000", "2.5", "2.4999999999999996", "2.50000001"],
+  ["2.5", "2.50", "2.495", "2.504"],
 ]
 
 const strays: List<Text> = ["oops", "8", "7.5", "1.00031", ".", "-.", "1.0x", "1.5e300", "1e30", ""]
@@ -65,6 +66,7 @@ fn any_rules(edit rng: Rng) -> Text {
   if rng.below(2) == 0 { rules += "\nignore case" }
   if rng.below(2) == 0 { rules += "\nignore line order" }
   if rng.below(3) == 0 { rules += "\nsplit punctuation" }
+  if rng.below(3) == 0 { rules += "\nrounded answer" }
   rules
 }
 

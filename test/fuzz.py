@@ -7,7 +7,7 @@ program, and uses fractions for numbers. It doesn't word hints, which src/main.t
     PROGRAM=tmp/grader test/fuzz.py [FIRST_SEED [CLASSES]]
 
 With REFERENCE set to another build, their reports also have to be the same, byte for byte. If that build
-is older than `split punctuation`, set NO_SPLIT too.
+is older than `split punctuation`, set NO_SPLIT too, and if it's older than `rounded answer`, NO_ROUNDED.
 """
 import functools
 import itertools
@@ -26,13 +26,13 @@ from pathlib import Path
 getcontext().prec = 1000
 sys.setrecursionlimit(10_000)
 
-Policy = namedtuple("Policy", "spacing case order errors split")
+Policy = namedtuple("Policy", "spacing case order errors split rounded")
 NUMBER = re.compile(rb"[+-]?(\d+\.?\d*|\.\d+)([eE][+-]?\d+)?")
 WHOLE = re.compile(rb"[+-]?\d+")
 UNIT = re.compile(rb"(%s)(?P<letters>[A-Za-z\x80-\xff]+)" % NUMBER.pattern)
 MARKS = {mark.encode() for mark in string.punctuation + "€£"} - {b"."}
 NUMERIC = {char.encode() for char in string.digits + "."}
-EXERCISES, STUDENTS = 12, 8
+EXERCISES, STUDENTS = 15, 8
 
 
 # The plain grader
@@ -40,6 +40,10 @@ EXERCISES, STUDENTS = 12, 8
 @functools.lru_cache(maxsize=1 << 16)
 def value(token):
     return Fraction(Decimal(token.decode())) if NUMBER.fullmatch(token) else None
+
+
+def half_unit(number):
+    return Decimal(5).scaleb(number.as_tuple().exponent - 1)
 
 
 def folded(token, policy):
@@ -53,10 +57,11 @@ def folded(token, policy):
 def matches(wanted, token, policy):
     if folded(wanted, policy) == folded(token, policy):
         return True
-    if not policy.errors or value(wanted) is None or value(token) is None:
+    if not (policy.errors or policy.rounded) or value(wanted) is None or value(token) is None:
         return False
-    absolute, relative = (value(limit.encode()) for limit in policy.errors)
-    limit = 0 if WHOLE.fullmatch(wanted) else max(absolute, relative * abs(value(wanted)))
+    absolute, relative = (value(limit.encode()) for limit in policy.errors or ("0", "0"))
+    rounding = Fraction(half_unit(Decimal(wanted.decode()))) if policy.rounded else 0
+    limit = 0 if WHOLE.fullmatch(wanted) else max(absolute, relative * abs(value(wanted)), rounding)
     return abs(value(wanted) - value(token)) <= limit
 
 
@@ -170,7 +175,8 @@ def moved(rng, token, policy, fractions):
     """Changes a number by one of these fractions of its allowed error. Above 1, that's too much."""
     number, fraction = Decimal(token), Decimal(rng.choice(fractions))
     absolute, relative = map(Decimal, policy.errors or ("0", "0"))
-    limit = max(absolute, relative * abs(number)) if "." in token else 0
+    rounding = half_unit(number) if policy.rounded else 0
+    limit = max(absolute, relative * abs(number), rounding) if "." in token else 0
     error = limit * fraction if limit or fraction <= 1 else Decimal(rng.choice(["1", "1e-20"]))
     return format(number + rng.choice([-1, 1]) * error, "e" if "e" in token else "f")
 
@@ -180,7 +186,8 @@ def is_number(token):
 
 
 def excused(rng, token, policy, fractions):
-    if policy.errors and is_number(token) and ("." in token or rng.random() < 0.001):
+    by_value = policy.errors or policy.rounded
+    if by_value and is_number(token) and ("." in token or rng.random() < 0.001):
         return moved(rng, token, policy, fractions)
     if policy.case and "\udcff" not in token and (token.isascii() or len(fractions) > 1):
         return token.upper()
@@ -221,8 +228,9 @@ def any_output(rng, rows, frames, policy):
     return text[:-1] if slip == 10 else text
 
 
-def any_exercise(rng, split):
-    policy = Policy(*(rng.random() < share for share in [0.7, 0.5, 0.5]), rng.choice(ERRORS), split)
+def any_exercise(rng, split, rounded):
+    ignored = [rng.random() < share for share in [0.7, 0.5, 0.5]]
+    policy = Policy(*ignored, rng.choice(ERRORS), split, rounded)
     size = rng.choice([1, 5, 30, 1500])
     kinds = ["word", "whole", "crowded", "scientific", "decimal", "decimal"]
     columns = rng.choices(kinds, k=rng.randint(1, 6))
@@ -243,6 +251,8 @@ def policy_text(policy):
         rules += [f"absolute error {policy.errors[0]}", f"relative error {policy.errors[1]}"]
     if policy.split:
         rules.append("split punctuation")
+    if policy.rounded:
+        rules.append("rounded answer")
     return "\n".join(rules)
 
 
@@ -291,7 +301,9 @@ def check_class(seed, folder):
     """Returns how many outputs passed."""
     rng, verdicts = random.Random(seed), []
     for exercise in range(EXERCISES):
-        policy, outputs = any_exercise(rng, exercise >= 8 and "NO_SPLIT" not in os.environ)
+        split = 8 <= exercise <= 12 and "NO_SPLIT" not in os.environ
+        rounded = exercise >= 12 and "NO_ROUNDED" not in os.environ
+        policy, outputs = any_exercise(rng, split, rounded)
         write(folder / f"answers/e{exercise:02}.out", outputs[0])
         write(folder / f"answers/e{exercise:02}.policy", policy_text(policy).encode())
         for student, output in enumerate(outputs):
