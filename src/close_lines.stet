@@ -4,6 +4,7 @@
 // them, each of the output's numbers is replaced by its rank in its column. An expected number
 // allows a span of ranks, so a line of the output becomes a point and an expected line becomes a
 // box, with nothing lost to rounding.
+import ./flows
 import ./in_order
 import ./lines { Line }
 import ./matching { Matching }
@@ -137,6 +138,13 @@ fn Group.space(self, expected: [Line], output: [Line], tolerance: Tolerance) -> 
   space
 }
 
+fn largest_matching(space: Space, tolerance: Tolerance) -> Matching {
+  // With one axis, no line ever has to move aside.
+  suits_flow = tolerance.allows_rounding and space.axes > 1
+  if suits_flow and flows.largest_matching(space) is some(pairs) { return pairs }
+  matching.largest_matching(space)
+}
+
 // Adds to `pairs` until it has as many as the tolerance allows. The lines that it has paired
 // already stay paired, so a hint never blames a line that the student printed exactly.
 pub fn pair(expected: [Line], output: [Line], tolerance: Tolerance, edit pairs: Matching) {
@@ -154,7 +162,7 @@ pub fn pair(expected: [Line], output: [Line], tolerance: Tolerance, edit pairs: 
       continue
     }
 
-    own = matching.largest_matching(group.space(expected, output, tolerance))
+    own = largest_matching(group.space(expected, output, tolerance), tolerance)
     for row, partner in own.output_for {
       if partner is some(other) { close.pair(group.expected[row], group.output[other]) }
     }

@@ -126,6 +126,26 @@ fn axis_to_split(bounds: [Span], box_widths: [Int]) -> Size {
   best
 }
 
+// Lists the points that are inside the box, and removes none.
+pub fn PointSet.inside(self, space: Space, box: Size) -> List<Size> {
+  var found = List<Size>()
+  if not @nodes.is_empty() { @list_below(0, space, space.box(box), edit found) }
+  found
+}
+
+fn PointSet.list_below(self, node: Size, space: Space, box: [Span], edit found: List<Size>) {
+  Node { start, remaining, second_child } = @nodes[node]
+  if not overlap(box, @bounds[node * space.axes..]) { return }
+  if second_child is some(second) {
+    @list_below(node + 1, space, box, edit found)
+    @list_below(second, space, box, edit found)
+  } else {
+    for member in @members[start..start + remaining] {
+      if is_inside(space.point(member), box) { found.push(member) }
+    }
+  }
+}
+
 // Removes a point that's inside the box, and returns it. With one axis, it's the lowest one.
 // Equal points are taken in order, so that a hint blames the later copy of a repeated line.
 pub fn PointSet.take_inside(edit self, space: Space, box: Size) -> Size? {

@@ -24,6 +24,7 @@ test "a box yields each point inside it once, unless another box took it" (
       inside.retain(point => span.low <= space.coordinates[point * axes + axis] < span.high)
     }
 
+    expect set.inside(space, box).sorted() == inside
     while set.take_inside(space, box) is some(point) { taken.push(point) }
     expect taken.sorted() == inside
     left.retain(point => not inside.has(point))

@@ -1,0 +1,43 @@
+#!/usr/bin/env python3
+"""Grades classes of 30 outputs of 200,000 lines against rounded answers, in order and shuffled.
+
+Each class should take seconds, and not minutes.
+"""
+import os
+import random
+import subprocess
+import tempfile
+from pathlib import Path
+
+LINES, STUDENTS, SECONDS = 200_000, 30, 60
+rng = random.Random(1)
+
+
+def check_class(answer, output, policy, options):
+    with tempfile.TemporaryDirectory() as folder:
+        answers, students, printed = (Path(folder, name) for name in ["answers", "class", "x.out"])
+        answers.mkdir()
+        (answers / "x.out").write_text("".join(answer))
+        (answers / "x.policy").write_text(policy)
+        printed.write_text("".join(output))
+        for student in range(STUDENTS):
+            (students / f"s{student}").mkdir(parents=True)
+            os.link(printed, students / f"s{student}/x.out")
+        command = [os.environ["PROGRAM"], "class", answers, students, *options]
+        done = subprocess.run(command, capture_output=True, timeout=SECONDS)
+        assert done.returncode == 0, (policy, done.stdout[:200], done.stderr[:200])
+
+
+def check_both_orders(answer, output, *options):
+    check_class(answer, output, "rounded answer\n", options)
+    check_class(answer, rng.sample(output, LINES), "rounded answer\nignore line order\n", options)
+
+
+def crowded_points():
+    """With one more digit, a tenth of the numbers fit two of the answer's, and 0.5 covers 0.46."""
+    rows = [(rng.random(), rng.random()) for _ in range(LINES)]
+    answer = [f"{round(x, 2)} {round(y, 2)}\n" for x, y in rows]
+    check_both_orders(answer, [f"{x:.3f} {y:.3f}\n" for x, y in rows])
+
+
+crowded_points()
