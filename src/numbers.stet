@@ -290,17 +290,15 @@ inline fn Amount.is_at_most(self, limit: Amount) -> Bool {
   }
 }
 
-// Returns none if the numbers are too long, or too unlike in size, for machine integers.
-inline fn short_distance(left: Number, right: Number) -> Amount? {
+// Returns none if the numbers are too unlike in size for machine integers.
+inline fn short_distance(a: ShortDecimal, b: ShortDecimal) -> Amount? {
   claim if result is some(distance) {
-    not left.has_tail
-      and distance.is_valid()
-      and distance.value() == (left.value() - right.value()).abs()
+    0 <= 2 * distance.size < ten_to(wide_digits)
+      and distance.value() == (a.value() - b.value()).abs()
+      and (b.significand == 0 or 0 <= b.exponent - distance.exponent <= head_digits)
   }
 
   proof lists_power(wide_digits)
-  if left.has_tail or right.has_tail { return none }
-  (a, b) = (left.head, right.head)
   if a.significand == 0 {
     return Amount { size: b.significand.abs(), exponent: b.exponent }
   }
@@ -374,13 +372,13 @@ fn is_within(expected: LongDecimal, take found: LongDecimal, limit: LongDecimal)
   sign_of_sum(terms) >= 0
 }
 
-pub spec fn Tolerance.covers(self, expected: Number, found: Number) -> Bool {
-  plain_numbers.is_within(expected.value(), found.value(), @absolute.value(), @relative.value())
-    or (@allows_rounding and 2 * (found.value() - expected.value()).abs() <= expected.unit())
+pub spec fn Tolerance.covers(self, expected: Number, found: Int) -> Bool {
+  plain_numbers.is_within(expected.value(), found, @absolute.value(), @relative.value())
+    or (@allows_rounding and 2 * (found - expected.value()).abs() <= expected.unit())
 }
 
 fn Tolerance.allows_long(self, expected: Number, found: Number) -> Bool {
-  claim result == @covers(expected, found)
+  claim result == @covers(expected, found.value())
 
   (wanted, got) = (expected.long(), found.long())
   (@allows_rounding and is_within(wanted, got, expected.half_unit().long()))
@@ -390,12 +388,11 @@ fn Tolerance.allows_long(self, expected: Number, found: Number) -> Bool {
 
 inline fn ShortDecimal.amount(self) -> Amount { Amount { size: @significand, exponent: @exponent } }
 
-pub fn Tolerance.allows(self, expected: Number, found: Number) -> Bool {
-  claim result
-    == if expected.is_whole { expected.value() == found.value() } else { @covers(expected, found) }
+inline fn Tolerance.allows_error(self, expected: Number, error: Amount) -> Bool {
+  proved require error.is_valid() and not expected.has_tail
+  claim result == @covers(expected, expected.value() + error.value())
 
-  if expected.is_whole { return expected.equals(found) }
-  error = short_distance(expected, found) else return @allows_long(expected, found)
+  proof lists_power(wide_digits)
   proof multiplies_heads(@relative, expected.head, error.value())
   error.is_at_most(@absolute.amount())
     or error.is_at_most(Amount {
@@ -403,4 +400,39 @@ pub fn Tolerance.allows(self, expected: Number, found: Number) -> Bool {
       exponent: @relative.exponent + expected.head.exponent,
     })
     or (@allows_rounding and error.is_at_most(expected.half_unit().amount()))
+}
+
+// Judges a number that has a tail by its head. Returns none if the tail might matter.
+fn Tolerance.allows_head(self, expected: Number, found: Number) -> Bool? {
+  claim if result is some(is_allowed) { is_allowed == @covers(expected, found.value()) }
+
+  if expected.has_tail or not found.has_tail { return none }
+  Amount { size, exponent } = try short_distance(expected.head, found.head)
+  proof lists_power(wide_digits)
+  proof lists_power(found.head.exponent - exponent)
+  proof plain_numbers.scale_up(exponent, found.head.exponent)
+  max_tail = powers_of_ten[found.head.exponent - exponent]
+  if @allows_error(expected, Amount { size: size + max_tail, exponent }) { return true }
+  if @allows_error(expected, Amount { size: max(size - max_tail, 0), exponent }) {
+    none
+  } else {
+    false
+  }
+}
+
+pub fn Tolerance.allows(self, expected: Number, found: Number) -> Bool {
+  claim result
+    == if expected.is_whole {
+      expected.value() == found.value()
+    } else {
+      @covers(expected, found.value())
+    }
+
+  if expected.is_whole { return expected.equals(found) }
+  is_short = not (expected.has_tail or found.has_tail)
+  if is_short and short_distance(expected.head, found.head) is some(error) {
+    return @allows_error(expected, error)
+  }
+
+  @allows_head(expected, found) else @allows_long(expected, found)
 }

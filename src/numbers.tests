@@ -76,6 +76,14 @@ test "a rounded zero has a last digit too, at any exponent" {
   expect not rounds_to("0.00{power}", "{sign}0.005{"0".repeat(each(0, 30))}1{power}")
 }
 
+test "a tail decides where the limit falls between two heads" {
+  expect is_close("1.0", "1.0000000000000000001", absolute: "1e-19")
+  expect not is_close("1.0", "1.0000000000000000002", absolute: "1e-19")
+  expect is_close("1.0", "0.9999999999999999999", absolute: "1e-19")
+  expect not is_close("1.0", "0.9999999999999999998", absolute: "1e-19")
+  expect not is_close("0.9", "1.000000000000000005", absolute: "0.100000000000000002")
+}
+
 test "only the value of a student's number counts against a rounded answer" {
   expect rounds_to("2.50", "2.5") and not rounds_to("2.33", "2.3")
 }
