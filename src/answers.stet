@@ -62,10 +62,8 @@ pub fn Answer.longest_line(self) -> Size { @line_counts.longest_line() }
 fn shortcut_for(text: [u8], policy: Policy, batch_size: Size) -> Shortcut? {
   claim is_shortcut_for(result, text, policy)
 
-  margins = try Margins.of(policy.tolerance else Tolerance {})
+  margins = try Margins.of(policy.tolerance else Tolerance {}, text)
   if policy.ignores_line_order {
-    // The index doesn't know how far a rounded number reaches.
-    if policy.tolerance?.allows_rounding == true { return none }
     return :index(try LineIndex.of(text, policy, margins, batch_size))
   }
 

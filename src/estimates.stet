@@ -22,19 +22,41 @@ pub const max_size = 1e100
 // Estimates are only proved up to about this size, so above it they never allow a number.
 const max_sure_size = 1e50
 
-pub type Margins { absolute: F64, relative: F64, pub readonly tolerance: ProofOnly<Tolerance> }
+// `half_unit` is the most that a rounded answer allows any of its numbers. It only widens the
+// reach: an estimate doesn't say where a number's last digit was, so exact arithmetic has to
+// decide.
+pub type Margins {
+  absolute: F64,
+  relative: F64,
+  half_unit: F64,
+  pub readonly tolerance: ProofOnly<Tolerance>,
+}
   claim 0.0 <= @absolute <= max_sure_size and is_estimate(@absolute, @tolerance.absolute.value())
   claim 0.0 <= @relative <= max_relative and is_estimate(@relative, @tolerance.relative.value())
 
+fn largest_half_unit(answer: [u8]) -> F64 {
+  var largest = 0.0, at: Size = 0
+  while at < answer.size {
+    start = scanning.space_end(answer, at)
+    at = scanning.token_end(answer, start)
+    if Number.parse(answer[start..at]) is some(number) and not number.is_whole {
+      largest = max(largest, number.half_unit().estimate())
+    }
+  }
+
+  largest
+}
+
 // Returns none if the tolerance is too large for estimates.
-pub fn Margins.of(tolerance: Tolerance) -> Margins? {
+pub fn Margins.of(tolerance: Tolerance, answer: [u8]) -> Margins? {
   claim if result is some(margins) { margins.tolerance == tolerance }
 
   proof numbers.limit_has_estimate(tolerance.absolute)
   proof numbers.limit_has_estimate(tolerance.relative)
   (absolute, relative) = (tolerance.absolute.estimate(), tolerance.relative.estimate())
-  if absolute <= max_sure_size and relative <= max_relative {
-    Margins { absolute, relative, tolerance: proof_only(tolerance) }
+  half_unit = if tolerance.allows_rounding { largest_half_unit(answer) } else { 0.0 }
+  if absolute <= max_sure_size and relative <= max_relative and half_unit <= max_sure_size {
+    Margins { absolute, relative, half_unit, tolerance: proof_only(tolerance) }
   } else {
     none
   }
@@ -71,7 +93,7 @@ pub proof fn sure_is_right(margins: Margins, expected: F64, found: F64, wanted: 
 // No allowed number has an estimate that's further than this from the expected one's.
 pub inline fn Margins.reach(self, expected: F64) -> F64 {
   size = expected.abs()
-  @limit(size) * (1.0 + slack) + slack * (size + 1.0)
+  (@limit(size) + @half_unit) * (1.0 + slack) + slack * (size + 1.0)
 }
 
 pub simd fn surely_allow_all(margins: Margins, expected: [F64], found: [F64]) -> Bool {
@@ -97,7 +119,8 @@ pub fn Grid.new(margins: Margins) -> Grid {
   // A reach is at most `relative * (size + offset)`, and a cell is at least 64 times that.
   relative = margins.relative + 1e-9
   shift = 59 + (relative.log2().ceil().to_int(-30, 3) else panic("margins are small"))
-  Grid { offset: (margins.absolute + slack) / relative, shift: if shift > 52 { 63 } else { shift } }
+  offset = (margins.absolute + margins.half_unit + slack) / relative
+  Grid { offset, shift: if shift > 52 { 63 } else { shift } }
 }
 
 pub inline fn Grid.cell(self, size: F64) -> u64 { (size + @offset).bits() >> @shift }

@@ -458,3 +458,19 @@ test "shuffled lines of mixed precision are paired as the plain comparison pairs
   expect passes(expected, output, policy) == model.passes_in_any_order(expected, output, rounded)
   expect grade(expected, output, policy) == plain_mistake(expected, output, policy)
 }
+
+test "the index finds a rounded answer's lines at either end, and not beyond" {
+  policy = Policy.parse("ignore line order\nrounded answer\n" + each("", "absolute error 1e-4"))
+  expected = List.filled_by(600, row => "{row}.5 0.125\n").join("")
+  close = expected.replace(".5", each(".45", ".55")).replace(".125", each(".1245", ".1255"))
+  expect look_up(expected, samples.shuffled(close, 1), policy) is none
+  wrong = expected.replace("300.5 0.125", each("300.55000000000000000001 0.125", "300.5 0.1256"))
+  expect look_up(expected, samples.shuffled(wrong, 1), policy)?.place == :line(301)
+}
+
+test "a line gives up its exact copy to a more precise one of the same value" {
+  policy = Policy.parse("ignore line order\nrounded answer\n" + each("", "absolute error 1e-4"))
+  expected = each("2.5\n2.50\n", "2.50\n2.5\n")
+  expect passes(expected, each("2.5\n2.54\n", "2.54\n2.5\n"), policy)
+  expect not passes(expected, "2.54\n2.54\n", policy)
+}

@@ -1,7 +1,7 @@
 import ./numbers { Tolerance }
 
 test "a line isn't accepted just because its tag is in the table" {
-  margins = Margins.of(Tolerance {}) else panic("no error is allowed")
+  margins = Margins.of(Tolerance {}, "") else panic("no error is allowed")
   start = "x".repeat(each(0, 62, 63, 64, 200))
   var index = LineIndex.of("{start}a\n", Policy {}, margins, 1000) else panic("it's short")
   var keyed = KeyedLines(Policy {}, margins), lookup = Lookup()

@@ -40,4 +40,13 @@ def crowded_points():
     check_both_orders(answer, [f"{x:.3f} {y:.3f}\n" for x, y in rows])
 
 
+def labeled_rows():
+    """No output fits in this limit, so they have to be streamed."""
+    rows = [(row, rng.uniform(0, 10), rng.random(), rng.uniform(0, 5000)) for row in range(LINES)]
+    answer = ["item %d %.2f %.4f %.1f\n" % row for row in rows]
+    output = ["item %d %.3f %.22f %.6f\n" % row for row in rows]
+    check_both_orders(answer, output, "--memory-mb", "4")
+
+
 crowded_points()
+labeled_rows()
