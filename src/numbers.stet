@@ -408,16 +408,13 @@ fn Tolerance.allows_head(self, expected: Number, found: Number) -> Bool? {
 
   if expected.has_tail or not found.has_tail { return none }
   Amount { size, exponent } = try short_distance(expected.head, found.head)
-  proof lists_power(wide_digits)
-  proof lists_power(found.head.exponent - exponent)
-  proof plain_numbers.scale_up(exponent, found.head.exponent)
   max_tail = powers_of_ten[found.head.exponent - exponent]
-  if @allows_error(expected, Amount { size: size + max_tail, exponent }) { return true }
-  if @allows_error(expected, Amount { size: max(size - max_tail, 0), exponent }) {
-    none
-  } else {
-    false
-  }
+  proof counts_units(exponent, found.head.exponent)
+  least = Amount { size: max(size - max_tail, 0), exponent }
+  most = Amount { size: size + max_tail, exponent }
+  prove 0 <= least.value() <= (found.value() - expected.value()).abs() <= most.value()
+  if @allows_error(expected, most) { return true }
+  if @allows_error(expected, least) { none } else { false }
 }
 
 pub fn Tolerance.allows(self, expected: Number, found: Number) -> Bool {

@@ -18,16 +18,18 @@ pub table Problem | message: Str {
 
 pub data InvalidPolicy { line_number: Int, problem: Problem }
 
+pub fn Policy.with_rounding(self) -> Policy {
+  errors = @tolerance else Tolerance {}
+  Policy { ..self, tolerance: Tolerance { ..errors, allows_rounding: true } }
+}
+
 fn Policy.add_rule(edit self, words: [Str]) {
   match words {
     ["ignore", "spacing"] => @ignores_spacing = true
     ["ignore", "case"] => @ignores_case = true
     ["ignore", "line", "order"] => @ignores_line_order = true
     ["split", "punctuation"] => @splits_punctuation = true
-    ["rounded", "answer"] => @tolerance = Tolerance {
-      ..(@tolerance else Tolerance {}),
-      allows_rounding: true,
-    }
+    ["rounded", "answer"] => self = @with_rounding()
     ["absolute" | "relative", "error", size] => {
       limit = numbers.parse_limit(size) else fail Problem.invalid_limit
       var tolerance = @tolerance else Tolerance {}

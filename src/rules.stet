@@ -1,7 +1,8 @@
 // The rules that must always hold, proved of the plain comparison. They're about any texts, so they
 // cover those that `split punctuation` has spaced.
+import ./numbers { Tolerance }
 import ./plain { Piece, all_match, is_blank, is_space, split }
-import ./plain_numbers { is_number, is_whole, value_of, whole_value }
+import ./plain_numbers { is_number, is_whole, scale, value_of, whole_value }
 import ./plain_punctuation { compared, cut, letters_start, mark_size, spaced, spaced_after }
 import ./policy { Policy }
 import ./proofs/line_facts
@@ -21,6 +22,7 @@ pub spec fn is_looser(loose: Policy, tight: Policy) -> Bool {
       (none, some(_)) => false
       (some(wide), some(narrow)) => wide.absolute.value() >= narrow.absolute.value()
         and wide.relative.value() >= narrow.relative.value()
+        and (wide.allows_rounding or not narrow.allows_rounding)
     }
 }
 
@@ -37,6 +39,33 @@ pub proof fn whole_numbers_are_exact(expected: [u8], found: [u8], policy: Policy
   claim if is_whole(found) { whole_value(found) == whole_value(expected) }
 
   whole_is_a_number(expected)
+}
+
+// With `rounded answer`, a number that isn't whole is matched by any within half a unit of its last
+// digit. One that's further off, and outside both errors, fails.
+pub proof fn half_a_unit_decides(
+  expected: [u8],
+  found: [u8],
+  tolerance: Tolerance,
+  policy: Policy,
+) {
+  error = (value_of(found) - value_of(expected)).abs()
+  unit = scale(plain_numbers.last_power(expected))
+
+  require is_number(expected), is_number(found)
+  require policy.tolerance == tolerance, tolerance.allows_rounding
+
+  claim if 2 * error <= unit and not is_whole(expected) {
+    plain.token_matches(expected, found, policy)
+  }
+
+  claim if 2 * error > unit
+      and error > tolerance.absolute.value()
+      and error * scale(0) > tolerance.relative.value() * value_of(expected).abs() {
+    not plain.token_matches(expected, found, policy)
+  }
+
+  if expected.equals_no_case_ascii(found) { outline_facts.case_keeps_value(expected, found) }
 }
 
 // An exact match always passes.
@@ -59,6 +88,14 @@ pub proof fn loosening_keeps_a_pass(expected: [u8], output: [u8], tight: Policy,
       loosening_keeps_a_token(left, right, tight, loose)
     }
   }
+}
+
+// Nor does adding `rounded answer`.
+pub proof fn rounding_keeps_a_pass(expected: [u8], output: [u8], policy: Policy) {
+  require plain.passes(expected, output, policy)
+  claim plain.passes(expected, output, policy.with_rounding())
+
+  loosening_keeps_a_pass(expected, output, policy, policy.with_rounding())
 }
 
 pub spec fn tokens(text: [u8]) -> [List<u8>] {

@@ -162,6 +162,17 @@ proof fn heads_give_order(small: Number, large: Number) {
   }
 }
 
+proof fn counts_units(low: Int, high: Int) {
+  require -(1 << 63) <= low <= high <= low + head_digits
+  claim powers_of_ten[high - low] * scale(low) == scale(high)
+  claim 0 < 2 * powers_of_ten[high - low] < ten_to(wide_digits)
+
+  lists_power(high - low)
+  lists_power(wide_digits)
+  plain_numbers.scale_up(low, high)
+  power_of_sum(10, high - low, wide_digits - high + low)
+}
+
 proof fn multiplies_heads(limit: Limit, head: ShortDecimal, error: Int) {
   product = limit.significand * head.significand.abs() * scale(limit.exponent + head.exponent)
   claim (error <= product) == (error * scale(0) <= limit.value() * head.value().abs())

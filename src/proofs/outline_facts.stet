@@ -68,6 +68,7 @@ pub proof fn case_keeps_value(token: [u8], other: [u8]) {
   claim is_number(token)
     and value_of(token) == value_of(other)
     and is_whole(token) == is_whole(other)
+    and plain_numbers.last_power(token) == plain_numbers.last_power(other)
 
   prove unsigned(other).size == unsigned(token).size and every at, byte in unsigned(token) {
     unsigned(other)[at].lower_ascii() == byte.lower_ascii()
