@@ -309,7 +309,6 @@ inline fn short_distance(a: ShortDecimal, b: ShortDecimal) -> Amount? {
 
   (high, low) = if a.exponent > b.exponent { (a, b) } else { (b, a) }
   if high.exponent - low.exponent > head_digits { return none }
-  proof lists_power(high.exponent - low.exponent)
   proof plain_numbers.scale_up(low.exponent, high.exponent)
   aligned = high.significand * powers_of_ten[high.exponent - low.exponent]
   Amount { size: (aligned - low.significand).abs(), exponent: low.exponent }
@@ -392,7 +391,6 @@ inline fn Tolerance.allows_error(self, expected: Number, error: Amount) -> Bool 
   proved require error.is_valid() and not expected.has_tail
   claim result == @covers(expected, expected.value() + error.value())
 
-  proof lists_power(wide_digits)
   proof multiplies_heads(@relative, expected.head, error.value())
   error.is_at_most(@absolute.amount())
     or error.is_at_most(Amount {

@@ -95,6 +95,7 @@ pub proof fn rounding_keeps_a_pass(expected: [u8], output: [u8], policy: Policy)
   require plain.passes(expected, output, policy)
   claim plain.passes(expected, output, policy.with_rounding())
 
+  // The rule takes no allowance away.
   loosening_keeps_a_pass(expected, output, policy, policy.with_rounding())
 }
 

@@ -168,9 +168,7 @@ proof fn counts_units(low: Int, high: Int) {
   claim 0 < 2 * powers_of_ten[high - low] < ten_to(wide_digits)
 
   lists_power(high - low)
-  lists_power(wide_digits)
   plain_numbers.scale_up(low, high)
-  power_of_sum(10, high - low, wide_digits - high + low)
 }
 
 proof fn multiplies_heads(limit: Limit, head: ShortDecimal, error: Int) {
