@@ -80,10 +80,29 @@ A token is a run of anything but ASCII white space, unless punctuation is split.
 | `ignore line order` | Any order of lines. Each expected line still needs a line of its own. |
 | `split punctuation` | Nothing by itself. The other rules then work on finer tokens, as below. |
 | `absolute error 0.001` | A number that's up to 0.001 from the expected one. |
-| `relative error 1e-6` | A number that's off by up to a millionth of the expected one. With both errors, either is enough. |
+| `relative error 1e-6` | A number that's off by up to a millionth of the expected one. |
+| `rounded answer` | A number that's within half a unit of the last digit that the answer writes, as below. |
 
-Numbers are compared as exact decimals, so 0.4 is within 0.1 of 0.3. A number that the answer writes
-with no point or exponent is whole, and allows no error. Write `7.0` there if 7.0001 should pass.
+Any one of the last three is enough, and they're never added together. Numbers are compared as exact
+decimals, so 0.4 is within 0.1 of 0.3. A number that the answer writes with no point or exponent is
+whole, and allows no error. Write `7.0` there if 7.0001 should pass.
+
+## Rounded answers
+With `rounded answer`, each number in the answer shows how precise it is:
+
+| Answer | Passes, ends included |
+|-|-|
+| `2.33` | 2.325 to 2.335 |
+| `2.50` | 2.495 to 2.505 |
+| `0.00` | -0.005 to 0.005 |
+| `1.5e3` | 1450 to 1550 |
+| `7.` | 6.5 to 7.5, even where it ends a sentence |
+| `7` | Only 7, since whole numbers are always exact |
+
+Only the value of the student's number matters. So `2.5` passes for `2.50`, but `2.3` fails for `2.33`.
+
+**An answer that drops its trailing zeros allows more.** If it writes `2.5` for 2.50, then 2.45 to 2.55
+all pass. So print answers with a format such as `%.2f`, and not with `%g` or Python's `round`.
 
 ## Numbers beside punctuation
 ```sh
@@ -129,6 +148,11 @@ With `split punctuation`, 30 outputs of 200,000 lines like `Node(17): x=1.500000
 differ on every line, take 0.3 seconds, or 0.4 to 1.2 if shuffled. They take about 6 if they need the full
 comparison below, as when they're shuffled, the nodes' numbers repeat and the decimals are crowded.
 
+With `rounded answer`, 30 outputs of 200,000 numbered lines, each with three decimals that have more
+digits than the answer's, take 0.7 seconds, or 2 if shuffled. Shuffled lines that differ only in crowded
+decimals need the full comparison, at about 3 seconds for each number on a line. That can reach a minute
+in all if each column also mixes many precisions, so that its coarse numbers cover its fine ones.
+
 Each answer is outlined or indexed once, and the outputs are streamed past it. Two answers are held at
 a time, which takes up to about seven times the size of one, or more if lines are very short or
 punctuation is split. For a single output in order, as in `check`, outlining may cost more than it saves.
@@ -146,6 +170,9 @@ line order is ignored, that holds the whole output, at 250 to 450 MB for a milli
 - a line or a batch that has a decimal above 1e50, if an error is allowed
 - a relative error above 4
 
+Here and below, `rounded answer` counts as an allowed error, as large as the answer's coarsest number
+allows. In order, a batch that only passes by rounding also gets the full comparison.
+
 With line order ignored and an error allowed, even one spare copy of a line means holding all of the
 output's lines that have the same words.
 
@@ -158,12 +185,15 @@ batches, outlines, vector code, float estimates, the index and its tallies.
 - **If line order matters,** the verdict is the plain comparison's. So by src/rules.stet:
   - A missing or extra token fails.
   - A whole number is only matched by a number of exactly its value, at any length.
-  - Ignoring case or spacing, or allowing an error or a larger one, keeps a pass.
+  - With `rounded answer`, any other number is matched by one that's within half a unit of its last
+    digit. One that's further off, and outside any allowed error, fails.
+  - Ignoring case or spacing, allowing an error or a larger one, or adding `rounded answer` keeps a pass.
   - So does adding `split punctuation`. This leaves out texts that aren't all ASCII, if case is ignored.
   - With it and `ignore spacing`, spaces around a mark other than `+` or `-` change no verdict.
 - **If line order is ignored,** an output only passes if each of the answer's lines has a matching
-  line of its own, with none left over. So a missing or extra token fails there too, and whole numbers
-  are exact. This leaves out texts that aren't all ASCII, if case is ignored as well.
+  line of its own, with none left over. So a missing or extra token fails there too, whole numbers are
+  exact, and no number is further off than the policy allows. This leaves out texts that aren't all
+  ASCII, if case is ignored as well.
 
 These are proved of parts of the program:
 - In the full comparison of two texts in memory, only an exact match passes an empty policy, and a
@@ -185,7 +215,8 @@ would call the output `UNGRADED`, and `check` would panic.
 
 **Only tested:**
 - If line order is ignored, that a right but inexact output passes, and so that loosening keeps a
-  pass there. So too that splitting keeps a pass there, and that spaces around a mark don't matter.
+  pass there. So too that adding `split punctuation` or `rounded answer` keeps a pass there, and that
+  spaces around a mark don't matter.
 - The cases that are left out above, of texts that aren't all ASCII.
 - That no other token can stand for a mark.
 - The words and places in hints, and the layout of the report.
@@ -194,7 +225,8 @@ would call the output `UNGRADED`, and `check` would panic.
 - That an exact match fits in the memory limit (test/long_lines.sh).
 - That reaching the limit leads to the count, that a pipe loses no byte on the way, and that endless
   tokens end in FAIL (test/runaway.py, and slow/default_limit.sh, which is run by hand).
-- That overlong numbers and tables of mostly zeros are graded in good time (test/costly.py).
+- That overlong numbers and tables of mostly zeros are graded in good time (test/costly.py), and so
+  are large classes with rounded answers (test/rounded.py).
 
 Generated tests compare verdicts and places with a second plain comparison (src/model.tests), and
 hints and whole reports with a grader that takes no shortcuts (src/untuned.tests). test/large.sh runs
@@ -205,6 +237,7 @@ and can compare two builds byte for byte. Use that after any tuning:
 PROGRAM=tmp/grader REFERENCE=tmp/old-grader test/fuzz.py 0 300
 ```
 
-If the older build has no `split punctuation`, set `NO_SPLIT=1` too.
+If the older build has no `split punctuation`, set `NO_SPLIT=1` too, and if it has no `rounded answer`,
+`NO_ROUNDED=1`.
 
 The lemmas are in src/proofs/. `stet doc FILE --code` prints a file without its proofs.
