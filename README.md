@@ -170,8 +170,8 @@ line order is ignored, that holds the whole output, at 250 to 450 MB for a milli
 - a line or a batch that has a decimal above 1e50, if an error is allowed
 - a relative error above 4
 
-Here and below, `rounded answer` counts as an allowed error, as large as the answer's coarsest number
-allows. In order, a batch that only passes by rounding also gets the full comparison.
+In that list and the next paragraph, `rounded answer` counts as an allowed error. In order, a batch that
+only passes by rounding also gets the full comparison.
 
 With line order ignored and an error allowed, even one spare copy of a line means holding all of the
 output's lines that have the same words.
