@@ -19,6 +19,7 @@ import subprocess
 import sys
 import tempfile
 from collections import defaultdict, namedtuple
+from concurrent.futures import ProcessPoolExecutor
 from decimal import Decimal, getcontext
 from fractions import Fraction
 from pathlib import Path
@@ -324,15 +325,21 @@ def check_class(seed, folder):
     return sum(passes)
 
 
+def check_seed(seed):
+    with tempfile.TemporaryDirectory() as folder:
+        try:
+            return check_class(seed, Path(folder))
+        except Exception as error:
+            raise AssertionError(f"seed {seed} failed") from error
+
+
 def main(first_seed=0, classes=20):
-    passes = 0
-    for seed in range(first_seed, first_seed + classes):
-        print("seed", seed, flush=True)
-        with tempfile.TemporaryDirectory() as folder:
-            passes += check_class(seed, Path(folder))
+    with ProcessPoolExecutor(4) as pool:
+        passes = sum(pool.map(check_seed, range(first_seed, first_seed + classes)))
     outputs = classes * EXERCISES * STUDENTS
     print(f"{passes} of {outputs} outputs passed")
     assert classes < 10 or 0.3 < passes / outputs < 0.7, "the generator should give both verdicts"
 
 
-main(*map(int, sys.argv[1:]))
+if __name__ == "__main__":
+    main(*map(int, sys.argv[1:]))
