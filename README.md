@@ -177,47 +177,49 @@ With line order ignored and an error allowed, even one spare copy of a line mean
 output's lines that have the same words.
 
 ## What's proved
-The plain token-by-token comparison is src/plain.stet, with exact numbers from
-src/plain_numbers.stet. If punctuation is split, it's given the tokens of src/plain_punctuation.stet.
-These are proved of `grading.first_mistake`, which gives the verdicts, through all of its shortcuts:
-batches, outlines, vector code, float estimates, the index and its tallies.
-- An exact match passes under every policy.
-- **If line order matters,** the verdict is the plain comparison's. So by src/rules.stet:
+Verdicts are proved against a plain token-by-token comparison that takes no shortcuts.
+- **An exact match passes** under every policy.
+- **If line order matters,** the verdict is the plain comparison's. So:
   - A missing or extra token fails.
-  - A whole number is only matched by a number of exactly its value, at any length.
+  - A whole number in the answer is only matched by exactly its value, at any length. `7.` isn't whole,
+    even where it ends a sentence.
   - With `rounded answer`, any other number is matched by one that's within half a unit of its last
     digit. One that's further off, and outside any allowed error, fails.
-  - Ignoring case or spacing, allowing an error or a larger one, or adding `rounded answer` keeps a pass.
-  - So does adding `split punctuation`. This leaves out texts that aren't all ASCII, if case is ignored.
-  - With it and `ignore spacing`, spaces around a mark other than `+` or `-` change no verdict.
-- **If line order is ignored,** an output only passes if each of the answer's lines has a matching
-  line of its own, with none left over. So a missing or extra token fails there too, whole numbers are
-  exact, and no number is further off than the policy allows. This leaves out texts that aren't all
-  ASCII, if case is ignored as well.
+  - An output that passes still does if you allow a larger error, or add any rule but
+    `ignore line order`.
+  - With `split punctuation` and `ignore spacing`, spaces around a mark other than `+` or `-` change no
+    verdict.
+- **If line order is ignored,** no wrong output passes: each of the answer's lines needs a matching line
+  of its own, with none left over. So a missing or extra token fails there too, whole numbers are exact,
+  and no number is further off than the policy allows. That a right but inexact output passes is only
+  tested.
+
+With `ignore case`, two of these are only proved if the answer and the output are all ASCII: that adding
+`split punctuation` keeps a pass, and that no wrong output passes when line order is ignored. For other
+texts they're tested.
 
 These are proved of parts of the program:
-- In the full comparison of two texts in memory, only an exact match passes an empty policy, and a
-  pass in order is still one when line order is ignored. In order, it stops at the first mistake.
+- The full comparison passes only an exact match if there's no policy. If line order matters, it stops
+  at the first mistake.
 - The count that settles a too-large output rightly finds more tokens than the answer has, fewer or
   just as many. So it never fails an output that the plain comparison passes, under any policy.
 - A group has just the students whose hints name its place.
 - `class` opens an output only through the class's folder. If it finds a second hard link, it reads
-  the file only if that isn't the answer, and belongs to the student's account. Looking up that account
-  and the answer's identity is only tested.
+  the file only if that isn't the answer, and belongs to the student's account. Choosing the right
+  student's file, finding their account and recognizing the answer are only tested.
 
-The proofs are about calls that return, so they don't rule out a panic, a hang or a stop at the memory
-limit. They assume that each read gives the next bytes of an output that isn't changing, and they trust
-Unicode's case tables.
+The proofs don't rule out a crash, a hang or a stop at the memory limit. They assume that an output is
+read correctly and doesn't change meanwhile, and they trust Unicode's case tables.
 
-**Checked on every call:** where the index gives up, the full comparison's search for partners isn't
-proved. Before an output passes, a proved check compares each pair again. If that ever failed, `class`
-would call the output `UNGRADED`, and `check` would panic.
+**Checked on every call:** if line order is ignored, the full comparison's way of pairing lines isn't
+proved. So before an output passes, a proved check compares each pair again. If that ever failed, `class`
+would call the output `UNGRADED`, and `check` would crash. A FAIL gets no such check.
 
 **Only tested:**
-- If line order is ignored, that a right but inexact output passes, and so that loosening keeps a
-  pass there. So too that adding `split punctuation` or `rounded answer` keeps a pass there, and that
-  spaces around a mark don't matter.
-- The cases that are left out above, of texts that aren't all ASCII.
+- That adding `ignore line order` keeps a pass. With that rule, also that a larger error or another
+  rule keeps a pass, and that spaces around a mark don't matter.
+- That `check` is right when it sees a copy of the answer, and passes it without the proved comparison.
+  It does that for a pipe, or if line order is ignored.
 - That no other token can stand for a mark.
 - The words and places in hints, and the layout of the report.
 - Reading files and policies, and giving each student's verdict to the report.
@@ -240,4 +242,6 @@ PROGRAM=tmp/grader REFERENCE=tmp/old-grader test/fuzz.py 0 300
 If the older build has no `split punctuation`, set `NO_SPLIT=1` too, and if it has no `rounded answer`,
 `NO_ROUNDED=1`.
 
-The lemmas are in src/proofs/. `stet doc FILE --code` prints a file without its proofs.
+The plain comparison is src/plain.stet, with src/plain_numbers.stet and src/plain_punctuation.stet. The
+claims about verdicts are on `grading.first_mistake`, the rules that follow are in src/rules.stet, and
+the lemmas are in src/proofs/. `stet doc FILE --code` prints a file without its proofs.
