@@ -390,3 +390,29 @@ test "check allows for a rounded answer, along with the other rules" with scenar
 
   expect_verdict("rounded answer\n{rules}", answer, input, verdict)
 }
+
+test "a wrong whole number fails, even before a full stop" with scenarios {
+  (policy, answer, input, verdict) = each(
+    (
+      "split punctuation\nignore spacing\nrounded answer\n",
+      "The count is 7.\n",
+      "The count is 7.4\n",
+      `FAIL  line 1, token 4: expected "7.", but found "7.4" (whole numbers have to be exact)`,
+    ),
+    (
+      "relative error 1e-6\n",
+      "20! is 2432902008176640000.\n",
+      "20! is 2432902008176640512.\n",
+      `FAIL  line 1, token 3: expected "2432902008176640000.", but found "2432902008176640512." (whole numbers have to be exact)`,
+    ),
+    ("rounded answer\n", "7. 7e0 7.e0 2.00\n", "7.0 7.4 6.5 2.\n", "pass"),
+    (
+      "split punctuation\nignore spacing\nrounded answer\n",
+      "2.00.\n",
+      "2.\n",
+      `FAIL  line 1, token 2: expected "." in "2.00.", but the line ends`,
+    ),
+  )
+
+  expect_verdict(policy, answer, input, verdict)
+}
