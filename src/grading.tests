@@ -433,7 +433,8 @@ test "no other token can stand for a mark" {
 // Each of these allows some of what another does. `ends` are the least and the most that it allows.
 table Rounded | text: Str | ends: Str {
   whole       | "2"       | "2.0 02"
-  units       | "2."      | "1.5 2.5"
+  stopped     | "2."      | "2 2.00"
+  units       | "2e0"     | "1.5 2.5"
   tenths      | "2.5"     | "2.45 2.55"
   next_tenth  | "2.6"     | "2.55 2.65"
   hundredths  | "2.50"    | "2.495 2.505"
@@ -473,4 +474,26 @@ test "a line gives up its exact copy to a more precise one of the same value" {
   expected = each("2.5\n2.50\n", "2.50\n2.5\n")
   expect passes(expected, each("2.5\n2.54\n", "2.54\n2.5\n"), policy)
   expect not passes(expected, "2.54\n2.54\n", policy)
+}
+
+// Every line differs in an excused way, so that outlines and the index get their turn.
+test "a wrong whole number never passes, however it ends and whatever is around it" (
+  count: i32,
+  rules: Rules,
+  victim: u8,
+  piece_size: PieceSize,
+) {
+  (stop, wrong) = (each("", "."), Int(victim) % 40)
+  (gap, mean) =
+    (if rules.ignores_spacing { "  " } else { " " }, if rules.errors is none { "" } else { "0" })
+  expected = List.filled_by(40, row => "r{row} 1.5 {count}{stop}\n").join("")
+  for (ending, is_right) in [(stop, true), (".01", false), (".00000000000000000001", false)] {
+    rows = List.filled_by(40, row => {
+      "r{row}{gap}1.5{mean} {count}{if row == wrong { ending } else { stop }}\n"
+    })
+
+    for policy in both_orders(rules) {
+      expect (grade(expected, rows.join(""), policy, piece_size) is none) == is_right
+    }
+  }
 }

@@ -382,7 +382,7 @@ test "check allows for a rounded answer, along with the other rules" with scenar
     ),
     (
       "",
-      "7 7. 7\n",
+      "7 7e0 7\n",
       "7.0 7.4 7.4\n",
       `FAIL  line 1, token 3: expected "7", but found "7.4" (whole numbers have to be exact)`,
     ),

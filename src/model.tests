@@ -24,9 +24,9 @@ fn is_number(token: Str) -> Bool {
   exponent = written else "0"
   (whole, after_point) = mantissa.cut('.')
   fraction = after_point else ""
-  is_whole(whole + fraction)
+  is_integer(whole + fraction)
     and fraction.bytes.all(byte => byte.is_digit())
-    and is_whole(exponent)
+    and is_integer(exponent)
     and exponent.size - exponent.bytes.skip(0, ascii_set("+-0")) <= 18
 }
 
@@ -132,7 +132,7 @@ const places = 80
 
 fn power_of_ten(power: Int) -> Integer { Integer.from_int(10).pow(power) }
 
-fn is_whole(token: Str) -> Bool {
+fn is_integer(token: Str) -> Bool {
   digits = token.strip_prefix("-") else token.strip_prefix("+") else token
   not digits.is_empty() and digits.bytes.all(byte => byte.is_digit())
 }
@@ -144,7 +144,7 @@ pub fn value_of(token: Str) -> Integer? {
   fraction = after_point else ""
   digits = whole + fraction
   if not fraction.bytes.all(byte => byte.is_digit()) { return none }
-  if not (is_whole(digits) and is_whole(exponent else "0")) { return none }
+  if not (is_integer(digits) and is_integer(exponent else "0")) { return none }
   scale = power_of_ten(places - fraction.size + try (exponent else "0").to_int())
   (try Integer.parse_decimal(digits.trim_prefix("+"))).mul(scale)
 }
@@ -152,7 +152,7 @@ pub fn value_of(token: Str) -> Integer? {
 pub fn is_close(expected: Str, found: Str, absolute: Str, relative: Str) -> Bool {
   wanted = value_of(expected) else return false
   error = (value_of(found) else return false).sub(wanted).abs()
-  if is_whole(expected) { return error.is_zero() }
+  if is_integer(expected.trim_suffix(".")) { return error.is_zero() }
   absolute_limit = value_of(absolute) else panic("a limit is a number")
   relative_limit = value_of(relative) else panic("a limit is a number")
   error.compare(absolute_limit) <= 0

@@ -59,7 +59,7 @@ inline fn cut_sign(text: [u8]) -> (Int, [u8]) {
 fn parse_exponent(text: [u8]) -> Int? {
   claim (result is not none)
     == (text.first() is some('e' | 'E')
-      and plain_numbers.is_whole(text[1..])
+      and plain_numbers.is_integer(text[1..])
       and plain_numbers.whole_value(text[1..]).abs() <= max_exponent)
   claim if result is some(exponent) {
     text.size > 0 and exponent == plain_numbers.whole_value(text[1..])

@@ -60,7 +60,8 @@ test "a rounded answer allows half a unit of its last digit, and no more" {
     ("1.5e3", "1450", "1550.", "1449."),
     ("15E+2", "1450", "1550.", "1449."),
     (".10e-1", "0.0095", "0.0105", "0.0094"),
-    ("7.", "6.5", "7.5", "6.4"),
+    ("7e0", "6.5", "7.5", "6.4"),
+    ("7.e0", "6.5", "7.5", "6.4"),
     ("1.{"0".repeat(30)}", "0.{"9".repeat(30)}5", "1.{"0".repeat(30)}5", "0.{"9".repeat(30)}4"),
   )
 
@@ -89,8 +90,9 @@ test "only the value of a student's number counts against a rounded answer" {
 }
 
 test "a whole number is exact in a rounded answer too" {
-  expect rounds_to("7", each("7.0", "007"))
-  expect not rounds_to("7", each("7.4", "6.5", "7.00000000000000000001"))
+  whole = each("7", "7.")
+  expect rounds_to(whole, each("7.0", "007"))
+  expect not rounds_to(whole, each("7.4", "6.5", "7.00000000000000000001"))
 }
 
 // Runs of zeros and nines make carries, ties, and numbers either side of `head_digits` digits.

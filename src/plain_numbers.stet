@@ -40,7 +40,8 @@ pub spec fn unsigned(token: [u8]) -> [u8] {
   if token.first() is some('+' | '-') { token[1..] } else { token }
 }
 
-pub spec fn is_whole(token: [u8]) -> Bool {
+// Just digits, after any sign.
+pub spec fn is_integer(token: [u8]) -> Bool {
   unsigned(token).size > 0 and every byte in unsigned(token) { byte.is_digit() }
 }
 
@@ -69,8 +70,13 @@ pub spec fn is_mantissa(text: [u8]) -> Bool {
 
 pub spec fn is_number(token: [u8]) -> Bool {
   is_mantissa(mantissa(token))
-    and (suffix(token).size == 0 or is_whole(suffix(token)[1..]))
+    and (suffix(token).size == 0 or is_integer(suffix(token)[1..]))
     and written_exponent(token).abs() < 1_000_000_000_000_000_000
+}
+
+// A number that has no exponent, and no digit after its point.
+pub spec fn is_whole(token: [u8]) -> Bool {
+  is_number(token) and suffix(token).size == 0 and last_power(token) == 0
 }
 
 // The power of ten that the mantissa's last digit counts.

@@ -47,6 +47,7 @@ pub table Piece | usual: Str                            | variant: Str {
   rounded       | " 1.1\n"                              | " 1.05\n"
   trailing_zero | " 1.10\n"                             | " 1.1\n"
   whole         | " 1\n"                                | " 01.0\n"
+  stopped       | " 1.\n"                               | " 1.05\n"
   negative      | " -5.0 "                              | " -5.5 "
   mark          | ","                                   | " , "
   labeled       | "x=1.0;"                              | "X=1.1;"

@@ -3,7 +3,7 @@
 import ./numbers { max_exponent }
 import ./plain { is_space }
 import ./plain_numbers {
-  is_mantissa, is_number, is_whole, mantissa, suffix, unsigned, whole_value, written_exponent,
+  is_integer, is_mantissa, is_number, mantissa, suffix, unsigned, whole_value, written_exponent,
 }
 import ./plain_punctuation { cut, has_unit, mark_size, spaced, spaced_after }
 import ./proofs/spacing

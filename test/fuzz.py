@@ -29,7 +29,7 @@ sys.setrecursionlimit(10_000)
 
 Policy = namedtuple("Policy", "spacing case order errors split rounded")
 NUMBER = re.compile(rb"[+-]?(\d+\.?\d*|\.\d+)([eE][+-]?\d+)?")
-WHOLE = re.compile(rb"[+-]?\d+")
+WHOLE = re.compile(rb"[+-]?\d+\.?")
 UNIT = re.compile(rb"(%s)(?P<letters>[A-Za-z\x80-\xff]+)" % NUMBER.pattern)
 MARKS = {mark.encode() for mark in string.punctuation + "€£"} - {b"."}
 NUMERIC = {char.encode() for char in string.digits + "."}
@@ -165,6 +165,8 @@ def any_token(rng, column, row):
         return rng.choice(WORDS)
     if column == "whole":
         return str(rng.randrange(-5, 10 ** rng.choice([1, 1, 9, 18, 19, 40])))
+    if column == "stopped":
+        return any_token(rng, "whole", row) + "."
     if column == "crowded":
         return f"1.{rng.randrange(4):04}"
     if column == "scientific":
@@ -177,7 +179,7 @@ def moved(rng, token, policy, fractions):
     number, fraction = Decimal(token), Decimal(rng.choice(fractions))
     absolute, relative = map(Decimal, policy.errors or ("0", "0"))
     rounding = half_unit(number) if policy.rounded else 0
-    limit = max(absolute, relative * abs(number), rounding) if "." in token else 0
+    limit = max(absolute, relative * abs(number), rounding) if "." in token[:-1] else 0
     error = limit * fraction if limit or fraction <= 1 else Decimal(rng.choice(["1", "1e-20"]))
     return format(number + rng.choice([-1, 1]) * error, "e" if "e" in token else "f")
 
@@ -233,7 +235,7 @@ def any_exercise(rng, split, rounded):
     ignored = [rng.random() < share for share in [0.7, 0.5, 0.5]]
     policy = Policy(*ignored, rng.choice(ERRORS), split, rounded)
     size = rng.choice([1, 5, 30, 1500])
-    kinds = ["word", "whole", "crowded", "scientific", "decimal", "decimal"]
+    kinds = ["word", "whole", "stopped", "crowded", "scientific", "decimal", "decimal"]
     columns = rng.choices(kinds, k=rng.randint(1, 6))
     if size > 30:
         columns.insert(rng.randrange(len(columns)), "label")  # This keeps the plain pairing quick.

@@ -61,7 +61,7 @@ proof fn prints_whole(number: Int) {
     and value_of(spelling) == number * plain_numbers.scale(0)
 
   decimal_back(number.abs())
-  rules.whole_is_a_number(spelling)
+  rules.integer_is_whole(spelling)
 }
 
 // A line matches whatever its respelling does.

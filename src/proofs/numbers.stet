@@ -61,7 +61,10 @@ proof fn mantissa_ends(token: [u8], size: Int, point: Int?) {
   }
 
   claim plain_numbers.is_mantissa(unsigned[..size]) == (size != Int(point is not none))
-  claim plain_numbers.is_whole(token) == (0 < size and size == unsigned.size and point is none)
+  claim plain_numbers.is_whole(token)
+    == (size == unsigned.size
+      and size != Int(point is not none)
+      and (point else size - 1) == size - 1)
 }
 
 // Whether `value` is significand * 10^exponent, once any tail is cut off.

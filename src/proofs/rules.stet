@@ -1,10 +1,22 @@
 part of rules
 
-pub proof fn whole_is_a_number(token: [u8]) {
-  require is_whole(token)
-  claim is_number(token) and value_of(token) == whole_value(token) * plain_numbers.scale(0)
+pub proof fn integer_is_whole(token: [u8]) {
+  require is_integer(token)
+  claim is_whole(token) and value_of(token) == whole_value(token) * plain_numbers.scale(0)
 
   unfold value_of(token)
+}
+
+proof fn stop_keeps_whole(count: [u8]) {
+  (stopped, digits) = (count + ['.'], plain_numbers.unsigned(count))
+
+  require is_integer(count)
+
+  claim is_whole(stopped) and value_of(stopped) == whole_value(count) * scale(0)
+
+  prove plain_numbers.mantissa(stopped) == digits + ['.']
+  prove plain_numbers.digits_in(digits + ['.']) == digits
+  unfold value_of(stopped)
 }
 
 proof fn drops_spacing(expected: [u8], output: [u8], policy: Policy, is_owed: Bool) {

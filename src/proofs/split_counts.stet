@@ -45,8 +45,8 @@ proof fn mantissa_grows(digits: [u8], byte: u8) {
 }
 
 proof fn exponent_grows(text: [u8], byte: u8) {
-  claim is_whole(text + [byte])
-    == (byte.is_digit() and (unsigned(text).size == 0 or is_whole(text)))
+  claim is_integer(text + [byte])
+    == (byte.is_digit() and (unsigned(text).size == 0 or is_integer(text)))
   claim (unsigned(text + [byte]).size == 0) == (text.size == 0 and byte is '+' | '-')
   claim if byte.is_digit() {
     whole_value(text + [byte]).abs() == 10 * whole_value(text).abs() + (byte - '0')
