@@ -1,17 +1,13 @@
 # Notes
 
-## Open questions
-- With `rounded answer`, should `7.4` pass for an answer of `7`? It's within half a unit of the last
-  digit, but SPEC.md and rule 3 say that whole numbers are exact. So today it fails, and an answer that
-  was rounded to a whole number has to be written `7.`.
-
 ## Rules that must always hold
 1. A student whose output is exactly the expected answer passes, in both commands and under any
    memory limit.
 2. Loosening a policy never turns a pass into a failure, and nor does adding `split punctuation` or
    `rounded answer`.
 3. A whole number in the answer has to be matched exactly, however long it is, even with
-   `rounded answer`.
+   `rounded answer` or before a full stop. A number is whole if it has no exponent and no digit after
+   its point.
 4. An output with more or fewer tokens than the answer fails, whatever its size, the policy and the
    memory limit.
 5. Every pass or FAIL is the one that a plain token-by-token comparison gives. The memory limit never

@@ -84,8 +84,9 @@ A token is a run of anything but ASCII white space, unless punctuation is split.
 | `rounded answer` | A number that's within half a unit of the last digit that the answer writes, as below. |
 
 Any one of the last three is enough, and they're never added together. Numbers are compared as exact
-decimals, so 0.4 is within 0.1 of 0.3. A number that the answer writes with no point or exponent is
-whole, and allows no error. Write `7.0` there if 7.0001 should pass.
+decimals, so 0.4 is within 0.1 of 0.3. A number in the answer is whole if it has no exponent and no
+digit after its point, like `7` or `7.`, and then it allows no error. Write `7.0` there if 7.0001 should
+pass.
 
 ## Rounded answers
 With `rounded answer`, each number in the answer shows how precise it is:
@@ -96,8 +97,10 @@ With `rounded answer`, each number in the answer shows how precise it is:
 | `2.50` | 2.495 to 2.505 |
 | `0.00` | -0.005 to 0.005 |
 | `1.5e3` | 1450 to 1550 |
-| `7.` | 6.5 to 7.5, even where it ends a sentence |
-| `7` | Only 7, since whole numbers are always exact |
+| `7e0` | 6.5 to 7.5 |
+| `7` or `7.` | Only 7, since whole numbers are always exact |
+
+**Write an answer that's rounded to a whole number as `7e0`.** For `7`, a student's `7.4` fails.
 
 Only the value of the student's number matters. So `2.5` passes for `2.50`, but `2.3` fails for `2.33`.
 
@@ -128,7 +131,8 @@ FAIL  line 2, token 7: expected "2.333" in "mean=2.333,", but found "2" (not clo
 Hints and groups number these tokens. Without `ignore spacing`, the white space between two of them, or
 the lack of any, still has to match. The rule has two limits:
 - `1,050.25` and `12:05` are each two numbers around a mark, so `12:5` passes if an error is allowed.
-- `3.` is still a number with a point, which allows an error, even where it ends a sentence.
+- A full stop straight after a whole number is that number's point, and not a token of its own. So `2.`
+  fails for `2.00.`, which is `2.00` `.`, and `7.0.` fails for `7.`.
 
 ## Speed
 Four cores grade 30 students on 25 exercises in 0.5 seconds and 55 MB, or 0.7 seconds without
@@ -167,7 +171,8 @@ line order is ignored, that holds the whole output, at 250 to 450 MB for a milli
   answer writes `007` or `1e-7`, or has both `7` and `7.5` in a column. So too if it has a line of
   over 63 tokens, or over 32 lines that differ only in their middle decimals or in words with a point.
 - an answer of over 256 MB whose line order is ignored
-- a line or a batch that has a decimal above 1e50, if an error is allowed
+- a line or a batch that has a decimal above 1e50, or where the answer writes a number like `7.`, if an
+  error is allowed
 - a relative error above 4
 
 In that list and the next paragraph, `rounded answer` counts as an allowed error. In order, a batch that
@@ -181,8 +186,8 @@ Verdicts are proved against a plain token-by-token comparison that takes no shor
 - **An exact match passes** under every policy.
 - **If line order matters,** the verdict is the plain comparison's. So:
   - A missing or extra token fails.
-  - A whole number in the answer is only matched by exactly its value, at any length. `7.` isn't whole,
-    even where it ends a sentence.
+  - A whole number in the answer is only matched by exactly its value, at any length, and even if
+    a full stop follows it.
   - With `rounded answer`, any other number is matched by one that's within half a unit of its last
     digit. One that's further off, and outside any allowed error, fails.
   - An output that passes still does if you allow a larger error, or add any rule but

@@ -7,7 +7,10 @@ import masks
 import ./numbers { Number, Tolerance }
 import ./plain
 import ./plain_numbers { scale, ten_to }
-import ./rounding { Zoom, estimates_token, is_estimate, is_estimate_at, is_near_parts, limb, units }
+import ./plain_outlines { is_whole_point }
+import ./rounding {
+  Zoom, estimates_token, is_estimate, is_estimate_at, is_near_parts, is_target, limb, units,
+}
 import ./scanning
 
 part proofs/estimates, proofs/windows
@@ -74,10 +77,11 @@ pub inline fn Margins.surely_allow(self, expected: F64, found: F64) -> Bool {
 
 // Estimates never allow a number that exact arithmetic wouldn't.
 pub proof fn sure_is_right(margins: Margins, expected: F64, found: F64, wanted: [u8], token: [u8]) {
-  require estimates_token(expected, wanted), estimates_token(found, token), wanted.has('.')
+  require is_target(expected, wanted), estimates_token(found, token)
   require margins.surely_allow(expected, found)
   claim plain.is_close(wanted, token, margins.tolerance)
 
+  unfold is_target(expected, wanted)
   unfold estimates_token(expected, wanted)
   unfold estimates_token(found, token)
   prove not expected.is_nan() and not found.is_nan()
@@ -129,6 +133,23 @@ pub fn estimate(token: [u8]) -> F64 {
   claim estimates_token(result, token)
 
   Number.parse(token)?.estimate() else F64.nan()
+}
+
+// Whether a token may be a whole number with a point, such as `7.`. That allows no error, but its
+// estimate is like any other's. So such a part of the answer gets NaN in place of its estimates,
+// which leaves it to exact arithmetic.
+pub simd fn has_whole_point(text: [u8]) -> Bool {
+  claim result or every at in 0..text.size { not is_whole_point(text, at) }
+
+  var found = text.size > 1 and text[text.size - 2].is_digit() and text.ends_with(".")
+  for end in 2..text.size {
+    invariant found or not is_whole_point(text, text.size - 1)
+    invariant found or every at in 0..end - 1 { not is_whole_point(text, at) }
+
+    found |= (text[end - 2] -% '0' <= 9) & (text[end - 1] == '.') & scanning.is_space(text[end])
+  }
+
+  found
 }
 
 // How many tokens are read at a time. A list of points or values needs this much spare room.

@@ -20,7 +20,7 @@ import ./outlines { block_size }
 import ./plain { lines_of }
 import ./policy { Policy }
 import ./proofs/line_facts { fits }
-import ./proofs/line_outlines { describes, is_copy, needs_no_folding }
+import ./proofs/line_outlines { describes_wanted, is_copy, needs_no_folding }
 import ./proofs/outline_facts
 import ./scanning
 
@@ -214,7 +214,7 @@ inline fn LineIndex.add_line(
     return true
   }
 
-  record = @add_record(number, keyed, line)
+  record = @add_record(answer, number, keyed, line)
   if record >= @table.offset_limit { panic("the table was sized for every record") }
   @fill_slot(bucket, slot, hash, record)
   if keyed.other_hash(line) is some(other) {
@@ -234,14 +234,22 @@ inline fn LineIndex.fill_slot(edit self, bucket: Size, slot: Size, hash: u64, re
   @buckets[bucket][slot] = tag | record
 }
 
-inline fn LineIndex.add_record(edit self, number: Size, keyed: KeyedLines, line: Size) -> u32 {
+inline fn LineIndex.add_record(
+  edit self,
+  answer: [u8],
+  number: Size,
+  keyed: KeyedLines,
+  line: Size,
+) -> u32 {
   spec is_right = (old self).has_good_slots()
+    and (old self).has_starts(answer)
     and (old self).can_look_up(keyed)
     and line < keyed.count
     and (old @wanted).get(number) == keyed.lines()[line]
   claim if is_right { @has_good_slots() and @has_record(result) }
 
   (start, size) = (@records_size, keyed.outline_size(line))
+  is_exact = @policy.tolerance is not none and estimates.has_whole_point(@text_of(answer, number))
   outline = keyed.padded_outline(line)
   edit record = @records[start..]
   record.store_le32(0, u32(number))
@@ -253,28 +261,34 @@ inline fn LineIndex.add_record(edit self, number: Size, keyed: KeyedLines, line:
   }
 
   values = keyed.values(line)
+  spec targets = if is_exact { values.map(_ => F64.nan()) } else { values }
   for column, value in values {
     invariant record.size >= header_size + size and record.load_le32(0) == number
     invariant every done in 0..size { record[header_size + done] == outline.get(done) }
-    invariant has_floats(record, header_size + size, values[..column])
+    invariant has_floats(record, header_size + size, targets[..column])
 
-    record.store_le64(header_size + size + 8 * column, value.bits())
+    record.store_le64(
+      header_size + size + 8 * column,
+      (if is_exact { F64.nan() } else { value }).bits(),
+    )
   }
 
   @records_size += (header_size + size + 8 * values.size).round_up(unit)
   if @records_size > @records.size { panic("room was made for the batch's records") }
   proof if (old self).has_good_slots()
+      and @has_starts(answer)
       and @can_look_up(keyed)
       and line < keyed.count
       and @wanted.get(number) == keyed.lines()[line] {
     prove keyed.has_line(line)
     keeps_slots(old self, self)
+    line_outlines.makes_targets(keyed.outline_of(line), values, targets, @wanted[number], @policy)
     writes_record(
       @records,
       @records_size,
       start / unit,
       keyed.outline_of(line),
-      values,
+      targets,
       @wanted,
       @policy,
     )

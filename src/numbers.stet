@@ -30,7 +30,7 @@ pub type Number {
   text: [u8],
   head: ShortDecimal,           // the leading digits
   has_tail: Bool,               // whether any digit after those isn't 0
-  pub readonly is_whole: Bool,  // whether it's written with no point and no exponent
+  pub readonly is_whole: Bool,  // whether it has no exponent, and no digit after any point
 }
   claim plain_numbers.is_number(@text) and @is_whole == plain_numbers.is_whole(@text)
   claim is_head(@head.significand, @head.exponent, @has_tail, plain_numbers.value_of(@text))
@@ -137,7 +137,7 @@ pub fn Number.parse(text: [u8]) -> Number? {
     }
   }
 
-  Number { text, head, has_tail, is_whole: point is none and not has_exponent }
+  Number { text, head, has_tail, is_whole: decimal_places == 0 and not has_exponent }
 }
 
 const float_powers: List<F64> = List.filled_by(401, index => {

@@ -1,7 +1,7 @@
 // Says what the outline of some pieces is. Only claims use this, so it's never run.
 import ./plain { Piece }
 import ./policy { Policy }
-import ./rounding { estimates_token }
+import ./rounding { estimates_token, is_target }
 
 pub spec fn lowered(token: [u8], policy: Policy) -> [u8] {
   if policy.ignores_case { token.map(byte => byte.lower_ascii()) } else { token }
@@ -42,6 +42,18 @@ pub spec fn decimals_of(pieces: [Piece], policy: Policy) -> [List<u8>] {
 pub spec fn are_estimates(values: [F64], decimals: [List<u8>]) -> Bool {
   values.size == decimals.size
     and every at, value in values { estimates_token(value, decimals[at]) }
+}
+
+pub spec fn are_targets(values: [F64], decimals: [List<u8>]) -> Bool {
+  values.size == decimals.size and every at, value in values { is_target(value, decimals[at]) }
+}
+
+// Whether there's a point at `at` that follows a digit, and ends its token.
+pub spec fn is_whole_point(text: [u8], at: Int) -> Bool {
+  0 < at < text.size
+    and text[at - 1].is_digit()
+    and text[at] == '.'
+    and (at + 1 == text.size or plain.is_space(text[at + 1]))
 }
 
 // The text with a line break at the end of its last line.

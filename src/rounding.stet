@@ -1,5 +1,5 @@
 // Says how near a float has to be to an exact value. Only claims use this, so it's never run.
-import ./plain_numbers { is_number, scale, value_of }
+import ./plain_numbers { is_number, is_whole, scale, value_of }
 
 // The prover only relates floats to Ints, so a size is given as its whole part and its fraction,
 // each of 18 digits.
@@ -44,4 +44,11 @@ pub spec fn estimates_token(estimate: F64, token: [u8]) -> Bool {
   opaque
 
   if is_number(token) { is_estimate(estimate, value_of(token)) } else { estimate.is_nan() }
+}
+
+// Whether an output's estimate may be judged against this one. NaN allows nothing.
+pub spec fn is_target(estimate: F64, token: [u8]) -> Bool {
+  opaque
+
+  estimate.is_nan() or (estimates_token(estimate, token) and not is_whole(token))
 }

@@ -6,7 +6,7 @@ import ./batches
 import ./estimates { Margins }
 import ./outlines { Outliner }
 import ./plain { Piece, is_line_start, pieces }
-import ./plain_outlines { are_estimates, decimals_of, outline_of }
+import ./plain_outlines { are_estimates, are_targets, decimals_of, outline_of }
 import ./policy { Policy }
 import ./proofs/outline_facts
 import ./proofs/splitting
@@ -38,7 +38,7 @@ pub type Sequence {
 }
   claim outline_facts.suits(@margins, @policy)
   claim @outline == outline_of(outlined(@answer, @policy), @policy)
-  claim are_estimates(@values, decimals_of(outlined(@answer, @policy), @policy))
+  claim are_targets(@values, decimals_of(outlined(@answer, @policy), @policy))
   claim every mark in @marks { mark.is_right(@answer, @policy) }
 
 // Whether an output's `earlier` lines are right so far, and reach this position.
@@ -76,15 +76,23 @@ pub fn Sequence.of(answer: [u8], policy: Policy, margins: Margins, batch_size: S
   loop {
     invariant outliner.policy == policy and mark.is_right(answer, policy)
     invariant outline == outline_before(answer, mark.text_at, policy)
-    invariant are_estimates(values, decimals_of(pieces(answer[..mark.text_at], policy), policy))
+    invariant are_targets(values, decimals_of(pieces(answer[..mark.text_at], policy), policy))
 
     marks.push(mark)
     size = batches.first_batch_size(answer[mark.text_at..], batch_size) else break
     if size > batches.max_outlined_size { return none }
     proof outline_facts.grows(answer, mark.text_at, mark.text_at + size, policy)
-    outliner.read(answer[mark.text_at..][..size])
+    batch = answer[mark.text_at..][..size]
+    outliner.read(batch)
     outline.extend(outliner.outline())
-    values.extend(outliner.estimates())
+    spec known = values.size
+    if outliner.estimates().size > 0 and estimates.has_whole_point(batch) {
+      values.grow_by(outliner.estimates().size, F64.nan())
+    } else {
+      values.extend(outliner.estimates())
+    }
+
+    proof outline_facts.makes_targets(batch, outliner.estimates(), values[known..], policy)
     mark = Mark { text_at: mark.text_at + size, position: mark.position.after(outliner) }
   }
 

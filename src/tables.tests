@@ -20,6 +20,7 @@ const words: List<List<Text>> = [
 const wholes: List<List<Text>> = [
   ["0", "0", "-0", "0.0", "00"],
   ["7", "7", "+7", "007", "7.", "70e-1"],
+  ["9.", "9.", "9", "+9.", "9.000", "0.9e1"],
   ["-20", "-20", "-2e1", "-20.000"],
   ["123456789", "123456789", "123456789.0"],
   ["100000000000000000001", "100000000000000000001", "100000000000000000001.0"],

@@ -44,7 +44,7 @@ spec fn is_record(
   (from, count) = (unit * record + header_size, value_count(outline, policy))
   from + outline.size + 8 * count <= min(end, records.size)
     and appears_at(records, outline, from)
-    and describes(outline, floats_at(records, from + outline.size, count), line, policy)
+    and describes_wanted(outline, floats_at(records, from + outline.size, count), line, policy)
 }
 
 proof fn writes_record(
@@ -58,7 +58,7 @@ proof fn writes_record(
 ) {
   (from, number) = (unit * record + header_size, number_at(records, record))
 
-  require 0 <= number < wanted.size and describes(outline, values, wanted[number], policy)
+  require 0 <= number < wanted.size and describes_wanted(outline, values, wanted[number], policy)
   require appears_at(records, outline, from), has_floats(records, from + outline.size, values)
   require from + outline.size + 8 * values.size <= end
 
@@ -103,7 +103,7 @@ proof fn reads_record(
   require values.size == value_count(outline, policy),
     has_floats(records, from + outline.size, values)
 
-  claim 0 <= number < wanted.size and describes(outline, values, wanted[number], policy)
+  claim 0 <= number < wanted.size and describes_wanted(outline, values, wanted[number], policy)
 
   own = line_outlines.line_outline(wanted[number], policy)
   last = min(own.size, outline.size) - 1

@@ -2,7 +2,7 @@
 import ../estimates { Margins }
 import ../plain { Piece, passes }
 import ../plain_numbers
-import ../plain_outlines { are_estimates, decimals_of, outline_of }
+import ../plain_outlines { are_estimates, are_targets, decimals_of, is_whole_point, outline_of }
 import ../policy { Policy }
 import ./line_facts { line_pieces }
 import ./outline_facts
@@ -35,6 +35,40 @@ pub spec fn describes(outline: [u8], values: [F64], line: [u8], policy: Policy) 
     and values.size == (if policy.tolerance is none { 0 } else { points_in(outline) })
     and outline == line_outline(line, policy)
     and are_estimates(values, decimals_of(line_pieces(line, policy), policy))
+}
+
+// The same for a line of the answer, which has targets in place of estimates.
+pub spec fn describes_wanted(outline: [u8], targets: [F64], line: [u8], policy: Policy) -> Bool {
+  opaque
+
+  claim if result {
+    ends_once(outline)
+      and targets.size == if policy.tolerance is none { 0 } else { points_in(outline) }
+  }
+
+  ends_once(outline)
+    and targets.size == (if policy.tolerance is none { 0 } else { points_in(outline) })
+    and outline == line_outline(line, policy)
+    and are_targets(targets, decimals_of(line_pieces(line, policy), policy))
+}
+
+pub proof fn makes_targets(
+  outline: [u8],
+  values: [F64],
+  targets: [F64],
+  line: [u8],
+  policy: Policy,
+) {
+  require describes(outline, values, line, policy), targets.size == values.size
+  require (every target in targets { target.is_nan() })
+    or (identical(targets, values) and every at in 0..line.size { not is_whole_point(line, at) })
+  claim describes_wanted(outline, targets, line, policy)
+
+  prove every at in 0..line.size + 1 {
+    is_whole_point(line + ['\n'], at) == is_whole_point(line, at)
+  }
+
+  outline_facts.makes_targets(line + ['\n'], values, targets, policy)
 }
 
 proof fn points_are_decimals(all: [Piece], policy: Policy) {
@@ -70,7 +104,8 @@ pub proof fn lines_match(
 ) {
   (left, right) = (line_pieces(expected, policy), line_pieces(found, policy))
 
-  require describes(outline, wanted, expected, policy), describes(outline, values, found, policy)
+  require describes_wanted(outline, wanted, expected, policy),
+    describes(outline, values, found, policy)
   require outline_facts.suits(margins, policy), outline_facts.are_sure(margins, wanted, values)
 
   claim passes(expected, found, policy)

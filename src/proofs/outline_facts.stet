@@ -3,7 +3,8 @@ import ../estimates { Margins }
 import ../plain { Piece, all_match, is_line_start, is_space, pieces, split, token_size }
 import ../plain_numbers { is_number, is_whole, mantissa, suffix, unsigned, value_of }
 import ../plain_outlines {
-  are_estimates, decimals_of, is_decimal, lowered, outline_of, piece_outline,
+  are_estimates, are_targets, decimals_of, is_decimal, is_whole_point, lowered, outline_of,
+  piece_outline,
 }
 import ../policy { Policy }
 import ../rounding
@@ -86,7 +87,7 @@ proof fn decimals_match(
   policy: Policy,
 ) {
   require is_decimal(wanted, policy), suits(margins, policy), margins.surely_allow(expected, found)
-  require rounding.estimates_token(expected, lowered(wanted, policy)),
+  require rounding.is_target(expected, lowered(wanted, policy)),
     rounding.estimates_token(found, lowered(token, policy))
   claim plain.token_matches(wanted, token, policy)
 
@@ -94,6 +95,57 @@ proof fn decimals_match(
   if policy.ignores_case {
     case_keeps_value(wanted, lowered(wanted, policy))
     case_keeps_value(token, lowered(token, policy))
+  }
+}
+
+proof fn whole_ends_at_point(token: [u8]) {
+  require is_whole(token), token.has('.')
+  claim is_whole_point(token, token.size - 1)
+
+  prove mantissa(token) == unsigned(token) and mantissa(token).has('.')
+}
+
+proof fn decimals_are_not_whole(text: [u8], is_owed: Bool, policy: Policy) {
+  require every at in 0..text.size { not is_whole_point(text, at) }
+  decreases text.size
+  claim every token in decimals_of(split(text, policy.ignores_spacing, is_owed), policy) {
+    not is_whole(token)
+  }
+
+  if text.size == 0 { return }
+  size = max(token_size(text), 1)
+  (token, rest) = (text[..size], text[size..])
+  prove every at in 0..rest.size {
+    is_whole_point(rest, at) == (at > 0 and is_whole_point(text, size + at))
+  }
+
+  decimals_are_not_whole(rest, false, policy)
+  decimals_are_not_whole(rest, true, policy)
+  if token.has('.') and is_whole(lowered(token, policy)) {
+    whole_ends_at_point(lowered(token, policy))
+    prove is_whole_point(text, size - 1)
+  }
+
+  unfold decimals_of(split(text, policy.ignores_spacing, is_owed), policy) 2
+  cases text[0] == '\n', is_space(text[0]), is_owed
+}
+
+// A text's estimates can be its targets, unless it has a whole number with a point. NaN always can.
+pub proof fn makes_targets(text: [u8], values: [F64], targets: [F64], policy: Policy) {
+  decimals = decimals_of(pieces(text, policy), policy)
+
+  require are_estimates(values, decimals), targets.size == values.size
+  require (every target in targets { target.is_nan() })
+    or (identical(targets, values) and every at in 0..text.size { not is_whole_point(text, at) })
+
+  claim are_targets(targets, decimals)
+
+  if every at in 0..text.size { not is_whole_point(text, at) } {
+    decimals_are_not_whole(text, false, policy)
+  }
+
+  prove every at, target in targets { rounding.is_target(target, decimals[at]) } by {
+    unfold rounding.is_target(target, decimals[at])
   }
 }
 
@@ -141,7 +193,7 @@ pub proof fn outlines_match(
     suits(margins, policy),
     are_sure(margins, wanted, values)
   require outline_of(found, policy).is_prefix_of(outline_of(expected, policy))
-  require are_estimates(wanted, decimals_of(expected, policy)),
+  require are_targets(wanted, decimals_of(expected, policy)),
     are_estimates(values, decimals_of(found, policy))
   decreases found.size
   claim found.size <= expected.size
