@@ -89,6 +89,25 @@ test "check stops at a misnamed policy, unless the exercise has its own" with sc
   })
 }
 
+test "a policy with the wrong ending stops class, and check for that exercise" with scenarios {
+  scenarios.run(main, autostart: false, () => {
+    file = each("x.policy.txt", "x.Policy")
+    for name in ["a/w.out", "c/ann/w.out"] { write_file(name, "1\n") }
+    write_file("a/x.out", "Yes\n")
+    write_file("c/ann/x.out", "yes\n")
+    write_file("a/{file}", "ignore case\n")
+    for command in ["class a c", "check a x"] {
+      expect run_command(command, input: "yes\n") == trouble("{file} has to be named x.policy")
+    }
+
+    expect run_command("check a w", input: "1\n") == CommandResult { stdout: "pass\n" }
+    write_file("a/x.policy", "ignore case\n")
+    write_file("a/{file}", "an old draft\n")
+    expect run_command("check a x", input: "yes\n") == CommandResult { stdout: "pass\n" }
+    expect run_command("class a c").exit_code == 0
+  })
+}
+
 test "an exercise with no policy is checked just if class would grade it" with scenarios {
   with_answers(() => {
     write_file("class/ann/squares.out", "1 1\n2 4\n3 9\n")
