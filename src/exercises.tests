@@ -33,3 +33,53 @@ test "an exercise is only strict by default if nothing has its policy's name" {
     else => policy is none
   }
 }
+
+// Makes a letter a capital wherever `capitals` has a bit set.
+fn in_mixed_case(text: Str, capitals: u16) -> Text {
+  List
+    .filled_by(text.size, at => {
+      letter = text[at..at + 1]
+      if (capitals >> at) & 1 == 1 { letter.upper_ascii() } else { "{letter}" }
+    })
+    .join("")
+}
+
+table Ending | text: Str         | is_policy: Bool {
+  policy     | ".policy"         | true
+  as_text    | ".policy.txt"     | true
+  backup     | ".policy.bak"     | false
+  twice      | ".policy.txt.txt" | false
+  no_dot     | "policy.txt"      | false
+  notes      | ".txt"            | false
+}
+
+table Stem | text: Str {
+  plain    | "sum"
+  capital  | "Sum"
+  dotted   | "sum.v2"
+  accented | "é"
+}
+
+test "an exercise is never strict just because its policy's ending is misspelled" (
+  exercise: Stem,
+  ending: Ending,
+  capitals: u16,
+  has_own: Bool,
+) {
+  (name, stem) = (exercise.text, each(Stem.all).text)
+  file = stem + in_mixed_case(ending.text, capitals)
+  for answer in [name, "other"] { Fs.write_file("answers/{answer}.out", "Yes\n") }
+  Fs.write_file("answers/{file}", "ignore case")
+  if has_own { Fs.write_file("answers/{name}.policy", "ignore case") }
+  is_found = has_own or file == "{name}.policy"
+  is_lost = stem == name and ending.is_policy and not is_found
+  if is_lost {
+    expect list_names("answers") fails SetupError { .. }
+    expect load_alone("answers", name) fails SetupError { .. }
+  } else if stem == name or file != "{stem}.policy" {
+    expect list_names("answers").has(name)
+    expect load_alone("answers", name).policy == Policy { ignores_case: is_found }
+  }
+
+  if file != "{stem}.policy" { expect load_alone("answers", "other").policy == Policy {} }
+}
