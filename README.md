@@ -73,6 +73,9 @@ second reading, as for the full comparison below. The same output in a file may 
 A policy has a rule on each line, and `#` starts a comment. Without one, only an exact match passes.
 A token is a run of anything but ASCII white space, unless punctuation is split.
 
+If there's no `NAME.policy`, but there is a `NAME.policy.txt`, or either of those endings in another
+letter case, you're asked to rename it. `class` then grades nobody, and `check` refuses that exercise.
+
 | Rule | What it excuses |
 |-|-|
 | `ignore spacing` | Any spaces, tabs and carriage returns around tokens, blank lines, and the last line break. Tokens have to stay on their lines. |

@@ -48,10 +48,22 @@ fn require_answer(files: [Text], name: Str) {
   }
 }
 
+// So would one with a misspelled ending. This is for an exercise that has no policy.
+fn refuse_wrong_ending(files: [Text], name: Str) {
+  for file in files {
+    ending = file.strip_prefix(name) else continue
+    if ending.equals_no_case_ascii(".policy") or ending.equals_no_case_ascii(".policy.txt") {
+      fail SetupError { message: "{file} has to be named {name}.policy" }
+    }
+  }
+}
+
 // Loads an exercise from a folder that `list_names` hasn't checked.
 pub fn load_alone(answers: Path, name: Str) -> Exercise {
   exercise = load(answers, name)
   if not has_policy(answers, name) {
+    // The exercise's own name may start with a dot.
+    refuse_wrong_ending(io.list_names(answers), name)
     files = list_files(answers)
     for other in files.filter_map(file => file.strip_suffix(".policy")) {
       require_answer(files, other)
@@ -68,6 +80,10 @@ pub fn list_names(answers: Path) -> List<Text> {
   names: List<Text> = files.filter_map(file => file.strip_suffix(".out"))
   if names.is_empty() {
     fail SetupError { message: "the folder of answers has no .out files" }
+  }
+
+  for name in names {
+    if not has_policy(answers, name) { refuse_wrong_ending(files, name) }
   }
 
   for name in files.filter_map(file => file.strip_suffix(".policy")) {
