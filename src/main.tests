@@ -435,3 +435,31 @@ test "a wrong whole number fails, even before a full stop" with scenarios {
 
   expect_verdict(policy, answer, input, verdict)
 }
+
+test "a hint shows a mistake that comes after many blanks" with scenarios {
+  (name, done, shown) = ("Name".pad_end(60), "Done".pad_start(54), " ".repeat(20))
+  any_order = "ignore spacing\nignore line order\n"
+  (policy, answer, input, hint) = each(
+    (
+      "",
+      "{name}\n",
+      "{name}\r\n",
+      "line 1, token 2: expected ...\"{shown}\\n\", but found ...\"{shown}\\r\\n\" (spacing matters)",
+    ),
+    (
+      "",
+      "{name}\n",
+      "{name[..59]}\n",
+      "line 1, token 2: expected ...\"{shown} \\n\", but found ...\"{shown}\\n\" (spacing matters)",
+    ),
+    (any_order, "a\n{done}\n", "a\n", "line 2: ...\"{shown}Done\" is missing"),
+    (
+      any_order,
+      "a\n",
+      "a\n{done}\n",
+      "after the last line: ...\"{shown}Done\" is left over [output line 2]",
+    ),
+  )
+
+  expect_verdict(policy, answer, input, "FAIL  {hint}")
+}
