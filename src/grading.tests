@@ -102,6 +102,68 @@ test "a hint shows the mistake, whatever is excused around it" (
   expect message.contains("right") and message.contains("wrong")
 }
 
+table Stretch | text: Str {
+  spaces      | " "
+  form_feeds  | "\u{c}"
+  letters     | "x"
+  chinese     | "号"
+  digits      | "1"
+  stops       | "."
+  marks       | ","
+}
+
+// Each stretch is just one character, or else is too long to quote.
+fn stretched(stretches: [(Stretch, Bool)]) -> Text {
+  stretches.map(((stretch, is_long)) => stretch.text.repeat(if is_long { 45 } else { 1 })).join("")
+}
+
+// No stretch has any of these.
+table Slip | text: Str | shown: Str {
+  letter   | "Q"       | "Q"
+  other    | "Z"       | "Z"
+  digit    | "7"       | "7"
+  tab      | "\t"      | `\t`
+  carriage | "\r"      | `\r`
+}
+
+fn is_quoted(slip: Slip, message: Str) -> Bool {
+  parts = message.split('"').list()
+  List.filled_by(parts.size / 2, at => parts[2 * at + 1]).any(part => part.contains(slip.shown))
+}
+
+test "a hint's quotes show the one difference, however long the text around it is" (
+  before: List<(Stretch, Bool)>,
+  after: List<(Stretch, Bool)>,
+  rules: Rules,
+) {
+  (start, end) = (stretched(before.first_items(4)), stretched(after.first_items(2)))
+  for policy in both_orders(rules) {
+    for wanted in Slip.all {
+      for found in Slip.all {
+        message = hint("{start}{wanted.text}{end}\n", "{start}{found.text}{end}\n", policy)
+        if message == "pass" { continue }
+        expect is_quoted(wanted, message) or is_quoted(found, message)
+      }
+    }
+  }
+}
+
+test "a hint quotes a missing or extra line from where it stops being excused" (
+  indent: u8,
+  after: List<(Stretch, Bool)>,
+  rules: Rules,
+) {
+  blanks = " ".repeat(indent)
+  line = "{blanks}Q{stretched(after)}\n"
+  for policy in both_orders(Rules { ..rules, ignores_spacing: true }) {
+    expect is_quoted(:letter, hint("a\n{line}", "a\n", policy))
+    expect is_quoted(:letter, hint("a\n", "a\n{line}", policy))
+  }
+
+  // Here the answer has the blanks too.
+  expect is_quoted(:letter, hint("a\n{blanks}", "a\n{line}", policy_of(rules)))
+}
+
 test "an endless output is only read as far as its first mistake" {
   mistake = first_mistake(
     Answer(copy "y\ny\n".bytes, strict),
