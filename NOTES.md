@@ -23,6 +23,7 @@
    decide between pass and FAIL.
 10. With `rounded answer`, a number fails if it's off by more than half a unit of the last digit that the
     answer writes, however slightly, and is outside any allowed error. Allowances are never added up.
+11. However long a text is, a hint's quotes show the first difference that isn't excused.
 
 ## Other rules
 - `7.0` or `007` matches an expected `7` only if the policy allows some error, or has `rounded answer`.
@@ -46,8 +47,9 @@
   that's left on each side. A line that the student printed exactly, and often enough, is never
   named. If several close lines compete for one partner, any of them may be.
 - When line order is ignored but spacing isn't, the output ends with a line break just if the answer does.
-- A hint shows about 40 bytes of a long token or line, around the first difference that isn't excused.
-  Within a wrong number, that's the first character that differs, however the two are written.
+- A hint shows about 40 bytes of a long token, line or run of blanks, from 20 before the first difference
+  that isn't excused. Within a wrong number, that's the first character that differs, however the two
+  are written. In a missing or extra line, it's the first byte, or with `ignore spacing` the first token.
 - The largest group is listed first. Outputs that are missing, ungraded or too large are in no group.
 - Names that start with a dot are skipped, and so are plain files beside the students' folders.
 - A bad policy, or one with no answer, stops `class` before it grades anyone. So does a policy that's a

@@ -403,6 +403,17 @@ test "a long run is shortened around the mistake, and shown safely" {
     == `line 1, token 3: expected "2" in "\u001b[2J", but found "3"`
 }
 
+test "a late difference is shown, though it changes where its run is cut" {
+  start = "12号学生的期末数学考试总成绩是"
+  (absent, zero) = (`..."学考试总成绩是缺考"`, `..."学考试总成绩是0"`)
+  expect hint("{start}缺考", "{start}0", split)
+    == "line 1, token 1: expected \"12\" in {absent}, but found {zero}"
+  expect hint("{start}0", "{start}缺考", split)
+    == "line 1, token 1: expected {zero}, but found \"12\" in {absent}"
+  expect hint("{start}缺考", "{start}0", Policy { ..split, ignores_line_order: true })
+    == "line 1: {absent} is missing, and {zero} is left over [output line 1]"
+}
+
 test "split lines are quoted as written" {
   any_order = Policy { ..split, ignores_line_order: true }
   expect hint("a\n", "a\n f(x), 2m.\n", split)

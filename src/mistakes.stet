@@ -44,9 +44,17 @@ fn first_token(text: [u8]) -> [u8] {
 
 fn first_line(text: [u8]) -> [u8] { text[..text.find_or_end('\n')] }
 
-fn quote_written(line: [u8], policy: Policy, focus: Size = 0) -> Text {
-  if not policy.splits_punctuation { return quote(line, focus) }
-  quote(punctuation.unspaced(line), punctuation.unspaced_offset(line, focus))
+// A focus is always an offset in a text as it was written. This gives the one for `at`.
+fn focus_at(text: [u8], at: Size, policy: Policy) -> Size {
+  if policy.splits_punctuation { punctuation.unspaced_offset(text, at) } else { at }
+}
+
+fn quote_written(line: [u8], policy: Policy, focus: Size) -> Text {
+  if policy.splits_punctuation {
+    quote(punctuation.unspaced(line), focus)
+  } else {
+    quote(line, focus)
+  }
 }
 
 // The blanks that were written at the start of `text`.
@@ -55,19 +63,24 @@ fn first_gap(text: [u8], policy: Policy) -> [u8] {
   text[..end - Int(policy.splits_punctuation and end > 0 and punctuation.is_added(text, end - 1))]
 }
 
+// Returns the offset of the first difference in the blanks that two texts start with.
+fn gap_focus(expected: [u8], found: [u8], policy: Policy) -> Size {
+  scanning.shared_prefix(first_gap(expected, policy), first_gap(found, policy))
+}
+
 // Describes the white space at the start of `text`, as far as the end of its line.
-fn describe_gap(text: [u8], policy: Policy) -> Text {
+fn describe_gap(text: [u8], policy: Policy, focus: Size) -> Text {
   end = first_gap(text, policy).size
   if text.is_empty() {
     "the end of the output"
   } else if text.get(end) == '\n' {
-    quote(text[..end + 1])
+    quote(text[..end + 1], focus)
   } else if end == 0 {
     "no space"
   } else if text[..end].all(byte => byte == ' ') {
     end.with_noun("space", "spaces")
   } else {
-    quote(text[..end])
+    quote(text[..end], focus)
   }
 }
 
@@ -104,40 +117,78 @@ fn token_focus(expected: [u8], found: [u8], policy: Policy) -> (Size, Size) {
   (shared, shared)
 }
 
+// The token that a spaced text starts with, and what followed it in its run, as that was written.
+fn rest_of_run(text: [u8]) -> List<u8> {
+  punctuation.unspaced(text[..punctuation.run_around(text, 0).1])
+}
+
+// Like `token_focus`, for the tokens that two texts start with. A late difference can change where
+// a run is cut, as in `12ab` and `12a0`, so this may be past the end of the shorter token.
+fn run_focus(expected: [u8], found: [u8], policy: Policy) -> (Size, Size) {
+  (wanted, token) = (first_token(expected), first_token(found))
+  focus = token_focus(wanted, token, policy)
+  if not policy.splits_punctuation { return focus }
+  if focus.0 == wanted.size {
+    return max(focus, token_focus(rest_of_run(expected), token, policy))
+  }
+
+  if focus.1 == token.size {
+    return max(focus, token_focus(wanted, rest_of_run(found), policy))
+  }
+
+  focus
+}
+
 // Returns the offset in each line of the first difference that the policy doesn't excuse.
 fn line_focus(expected: [u8], found: [u8], policy: Policy) -> (Size, Size) {
-  Mismatch { kind, expected_at, output_at } = in_order.first_mismatch(expected, found, policy)
+  Mismatch { expected_at, output_at, .. } = in_order.first_mismatch(expected, found, policy)
     else panic("two lines that match aren't both left without a partner")
-  if kind == :spacing {
-    shared = scanning.shared_prefix(
-      first_gap(expected[expected_at..], policy),
-      first_gap(found[output_at..], policy),
+  (wanted, rest) = (expected[expected_at..], found[output_at..])
+  if not policy.ignores_spacing and first_gap(wanted, policy) != first_gap(rest, policy) {
+    shared = gap_focus(wanted, rest, policy)
+    return (
+      focus_at(expected, expected_at, policy) + shared,
+      focus_at(found, output_at, policy) + shared,
     )
-    return (expected_at + shared, output_at + shared)
   }
 
   (left, right) =
     (scanning.blanks_end(expected, expected_at), scanning.blanks_end(found, output_at))
-  focus = token_focus(first_token(expected[left..]), first_token(found[right..]), policy)
-  (left + focus.0, right + focus.1)
+  focus = run_focus(expected[left..], found[right..], policy)
+  (focus_at(expected, left, policy) + focus.0, focus_at(found, right, policy) + focus.1)
 }
 
-// Quotes the answer's next token from `at`, and any longer run that it was cut from.
-fn quote_token(answer: [u8], at: Size, policy: Policy, focus: Size = 0) -> Text {
-  token = first_token(answer[at..])
-  quoted = quote(token, focus)
+// The same, for a line that has no counterpart.
+fn lone_line_focus(line: [u8], policy: Policy) -> Size {
+  if policy.ignores_spacing { first_gap(line, policy).size } else { 0 }
+}
+
+// Quotes the text's next token from `at`, and any longer run that it was cut from.
+fn quote_token(text: [u8], at: Size, policy: Policy, focus: Size = 0) -> Text {
+  token = first_token(text[at..])
+  quoted = quote(token, min(focus, token.size))
   if not policy.splits_punctuation { return quoted }
-  start = scanning.blanks_end(answer, at)
-  (from, to) = punctuation.run_around(answer, start)
+  start = scanning.blanks_end(text, at)
+  (from, to) = punctuation.run_around(text, start)
   if to - from == token.size { return quoted }
-  "{quoted} in {quote_written(answer[from..to], policy, start - from + focus)}"
+  run = text[from..to]
+  "{quoted} in {quote_written(run, policy, focus_at(run, start - from, policy) + focus)}"
 }
 
-fn wrong_token_hint(answer: [u8], at: Size, found: [u8], policy: Policy) -> Text {
-  expected = first_token(answer[at..])
-  (expected_at, found_at) = token_focus(expected, found, policy)
-  hint =
-    "expected {quote_token(answer, at, policy, expected_at)}, but found {quote(found, found_at)}"
+fn wrong_token_hint(mismatch: Mismatch, answer: [u8], output: [u8], policy: Policy) -> Text {
+  left = scanning.blanks_end(answer, mismatch.expected_at)
+  right = scanning.blanks_end(output, mismatch.output_at)
+  (expected, found) = (first_token(answer[left..]), first_token(output[right..]))
+  (expected_at, found_at) = run_focus(answer[left..], output[right..], policy)
+
+  // The student's token is enough, unless the expected one's quote may have moved on past it.
+  printed = if found_at > found.size and expected.size > quoting.max_quoted_bytes {
+    quote_token(output, right, policy, found_at)
+  } else {
+    quote(found, min(found_at, found.size))
+  }
+
+  hint = "expected {quote_token(answer, left, policy, expected_at)}, but found {printed}"
   if diagnose(expected, found, policy) is some(diagnosis) { "{hint} ({diagnosis})" } else { hint }
 }
 
@@ -153,15 +204,16 @@ pub fn explain(
   at = mismatch.expected_at
   wanted = expected[at..]
   found = output[mismatch.output_at..]
+  shared = gap_focus(wanted, found, policy)
   hint = match mismatch.kind {
-    :wrong_token => wrong_token_hint(expected, at, first_token(found), policy)
+    :wrong_token => wrong_token_hint(mismatch, expected, output, policy)
     :missing_token => "expected {quote_token(expected, at, policy)}, but the line ends"
     :ended_early => "expected {quote_token(expected, at, policy)}, but the output ends"
     :extra_token => "expected the line to end, but found {quote(first_token(found))}"
     :extra_line =>
-      "expected the output to end, but found {quote_written(first_line(found), policy)}"
-    :spacing => "expected {describe_gap(wanted, policy)}, "
-      + "but found {describe_gap(found, policy)} (spacing matters)"
+      "expected the output to end, but found {quote_written(first_line(found), policy, shared)}"
+    :spacing => "expected {describe_gap(wanted, policy, shared)}, "
+      + "but found {describe_gap(found, policy, shared)} (spacing matters)"
   }
 
   is_past_end = wanted.is_empty() and expected.last() is none | some('\n')
@@ -188,15 +240,18 @@ pub fn explain_missing_line(
   policy: Policy,
 ) -> Mistake {
   place: Place = :line(missing.number)
-  found = extra
-    else return Mistake { place, hint: "{quote_written(missing.text, policy)} is missing" }
+  found = extra else {
+    quoted = quote_written(missing.text, policy, lone_line_focus(missing.text, policy))
+    return Mistake { place, hint: "{quoted} is missing" }
+  }
+
   (missing_at, found_at) = line_focus(missing.text, found.text, policy)
   hint = "{quote_written(missing.text, policy, missing_at)} is missing, and {left_over(found, policy, found_at)}"
   Mistake { place, hint }
 }
 
 pub fn explain_extra_line(extra: NumberedLine, policy: Policy) -> Mistake {
-  Mistake { place: :past_end, hint: left_over(extra, policy, 0) }
+  Mistake { place: :past_end, hint: left_over(extra, policy, lone_line_focus(extra.text, policy)) }
 }
 
 fn left_over(extra: NumberedLine, policy: Policy, focus: Size) -> Text {

@@ -2,7 +2,7 @@
 import codec
 import unicode
 
-const max_quoted_bytes = 40
+pub const max_quoted_bytes = 40
 const context_bytes = 20
 
 // These would make two different tokens look the same.
