@@ -160,6 +160,14 @@ digits than the answer's, take 0.7 seconds, or 2 if shuffled. Shuffled lines tha
 decimals need the full comparison, at about 3 seconds for each number on a line. That can reach a minute
 in all if each column also mixes many precisions, so that its coarse numbers cover its fine ones.
 
+An allowed error adds little to that, so long as nearly every line rounds to the answer's. 30 shuffled
+outputs of 200,000 random points, with six decimals for the answer's three and `absolute error 0.005`,
+take about 6 seconds, or 10 if each has a wrong point.
+
+**What's still slow** is crowded lines of several numbers that are shuffled, and don't round to the
+answer's. If those points are all truncated, a little off, or printed with fewer decimals than the answer
+has, one output takes 15 to 60 seconds. With 100 wrong points it takes 3, and with 2,000 about 8.
+
 Each answer is outlined or indexed once, and the outputs are streamed past it. Two answers are held at
 a time, which takes up to about seven times the size of one, or more if lines are very short or
 punctuation is split. For a single output in order, as in `check`, outlining may cost more than it saves.
@@ -236,7 +244,7 @@ would call the output `UNGRADED`, and `check` would crash. A FAIL gets no such c
 - That reaching the limit leads to the count, that a pipe loses no byte on the way, and that endless
   tokens end in FAIL (test/runaway.py, and slow/default_limit.sh, which is run by hand).
 - That overlong numbers and tables of mostly zeros are graded in good time (test/costly.py), and so
-  are large classes with rounded answers (test/rounded.py).
+  are large classes with rounded answers (test/rounded.py) or crowded points (test/crowded.py).
 
 Generated tests compare verdicts and places with a second plain comparison (src/model.tests), and
 hints and whole reports with a grader that takes no shortcuts (src/untuned.tests). test/large.sh runs

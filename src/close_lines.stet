@@ -74,9 +74,27 @@ inline fn count_allowed(limit: Size, is_allowed: fn(Int) -> Bool) -> Size {
   low
 }
 
-// Fills in one axis of the space from two sorted columns.
-fn rank_column(
-  edit space: Space,
+// Returns the ranks among `within` that the tolerance allows. `rank` is where the number belongs.
+fn allowed_span(
+  number: Number,
+  tolerance: Tolerance,
+  values: [Number],
+  rank: Size,
+  within: Span,
+) -> Span {
+  below =
+    count_allowed(rank - within.low, step => tolerance.allows(number, values[rank - 1 - step]))
+  above = count_allowed(within.high - rank, step => tolerance.allows(number, values[rank + step]))
+  Span { low: rank - below, high: rank + above }
+}
+
+// Two sets of boxes around the same lines. One has all that the policy allows, and the other just
+// the part of it that also rounds to the answer.
+data Spaces { allowed: Space, rounded: Space }
+
+// Fills in one axis from two sorted columns.
+fn Spaces.rank_column(
+  edit self,
   axis: Size,
   expected: [Cell],
   output: [Cell],
@@ -85,19 +103,25 @@ fn rank_column(
   var values = List<Number>()
   for cell in output {
     if not (values.last() is some(last) and last.equals(cell.number)) { values.push(cell.number) }
-    space.coordinates[cell.row * space.axes + axis] = values.size - 1
+    at = cell.row * @allowed.axes + axis
+    (@allowed.coordinates[at], @rounded.coordinates[at]) = (values.size - 1, values.size - 1)
   }
 
   var rank: Size = 0
-  for cell in expected {
-    while rank < values.size and values[rank].compare(cell.number) < 0 { rank += 1 }
-    below = count_allowed(rank, step => tolerance.allows(cell.number, values[rank - 1 - step]))
-    above =
-      count_allowed(values.size - rank, step => tolerance.allows(cell.number, values[rank + step]))
-    space.spans[cell.row * space.axes + axis] = Span { low: rank - below, high: rank + above }
+  for copies in expected.chunks_by(cell => cell.number) {
+    number = copies[0].number
+    while rank < values.size and values[rank].compare(number) < 0 { rank += 1 }
+    allowed = allowed_span(number, tolerance, values, rank, Span { low: 0, high: values.size })
+    rounded =
+      allowed_span(number, Tolerance { absolute: number.half_unit() }, values, rank, allowed)
+    for cell in copies {
+      at = cell.row * @allowed.axes + axis
+      (@allowed.spans[at], @rounded.spans[at]) = (allowed, rounded)
+    }
   }
 
-  space.coarsen(axis, values.size)
+  @allowed.coarsen(axis, values.size)
+  @rounded.coarsen(axis, values.size)
 }
 
 // The indexes of the lines that have one shape.
@@ -120,29 +144,43 @@ fn group_by_shape(expected: [Line], output: [Line]) -> Map<List<u8>, Group> {
   groups
 }
 
-fn Group.space(self, expected: [Line], output: [Line], tolerance: Tolerance) -> Space {
-  var space = Space {
+fn Group.spaces(self, expected: [Line], output: [Line], tolerance: Tolerance) -> Spaces {
+  blank = Space {
     axes: @columns,
     coordinates: List.filled(@columns * @output.size, 0),
     spans: List.filled(@columns * @expected.size, Span { low: 0, high: 0 }),
   }
 
+  var spaces = Spaces { allowed: blank, rounded: blank }
   var expected_cursors: List<Size> = List.filled(@expected.size, 0)
   var output_cursors: List<Size> = List.filled(@output.size, 0)
   for axis in 0..@columns {
     wanted = next_column(expected, @expected, edit expected_cursors)
     found = next_column(output, @output, edit output_cursors)
-    rank_column(edit space, axis, wanted, found, tolerance)
+    spaces.rank_column(axis, wanted, found, tolerance)
   }
 
-  space
+  spaces
 }
 
-fn largest_matching(space: Space, tolerance: Tolerance) -> Matching {
-  // With one axis, no line ever has to move aside.
-  suits_flow = tolerance.allows_rounding and space.axes > 1
-  if suits_flow and flows.largest_matching(space) is some(pairs) { return pairs }
-  matching.largest_matching(space)
+// Returns none if the space doesn't suit a flow. With one axis, no line ever has to move aside.
+fn as_flow(space: Space) -> Matching? {
+  if space.axes > 1 { flows.largest_matching(space) } else { none }
+}
+
+fn largest_rounded(space: Space) -> Matching {
+  as_flow(space) else matching.largest_matching(space, matching.greedy_matching(space))
+}
+
+// Where lines are crowded, a greedy pairing leaves thousands to be moved aside. But a right line
+// usually rounds to its own partner and few others, so pairing by that leaves only the wrong ones.
+fn Spaces.largest_matching(self, tolerance: Tolerance) -> Matching {
+  greedy = matching.greedy_matching(@allowed)
+  if not greedy.may_grow() { return greedy }
+  rounded = largest_rounded(@rounded)
+  if not rounded.may_grow() or @rounded == @allowed { return rounded }
+  if tolerance.allows_rounding and as_flow(@allowed) is some(pairs) { return pairs }
+  matching.largest_matching(@allowed, if rounded.size() > greedy.size() { rounded } else { greedy })
 }
 
 // Adds to `pairs` until it has as many as the tolerance allows. The lines that it has paired
@@ -162,7 +200,7 @@ pub fn pair(expected: [Line], output: [Line], tolerance: Tolerance, edit pairs: 
       continue
     }
 
-    own = largest_matching(group.space(expected, output, tolerance), tolerance)
+    own = group.spaces(expected, output, tolerance).largest_matching(tolerance)
     for row, partner in own.output_for {
       if partner is some(other) { close.pair(group.expected[row], group.output[other]) }
     }

@@ -1,8 +1,8 @@
 // Pairs lines in bulk, as a flow from each kind of box to the kinds of point inside it.
 //
-// A rounded answer's boxes touch at their ends, and coarse ones cover fine ones. So lines have to
-// move aside in long chains, which costs `matching` many rounds. But each point is in few distinct
-// boxes, so all of the fits can be listed once.
+// The boxes of rounded numbers touch at their ends, and coarse ones cover fine ones. So lines have
+// to move aside in long chains, which costs `matching` many rounds. But each point is in few
+// distinct boxes, so all of the fits can be listed once.
 import graph { Network }
 import ./matching { Matching }
 import ./points { PointSet, Space }
@@ -48,7 +48,7 @@ fn list_fits(
 // Pairs as many lines as possible, or returns none if there are too many fits to list. Equal lines
 // are paired in order, so that a hint blames the later copy.
 pub fn largest_matching(space: Space) -> Matching? {
-  (box_count, point_count) = (space.spans.size / space.axes, space.coordinates.size / space.axes)
+  (box_count, point_count) = (space.box_count(), space.point_count())
   var boxes = kinds_of(space.spans, space.axes), points = kinds_of(space.coordinates, space.axes)
   limit = min(max_fits_per_line * (box_count + point_count), max_fits)
   var edges = try list_fits(space, boxes, points, limit)

@@ -20,7 +20,8 @@ test "as many lines are paired as by moving them aside, and equal ones in order"
 
   pairs = largest_matching(space) else panic("a box has few kinds of point")
   expect pairs.output_for.count(partner => partner is none)
-    == matching.largest_matching(space).output_for.count(partner => partner is none)
+    == matching.largest_matching(space, Matching(boxes, points)).output_for
+      .count(partner => partner is none)
   for expected, partner in pairs.output_for {
     output = partner else continue
     expect pairs.expected_for[output] == expected

@@ -20,6 +20,13 @@ pub fn Matching.first_missing(self) -> Int? { @output_for.find_where(partner => 
 
 pub fn Matching.first_extra(self) -> Int? { @expected_for.find_where(partner => partner is none) }
 
+pub fn Matching.size(self) -> Size { @output_for.count(partner => partner is not none) }
+
+// Whether there's a line without a partner on each side.
+pub fn Matching.may_grow(self) -> Bool {
+  @first_missing() is not none and @first_extra() is not none
+}
+
 fn unpaired(partners: [Size?]) -> List<Size> {
   var indexes = List<Size>()
   for index, partner in partners {
@@ -47,17 +54,29 @@ pub fn Matching.extend_by(edit self, other: Matching) {
   }
 }
 
-// Pairs as many lines as possible. In `space`, each expected line is a box, and may be paired with
-// any line of the output whose point is inside it.
+// In `space`, each expected line is a box, and may be paired with any line of the output whose
+// point is inside it. The boxes that end first choose first, and take low points. With one axis,
+// nothing is better.
+pub fn greedy_matching(space: Space) -> Matching {
+  var pairs = Matching(space.box_count(), space.point_count()), boxes = unpaired(pairs.output_for)
+  var free = PointSet(space, space.box_widths(), unpaired(pairs.expected_for))
+  boxes.sort_by_int(expected => space.box(expected)[0].high)
+  for expected in boxes {
+    if free.take_inside(space, expected) is some(output) { pairs.pair(expected, output) }
+  }
+
+  pairs
+}
+
+// Adds to `start` until as many lines as possible are paired.
 //
 // Taking the first line that fits isn't enough, since it may be the only fit for a later line. So
 // this goes on to move lines aside, by Hopcroft and Karp's algorithm. Each round of that is costly,
 // which makes a good start worth having.
-pub fn largest_matching(space: Space) -> Matching {
+pub fn largest_matching(space: Space, take start: Matching) -> Matching {
   widths = space.box_widths()
-  var pairs = Matching(space.spans.size / space.axes, space.coordinates.size / space.axes)
-  pairs.pair_greedily(space, widths)
-  while pairs.first_missing() is not none and pairs.first_extra() is not none {
+  var pairs = start
+  while pairs.may_grow() {
     missing = unpaired(pairs.output_for)
     layers = pairs.reachable_layers(space, widths, missing)
     if not layers.any(layer => layer.any(output => pairs.expected_for[output] is none)) { break }
@@ -66,15 +85,6 @@ pub fn largest_matching(space: Space) -> Matching {
   }
 
   pairs
-}
-
-// The boxes that end first choose first, and take low points. With one axis, nothing is better.
-fn Matching.pair_greedily(edit self, space: Space, widths: [Int]) {
-  var free = PointSet(space, widths, unpaired(@expected_for)), missing = unpaired(@output_for)
-  missing.sort_by_int(expected => space.box(expected)[0].high)
-  for expected in missing {
-    if free.take_inside(space, expected) is some(output) { @pair(expected, output) }
-  }
 }
 
 // The first layer has the output lines that fit a missing line. Each later one has those that fit

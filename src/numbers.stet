@@ -348,17 +348,13 @@ pub fn parse_limit(text: [u8]) -> Limit? {
 }
 
 // Returns a count of places, on each side of the point, that's enough to write the least and the
-// greatest value that's allowed.
+// greatest value that's allowed, and those that round to the expected one.
 pub fn Tolerance.places_for(self, expected: Number) -> Int {
   places = expected.text.size
     + [expected.head, @absolute, @relative].sum(part => part.exponent.abs() + head_digits)
 
   // The head of a zero, such as 0.0e-90, says nothing of where its last digit is.
-  if @allows_rounding {
-    max(places, expected.half_unit().exponent.abs() + head_digits)
-  } else {
-    places
-  }
+  max(places, expected.half_unit().exponent.abs() + head_digits)
 }
 
 fn is_within(expected: LongDecimal, take found: LongDecimal, limit: LongDecimal) -> Bool {

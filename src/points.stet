@@ -13,6 +13,10 @@ fn Span.joined(self, other: Span) -> Span {
 // Some points and boxes, each known by its index. The lists have `axes` items for each of them.
 pub data Space { axes: Size, coordinates: List<Size>, spans: List<Span> } where axes > 0
 
+pub fn Space.point_count(self) -> Size { @coordinates.size / @axes }
+
+pub fn Space.box_count(self) -> Size { @spans.size / @axes }
+
 pub fn Space.point(self, index: Size) -> [Size] { @coordinates[index * @axes..][..@axes] }
 
 pub fn Space.box(self, index: Size) -> [Span] { @spans[index * @axes..][..@axes] }
