@@ -463,3 +463,45 @@ test "a hint shows a mistake that comes after many blanks" with scenarios {
 
   expect_verdict(policy, answer, input, "FAIL  {hint}")
 }
+
+test "class names each student's own mistake among close lines" with scenarios {
+  scenarios.run(main, autostart: false, () => {
+    right = List.filled_by(101, row => "{row / 100}.{(row % 100).zero_pad(2)}0\n").join("")
+    write_file("a/x.out", right.replace("0\n", "\n"))
+    write_file("a/x.policy", "ignore line order\nabsolute error 0.01\n")
+    write_file("c/ann/x.out", right.replace("0.100\n", ""))
+    write_file("c/bob/x.out", right.replace("0.500\n", ""))
+    write_file("c/cal/x.out", right.replace("0.300", "-0.300"))
+    write_file("c/dee/x.out", right.replace("0.200\n", "0.200\n0.200\n"))
+    stdout = """
+      x: 0 of 4 passed
+        ann  FAIL  line 11: "0.10" is missing
+        bob  FAIL  line 51: "0.50" is missing
+        cal  FAIL  line 31: "0.30" is missing, and "-0.300" is left over [output line 31]
+        dee  FAIL  after the last line: "0.200" is left over [output line 22]
+
+        First went wrong
+          line 11              1 student  ann
+          line 31              1 student  cal
+          line 51              1 student  bob
+          after the last line  1 student  dee
+
+      Exercises passed
+        ann  0 of 1
+        bob  0 of 1
+        cal  0 of 1
+        dee  0 of 1
+
+      """
+    expect run_command("class a c") == CommandResult { exit_code: 1, stdout }
+  })
+}
+
+test "check names the point that no other rounds to" with scenarios {
+  expect_verdict(
+    "ignore line order\nabsolute error 0.01\n",
+    "0.10 0.50\n0.11 0.50\n0.12 0.51\n0.13 0.51\n",
+    "0.1262 0.5071\n0.1171 0.5064\n0.1083 0.5012\n",
+    `FAIL  line 1: "0.10 0.50" is missing`,
+  )
+}
