@@ -124,3 +124,71 @@ test "a pairing is only confirmed if each line has a matching partner of its own
   expect confirms(pairs, "a\nb\na\n", "b\na\na\n", strict) == is_right
   expect not confirms(pairs, "a\nb\na\nc\n", "b\na\na\n", strict)
 }
+
+// Each of these rounds to some of the others, and is within a tenth of more.
+table Near  | text: Str {
+  whole     | "1"
+  one       | "1.0"
+  finer     | "1.00"
+  little    | "1.04"
+  inside    | "1.041"
+  tie       | "1.05"
+  below     | "1.08"
+  next      | "1.1"
+  next_fine | "1.10"
+  above     | "1.13"
+  last      | "1.2"
+}
+
+// The indexes of the lines that are left once the earliest exact copies are paired.
+fn surplus(rows: [List<Str>], others: [List<Str>]) -> List<Int> {
+  List.filled_by(rows.size, at => at).filter(at => {
+    rows[..at + 1].count(row => row == rows[at]) > others.count(row => row == rows[at])
+  })
+}
+
+fn most_rounded(wanted: [List<Str>], found: [List<Str>], rules: Rules) -> Int {
+  model.most_pairs(wanted.map(row => found.map(other => {
+    List
+      .filled_by(row.size, at => (row[at], other[at]))
+      .all(
+        ((left, right)) => model.token_matches(left, right, rules) and model.rounds_to(left, right)
+      )
+  })))
+}
+
+fn pick(rows: [List<Str>], indexes: [Int], but: Int?) -> List<List<Str>> {
+  indexes.filter(at => at != but).map(at => copy rows[at])
+}
+
+type Columns = Int where 1 <= it <= 2
+
+test "a named line is no exact copy, and as many lines round to the answer's without it" (
+  left: List<(Near, Near)>,
+  right: List<(Near, Near)>,
+  columns: Columns,
+  errors: (model.ErrorSize, model.ErrorSize),
+  is_rounded: Bool,
+) {
+  rules = Rules { ignores_spacing: false, ignores_case: false, is_rounded, errors }
+  wanted = left.first_items(6).map(((x, y)) => copy [x.text, y.text][..columns])
+  found = right.first_items(6).map(((x, y)) => copy [x.text, y.text][..columns])
+  [expected, output] = [wanted, found].map(rows => rows.map(row => row.join(" ") + "\n").join(""))
+    else panic("there are two texts")
+  (missing, extra): (Int?, Int?) = match first_difference(expected, output, policy_of(rules)) {
+    some(:missing_line(line, other)) => (line - 1, other.map(number => number - 1))
+    some(:extra_line(line)) => (none, line - 1)
+    else => return
+  }
+
+  (unpaired, spare) = (surplus(wanted, found), surplus(found, wanted))
+  expect missing is none or unpaired.any(at => at == missing)
+  expect extra is none or spare.any(at => at == extra)
+  expect most_rounded(pick(wanted, unpaired, missing), pick(found, spare, extra), rules)
+    == most_rounded(pick(wanted, unpaired, none), pick(found, spare, none), rules)
+
+  // Nor could more lines round to the answer's if the exact copies changed partners.
+  (all_wanted, all_found) = (surplus(wanted, []), surplus(found, []))
+  expect most_rounded(pick(wanted, all_wanted, missing), pick(found, all_found, extra), rules)
+    == most_rounded(wanted, found, rules)
+}

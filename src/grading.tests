@@ -570,3 +570,42 @@ test "a wrong whole number never passes, however it ends and whatever is around 
     }
   }
 }
+
+type Hundredths = Int where 1 <= it <= 9
+type Nudge = Int where -4 <= it <= 4
+
+// Lines are often identical, and within the error of many others. Each rounds to just one of them.
+test "the one line that an output lacks or repeats is named, or else its last copy" (
+  first: (Hundredths, Hundredths, Nudge),
+  others: List<(Hundredths, Hundredths, Nudge)>,
+  has_two_columns: Bool,
+  seed: u8,
+) {
+  rows = [first] + others.first_items(15)
+  wanted = rows.map(((x, y, _)) => if has_two_columns { "0.0{x} 0.0{y}\n" } else { "0.0{x}\n" })
+  printed = rows.map(((x, y, nudge)) => {
+    if nudge == 0 {
+      return if has_two_columns { "0.0{x} 0.0{y}\n" } else { "0.0{x}\n" }
+    }
+
+    (left, right) = ((10 * x + nudge).zero_pad(3), (10 * y - nudge).zero_pad(3))
+    if has_two_columns { "0.{left} 0.{right}\n" } else { "0.{left}\n" }
+  })
+
+  rules = each("absolute error 0.01", "relative error 0.5", "rounded answer\nabsolute error 0.03")
+  (policy, expected) = (Policy.parse("ignore line order\n{rules}"), wanted.join(""))
+  for at, line in printed {
+    lacking = samples.shuffled((printed[..at] + printed[at + 1..]).join(""), seed)
+    last_copy = wanted.find_last_where(other => other == wanted[at]) else panic("it's there")
+    expect grade(expected, lacking, policy)?.place == :line(last_copy + 1)
+
+    // Another line that rounds to the same one could be the spare instead.
+    rivals = List.filled_by(rows.size, row => row).filter(row => wanted[row] == wanted[at])
+    if rivals.any(row => printed[row] != line) { continue }
+    repeating = samples.shuffled(printed.join("") + line, seed)
+    spare =
+      repeating.lines().find_last_where(other => other == line.trim()) else panic("it's there")
+    expect hint(expected, repeating, policy)
+      == "after the last line: \"{line.trim()}\" is left over [output line {spare + 1}]"
+  }
+}

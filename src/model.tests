@@ -241,11 +241,16 @@ pub fn passes_in_any_order(expected: Str, output: Str, rules: Rules) -> Bool {
   fits = expected_lines.map(
     line => output_lines.map(found => first_bad_token(line, found, rules) is none)
   )
-  var owners: List<Int?> = List.filled(fits.size, none)
+  most_pairs(fits) == fits.size
+}
+
+// `fits` has a row for each expected line, and a column for each line of the output.
+pub fn most_pairs(fits: [List<Bool>]) -> Int {
+  var owners: List<Int?> = List.filled(fits.first()?.size else 0, none), count = 0
   for line in 0..fits.size {
     var tried = Set<Int>()
-    if not assign(line, fits, edit owners, edit tried) { return false }
+    count += Int(assign(line, fits, edit owners, edit tried))
   }
 
-  true
+  count
 }
