@@ -24,6 +24,8 @@
 10. With `rounded answer`, a number fails if it's off by more than half a unit of the last digit that the
     answer writes, however slightly, and is outside any allowed error. Allowances are never added up.
 11. However long a text is, a hint's quotes show the first difference that isn't excused.
+12. If an otherwise right output lacks one line, the hint names it, wherever rounding tells the lines
+    apart.
 
 ## Other rules
 - `7.0` or `007` matches an expected `7` only if the policy allows some error, or has `rounded answer`.
@@ -32,7 +34,7 @@
   letter, even a Latin-1 `£`.
 - `é` and `e` with a combining accent are different tokens, though they look the same in a hint.
 - There's no time limit, since a verdict would then depend on the machine. So one slow output delays
-  the report. Pairing crowded numbers in any order can take minutes, and so can a student's long numbers
+  the report. Pairing crowded numbers that don't round to the answer's can take minutes, and so can a student's long numbers
   if the answer has one of many thousands of digits, or such an exponent. So can counting the tokens of
   an enormous file that has no extra one, even a sparse file.
 - An output with a second hard link is graded, unless it's the answer itself, or its owner isn't the
@@ -44,8 +46,8 @@
 - Case is folded a letter at a time, so `ß` doesn't match `SS`. In a token that isn't UTF-8, only
   ASCII letters have another case.
 - When line order is ignored, as many lines as possible are paired, and the hint names the first
-  that's left on each side. A line that the student printed exactly, and often enough, is never
-  named. If several close lines compete for one partner, any of them may be.
+  that's left on each side. An exact copy stays accounted for, but may change partners if that lets
+  more lines round to the answer's, or match.
 - When line order is ignored but spacing isn't, the output ends with a line break just if the answer does.
 - A hint shows about 40 bytes of a long token, line or run of blanks, from 20 before the first difference
   that isn't excused. Within a wrong number, that's the first character that differs, however the two

@@ -110,6 +110,17 @@ Only the value of the student's number matters. So `2.5` passes for `2.50`, but 
 **An answer that drops its trailing zeros allows more.** If it writes `2.5` for 2.50, then 2.45 to 2.55
 all pass. So print answers with a format such as `%.2f`, and not with `%g` or Python's `round`.
 
+## Lines in any order
+With `ignore line order`, a hint names a line that's missing, a line that's left over, or both. If lines
+are close enough to stand for one another, these are accounted for first, and are never named:
+1. Exact copies.
+2. As many other lines as possible that match under the policy and also round to the answer's, within
+   half a unit of its last digit. This needs no `rounded answer`, and changes no verdict.
+
+Of identical lines, the later is named. **Where several lines could still be the mistake, any of them may
+be named,** and students are grouped by that one. This happens if `0.105` could be either `0.10` or `0.11`,
+or if a student's numbers are within the allowed error but don't round to the answer's.
+
 ## Numbers beside punctuation
 ```sh
 printf 'Sorted: [1, 2, 4]\nn=3, mean=2.333, width=12.5cm\n' > answers/stats.out
@@ -162,18 +173,22 @@ in all if each column also mixes many precisions, so that its coarse numbers cov
 
 An allowed error adds little to that, so long as nearly every line rounds to the answer's. 30 shuffled
 outputs of 200,000 random points, with six decimals for the answer's three and `absolute error 0.005`,
-take about 6 seconds, or 10 if each has a wrong point.
+take about 6 seconds, even if each lacks a point. They take 13 if each has a wrong point, and 26 if 100.
 
-**What's still slow** is crowded lines of several numbers that are shuffled, and don't round to the
-answer's. If those points are all truncated, a little off, or printed with fewer decimals than the answer
-has, one output takes 15 to 60 seconds. With 100 wrong points it takes 3, and with 2,000 about 8.
+**What's still slow** is shuffled lines of several crowded numbers, in two cases:
+- Many of them don't round to the answer's. If those 200,000 points are all truncated, a little off, or
+  printed with fewer decimals than the answer has, one output takes 15 to 60 seconds. With 2,000 wrong
+  points it takes about 10.
+- There are many columns, and their numbers often round either way. With 20 columns below 0.1, and two
+  decimals for the answer's one, an output of 100,000 lines takes 35 to 50 seconds. A large error only
+  spares a right output that, since a hint goes by rounding.
 
 Each answer is outlined or indexed once, and the outputs are streamed past it. Two answers are held at
 a time, which takes up to about seven times the size of one, or more if lines are very short or
 punctuation is split. For a single output in order, as in `check`, outlining may cost more than it saves.
 
 Whatever those shortcuts can't decide goes to the full comparison, which can be 40 times slower. If
-line order is ignored, that holds the whole output, at 250 to 450 MB for a million lines. It's used for:
+line order is ignored, that holds the whole output, at 250 to 650 MB for a million lines. It's used for:
 - lines of more than 16 to 32 KB
 - a shuffled line that's close enough to two different lines of the answer. With several numbers a
   line and hundreds of fits for each, a million lines took 15 seconds. It's far worse if there are
@@ -237,7 +252,7 @@ would call the output `UNGRADED`, and `check` would crash. A FAIL gets no such c
 - That `check` is right when it sees a copy of the answer, and passes it without the proved comparison.
   It does that for a pipe, or if line order is ignored.
 - That no other token can stand for a mark.
-- The words and places in hints, and the layout of the report.
+- The words, quotes and places in hints, which line they name, and the layout of the report.
 - Reading files and policies, and giving each student's verdict to the report.
 - That links, pipes, huge files and control codes do no harm (test/hostile.sh).
 - That an exact match fits in the memory limit (test/long_lines.sh).

@@ -35,6 +35,24 @@ fn pair_equal_lines(expected: [Line], output: [Line]) -> Matching {
   pairs
 }
 
+// Returns the number of the first line that has no partner. Identical lines could swap partners, so
+// those that have one count as the earliest.
+fn first_unpaired(all: [Line], partners: [Size?]) -> Int? {
+  if partners.all(partner => partner is not none) { return none }
+  var paired = Map<[u8], Int>()
+  for index, line in all {
+    if partners[index] is not none { paired.increment(line.text) }
+  }
+
+  for line in all {
+    edit copies = paired.get(line.text) else return line.number
+    if copies == 0 { return line.number }
+    copies -= 1
+  }
+
+  panic("some line has more copies than partners")
+}
+
 // Compares each line of the output with its partner once more, as they were written. The search for
 // partners isn't proved, so this has the last word on a pass.
 fn confirms(pairs: Matching, expected: [u8], output: [u8], policy: Policy) -> Bool {
@@ -77,9 +95,9 @@ fn unpaired_lines(expected: [u8], output: [u8], earlier_lines: Int, policy: Poli
     close_lines.pair(expected_lines, output_lines, tolerance, edit pairs)
   }
 
-  extra = pairs.first_extra().map(index => output_lines[index].number)
-  match (pairs.first_missing(), extra) {
-    (some(index), _) => :missing_line(expected_lines[index].number, extra)
+  extra = first_unpaired(output_lines, pairs.expected_for)
+  match (first_unpaired(expected_lines, pairs.output_for), extra) {
+    (some(missing), _) => :missing_line(missing, extra)
     (none, some(number)) => :extra_line(number)
     (none, none) if confirms(pairs, expected, output, policy) => none
     (none, none) => panic("lines were paired that don't match")

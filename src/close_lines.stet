@@ -7,7 +7,7 @@
 import ./flows
 import ./in_order
 import ./lines { Line }
-import ./matching { Matching }
+import ./matching { Matching, unpaired }
 import ./numbers { Number, Tolerance }
 import ./points { Space, Span }
 import ./policy { Policy }
@@ -172,22 +172,41 @@ fn largest_rounded(space: Space) -> Matching {
   as_flow(space) else matching.largest_matching(space, matching.greedy_matching(space))
 }
 
-// Where lines are crowded, a greedy pairing leaves thousands to be moved aside. But a right line
-// usually rounds to its own partner and few others, so pairing by that leaves only the wrong ones.
-fn Spaces.largest_matching(self, tolerance: Tolerance) -> Matching {
-  greedy = matching.greedy_matching(@allowed)
-  if not greedy.may_grow() { return greedy }
-  rounded = largest_rounded(@rounded)
-  if not rounded.may_grow() or @rounded == @allowed { return rounded }
-  if tolerance.allows_rounding and as_flow(@allowed) is some(pairs) { return pairs }
-  matching.largest_matching(@allowed, if rounded.size() > greedy.size() { rounded } else { greedy })
+// Adds as many lines as possible to the exact copies. One of those only changes partners if that
+// lets more lines be paired.
+fn pair_rounded(space: Space, take exact: Matching) -> Matching {
+  largest = largest_rounded(space)
+  if largest.is_perfect() or exact.size() == 0 { return largest }
+  var pairs = exact
+  (boxes, points) = (unpaired(pairs.output_for), unpaired(pairs.expected_for))
+  pairs.copy_pairs(largest_rounded(space.select(boxes, points)), boxes, points)
+  pairs.extend_by(largest)
+  pairs
 }
 
-// Adds to `pairs` until it has as many as the tolerance allows. The lines that it has paired
-// already stay paired, so a hint never blames a line that the student printed exactly.
+// Adds to the exact copies: first as many lines as round to the answer's, and then any others.
+//
+// That order is for hints, but it's quicker too. Where lines are crowded, a greedy pairing leaves
+// thousands to be moved aside, while rounding usually leaves only the wrong ones.
+fn Spaces.pair(self, tolerance: Tolerance, take exact: Matching) -> Matching {
+  if tolerance.allows_rounding and @allowed == @rounded { return pair_rounded(@rounded, exact) }
+
+  // If every line has a partner, no hint depends on which.
+  greedy = matching.greedy_matching(@allowed)
+  if greedy.is_perfect() { return greedy }
+  var pairs = pair_rounded(@rounded, exact)
+  if not pairs.may_grow() { return pairs }
+  flow = if tolerance.allows_rounding and greedy.may_grow() { as_flow(@allowed) } else { none }
+  start = if pairs.size() > greedy.size() { pairs } else { greedy }
+  pairs.extend_by(flow else matching.largest_matching(@allowed, start))
+  pairs
+}
+
+// Adds to `pairs`, which are exact copies, until it has as many as the tolerance allows. A line
+// that has a partner keeps one, so a hint never blames a line that's exact, or that rounding
+// accounts for.
 pub fn pair(expected: [Line], output: [Line], tolerance: Tolerance, edit pairs: Matching) {
-  if pairs.first_missing() is none or pairs.first_extra() is none { return }
-  var close = Matching(expected.size, output.size)
+  if not pairs.may_grow() { return }
   for _, group in group_by_shape(expected, output) {
     if group.expected.all(index => pairs.output_for[index] is not none) { continue }
     if group.output.all(index => pairs.expected_for[index] is not none) { continue }
@@ -196,15 +215,12 @@ pub fn pair(expected: [Line], output: [Line], tolerance: Tolerance, edit pairs: 
     if group.expected is [wanted] and group.output is [found] {
       mismatch =
         in_order.first_mismatch(expected[wanted].text, output[found].text, Policy { tolerance })
-      if mismatch is none { close.pair(wanted, found) }
+      if mismatch is none { pairs.pair(wanted, found) }
       continue
     }
 
-    own = group.spaces(expected, output, tolerance).largest_matching(tolerance)
-    for row, partner in own.output_for {
-      if partner is some(other) { close.pair(group.expected[row], group.output[other]) }
-    }
+    spaces = group.spaces(expected, output, tolerance)
+    own = spaces.pair(tolerance, pairs.select(group.expected, group.output))
+    pairs.copy_pairs(own, group.expected, group.output)
   }
-
-  pairs.extend_by(close)
 }

@@ -29,12 +29,7 @@ fn list_fits(
   points: [List<Size>],
   limit: Size,
 ) -> List<(Int, Int)>? {
-  distinct = Space {
-    axes: space.axes,
-    coordinates: points.flat_map(kind => copy space.point(kind[0])),
-    spans: boxes.flat_map(kind => copy space.box(kind[0])),
-  }
-
+  distinct = space.select(boxes.map(kind => kind[0]), points.map(kind => kind[0]))
   all = PointSet(distinct, distinct.box_widths(), List.filled_by(points.size, point => point))
   var fits = List<(Int, Int)>()
   for box in 0..boxes.size {

@@ -16,18 +16,33 @@ pub fn Matching.pair(edit self, expected: Size, output: Size) {
   @expected_for[output] = expected
 }
 
-pub fn Matching.first_missing(self) -> Int? { @output_for.find_where(partner => partner is none) }
-
-pub fn Matching.first_extra(self) -> Int? { @expected_for.find_where(partner => partner is none) }
-
 pub fn Matching.size(self) -> Size { @output_for.count(partner => partner is not none) }
 
+pub fn Matching.is_perfect(self) -> Bool { @size() == max(@output_for.size, @expected_for.size) }
+
 // Whether there's a line without a partner on each side.
-pub fn Matching.may_grow(self) -> Bool {
-  @first_missing() is not none and @first_extra() is not none
+pub fn Matching.may_grow(self) -> Bool { @size() < min(@output_for.size, @expected_for.size) }
+
+// Returns the pairs of some lines, in which a line is known by its place in these lists. `output`
+// is sorted, and has every partner of `expected`.
+pub fn Matching.select(self, expected: [Size], output: [Size]) -> Matching {
+  var part = Matching(expected.size, output.size)
+  for row, line in expected {
+    partner = @output_for[line] else continue
+    part.pair(row, output.partition_point(other => other < partner))
+  }
+
+  part
 }
 
-fn unpaired(partners: [Size?]) -> List<Size> {
+// The opposite of `select`. Each of the lines that has a partner here needs one in `part` too.
+pub fn Matching.copy_pairs(edit self, part: Matching, expected: [Size], output: [Size]) {
+  for row, partner in part.output_for {
+    if partner is some(other) { @pair(expected[row], output[other]) }
+  }
+}
+
+pub fn unpaired(partners: [Size?]) -> List<Size> {
   var indexes = List<Size>()
   for index, partner in partners {
     if partner is none { indexes.push(index) }

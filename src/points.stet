@@ -21,6 +21,15 @@ pub fn Space.point(self, index: Size) -> [Size] { @coordinates[index * @axes..][
 
 pub fn Space.box(self, index: Size) -> [Span] { @spans[index * @axes..][..@axes] }
 
+// A space of just these boxes and points.
+pub fn Space.select(self, boxes: [Size], points: [Size]) -> Space {
+  Space {
+    axes: @axes,
+    coordinates: points.flat_map(point => copy @point(point)),
+    spans: boxes.flat_map(box => copy @box(box)),
+  }
+}
+
 inline fn is_inside(point: [Size], box: [Span]) -> Bool {
   for axis, span in box {
     if not (span.low <= point[axis] < span.high) { return false }
