@@ -116,6 +116,21 @@ test "the lines that are named are the first to run out of partners" (
   expect first_difference(expected, exact.replace(".0", ".05"), within_a_tenth) == difference
 }
 
+test "of identical lines, the later is named, whichever was paired" {
+  all = lines.split("a\nb\na\nb\n", 0, keeps_blank_lines: true)
+  expect first_unpaired(all, [none, 0, 1, 2]) == 3
+  expect first_unpaired(all, [0, none, none, 1]) == 3
+  expect first_unpaired(all, [none, 0, none, 1]) == 1
+  expect first_unpaired(all, [3, 2, 1, 0]) is none
+}
+
+test "an exact copy only changes partners if more lines then round to the answer's" {
+  expect first_difference("2.5\n2.50\n2.54\n", "2.541\n2.5\n", within_a_tenth)
+    == :missing_line(2, none)
+  expect first_difference("2.5\n2.50\n2.6\n", "2.54\n2.5\n", within_a_tenth)
+    == :missing_line(3, none)
+}
+
 test "a pairing is only confirmed if each line has a matching partner of its own" {
   (partners, is_right) =
     each(([1, 0, 2], true), ([1, 2, 0], true), ([0, 1, 2], false), ([1, 0, 0], false))
@@ -157,8 +172,11 @@ fn most_rounded(wanted: [List<Str>], found: [List<Str>], rules: Rules) -> Int {
   })))
 }
 
-fn pick(rows: [List<Str>], indexes: [Int], but: Int?) -> List<List<Str>> {
-  indexes.filter(at => at != but).map(at => copy rows[at])
+// Leaves out any named line, and its later copies, since one of those would be named instead.
+fn pick(rows: [List<Str>], indexes: [Int], named: Int?) -> List<List<Str>> {
+  indexes
+    .filter(at => not (named is some(first) and at >= first and rows[at] == rows[first]))
+    .map(at => copy rows[at])
 }
 
 type Columns = Int where 1 <= it <= 2
