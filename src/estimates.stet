@@ -143,9 +143,6 @@ pub simd fn has_whole_point(text: [u8]) -> Bool {
 
   var found = text.size > 1 and text[text.size - 2].is_digit() and text.ends_with(".")
   for end in 2..text.size {
-    invariant found or not is_whole_point(text, text.size - 1)
-    invariant found or every at in 0..end - 1 { not is_whole_point(text, at) }
-
     found |= (text[end - 2] -% '0' <= 9) & (text[end - 1] == '.') & scanning.is_space(text[end])
   }
 

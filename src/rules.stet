@@ -48,7 +48,6 @@ pub proof fn a_count_is_exact(count: [u8], expected: [u8], found: [u8], policy: 
   integer_is_whole(count)
   stop_keeps_whole(count)
   whole_numbers_are_exact(expected, found, policy)
-  if is_integer(found) { integer_is_whole(found) }
 }
 
 // With `rounded answer`, a number that isn't whole is matched by any within half a unit of its last

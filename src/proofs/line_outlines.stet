@@ -64,10 +64,6 @@ pub proof fn makes_targets(
     or (identical(targets, values) and every at in 0..line.size { not is_whole_point(line, at) })
   claim describes_wanted(outline, targets, line, policy)
 
-  prove every at in 0..line.size + 1 {
-    is_whole_point(line + ['\n'], at) == is_whole_point(line, at)
-  }
-
   outline_facts.makes_targets(line + ['\n'], values, targets, policy)
 }
 

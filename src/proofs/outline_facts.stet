@@ -101,8 +101,6 @@ proof fn decimals_match(
 proof fn whole_ends_at_point(token: [u8]) {
   require is_whole(token), token.has('.')
   claim is_whole_point(token, token.size - 1)
-
-  prove mantissa(token) == unsigned(token) and mantissa(token).has('.')
 }
 
 proof fn decimals_are_not_whole(text: [u8], is_owed: Bool, policy: Policy) {
@@ -142,10 +140,6 @@ pub proof fn makes_targets(text: [u8], values: [F64], targets: [F64], policy: Po
 
   if every at in 0..text.size { not is_whole_point(text, at) } {
     decimals_are_not_whole(text, false, policy)
-  }
-
-  prove every at, target in targets { rounding.is_target(target, decimals[at]) } by {
-    unfold rounding.is_target(target, decimals[at])
   }
 }
 
