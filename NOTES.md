@@ -1,5 +1,9 @@
 # Notes
 
+## Open questions
+- Does rule 11 reach inside a number? If a student writes a very long number with a `+` or a leading
+  zero, and gets a late digit wrong, today the hint quotes its start, where the characters first differ.
+
 ## Rules that must always hold
 1. A student whose output is exactly the expected answer passes, in both commands and under any
    memory limit.
@@ -34,9 +38,9 @@
   letter, even a Latin-1 `£`.
 - `é` and `e` with a combining accent are different tokens, though they look the same in a hint.
 - There's no time limit, since a verdict would then depend on the machine. So one slow output delays
-  the report. Pairing crowded numbers that don't round to the answer's can take minutes, and so can a student's long numbers
-  if the answer has one of many thousands of digits, or such an exponent. So can counting the tokens of
-  an enormous file that has no extra one, even a sparse file.
+  the report. Pairing crowded numbers in any order can take minutes in the cases that README.md gives,
+  and so can a student's long numbers if the answer has one of many thousands of digits, or such an
+  exponent. So can counting the tokens of an enormous file that has no extra one, even a sparse file.
 - An output with a second hard link is graded, unless it's the answer itself, or its owner isn't the
   owner of the student's folder. If one account owns everything, a link to a classmate's output is
   graded as a copy of it would be.

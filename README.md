@@ -173,15 +173,15 @@ in all if each column also mixes many precisions, so that its coarse numbers cov
 
 An allowed error adds little to that, so long as nearly every line rounds to the answer's. 30 shuffled
 outputs of 200,000 random points, with six decimals for the answer's three and `absolute error 0.005`,
-take about 6 seconds, even if each lacks a point. They take 13 if each has a wrong point, and 26 if 100.
+take about 6 seconds, even if each lacks a point. They take 13 if each has a wrong point, or 26 with 100.
 
 **What's still slow** is shuffled lines of several crowded numbers, in two cases:
 - Many of them don't round to the answer's. If those 200,000 points are all truncated, a little off, or
   printed with fewer decimals than the answer has, one output takes 15 to 60 seconds. With 2,000 wrong
   points it takes about 10.
 - There are many columns, and their numbers often round either way. With 20 columns below 0.1, and two
-  decimals for the answer's one, an output of 100,000 lines takes 35 to 50 seconds. A large error only
-  spares a right output that, since a hint goes by rounding.
+  decimals for the answer's one, an output of 100,000 lines takes 35 to 50 seconds. A wrong one takes
+  that long however large an error is allowed, since its hint goes by rounding.
 
 Each answer is outlined or indexed once, and the outputs are streamed past it. Two answers are held at
 a time, which takes up to about seven times the size of one, or more if lines are very short or
@@ -191,8 +191,8 @@ Whatever those shortcuts can't decide goes to the full comparison, which can be 
 line order is ignored, that holds the whole output, at 250 to 650 MB for a million lines. It's used for:
 - lines of more than 16 to 32 KB
 - a shuffled line that's close enough to two different lines of the answer. With several numbers a
-  line and hundreds of fits for each, a million lines took 15 seconds. It's far worse if there are
-  many columns that each span only a few times the allowed error: with eight, 100,000 lines take 30.
+  line and hundreds of fits for each, a million lines took 15 seconds. It can be far worse if there are
+  many columns that each span only a few times the allowed error: with eight, 100,000 lines took 30.
 - shuffled lines with an allowed error, if the output has spare copies of over eight lines, or the
   answer writes `007` or `1e-7`, or has both `7` and `7.5` in a column. So too if it has a line of
   over 63 tokens, or over 32 lines that differ only in their middle decimals or in words with a point.

@@ -2,7 +2,7 @@
 //
 // Each distinct line has a record, which is its index, its outline and its estimates, so that one
 // trip to memory is enough to check a match. A record is known by its offset, in units of eight
-// bytes.
+// bytes. A line with a number like `7.` has NaN for each estimate, so it's never a sure match.
 //
 // A slot holds a record's offset in its low bits and a tag from its hash in the rest, or 0 if it's
 // free.
@@ -249,7 +249,7 @@ inline fn LineIndex.add_record(
   claim if is_right { @has_good_slots() and @has_record(result) }
 
   (start, size) = (@records_size, keyed.outline_size(line))
-  is_exact = @policy.tolerance is not none and estimates.has_whole_point(@text_of(answer, number))
+  has_whole = @policy.tolerance is not none and estimates.has_whole_point(@text_of(answer, number))
   outline = keyed.padded_outline(line)
   edit record = @records[start..]
   record.store_le32(0, u32(number))
@@ -261,7 +261,7 @@ inline fn LineIndex.add_record(
   }
 
   values = keyed.values(line)
-  spec targets = if is_exact { values.map(_ => F64.nan()) } else { values }
+  spec targets = if has_whole { values.map(_ => F64.nan()) } else { values }
   for column, value in values {
     invariant record.size >= header_size + size and record.load_le32(0) == number
     invariant every done in 0..size { record[header_size + done] == outline.get(done) }
@@ -269,7 +269,7 @@ inline fn LineIndex.add_record(
 
     record.store_le64(
       header_size + size + 8 * column,
-      (if is_exact { F64.nan() } else { value }).bits(),
+      (if has_whole { F64.nan() } else { value }).bits(),
     )
   }
 

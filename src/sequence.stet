@@ -31,7 +31,7 @@ data Mark { text_at: Size, position: Position }
 pub type Sequence {
   margins: Margins,
   outline: List<u8>,
-  values: List<F64>,
+  values: List<F64>,  // NaN for a batch that has a number like `7.`
   marks: List<Mark>,
   pub readonly answer: ProofOnly<List<u8>>,
   pub readonly policy: ProofOnly<Policy>,
