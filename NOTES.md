@@ -1,64 +1,62 @@
 # Notes
 
-## Open questions
-- Does rule 11 reach inside a number? If a student writes a very long number with a `+` or a leading
-  zero, and gets a late digit wrong, today the hint quotes its start, where the characters first differ.
-
 ## Rules that must always hold
 1. A student whose output is exactly the expected answer passes, in both commands and under any
    memory limit.
-2. Loosening a policy never turns a pass into a failure, and nor does adding `split punctuation` or
-   `rounded answer`.
-3. A whole number in the answer has to be matched exactly, however long it is, even with
-   `rounded answer` or before a full stop. A number is whole if it has no exponent and no digit after
-   its point.
+2. Loosening a policy, by a larger error or any further rule, never turns a pass into a failure.
+3. A whole number in the answer has to be matched exactly, however long it is. That holds with
+   `rounded answer`, before a full stop, and wherever `split punctuation` cuts one out.
 4. An output with more or fewer tokens than the answer fails, whatever its size, the policy and the
-   memory limit.
+   memory limit. With `split punctuation`, every rule here is about its finer tokens, so a missing or
+   extra mark fails too.
 5. Every pass or FAIL is the one that a plain token-by-token comparison gives. The memory limit never
    turns one into the other.
-6. A hint points at the first mistake that the policy doesn't excuse, and students are grouped
-   together only if they first went wrong at the same place.
-7. Nothing that a student leaves in their folder changes another's verdict, gets someone else's file
-   graded, or sends control codes to the teacher's terminal. This needs students to own their folders
-   and outputs.
-8. With `split punctuation`, all of these rules are about its finer tokens. So a wrong whole number, or
-   a missing or extra mark, always fails.
-9. With `split punctuation` and `ignore spacing`, spaces around a mark other than `+` or `-` never
+6. With `split punctuation` and `ignore spacing`, spaces around a mark other than `+` or `-` never
    decide between pass and FAIL.
-10. With `rounded answer`, a number fails if it's off by more than half a unit of the last digit that the
-    answer writes, however slightly, and is outside any allowed error. Allowances are never added up.
-11. However long a text is, a hint's quotes show the first difference that isn't excused.
-12. If an otherwise right output lacks one line, the hint names it, wherever rounding tells the lines
-    apart.
+7. With `rounded answer`, a number fails if it's off by more than half a unit of the last digit that the
+   answer writes, however slightly, and is outside any allowed error. Allowances are never added up.
+8. A hint points at the first mistake that the policy doesn't excuse, and its quotes show that
+   difference, however long the text is. If an otherwise right output lacks one line, the hint names it,
+   wherever rounding tells the lines apart.
+9. Students are grouped together only if they first went wrong at the same place.
+10. Nothing that a student leaves in their folder changes another's verdict, gets someone else's file
+    graded, or sends control codes to the teacher's terminal. This needs students to own their folders
+    and outputs.
 
 ## Other rules
-- `7.0` or `007` matches an expected `7` only if the policy allows some error, or has `rounded answer`.
-- Without `split punctuation`, only white space separates tokens, so `x=1.5,` is a word.
-- With it, `€` and `£` are marks wherever their UTF-8 bytes appear. Any other byte outside ASCII is a
-  letter, even a Latin-1 `£`.
-- `é` and `e` with a combining accent are different tokens, though they look the same in a hint.
-- There's no time limit, since a verdict would then depend on the machine. So one slow output delays
-  the report. Pairing crowded numbers in any order can take minutes in the cases that README.md gives,
-  and so can a student's long numbers if the answer has one of many thousands of digits, or such an
-  exponent. So can counting the tokens of an enormous file that has no extra one, even a sparse file.
-- An output with a second hard link is graded, unless it's the answer itself, or its owner isn't the
-  owner of the student's folder. If one account owns everything, a link to a classmate's output is
-  graded as a copy of it would be.
+### Tokens and numbers
 - A number looks like `7`, `-0.25`, `.5`, `3.` or `+1.5E-9`. `nan`, `inf`, `0x1f` and anything with an
   exponent of over 18 digits are words.
-- An allowed error has at most 18 significant digits, and a policy can't give a rule twice.
+- `7.0` or `007` matches an expected `7` only if the policy allows some error, or has `rounded answer`.
 - Case is folded a letter at a time, so `ß` doesn't match `SS`. In a token that isn't UTF-8, only
   ASCII letters have another case.
+- With `split punctuation`, `€` and `£` are marks wherever their UTF-8 bytes appear. Any other byte
+  outside ASCII is a letter, even a Latin-1 `£`.
+- When line order is ignored but spacing isn't, the output ends with a line break just if the answer does.
+
+### Hints and groups
+- A hint shows about 40 bytes of a long token, line or run of blanks, from 20 before the first difference
+  that isn't excused. Inside a wrong number, that's the first character that differs, however the two
+  are written. In a missing or extra line, it's the first byte, or with `ignore spacing` the first token.
+- `é` and `e` with a combining accent are different tokens, though they look the same in a hint.
 - When line order is ignored, as many lines as possible are paired, and the hint names the first
   that's left on each side. An exact copy stays accounted for, but may change partners if that lets
   more lines round to the answer's, or match.
-- When line order is ignored but spacing isn't, the output ends with a line break just if the answer does.
-- A hint shows about 40 bytes of a long token, line or run of blanks, from 20 before the first difference
-  that isn't excused. Within a wrong number, that's the first character that differs, however the two
-  are written. In a missing or extra line, it's the first byte, or with `ignore spacing` the first token.
 - The largest group is listed first. Outputs that are missing, ungraded or too large are in no group.
+
+### Files and policies
 - Names that start with a dot are skipped, and so are plain files beside the students' folders.
+- An output with a second hard link is graded, unless it's the answer itself, or its owner isn't the
+  owner of the student's folder. If one account owns everything, a link to a classmate's output is
+  graded as a copy of it would be.
+- An allowed error has at most 18 significant digits, and a policy can't give a rule twice.
 - A bad policy, or one with no answer, stops `class` before it grades anyone. So does a policy that's a
   broken link, or a link out of the folders on the command line.
 - A policy with no answer stops `check` too, unless the exercise has a policy of its own. So does a
   folder of answers that can't be listed.
+
+### Time and memory
+- There's no time limit, since a verdict would then depend on the machine. So one slow output delays
+  the report. Pairing crowded numbers in any order can take minutes in the cases that README.md gives,
+  and so can a student's long numbers if the answer has one of many thousands of digits, or such an
+  exponent. So can counting the tokens of an enormous file that has no extra one, even a sparse file.
