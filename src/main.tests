@@ -505,3 +505,102 @@ test "check names the point that no other rounds to" with scenarios {
     `FAIL  line 1: "0.10 0.50" is missing`,
   )
 }
+
+test "class skips what isn't a student, and spells out control codes" with scenarios {
+  scenarios.run(main, autostart: false, () => {
+    write_file("a/hi.out", "Hello\n")
+    write_file("a/hi.policy", "ignore case  # any capitals\n")
+    write_file("a/sum.out", "42\n")
+    write_file("c/ann/hi.out", "HELLO\n")
+    write_file("c/ann/sum.out", "42\n")
+    write_file("c/bob/sum.out", "\u{1b}[2J42\n")
+    write_file("c/cal/hi.out", "hello\nBye\n")
+    write_file("c/cal/sum.out", "\u{feff}42\n")
+    write_file("c/.old/hi.out", "Hello\n")
+    write_file("c/roster.txt", "ann bob cal\n")
+    stdout = """
+      hi: 1 of 3 passed
+        ann  pass
+        bob  MISSING
+        cal  FAIL     after the last line: expected the output to end, but found "Bye"
+
+        First went wrong
+          after the last line  1 student  cal
+
+      sum: 1 of 3 passed
+        ann  pass
+        bob  FAIL  line 1, token 1: expected "42", but found "\\u001b[2J42"
+        cal  FAIL  line 1, token 1: expected "42", but found "\\ufeff42"
+
+        First went wrong
+          line 1, token 1  2 students  bob, cal
+
+      Exercises passed
+        ann  2 of 2
+        bob  0 of 2
+        cal  0 of 2
+
+      """
+    expect run_command("class a c") == CommandResult { exit_code: 1, stdout }
+  })
+}
+
+test "a rule excuses only its own kind of difference" with scenarios {
+  (policy, answer, input, hint) = each(
+    (
+      "ignore case\n",
+      "École Straße\n",
+      "éCOLE STRASSE\n",
+      `line 1, token 2: expected "Straße", but found "STRASSE"`,
+    ),
+    (
+      "ignore spacing\n",
+      "n 2\nmean 0.5\n",
+      "n  2\r\n\r\nmean 0.50\r\n",
+      `line 2, token 2: expected "0.5", but found "0.50" (right value, wrong format) [output line 3]`,
+    ),
+    (
+      "ignore line order\n",
+      "a\nb\n",
+      "b\na",
+      `after the last line: expected a line break (spacing matters)`,
+    ),
+    (
+      "ignore line order\nabsolute error 0.1\n",
+      "a 7. 1.5\nb 8. 2.5\n",
+      "b 8 2.51\na 7.01 1.5\n",
+      `line 1: "a 7. 1.5" is missing, and "a 7.01 1.5" is left over [output line 2]`,
+    ),
+  )
+
+  expect_verdict(policy, answer, input, "FAIL  {hint}")
+}
+
+test "a hint quotes a long run or number at the first character that differs" with scenarios {
+  ones = "1".repeat(49)
+  (policy, answer, input, hint) = each(
+    (
+      "split punctuation\n",
+      "12号学生的期末数学考试总成绩是0\n",
+      "12号学生的期末数学考试总成绩是缺考\n",
+      `expected ..."学考试总成绩是0", but found "12" in ..."学考试总成绩是缺考"`,
+    ),
+    (
+      "absolute error 0.1\n",
+      "{ones}2\n",
+      "+{ones}3\n",
+      "expected \"{ones[..40]}\"..., but found \"+{ones[..39]}\"... (whole numbers have to be exact)",
+    ),
+  )
+
+  expect_verdict(policy, answer, input, "FAIL  line 1, token 1: {hint}")
+}
+
+test "a bad rule's line is counted with the comments and blank lines before it" with scenarios {
+  with_answers(() => {
+    write_file("answers/squares.policy", "# Week 3\n\nabsolute error 1%\n")
+    refused = run_command("check answers squares answers/squares.out")
+    expect refused.exit_code == 2 and refused.stdout == ""
+    expect refused.stderr.starts_with("grader: squares.policy, line 3: ")
+  })
+}
