@@ -1,4 +1,5 @@
 // Compares an output with the expected answer when its lines may come in any order.
+import ./blame
 import ./checklists
 import ./close_lines
 import ./in_order
@@ -33,24 +34,6 @@ fn pair_equal_lines(expected: [Line], output: [Line]) -> Matching {
   }
 
   pairs
-}
-
-// Returns the number of the first line that has no partner. Identical lines could swap partners, so
-// those that have one count as the earliest.
-fn first_unpaired(all: [Line], partners: [Size?]) -> Int? {
-  if partners.all(partner => partner is not none) { return none }
-  var paired = Map<[u8], Int>()
-  for index, line in all {
-    if partners[index] is not none { paired.increment(line.text) }
-  }
-
-  for line in all {
-    edit copies = paired.get(line.text) else return line.number
-    if copies == 0 { return line.number }
-    copies -= 1
-  }
-
-  panic("some line has more copies than partners")
 }
 
 // Compares each line of the output with its partner once more, as they were written. The search for
@@ -95,8 +78,8 @@ fn unpaired_lines(expected: [u8], output: [u8], earlier_lines: Int, policy: Poli
     close_lines.pair(expected_lines, output_lines, tolerance, edit pairs)
   }
 
-  extra = first_unpaired(output_lines, pairs.expected_for)
-  match (first_unpaired(expected_lines, pairs.output_for), extra) {
+  extra = blame.first_unpaired(output_lines, pairs.expected_for)
+  match (blame.first_unpaired(expected_lines, pairs.output_for), extra) {
     (some(missing), _) => :missing_line(missing, extra)
     (none, some(number)) => :extra_line(number)
     (none, none) if confirms(pairs, expected, output, policy) => none

@@ -116,14 +116,6 @@ test "the lines that are named are the first to run out of partners" (
   expect first_difference(expected, exact.replace(".0", ".05"), within_a_tenth) == difference
 }
 
-test "of identical lines, the later is named, whichever was paired" {
-  all = lines.split("a\nb\na\nb\n", 0, keeps_blank_lines: true)
-  expect first_unpaired(all, [none, 0, 1, 2]) == 3
-  expect first_unpaired(all, [0, none, none, 1]) == 3
-  expect first_unpaired(all, [none, 0, none, 1]) == 1
-  expect first_unpaired(all, [3, 2, 1, 0]) is none
-}
-
 test "an exact copy only changes partners if more lines then round to the answer's" {
   expect first_difference("2.5\n2.50\n2.54\n", "2.541\n2.5\n", within_a_tenth)
     == :missing_line(2, none)

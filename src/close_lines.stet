@@ -3,12 +3,12 @@
 // Only lines of the same shape can be paired: those with the same text around their numbers. Among
 // them, each of the output's numbers is replaced by its rank in its column. An expected number
 // allows a span of ranks, so a line of the output becomes a point and an expected line becomes a
-// box, with nothing lost to rounding.
-import ./flows
+// box, with no precision lost. `pairing` then gives each box a point.
 import ./in_order
 import ./lines { Line }
-import ./matching { Matching, unpaired }
+import ./matching { Matching }
 import ./numbers { Number, Tolerance }
+import ./pairing { Spaces }
 import ./points { Space, Span }
 import ./policy { Policy }
 import ./scanning
@@ -88,13 +88,9 @@ fn allowed_span(
   Span { low: rank - below, high: rank + above }
 }
 
-// Two sets of boxes around the same lines. One has all that the policy allows, and the other just
-// the part of it that also rounds to the answer.
-data Spaces { allowed: Space, rounded: Space }
-
 // Fills in one axis from two sorted columns.
-fn Spaces.rank_column(
-  edit self,
+fn rank_column(
+  edit spaces: Spaces,
   axis: Size,
   expected: [Cell],
   output: [Cell],
@@ -103,8 +99,9 @@ fn Spaces.rank_column(
   var values = List<Number>()
   for cell in output {
     if not (values.last() is some(last) and last.equals(cell.number)) { values.push(cell.number) }
-    at = cell.row * @allowed.axes + axis
-    (@allowed.coordinates[at], @rounded.coordinates[at]) = (values.size - 1, values.size - 1)
+    at = cell.row * spaces.allowed.axes + axis
+    spaces.allowed.coordinates[at] = values.size - 1
+    spaces.rounded.coordinates[at] = values.size - 1
   }
 
   var rank: Size = 0
@@ -115,13 +112,13 @@ fn Spaces.rank_column(
     rounded =
       allowed_span(number, Tolerance { absolute: number.half_unit() }, values, rank, allowed)
     for cell in copies {
-      at = cell.row * @allowed.axes + axis
-      (@allowed.spans[at], @rounded.spans[at]) = (allowed, rounded)
+      at = cell.row * spaces.allowed.axes + axis
+      (spaces.allowed.spans[at], spaces.rounded.spans[at]) = (allowed, rounded)
     }
   }
 
-  @allowed.coarsen(axis, values.size)
-  @rounded.coarsen(axis, values.size)
+  spaces.allowed.coarsen(axis, values.size)
+  spaces.rounded.coarsen(axis, values.size)
 }
 
 // The indexes of the lines that have one shape.
@@ -151,60 +148,19 @@ fn Group.spaces(self, expected: [Line], output: [Line], tolerance: Tolerance) ->
     spans: List.filled(@columns * @expected.size, Span { low: 0, high: 0 }),
   }
 
-  var spaces = Spaces { allowed: blank, rounded: blank }
+  var spaces = Spaces { allowed: blank, rounded: blank, boxes_touch: tolerance.allows_rounding }
   var expected_cursors: List<Size> = List.filled(@expected.size, 0)
   var output_cursors: List<Size> = List.filled(@output.size, 0)
   for axis in 0..@columns {
     wanted = next_column(expected, @expected, edit expected_cursors)
     found = next_column(output, @output, edit output_cursors)
-    spaces.rank_column(axis, wanted, found, tolerance)
+    rank_column(edit spaces, axis, wanted, found, tolerance)
   }
 
   spaces
 }
 
-// Returns none if the space doesn't suit a flow. With one axis, no line ever has to move aside.
-fn as_flow(space: Space) -> Matching? {
-  if space.axes > 1 { flows.largest_matching(space) } else { none }
-}
-
-fn largest_rounded(space: Space) -> Matching {
-  as_flow(space) else matching.largest_matching(space, matching.greedy_matching(space))
-}
-
-// Adds as many lines as possible to the exact copies. One of those only changes partners if that
-// lets more lines be paired.
-fn pair_rounded(space: Space, take exact: Matching) -> Matching {
-  largest = largest_rounded(space)
-  if largest.is_perfect() or exact.size() == 0 { return largest }
-  var pairs = exact
-  (boxes, points) = (unpaired(pairs.output_for), unpaired(pairs.expected_for))
-  pairs.copy_pairs(largest_rounded(space.select(boxes, points)), boxes, points)
-  pairs.extend_by(largest)
-  pairs
-}
-
-// Adds to the exact copies: first as many lines as round to the answer's, and then any others.
-//
-// That order is for hints, but it's quicker too. Where lines are crowded, a greedy pairing leaves
-// thousands to be moved aside, while rounding usually leaves only the wrong ones.
-fn Spaces.pair(self, tolerance: Tolerance, take exact: Matching) -> Matching {
-  if tolerance.allows_rounding and @allowed == @rounded { return pair_rounded(@rounded, exact) }
-
-  // If every line has a partner, no hint depends on which.
-  greedy = matching.greedy_matching(@allowed)
-  if greedy.is_perfect() { return greedy }
-  var pairs = pair_rounded(@rounded, exact)
-  if not pairs.may_grow() { return pairs }
-  flow = if tolerance.allows_rounding and greedy.may_grow() { as_flow(@allowed) } else { none }
-  start = if pairs.size() > greedy.size() { pairs } else { greedy }
-  pairs.extend_by(flow else matching.largest_matching(@allowed, start))
-  pairs
-}
-
-// Adds to `pairs`, which are exact copies, until it has as many as the tolerance allows. A line
-// that has a partner keeps one, so a hint never blames a line that's exact, or that rounding
-// accounts for.
+// Adds to `pairs`, which are exact copies, until it has as many as the tolerance allows.
 pub fn pair(expected: [Line], output: [Line], tolerance: Tolerance, edit pairs: Matching) {
   if not pairs.may_grow() { return }
   for _, group in group_by_shape(expected, output) {
@@ -220,7 +176,7 @@ pub fn pair(expected: [Line], output: [Line], tolerance: Tolerance, edit pairs: 
     }
 
     spaces = group.spaces(expected, output, tolerance)
-    own = spaces.pair(tolerance, pairs.select(group.expected, group.output))
+    own = spaces.pair(pairs.select(group.expected, group.output))
     pairs.copy_pairs(own, group.expected, group.output)
   }
 }

@@ -40,9 +40,9 @@ fn list_fits(
   fits
 }
 
-// Pairs as many lines as possible, or returns none if there are too many fits to list. Equal lines
-// are paired in order, so that a hint blames the later copy.
-pub fn largest_matching(space: Space) -> Matching? {
+// Pairs as many lines as possible, or returns none if there are too many fits to list. Equal boxes
+// are paired in order, and so are equal points.
+pub fn pair_in_bulk(space: Space) -> Matching? {
   (box_count, point_count) = (space.box_count(), space.point_count())
   var boxes = kinds_of(space.spans, space.axes), points = kinds_of(space.coordinates, space.axes)
   limit = min(max_fits_per_line * (box_count + point_count), max_fits)

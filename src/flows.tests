@@ -18,9 +18,9 @@ test "as many lines are paired as by moving them aside, and equal ones in order"
     }),
   }
 
-  pairs = largest_matching(space) else panic("a box has few kinds of point")
+  pairs = pair_in_bulk(space) else panic("a box has few kinds of point")
   expect pairs.output_for.count(partner => partner is none)
-    == matching.largest_matching(space, Matching(boxes, points)).output_for
+    == matching.pair_by_moving_aside(space, Matching(boxes, points)).output_for
       .count(partner => partner is none)
   for expected, partner in pairs.output_for {
     output = partner else continue
@@ -47,5 +47,5 @@ test "lines that each fit many others aren't listed, unless they're copies" {
     spans: List.filled_by(100, index => Span { low: 0, high: step * index + 1 }),
   }
 
-  expect (largest_matching(space) is none) == (step == 1)
+  expect (pair_in_bulk(space) is none) == (step == 1)
 }

@@ -72,7 +72,7 @@ pub fn Matching.extend_by(edit self, other: Matching) {
 // In `space`, each expected line is a box, and may be paired with any line of the output whose
 // point is inside it. The boxes that end first choose first, and take low points. With one axis,
 // nothing is better.
-pub fn greedy_matching(space: Space) -> Matching {
+pub fn pair_greedily(space: Space) -> Matching {
   var pairs = Matching(space.box_count(), space.point_count()), boxes = unpaired(pairs.output_for)
   var free = PointSet(space, space.box_widths(), unpaired(pairs.expected_for))
   boxes.sort_by_int(expected => space.box(expected)[0].high)
@@ -88,7 +88,7 @@ pub fn greedy_matching(space: Space) -> Matching {
 // Taking the first line that fits isn't enough, since it may be the only fit for a later line. So
 // this goes on to move lines aside, by Hopcroft and Karp's algorithm. Each round of that is costly,
 // which makes a good start worth having.
-pub fn largest_matching(space: Space, take start: Matching) -> Matching {
+pub fn pair_by_moving_aside(space: Space, take start: Matching) -> Matching {
   widths = space.box_widths()
   var pairs = start
   while pairs.may_grow() {

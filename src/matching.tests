@@ -22,7 +22,7 @@ test "a whole chain of lines moves aside" {
 
   var pairs = Matching(count, count)
   for index in 1..count { pairs.pair(index - 1, index) }
-  pairs.extend_by(largest_matching(space, each(pairs, greedy_matching(space))))
+  pairs.extend_by(pair_by_moving_aside(space, each(pairs, pair_greedily(space))))
   for index in 0..count { expect pairs.output_for[index] == index }
 }
 
@@ -53,7 +53,7 @@ test "as many lines are paired as the graph library can pair" (
   }
 
   before = copy pairs
-  pairs.extend_by(largest_matching(space, each(before, greedy_matching(space))))
+  pairs.extend_by(pair_by_moving_aside(space, each(before, pair_greedily(space))))
   network = graph.Network.undirected(boxes + points, edges) else panic("every node is in range")
   expect pairs.output_for.count(partner => partner is not none)
     == network.maximum_matching()[..boxes].count(partner => partner is not none)

@@ -160,7 +160,7 @@ fn PointSet.list_below(self, node: Size, space: Space, box: [Span], edit found: 
 }
 
 // Removes a point that's inside the box, and returns it. With one axis, it's the lowest one.
-// Equal points are taken in order, so that a hint blames the later copy of a repeated line.
+// Equal points are taken in order.
 pub fn PointSet.take_inside(edit self, space: Space, box: Size) -> Size? {
   if @nodes.is_empty() { none } else { @take_below(0, space, space.box(box)) }
 }

@@ -2,6 +2,7 @@
 // that a hint calls left over, just as `any_order` would. That pairs each shape of line separately,
 // so only lines of the rivals' own shape have to be kept.
 import ./any_order
+import ./blame
 import ./close_lines
 import ./in_order
 import ./lines { NumberedLine }
@@ -56,12 +57,12 @@ pub fn first_left_over<E>(
     found.add(output.current(), shape, policy)
   }
 
-  // Copies of one line are paired in order, whatever the other lines are.
+  // If the rivals are all identical, there's no need to search for their partners.
   candidates = lines.split(found.text, 0, keeps_blank_lines: true)
   rivals = candidates.filter(line => in_order.matches(contested, line.text, policy))
   exactly = Policy { ..policy, tolerance: none }
   place = if rivals.all(line => in_order.matches(rivals[0].text, line.text, exactly)) {
-    (try rivals.get(copies)).number
+    try blame.first_spare_copy(rivals, copies)
   } else {
     wanted.add(answer, shape, policy)
     match try any_order.first_difference(wanted.text, found.text, policy) {
