@@ -1,19 +1,24 @@
 // Reads decimals as floats, eight at a time. An estimate settles a comparison only where its error
 // can't matter, and the rest are left to the exact arithmetic in `numbers`.
 //
-// An estimate is off by at most 2e-15 * (1 + its size). It's NaN just if the token isn't a number,
-// and it's infinite only for a number above 1e200. `rounding` says how much of that is proved.
+// An estimate is off by at most 2e-15 * (1 + its size), and it's infinite only for a number above
+// 1e200. `rounding` says how much of that is proved.
+//
+// NaN is `unknown`, and means that there's no estimate to go by. It neither allows a token nor
+// rules one out, so the tokens themselves get compared. A token that isn't a number gets it here,
+// and `targets` gives it to the numbers around one like `7.` in the answer.
 import masks
 import ./numbers { Number, Tolerance }
 import ./plain
 import ./plain_numbers { scale, ten_to }
-import ./plain_outlines { is_whole_point }
 import ./rounding {
   Zoom, estimates_token, is_estimate, is_estimate_at, is_near_parts, is_target, limb, units,
 }
 import ./scanning
 
 part proofs/estimates, proofs/windows
+
+pub const unknown = F64.nan()
 
 // This covers the errors in two estimates, in a limit, and in the arithmetic on them.
 const slack = 5e-14
@@ -116,7 +121,7 @@ pub simd fn surely_allow_all(margins: Margins, expected: [F64], found: [F64]) ->
 }
 
 // Divides sizes into cells that are far wider than the reach of the numbers in them, so that close
-// numbers nearly always share a cell. NaN has a cell too.
+// numbers nearly always share a cell. `unknown` has a cell too.
 pub type Grid { offset: F64, shift: masks.Lane64 }
 
 pub fn Grid.new(margins: Margins) -> Grid {
@@ -132,21 +137,7 @@ pub inline fn Grid.cell(self, size: F64) -> u64 { (size + @offset).bits() >> @sh
 pub fn estimate(token: [u8]) -> F64 {
   claim estimates_token(result, token)
 
-  Number.parse(token)?.estimate() else F64.nan()
-}
-
-// Whether a token may be a whole number with a point, such as `7.`. That allows no error, but its
-// estimate is like any other's. So such a part of the answer gets NaN in place of its estimates,
-// which leaves it to exact arithmetic.
-pub simd fn has_whole_point(text: [u8]) -> Bool {
-  claim result or every at in 0..text.size { not is_whole_point(text, at) }
-
-  var found = text.size > 1 and text[text.size - 2].is_digit() and text.ends_with(".")
-  for end in 2..text.size {
-    found |= (text[end - 2] -% '0' <= 9) & (text[end - 1] == '.') & scanning.is_space(text[end])
-  }
-
-  found
+  Number.parse(token)?.estimate() else unknown
 }
 
 // How many tokens are read at a time. A list of points or values needs this much spare room.

@@ -1,8 +1,8 @@
 // A hash table of an answer's lines. A line is known by its index among those that are outlined.
 //
-// Each distinct line has a record, which is its index, its outline and its estimates, so that one
+// Each distinct line has a record, which is its index, its outline and its targets, so that one
 // trip to memory is enough to check a match. A record is known by its offset, in units of eight
-// bytes. A line with a number like `7.` has NaN for each estimate, so it's never a sure match.
+// bytes.
 //
 // A slot holds a record's offset in its low bits and a tag from its hash in the rest, or 0 if it's
 // free.
@@ -23,6 +23,7 @@ import ./proofs/line_facts { fits }
 import ./proofs/line_outlines { describes_wanted, is_copy, needs_no_folding }
 import ./proofs/outline_facts
 import ./scanning
+import ./targets { Targets }
 
 const bucket_size = 16
 const lines_per_bucket = 7
@@ -249,7 +250,10 @@ inline fn LineIndex.add_record(
   claim if is_right { @has_good_slots() and @has_record(result) }
 
   (start, size) = (@records_size, keyed.outline_size(line))
-  has_whole = @policy.tolerance is not none and estimates.has_whole_point(@text_of(answer, number))
+  values = keyed.values(line)
+
+  // Finding the line's text takes time, and it only matters if the line has estimates.
+  line_targets = Targets.of(if values.is_empty() { "" } else { @text_of(answer, number) }, values)
   outline = keyed.padded_outline(line)
   edit record = @records[start..]
   record.store_le32(0, u32(number))
@@ -260,17 +264,12 @@ inline fn LineIndex.add_record(
     record[header_size + at..][..block_size].copy_from(outline[at..at + block_size])
   }
 
-  values = keyed.values(line)
-  spec targets = if has_whole { values.map(_ => F64.nan()) } else { values }
-  for column, value in values {
+  for column in 0..line_targets.count() {
     invariant record.size >= header_size + size and record.load_le32(0) == number
     invariant every done in 0..size { record[header_size + done] == outline.get(done) }
-    invariant has_floats(record, header_size + size, targets[..column])
+    invariant has_floats(record, header_size + size, line_targets.all()[..column])
 
-    record.store_le64(
-      header_size + size + 8 * column,
-      (if has_whole { F64.nan() } else { value }).bits(),
-    )
+    record.store_le64(header_size + size + 8 * column, line_targets.get(column).bits())
   }
 
   @records_size += (header_size + size + 8 * values.size).round_up(unit)
@@ -282,13 +281,19 @@ inline fn LineIndex.add_record(
       and @wanted.get(number) == keyed.lines()[line] {
     prove keyed.has_line(line)
     keeps_slots(old self, self)
-    line_outlines.makes_targets(keyed.outline_of(line), values, targets, @wanted[number], @policy)
+    line_outlines.makes_targets(
+      keyed.outline_of(line),
+      values,
+      line_targets.all(),
+      @wanted[number],
+      @policy,
+    )
     writes_record(
       @records,
       @records_size,
       start / unit,
       keyed.outline_of(line),
-      targets,
+      line_targets.all(),
       @wanted,
       @policy,
     )

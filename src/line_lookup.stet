@@ -168,7 +168,7 @@ simd fn check_without_values(records: [u8], outline: [u8], starts: [u32], edit f
   }
 }
 
-// The same, but it also copies each such record's estimates to `values`.
+// The same, but it also copies each such record's targets to `values`.
 simd fn check_with_values(
   records: [u8],
   outline: [u8],

@@ -56,6 +56,13 @@ pub spec fn is_whole_point(text: [u8], at: Int) -> Bool {
     and (at + 1 == text.size or plain.is_space(text[at + 1]))
 }
 
+// A text's estimates can be its targets, unless it has a whole number with a point. NaN always can.
+pub spec fn are_targets_for(targets: [F64], values: [F64], text: [u8]) -> Bool {
+  targets.size == values.size
+    and ((every target in targets { target.is_nan() })
+      or (identical(targets, values) and every at in 0..text.size { not is_whole_point(text, at) }))
+}
+
 // The text with a line break at the end of its last line.
 pub spec fn ended(text: [u8]) -> [u8] {
   if plain.is_line_start(text, text.size) { text } else { text + ['\n'] }

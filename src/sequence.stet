@@ -11,6 +11,7 @@ import ./policy { Policy }
 import ./proofs/outline_facts
 import ./proofs/splitting
 import ./scanning
+import ./targets { Targets }
 
 part proofs/sequence
 
@@ -31,14 +32,14 @@ data Mark { text_at: Size, position: Position }
 pub type Sequence {
   margins: Margins,
   outline: List<u8>,
-  values: List<F64>,  // NaN for a batch that has a number like `7.`
+  target_values: List<F64>,
   marks: List<Mark>,
   pub readonly answer: ProofOnly<List<u8>>,
   pub readonly policy: ProofOnly<Policy>,
 }
   claim outline_facts.suits(@margins, @policy)
   claim @outline == outline_of(outlined(@answer, @policy), @policy)
-  claim are_targets(@values, decimals_of(outlined(@answer, @policy), @policy))
+  claim are_targets(@target_values, decimals_of(outlined(@answer, @policy), @policy))
   claim every mark in @marks { mark.is_right(@answer, @policy) }
 
 // Whether an output's `earlier` lines are right so far, and reach this position.
@@ -69,14 +70,20 @@ pub fn Sequence.of(answer: [u8], policy: Policy, margins: Margins, batch_size: S
   proved require outline_facts.suits(margins, policy)
   claim if result is some(sequence) { sequence.answer == answer and sequence.policy == policy }
 
-  var outline = List<u8>(), values = List<F64>(), marks = List<Mark>(), outliner = Outliner(policy)
+  var outline = List<u8>()
+  var target_values = List<F64>()
+  var marks = List<Mark>()
+  var outliner = Outliner(policy)
   var mark = Mark { text_at: 0, position: Position { outline_at: 0, value_at: 0 } }
   outline.reserve_exact(answer.size)
-  if policy.tolerance is not none { values.reserve_exact(scanning.count_points(answer)) }
+  if policy.tolerance is not none { target_values.reserve_exact(scanning.count_points(answer)) }
   loop {
     invariant outliner.policy == policy and mark.is_right(answer, policy)
     invariant outline == outline_before(answer, mark.text_at, policy)
-    invariant are_targets(values, decimals_of(pieces(answer[..mark.text_at], policy), policy))
+    invariant are_targets(
+      target_values,
+      decimals_of(pieces(answer[..mark.text_at], policy), policy),
+    )
 
     marks.push(mark)
     size = batches.first_batch_size(answer[mark.text_at..], batch_size) else break
@@ -85,21 +92,16 @@ pub fn Sequence.of(answer: [u8], policy: Policy, margins: Margins, batch_size: S
     batch = answer[mark.text_at..][..size]
     outliner.read(batch)
     outline.extend(outliner.outline())
-    spec known = values.size
-    if outliner.estimates().size > 0 and estimates.has_whole_point(batch) {
-      values.grow_by(outliner.estimates().size, F64.nan())
-    } else {
-      values.extend(outliner.estimates())
-    }
-
-    proof outline_facts.makes_targets(batch, outliner.estimates(), values[known..], policy)
+    added = Targets.of(batch, outliner.estimates())
+    added.append_to(edit target_values)
+    proof outline_facts.makes_targets(batch, outliner.estimates(), added.all(), policy)
     mark = Mark { text_at: mark.text_at + size, position: mark.position.after(outliner) }
   }
 
   Sequence {
     margins,
     outline,
-    values,
+    target_values,
     marks,
     answer: proof_only(answer),
     policy: proof_only(policy),
@@ -127,7 +129,7 @@ pub fn Sequence.skip(
   is_match = scanning.starts_with(@outline[start.outline_at..], batch.outline())
     and estimates.surely_allow_all(
       @margins,
-      @values[start.value_at..end.value_at],
+      @target_values[start.value_at..end.value_at],
       batch.estimates(),
     )
   proof if is_match {

@@ -2,7 +2,7 @@
 import ../estimates { Margins }
 import ../plain { Piece, passes }
 import ../plain_numbers
-import ../plain_outlines { are_estimates, are_targets, decimals_of, is_whole_point, outline_of }
+import ../plain_outlines { are_estimates, are_targets, are_targets_for, decimals_of, outline_of }
 import ../policy { Policy }
 import ./line_facts { line_pieces }
 import ./outline_facts
@@ -59,9 +59,7 @@ pub proof fn makes_targets(
   line: [u8],
   policy: Policy,
 ) {
-  require describes(outline, values, line, policy), targets.size == values.size
-  require (every target in targets { target.is_nan() })
-    or (identical(targets, values) and every at in 0..line.size { not is_whole_point(line, at) })
+  require describes(outline, values, line, policy), are_targets_for(targets, values, line)
   claim describes_wanted(outline, targets, line, policy)
 
   outline_facts.makes_targets(line + ['\n'], values, targets, policy)

@@ -3,8 +3,8 @@ import ../estimates { Margins }
 import ../plain { Piece, all_match, is_line_start, is_space, pieces, split, token_size }
 import ../plain_numbers { is_number, is_whole, mantissa, suffix, unsigned, value_of }
 import ../plain_outlines {
-  are_estimates, are_targets, decimals_of, is_decimal, is_whole_point, lowered, outline_of,
-  piece_outline,
+  are_estimates, are_targets, are_targets_for, decimals_of, is_decimal, is_whole_point, lowered,
+  outline_of, piece_outline,
 }
 import ../policy { Policy }
 import ../rounding
@@ -128,13 +128,10 @@ proof fn decimals_are_not_whole(text: [u8], is_owed: Bool, policy: Policy) {
   cases text[0] == '\n', is_space(text[0]), is_owed
 }
 
-// A text's estimates can be its targets, unless it has a whole number with a point. NaN always can.
 pub proof fn makes_targets(text: [u8], values: [F64], targets: [F64], policy: Policy) {
   decimals = decimals_of(pieces(text, policy), policy)
 
-  require are_estimates(values, decimals), targets.size == values.size
-  require (every target in targets { target.is_nan() })
-    or (identical(targets, values) and every at in 0..text.size { not is_whole_point(text, at) })
+  require are_estimates(values, decimals), are_targets_for(targets, values, text)
 
   claim are_targets(targets, decimals)
 

@@ -39,8 +39,8 @@ proof fn skips_batch(
     are_estimates(values, decimals_of(found, policy))
   require start.outline_at <= sequence.outline.size,
     outline_of(found, policy).is_prefix_of(sequence.outline[start.outline_at..])
-  require start.value_at <= sequence.values.size,
-    outline_facts.are_sure(sequence.margins, sequence.values[start.value_at..], values)
+  require start.value_at <= sequence.target_values.size,
+    outline_facts.are_sure(sequence.margins, sequence.target_values[start.value_at..], values)
   require end.outline_at == start.outline_at + outline_of(found, policy).size,
     end.value_at == start.value_at + values.size
 
@@ -60,7 +60,7 @@ proof fn skips_batch(
   outline_facts.outlines_match(
     all[done..],
     found,
-    sequence.values[start.value_at..],
+    sequence.target_values[start.value_at..],
     values,
     sequence.margins,
     policy,
