@@ -82,7 +82,7 @@ pub simd fn Layouts.points_to_respell(self, outline: [u8]) -> u64? {
 pub const by_value = Policy { tolerance: Tolerance {} }
 
 // Gives a point to each number that should have one, and writes the others as plain integers if
-// they're whole. No value changes. Returns none if one of those is too large to rewrite.
+// they have no fraction. No value changes. Returns none if one of those is too large to rewrite.
 pub fn respell(line: [u8], points: u64) -> List<u8>? {
   claim if result is some(text) {
     passes(line, text, by_value) and (line.has('\n') or not text.has('\n'))
@@ -130,7 +130,7 @@ inline fn add_token(edit text: List<u8>, token: [u8], needs_point: Bool) -> Bool
       text.extend(concat([token[..end], ".", token[end..]]))
     }
     some(number) if number.to_int() is some(value) => {
-      proof prints_whole(value)
+      proof prints_integer(value)
       text.extend_number(value, 10)
     }
     some(number) if number.estimate().abs() > 1e17 => return false

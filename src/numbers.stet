@@ -60,9 +60,9 @@ fn parse_exponent(text: [u8]) -> Int? {
   claim (result is not none)
     == (text.first() is some('e' | 'E')
       and plain_numbers.is_integer(text[1..])
-      and plain_numbers.whole_value(text[1..]).abs() <= max_exponent)
+      and plain_numbers.integer_value(text[1..]).abs() <= max_exponent)
   claim if result is some(exponent) {
-    text.size > 0 and exponent == plain_numbers.whole_value(text[1..])
+    text.size > 0 and exponent == plain_numbers.integer_value(text[1..])
   }
 
   if text.first() is not some('e' | 'E') { return none }
@@ -165,10 +165,10 @@ pub proof fn limit_has_estimate(size: Limit) {
   head_gives_estimate(size, false, size.value())
 }
 
-// Returns none unless the value is whole, and has at most `head_digits` digits.
+// Returns none unless the value is an integer, and has at most `head_digits` digits.
 pub fn Number.to_int(self) -> Int? {
-  claim if result is some(whole) {
-    whole.abs() < 10 * smallest_head and @value() == whole * scale(0)
+  claim if result is some(integer) {
+    integer.abs() < 10 * smallest_head and @value() == integer * scale(0)
   }
 
   if @has_tail or not (-head_digits < @head.exponent <= 0) { return none }

@@ -45,7 +45,7 @@ pub spec fn is_integer(token: [u8]) -> Bool {
   unsigned(token).size > 0 and every byte in unsigned(token) { byte.is_digit() }
 }
 
-pub spec fn whole_value(token: [u8]) -> Int {
+pub spec fn integer_value(token: [u8]) -> Int {
   sign_of(token) * value_of_digits(unsigned(token), 10)
 }
 
@@ -60,7 +60,7 @@ pub spec fn suffix(token: [u8]) -> [u8] { unsigned(token)[mantissa(token).size..
 pub spec fn digits_in(text: [u8]) -> [u8] { text.filter(byte => byte.is_digit()) }
 
 pub spec fn written_exponent(token: [u8]) -> Int {
-  if suffix(token).size == 0 { 0 } else { whole_value(suffix(token)[1..]) }
+  if suffix(token).size == 0 { 0 } else { integer_value(suffix(token)[1..]) }
 }
 
 // Digits, with at most one point among them.

@@ -2,7 +2,7 @@
 // cover those that `split punctuation` has spaced.
 import ./numbers { Tolerance }
 import ./plain { Piece, all_match, is_blank, is_space, split }
-import ./plain_numbers { is_integer, is_number, is_whole, scale, value_of, whole_value }
+import ./plain_numbers { is_integer, is_number, is_whole, scale, value_of, integer_value }
 import ./plain_punctuation { compared, cut, letters_start, mark_size, spaced, spaced_after }
 import ./policy { Policy }
 import ./proofs/line_facts
@@ -42,8 +42,8 @@ pub proof fn whole_numbers_are_exact(expected: [u8], found: [u8], policy: Policy
 pub proof fn a_count_is_exact(count: [u8], expected: [u8], found: [u8], policy: Policy) {
   require is_integer(count), expected == count or expected == count + ['.']
   require plain.token_matches(expected, found, policy)
-  claim is_number(found) and value_of(found) == whole_value(count) * scale(0)
-  claim if is_integer(found) { whole_value(found) == whole_value(count) }
+  claim is_number(found) and value_of(found) == integer_value(count) * scale(0)
+  claim if is_integer(found) { integer_value(found) == integer_value(count) }
 
   integer_is_whole(count)
   stop_keeps_whole(count)

@@ -3,7 +3,7 @@
 import ./numbers { max_exponent }
 import ./plain { is_space }
 import ./plain_numbers {
-  is_integer, is_mantissa, is_number, mantissa, suffix, unsigned, whole_value, written_exponent,
+  is_integer, is_mantissa, is_number, mantissa, suffix, unsigned, integer_value, written_exponent,
 }
 import ./plain_punctuation { cut, has_unit, mark_size, spaced, spaced_after }
 import ./proofs/spacing
@@ -18,27 +18,28 @@ type Form =
   | empty
   | sign           // -
   | point          // -.
-  | whole          // -1
-  | decimal        // -1.5
+  | integer        // -1
+  | decimal        // -1. or -1.5
   | lone_e         // -1.5e
   | exponent_sign  // -1.5e-
   | exponent(Int)  // -1.5e-3, which holds 3
   | unit           // -1.5cm
   | word
 
-inline fn Form.is_number(self) -> Bool { self is :whole | :decimal | :exponent(_) }
+inline fn Form.is_number(self) -> Bool { self is :integer | :decimal | :exponent(_) }
 
 inline fn Form.followed_by(self, byte: u8) -> Form {
   match (self, byte) {
-    (:empty | :sign | :whole, '0'..='9') => :whole
-    (:point | :decimal, '0'..='9') | (:whole, '.') => :decimal
+    (:empty | :sign | :integer, '0'..='9') => :integer
+    (:point | :decimal, '0'..='9') | (:integer, '.') => :decimal
     (:empty, '+' | '-') => :sign
     (:empty | :sign, '.') => :point
-    (:whole | :decimal, 'e' | 'E') => :lone_e
+    (:integer | :decimal, 'e' | 'E') => :lone_e
     (:lone_e, '+' | '-') => :exponent_sign
     (:lone_e | :exponent_sign, '0'..='9') => :exponent(byte - '0')
     (:exponent(size), '0'..='9') if size <= max_exponent / 10 => :exponent(10 * size + (byte - '0'))
-    (:whole | :decimal | :lone_e | :exponent(_) | :unit, _) if punctuation.is_letter(byte) => :unit
+    (:integer | :decimal | :lone_e | :exponent(_) | :unit, _) if punctuation.is_letter(byte) =>
+      :unit
     else => :word
   }
 }

@@ -51,7 +51,7 @@ proof fn adds_point(token: [u8], end: Int) {
     and plain_numbers.suffix(spelling) == rest
 }
 
-proof fn prints_whole(number: Int) {
+proof fn prints_integer(number: Int) {
   spelling = signed_decimal(number)
 
   require Int.min_value() < number <= Int.max_value()

@@ -2,7 +2,7 @@ part of rules
 
 pub proof fn integer_is_whole(token: [u8]) {
   require is_integer(token)
-  claim is_whole(token) and value_of(token) == whole_value(token) * plain_numbers.scale(0)
+  claim is_whole(token) and value_of(token) == integer_value(token) * plain_numbers.scale(0)
 
   unfold value_of(token)
 }
@@ -12,7 +12,7 @@ proof fn stop_keeps_whole(count: [u8]) {
 
   require is_integer(count)
 
-  claim is_whole(stopped) and value_of(stopped) == whole_value(count) * scale(0)
+  claim is_whole(stopped) and value_of(stopped) == integer_value(count) * scale(0)
 
   prove plain_numbers.mantissa(stopped) == digits + ['.']
   prove plain_numbers.digits_in(digits + ['.']) == digits

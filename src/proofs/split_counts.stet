@@ -9,7 +9,7 @@ spec fn Form.describes(self, piece: [u8]) -> Bool {
   if ending.size == 0 and digits == ['.'] { return self is :point }
   if is_mantissa(digits) {
     if ending.size == 0 {
-      return if digits.has('.') { self is :decimal } else { self is :whole }
+      return if digits.has('.') { self is :decimal } else { self is :integer }
     }
 
     if ending.size == 1 { return self is :lone_e and has_unit(piece) }
@@ -49,7 +49,7 @@ proof fn exponent_grows(text: [u8], byte: u8) {
     == (byte.is_digit() and (unsigned(text).size == 0 or is_integer(text)))
   claim (unsigned(text + [byte]).size == 0) == (text.size == 0 and byte is '+' | '-')
   claim if byte.is_digit() {
-    whole_value(text + [byte]).abs() == 10 * whole_value(text).abs() + (byte - '0')
+    integer_value(text + [byte]).abs() == 10 * integer_value(text).abs() + (byte - '0')
   }
 }
 
