@@ -25,7 +25,7 @@ pub type Batches {
 }
 
 // Every read goes through here, so that a claim can name the reads.
-pub inline fn read_piece<E>(
+pub inline fn read_chunk<E>(
   at: Size,
   edit into: [u8],
   read_at: fn(Size, edit [u8]) -> Size fails E,
@@ -37,7 +37,7 @@ pub inline fn read_piece<E>(
 
 // Whether every read so far has given part of this text, and has only given nothing at its end.
 pub spec fn reads_gave(text: [u8]) -> Bool {
-  every read_piece(at, into) returned size {
+  every read_chunk(at, into) returned size {
     if size == 0 {
       into.size == 0 or at >= text.size
     } else {
@@ -82,7 +82,7 @@ pub fn Batches.advance<E>(edit self, read_at: fn(Size, edit [u8]) -> Size fails 
     @end = @filled
     wanted = @bytes_read.clamp(first_read_size, max_read_size)
     @make_room(wanted)
-    size = read_piece(@bytes_read, edit @buffer[@filled..@filled + wanted], read_at)
+    size = read_chunk(@bytes_read, edit @buffer[@filled..@filled + wanted], read_at)
     @bytes_read += size
     @filled += size
     if size == 0 {
@@ -111,9 +111,9 @@ fn Batches.make_room(edit self, size: Size) {
 pub fn read_from(text: [u8], at: Size, edit into: [u8]) -> Size {
   claim result == min(into.size, text.size - at) and appears_at(text, into[..result], at)
 
-  piece = text[at..].first_items(into.size)
-  into[..piece.size].copy_from(piece)
-  piece.size
+  chunk = text[at..].first_items(into.size)
+  into[..chunk.size].copy_from(chunk)
+  chunk.size
 }
 
 pub fn read_all<E>(read_at: fn(Size, edit [u8]) -> Size fails E) -> List<u8> {
@@ -129,7 +129,7 @@ pub fn read_all<E>(read_at: fn(Size, edit [u8]) -> Size fails E) -> List<u8> {
 
     at = text.size
     text.grow_by(at.clamp(first_read_size, max_read_size), 0)
-    size = read_piece(at, edit text[at..], read_at)
+    size = read_chunk(at, edit text[at..], read_at)
     text.truncate(at + size)
     if size == 0 { return text }
   }

@@ -1,19 +1,19 @@
 import ./model { Rules }
-import ./samples { Piece, Sample, Scrap, policy_of }
+import ./samples { Phrase, Sample, Scrap, policy_of }
 import ./tables
 import ./untuned { plain_mistake }
 
 const strict = Policy {}
 const any_spacing = Policy { ignores_spacing: true }
 
-type PieceSize = Int where 1 <= it <= 1000
+type ChunkSize = Int where 1 <= it <= 1000
 
-fn grade(expected: [u8], output: [u8], policy: Policy, piece_size: PieceSize = 1000) -> Mistake? {
+fn grade(expected: [u8], output: [u8], policy: Policy, chunk_size: ChunkSize = 1000) -> Mistake? {
   // The claims of `first_mistake` would say nothing if real reads couldn't meet their condition.
   tested claim batches.reads_gave(output)
 
-  first_mistake(Answer(expected, policy, piece_size), (at, edit into) => {
-    batches.read_from(output, at, edit into.first_items(piece_size))
+  first_mistake(Answer(expected, policy, chunk_size), (at, edit into) => {
+    batches.read_from(output, at, edit into.first_items(chunk_size))
   })
 }
 
@@ -25,8 +25,8 @@ fn hint(expected: Str, output: Str, policy: Policy = strict) -> Text {
   grade(expected, output, policy)?.message() else "pass"
 }
 
-fn verdict(expected: Str, output: Str, policy: Policy, piece_size: PieceSize) -> model.Verdict {
-  match grade(expected, output, policy, piece_size)?.place {
+fn verdict(expected: Str, output: Str, policy: Policy, chunk_size: ChunkSize) -> model.Verdict {
+  match grade(expected, output, policy, chunk_size)?.place {
     none => :passes
     some(:token(line, token)) => :wrong_at(line, token)
     some(:past_end) => :goes_on
@@ -199,8 +199,8 @@ fn both_orders(rules: Rules) -> [Policy; 2] {
   [policy_of(rules), Policy { ..policy_of(rules), ignores_line_order: true }]
 }
 
-test "an exact match always passes" (bytes: List<u8>, rules: Rules, piece_size: PieceSize) {
-  for policy in both_orders(rules) { expect grade(bytes, bytes, policy, piece_size) is none }
+test "an exact match always passes" (bytes: List<u8>, rules: Rules, chunk_size: ChunkSize) {
+  for policy in both_orders(rules) { expect grade(bytes, bytes, policy, chunk_size) is none }
 }
 
 test "only an exact match passes a strict policy" (sample: Sample) {
@@ -226,12 +226,12 @@ test "loosening a policy never turns a pass into a failure" (
 }
 
 test "a missing or extra token always fails" (
-  before: List<Piece>,
-  after: List<Piece>,
+  before: List<Phrase>,
+  after: List<Phrase>,
   rules: Rules,
 ) {
-  start = before.map(piece => piece.usual).join("")
-  end = after.map(piece => piece.usual).join("")
+  start = before.map(phrase => phrase.usual).join("")
+  end = after.map(phrase => phrase.usual).join("")
   for token in [" a ", " 0.0 ", "\n 1.0\n"] {
     for policy in both_orders(rules) {
       expect not passes("{start} {end}", "{start}{token}{end}", policy)
@@ -243,10 +243,10 @@ test "a missing or extra token always fails" (
 test "the first mistake is where the plain comparison finds it" (
   sample: Sample,
   rules: Rules,
-  piece_size: PieceSize,
+  chunk_size: ChunkSize,
 ) {
   (expected, output) = sample.texts()
-  expect verdict(expected, output, policy_of(rules), piece_size)
+  expect verdict(expected, output, policy_of(rules), chunk_size)
     == model.in_order(expected, output, rules)
 }
 
@@ -280,23 +280,23 @@ test "a hint doesn't depend on how the output arrives" (sample: Sample, rules: R
   expect grade(expected, output, policy_of(rules), 1) == grade(expected, output, policy_of(rules))
 }
 
-test "shortcuts change no verdict or hint on a table" (seed: u32, piece_size: PieceSize) {
+test "shortcuts change no verdict or hint on a table" (seed: u32, chunk_size: ChunkSize) {
   for round in 0..10 {
     tables.Table { answer, output, policy, .. } = tables.any_table(10 * Int(seed) + round)
-    expect grade(answer, output, policy, piece_size) == plain_mistake(answer, output, policy)
+    expect grade(answer, output, policy, chunk_size) == plain_mistake(answer, output, policy)
   }
 }
 
 test "shortcuts change no verdict or hint on a ragged text" (
   sample: Sample,
   rules: Rules,
-  piece_size: PieceSize,
+  chunk_size: ChunkSize,
   seed: u8,
 ) {
   (expected, ordered) = sample.texts()
   for policy in both_orders(rules) {
     output = if policy.ignores_line_order { samples.shuffled(ordered, seed) } else { ordered }
-    expect grade(expected, output, policy, piece_size) == plain_mistake(expected, output, policy)
+    expect grade(expected, output, policy, chunk_size) == plain_mistake(expected, output, policy)
   }
 }
 
@@ -441,15 +441,15 @@ test "the first mistake among split tokens is where the plain comparison finds i
   before: List<Scrap>,
   after: List<Scrap>,
   rules: Rules,
-  piece_size: PieceSize,
+  chunk_size: ChunkSize,
 ) {
   // Scraps can make exponents that are too large for the model's arithmetic.
   exact = Rules { ..with_split(rules), is_rounded: false, errors: none }
   (policy, expected) = (policy_of(exact), samples.joined(before + after))
   for slip in Scrap.all {
     output = samples.joined(before + [slip] + after)
-    expect verdict(expected, output, policy, piece_size) == model.in_order(expected, output, exact)
-    expect verdict(output, expected, policy, piece_size) == model.in_order(output, expected, exact)
+    expect verdict(expected, output, policy, chunk_size) == model.in_order(expected, output, exact)
+    expect verdict(output, expected, policy, chunk_size) == model.in_order(output, expected, exact)
   }
 }
 
@@ -554,7 +554,7 @@ test "a wrong whole number never passes, however it ends and whatever is around 
   count: i32,
   rules: Rules,
   victim: u8,
-  piece_size: PieceSize,
+  chunk_size: ChunkSize,
 ) {
   (stop, wrong) = (each("", "."), Int(victim) % 40)
   (gap, mean) =
@@ -566,7 +566,7 @@ test "a wrong whole number never passes, however it ends and whatever is around 
     })
 
     for policy in both_orders(rules) {
-      expect (grade(expected, rows.join(""), policy, piece_size) is none) == is_right
+      expect (grade(expected, rows.join(""), policy, chunk_size) is none) == is_right
     }
   }
 }

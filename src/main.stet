@@ -58,8 +58,8 @@ fn open_plain_file(output: Path?) -> io.File? {
 fn has_just(file: io.File, text: [u8]) -> Bool {
   if file.size() != text.size { return false }
   for at in 0..text.size by batches.max_read_size {
-    piece = text[at..].first_items(batches.max_read_size)
-    if file.read_exact(at, piece.size) != piece { return false }
+    chunk = text[at..].first_items(batches.max_read_size)
+    if file.read_exact(at, chunk.size) != chunk { return false }
   }
 
   true

@@ -1,7 +1,7 @@
 // Grades an output that can only be read once, and that may never end.
 //
 // A stop at the memory limit loses all that the comparison holds. So the pipe is read, and its
-// tokens are counted, by another task, which the comparison asks for each piece.
+// tokens are counted, by another task, which the comparison asks for each chunk.
 import io
 import queue { Queue }
 import runtime
@@ -19,7 +19,7 @@ const block_size = 64 << 10
 const spare_memory = 2 * batches.max_read_size
 
 // `is_runaway` says that the output is sure to fail, but the comparison would read on to its end.
-data Piece { bytes: List<u8>, is_runaway: Bool }
+data Chunk { bytes: List<u8>, is_runaway: Bool }
 
 // Lets the comparison read the output again, for as long as there's room to keep it. After that it
 // keeps just the latest block, which is enough for most right outputs.
@@ -46,7 +46,7 @@ fn Recording.read_at<E>(
   edit self,
   at: Size,
   edit into: [u8],
-  next_piece: fn(Size) -> Piece fails E,
+  next_chunk: fn(Size) -> Chunk fails E,
 ) -> Size {
   if at < @shared.size { return batches.read_from(@shared, at, edit into) }
   if at < @blocks_start { fail TooLarge {} }
@@ -55,45 +55,45 @@ fn Recording.read_at<E>(
   offset = (at - @blocks_start) % block_size
   edit block = @blocks[(at - @blocks_start) / block_size]
   if offset == block.size {
-    piece = next_piece(block_size - offset)
-    if piece.is_runaway and not @keeps_all { fail TooLarge {} }
-    block.extend(piece.bytes)
+    chunk = next_chunk(block_size - offset)
+    if chunk.is_runaway and not @keeps_all { fail TooLarge {} }
+    block.extend(chunk.bytes)
   }
 
   batches.read_from(block, offset, edit into)
 }
 
-// The output is the answer's first `shared` bytes, and then the pieces.
-fn compare<E>(answer: Answer, shared: Size, next_piece: fn(Size) -> Piece fails E) -> Verdict {
+// The output is the answer's first `shared` bytes, and then the chunks.
+fn compare<E>(answer: Answer, shared: Size, next_chunk: fn(Size) -> Chunk fails E) -> Verdict {
   var recording = Recording {
     shared: answer.text[..shared],
     keeps_all: answer.policy.ignores_line_order,
     blocks_start: shared,
   }
 
-  verdicts.compare(answer, (at, edit into) => recording.read_at(at, edit into, next_piece))
+  verdicts.compare(answer, (at, edit into) => recording.read_at(at, edit into, next_chunk))
 }
 
-// `next_piece` is called outside the limit. Nothing is read ahead, so a program that goes wrong
+// `next_chunk` is called outside the limit. Nothing is read ahead, so a program that goes wrong
 // and then hangs can still get its verdict.
 fn compare_within_limit(
   answer: Answer,
   memory: Size,
   shared: Size,
-  next_piece: fn(Size) -> Piece fails io.Error,
+  next_chunk: fn(Size) -> Chunk fails io.Error,
 ) -> Verdict {
-  Queue<Size>.new(1).with_handle(sizes => Queue<Piece>.new(1).with_handle(pieces => {
+  Queue<Size>.new(1).with_handle(sizes => Queue<Chunk>.new(1).with_handle(chunks => {
     (_, verdict) = tasks.all(
       () => {
-        while queue.pop(sizes) is :ok(size) { _ = queue.put(pieces, next_piece(size)) }
+        while queue.pop(sizes) is :ok(size) { _ = queue.put(chunks, next_chunk(size)) }
       },
       () => {
         verdict = verdicts.within_limit(answer, memory, () => compare(answer, shared, size => {
           _ = queue.put(sizes, size)
 
           // This is only canceled if a read has failed, and that's the failure that's reported.
-          :ok(piece) = queue.pop(pieces) else fail io.error("the output", :canceled)
-          piece
+          :ok(chunk) = queue.pop(chunks) else fail io.error("the output", :canceled)
+          chunk
         }))
 
         queue.close(sizes)
@@ -142,7 +142,7 @@ pub fn grade(take exercise: Exercise, memory: Size, take reader: io.Reader) -> V
   compare_within_limit(answer, memory, shared, size => {
     bytes = read_some(edit reader, size)
     count = count.followed_by(bytes)
-    Piece { bytes, is_runaway: max_tokens is some(most) and count.least() > most }
+    Chunk { bytes, is_runaway: max_tokens is some(most) and count.least() > most }
   }) catch TooLarge(_) {
     :too_large(token_counts.balance(answer.text, answer.policy, count, (_, edit into) => {
       batches.read_from(read_some(edit reader, into.size), 0, edit into)

@@ -34,40 +34,40 @@ pub fn loosened(left: Rules, right: Rules) -> Rules {
   }
 }
 
-pub table Piece | usual: Str                            | variant: Str {
-  space         | " "                                   | "\t "
-  line_break    | "\n"                                  | "\r\n"
-  blank_line    | "\n\n"                                | "\n"
-  last_break    | "\n"                                  | ""
-  letter        | "a"                                   | "A"
-  accent        | "é "                                  | "É "
-  kelvin        | "k\n"                                 | "\u{212a}\n"
-  low           | " 1.0\n"                              | " 1.1\n"
-  high          | " 1.1\n"                              | " 12E-1\n"
-  rounded       | " 1.1\n"                              | " 1.05\n"
-  trailing_zero | " 1.10\n"                             | " 1.1\n"
-  whole         | " 1\n"                                | " 01.0\n"
-  stopped       | " 1.\n"                               | " 1.05\n"
-  negative      | " -5.0 "                              | " -5.5 "
-  mark          | ","                                   | " , "
-  labeled       | "x=1.0;"                              | "X=1.1;"
-  list          | "[1, -2]"                             | "[1,-2.0]"
-  unit          | " 2.50°C."                            | " 2.5°c."
-  long_whole    | " 100000000000000000001 "             | " 100000000000000000002 "
-  long_word     | "abcdefghijklmnopqrstuvwxyzabcdefghi" | "abcdefghijklmnopqrstuvwxyzabcdefghI"
-  long_gap      | "                                   " | "                                  "
+pub table Phrase | usual: Str                            | variant: Str {
+  space          | " "                                   | "\t "
+  line_break     | "\n"                                  | "\r\n"
+  blank_line     | "\n\n"                                | "\n"
+  last_break     | "\n"                                  | ""
+  letter         | "a"                                   | "A"
+  accent         | "é "                                  | "É "
+  kelvin         | "k\n"                                 | "\u{212a}\n"
+  low            | " 1.0\n"                              | " 1.1\n"
+  high           | " 1.1\n"                              | " 12E-1\n"
+  rounded        | " 1.1\n"                              | " 1.05\n"
+  trailing_zero  | " 1.10\n"                             | " 1.1\n"
+  whole          | " 1\n"                                | " 01.0\n"
+  stopped        | " 1.\n"                               | " 1.05\n"
+  negative       | " -5.0 "                              | " -5.5 "
+  mark           | ","                                   | " , "
+  labeled        | "x=1.0;"                              | "X=1.1;"
+  list           | "[1, -2]"                             | "[1,-2.0]"
+  unit           | " 2.50°C."                            | " 2.5°c."
+  long_whole     | " 100000000000000000001 "             | " 100000000000000000002 "
+  long_word      | "abcdefghijklmnopqrstuvwxyzabcdefghi" | "abcdefghijklmnopqrstuvwxyzabcdefghI"
+  long_gap       | "                                   " | "                                  "
 }
 
-pub type Edit = keep(Piece) | keep_two(Piece, Piece) | vary(Piece) | vary_back(Piece)
-pub type Slip = drop(Piece) | add(Piece)
+pub type Edit = keep(Phrase) | keep_two(Phrase, Phrase) | vary(Phrase) | vary_back(Phrase)
+pub type Slip = drop(Phrase) | add(Phrase)
 pub data Sample { start: List<Edit>, slip: Slip?, rest: List<Edit> }
 
 fn Edit.texts(self) -> (Text, Text) {
   match self {
-    :keep(piece) => (piece.usual, piece.usual)
+    :keep(phrase) => (phrase.usual, phrase.usual)
     :keep_two(first, second) => (first.usual + second.variant, first.usual + second.variant)
-    :vary(piece) => (piece.usual, piece.variant)
-    :vary_back(piece) => (piece.variant, piece.usual)
+    :vary(phrase) => (phrase.usual, phrase.variant)
+    :vary_back(phrase) => (phrase.variant, phrase.usual)
   }
 }
 
@@ -75,8 +75,8 @@ fn Edit.texts(self) -> (Text, Text) {
 pub fn Sample.texts(self) -> (Text, Text) {
   var parts = @start.map(change => change.texts())
   match @slip {
-    some(:drop(piece)) => parts.push((piece.usual, ""))
-    some(:add(piece)) => parts.push(("", piece.usual))
+    some(:drop(phrase)) => parts.push((phrase.usual, ""))
+    some(:add(phrase)) => parts.push(("", phrase.usual))
     none => {}
   }
 

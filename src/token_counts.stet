@@ -1,4 +1,4 @@
-// Counts the tokens of a text that comes in pieces, and keeps none of it.
+// Counts the tokens of a text that comes in chunks, and keeps none of it.
 import ./batches { reads_gave }
 import ./plain
 import ./plain_punctuation { compared }
@@ -23,22 +23,22 @@ pub fn RunCount.new(text: [u8]) -> RunCount {
   RunCount {}.followed_by(text)
 }
 
-pub simd fn RunCount.followed_by(self, piece: [u8]) -> RunCount {
-  claim result.text == @text + piece
+pub simd fn RunCount.followed_by(self, chunk: [u8]) -> RunCount {
+  claim result.text == @text + chunk
 
-  proof adds_piece(@text, piece)
-  last = piece.last() else return self
-  var starts = Int(not @ends_in_token and not scanning.is_space(piece[0]))
-  for at in 1..piece.size {
-    invariant starts == token_starts(@ends_in_token, piece[..at])
+  proof adds_chunk(@text, chunk)
+  last = chunk.last() else return self
+  var starts = Int(not @ends_in_token and not scanning.is_space(chunk[0]))
+  for at in 1..chunk.size {
+    invariant starts == token_starts(@ends_in_token, chunk[..at])
 
-    starts += Int(scanning.is_space(piece[at - 1]) & (not scanning.is_space(piece[at])))
+    starts += Int(scanning.is_space(chunk[at - 1]) & (not scanning.is_space(chunk[at])))
   }
 
   RunCount {
     tokens: @tokens + starts,
     ends_in_token: not scanning.is_space(last),
-    text: proof_only(@text + piece),
+    text: proof_only(@text + chunk),
   }
 }
 
@@ -65,12 +65,12 @@ pub fn TokenCount.new(text: [u8], policy: Policy) -> TokenCount {
   }
 }
 
-pub fn TokenCount.followed_by(self, piece: [u8]) -> TokenCount {
-  claim result.text() == @text() + piece and (result is :split(_)) == (self is :split(_))
+pub fn TokenCount.followed_by(self, chunk: [u8]) -> TokenCount {
+  claim result.text() == @text() + chunk and (result is :split(_)) == (self is :split(_))
 
   match self {
-    :runs(count) => :runs(count.followed_by(piece))
-    :split(count) => :split(count.followed_by(piece))
+    :runs(count) => :runs(count.followed_by(chunk))
+    :split(count) => :split(count.followed_by(chunk))
   }
 }
 
@@ -127,7 +127,7 @@ pub fn balance<E>(
   }
 
   wanted = TokenCount(answer, policy).total()
-  var count = earlier, at: Size = 0, piece = List.filled(batches.max_read_size, u8(0))
+  var count = earlier, at: Size = 0, chunk = List.filled(batches.max_read_size, u8(0))
   while count.least() <= wanted {
     invariant count.suits(policy)
     invariant every rest: List<u8> {
@@ -136,13 +136,13 @@ pub fn balance<E>(
       }
     }
 
-    size = batches.read_piece(at, edit piece, read_at)
+    size = batches.read_chunk(at, edit chunk, read_at)
     if size == 0 {
       found = count.total()
       return if found > wanted { :more } else if found < wanted { :fewer } else { :as_many }
     }
 
-    count = count.followed_by(piece[..size])
+    count = count.followed_by(chunk[..size])
     at += size
   }
 
@@ -151,15 +151,15 @@ pub fn balance<E>(
       rules.tokens(compared(earlier.text() + rest, policy)).size > wanted
     }
   } by {
-    adds_piece(count.text(), rest[at..])
+    adds_chunk(count.text(), rest[at..])
   }
 
   :more
 }
 
-test "the count is the same wherever the text is cut" (pieces: List<List<u8>>) {
+test "the count is the same wherever the text is cut" (chunks: List<List<u8>>) {
   var count = RunCount {}
-  for piece in pieces { count = count.followed_by(piece) }
-  words = pieces.flat_map(piece => piece).split_in(scanning.white_space).list()
+  for chunk in chunks { count = count.followed_by(chunk) }
+  words = chunks.flat_map(chunk => chunk).split_in(scanning.white_space).list()
   expect count.tokens == words.count(word => not word.is_empty())
 }
