@@ -1,7 +1,7 @@
 // Under a tolerance, `7` may stand for `7.0` or for `007`, so lines can match though their outlines
 // differ. This respells a line as the answer would, so that only one outline has to be looked up.
 import ./numbers { Number, Tolerance }
-import ./plain { passes, pieces }
+import ./plain { passes, atoms }
 import ./plain_numbers { is_number, value_of }
 import ./policy { Policy }
 import ./proofs/line_outlines { needs_no_folding }

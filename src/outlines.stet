@@ -9,7 +9,7 @@
 import masks
 import ./estimates
 import ./packing
-import ./plain { Piece }
+import ./plain { Atom }
 import ./plain_outlines { are_estimates, decimals_of, ended, is_decimal, outline_of }
 import ./policy { Policy }
 import ./proofs/bit_lists { is_set, set_bits }
@@ -41,10 +41,10 @@ pub type Outliner {
   claim @size <= @bytes.size and @value_count <= @values.size
   claim @policy.tolerance is not none or @value_count == 0
   claim @line_breaks == @source.count(byte => byte == '\n')
-  claim @bytes[..@size] == outline_of(plain.pieces(ended(@source), @policy), @policy)
+  claim @bytes[..@size] == outline_of(plain.atoms(ended(@source), @policy), @policy)
   claim are_estimates(
     @values[..@value_count],
-    decimals_of(plain.pieces(ended(@source), @policy), @policy),
+    decimals_of(plain.atoms(ended(@source), @policy), @policy),
   )
 
 pub fn Outliner.new(policy: Policy) -> Outliner { Outliner { policy } }

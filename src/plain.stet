@@ -52,12 +52,13 @@ pub spec fn token_size(text: [u8]) -> Int {
   if text.size == 0 or is_space(text[0]) { 0 } else { 1 + token_size(text[1..]) }
 }
 
-pub spec type Piece = token(List<u8>) | space(u8)
+// The unit of comparison: a token, or a byte of white space.
+pub spec type Atom = token(List<u8>) | space(u8)
 
 // Splits a text into its tokens and the white space that matters. If spacing is ignored, that's a
 // separator after each token: a line break if the token ends its line, and otherwise a space.
 // `is_owed` says that the last token hasn't had its separator yet.
-pub spec fn split(text: [u8], ignores_spacing: Bool, is_owed: Bool) -> [Piece] {
+pub spec fn split(text: [u8], ignores_spacing: Bool, is_owed: Bool) -> [Atom] {
   decreases text.size
 
   if text.size == 0 { return spaces('\n', is_owed) }
@@ -71,38 +72,38 @@ pub spec fn split(text: [u8], ignores_spacing: Bool, is_owed: Bool) -> [Piece] {
 
   size = token_size(text)
   spaces(' ', is_owed)
-    + [Piece.token(text[..size])]
+    + [Atom.token(text[..size])]
     + split(text[size..], ignores_spacing, ignores_spacing)
 }
 
-pub spec fn spaces(byte: u8, matters: Bool) -> [Piece] {
-  if matters { [Piece.space(byte)] } else { [] }
+pub spec fn spaces(byte: u8, matters: Bool) -> [Atom] {
+  if matters { [Atom.space(byte)] } else { [] }
 }
 
-pub spec fn pieces(text: [u8], policy: Policy) -> [Piece] {
+pub spec fn atoms(text: [u8], policy: Policy) -> [Atom] {
   split(text, policy.ignores_spacing, false)
 }
 
-pub spec fn piece_matches(expected: Piece, found: Piece, policy: Policy) -> Bool {
+pub spec fn atom_matches(expected: Atom, found: Atom, policy: Policy) -> Bool {
   match (expected, found) {
     (:token(wanted), :token(token)) => token_matches(wanted, token, policy)
     else => expected == found
   }
 }
 
-pub spec fn all_match(expected: [Piece], found: [Piece], policy: Policy) -> Bool {
+pub spec fn all_match(expected: [Atom], found: [Atom], policy: Policy) -> Bool {
   expected.size == found.size
-    and every at in 0..expected.size { piece_matches(expected[at], found[at], policy) }
+    and every at in 0..expected.size { atom_matches(expected[at], found[at], policy) }
 }
 
 // The verdict when the lines have to be in order.
 pub spec fn passes(expected: [u8], output: [u8], policy: Policy) -> Bool {
-  all_match(pieces(expected, policy), pieces(output, policy), policy)
+  all_match(atoms(expected, policy), atoms(output, policy), policy)
 }
 
 // Whether the output is right as far as it goes.
 pub spec fn starts_well(expected: [u8], output: [u8], policy: Policy) -> Bool {
-  (wanted, found) = (pieces(expected, policy), pieces(output, policy))
+  (wanted, found) = (atoms(expected, policy), atoms(output, policy))
   found.size <= wanted.size and all_match(wanted[..found.size], found, policy)
 }
 

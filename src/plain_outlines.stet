@@ -1,5 +1,5 @@
-// Says what the outline of some pieces is. Only claims use this, so it's never run.
-import ./plain { Piece }
+// Says what the outline of some atoms is. Only claims use this, so it's never run.
+import ./plain { Atom }
 import ./policy { Policy }
 import ./rounding { estimates_token, is_target }
 
@@ -12,27 +12,27 @@ pub spec fn is_decimal(token: [u8], policy: Policy) -> Bool {
   policy.tolerance is not none and token.has('.')
 }
 
-pub spec fn piece_outline(piece: Piece, policy: Policy) -> [u8] {
-  match piece {
+pub spec fn atom_outline(atom: Atom, policy: Policy) -> [u8] {
+  match atom {
     :token(token) => if is_decimal(token, policy) { ['.'] } else { lowered(token, policy) }
     :space(byte) => [byte]
   }
 }
 
-pub spec fn outline_of(pieces: [Piece], policy: Policy) -> [u8] {
-  if pieces.size == 0 {
+pub spec fn outline_of(atoms: [Atom], policy: Policy) -> [u8] {
+  if atoms.size == 0 {
     []
   } else {
-    piece_outline(pieces[0], policy) + outline_of(pieces[1..], policy)
+    atom_outline(atoms[0], policy) + outline_of(atoms[1..], policy)
   }
 }
 
-pub spec fn decimals_of(pieces: [Piece], policy: Policy) -> [List<u8>] {
+pub spec fn decimals_of(atoms: [Atom], policy: Policy) -> [List<u8>] {
   claim policy.tolerance is not none or result.size == 0
 
-  if pieces.size == 0 { return [] }
-  later = decimals_of(pieces[1..], policy)
-  if pieces[0] is :token(token) and is_decimal(token, policy) {
+  if atoms.size == 0 { return [] }
+  later = decimals_of(atoms[1..], policy)
+  if atoms[0] is :token(token) and is_decimal(token, policy) {
     [lowered(token, policy)] + later
   } else {
     later

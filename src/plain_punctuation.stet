@@ -1,4 +1,6 @@
 // Says how `split punctuation` cuts a text. Only claims use this, so it's never run.
+//
+// A piece is the text between two marks or bytes of white space. It is cut into tokens in turn.
 import ./plain { is_space }
 import ./plain_numbers { is_number }
 import ./policy { Policy }

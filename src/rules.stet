@@ -1,7 +1,7 @@
 // The rules that must always hold, proved of the plain comparison. They're about any texts, so they
 // cover those that `split punctuation` has spaced.
 import ./numbers { Tolerance }
-import ./plain { Piece, all_match, is_blank, is_space, split }
+import ./plain { Atom, all_match, is_blank, is_space, split }
 import ./plain_numbers { is_integer, is_number, is_whole, scale, value_of, integer_value }
 import ./plain_punctuation { compared, cut, letters_start, mark_size, spaced, spaced_after }
 import ./policy { Policy }
@@ -91,8 +91,8 @@ pub proof fn loosening_keeps_a_pass(expected: [u8], output: [u8], tight: Policy,
     drops_spacing(expected, output, tight, false)
   }
 
-  (wanted, found) = (plain.pieces(expected, loose), plain.pieces(output, loose))
-  prove every at in 0..wanted.size { plain.piece_matches(wanted[at], found[at], loose) } by {
+  (wanted, found) = (plain.atoms(expected, loose), plain.atoms(output, loose))
+  prove every at in 0..wanted.size { plain.atom_matches(wanted[at], found[at], loose) } by {
     if wanted[at] is :token(left) and found[at] is :token(right) {
       loosening_keeps_a_token(left, right, tight, loose)
     }
@@ -127,7 +127,7 @@ pub proof fn every_token_counts(expected: [u8], output: [u8], policy: Policy) {
 
   keeps_tokens(expected, policy.ignores_spacing, false)
   keeps_tokens(output, policy.ignores_spacing, false)
-  pairs_tokens(plain.pieces(expected, policy), plain.pieces(output, policy), policy)
+  pairs_tokens(plain.atoms(expected, policy), plain.atoms(output, policy), policy)
 }
 
 // The same holds in any order: no token is missing or extra, and each expected line has a match.
@@ -203,7 +203,7 @@ pub proof fn splitting_keeps_a_pass(expected: [u8], output: [u8], tight: Policy,
     splits_spaced(output, tight.ignores_spacing, false)
     line_outlines.tokens_need_no_folding(expected, tight, false)
     line_outlines.tokens_need_no_folding(output, tight, false)
-    refines_match(plain.pieces(expected, tight), plain.pieces(output, tight), tight)
+    refines_match(plain.atoms(expected, tight), plain.atoms(output, tight), tight)
   }
 
   loosening_keeps_a_pass(spaced(expected), spaced(output), tight, loose)

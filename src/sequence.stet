@@ -5,7 +5,7 @@
 import ./batches
 import ./estimates { Margins }
 import ./outlines { Outliner }
-import ./plain { Piece, is_line_start, pieces }
+import ./plain { Atom, is_line_start, atoms }
 import ./plain_outlines { are_estimates, are_targets, decimals_of, outline_of }
 import ./policy { Policy }
 import ./proofs/outline_facts
@@ -47,21 +47,21 @@ pub spec fn Sequence.is_after(self, position: Position, earlier: [u8]) -> Bool {
   all = outlined(@answer, @policy)
   is_line_start(earlier, earlier.size)
     and plain.starts_well(@answer, earlier, @policy)
-    and position.follows(all[..min(pieces(earlier, @policy).size, all.size)], @policy)
+    and position.follows(all[..min(atoms(earlier, @policy).size, all.size)], @policy)
 }
 
 // Whether they reach this offset in the answer, leaving aside a last line that has no line break.
 pub spec fn Sequence.is_offset(self, at: Int, earlier: [u8]) -> Bool {
   0 <= at <= @answer.size
     and is_line_start(@answer, at)
-    and pieces(@answer[..at], @policy).size
-      == min(pieces(earlier, @policy).size, outlined(@answer, @policy).size)
+    and atoms(@answer[..at], @policy).size
+      == min(atoms(earlier, @policy).size, outlined(@answer, @policy).size)
 }
 
 // Whether they reach this offset, and go beyond it only within the outline.
 pub spec fn Sequence.has_moved_on(self, at: Int, earlier: [u8]) -> Bool {
   if not (0 <= at <= @answer.size) { return false }
-  (start, count) = (pieces(@answer[..at], @policy).size, pieces(earlier, @policy).size)
+  (start, count) = (atoms(@answer[..at], @policy).size, atoms(earlier, @policy).size)
   start <= count <= max(start, outlined(@answer, @policy).size)
 }
 
@@ -80,10 +80,7 @@ pub fn Sequence.of(answer: [u8], policy: Policy, margins: Margins, batch_size: S
   loop {
     invariant outliner.policy == policy and mark.is_right(answer, policy)
     invariant outline == outline_before(answer, mark.text_at, policy)
-    invariant are_targets(
-      target_values,
-      decimals_of(pieces(answer[..mark.text_at], policy), policy),
-    )
+    invariant are_targets(target_values, decimals_of(atoms(answer[..mark.text_at], policy), policy))
 
     marks.push(mark)
     size = batches.first_batch_size(answer[mark.text_at..], batch_size) else break

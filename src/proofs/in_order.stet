@@ -22,12 +22,12 @@ proof fn good_step(expected: [u8], output: [u8], policy: Policy, is_owed: Bool) 
   splits_step(output, is_loose, is_owed)
 }
 
-// The pieces of the first step, apart from the separator that follows its token.
-spec fn step_pieces(text: [u8], is_loose: Bool, is_owed: Bool) -> [plain.Piece] {
+// The atoms of the first step, apart from the separator that follows its token.
+spec fn step_atoms(text: [u8], is_loose: Bool, is_owed: Bool) -> [plain.Atom] {
   rest = text[blanks_size(text)..]
-  splitting.blank_pieces(text, blanks_size(text), is_loose)
+  splitting.blank_atoms(text, blanks_size(text), is_loose)
     + if token_size(rest) > 0 {
-      plain.spaces(' ', is_owed) + [plain.Piece.token(rest[..token_size(rest)])]
+      plain.spaces(' ', is_owed) + [plain.Atom.token(rest[..token_size(rest)])]
     } else {
       plain.spaces('\n', is_owed or (rest.size > 0 and not is_loose))
     }
@@ -37,7 +37,7 @@ spec fn has_token(text: [u8]) -> Bool { token_size(text[blanks_size(text)..]) > 
 
 proof fn splits_step(text: [u8], is_loose: Bool, is_owed: Bool) {
   size = step_size(text)
-  first = step_pieces(text, is_loose, is_owed)
+  first = step_atoms(text, is_loose, is_owed)
   claim split(text[..size], is_loose, is_owed)
     == first + plain.spaces('\n', is_loose and has_token(text))
   claim first.is_prefix_of(split(text, is_loose, is_owed))
@@ -47,16 +47,15 @@ proof fn splits_step(text: [u8], is_loose: Bool, is_owed: Bool) {
   splitting.skips_blanks(text[..size], start, is_loose, is_owed)
 }
 
-spec fn clash(expected: [plain.Piece], found: [plain.Piece], policy: Policy) -> Bool {
+spec fn clash(expected: [plain.Atom], found: [plain.Atom], policy: Policy) -> Bool {
   any at in 0..min(expected.size, found.size) {
-    not plain.piece_matches(expected[at], found[at], policy)
+    not plain.atom_matches(expected[at], found[at], policy)
   }
 }
 
 proof fn bad_step(expected: [u8], output: [u8], policy: Policy, is_owed: Bool) {
   is_loose = policy.ignores_spacing
-  (wanted, found) =
-    (step_pieces(expected, is_loose, is_owed), step_pieces(output, is_loose, is_owed))
+  (wanted, found) = (step_atoms(expected, is_loose, is_owed), step_atoms(output, is_loose, is_owed))
 
   require not steps_match(expected, output, policy), is_loose or not is_owed
   require is_owed or not is_loose or (is_tight(expected) and is_tight(output))
@@ -70,7 +69,7 @@ proof fn bad_step(expected: [u8], output: [u8], policy: Policy, is_owed: Bool) {
     shared = min(blanks_size(expected), blanks_size(output))
 
     prove if shared < min(wanted.size, found.size) {
-      plain.piece_matches(wanted[shared], found[shared], policy)
+      plain.atom_matches(wanted[shared], found[shared], policy)
     }
   }
 }
@@ -109,8 +108,8 @@ proof fn rest_decides(
 ) {
   is_loose = policy.ignores_spacing
   is_owed = owes_at(expected, expected_at, policy) and owes_at(output, output_at, policy)
-  (wanted, found) = (plain.pieces(expected, policy), plain.pieces(output, policy))
-  done = plain.pieces(expected[..expected_at], policy).size - Int(is_owed)
+  (wanted, found) = (plain.atoms(expected, policy), plain.atoms(output, policy))
+  done = plain.atoms(expected[..expected_at], policy).size - Int(is_owed)
 
   require are_in_step(expected, output, expected_at, output_at, policy)
 

@@ -115,7 +115,7 @@ spec fn Batch.has_line(self, line: Int, text: [u8], policy: Policy) -> Bool {
 }
 
 proof fn splits_batch(batch: Batch, line: Int, text: [u8], policy: Policy) {
-  all = plain.pieces(ended(text), policy)
+  all = plain.atoms(ended(text), policy)
 
   require are_starts(batch.starts, batch.count, batch.outline), 0 <= line <= batch.count
   require are_value_starts(
@@ -138,8 +138,8 @@ proof fn splits_batch(batch: Batch, line: Int, text: [u8], policy: Policy) {
   (first, later) = (line_facts.first_line(text), line_facts.later_lines(text))
   line_facts.takes_line(text, policy)
   outline_facts.joins(
-    line_facts.line_pieces(first, policy),
-    plain.pieces(ended(later), policy),
+    line_facts.line_atoms(first, policy),
+    plain.atoms(ended(later), policy),
     policy,
   )
   if line_facts.is_ignored(first, policy) {

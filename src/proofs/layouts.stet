@@ -76,8 +76,8 @@ pub proof fn respelling_is_safe(expected: [u8], line: [u8], respelled: [u8], pol
   spaced = Policy { ..by_value, ignores_spacing: policy.ignores_spacing }
   rules.loosening_keeps_a_pass(line, respelled, by_value, spaced)
   (wanted, found, spelled) =
-    (pieces(expected, policy), pieces(line, policy), pieces(respelled, policy))
-  prove every at in 0..wanted.size { plain.piece_matches(wanted[at], found[at], policy) } by {
+    (atoms(expected, policy), atoms(line, policy), atoms(respelled, policy))
+  prove every at in 0..wanted.size { plain.atom_matches(wanted[at], found[at], policy) } by {
     if wanted[at] is :token(left)
         and found[at] is :token(right)
         and spelled[at] is :token(spelling) {

@@ -1,14 +1,14 @@
-// How a text's lines are related to its pieces, and how a pairing of lines grows.
+// How a text's lines are related to its atoms, and how a pairing of lines grows.
 import ../plain {
-  Order, Piece, all_match, blanks_size, can_pair, is_line_start, lines_of, lines_pass, passes,
-  pieces, split,
+  Order, Atom, all_match, blanks_size, can_pair, is_line_start, lines_of, lines_pass, passes, atoms,
+  split,
 }
 import ../plain_outlines { ended }
 import ../policy { Policy }
 import ./bit_lists { is_set }
 import ./splitting
 
-pub spec fn line_pieces(line: [u8], policy: Policy) -> [Piece] { pieces(line + ['\n'], policy) }
+pub spec fn line_atoms(line: [u8], policy: Policy) -> [Atom] { atoms(line + ['\n'], policy) }
 
 pub spec fn first_line(text: [u8]) -> [u8] { text[..text.find_or_end('\n')] }
 
@@ -20,14 +20,14 @@ pub spec fn is_ignored(line: [u8], policy: Policy) -> Bool {
 
 pub proof fn adds_breaks(expected: [u8], found: [u8], policy: Policy) {
   claim passes(expected, found, policy)
-    == all_match(line_pieces(expected, policy), line_pieces(found, policy), policy)
+    == all_match(line_atoms(expected, policy), line_atoms(found, policy), policy)
 
   ending = plain.spaces('\n', not policy.ignores_spacing)
   splitting.cuts(expected + ['\n'], expected.size, policy.ignores_spacing, false)
   splitting.cuts(found + ['\n'], found.size, policy.ignores_spacing, false)
-  prove line_pieces(expected, policy) == pieces(expected, policy) + ending
-  prove line_pieces(found, policy) == pieces(found, policy) + ending
-  if pieces(expected, policy).size != pieces(found, policy).size { return }
+  prove line_atoms(expected, policy) == atoms(expected, policy) + ending
+  prove line_atoms(found, policy) == atoms(found, policy) + ending
+  if atoms(expected, policy).size != atoms(found, policy).size { return }
 }
 
 pub proof fn takes_line(text: [u8], policy: Policy) {
@@ -35,17 +35,17 @@ pub proof fn takes_line(text: [u8], policy: Policy) {
 
   require text.size > 0
 
-  claim pieces(ended(text), policy)
-    == line_pieces(line, policy) + pieces(ended(later_lines(text)), policy)
-  claim (line_pieces(line, policy).size == 0) == is_ignored(line, policy)
-    and is_one_line(line_pieces(line, policy))
+  claim atoms(ended(text), policy)
+    == line_atoms(line, policy) + atoms(ended(later_lines(text)), policy)
+  claim (line_atoms(line, policy).size == 0) == is_ignored(line, policy)
+    and is_one_line(line_atoms(line, policy))
 
   splitting.cuts_lines(ended(text), line.size + 1, policy)
   splits_line(line + ['\n'], policy.ignores_spacing, false)
 }
 
-pub spec fn is_one_line(all: [Piece]) -> Bool {
-  every at, piece in all { (piece == :space('\n')) == (at == all.size - 1) }
+pub spec fn is_one_line(all: [Atom]) -> Bool {
+  every at, atom in all { (atom == :space('\n')) == (at == all.size - 1) }
 }
 
 proof fn splits_line(line: [u8], is_loose: Bool, is_owed: Bool) {
@@ -82,7 +82,7 @@ pub proof fn lines_have_no_breaks(text: [u8], policy: Policy) {
 }
 
 proof fn matches_by_line(expected: [u8], output: [u8], policy: Policy) {
-  (wanted, found) = (pieces(ended(expected), policy), pieces(ended(output), policy))
+  (wanted, found) = (atoms(ended(expected), policy), atoms(ended(output), policy))
 
   require all_match(wanted, found, policy)
   decreases expected.size + output.size
@@ -97,9 +97,9 @@ proof fn matches_by_line(expected: [u8], output: [u8], policy: Policy) {
     matches_by_line(expected, later_lines(output), policy)
   } else if expected.size > 0 and output.size > 0 {
     (left, right) =
-      (line_pieces(first_line(expected), policy), line_pieces(first_line(output), policy))
+      (line_atoms(first_line(expected), policy), line_atoms(first_line(output), policy))
     last = min(left.size, right.size) - 1
-    prove plain.piece_matches(wanted[last], found[last], policy) and left.size == right.size
+    prove plain.atom_matches(wanted[last], found[last], policy) and left.size == right.size
     adds_breaks(first_line(expected), first_line(output), policy)
     matches_by_line(later_lines(expected), later_lines(output), policy)
   }
@@ -117,8 +117,8 @@ pub proof fn order_can_stay(expected: [u8], output: [u8], policy: Policy) {
   if policy.ignores_spacing {
     splitting.cuts(ended(expected), expected.size, true, false)
     splitting.cuts(ended(output), output.size, true, false)
-    prove pieces(ended(expected), policy) == pieces(expected, policy)
-      and pieces(ended(output), policy) == pieces(output, policy)
+    prove atoms(ended(expected), policy) == atoms(expected, policy)
+      and atoms(ended(output), policy) == atoms(output, policy)
   } else {
     splitting.ends_alike(expected)
     splitting.ends_alike(output)

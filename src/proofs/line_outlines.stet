@@ -1,10 +1,10 @@
 // When one line's outline and estimates show that it matches another.
 import ../estimates { Margins }
-import ../plain { Piece, passes }
+import ../plain { Atom, passes }
 import ../plain_numbers
 import ../plain_outlines { are_estimates, are_targets, are_targets_for, decimals_of, outline_of }
 import ../policy { Policy }
-import ./line_facts { line_pieces }
+import ./line_facts { line_atoms }
 import ./outline_facts
 
 // Whether the text is compared without Unicode's tables, which proofs can't see into.
@@ -13,7 +13,7 @@ pub spec fn needs_no_folding(text: [u8], policy: Policy) -> Bool {
 }
 
 pub spec fn line_outline(line: [u8], policy: Policy) -> [u8] {
-  outline_of(line_pieces(line, policy), policy)
+  outline_of(line_atoms(line, policy), policy)
 }
 
 pub spec fn points_in(text: [u8]) -> Int { text.count(byte => byte == '.') }
@@ -34,7 +34,7 @@ pub spec fn describes(outline: [u8], values: [F64], line: [u8], policy: Policy) 
   ends_once(outline)
     and values.size == (if policy.tolerance is none { 0 } else { points_in(outline) })
     and outline == line_outline(line, policy)
-    and are_estimates(values, decimals_of(line_pieces(line, policy), policy))
+    and are_estimates(values, decimals_of(line_atoms(line, policy), policy))
 }
 
 // The same for a line of the answer, which has targets in place of estimates.
@@ -49,7 +49,7 @@ pub spec fn describes_wanted(outline: [u8], targets: [F64], line: [u8], policy: 
   ends_once(outline)
     and targets.size == (if policy.tolerance is none { 0 } else { points_in(outline) })
     and outline == line_outline(line, policy)
-    and are_targets(targets, decimals_of(line_pieces(line, policy), policy))
+    and are_targets(targets, decimals_of(line_atoms(line, policy), policy))
 }
 
 pub proof fn makes_targets(
@@ -65,8 +65,8 @@ pub proof fn makes_targets(
   outline_facts.makes_targets(line + ['\n'], values, targets, policy)
 }
 
-proof fn points_are_decimals(all: [Piece], policy: Policy) {
-  require policy.tolerance is not none, every piece in all { outline_facts.is_proper(piece) }
+proof fn points_are_decimals(all: [Atom], policy: Policy) {
+  require policy.tolerance is not none, every atom in all { outline_facts.is_proper(atom) }
   claim points_in(outline_of(all, policy)) == decimals_of(all, policy).size
 
   if all.size == 0 { return }
@@ -80,11 +80,11 @@ pub proof fn has_one_break(line: [u8], policy: Policy) {
 
   claim ends_once(outline)
   claim policy.tolerance is none
-    or points_in(outline) == decimals_of(line_pieces(line, policy), policy).size
+    or points_in(outline) == decimals_of(line_atoms(line, policy), policy).size
 
   outline_facts.outlines_line(line + ['\n'], policy, false)
   outline_facts.splits_lines(line + ['\n'], policy.ignores_spacing, false)
-  if policy.tolerance is not none { points_are_decimals(line_pieces(line, policy), policy) }
+  if policy.tolerance is not none { points_are_decimals(line_atoms(line, policy), policy) }
 }
 
 pub proof fn lines_match(
@@ -96,7 +96,7 @@ pub proof fn lines_match(
   margins: Margins,
   policy: Policy,
 ) {
-  (left, right) = (line_pieces(expected, policy), line_pieces(found, policy))
+  (left, right) = (line_atoms(expected, policy), line_atoms(found, policy))
 
   require describes_wanted(outline, wanted, expected, policy),
     describes(outline, values, found, policy)
@@ -115,8 +115,8 @@ pub proof fn lines_match(
 pub proof fn tokens_need_no_folding(text: [u8], policy: Policy, is_owed: Bool) {
   require needs_no_folding(text, policy)
   decreases text.size
-  claim every piece in plain.split(text, policy.ignores_spacing, is_owed) {
-    if piece is :token(token) { needs_no_folding(token, policy) }
+  claim every atom in plain.split(text, policy.ignores_spacing, is_owed) {
+    if atom is :token(token) { needs_no_folding(token, policy) }
   }
 
   if text.size == 0 { return }
@@ -150,11 +150,11 @@ pub proof fn copy_fits(answer: [u8], first: Int, second: Int, line: [u8], policy
   lines_need_no_folding(answer, policy)
   tokens_need_no_folding(wanted[first], policy, false)
   (original, twin, found) = (
-    plain.pieces(wanted[first], policy),
-    plain.pieces(wanted[second], policy),
-    plain.pieces(line, policy),
+    plain.atoms(wanted[first], policy),
+    plain.atoms(wanted[second], policy),
+    plain.atoms(line, policy),
   )
-  prove every at in 0..found.size { plain.piece_matches(twin[at], found[at], policy) } by {
+  prove every at in 0..found.size { plain.atom_matches(twin[at], found[at], policy) } by {
     if original[at] is :token(left) and twin[at] is :token(right) and found[at] is :token(token) {
       twin_matches(left, right, token, policy)
     }

@@ -98,7 +98,7 @@ proof fn keeps_rest(text: [u8], at: Int, end: Int, policy: Policy) {
     finds_token(text, at, end)
     keeps_token(text, at, next, next, end, policy)
     sees_points(text, at, next, next)
-    prove rest[Int(is_early)..] == [Piece.token(text[at..next])] + later
+    prove rest[Int(is_early)..] == [Atom.token(text[at..next])] + later
   }
 
   keeps_rest(text, next, end, policy)
@@ -123,7 +123,7 @@ spec fn end_of(batch: [u8]) -> Int { 64 + ended(batch).size }
 proof fn keeps_batch(batch: [u8], policy: Policy) {
   (text, end) = (padded(batch), end_of(batch))
   claim kept_bytes(text, text.size - 64, end, policy)
-    == outline_of(plain.pieces(ended(batch), policy), policy)
+    == outline_of(plain.atoms(ended(batch), policy), policy)
 
   prove text[64..end] == ended(batch)
   keeps_rest(text, 64, end, policy)
@@ -180,7 +180,7 @@ proof fn cut_is_kept(whole: [u64], kept: [u64], batch: [u8], policy: Policy) {
 }
 
 proof fn packs_outline(kept: [u64], copied: [u8], batch: [u8], policy: Policy) {
-  outline = outline_of(plain.pieces(ended(batch), policy), policy)
+  outline = outline_of(plain.atoms(ended(batch), policy), policy)
   inner = kept[1..kept.size - 1]
 
   require are_kept(kept, batch, policy), is_tidy_copy(copied, padded(batch), policy)
@@ -254,7 +254,7 @@ proof fn lists_points(points: [u64], text: [u8], copied: [u8], to: Int) {
 
 proof fn lists_decimals(points: [u64], copied: [u8], batch: [u8], policy: Policy) {
   (text, end) = (padded(batch), end_of(batch))
-  decimals = decimals_of(plain.pieces(ended(batch), policy), policy)
+  decimals = decimals_of(plain.atoms(ended(batch), policy), policy)
 
   require are_masks(points, :first_point, text),
     is_tidy_copy(copied, text, policy),

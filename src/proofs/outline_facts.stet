@@ -1,26 +1,26 @@
-// Why pieces that have the same outline, and close estimates, match.
+// Why atoms that have the same outline, and close estimates, match.
 import ../estimates { Margins }
-import ../plain { Piece, all_match, is_line_start, is_space, pieces, split, token_size }
+import ../plain { Atom, all_match, is_line_start, is_space, atoms, split, token_size }
 import ../plain_numbers { is_number, is_whole, mantissa, suffix, unsigned, value_of }
 import ../plain_outlines {
   are_estimates, are_targets, are_targets_for, decimals_of, is_decimal, is_whole_point, lowered,
-  outline_of, piece_outline,
+  outline_of, atom_outline,
 }
 import ../policy { Policy }
 import ../rounding
 import ./splitting
 
-pub spec fn is_proper(piece: Piece) -> Bool {
-  match piece {
+pub spec fn is_proper(atom: Atom) -> Bool {
+  match atom {
     :token(token) => token.size > 0 and every byte in token { not is_space(byte) }
     :space(byte) => is_space(byte)
   }
 }
 
-// Whether the pieces could come from whole lines of text.
-pub spec fn are_lines(all: [Piece]) -> Bool {
-  (all.size == 0 or all[all.size - 1] == :space('\n')) and every at, piece in all {
-    is_proper(piece) and (piece is :space(_) or all.get(at + 1) is some(:space(_)))
+// Whether the atoms could come from whole lines of text.
+pub spec fn are_lines(all: [Atom]) -> Bool {
+  (all.size == 0 or all[all.size - 1] == :space('\n')) and every at, atom in all {
+    is_proper(atom) and (atom is :space(_) or all.get(at + 1) is some(:space(_)))
   }
 }
 
@@ -44,7 +44,7 @@ pub proof fn splits_lines(text: [u8], is_loose: Bool, is_owed: Bool) {
   )
 }
 
-pub proof fn joins(first: [Piece], second: [Piece], policy: Policy) {
+pub proof fn joins(first: [Atom], second: [Atom], policy: Policy) {
   claim outline_of(first + second, policy) == outline_of(first, policy) + outline_of(second, policy)
   claim decimals_of(first + second, policy)
     == decimals_of(first, policy) + decimals_of(second, policy)
@@ -129,7 +129,7 @@ proof fn decimals_are_not_whole(text: [u8], is_owed: Bool, policy: Policy) {
 }
 
 pub proof fn makes_targets(text: [u8], values: [F64], targets: [F64], policy: Policy) {
-  decimals = decimals_of(pieces(text, policy), policy)
+  decimals = decimals_of(atoms(text, policy), policy)
 
   require are_estimates(values, decimals), are_targets_for(targets, values, text)
 
@@ -141,8 +141,8 @@ pub proof fn makes_targets(text: [u8], values: [F64], targets: [F64], policy: Po
 }
 
 // An outline can only be read in one way.
-proof fn reads_first(all: [Piece], policy: Policy) {
-  (outline, first) = (outline_of(all, policy), piece_outline(all[0], policy))
+proof fn reads_first(all: [Atom], policy: Policy) {
+  (outline, first) = (outline_of(all, policy), atom_outline(all[0], policy))
 
   require are_lines(all), all.size > 0
 
@@ -154,26 +154,26 @@ proof fn reads_first(all: [Piece], policy: Policy) {
   }
 }
 
-proof fn firsts_match(expected: [Piece], found: [Piece], policy: Policy) {
+proof fn firsts_match(expected: [Atom], found: [Atom], policy: Policy) {
   require are_lines(expected), are_lines(found), found.size > 0
   require outline_of(found, policy).is_prefix_of(outline_of(expected, policy))
   claim expected.size > 0
-    and piece_outline(expected[0], policy) == piece_outline(found[0], policy)
+    and atom_outline(expected[0], policy) == atom_outline(found[0], policy)
     and (expected[0] is :token(_)) == (found[0] is :token(_))
 
   reads_first(expected, policy)
 }
 
 proof fn tokens_are_alike(wanted: [u8], token: [u8], policy: Policy) {
-  require piece_outline(:token(wanted), policy) == piece_outline(:token(token), policy)
+  require atom_outline(:token(wanted), policy) == atom_outline(:token(token), policy)
   claim is_decimal(wanted, policy) == is_decimal(token, policy)
   claim is_decimal(wanted, policy) or plain.token_matches(wanted, token, policy)
 }
 
-// If one outline starts with another, and their estimates are surely close, the pieces match.
+// If one outline starts with another, and their estimates are surely close, the atoms match.
 pub proof fn outlines_match(
-  expected: [Piece],
-  found: [Piece],
+  expected: [Atom],
+  found: [Atom],
   wanted: [F64],
   values: [F64],
   margins: Margins,
@@ -202,7 +202,7 @@ pub proof fn outlines_match(
     }
   }
 
-  prove plain.piece_matches(expected[0], found[0], policy)
+  prove plain.atom_matches(expected[0], found[0], policy)
   outlines_match(expected[1..], found[1..], wanted[used..], values[used..], margins, policy)
   prove expected[..found.size][1..] == expected[1..][..found.size - 1]
 }
@@ -227,14 +227,14 @@ pub proof fn outlines_line(line: [u8], policy: Policy, is_owed: Bool) {
     if is_space(line[0]) { is_owed } else { policy.ignores_spacing },
   )
   prove if not is_space(line[0]) {
-    every byte in piece_outline(:token(line[..size]), policy) { byte != '\n' }
+    every byte in atom_outline(:token(line[..size]), policy) { byte != '\n' }
   }
 }
 
-// The pieces before one place between lines start those before a later one.
+// The atoms before one place between lines start those before a later one.
 pub proof fn grows(text: [u8], from: Int, to: Int, policy: Policy) {
   (earlier, between, all) =
-    (pieces(text[..from], policy), pieces(text[from..to], policy), pieces(text[..to], policy))
+    (atoms(text[..from], policy), atoms(text[from..to], policy), atoms(text[..to], policy))
 
   require from <= to <= text.size, splitting.is_between_lines(text, from, policy)
 

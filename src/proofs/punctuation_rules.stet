@@ -46,15 +46,15 @@ spec fn is_run(text: [u8]) -> Bool {
   text.size > 0 and every byte in text { not is_space(byte) }
 }
 
-// The pieces of a spaced run, without a separator after the last.
-spec fn run_pieces(run: [u8], is_loose: Bool) -> [Piece] {
+// The atoms of a spaced run, without a separator after the last.
+spec fn run_atoms(run: [u8], is_loose: Bool) -> [Atom] {
   all = split(spaced(run), is_loose, false)
   all[..max(all.size - Int(is_loose), 0)]
 }
 
-spec fn refined(all: [Piece], is_loose: Bool) -> [Piece] {
+spec fn refined(all: [Atom], is_loose: Bool) -> [Atom] {
   if all.size == 0 { return [] }
-  first = if all[0] is :token(run) { run_pieces(run, is_loose) } else { [all[0]] }
+  first = if all[0] is :token(run) { run_atoms(run, is_loose) } else { [all[0]] }
   first + refined(all[1..], is_loose)
 }
 
@@ -90,7 +90,7 @@ proof fn cut_ends(piece: [u8]) {
 proof fn splits_run(run: [u8], rest: [u8], is_loose: Bool, is_owed: Bool) {
   require is_run(run), rest.size == 0 or is_space(rest[0]), is_loose or not is_owed
   claim split(spaced(run) + rest, is_loose, is_owed)
-    == plain.spaces(' ', is_owed) + run_pieces(run, is_loose) + split(rest, is_loose, is_loose)
+    == plain.spaces(' ', is_owed) + run_atoms(run, is_loose) + split(rest, is_loose, is_loose)
 
   text = spaced(run) + rest
   spaced_run_ends([], run)
@@ -136,9 +136,9 @@ proof fn number_stays_whole(number: [u8], at: Int) {
   }
 }
 
-proof fn number_pieces(number: [u8], is_loose: Bool) {
+proof fn number_atoms(number: [u8], is_loose: Bool) {
   require is_number(number)
-  claim run_pieces(number, is_loose) == plain.spaces(' ', not is_loose) + [Piece.token(number)]
+  claim run_atoms(number, is_loose) == plain.spaces(' ', not is_loose) + [Atom.token(number)]
 
   number_stays_whole(number, 0)
   prove every at in 0..number.size { not is_space(number[at]) } by {
@@ -188,25 +188,25 @@ proof fn runs_match(left: [u8], right: [u8], policy: Policy) {
 
   require plain.token_matches(left, right, policy), needs_no_folding(left + right, policy)
 
-  claim all_match(run_pieces(left, is_loose), run_pieces(right, is_loose), policy)
+  claim all_match(run_atoms(left, is_loose), run_atoms(right, is_loose), policy)
 
   if left == right { return }
   if is_number(left) and is_number(right) {
     // Neither number is cut.
-    number_pieces(left, is_loose)
-    number_pieces(right, is_loose)
+    number_atoms(left, is_loose)
+    number_atoms(right, is_loose)
   } else {
     case_keeps_spacing([], left, [], right)
     splitting.copies_match(spaced(left), spaced(right), policy, false)
   }
 }
 
-proof fn refines_match(wanted: [Piece], found: [Piece], policy: Policy) {
+proof fn refines_match(wanted: [Atom], found: [Atom], policy: Policy) {
   is_loose = policy.ignores_spacing
 
   require all_match(wanted, found, policy)
-  require every piece in wanted + found {
-    if piece is :token(run) { needs_no_folding(run, policy) }
+  require every atom in wanted + found {
+    if atom is :token(run) { needs_no_folding(run, policy) }
   }
 
   claim all_match(refined(wanted, is_loose), refined(found, is_loose), policy)

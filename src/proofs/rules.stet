@@ -42,12 +42,12 @@ proof fn drops_spacing(expected: [u8], output: [u8], policy: Policy, is_owed: Bo
   )
 }
 
-spec fn tokens_among(pieces: [plain.Piece]) -> [List<u8>] {
-  if pieces.size == 0 { return [] }
-  if pieces[0] is :token(token) {
-    [token] + tokens_among(pieces[1..])
+spec fn tokens_among(atoms: [plain.Atom]) -> [List<u8>] {
+  if atoms.size == 0 { return [] }
+  if atoms[0] is :token(token) {
+    [token] + tokens_among(atoms[1..])
   } else {
-    tokens_among(pieces[1..])
+    tokens_among(atoms[1..])
   }
 }
 
@@ -63,7 +63,7 @@ proof fn keeps_tokens(text: [u8], is_loose: Bool, is_owed: Bool) {
   cases text[0] == '\n', plain.is_space(text[0]), is_owed
 }
 
-proof fn pairs_tokens(expected: [plain.Piece], output: [plain.Piece], policy: Policy) {
+proof fn pairs_tokens(expected: [plain.Atom], output: [plain.Atom], policy: Policy) {
   (wanted, found) = (tokens_among(expected), tokens_among(output))
 
   require plain.all_match(expected, output, policy)

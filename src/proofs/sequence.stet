@@ -1,14 +1,14 @@
 part of sequence
 
-// Whether the position comes just after these pieces.
-spec fn Position.follows(self, earlier: [Piece], policy: Policy) -> Bool {
+// Whether the position comes just after these atoms.
+spec fn Position.follows(self, earlier: [Atom], policy: Policy) -> Bool {
   @outline_at == outline_of(earlier, policy).size and @value_at == decimals_of(earlier, policy).size
 }
 
 spec fn Mark.is_right(self, answer: [u8], policy: Policy) -> Bool {
   @text_at <= answer.size
     and is_line_start(answer, @text_at)
-    and @position.follows(pieces(answer[..@text_at], policy), policy)
+    and @position.follows(atoms(answer[..@text_at], policy), policy)
 }
 
 // Where the answer's whole lines end.
@@ -19,8 +19,8 @@ spec fn lines_end(answer: [u8]) -> Int {
   (answer.find_last('\n') else -1) + 1
 }
 
-spec fn outlined(answer: [u8], policy: Policy) -> [Piece] {
-  pieces(answer[..lines_end(answer)], policy)
+spec fn outlined(answer: [u8], policy: Policy) -> [Atom] {
+  atoms(answer[..lines_end(answer)], policy)
 }
 
 proof fn skips_batch(
@@ -32,7 +32,7 @@ proof fn skips_batch(
   values: [F64],
 ) {
   policy = sequence.policy
-  found = pieces(batch, policy)
+  found = atoms(batch, policy)
 
   require sequence.is_after(start, earlier),
     is_line_start(batch, batch.size),
@@ -46,12 +46,12 @@ proof fn skips_batch(
 
   claim sequence.is_after(end, earlier + batch)
   claim found.size == 0
-    or pieces(earlier + batch, policy).size <= outlined(sequence.answer, policy).size
-  claim pieces(earlier + batch, policy).size == pieces(earlier, policy).size + found.size
+    or atoms(earlier + batch, policy).size <= outlined(sequence.answer, policy).size
+  claim atoms(earlier + batch, policy).size == atoms(earlier, policy).size + found.size
 
   answer = sequence.answer
   all = outlined(answer, policy)
-  done = min(pieces(earlier, policy).size, all.size)
+  done = min(atoms(earlier, policy).size, all.size)
   splitting.cuts_lines(earlier + batch, earlier.size, policy)
   if found.size == 0 { return }
   outline_facts.splits_lines(answer[..lines_end(answer)], policy.ignores_spacing, false)
@@ -70,7 +70,7 @@ proof fn skips_batch(
   splitting.joins_matches(
     all[..done],
     all[done..][..found.size],
-    pieces(earlier, policy),
+    atoms(earlier, policy),
     found,
     policy,
   )
@@ -84,7 +84,7 @@ proof fn backs_up(answer: [u8], start: Int, at: Int, earlier: [u8], policy: Poli
   require 0 <= start <= at, is_line_start(answer, start), every i in start..at { answer[i] != '\n' }
 
   claim plain.starts_well(answer, earlier, policy)
-  claim all[..min(pieces(earlier, policy).size, all.size)] == pieces(answer[..start], policy)
+  claim all[..min(atoms(earlier, policy).size, all.size)] == atoms(answer[..start], policy)
 
   splitting.cuts_lines(answer, at, policy)
   outline_facts.grows(answer, start, at, policy)
@@ -107,11 +107,11 @@ proof fn owes_nothing(text: [u8], start: Int, at: Int) {
 spec fn outline_before(answer: [u8], at: Int, policy: Policy) -> [u8] {
   require 0 <= at <= answer.size
 
-  outline_of(pieces(answer[..at], policy), policy)
+  outline_of(atoms(answer[..at], policy), policy)
 }
 
-proof fn outline_is_longer(all: [Piece], policy: Policy) {
-  require every piece in all { outline_facts.is_proper(piece) }
+proof fn outline_is_longer(all: [Atom], policy: Policy) {
+  require every atom in all { outline_facts.is_proper(atom) }
   claim outline_of(all, policy).size >= all.size
 
   if all.size > 0 { outline_is_longer(all[1..], policy) }
@@ -125,29 +125,29 @@ proof fn is_at_line(sequence: Sequence, position: Position, earlier: [u8]) {
 
   (answer, policy) = (sequence.answer, sequence.policy)
   all = outlined(answer, policy)
-  done = min(pieces(earlier, policy).size, all.size)
+  done = min(atoms(earlier, policy).size, all.size)
   if done == 0 { return }
   outline_facts.splits_lines(answer[..lines_end(answer)], policy.ignores_spacing, false)
   outline_facts.splits_lines(earlier, policy.ignores_spacing, false)
   splitting.cuts_lines(answer, lines_end(answer), policy)
-  prove plain.piece_matches(all[done - 1], pieces(earlier, policy)[done - 1], policy)
-  outline_facts.joins(all[..done - 1], [Piece.space('\n')], policy)
+  prove plain.atom_matches(all[done - 1], atoms(earlier, policy)[done - 1], policy)
+  outline_facts.joins(all[..done - 1], [Atom.space('\n')], policy)
   outline_facts.joins(all[..done], all[done..], policy)
 }
 
 proof fn outline_gives_count(sequence: Sequence, position: Position, earlier: [u8], at: Int) {
   (answer, policy) = (sequence.answer, sequence.policy)
   all = outlined(answer, policy)
-  done = min(pieces(earlier, policy).size, all.size)
+  done = min(atoms(earlier, policy).size, all.size)
 
   require sequence.is_after(position, earlier), 0 <= at <= answer.size, is_line_start(answer, at)
   require outline_before(answer, at, policy).size == position.outline_at
 
-  claim pieces(answer[..at], policy).size == done
+  claim atoms(answer[..at], policy).size == done
 
   outline_facts.grows(answer, at, lines_end(answer), policy)
   outline_facts.splits_lines(answer[..lines_end(answer)], policy.ignores_spacing, false)
-  count = pieces(answer[..at], policy).size
+  count = atoms(answer[..at], policy).size
   (low, high) = (min(count, done), max(count, done))
   outline_facts.joins(all[..low], all[low..high], policy)
   outline_is_longer(all[low..high], policy)

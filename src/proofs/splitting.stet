@@ -1,6 +1,6 @@
-// How a text's pieces are made up of those of its parts.
+// How a text's atoms are made up of those of its parts.
 import ../plain {
-  Piece, all_match, is_blank, is_line_start, is_space, passes, pieces, spaces, split, token_size,
+  Atom, all_match, is_blank, is_line_start, is_space, passes, atoms, spaces, split, token_size,
 }
 import ../policy { Policy }
 
@@ -39,8 +39,8 @@ pub proof fn owes_alike(left: [u8], right: [u8], at: Int, is_loose: Bool, is_owe
   if at > 0 { owes_alike(left, right, at - 1, is_loose, is_owed) }
 }
 
-// The pieces before `at`, without a separator that's still owed there.
-pub spec fn pieces_before(text: [u8], at: Int, is_loose: Bool, is_owed: Bool) -> [Piece] {
+// The atoms before `at`, without a separator that's still owed there.
+pub spec fn atoms_before(text: [u8], at: Int, is_loose: Bool, is_owed: Bool) -> [Atom] {
   require 0 <= at <= text.size
 
   all = split(text[..at], is_loose, is_owed)
@@ -48,7 +48,7 @@ pub spec fn pieces_before(text: [u8], at: Int, is_loose: Bool, is_owed: Bool) ->
 }
 
 pub proof fn cuts(text: [u8], at: Int, is_loose: Bool, is_owed: Bool) {
-  before = pieces_before(text, at, is_loose, is_owed)
+  before = atoms_before(text, at, is_loose, is_owed)
   is_still_owed = owes(text, at, is_loose, is_owed)
 
   require is_cut(text, at)
@@ -67,7 +67,7 @@ pub proof fn cuts(text: [u8], at: Int, is_loose: Bool, is_owed: Bool) {
   } else if is_blank(text[0]) {
     spaces(text[0], not is_loose)
   } else {
-    spaces(' ', is_owed) + [Piece.token(text[..size])]
+    spaces(' ', is_owed) + [Atom.token(text[..size])]
   }
 
   prove split(text, is_loose, is_owed) == first + split(text[size..], is_loose, next_owed)
@@ -75,7 +75,7 @@ pub proof fn cuts(text: [u8], at: Int, is_loose: Bool, is_owed: Bool) {
     == first + split(text[..at][size..], is_loose, next_owed)
 }
 
-// Whether the pieces of the two parts add up to the text's.
+// Whether the atoms of the two parts add up to the text's.
 pub spec fn is_between_lines(text: [u8], at: Int, policy: Policy) -> Bool {
   0 <= at <= text.size
     and (at == text.size
@@ -85,17 +85,17 @@ pub spec fn is_between_lines(text: [u8], at: Int, policy: Policy) -> Bool {
 
 pub proof fn cuts_lines(text: [u8], at: Int, policy: Policy) {
   require is_between_lines(text, at, policy)
-  claim pieces(text, policy) == pieces(text[..at], policy) + pieces(text[at..], policy)
+  claim atoms(text, policy) == atoms(text[..at], policy) + atoms(text[at..], policy)
 
   if at < text.size { cuts(text, at, policy.ignores_spacing, false) }
 }
 
-pub proof fn joins_matches(a: [Piece], b: [Piece], c: [Piece], d: [Piece], policy: Policy) {
+pub proof fn joins_matches(a: [Atom], b: [Atom], c: [Atom], d: [Atom], policy: Policy) {
   require a.size == c.size
   claim all_match(a + b, c + d, policy) == (all_match(a, c, policy) and all_match(b, d, policy))
 }
 
-// Texts that differ at most in a case that's ignored have matching pieces.
+// Texts that differ at most in a case that's ignored have matching atoms.
 pub proof fn copies_match(left: [u8], right: [u8], policy: Policy, is_owed: Bool) {
   is_loose = policy.ignores_spacing
 
@@ -115,7 +115,7 @@ pub proof fn copies_match(left: [u8], right: [u8], policy: Policy, is_owed: Bool
   prove left[..size].equals_no_case_ascii(right[..size])
 }
 
-// White space has no pieces, if spacing is ignored and no separator is owed.
+// White space has no atoms, if spacing is ignored and no separator is owed.
 pub proof fn skips_space(text: [u8], size: Int) {
   require 0 <= size <= text.size, every at in 0..size { is_space(text[at]) }
   claim split(text, true, false) == split(text[size..], true, false)
@@ -124,16 +124,16 @@ pub proof fn skips_space(text: [u8], size: Int) {
   if size > 0 { skips_space(text, size - 1) }
 }
 
-pub spec fn blank_pieces(text: [u8], size: Int, is_loose: Bool) -> [Piece] {
+pub spec fn blank_atoms(text: [u8], size: Int, is_loose: Bool) -> [Atom] {
   require 0 <= size <= text.size
 
-  if is_loose { [] } else { text[..size].map(byte => Piece.space(byte)) }
+  if is_loose { [] } else { text[..size].map(byte => Atom.space(byte)) }
 }
 
 pub proof fn skips_blanks(text: [u8], size: Int, is_loose: Bool, is_owed: Bool) {
   require 0 <= size <= text.size, every at in 0..size { is_blank(text[at]) }
   claim split(text, is_loose, is_owed)
-    == blank_pieces(text, size, is_loose) + split(text[size..], is_loose, is_owed)
+    == blank_atoms(text, size, is_loose) + split(text[size..], is_loose, is_owed)
   claim owes(text, size, is_loose, is_owed) == is_owed
 
   if size > 0 { skips_blanks(text, size - 1, is_loose, is_owed) }
