@@ -2,7 +2,7 @@
 // can't matter, and the rest are left to the exact arithmetic in `numbers`.
 //
 // An estimate is off by at most 2e-15 * (1 + its size), and it's infinite only for a number above
-// 1e200. `rounding` says how much of that is proved.
+// 1e200. `accuracy` says how much of that is proved.
 //
 // NaN is `unknown`, and means that there's no estimate to go by. It neither allows a token nor
 // rules one out, so the tokens themselves get compared. A token that isn't a number gets it here,
@@ -11,7 +11,7 @@ import masks
 import ./numbers { Number, Tolerance }
 import ./plain
 import ./plain_numbers { scale, ten_to }
-import ./rounding {
+import ./accuracy {
   Zoom, estimates_token, is_estimate, is_estimate_at, is_near_parts, is_target, limb, units,
 }
 import ./scanning

@@ -2,7 +2,7 @@
 // limit is always allowed. Short numbers use machine integers, and the rest use long decimals.
 import ./long_decimals { LongDecimal, sign_of_sum }
 import ./plain_numbers { digits_in, scale, ten_to }
-import ./rounding { Zoom, is_near_parts, limb }
+import ./accuracy { Zoom, is_near_parts, limb }
 
 part proofs/numbers
 
@@ -151,7 +151,7 @@ pub fn ShortDecimal.estimate(self) -> F64 {
 }
 
 pub fn Number.estimate(self) -> F64 {
-  claim rounding.is_estimate(result, @value())
+  claim accuracy.is_estimate(result, @value())
 
   proof head_gives_estimate(@head, @has_tail, @value())
   @head.estimate()
@@ -160,7 +160,7 @@ pub fn Number.estimate(self) -> F64 {
 pub proof fn limit_has_estimate(size: Limit) {
   claim size.value() >= 0
     and size.estimate() >= 0.0
-    and rounding.is_estimate(size.estimate(), size.value())
+    and accuracy.is_estimate(size.estimate(), size.value())
 
   head_gives_estimate(size, false, size.value())
 }

@@ -1,7 +1,7 @@
 // Says what the outline of some atoms is. Only claims use this, so it's never run.
 import ./plain { Atom }
 import ./policy { Policy }
-import ./rounding { estimates_token, is_target }
+import ./accuracy { estimates_token, is_target }
 
 pub spec fn lowered(token: [u8], policy: Policy) -> [u8] {
   if policy.ignores_case { token.map(byte => byte.lower_ascii()) } else { token }

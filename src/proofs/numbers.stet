@@ -183,9 +183,9 @@ proof fn multiplies_heads(limit: Limit, head: ShortDecimal, error: Int) {
 
 proof fn head_gives_estimate(head: ShortDecimal, has_tail: Bool, value: Int) {
   require is_head(head.significand, head.exponent, has_tail, value)
-  claim rounding.is_estimate(head.estimate(), value)
+  claim accuracy.is_estimate(head.estimate(), value)
 
-  prove every zoom: Zoom { rounding.is_estimate_at(head.estimate(), value, zoom) } by {
+  prove every zoom: Zoom { accuracy.is_estimate_at(head.estimate(), value, zoom) } by {
     head_is_near(head, has_tail, value, zoom)
   }
 
@@ -223,11 +223,11 @@ proof fn powers_are_positive(exponent: Int) { claim float_power(exponent) >= 0.0
 proof fn head_is_near(head: ShortDecimal, has_tail: Bool, value: Int, zoom: Zoom) {
   (significand, exponent) = (head.significand, head.exponent)
   (size, shift) = (significand.abs(), exponent - zoom.power + 18)
-  count = rounding.units(value, zoom)
+  count = accuracy.units(value, zoom)
 
   require is_head(significand, exponent, has_tail, value)
 
-  claim rounding.is_estimate_at(head.estimate(), value, zoom)
+  claim accuracy.is_estimate_at(head.estimate(), value, zoom)
 
   estimate_is_product(head)
   if size == 0 {} else if shift > 18 {

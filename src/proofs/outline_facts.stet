@@ -7,7 +7,7 @@ import ../plain_outlines {
   outline_of, atom_outline,
 }
 import ../policy { Policy }
-import ../rounding
+import ../accuracy
 import ./splitting
 
 pub spec fn is_proper(atom: Atom) -> Bool {
@@ -87,8 +87,8 @@ proof fn decimals_match(
   policy: Policy,
 ) {
   require is_decimal(wanted, policy), suits(margins, policy), margins.surely_allow(expected, found)
-  require rounding.is_target(expected, lowered(wanted, policy)),
-    rounding.estimates_token(found, lowered(token, policy))
+  require accuracy.is_target(expected, lowered(wanted, policy)),
+    accuracy.estimates_token(found, lowered(token, policy))
   claim plain.token_matches(wanted, token, policy)
 
   estimates.sure_is_right(margins, expected, found, lowered(wanted, policy), lowered(token, policy))

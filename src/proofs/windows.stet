@@ -183,7 +183,7 @@ proof fn usual_is_near(whole: u32, high: u32, low: u32, rest: u32, zoom: Zoom) {
 
   require whole < 100_000_000, high < 10_000_000, low < 100_000_000, rest < 100_000_000
 
-  claim 0.0 <= size <= 2e8 and rounding.is_near(size * zoom.factor, count)
+  claim 0.0 <= size <= 2e8 and accuracy.is_near(size * zoom.factor, count)
 
   prove 0.0 <= size <= 2e8
   if zoom is :usual {
