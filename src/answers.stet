@@ -67,7 +67,7 @@ fn shortcut_for(text: [u8], policy: Policy, batch_size: Size) -> Shortcut? {
     return :index(try LineIndex.of(text, policy, margins, batch_size))
   }
 
-  // The plain comparison already races through differences in case.
+  // The full comparison already races through differences in case.
   if not policy.ignores_spacing and policy.tolerance is none { return none }
   :sequence(try Sequence.of(text, policy, margins, batch_size))
 }

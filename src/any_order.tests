@@ -60,7 +60,7 @@ test "of many copies of a close line, the second is the first extra one" {
 type Tenths = Int where -3 <= it <= 3
 type Drift = Int where -1 <= it <= 1
 
-test "crowded rows of numbers are paired as the plain comparison pairs them" (
+test "crowded rows of numbers are paired as the model pairs them" (
   rows: List<(Tenths, Tenths, Drift, Drift)>,
   stray: (Tenths, Tenths),
   relative: model.ErrorSize,
@@ -78,7 +78,7 @@ test "crowded rows of numbers are paired as the plain comparison pairs them" (
     == model.passes_in_any_order(expected, output, rules)
 }
 
-test "verdicts match the plain comparison" (sample: Sample, rules: Rules, seed: u8) {
+test "verdicts match the model" (sample: Sample, rules: Rules, seed: u8) {
   (expected, ordered) = sample.texts()
   output = samples.shuffled(ordered, seed)
   policy = policy_of(rules)

@@ -83,7 +83,7 @@ test "under any memory limit, a verdict is the usual one or is settled by the nu
   for index, student in accounts { io.save("class/{student}/sum.out", outputs[index]) }
 
   for index, verdict in verdicts(memory) {
-    mistake = untuned.plain_mistake(table.answer, outputs[index], table.policy)
+    mistake = untuned.full_comparison(table.answer, outputs[index], table.policy)
     if verdict == (mistake.map(first => Verdict.failed(first)) else :passed) { continue }
     row = match (table.tokens_in(outputs[index]) - table.tokens_in(table.answer)).sign() {
       1 => "FAIL  too large to compare, and has extra tokens"

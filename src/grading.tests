@@ -1,7 +1,7 @@
 import ./model { Rules }
 import ./samples { Phrase, Sample, Scrap, policy_of }
 import ./tables
-import ./untuned { plain_mistake }
+import ./untuned { full_comparison }
 
 const strict = Policy {}
 const any_spacing = Policy { ignores_spacing: true }
@@ -240,7 +240,7 @@ test "a missing or extra token always fails" (
   }
 }
 
-test "the first mistake is where the plain comparison finds it" (
+test "the first mistake is where the model finds it" (
   sample: Sample,
   rules: Rules,
   chunk_size: ChunkSize,
@@ -250,7 +250,7 @@ test "the first mistake is where the plain comparison finds it" (
     == model.in_order(expected, output, rules)
 }
 
-test "every pair of short texts is graded as the plain comparison grades it" {
+test "every pair of short texts is graded as the model grades it" {
   rules = Rules { ignores_spacing: each(false, true), ignores_case: false, errors: none }
   policy = policy_of(rules)
   texts = samples.all_texts(["a", " ", "\n"], 3)
@@ -283,7 +283,7 @@ test "a hint doesn't depend on how the output arrives" (sample: Sample, rules: R
 test "shortcuts change no verdict or hint on a table" (seed: u32, chunk_size: ChunkSize) {
   for round in 0..10 {
     tables.Table { answer, output, policy, .. } = tables.any_table(10 * Int(seed) + round)
-    expect grade(answer, output, policy, chunk_size) == plain_mistake(answer, output, policy)
+    expect grade(answer, output, policy, chunk_size) == full_comparison(answer, output, policy)
   }
 }
 
@@ -296,7 +296,7 @@ test "shortcuts change no verdict or hint on a ragged text" (
   (expected, ordered) = sample.texts()
   for policy in both_orders(rules) {
     output = if policy.ignores_line_order { samples.shuffled(ordered, seed) } else { ordered }
-    expect grade(expected, output, policy, chunk_size) == plain_mistake(expected, output, policy)
+    expect grade(expected, output, policy, chunk_size) == full_comparison(expected, output, policy)
   }
 }
 
@@ -313,10 +313,10 @@ test "the index grades thousands of shuffled lines by itself" {
   (part, by) = each(("", ""), ("row 7\n", ""), ("row 700\n", "row 7\n"), ("row 700\n", "row\n"))
   changed = if part.is_empty() { expected } else { expected.replace(part, by) }
   output = samples.shuffled(changed, 1).replace("\n", " \n\n")
-  expect look_up(expected, output, policy) == plain_mistake(expected, output, policy)
+  expect look_up(expected, output, policy) == full_comparison(expected, output, policy)
 }
 
-test "the index allows errors by itself, and blames the same rival as the plain comparison" (
+test "the index allows errors by itself, and blames the same rival as the full comparison" (
   seed: u8,
   victim: u8,
 ) {
@@ -326,7 +326,7 @@ test "the index allows errors by itself, and blames the same rival as the plain 
   close = rows.join("09\n") + "\n"
   for extra in ["", "{rows[victim]}\n", "{rows[victim]}09\n", "{rows[victim]}02\n", "w0 1 2.5\n"] {
     output = samples.shuffled(close + extra, seed)
-    expect look_up(expected, output, policy) == plain_mistake(expected, output, policy)
+    expect look_up(expected, output, policy) == full_comparison(expected, output, policy)
   }
 }
 
@@ -335,7 +335,7 @@ test "a line that's too long to outline is still graded" {
   policy = Policy { ignores_spacing: true, ignores_line_order: each(false, true) }
   expected = each("a\nb\nc\n{long}\n", "a\nb\nc\n")
   output = each("a \nb \nc \n{long}", "c\n{long}\nb\na\n")
-  expect grade(expected, output, policy) == plain_mistake(expected, output, policy)
+  expect grade(expected, output, policy) == full_comparison(expected, output, policy)
 }
 
 // Some of these lines straddle two cells of the grid, and those that are alike overflow a bucket.
@@ -348,7 +348,7 @@ test "the index finds lines whose errors are nearly at the limit" {
   expect look_up(expected, output, policy) is none
 }
 
-test "what the index can't decide is left to the plain comparison" {
+test "what the index can't decide is left to the full comparison" {
   policy = Policy.parse("ignore line order\nabsolute error 0.1")
   crowded = List.filled_by(40, row => "1.0 {row}.0 1.0\n").join("")
   sparse = List.filled_by(20, row => "{row}.0\n").join("")
@@ -360,7 +360,7 @@ test "what the index can't decide is left to the plain comparison" {
   )
 
   expect look_up(expected, output, policy) fails GaveUp {}
-  expect grade(expected, output, policy) == plain_mistake(expected, output, policy)
+  expect grade(expected, output, policy) == full_comparison(expected, output, policy)
 }
 
 const split = Policy { splits_punctuation: true }
@@ -437,7 +437,7 @@ test "splitting changes no hint where there's nothing to cut" (sample: Sample, r
   }
 }
 
-test "the first mistake among split tokens is where the plain comparison finds it" (
+test "the first mistake among split tokens is where the model finds it" (
   before: List<Scrap>,
   after: List<Scrap>,
   rules: Rules,
@@ -515,7 +515,7 @@ table Rounded | text: Str | ends: Str {
   tens        | "0.0e2"   | "-5 5"
 }
 
-test "shuffled lines of mixed precision are paired as the plain comparison pairs them" (
+test "shuffled lines of mixed precision are paired as the model pairs them" (
   rows: List<(Rounded, Rounded, Bool, Bool)>,
   stray: (Rounded, Rounded),
   rules: Rules,
@@ -530,7 +530,7 @@ test "shuffled lines of mixed precision are paired as the plain comparison pairs
   (output, rounded) = (samples.shuffled(ordered, seed), Rules { ..rules, is_rounded: true })
   policy = both_orders(rounded)[1]
   expect passes(expected, output, policy) == model.passes_in_any_order(expected, output, rounded)
-  expect grade(expected, output, policy) == plain_mistake(expected, output, policy)
+  expect grade(expected, output, policy) == full_comparison(expected, output, policy)
 }
 
 test "the index finds a rounded answer's lines at either end, and not beyond" {

@@ -29,7 +29,7 @@ test "ignoring spacing doesn't let tokens join, split or leave their lines" {
   expect kind_of("a\nb\n", "a b\n", any_spacing) == :extra_token
 }
 
-test "verdicts match the plain comparison" (sample: Sample, rules: Rules) {
+test "verdicts match the model" (sample: Sample, rules: Rules) {
   (expected, output) = sample.texts()
   policy = samples.policy_of(rules)
   (wanted, found) = (as_compared(expected.bytes, policy), as_compared(output.bytes, policy))

@@ -198,7 +198,7 @@ test "the exercises before an unreadable answer are still reported" with scenari
 }
 
 fn untuned_grade(student: Str, output: Str, table: tables.Table) -> Grade {
-  mistake = untuned.plain_mistake(table.answer, output, table.policy)
+  mistake = untuned.full_comparison(table.answer, output, table.policy)
   Grade { student, verdict: mistake.map(first => Verdict.failed(first)) else :passed }
 }
 

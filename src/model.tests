@@ -1,5 +1,5 @@
-// The plain token-by-token comparison that every verdict has to match. It's slow and obvious, and
-// calls none of the grader's code.
+// A token-by-token model that tests hold every verdict to, as proofs do to `plain`. It's slow and
+// obvious, and calls none of the grader's code.
 import big { Integer }
 import unicode
 

@@ -10,7 +10,7 @@ fn is_close(expected: Str, found: Str, absolute: Str = "0", relative: Str = "0")
   tolerance.allows(number(expected), number(found))
 }
 
-test "the same tokens are numbers as in the plain comparison" {
+test "the same tokens are numbers as in the model" {
   for text in samples.all_texts(["1", ".", "e", "-", "+"], 4)
       + ["nan", "inf", "0x1", "1_0", "1,5"] {
     expect (Number.parse(text) is none) == (model.value_of(text) is none)

@@ -19,7 +19,7 @@ test "under any memory limit, a verdict is the usual one or is settled by the nu
   output = table.answer.repeat(copies) + table.output.repeat(2 * copies + Int(room) % 3)
   io.save("output", output)
   exercise = Exercise { answer: answer.bytes, answer_id: (0, 0), policy: table.policy }
-  usual = untuned.plain_mistake(answer, output, table.policy).map(first => Verdict.failed(first))
+  usual = untuned.full_comparison(answer, output, table.policy).map(first => Verdict.failed(first))
     else :passed
   settled = Verdict.too_large(match (table.tokens_in(output) - table.tokens_in(answer)).sign() {
     1 => :more

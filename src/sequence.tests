@@ -1,6 +1,6 @@
 import ./numbers { Tolerance }
 
-test "ordinary differences are accepted without the plain comparison" {
+test "ordinary differences are accepted without the full comparison" {
   policy = Policy.parse("ignore spacing\nignore case\nabsolute error 1e-6")
   margins = Margins.of(policy.tolerance else Tolerance {}, "") else panic("the error is small")
   answer = "a 1\n\nb 2.5\nc -3.0\nd 4"

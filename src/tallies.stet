@@ -30,7 +30,7 @@ pub type Tally {
   contested: List<Size> = [],  // lines of the answer that too many lines were close to
 }
 
-// The output needs the plain comparison, most likely since one of its lines could have two
+// The output needs the full comparison, most likely since one of its lines could have two
 // partners.
 pub data GaveUp {}
 

@@ -1,11 +1,12 @@
-// Grades a whole output at once, with no shortcut, as the grader did before it was tuned.
+// Grades a whole output at once, by the full comparison alone. That's `in_order` or `any_order`,
+// with no batches, outline or index.
 import ./any_order
 import ./in_order
 import ./mistakes { Mistake }
 import ./policy { Policy }
 import ./punctuation
 
-pub fn plain_mistake(answer: [u8], printed: [u8], policy: Policy) -> Mistake? {
+pub fn full_comparison(answer: [u8], printed: [u8], policy: Policy) -> Mistake? {
   expected = punctuation.as_compared(answer, policy)
   output = punctuation.as_compared(printed, policy)
   if policy.ignores_line_order {
