@@ -37,24 +37,33 @@ pub fn load(answers: Path, name: Str) -> Exercise {
   }
 }
 
-fn list_files(answers: Path) -> List<Text> {
-  io.list_names(answers).filter(file => not file.starts_with("."))
+// Returns the names of the files that have this ending, without it. It skips hidden files.
+fn names_ending_in(files: [Text], ending: Str) -> List<Text> {
+  files.filter_map(file => if file.starts_with(".") { none } else { file.strip_suffix(ending) })
 }
 
-// A policy with a misspelled name would leave its exercise stricter than was meant.
-fn require_answer(files: [Text], name: Str) {
-  if not files.has("{name}.out") {
-    fail SetupError { message: "{name}.policy has no {name}.out" }
-  }
+fn is_meant_as_policy(file: Str, name: Str) -> Bool {
+  file.strip_prefix(name) is some(ending)
+    and (ending.equals_no_case_ascii(".policy") or ending.equals_no_case_ascii(".policy.txt"))
 }
 
-// So would one with a misspelled ending. This is for an exercise that has no policy.
-fn refuse_wrong_ending(files: [Text], name: Str) {
-  for file in files {
-    ending = file.strip_prefix(name) else continue
-    if ending.equals_no_case_ascii(".policy") or ending.equals_no_case_ascii(".policy.txt") {
-      fail SetupError { message: "{file} has to be named {name}.policy" }
+// A misnamed policy would leave its exercise stricter than was meant. So this fails if one of the
+// exercises in `names` only has a policy with the wrong ending, or if any policy has no answer.
+// It passes the name of each other policy to `visit`, as it comes to it.
+fn check_policy_names<E>(answers: Path, files: [Text], names: [Text], visit: fn(Str) fails E) {
+  for name in names {
+    if has_policy(answers, name) { continue }
+    if files.first_where(file => is_meant_as_policy(file, name)) is some(misnamed) {
+      fail SetupError { message: "{misnamed} has to be named {name}.policy" }
     }
+  }
+
+  for name in names_ending_in(files, ".policy") {
+    if not files.has("{name}.out") {
+      fail SetupError { message: "{name}.policy has no {name}.out" }
+    }
+
+    visit(name)
   }
 }
 
@@ -62,12 +71,7 @@ fn refuse_wrong_ending(files: [Text], name: Str) {
 pub fn load_alone(answers: Path, name: Str) -> Exercise {
   exercise = load(answers, name)
   if not has_policy(answers, name) {
-    // The exercise's own name may start with a dot.
-    refuse_wrong_ending(io.list_names(answers), name)
-    files = list_files(answers)
-    for other in files.filter_map(file => file.strip_suffix(".policy")) {
-      require_answer(files, other)
-    }
+    check_policy_names(answers, io.list_names(answers), [name], _ => {})
   }
 
   exercise
@@ -76,20 +80,12 @@ pub fn load_alone(answers: Path, name: Str) -> Exercise {
 // Returns the exercises' names. It checks every policy too, so that a bad one stops the run before
 // any grading.
 pub fn list_names(answers: Path) -> List<Text> {
-  files = list_files(answers)
-  names: List<Text> = files.filter_map(file => file.strip_suffix(".out"))
+  files = io.list_names(answers)
+  names = names_ending_in(files, ".out")
   if names.is_empty() {
     fail SetupError { message: "the folder of answers has no .out files" }
   }
 
-  for name in names {
-    if not has_policy(answers, name) { refuse_wrong_ending(files, name) }
-  }
-
-  for name in files.filter_map(file => file.strip_suffix(".policy")) {
-    require_answer(files, name)
-    _ = read_policy(answers, name)
-  }
-
+  check_policy_names(answers, files, names, name => { _ = read_policy(answers, name) })
   names
 }
