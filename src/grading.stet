@@ -16,7 +16,7 @@ import ./proofs/splitting
 import ./line_index { LineIndex }
 import ./punctuation
 import ./scanning
-import ./sequence as sequences
+import ./sequence as sequences { Sequence }
 import ./tallies { GaveUp, Tally }
 
 part proofs/grading
@@ -35,8 +35,8 @@ fn first_mistake_in_order<E>(
 
   (expected, policy) = (answer.as_compared(), answer.policy)
   var output = Output(policy), outliner = Outliner(policy)
-  shared = skip_shared(expected, edit output, read_at)
-  var matched = shared, later_lines = 0, inexact_batches = 0
+  var matched = skip_shared(expected, edit output, read_at)
+  var batch_line = answer.line_number(matched), inexact_batches = 0
   loop {
     invariant is_at_batch(output)
       and output.policy == policy
@@ -55,57 +55,114 @@ fn first_mistake_in_order<E>(
       takes_batch(expected, matched, output, text, policy)
     }
 
-    spec batch_start = matched
-    inexact_batches = if scanning.starts_with(expected[matched..], batch) {
-      0
-    } else {
-      inexact_batches + 1
+    is_copy = scanning.starts_with(expected[matched..], batch)
+    inexact_batches = if is_copy { 0 } else { inexact_batches + 1 }
+    if compare_batch(expected, edit matched, output) is some(mismatch) {
+      return explain_in_batch(answer, mismatch, batch, batch_line)
     }
 
-    if in_order.first_mismatch(expected[matched..], batch, policy) is some(mismatch) {
-      matched += mismatch.expected_at
-
-      // It's no mistake for a batch to run out, if there's another to come.
-      if output.is_last() or mismatch.output_at < batch.size {
-        in_answer = Mismatch { ..mismatch, expected_at: matched }
-        later_lines += scanning.count_line_breaks(batch[..mismatch.output_at])
-        (line, output_line) =
-          (answer.line_number(matched), answer.line_number(shared) + later_lines)
-        return mistakes.explain(in_answer, expected, batch, line, output_line, policy)
-      }
-    } else {
-      if output.is_last() { return none }
-      matched = expected.size
-    }
-
-    proof extends_match(expected, batch_start, matched, output.earlier, batch, policy)
-    later_lines += scanning.count_line_breaks(batch)
+    if output.is_last() { return none }
+    batch_line += scanning.count_line_breaks(batch)
     output.advance(read_at)
-
-    // Outlines only pay where differences are common. While they fail, they're tried less and less.
-    is_worth_outlining = inexact_batches > 1 and inexact_batches.is_power_of_two()
-    if answer.shortcut is some(:sequence(sequence)) and is_worth_outlining {
-      var position = sequence.position_of(expected, matched, edit outliner, output.earlier)
-      while not output.is_last() and output.current().size <= batches.max_outlined_size {
-        invariant is_at_batch(output) and output.policy == policy and outliner.policy == policy
-        invariant sequence.is_after(position, output.earlier)
-          and sequence.has_moved_on(matched, output.earlier)
-        invariant every text: List<u8> {
-          if reads_gave(text) { output.is_reading(text) }
-        }
-
-        outliner.read(output.current())
-        position = sequence.skip(position, outliner, output.earlier) else break
-        later_lines += outliner.line_breaks
-        inexact_batches = 1
-        output.advance(read_at)
-      }
-
-      offset = sequence.offset_of(expected, position, policy, output.earlier)
-      proof sequences.resumes(sequence, position, output.earlier, matched, offset)
-      matched = max(matched, offset)
+    if answer.shortcut is some(:sequence(sequence)) and is_worth_outlining(inexact_batches) {
+      skipped =
+        skip_by_outline(sequence, expected, edit matched, edit output, edit outliner, read_at)
+      batch_line += skipped
+      if skipped > 0 { inexact_batches = 1 }
     }
   }
+}
+
+// Compares the output's batch with the answer from `matched` on, and moves that past what matches.
+// A mismatch's offsets are in the whole answer, and in the batch.
+fn compare_batch(expected: [u8], edit matched: Size, output: Output) -> Mismatch? {
+  proved require is_at_batch(output)
+    and has_matched(expected, matched, output.earlier, output.policy)
+  claim if output.is_last() {
+    (result is none) == plain.passes(expected[old matched..], output.current(), output.policy)
+  } else if result is none {
+    has_matched(expected, matched, output.earlier + output.current(), output.policy)
+  } else {
+    not plain.starts_well(expected[old matched..], output.current(), output.policy)
+  }
+
+  spec start = matched
+  batch = output.current()
+  if in_order.first_mismatch(expected[matched..], batch, output.policy) is some(mismatch) {
+    matched += mismatch.expected_at
+
+    // It's no mistake for a batch to run out, if there's another to come.
+    if output.is_last() or mismatch.output_at < batch.size {
+      return Mismatch { ..mismatch, expected_at: matched }
+    }
+  } else {
+    matched = expected.size
+  }
+
+  proof if not output.is_last() {
+    extends_match(expected, start, matched, output.earlier, batch, output.policy)
+  }
+
+  none
+}
+
+// `batch_line` is the number in the output of the batch's first line.
+fn explain_in_batch(answer: Answer, mismatch: Mismatch, batch: [u8], batch_line: Int) -> Mistake {
+  line = answer.line_number(mismatch.expected_at)
+  output_line = batch_line + scanning.count_line_breaks(batch[..mismatch.output_at])
+  mistakes.explain(mismatch, answer.as_compared(), batch, line, output_line, answer.policy)
+}
+
+// Outlines only pay where differences are common. While they fail, they're tried less and less.
+fn is_worth_outlining(inexact_batches: Int) -> Bool {
+  inexact_batches > 1 and inexact_batches.is_power_of_two()
+}
+
+// Moves both texts past the batches that the answer's outline vouches for. Returns how many of the
+// output's lines those had.
+fn skip_by_outline<E>(
+  sequence: Sequence,
+  expected: [u8],
+  edit matched: Size,
+  edit output: Output,
+  edit outliner: Outliner,
+  read_at: fn(Size, edit [u8]) -> Size fails E,
+) -> Int {
+  proved require sequence.answer == expected
+    and output.policy == sequence.policy
+    and outliner.policy == sequence.policy
+  proved require is_at_batch(output)
+    and has_matched(expected, matched, output.earlier, sequence.policy)
+  claim output.policy == sequence.policy and outliner.policy == sequence.policy
+  claim if succeeds {
+    is_at_batch(output) and has_matched(expected, matched, output.earlier, sequence.policy)
+  }
+
+  claim every text: List<u8> {
+    if succeeds and (old output).is_reading(text) and reads_gave(text) { output.is_reading(text) }
+  }
+
+  var position = sequence.position_of(expected, matched, edit outliner, output.earlier), skipped = 0
+  while not output.is_last() and output.current().size <= batches.max_outlined_size {
+    invariant is_at_batch(output)
+      and output.policy == sequence.policy
+      and outliner.policy == sequence.policy
+    invariant sequence.is_after(position, output.earlier)
+      and sequence.has_moved_on(matched, output.earlier)
+    invariant every text: List<u8> {
+      if (old output).is_reading(text) and reads_gave(text) { output.is_reading(text) }
+    }
+
+    outliner.read(output.current())
+    position = sequence.skip(position, outliner, output.earlier) else break
+    skipped += outliner.line_breaks
+    output.advance(read_at)
+  }
+
+  offset = sequence.offset_of(expected, position, output.policy, output.earlier)
+  proof sequences.resumes(sequence, position, output.earlier, matched, offset)
+  matched = max(matched, offset)
+  skipped
 }
 
 // Reads as far as the first batch that isn't exactly as expected, or else the last one. Returns how
