@@ -1,8 +1,7 @@
 import sim
 import system { FakeDisk }
-import ./report
+import ./expected_verdicts { settled_by_count, usual }
 import ./tables
-import ./untuned
 
 with Fs, Disk, FileInfo, FileControl = FakeDisk.new()
 
@@ -83,15 +82,6 @@ test "under any memory limit, a verdict is the usual one or is settled by the nu
   for index, student in accounts { io.save("class/{student}/sum.out", outputs[index]) }
 
   for index, verdict in verdicts(memory) {
-    mistake = untuned.full_comparison(table.answer, outputs[index], table.policy)
-    if verdict == (mistake.map(first => Verdict.failed(first)) else :passed) { continue }
-    row = match (table.tokens_in(outputs[index]) - table.tokens_in(table.answer)).sign() {
-      1 => "FAIL  too large to compare, and has extra tokens"
-      -1 => "FAIL  too large to compare, and has tokens missing"
-      else => "UNGRADED  it needs more than --memory-mb allows"
-    }
-
-    expect report.exercise_section("sum", [Grade { student: "ann", verdict }])
-      == "sum: 0 of 1 passed\n  ann  {row}\n\n"
+    expect [usual(table, outputs[index]), settled_by_count(table, outputs[index])].has(verdict)
   }
 }

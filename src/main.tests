@@ -1,9 +1,8 @@
 // These tests run the real main on a simulated machine.
 import server/scenarios { CommandResult, run_command, write_file }
+import ./expected_verdicts
 import ./report { Grade }
 import ./tables
-import ./untuned
-import ./verdicts { Verdict }
 
 fn with_answers(scene: fn()) {
   scenarios.run(
@@ -197,11 +196,6 @@ test "the exercises before an unreadable answer are still reported" with scenari
   })
 }
 
-fn untuned_grade(student: Str, output: Str, table: tables.Table) -> Grade {
-  mistake = untuned.full_comparison(table.answer, output, table.policy)
-  Grade { student, verdict: mistake.map(first => Verdict.failed(first)) else :passed }
-}
-
 // Repeating a table gives it several batches, and gives each of its lines rivals.
 test "whole reports are the same as with no shortcuts" (seed: u32, is_long: Bool) with scenarios {
   scenarios.run(main, autostart: false, () => {
@@ -220,7 +214,7 @@ test "whole reports are the same as with no shortcuts" (seed: u32, is_long: Bool
         ("varied", short.output.repeat(copies + 1)),
       ] {
         write_file("class/{student}/{name}.out", output)
-        grade = untuned_grade(student, output, table)
+        grade = Grade { student, verdict: expected_verdicts.usual(table, output) }
         passes.get_or_insert(student, 0) += Int(grade.verdict is :passed)
         expect run_command("check answers {name}", input: output) == match grade.verdict {
           :failed(mistake) => CommandResult { exit_code: 1, stdout: "FAIL  {mistake.message()}\n" }

@@ -1,8 +1,8 @@
 import sim
 import system { FakeDisk, FakeStdin }
+import ./expected_verdicts
 import ./policy { Policy }
 import ./tables
-import ./untuned
 
 with Fs, Disk, FileInfo, FileControl = FakeDisk.new(), Stdin = FakeStdin { input: [] }
 
@@ -13,20 +13,14 @@ test "under any memory limit, a verdict is the usual one or is settled by the nu
   room: u16,
 ) {
   sim.allow_panics(2)
-  table = tables.any_table(Int(seed))
-  copies = min(block_size / (table.output.size + 1), 100)
-  answer = table.answer.repeat(3 * copies + 1)
-  output = table.answer.repeat(copies) + table.output.repeat(2 * copies + Int(room) % 3)
+  short = tables.any_table(Int(seed))
+  copies = min(block_size / (short.output.size + 1), 100)
+  table = tables.Table { ..short, answer: short.answer.repeat(3 * copies + 1) }
+  output = short.answer.repeat(copies) + short.output.repeat(2 * copies + Int(room) % 3)
   io.save("output", output)
-  exercise = Exercise { answer: answer.bytes, answer_id: (0, 0), policy: table.policy }
-  usual = untuned.full_comparison(answer, output, table.policy).map(first => Verdict.failed(first))
-    else :passed
-  settled = Verdict.too_large(match (table.tokens_in(output) - table.tokens_in(answer)).sign() {
-    1 => :more
-    -1 => :fewer
-    else => :as_many
-  })
-
+  exercise = Exercise { answer: table.answer.bytes, answer_id: (0, 0), policy: table.policy }
+  usual = expected_verdicts.usual(table, output)
+  settled = expected_verdicts.settled_by_count(table, output)
   expect grade(exercise, 1 << 30, io.reader("output")) == usual
   for memory in [Int(room), 16 * Int(room)] {
     expect [usual, settled].has(grade(exercise, memory, io.reader("output")))

@@ -1,4 +1,5 @@
 import ./mistakes { Mistake }
+import ./token_counts { Balance }
 
 fn failure(student: Str, place: Place) -> Grade {
   Grade { student, verdict: :failed(Mistake { place, hint: "a hint for {student}" }) }
@@ -21,6 +22,17 @@ test "groups are listed by size, and then by their place in the answer" {
     "line 9, token 2 | 1 student | cy",
     "after the last line | 1 student | ann",
   ]
+}
+
+test "an output that's too large gets its row from the count, and is in no group" {
+  (balance, row) = each(
+    (Balance.more, "FAIL  too large to compare, and has extra tokens"),
+    (Balance.fewer, "FAIL  too large to compare, and has tokens missing"),
+    (Balance.as_many, "UNGRADED  it needs more than --memory-mb allows"),
+  )
+
+  expect exercise_section("sum", [Grade { student: "ann", verdict: :too_large(balance) }])
+    == "sum: 0 of 1 passed\n  ann  {row}\n\n"
 }
 
 test "no name can send control codes to the terminal, or forge a line" (name: Text) {
