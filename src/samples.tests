@@ -16,6 +16,13 @@ pub fn policy_of(rules: Rules) -> Policy {
   Policy.parse(text)
 }
 
+// Returns the policy as it is, and with line order ignored as well.
+pub fn both_orders(rules: Rules) -> [Policy; 2] {
+  [policy_of(rules), Policy { ..policy_of(rules), ignores_line_order: true }]
+}
+
+pub fn with_split(rules: Rules) -> Rules { Rules { ..rules, splits_punctuation: true } }
+
 fn larger(left: ErrorSize, right: ErrorSize) -> ErrorSize {
   if Int(left) > Int(right) { left } else { right }
 }
