@@ -3,12 +3,11 @@
 
 Each should take a few seconds at most. At that square, it would take minutes.
 """
-import os
 import random
 import subprocess
 import sys
-import tempfile
-from pathlib import Path
+
+import exercise
 
 LINES, SECONDS = 200_000, 30
 POLICY = "ignore line order\nabsolute error 0.001\n"
@@ -53,15 +52,10 @@ def sparse_tables():
 
 
 def verdict(answer, output):
-    with tempfile.TemporaryDirectory() as folder:
-        Path(folder, "x.out").write_text("\n".join(answer))
-        Path(folder, "x.policy").write_text(POLICY)
-        command, text = [os.environ["PROGRAM"], "check", folder, "x"], "\n".join(output).encode()
-        try:
-            done = subprocess.run(command, input=text, stdout=subprocess.PIPE, timeout=SECONDS)
-        except subprocess.TimeoutExpired:
-            return f"nothing in {SECONDS} seconds"
-        return done.stdout[:4].decode()
+    try:
+        return exercise.check("\n".join(answer), POLICY, "\n".join(output), SECONDS)[:4]
+    except subprocess.TimeoutExpired:
+        return f"nothing in {SECONDS} seconds"
 
 
 def main():

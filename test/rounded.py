@@ -3,29 +3,18 @@
 
 Each class should take seconds, and not minutes.
 """
-import os
 import random
-import subprocess
-import tempfile
-from pathlib import Path
+
+import exercise
 
 LINES, STUDENTS, SECONDS = 200_000, 30, 60
 rng = random.Random(1)
 
 
 def check_class(answer, output, policy, options):
-    with tempfile.TemporaryDirectory() as folder:
-        answers, students, printed = (Path(folder, name) for name in ["answers", "class", "x.out"])
-        answers.mkdir()
-        (answers / "x.out").write_text("".join(answer))
-        (answers / "x.policy").write_text(policy)
-        printed.write_text("".join(output))
-        for student in range(STUDENTS):
-            (students / f"s{student}").mkdir(parents=True)
-            os.link(printed, students / f"s{student}/x.out")
-        command = [os.environ["PROGRAM"], "class", answers, students, *options]
-        done = subprocess.run(command, capture_output=True, timeout=SECONDS)
-        assert done.returncode == 0, (policy, done.stdout[:200], done.stderr[:200])
+    outputs = ["".join(output)] * STUDENTS
+    verdicts = exercise.grade_class("".join(answer), policy, outputs, SECONDS, options)
+    assert verdicts == ["pass"] * STUDENTS, (policy, verdicts)
 
 
 def check_both_orders(answer, output, *options):
