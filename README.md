@@ -270,9 +270,6 @@ and can compare two builds byte for byte. Use that after any tuning:
 PROGRAM=tmp/grader REFERENCE=tmp/old-grader test/fuzz.py 0 300
 ```
 
-If the older build has no `split punctuation`, set `NO_SPLIT=1` too, and if it has no `rounded answer`,
-`NO_ROUNDED=1`.
-
 The plain comparison is src/plain.stet, with src/plain_numbers.stet and src/plain_punctuation.stet. The
 claims about verdicts are on `grading.first_mistake`, the rules that follow are in src/rules.stet, and
 the lemmas are in src/proofs/. `stet doc FILE --code` prints a file without its proofs.

@@ -6,8 +6,7 @@ program, and uses fractions for numbers. It doesn't word hints, which src/main.t
 
     PROGRAM=tmp/grader test/fuzz.py [FIRST_SEED [CLASSES]]
 
-With REFERENCE set to another build, their reports also have to be the same, byte for byte. If that build
-is older than `split punctuation`, set NO_SPLIT too, and if it's older than `rounded answer`, NO_ROUNDED.
+With REFERENCE set to another build, their reports also have to be the same, byte for byte.
 """
 import functools
 import itertools
@@ -304,8 +303,8 @@ def check_class(seed, folder):
     """Returns how many outputs passed."""
     rng, verdicts = random.Random(seed), []
     for exercise in range(EXERCISES):
-        split = 8 <= exercise <= 12 and "NO_SPLIT" not in os.environ
-        rounded = exercise >= 12 and "NO_ROUNDED" not in os.environ
+        split = 8 <= exercise <= 12
+        rounded = exercise >= 12
         policy, outputs = any_exercise(rng, split, rounded)
         write(folder / f"answers/e{exercise:02}.out", outputs[0])
         write(folder / f"answers/e{exercise:02}.policy", policy_text(policy).encode())
