@@ -7,26 +7,26 @@ import ./punctuation
 import ./quoting
 import ./scanning
 
-// A point in a text that isn't inside a token. `gap` is the blanks that come next, and `token`
-// follows those. It's empty if the line ends first.
-pub type Cursor {
-  text: [u8],
-  at: Size,
-  token_at: Size,
-  is_spaced: Bool,
-  pub readonly gap: [u8],
-  pub readonly token: [u8],
-}
+// A point in a text that isn't inside a token. Any blanks that come next end at `token_at`.
+pub type Cursor { text: [u8], at: Size, token_at: Size, is_spaced: Bool }
 
 pub fn Cursor.new(text: [u8], at: Size, policy: Policy) -> Cursor {
-  is_spaced = policy.splits_punctuation
-  token_at = scanning.blanks_end(text, at)
-  token = text[token_at..scanning.token_end(text, token_at)]
-  has_added_space = is_spaced and at < token_at and not token.is_empty()
-  Cursor { text, at, token_at, is_spaced, gap: text[at..token_at - Int(has_added_space)], token }
+  Cursor { text, at, token_at: scanning.blanks_end(text, at), is_spaced: policy.splits_punctuation }
 }
 
 pub fn Cursor.is_at_end(self) -> Bool { @at == @text.size }
+
+// Whether a token comes before the line ends.
+pub fn Cursor.has_token(self) -> Bool { @text.get(@token_at) is some(next) and next != '\n' }
+
+// The blanks that come next.
+pub fn Cursor.gap(self) -> [u8] {
+  has_added_space = @is_spaced and @at < @token_at and @has_token()
+  @text[@at..@token_at - Int(has_added_space)]
+}
+
+// The token after the gap. This reads all of it, and a student's may be enormous.
+pub fn Cursor.token(self) -> [u8] { @text[@token_at..scanning.token_end(@text, @token_at)] }
 
 // The gap and the line break after it, if there is one.
 pub fn Cursor.line_ending(self) -> [u8]? {
@@ -42,9 +42,9 @@ pub fn Cursor.in_rest_of_line(self) -> Cursor {
 pub fn Cursor.in_run(self) -> Cursor? {
   if not @is_spaced { return none }
   (start, end) = punctuation.run_around(@text, @token_at)
-  if end - start == @token.size { return none }
+  if end - start == @token().size { return none }
   at = @token_at - start
-  Cursor { ..self, text: @text[start..end], at, token_at: at, gap: @gap[..0] }
+  Cursor { ..self, text: @text[start..end], at, token_at: at }
 }
 
 // The token, and what followed it in its run. Returns none if runs aren't cut.

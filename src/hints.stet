@@ -1,5 +1,5 @@
 // Puts a mistake into words. The texts come as they were compared, and `excerpts` quotes them.
-import ./excerpts { Excerpt }
+import ./excerpts { Excerpt, Token }
 import ./in_order { Mismatch }
 import ./lines { NumberedLine }
 import ./numbers { Number }
@@ -9,22 +9,25 @@ import ./tokens
 pub fn for_mismatch(mismatch: Mismatch, expected: [u8], output: [u8], policy: Policy) -> Text {
   (wanted, found) = excerpts.of_mismatch(mismatch, expected, output, policy)
   match mismatch.kind {
-    :wrong_token => {
-      hint = "expected {describe_token(wanted)}, but found {describe_token(found)}"
-      diagnosis = diagnose(wanted.start.token, found.start.token, policy) else return hint
-      "{hint} ({diagnosis})"
-    }
-    :missing_token => "expected {describe_token(wanted)}, but the line ends"
-    :ended_early => "expected {describe_token(wanted)}, but the output ends"
-    :extra_token => "expected the line to end, but found {found.quote_token()}"
+    :wrong_token => for_wrong_token(wanted, found, policy)
+    :missing_token => "expected {describe_token(wanted.token_in_run())}, but the line ends"
+    :ended_early => "expected {describe_token(wanted.token_in_run())}, but the output ends"
+    :extra_token => "expected the line to end, but found {found.token_alone().quote()}"
     :extra_line => "expected the output to end, but found {found.quote_rest_of_line()}"
     :spacing => "expected {describe_gap(wanted)}, but found {describe_gap(found)} (spacing matters)"
   }
 }
 
-fn describe_token(excerpt: Excerpt) -> Text {
-  token = excerpt.quote_token()
-  if excerpt.quote_run() is some(run) { "{token} in {run}" } else { token }
+fn for_wrong_token(wanted: Excerpt, found: Excerpt, policy: Policy) -> Text {
+  expected = wanted.token_in_run()
+  printed = found.token_beside(expected.bytes)
+  hint = "expected {describe_token(expected)}, but found {describe_token(printed)}"
+  diagnosis = diagnose(expected.bytes, printed.bytes, policy) else return hint
+  "{hint} ({diagnosis})"
+}
+
+fn describe_token(token: Token) -> Text {
+  if token.quote_run() is some(run) { "{token.quote()} in {run}" } else { token.quote() }
 }
 
 // Says what's wrong with a token that's nearly right.
@@ -40,12 +43,12 @@ fn describe_gap(excerpt: Excerpt) -> Text {
   start = excerpt.start
   if start.is_at_end() {
     "the end of the output"
-  } else if start.line_ending() is not none or start.gap.any(byte => byte != ' ') {
+  } else if start.line_ending() is not none or start.gap().any(byte => byte != ' ') {
     excerpt.quote_gap()
-  } else if start.gap.is_empty() {
+  } else if start.gap().is_empty() {
     "no space"
   } else {
-    start.gap.size.with_noun("space", "spaces")
+    start.gap().size.with_noun("space", "spaces")
   }
 }
 
