@@ -28,20 +28,29 @@
 - A number looks like `7`, `-0.25`, `.5`, `3.` or `+1.5E-9`. `nan`, `inf`, `0x1f` and anything with an
   exponent of over 18 digits are words.
 - `7.0` or `007` matches an expected `7` only if the policy allows some error, or has `rounded answer`.
-- Case is folded a letter at a time, so `ß` doesn't match `SS`. In a token that isn't UTF-8, only
-  ASCII letters have another case.
-- With `split punctuation`, `€` and `£` are marks wherever their UTF-8 bytes appear. Any other byte
-  outside ASCII is a letter, even a Latin-1 `£`.
+- Only ASCII white space separates tokens.
+- Case is folded a letter at a time. In a token that isn't UTF-8, only ASCII letters have another case.
 - When line order is ignored but spacing isn't, the output ends with a line break just if the answer does.
+
+### Split punctuation
+- A `+` or `-` is a sign, and not a mark, if a digit or `.` comes next, and it starts a line or follows
+  white space, a mark, or an `e` or `E` after a digit or `.`. So `5-3` is `5` `-` `3`, and `5 -3` is `5` `-3`.
+- A piece is the text between marks and white space. Full stops come off its end while it isn't a
+  number, so an endless run of them is one token.
+- A number followed only by letters is then two tokens, but `v1.5` and `1.2.3` stay as they are.
+- `€` and `£` are marks wherever their UTF-8 bytes appear. Any other byte outside ASCII is a letter,
+  even a Latin-1 `£`.
+- Hints and groups number the finer tokens. Without `ignore spacing`, the white space between two of
+  them, or the lack of any, has to match.
 
 ### Hints and groups
 - A hint shows about 40 bytes of a long token, line or run of blanks, from 20 before the first difference
   that isn't excused. Inside a wrong number, that's the first character that differs, however the two
   are written. In a missing or extra line, it's the first byte, or with `ignore spacing` the first token.
-- `é` and `e` with a combining accent are different tokens, though they look the same in a hint.
 - When line order is ignored, as many lines as possible are paired, and the hint names the first
-  that's left on each side. An exact copy stays accounted for, but may change partners if that lets
-  more lines round to the answer's, or match.
+  that's left on each side. Exact copies are paired first, and then as many matching lines as round to
+  the answer's, even without `rounded answer`. An exact copy may change partners if that lets more lines
+  round or match. Of identical lines, the later is named.
 - The largest group is listed first. Outputs that are missing, ungraded or too large are in no group.
 
 ### Files and policies
@@ -52,11 +61,13 @@
 - An allowed error has at most 18 significant digits, and a policy can't give a rule twice.
 - A bad policy, or one with no answer, stops `class` before it grades anyone. So does a policy that's a
   broken link, or a link out of the folders on the command line.
+- An exercise with no `NAME.policy` can't have a `NAME.policy.txt`, or either ending in another letter
+  case. `class` then grades nobody, and `check` refuses that exercise.
 - A policy with no answer stops `check` too, unless the exercise has a policy of its own. So does a
   folder of answers that can't be listed.
 
-### Time and memory
-- There's no time limit, since a verdict would then depend on the machine. So one slow output delays
-  the report. Pairing crowded numbers in any order can take minutes in the cases that README.md gives,
-  and so can a student's long numbers if the answer has one of many thousands of digits, or such an
-  exponent. So can counting the tokens of an enormous file that has no extra one, even a sparse file.
+### Memory
+- Besides `--memory-mb`, a comparison gets three times the answer's longest line, or five to ten times
+  with `split punctuation`. If the limit stops it, the tokens of the whole output are counted.
+- If line order is ignored, `check` keeps a copy of a pipe, which counts toward the limit. Once that no
+  longer fits, the output is too large if it has extra tokens or needs a second reading.

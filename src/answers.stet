@@ -10,7 +10,19 @@ import ./proofs/line_outlines { needs_no_folding }
 import ./punctuation
 import ./sequence { Sequence }
 
-// A shortcut makes grading faster, and never changes a verdict or a hint.
+// A shortcut makes grading faster, and never changes a verdict or a hint. The answer is outlined or
+// indexed once, at a few times its size, and outputs are streamed past that. For a single output in
+// order, outlining may cost more than it saves.
+//
+// What a shortcut can't decide goes to the full comparison, which can be 40 times slower, and holds
+// the whole output if line order is ignored. Counting `rounded answer` as an error, that's:
+// - a line of more than 16 to 32 KB, or a relative error above 4
+// - with an error, a line or a batch that has a decimal above 1e50, or where the answer has `7.`
+// - in order, a batch that only passes by rounding
+// - in any order, an answer of over 256 MB, or a line that's close to two different ones in it
+// - in any order with an error, an output with spare copies of over eight lines, or an answer that
+//   writes `007` or `1e-7`, has both `7` and `7.5` in a column, has a line of over 63 tokens, or
+//   has over 32 lines that differ only in their middle decimals or in words with a point.
 pub type Shortcut = sequence(Sequence) | index(LineIndex)
 
 pub type Answer {
