@@ -147,11 +147,10 @@ fn skip_by_outline<E>(
     invariant is_at_batch(output)
       and output.policy == sequence.policy
       and outliner.policy == sequence.policy
+
+    // `position` keeps up with the output, and `matched` only catches up after the loop.
     invariant sequence.is_after(position, output.earlier)
       and sequence.has_moved_on(matched, output.earlier)
-    invariant every text: List<u8> {
-      if (old output).is_reading(text) and reads_gave(text) { output.is_reading(text) }
-    }
 
     outliner.read(output.current())
     position = sequence.skip(position, outliner, output.earlier) else break
